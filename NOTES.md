@@ -1,0 +1,22 @@
+# Notes
+
+## Open questions about the spec
+- **What file holds an "array of palette numbers"?** The spec names none. We read PGM, whose
+  samples we take as palette numbers, with one number (0 unless told otherwise) for bare cel.
+- **What does "fit equally well" mean?** We compare how many of the frame's pixels each drawing
+  matches, and then whether it's entirely visible. We don't compare shares, since two poses that
+  differ only in a covered arm have different shares, and nothing in the frame tells them apart.
+  A tie has to be exact, so a cover that happens to have one pose's color can tip it.
+- **Should flat areas count toward the visible share?** We say yes: the rule on flat color is about
+  the patches that vouch for a placement, and most of any painted drawing is flat.
+
+## Rules that must always hold
+1. A drawing is only reported where the frame really shows the required share of its pixels, and
+   the count that's printed is exact.
+2. A patch of one flat color is never the reason that a drawing is reported.
+3. A drawing that shows the required share, and one whole indexed patch, isn't missed, unless
+   drawings that fit better account for that patch.
+4. When two drawings fit equally well, both are listed. When one fits better, it's listed alone.
+5. The timeline says just what the frames show: each sighting is in exactly one line, and a hold,
+   a slide or a cycle is only called that if it is one.
+6. A damaged file is refused by name, and never turned into a wrong or partial sheet.

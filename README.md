@@ -1,0 +1,3 @@
+# celfind
+
+Finds where painted drawings reappear in animation frames. SPEC.md has the brief.
