@@ -1,0 +1,100 @@
+// Reads a PGM file, in its binary form (P5) or its plain one (P2). The samples are palette numbers
+// and not shades of gray, so they're never scaled.
+import ./picture { Color, Picture, Side }
+
+pub table Damage | message: LogLine {
+  not_pgm        | "it isn't a PGM file, which begins with P2 or P5"
+  bad_size       | "its width and height have to be from 1 to 2,147,483,647"
+  bad_maximum    | "its largest palette number has to be from 1 to 65,535"
+  bad_pixel      | "a pixel isn't a number from 0 to the header's largest"
+  too_short      | "it ends before its last pixel"
+  too_long       | "it goes on after its last pixel"
+}
+
+const blank = ascii_set(" \t\r\n\u{b}\u{c}")
+const word_byte = ascii_set_where(c => c is '!'..='~' and c != '#')
+const line_end = ascii_set("\r\n")
+
+pub fn decode(file: [u8]) -> Picture {
+  var cursor = Cursor { rest: file }
+  magic = cursor.word()
+  if magic != "P2".bytes and magic != "P5".bytes { fail Damage.not_pgm }
+  width = cursor.side() else fail Damage.bad_size
+  height = cursor.side() else fail Damage.bad_size
+  maximum = cursor.color() else fail Damage.bad_maximum
+  if maximum == 0 { fail Damage.bad_maximum }
+
+  pixels = if magic == "P2".bytes {
+    cursor.plain_pixels(width * height)
+  } else {
+    cursor.end_header()
+    binary_pixels(cursor.rest, width * height, maximum)
+  }
+
+  if largest(pixels) > maximum { fail Damage.bad_pixel }
+  Picture { width, height, pixels }
+}
+
+type Cursor { rest: [u8] }
+
+fn Cursor.skip_comment(edit self) {
+  if @rest.starts_with("#") { @rest = @rest[@rest.find_in(line_end) else @rest.size..] }
+}
+
+fn Cursor.skip_blanks_and_comments(edit self) {
+  loop {
+    @rest = @rest[@rest.skip(0, blank)..]
+    if not @rest.starts_with("#") { return }
+    @skip_comment()
+  }
+}
+
+fn Cursor.word(edit self) -> [u8] {
+  @skip_blanks_and_comments()
+  word = @rest[..@rest.skip(0, word_byte)]
+  @rest = @rest[word.size..]
+  word
+}
+
+fn Cursor.side(edit self) -> Side? {
+  number = try @word().parse_digits(10)
+  if number == 0 { none } else { Side.of(number) }
+}
+
+fn Cursor.color(edit self) -> Color? { Color.of(try @word().parse_digits(10)) }
+
+// Exactly one blank ends the header, since the first pixel may look like another.
+fn Cursor.end_header(edit self) {
+  @skip_comment()
+  separator = @rest.first() else fail Damage.too_short
+  if not blank.has(separator) { fail Damage.bad_maximum }
+  @rest = @rest[1..]
+}
+
+// The list grows as pixels are read, so a false header can't make it large.
+fn Cursor.plain_pixels(edit self, count: Int) -> List<Color> {
+  var pixels = List<Color>()
+  @skip_blanks_and_comments()
+  while not @rest.is_empty() {
+    if pixels.size == count { fail Damage.too_long }
+    pixels.push(@color() else fail Damage.bad_pixel)
+    @skip_blanks_and_comments()
+  }
+
+  if pixels.size < count { fail Damage.too_short }
+  pixels
+}
+
+simd fn binary_pixels(bytes: [u8], count: Int, maximum: Color) -> List<Color> {
+  size = if maximum < 256 { count } else { 2 * count }
+  if bytes.size < size { fail Damage.too_short }
+  if bytes.size > size { fail Damage.too_long }
+  if maximum < 256 { return bytes.map(byte => Color(byte)) }
+  List.filled_by(count, i => bytes.load_be16(2 * i))
+}
+
+simd fn largest(pixels: [Color]) -> Color {
+  var result: Color = 0
+  for pixel in pixels { result = max(result, pixel) }
+  result
+}

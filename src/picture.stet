@@ -1,0 +1,18 @@
+// A rectangle of palette numbers, which is what both drawings and frames are made of.
+
+// A palette number. Two colors are either the same or different: none is near another.
+pub type Color = u16
+
+// A width or a height. The limit is that of the PGM tools.
+pub type Side = Int where 0 <= it < 1 << 31
+
+// The pixels run from left to right, and then from top to bottom.
+pub data Picture { width: Side, height: Side, pixels: List<Color> }
+  where pixels.size == width * height
+
+pub inline fn Picture.row(self, y: Int) -> [Color] {
+  require 0 <= y < @height
+  claim result.size == @width
+
+  @pixels[y * @width..(y + 1) * @width]
+}
