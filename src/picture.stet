@@ -16,3 +16,21 @@ pub inline fn Picture.row(self, y: Int) -> [Color] {
 
   @pixels[y * @width..(y + 1) * @width]
 }
+
+// x grows to the right, and y downward.
+pub data Point { x: Int, y: Int }
+
+pub fn Point.plus(self, other: Point) -> Point { Point { x: @x + other.x, y: @y + other.y } }
+pub fn Point.minus(self, other: Point) -> Point { Point { x: @x - other.x, y: @y - other.y } }
+
+pub fn Picture.crop(self, corner: Point, width: Side, height: Side) -> Picture {
+  require 0 <= corner.x <= @width - width, 0 <= corner.y <= @height - height
+
+  var pixels = List<Color>()
+  pixels.reserve(width * height)
+  for y in 0..height {
+    pixels.extend(@row(corner.y + y)[corner.x..corner.x + width])
+  }
+
+  Picture { width, height, pixels }
+}
