@@ -34,3 +34,16 @@ pub fn Picture.crop(self, corner: Point, width: Side, height: Side) -> Picture {
 
   Picture { width, height, pixels }
 }
+
+// Whether all of the patch is in this picture, with its top left corner at `at`.
+pub fn Picture.shows(self, patch: Picture, at: Point) -> Bool {
+  if not (0 <= at.x <= @width - patch.width and 0 <= at.y <= @height - patch.height) {
+    return false
+  }
+
+  for y in 0..patch.height {
+    if @row(at.y + y)[at.x..at.x + patch.width] != patch.row(y) { return false }
+  }
+
+  true
+}

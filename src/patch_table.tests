@@ -1,0 +1,44 @@
+import random
+import ./picture { Color }
+import ./sketches { point, sketch, speckled }
+
+test "equal patches share a number" {
+  var table = PatchTable.new(2)
+  expect ["12 34", "12 35", "12 34"].map(text => table.add(sketch(text))) == [0, 1, 0]
+}
+
+test "a search finds just the windows that equal a patch" (seed: u64) {
+  var rng = random.new(seed)
+  size = 2 + rng.below(2)
+  picture = speckled(edit rng, 1 + rng.below(16), 1 + rng.below(12), 2)
+  var table = PatchTable.new(size), expected = List<Hit>()
+  for _ in 0..8 { _ = table.add(speckled(edit rng, size, size, 2)) }
+  for y in 0..=picture.height - size {
+    for x in 0..=picture.width - size {
+      patch = table.patches.find(picture.crop(point(x, y), size, size)) else continue
+      expected.push(Hit { patch, at: point(x, y) })
+    }
+  }
+
+  expect table.search(picture) == expected
+}
+
+// Random patches soon collide, by the birthday paradox.
+fn colliding_patches() -> (Picture, Picture) {
+  var rng = random.new(1), seen = Map<u32, Picture>()
+  loop {
+    patch = speckled(edit rng, 2, 2, 65_536)
+    hash = rolling.hash_of(patch)
+    if seen.get(hash) is some(earlier) and earlier != patch { return (earlier, patch) }
+    seen[hash] = patch
+  }
+}
+
+test "patches with the same hash are told apart" {
+  (first, second) = colliding_patches()
+  var table = PatchTable.new(2)
+  expect table.add(first) == 0
+  expect table.search(second).is_empty()
+  expect table.add(second) == 1
+  expect table.search(second) == [Hit { patch: 1, at: point(0, 0) }]
+}
