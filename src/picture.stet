@@ -22,6 +22,7 @@ pub data Point { x: Int, y: Int }
 
 pub fn Point.plus(self, other: Point) -> Point { Point { x: @x + other.x, y: @y + other.y } }
 pub fn Point.minus(self, other: Point) -> Point { Point { x: @x - other.x, y: @y - other.y } }
+pub fn Point.length_squared(self) -> Int { @x * @x + @y * @y }
 
 pub fn Picture.crop(self, corner: Point, width: Side, height: Side) -> Picture {
   require 0 <= corner.x <= @width - width, 0 <= corner.y <= @height - height
