@@ -1,5 +1,7 @@
 // Ways for tests to make pictures.
 import random
+import ./drawing { Drawing }
+import ./library { Library }
 import ./picture { Color, Picture, Point }
 
 pub fn point(x: Int, y: Int) -> Point { Point { x, y } }
@@ -31,4 +33,40 @@ pub fn plain_visible(cel: Picture, frame: Picture, at: Point) -> Int {
   }
 
   count
+}
+
+// Lays the cel on the frame. Its zeros are clear.
+pub fn paint(edit frame: Picture, cel: Picture, at: Point) {
+  var pixels = frame.pixels
+  for i, color in cel.pixels {
+    (x, y) = (at.x + i % cel.width, at.y + i / cel.width)
+    if color != 0 and color_at(frame, x, y) is not none { pixels[y * frame.width + x] = color }
+  }
+
+  frame = Picture { ..frame, pixels }
+}
+
+// Indexes the cels by patches of 2 by 2.
+pub fn library_of(cels: [Picture], patch_count: Int = 16) -> Library {
+  Library.new(cels.map(cel => Drawing.new(cel, 0)), 2, patch_count)
+}
+
+// Makes a few small cels, most of them slight variations of the first, and a frame in which some of
+// them overlap each other and the edges. With so few colors, chance matches and ties are common.
+pub fn crowded_scene(seed: u64) -> (List<Picture>, Picture) {
+  var rng = random.new(seed)
+  first = speckled(edit rng, 3 + rng.below(4), 3 + rng.below(3), 5)
+  var cels: List<Picture> = [first, speckled(edit rng, 4, 4, 4)]
+  for _ in 0..3 {
+    var variation = first
+    paint(edit variation, speckled(edit rng, 2, 1, 5), point(rng.below(5), rng.below(4)))
+    cels.push(variation)
+  }
+
+  var frame = speckled(edit rng, 14, 9, 1 + rng.below(4))
+  for _ in 0..1 + rng.below(5) {
+    paint(edit frame, cels[rng.below(cels.size)], point(rng.below(14) - 2, rng.below(9) - 2))
+  }
+
+  (cels, frame)
 }

@@ -1,0 +1,31 @@
+// The drawings of a cut, with an index of their distinctive patches.
+import parallel
+import ./drawing { Drawing }
+import ./landmarks { PatchCount }
+import ./patch_table { PatchTable }
+import ./picture { Point }
+import ./rolling { PatchSize }
+
+// A place in a drawing's art.
+pub data Spot { drawing: Size, at: Point }
+
+pub type Library {
+  pub readonly drawings: List<Drawing>,
+  pub readonly table: PatchTable,
+  pub readonly chosen_at: List<List<Spot>>,  // For each patch, where it was chosen.
+  pub readonly unfindable: List<Size>,       // The drawings that have no patch to be found by.
+}
+
+pub fn Library.new(take drawings: List<Drawing>, size: PatchSize, count: PatchCount) -> Library {
+  var table = PatchTable.new(size), chosen_at = List<List<Spot>>(), unfindable = List<Size>()
+  for drawing, corners in parallel.map(drawings, each => landmarks.choose(each, size, count)) {
+    if corners.is_empty() { unfindable.push(drawing) }
+    for at in corners {
+      patch = table.add(drawings[drawing].art.crop(at, size, size))
+      if patch == chosen_at.size { chosen_at.push([]) }
+      chosen_at[patch].push(Spot { drawing, at })
+    }
+  }
+
+  Library { drawings, table, chosen_at, unfindable }
+}

@@ -1,0 +1,50 @@
+// Turns the patches that a frame shows into checked placements of whole drawings.
+import ./drawing { Percent }
+import ./library { Library, Spot }
+import ./patch_table { Hit }
+import ./picture { Picture, Point }
+
+// The frame shows `visible` pixels of this drawing, with its art's top left corner at `at`.
+pub data Placement { drawing: Size, at: Point, visible: Size }
+
+// A placement that has passed the check, and the patches that suggested it.
+pub data Match { placement: Placement, witnesses: List<Hit> }
+
+pub type Matches {
+  pub readonly passed: List<Match>,
+  // Each drawing and position that has been checked, and where it is in `passed` if it did pass.
+  checked: Map<(Size, Point), Size?>,
+}
+
+// Checks each placement that a drawing's own patches suggest.
+pub fn Matches.find(library: Library, frame: Picture, share: Percent) -> Matches {
+  var matches = Matches { passed: [], checked: Map() }
+  for hit in library.table.search(frame) {
+    for spot in library.chosen_at[hit.patch] { matches.consider(library, frame, share, hit, spot) }
+  }
+
+  matches
+}
+
+// Tries the placement that puts the spot on the hit.
+fn Matches.consider(
+  edit self,
+  library: Library,
+  frame: Picture,
+  share: Percent,
+  hit: Hit,
+  spot: Spot,
+) {
+  at = hit.at.minus(spot.at)
+  if @checked.get((spot.drawing, at)) is some(outcome) {
+    if outcome is some(index) { @passed[index].witnesses.push(hit) }
+  } else if library.drawings[spot.drawing].check(frame, at, share) is some(visible) {
+    @checked[(spot.drawing, at)] = @passed.size
+    @passed.push(Match {
+      placement: Placement { drawing: spot.drawing, at, visible },
+      witnesses: [hit],
+    })
+  } else {
+    @checked[(spot.drawing, at)] = none
+  }
+}
