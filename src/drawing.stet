@@ -32,10 +32,15 @@ pub simd fn Drawing.check(self, frame: Picture, at: Point, share: Percent) -> Si
 }
 
 inline fn Drawing.visible_in_row(self, frame: Picture, at: Point, y: Int) -> Side {
+  (start, end) = @columns_inside(frame, at, y) else return 0
+  count_matches(@art.row(y)[start..end], frame.row(at.y + y)[at.x + start..at.x + end], @clear)
+}
+
+// Returns the columns of the art's row y that land inside the frame, if any do.
+pub inline fn Drawing.columns_inside(self, frame: Picture, at: Point, y: Int) -> (Int, Int)? {
   start = max(0, -at.x)
   end = min(@art.width, frame.width - at.x)
-  if start >= end or not 0 <= at.y + y < frame.height { return 0 }
-  count_matches(@art.row(y)[start..end], frame.row(at.y + y)[at.x + start..at.x + end], @clear)
+  if start < end and 0 <= at.y + y < frame.height { (start, end) } else { none }
 }
 
 inline fn count_matches(art: [Color], frame: [Color], clear: Color) -> Side {
