@@ -12,8 +12,9 @@ pub data Spot { drawing: Size, at: Point }
 pub type Library {
   pub readonly drawings: List<Drawing>,
   pub readonly table: PatchTable,
-  pub readonly chosen_at: List<List<Spot>>,  // For each patch, where it was chosen.
-  pub readonly unfindable: List<Size>,       // The drawings that have no patch to be found by.
+  pub readonly chosen_at: List<List<Spot>>,   // For each patch, where it was chosen.
+  pub readonly painted_at: List<List<Spot>>,  // For each patch, everywhere that any drawing has it.
+  pub readonly unfindable: List<Size>,        // The drawings that have no patch to be found by.
 }
 
 pub fn Library.new(take drawings: List<Drawing>, size: PatchSize, count: PatchCount) -> Library {
@@ -27,5 +28,10 @@ pub fn Library.new(take drawings: List<Drawing>, size: PatchSize, count: PatchCo
     }
   }
 
-  Library { drawings, table, chosen_at, unfindable }
+  var painted_at = List.filled_by(table.patches.size, _ => List<Spot>())
+  for drawing, hits in parallel.map(drawings, each => table.search(each.art)) {
+    for hit in hits { painted_at[hit.patch].push(Spot { drawing, at: hit.at }) }
+  }
+
+  Library { drawings, table, chosen_at, painted_at, unfindable }
 }

@@ -24,6 +24,11 @@ pub fn Point.plus(self, other: Point) -> Point { Point { x: @x + other.x, y: @y 
 pub fn Point.minus(self, other: Point) -> Point { Point { x: @x - other.x, y: @y - other.y } }
 pub fn Point.length_squared(self) -> Int { @x * @x + @y * @y }
 
+// Returns none outside the picture.
+pub fn Picture.get(self, at: Point) -> Color? {
+  if 0 <= at.x < @width and 0 <= at.y < @height { @row(at.y)[at.x] } else { none }
+}
+
 pub fn Picture.crop(self, corner: Point, width: Side, height: Side) -> Picture {
   require 0 <= corner.x <= @width - width, 0 <= corner.y <= @height - height
 

@@ -26,6 +26,18 @@ pub fn Matches.find(library: Library, frame: Picture, share: Percent) -> Matches
   matches
 }
 
+// Checks each placement of any drawing that would show this patch here, whether or not the patch is
+// one of that drawing's own.
+pub fn Matches.add_look_alikes(
+  edit self,
+  library: Library,
+  frame: Picture,
+  share: Percent,
+  hit: Hit,
+) {
+  for spot in library.painted_at[hit.patch] { @consider(library, frame, share, hit, spot) }
+}
+
 // Tries the placement that puts the spot on the hit.
 fn Matches.consider(
   edit self,

@@ -8,7 +8,7 @@ import ./coverage { Coverage }
 import ./drawing { Percent }
 import ./library { Library }
 import ./patch_table { Hit }
-import ./picture { Picture }
+import ./picture { Picture, Point }
 import ./placements { Match, Matches, Placement }
 
 // One thing in a frame. It has several possibilities if they fit equally well.
@@ -18,7 +18,18 @@ pub fn Sighting.first(self) -> Placement { @possibilities[0] }
 
 // Returns what the frame shows, with the best fit first.
 pub fn locate(library: Library, frame: Picture, share: Percent) -> List<Sighting> {
-  judge(library, frame, Matches.find(library, frame, share).passed)
+  var matches = Matches.find(library, frame, share), followed = Set<Hit>()
+
+  // A drawing whose own patches are all covered may still fit as well as one that was accepted, or
+  // better. If so it has that one's patches too, so each accepted drawing gives one as a lead. The
+  // drawings that turn up can change the verdict, and then there may be new leads.
+  loop {
+    verdict = judge(library, frame, matches.passed)
+    leads = verdict.leads.filter(hit => not followed.has(hit))
+    if leads.is_empty() { return verdict.sightings }
+    for hit in leads { matches.add_look_alikes(library, frame, share, hit) }
+    followed.extend(leads)
+  }
 }
 
 // Greater is better. More matching pixels win, and then a drawing that has none hidden.
@@ -30,22 +41,27 @@ fn is_whole(library: Library, placement: Placement) -> Bool {
   placement.visible == library.drawings[placement.drawing].painted
 }
 
-fn judge(library: Library, frame: Picture, matches: [Match]) -> List<Sighting> {
-  var sightings = List<Sighting>(), coverage = Coverage.new(frame)
+// Each sighting's lead is its rarest witness, which has the fewest look-alikes to check.
+type Verdict { sightings: List<Sighting>, leads: List<Hit> }
+
+fn judge(library: Library, frame: Picture, matches: [Match]) -> Verdict {
+  var sightings = List<Sighting>(), leads = List<Hit>(), coverage = Coverage.new(frame)
   for tied in best_first(library, matches).chunks_by(each => fit(library, each.placement)) {
     first_tied = sightings.size
     for each in tied {
       placement = each.placement
-      if not own_witnesses(library, coverage, each).is_empty() {
+      witnesses = own_witnesses(library, coverage, each)
+      if witnesses.min_by(hit => library.painted_at[hit.patch].size) is some(lead) {
+        leads.push(lead)
         coverage.add(library.drawings[placement.drawing], placement.at)
         sightings.push(Sighting { possibilities: [placement] })
-      } else if rival_of(library, each, sightings[first_tied..]) is some(rival) {
+      } else if rival_of(library, frame, each, sightings[first_tied..]) is some(rival) {
         sightings[first_tied + rival].possibilities.push(placement)
       }
     }
   }
 
-  sightings
+  Verdict { sightings, leads }
 }
 
 // Ties go by drawing and position, so that the same possibilities always come in the same order.
@@ -68,11 +84,35 @@ fn own_witnesses(library: Library, coverage: Coverage, each: Match) -> List<Hit>
   if is_correction { each.witnesses } else { own }
 }
 
-// Finds a sighting that rests on one of the same patches of the frame.
-fn rival_of(library: Library, each: Match, sightings: [Sighting]) -> Int? {
-  sightings.find_where(sighting => {
-    rival = sighting.first()
-    art = library.drawings[rival.drawing].art
-    each.witnesses.any(hit => art.shows(library.table.patches[hit.patch], hit.at.minus(rival.at)))
-  })
+// Finds a sighting that rests on one of the same patches of the frame. If several overlap there,
+// it's the one that shows most of the same pixels.
+fn rival_of(library: Library, frame: Picture, each: Match, sightings: [Sighting]) -> Int? {
+  var rivals = List<Int>()
+  for index, sighting in sightings {
+    if each.witnesses.any(hit => shows(library, sighting.first(), hit)) { rivals.push(index) }
+  }
+
+  if rivals.size <= 1 { return rivals.first() }
+  rivals.max_by(index => pixels_in_common(library, frame, each.placement, sightings[index].first()))
+}
+
+fn shows(library: Library, placement: Placement, hit: Hit) -> Bool {
+  art = library.drawings[placement.drawing].art
+  art.shows(library.table.patches[hit.patch], hit.at.minus(placement.at))
+}
+
+fn pixels_in_common(library: Library, frame: Picture, a: Placement, b: Placement) -> Int {
+  drawing = library.drawings[a.drawing]
+  other = library.drawings[b.drawing].art
+  var count = 0
+  for y in 0..drawing.art.height {
+    for x, color in drawing.art.row(y) {
+      pixel = a.at.plus(Point { x, y })
+      if color != drawing.clear and frame.get(pixel) == color {
+        count += Int(other.get(pixel.minus(b.at)) == color)
+      }
+    }
+  }
+
+  count
 }

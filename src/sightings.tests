@@ -1,4 +1,4 @@
-import ./sketches { library_of, paint, point, sketch }
+import ./sketches { color_at, crowded_scene, library_of, paint, point, sketch }
 
 const mouth_open = "123456 718191 234567 811118"
 const mouth_shut = "123456 718191 234567 812218"
@@ -66,4 +66,75 @@ test "a striped drawing isn't also listed a stripe away" {
 
 test "if the frame can't tell two positions apart, both are listed" {
   expect seen(["121212 343434"], scene([("1212 3434", 4, 1)])) == ["0@2,1|0@4,1"]
+}
+
+// With one patch each, the first pose is indexed by its right end and the second by its left.
+const busy_right = "11211156 11111178"
+const plain_right = "11211111 11111111"
+
+test "a tie is listed even if the drawing's own patches are all covered" {
+  frame = scene([(busy_right, 0, 0), ("99 99", 6, 0)])
+  expect seen([busy_right, plain_right], frame, 1) == ["0@0,0|1@0,0"]
+}
+
+test "a look-alike doesn't stand in for a drawing whose own patches are covered" {
+  frame = scene([(busy_right, 0, 0), ("9", 7, 1)])
+  expect seen([busy_right, plain_right], frame, 1) == ["0@0,0"]
+}
+
+// Returns the pixels of the frame that match the art.
+fn pixels_shown(art: Picture, frame: Picture, at: Point) -> List<Point> {
+  var shown = List<Point>()
+  for i, color in art.pixels {
+    pixel = at.plus(point(i % art.width, i / art.width))
+    if color != 0 and color_at(frame, pixel.x, pixel.y) == color { shown.push(pixel) }
+  }
+
+  shown
+}
+
+fn expect_all_ties_listed(seed: u64) {
+  (cels, frame) = crowded_scene(seed)
+  library = library_of(cels, 2)
+  for sighting in locate(library, frame, 40) {
+    best = sighting.first()
+    shown = pixels_shown(library.drawings[best.drawing].art, frame, best.at)
+    is_all = shown.size == library.drawings[best.drawing].painted
+    expect sighting.possibilities.all(each => each.visible == shown.size)
+    for drawing, other in library.drawings {
+      if 100 * shown.size < 40 * other.painted { continue }
+      if is_all and shown.size < other.painted { continue }
+      for i in 0..other.art.pixels.size {
+        at = shown[0].minus(point(i % other.art.width, i / other.art.width))
+        if pixels_shown(other.art, frame, at) != shown { continue }
+        expect is_all == (shown.size == other.painted)
+        expect sighting.possibilities.has(Placement { drawing, at, visible: shown.size })
+      }
+    }
+  }
+}
+
+test "whatever shows the same pixels as a sighting is listed with it" (seed: u64) {
+  expect_all_ties_listed(seed)
+}
+
+test "a tie joins the right one of two overlapping sightings that fit equally well" {
+  expect_all_ties_listed(6993574694603891096)
+}
+
+test "a placement is listed, unless ones that fit as well show all of its patches" (seed: u64) {
+  (cels, frame) = crowded_scene(seed)
+  library = library_of(cels, 2)
+  listed = locate(library, frame, 40).flat_map(sighting => sighting.possibilities)
+  expect Set.of(listed).size == listed.size
+  for each in Matches.find(library, frame, 40).passed {
+    if listed.has(each.placement) { continue }
+    explained = listed
+      .filter(other => other.visible >= each.placement.visible)
+      .flat_map(other => pixels_shown(library.drawings[other.drawing].art, frame, other.at))
+    for hit in each.witnesses {
+      patch = pixels_shown(library.table.patches[hit.patch], frame, hit.at)
+      expect patch.size == 4 and patch.all(pixel => explained.has(pixel))
+    }
+  }
 }
