@@ -1,0 +1,96 @@
+// These tests run the real main on a simulated machine.
+import server/scenarios { CommandResult, run_command, write_file }
+import ./sketches { sketch }
+
+fn pgm_of(text: Str) -> Text {
+  picture = sketch(text)
+  "P2 {picture.width} {picture.height} 9\n{picture.pixels.map(color => "{color}").join(" ")}\n"
+}
+
+// Two poses that differ in one pixel. The second one's cel has a margin.
+fn with_cut(scene: fn()) {
+  scenarios.run(main, autostart: false, files: [("cels/notes.txt", "cut 12")], () => {
+    write_file("cels/open.pgm", pgm_of("123 456"))
+    write_file("cels/shut.pgm", pgm_of(".... .123 .457"))
+    write_file("cut/f1.pgm", pgm_of("81238 84568"))
+    write_file("cut/f2.pgm", pgm_of("88123 88457"))
+    write_file("cut/f9.pgm", pgm_of("12388 45988"))
+    write_file("cut/f10.pgm", pgm_of("88888 88888"))
+    scene()
+  })
+}
+
+fn sheet_rows(options: Str) -> List<Text> {
+  result = run_command("cels cut --patch-size 2{options}")
+  expect result.exit_code == 0 and result.stderr == ""
+  result.stdout.lines().map(line => line.replace("\t", "|"))
+}
+
+fn refusal(message: Str) -> CommandResult {
+  CommandResult { exit_code: 2, stderr: "celfind: {message}\n" }
+}
+
+test "the sheet says where each cel's corner is in each frame" with scenarios {
+  with_cut(() => {
+    expect sheet_rows("") == [
+      "frame|file|sighting|drawing|x|y|visible|painted|verdict",
+      "1|f1.pgm|1|open|1|0|6|6|found",
+      "2|f2.pgm|1|shut|1|-1|6|6|found",
+      "3|f9.pgm|1|open|0|0|5|6|possible",
+      "3|f9.pgm|1|shut|-1|-1|5|6|possible",
+      "4|f10.pgm|||||||nothing",
+    ]
+  })
+}
+
+test "the share and the clear number can be chosen" with scenarios {
+  with_cut(() => {
+    expect sheet_rows(" --visible 83")[3] == "3|f9.pgm|1|open|0|0|5|6|possible"
+    expect sheet_rows(" --visible 84")[3] == "3|f9.pgm|||||||nothing"
+    expect sheet_rows(" --clear 6")[3] == "3|f9.pgm|1|open|0|0|5|5|found"
+  })
+}
+
+test "a name may be Japanese, and can't break a row" with scenarios {
+  with_cut(() => {
+    write_file("cels/背景\t1.pgm", pgm_of("81 84"))
+    expect sheet_rows("").has("1|f1.pgm|2|背景\u{fffd}1|0|0|4|4|found")
+  })
+}
+
+test "a drawing that can't be found is named, and the rest still are" with scenarios {
+  with_cut(() => {
+    before = run_command("cels cut --patch-size 2").stdout
+    write_file("cels/sky.pgm", pgm_of("88 88"))
+    reason = "it has no fully painted 2x2 patch of more than one color"
+    expect run_command("cels cut --patch-size 2") == CommandResult {
+      exit_code: 1,
+      stdout: before,
+      stderr: "celfind: sky.pgm wasn't searched for: {reason}\n",
+    }
+  })
+}
+
+test "a damaged file is named, and nothing is printed" with scenarios {
+  with_cut(() => {
+    file = each("cels/torn.pgm", "cut/f5.pgm")
+    write_file(file, "P5 2 2 255\nabc")
+    expect run_command("cels cut") == refusal("{file}: it ends before its last pixel")
+  })
+}
+
+test "a missing or empty folder is refused" with scenarios {
+  with_cut(() => {
+    write_file("other/a.png", "")
+    expect run_command("cels none") == refusal("none: no such file or folder")
+    expect run_command("other cut") == refusal("other: it has no .pgm files")
+  })
+}
+
+test "an option that's out of range is refused" with scenarios {
+  with_cut(() => {
+    option = each("--visible 0", "--visible 101", "--patch-size 1", "--patches 0", "--clear 65536")
+    result = run_command("cels cut {option}")
+    expect result.exit_code == 2 and result.stdout == ""
+  })
+}
