@@ -35,3 +35,8 @@ pub fn Library.new(take drawings: List<Drawing>, size: PatchSize, count: PatchCo
 
   Library { drawings, table, chosen_at, painted_at, unfindable }
 }
+
+// Returns where a drawing's whole cel begins, if its art begins at `at`.
+pub fn Library.cel_corner(self, drawing: Size, at: Point) -> Point {
+  at.minus(@drawings[drawing].margin)
+}

@@ -16,7 +16,7 @@ pub fn text(library: Library, titles: [Text], files: [Text], frames: [List<Sight
       for each in sighting.possibilities {
         drawing = library.drawings[each.drawing]
         title = printf.replace_control_chars(titles[each.drawing])
-        at = each.at.minus(drawing.margin)
+        at = library.cel_corner(each.drawing, each.at)
         sheet.add("{frame}\t{number + 1}\t{title}\t{at.x}\t{at.y}")
         sheet.add("\t{each.visible}\t{drawing.painted}\t{verdict}\n")
       }

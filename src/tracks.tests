@@ -1,0 +1,45 @@
+import ./posing { Few, crowded_cut, cut, letter, pose }
+import ./sketches { point }
+
+// Describes each track by its poses and their lengths.
+fn followed(text: Str) -> List<Text> {
+  follow(cut(text)).map(track => {
+    track.map(each => "{letter(each.pose)}{each.pose.at.x}x{each.length}").join(" ")
+  })
+}
+
+test "a track lasts until nothing continues it" {
+  expect followed("A0 A0 A2 B2 - B2") == ["A0x2 A2x1 B2x1", "B2x1"]
+  expect followed("A0 B50") == ["A0x1", "B50x1"]
+}
+
+test "two walkers who share their drawings aren't swapped" {
+  expect followed("A0+B50 A51+B1") == ["A0x1 B1x1", "B50x1 A51x1"]
+}
+
+test "things that cross keep their own tracks" {
+  expect followed("A0+B6 A6+B0") == ["A0x1 A6x1", "B6x1 B0x1"]
+}
+
+test "a fast thing is followed to its nearest copy" {
+  expect followed("A0+A100 A130+A30") == ["A0x1 A30x1", "A100x1 A130x1"]
+}
+
+test "cels on the same pegs are one track, though their paint is far apart" {
+  var far = pose(1, 0)
+  far.bounds.corner = point(500, 0)
+  expect follow([[pose(0, 0)], [far]]).size == 1
+}
+
+test "each pose is in one track, and tracks have no gaps" (frames: List<List<(Few, Few)>>) {
+  poses = crowded_cut(frames)
+  var replayed = List.filled_by(poses.size, _ => Set<Pose>())
+  for track in follow(poses) {
+    for i, each in track {
+      expect i == 0 or (each.start == track[i - 1].end() and each.pose != track[i - 1].pose)
+      for frame in each.start..each.end() { expect replayed[frame].add(each.pose) }
+    }
+  }
+
+  expect replayed == poses.map(frame => Set.of(frame))
+}
