@@ -1,0 +1,91 @@
+// Divides each track into held poses, slides and repeating cycles.
+import ./picture { Point }
+import ./tracks { Exposure, Track }
+
+// Two places are only a jump.
+const shortest_slide = 3
+
+// A cycle's period is the number of exposures in one round.
+pub type Motion = hold | slide | cycle(period: Size)
+
+// One line of the timeline. It keeps its exposures, so naming the motion loses nothing.
+pub data Passage { motion: Motion, exposures: List<Exposure> } where exposures.size > 0
+
+// Returns the passages in the order that they begin.
+pub fn of(tracks: [Track]) -> List<Passage> {
+  tracks.flat_map(track => divide(track)).sorted_by(passage => passage.exposures[0].start)
+}
+
+fn divide(track: [Exposure]) -> List<Passage> {
+  var passages = List<Passage>(), done: Size = 0
+  while done < track.size {
+    (motion, count) = longest_motion(track[done..])
+    passages.push(Passage { motion, exposures: track[done..done + count] })
+    done += count
+  }
+
+  passages
+}
+
+// Returns the motion that covers the most exposures at the start of `rest`, and how many. Of cycles
+// that cover as many, it's the one with the shortest round.
+fn longest_motion(rest: [Exposure]) -> (Motion, Size) {
+  require rest.size > 0
+
+  var motion = Motion.hold, count: Size = 1
+  sliding = slide_size(rest)
+  if sliding >= shortest_slide { (motion, count) = (:slide, sliding) }
+
+  // One drawing can only make a cycle by coming back to the same places, as in a shake.
+  same_look = rest.find_where(each => each.pose.look != rest[0].pose.look) else rest.size
+  for period in 2..=rest.size / 2 {
+    if count == rest.size { break }
+    cycling = cycle_size(rest, period, in_place: period <= same_look)
+    if cycling >= 2 * period and cycling > count { (motion, count) = (:cycle(period), cycling) }
+  }
+
+  (motion, count)
+}
+
+// A slide is one drawing that keeps moving away from where it began, on an even beat. A slow one
+// moves a pixel every 2.5 frames, say, so its exposures may differ in length by a frame.
+fn slide_size(rest: [Exposure]) -> Size {
+  require rest.size > 0
+
+  first = rest[0]
+  var shortest = first.length, longest = first.length
+  for i in 1..rest.size {
+    (last, next) = (rest[i - 1].pose, rest[i].pose)
+    if next.look != last.look or turns_back(first.pose.at, last.at, next.at) { return i }
+    if not is_cut_short(rest, i, shortest) {
+      (shortest, longest) = (min(shortest, rest[i].length), max(longest, rest[i].length))
+      if longest - shortest > 1 { return i }
+    }
+  }
+
+  rest.size
+}
+
+fn turns_back(start: Point, last: Point, next: Point) -> Bool {
+  (so_far, step) = (last.minus(start), next.minus(last))
+  so_far.x * step.x + so_far.y * step.y < 0
+}
+
+// Counts the first round, and the exposures after it that repeat those of the round before.
+fn cycle_size(rest: [Exposure], period: Size, in_place: Bool) -> Size {
+  require period <= rest.size
+
+  for i in period..rest.size {
+    (earlier, next) = (rest[i - period], rest[i])
+    if next.pose.look != earlier.pose.look { return i }
+    if in_place and next.pose.at != earlier.pose.at { return i }
+    if next.length != earlier.length and not is_cut_short(rest, i, earlier.length) { return i }
+  }
+
+  rest.size
+}
+
+// A track can end partway through an exposure, as when the cut does.
+fn is_cut_short(rest: [Exposure], index: Int, usual_length: Size) -> Bool {
+  index == rest.size - 1 and rest[index].length < usual_length
+}

@@ -1,0 +1,99 @@
+import ./posing { Few, crowded_cut, cut }
+import ./tracks
+import ./poses
+
+// Describes each passage by its motion and its number of frames.
+fn motions(text: Str) -> Text {
+  of(tracks.follow(cut(text)))
+    .map(passage => {
+      name = match passage.motion {
+        :hold => "hold"
+        :slide => "slide"
+        :cycle(period) => "cycle{period}"
+      }
+
+      "{name}:{passage.exposures.sum(each => each.length)}"
+    })
+    .join(" ")
+}
+
+test "poses that don't repeat are holds" {
+  expect motions("") == ""
+  expect motions("A A A B C C") == "hold:3 hold:1 hold:2"
+  expect motions("A0 A0 A5 A5") == "hold:2 hold:2"
+  expect motions("A B A") == "hold:1 hold:1 hold:1"
+}
+
+test "a slide may be steady, eased, on twos or slower than a pixel a frame" {
+  expect motions("A0 A3 A6 A9") == "slide:4"
+  expect motions("A0 A1 A4 A40 A41") == "slide:5"
+  expect motions("A0 A0 A2 A2 A4 A4") == "slide:6"
+  expect motions("A0 A0 A1 A1 A1 A2 A2 A3 A3 A3") == "slide:10"
+}
+
+test "a slide ends where it rests or turns back" {
+  expect motions("A0 A0 A0 A1 A2 A3 A4 A4 A4") == "hold:3 slide:3 hold:3"
+  expect motions("A0 A2 A4 A6 A5 A3 A1") == "slide:4 slide:3"
+}
+
+test "a cycle takes two rounds, and may stop partway through a later one" {
+  expect motions("A B C A B") == "hold:1 hold:1 hold:1 hold:1 hold:1"
+  expect motions("A B C A B C A D") == "cycle3:7 hold:1"
+  expect motions("A A B B A A B B A") == "cycle2:9"
+}
+
+test "a cycle has to keep its timing" {
+  expect motions("A B A B A A A B") == "cycle2:4 hold:3 hold:1"
+}
+
+test "a cycle may travel, use a drawing twice or contain a shorter one" {
+  expect motions("A0 B2 A4 B7 A9") == "cycle2:5"
+  expect motions("A B C B A B C B") == "cycle4:8"
+  expect motions("A B A B C A B A B C") == "cycle5:10"
+}
+
+test "a shake or a bounce is a cycle of one drawing" {
+  expect motions("A0 A1 A0 A1 A0") == "cycle2:5"
+  expect motions("A0 A2 A4 A2 A0 A2 A4 A2") == "cycle4:8"
+}
+
+test "layers are listed in the order that their passages begin" {
+  expect motions("A0+B50 A0+B50 A0+C50 D0+C50") == "hold:3 hold:2 hold:2 hold:1"
+}
+
+// Plays each exposure for its length.
+fn frames_of(passage: Passage) -> List<poses.Pose> {
+  passage.exposures.flat_map(each => List.filled(each.length, each.pose))
+}
+
+test "passages cover their track, and are what they say" (
+  steps: List<(Few, Few, Few)>,
+  rounds: Few,
+) {
+  round = steps.flat_map(((drawing, place, extra)) => {
+    List.filled(1 + extra, List.filled(1, (Few(drawing / 2), place)))
+  })
+
+  for track in tracks.follow(crowded_cut(List.filled(1 + rounds, round).flatten())) {
+    passages = divide(track)
+    expect passages.flat_map(passage => passage.exposures) == track
+    for passage in passages { expect is_as_named(passage) }
+  }
+}
+
+fn is_as_named(passage: Passage) -> Bool {
+  frames = frames_of(passage)
+  match passage.motion {
+    :hold => frames.all(pose => pose == frames[0])
+    :slide => {
+      gaps = passage.exposures.map(each => each.pose.at.minus(frames[0].at).length_squared())
+      is_leaving = gaps.is_sorted() and Set.of(gaps).size == gaps.size
+      gaps.size >= 3 and is_leaving and frames.all(pose => pose.look == frames[0].look)
+    }
+    :cycle(period) => {
+      length = passage.exposures[period].start - passage.exposures[0].start
+      looks = frames.map(pose => pose.look)
+      passage.exposures.size >= 2 * period and looks[length..] == looks[..looks.size - length]
+    }
+  }
+}
