@@ -11,14 +11,19 @@ import ./library { Library }
 import ./names
 import ./pgm
 import ./picture { Color, Picture }
+import ./poses { Pose }
+import ./report
 import ./rolling { PatchSize }
 import ./sheet
 import ./sightings
+import ./timeline
+import ./tracks
 
 // Finds where painted drawings appear in animation frames.
 data Options {
   drawings: cli.File,  // a folder of PGM files, one for each drawing
   frames: cli.File,  // a folder of PGM files, one for each frame, in the order of their names
+  sheet: Bool,  // print a row for each placement in each frame, in place of the timeline
   visible: Percent = 50,  // the share of a drawing that a frame has to show
   clear: Color = 0,  // the palette number that means no paint in a drawing
   patch_size: PatchSize = 8,  // the side of a patch, in pixels
@@ -75,28 +80,32 @@ fn run(options: Options) -> Outcome {
   })
 
   titles = drawing_files.map(file => "{names.title(file)}")
-  Outcome {
-    output: sheet.text(library, titles, frame_files, frames),
-    unfindable: library.unfindable.map(index => drawing_files[index]),
+  output = if options.sheet {
+    sheet.text(library, titles, frame_files, frames)
+  } else {
+    poses = frames.map(frame => frame.map(sighting => Pose.of(library, sighting)))
+    report.text(timeline.of(tracks.follow(poses)), titles)
   }
+
+  Outcome { output, unfindable: library.unfindable.map(index => drawing_files[index]) }
 }
 
-fn report(exit_code: u8, message: Str) -> u8 {
+fn complain(exit_code: u8, message: Str) -> u8 {
   io.report(exit_code, "celfind: {system.unquoted_line(message)}")
 }
 
 fn main() -> u8 {
   options = cli.read<Options>("celfind") catch e { return cli.report(e) }
-  outcome = run(options) catch e { return report(exit_bad_input, e.message) }
+  outcome = run(options) catch e { return complain(exit_bad_input, e.message) }
   io.with_stdout(add => add(outcome.output)) catch e {
-    return report(exit_output_lost, "the output is incomplete: {e.text()}")
+    return complain(exit_output_lost, "the output is incomplete: {e.text()}")
   }
 
   var exit_code: u8 = 0
   for file in outcome.unfindable {
     patch = "{options.patch_size}x{options.patch_size} patch"
     reason = "it has no fully painted {patch} of more than one color"
-    exit_code = report(exit_incomplete, "{file} wasn't searched for: {reason}")
+    exit_code = complain(exit_incomplete, "{file} wasn't searched for: {reason}")
   }
 
   exit_code

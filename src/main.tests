@@ -21,13 +21,24 @@ fn with_cut(scene: fn()) {
 }
 
 fn sheet_rows(options: Str) -> List<Text> {
-  result = run_command("cels cut --patch-size 2{options}")
+  result = run_command("cels cut --sheet --patch-size 2{options}")
   expect result.exit_code == 0 and result.stderr == ""
   result.stdout.lines().map(line => line.replace("\t", "|"))
 }
 
 fn refusal(message: Str) -> CommandResult {
   CommandResult { exit_code: 2, stderr: "celfind: {message}\n" }
+}
+
+test "the timeline is printed unless the sheet is asked for" with scenarios {
+  with_cut(() => {
+    expect run_command("cels cut --patch-size 2").stdout.lines() == [
+      "frames  motion  drawing             where",
+      "1       hold    open                at 1,0",
+      "2       hold    shut                at 1,-1",
+      "3       hold    open or shut@-1,-1  at 0,0",
+    ]
+  })
 }
 
 test "the sheet says where each cel's corner is in each frame" with scenarios {

@@ -1,0 +1,79 @@
+// Words the timeline as a table for people to read.
+import unicode
+import ./picture { Point }
+import ./poses { Look }
+import ./timeline { Passage }
+import ./tracks { Exposure }
+
+pub fn text(passages: [Passage], titles: [Text]) -> Text {
+  if passages.is_empty() { return "No drawing was found in any frame.\n" }
+  var rows: List<List<Text>> = [["frames", "motion", "drawing", "where"]]
+  for passage in passages { rows.push(row(passage, titles)) }
+  unicode.format_table(rows, [])
+}
+
+fn row(passage: Passage, titles: [Text]) -> List<Text> {
+  exposures = passage.exposures
+  (first, last) = (exposures[0].start + 1, exposures[exposures.size - 1].end())
+  frames = if first == last { "{first}" } else { "{first}-{last}" }
+  drawing = name(exposures[0].pose.look, titles)
+  match passage.motion {
+    :hold => [frames, "hold", drawing, path(exposures, 1)]
+    :slide => [frames, "slide", drawing, path(exposures, 1)]
+    :cycle(period) => [frames, "cycle", round(exposures[..period], titles), path(exposures, period)]
+  }
+}
+
+// A possibility whose cel would lie somewhere else says how far that is from the first one's.
+fn name(look: Look, titles: [Text]) -> Text {
+  look
+    .map(choice => {
+      title = titles[choice.drawing]
+      if is_zero(choice.offset) { "{title}" } else { "{title}@{signed(choice.offset)}" }
+    })
+    .join(" or ")
+}
+
+// Lists a cycle's drawings, each with the number of frames that it stays for.
+fn round(exposures: [Exposure], titles: [Text]) -> Text {
+  exposures
+    .chunks_by(each => copy each.pose.look)
+    .map(run => {
+      look = run[0].pose.look
+      drawing = if look.size == 1 { name(look, titles) } else { "({name(look, titles)})" }
+      "{drawing} x{run.sum(each => each.length)}"
+    })
+    .join(", ")
+}
+
+fn path(exposures: [Exposure], period: Size) -> Text {
+  (first, last) = (exposures[0].pose.at, exposures[exposures.size - 1].pose.at)
+  if exposures.all(each => each.pose.at == first) { return "at {place(first)}" }
+  route = "from {place(first)} to {place(last)}"
+  (step, frames) = steady_step(exposures, period) else return "{route}, unevenly"
+  every_round = if frames == 1 { "every frame" } else { "every {frames} frames" }
+  if is_zero(step) {
+    "back at {place(first)} {every_round}"
+  } else {
+    "{route}, {signed(step)} {every_round}"
+  }
+}
+
+// Returns how far each exposure is from the one a period before it, in pixels and in frames, if
+// that never varies.
+fn steady_step(exposures: [Exposure], period: Size) -> (Point, Int)? {
+  steps = List.filled_by(exposures.size - period, i => {
+    (earlier, later) = (exposures[i], exposures[i + period])
+    (later.pose.at.minus(earlier.pose.at), later.start - earlier.start)
+  })
+
+  if steps.all(step => step == steps[0]) { steps[0] } else { none }
+}
+
+fn is_zero(step: Point) -> Bool { step.x == 0 and step.y == 0 }
+fn place(at: Point) -> Text { "{at.x},{at.y}" }
+fn signed(step: Point) -> Text { "{with_sign(step.x)},{with_sign(step.y)}" }
+
+fn with_sign(number: Int) -> Text {
+  if number < 0 { "{number}" } else { "+{number}" }
+}
