@@ -15,7 +15,8 @@
    the count that's printed is exact.
 2. A patch of one flat color is never the reason that a drawing is reported.
 3. A drawing that shows the required share, and one whole indexed patch, isn't missed, unless
-   drawings that fit better account for that patch.
+   drawings that fit better account for that patch, or it could be neither behind nor in front of
+   one of them.
 4. When two drawings fit equally well, both are listed. When one fits better, it's listed alone.
 5. The timeline says just what the frames show: each sighting is in exactly one line, and a hold,
    a slide or a cycle is only called that if it is one.

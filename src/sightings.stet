@@ -8,8 +8,9 @@ import ./coverage { Coverage }
 import ./drawing { Percent }
 import ./library { Library }
 import ./patch_table { Hit }
-import ./picture { Picture, Point }
+import ./picture { Picture }
 import ./placements { Match, Matches, Placement }
+import ./rivals
 
 // One thing in a frame. It has several possibilities if they fit equally well.
 pub data Sighting { possibilities: List<Placement> } where possibilities.size > 0
@@ -24,7 +25,7 @@ pub fn locate(library: Library, frame: Picture, share: Percent) -> List<Sighting
   // better. If so it has that one's patches too, so each accepted drawing gives one as a lead. The
   // drawings that turn up can change the verdict, and then there may be new leads.
   loop {
-    verdict = judge(library, frame, matches.passed)
+    verdict = judge(library, frame, share, matches.passed)
     leads = verdict.leads.filter(hit => not followed.has(hit))
     if leads.is_empty() { return verdict.sightings }
     for hit in leads { matches.add_look_alikes(library, frame, share, hit) }
@@ -44,14 +45,17 @@ fn is_whole(library: Library, placement: Placement) -> Bool {
 // Each sighting's lead is its rarest witness, which has the fewest look-alikes to check.
 type Verdict { sightings: List<Sighting>, leads: List<Hit> }
 
-fn judge(library: Library, frame: Picture, matches: [Match]) -> Verdict {
+fn judge(library: Library, frame: Picture, share: Percent, matches: [Match]) -> Verdict {
   var sightings = List<Sighting>(), leads = List<Hit>(), coverage = Coverage.new(frame)
   for tied in best_first(library, matches).chunks_by(each => fit(library, each.placement)) {
     first_tied = sightings.size
     for each in tied {
       placement = each.placement
       witnesses = own_witnesses(library, coverage, each)
-      if witnesses.min_by(hit => library.painted_at[hit.patch].size) is some(lead) {
+      if witnesses.min_by(hit => library.painted_at[hit.patch].size) is some(lead)
+          and not sightings.any(
+            rival => rivals.is_echo(library, frame, share, placement, rival.first())
+          ) {
         leads.push(lead)
         coverage.add(library.drawings[placement.drawing], placement.at)
         sightings.push(Sighting { possibilities: [placement] })
@@ -87,32 +91,18 @@ fn own_witnesses(library: Library, coverage: Coverage, each: Match) -> List<Hit>
 // Finds a sighting that rests on one of the same patches of the frame. If several overlap there,
 // it's the one that shows most of the same pixels.
 fn rival_of(library: Library, frame: Picture, each: Match, sightings: [Sighting]) -> Int? {
-  var rivals = List<Int>()
+  var found = List<Int>()
   for index, sighting in sightings {
-    if each.witnesses.any(hit => shows(library, sighting.first(), hit)) { rivals.push(index) }
+    if each.witnesses.any(hit => shows(library, sighting.first(), hit)) { found.push(index) }
   }
 
-  if rivals.size <= 1 { return rivals.first() }
-  rivals.max_by(index => pixels_in_common(library, frame, each.placement, sightings[index].first()))
+  if found.size <= 1 { return found.first() }
+  found.max_by(
+    index => rivals.overlap(library, frame, each.placement, sightings[index].first()).shared
+  )
 }
 
 fn shows(library: Library, placement: Placement, hit: Hit) -> Bool {
   art = library.drawings[placement.drawing].art
   art.shows(library.table.patches[hit.patch], hit.at.minus(placement.at))
-}
-
-fn pixels_in_common(library: Library, frame: Picture, a: Placement, b: Placement) -> Int {
-  drawing = library.drawings[a.drawing]
-  other = library.drawings[b.drawing].art
-  var count = 0
-  for y in 0..drawing.art.height {
-    for x, color in drawing.art.row(y) {
-      pixel = a.at.plus(Point { x, y })
-      if color != drawing.clear and frame.get(pixel) == color {
-        count += Int(other.get(pixel.minus(b.at)) == color)
-      }
-    }
-  }
-
-  count
 }

@@ -1,3 +1,4 @@
+import ./picture { Point }
 import ./sketches { color_at, crowded_scene, library_of, paint, point, sketch }
 
 const mouth_open = "123456 718191 234567 811118"
@@ -64,6 +65,11 @@ test "a striped drawing isn't also listed a stripe away" {
   expect seen([stripes], scene([(stripes, 4, 1)])) == ["0@4,1"]
 }
 
+test "a chance patch beside a drawing doesn't make a ghost of it" {
+  cel = "119111123 119111145"
+  expect seen([cel], scene([(cel, 0, 0), ("23 45", 9, 0)])) == ["0@0,0"]
+}
+
 test "if the frame can't tell two positions apart, both are listed" {
   expect seen(["121212 343434"], scene([("1212 3434", 4, 1)])) == ["0@2,1|0@4,1"]
 }
@@ -122,16 +128,33 @@ test "a tie joins the right one of two overlapping sightings that fit equally we
   expect_all_ties_listed(6993574694603891096)
 }
 
-test "a placement is listed, unless ones that fit as well show all of its patches" (seed: u64) {
+// Whether the placement could be neither behind the other one nor in front of it.
+fn is_impossible(library: Library, frame: Picture, placement: Placement, other: Placement) -> Bool {
+  drawing = library.drawings[placement.drawing]
+  ours = pixels_shown(drawing.art, frame, placement.at)
+  theirs = pixels_shown(library.drawings[other.drawing].art, frame, other.at)
+  own = ours.count(pixel => not theirs.has(pixel))
+  showing_through = theirs.count(pixel => {
+    color = color_at(drawing.art, pixel.x - placement.at.x, pixel.y - placement.at.y)
+    color is some(paint_color) and paint_color != 0 and not ours.has(pixel)
+  })
+
+  100 * own < 40 * drawing.painted and showing_through > own
+}
+
+test "a placement is listed, unless ones that fit as well explain it or rule it out" (seed: u64) {
   (cels, frame) = crowded_scene(seed)
   library = library_of(cels, 2)
   listed = locate(library, frame, 40).flat_map(sighting => sighting.possibilities)
   expect Set.of(listed).size == listed.size
   for each in Matches.find(library, frame, 40).passed {
     if listed.has(each.placement) { continue }
-    explained = listed
-      .filter(other => other.visible >= each.placement.visible)
-      .flat_map(other => pixels_shown(library.drawings[other.drawing].art, frame, other.at))
+    better = listed.filter(other => other.visible >= each.placement.visible)
+    if better.any(other => is_impossible(library, frame, each.placement, other)) { continue }
+    explained = better.flat_map(other => {
+      pixels_shown(library.drawings[other.drawing].art, frame, other.at)
+    })
+
     for hit in each.witnesses {
       patch = pixels_shown(library.table.patches[hit.patch], frame, hit.at)
       expect patch.size == 4 and patch.all(pixel => explained.has(pixel))
