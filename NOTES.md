@@ -3,10 +3,11 @@
 ## Open questions about the spec
 - **What file holds an "array of palette numbers"?** The spec names none. We read PGM, whose
   samples we take as palette numbers, with one number (0 unless told otherwise) for bare cel.
-- **What does "fit equally well" mean?** We compare how many of the frame's pixels each drawing
-  matches, and then whether it's entirely visible. We don't compare shares, since two poses that
-  differ only in a covered arm have different shares, and nothing in the frame tells them apart.
-  A tie has to be exact, so a cover that happens to have one pose's color can tip it.
+- **What does "fit equally well" mean?** We say two drawings do if they match as many of the frame's
+  pixels, or if the one that matches more shows no patch that the other lacks. So a cover's outline,
+  or a flat area of the same color, doesn't tip a tie. A drawing that's entirely visible does beat
+  one that isn't and matches no more. We don't compare shares, since two poses that differ only in a
+  covered arm have different shares, and nothing in the frame tells them apart.
 - **Should flat areas count toward the visible share?** We say yes: the rule on flat color is about
   the patches that vouch for a placement, and most of any painted drawing is flat.
 

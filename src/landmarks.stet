@@ -52,7 +52,7 @@ fn candidates_in(drawing: Drawing, size: PatchSize) -> List<Candidate> {
 
 // Rates a window by the changes of color in whichever direction has fewer, so a straight edge gets
 // the least. Returns none if it's flat, or has a clear pixel, where a frame could show anything.
-fn detail(art: Picture, at: Point, size: PatchSize, clear: Color) -> Int? {
+pub fn detail(art: Picture, at: Point, size: PatchSize, clear: Color) -> Int? {
   var across = 0, down = 0
   for y in at.y..at.y + size {
     row = art.row(y)[at.x..at.x + size]

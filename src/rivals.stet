@@ -1,8 +1,11 @@
 // Compares two placements that lay claim to the same part of a frame.
-import ./drawing { Percent }
+import ./drawing { Drawing, Percent }
+import ./landmarks
 import ./library { Library }
-import ./picture { Color, Picture }
-import ./placements { Placement }
+import ./patch_table { Hit }
+import ./picture { Color, Picture, Point }
+import ./placements { Match, Placement }
+import ./rolling { PatchSize }
 
 // Of the pixels that a rival shows, how many a placement shows too, and how many it paints
 // otherwise.
@@ -59,4 +62,81 @@ simd fn add_row(edit total: Overlap, ours: [Color], theirs: [Color], frame: [Col
 
   total.shared += shared
   total.overruled += overruled
+}
+
+// Greater is better. More matching pixels win, and then a drawing that has none hidden.
+pub fn fit(library: Library, placement: Placement) -> (Int, Bool) {
+  (placement.visible, is_whole(library, placement))
+}
+
+pub fn is_whole(library: Library, placement: Placement) -> Bool {
+  placement.visible == library.drawings[placement.drawing].painted
+}
+
+// Whether a placement fits as well as an accepted one, on the same part of the frame.
+//
+// The counts needn't be equal. Every cover has an outline, and a few of its pixels will fall on the
+// lines of one pose or another. So a partly covered drawing only wins by a patch that the other
+// lacks.
+pub fn ties(library: Library, frame: Picture, other: Match, accepted: Match) -> Bool {
+  (other_fit, accepted_fit) = (fit(library, other.placement), fit(library, accepted.placement))
+
+  // If it has the better count, it was ruled out before this one was judged.
+  if other_fit > accepted_fit { return false }
+  if other_fit == accepted_fit {
+    return accepted.witnesses.any(hit => has_patch(library, other.placement, hit))
+  }
+
+  not is_whole(library, accepted.placement)
+    and accepted.witnesses.all(hit => has_patch(library, other.placement, hit))
+    and not has_telling_patch(library, frame, accepted.placement, other.placement)
+}
+
+fn has_patch(library: Library, placement: Placement, hit: Hit) -> Bool {
+  art = library.drawings[placement.drawing].art
+  art.shows(library.table.patches[hit.patch], hit.at.minus(placement.at))
+}
+
+// Whether the frame shows any patch of the placement, indexed or not, that the other doesn't have.
+fn has_telling_patch(
+  library: Library,
+  frame: Picture,
+  placement: Placement,
+  other: Placement,
+) -> Bool {
+  drawing = library.drawings[placement.drawing]
+  other_art = library.drawings[other.drawing].art
+  for y in 0..drawing.art.height {
+    for x, color in drawing.art.row(y) {
+      pixel = placement.at.plus(Point { x, y })
+      if color == drawing.clear or other_art.get(pixel.minus(other.at)) == color { continue }
+      if frame.get(pixel) != color { continue }
+      if is_in_shown_patch(drawing, frame, placement.at, Point { x, y }, library.table.size) {
+        return true
+      }
+    }
+  }
+
+  false
+}
+
+// Whether a pixel of the art is in a patch that's fully painted, isn't flat and is all in the
+// frame.
+fn is_in_shown_patch(
+  drawing: Drawing,
+  frame: Picture,
+  at: Point,
+  pixel: Point,
+  size: PatchSize,
+) -> Bool {
+  art = drawing.art
+  for y in max(0, pixel.y - size + 1)..=min(pixel.y, art.height - size) {
+    for x in max(0, pixel.x - size + 1)..=min(pixel.x, art.width - size) {
+      corner = Point { x, y }
+      if landmarks.detail(art, corner, size, drawing.clear) is none { continue }
+      if frame.shows(art.crop(corner, size, size), at.plus(corner)) { return true }
+    }
+  }
+
+  false
 }

@@ -10,7 +10,7 @@ import ./library { Library }
 import ./patch_table { Hit }
 import ./picture { Picture }
 import ./placements { Match, Matches, Placement }
-import ./rivals
+import ./rivals { fit, is_echo, is_whole, overlap, ties }
 
 // One thing in a frame. It has several possibilities if they fit equally well.
 pub data Sighting { possibilities: List<Placement> } where possibilities.size > 0
@@ -22,58 +22,52 @@ pub fn locate(library: Library, frame: Picture, share: Percent) -> List<Sighting
   var matches = Matches.find(library, frame, share), followed = Set<Hit>()
 
   // A drawing whose own patches are all covered may still fit as well as one that was accepted, or
-  // better. If so it has that one's patches too, so each accepted drawing gives one as a lead. The
+  // better. If so it has that one's patches too, so each of those is followed as a lead. The
   // drawings that turn up can change the verdict, and then there may be new leads.
   loop {
     verdict = judge(library, frame, share, matches.passed)
-    leads = verdict.leads.filter(hit => not followed.has(hit))
-    if leads.is_empty() { return verdict.sightings }
-    for hit in leads { matches.add_look_alikes(library, frame, share, hit) }
-    followed.extend(leads)
+    leads = verdict.accepted.flat_map(each => each.witnesses).filter(hit => not followed.has(hit))
+    if leads.is_empty() { return with_ties(library, frame, verdict) }
+    for hit in leads {
+      if followed.add(hit) { matches.add_look_alikes(library, frame, share, hit) }
+    }
   }
 }
 
-// Greater is better. More matching pixels win, and then a drawing that has none hidden.
-fn fit(library: Library, placement: Placement) -> (Int, Bool) {
-  (placement.visible, is_whole(library, placement))
-}
-
-fn is_whole(library: Library, placement: Placement) -> Bool {
-  placement.visible == library.drawings[placement.drawing].painted
-}
-
-// Each sighting's lead is its rarest witness, which has the fewest look-alikes to check.
-type Verdict { sightings: List<Sighting>, leads: List<Hit> }
+// An accepted match keeps only its own witnesses.
+type Verdict { accepted: List<Match>, rejected: List<Match> }
 
 fn judge(library: Library, frame: Picture, share: Percent, matches: [Match]) -> Verdict {
-  var sightings = List<Sighting>(), leads = List<Hit>(), coverage = Coverage.new(frame)
-  for tied in best_first(library, matches).chunks_by(each => fit(library, each.placement)) {
-    first_tied = sightings.size
-    for each in tied {
-      placement = each.placement
-      witnesses = own_witnesses(library, coverage, each)
-      if witnesses.min_by(hit => library.painted_at[hit.patch].size) is some(lead)
-          and not sightings.any(
-            rival => rivals.is_echo(library, frame, share, placement, rival.first())
-          ) {
-        leads.push(lead)
-        coverage.add(library.drawings[placement.drawing], placement.at)
-        sightings.push(Sighting { possibilities: [placement] })
-      } else if rival_of(library, frame, each, sightings[first_tied..]) is some(rival) {
-        sightings[first_tied + rival].possibilities.push(placement)
-      }
+  var verdict = Verdict { accepted: [], rejected: [] }, coverage = Coverage.new(frame)
+  for each in best_first(library, matches) {
+    placement = each.placement
+    witnesses = own_witnesses(library, coverage, each)
+    is_real = not witnesses.is_empty()
+      and not verdict.accepted.any(
+        rival => is_echo(library, frame, share, placement, rival.placement)
+      )
+    if is_real {
+      coverage.add(library.drawings[placement.drawing], placement.at)
+      verdict.accepted.push(Match { placement, witnesses })
+    } else {
+      verdict.rejected.push(each)
     }
   }
 
-  Verdict { sightings, leads }
+  verdict
 }
 
-// Ties go by drawing and position, so that the same possibilities always come in the same order.
 fn best_first(library: Library, matches: [Match]) -> List<Match> {
   matches.sorted_by(each => {
     (visible, whole) = fit(library, each.placement)
-    (-visible, not whole, each.placement.drawing, each.placement.at.y, each.placement.at.x)
+    (-visible, not whole, listing_order(each.placement))
   })
+}
+
+// The same possibilities have to come in the same order in every frame, or a hold would be broken
+// up.
+fn listing_order(placement: Placement) -> (Int, Int, Int) {
+  (placement.drawing, placement.at.y, placement.at.x)
 }
 
 // Returns the witnesses that speak for this placement, and not just for one that has been accepted.
@@ -88,21 +82,22 @@ fn own_witnesses(library: Library, coverage: Coverage, each: Match) -> List<Hit>
   if is_correction { each.witnesses } else { own }
 }
 
-// Finds a sighting that rests on one of the same patches of the frame. If several overlap there,
-// it's the one that shows most of the same pixels.
-fn rival_of(library: Library, frame: Picture, each: Match, sightings: [Sighting]) -> Int? {
-  var found = List<Int>()
-  for index, sighting in sightings {
-    if each.witnesses.any(hit => shows(library, sighting.first(), hit)) { found.push(index) }
+// Lists each rejected match beside an accepted one that it ties with. If there are several, it's
+// the one that shows most of the same pixels.
+fn with_ties(library: Library, frame: Picture, verdict: Verdict) -> List<Sighting> {
+  accepted = verdict.accepted
+  var groups = accepted.map(each => List.filled(1, each.placement))
+  for other in verdict.rejected {
+    var tied = List<Int>()
+    for index, each in accepted {
+      if ties(library, frame, other, each) { tied.push(index) }
+    }
+
+    closest = tied.max_by(
+      index => overlap(library, frame, other.placement, accepted[index].placement).shared
+    )
+    if closest is some(index) { groups[index].push(other.placement) }
   }
 
-  if found.size <= 1 { return found.first() }
-  found.max_by(
-    index => rivals.overlap(library, frame, each.placement, sightings[index].first()).shared
-  )
-}
-
-fn shows(library: Library, placement: Placement, hit: Hit) -> Bool {
-  art = library.drawings[placement.drawing].art
-  art.shows(library.table.patches[hit.patch], hit.at.minus(placement.at))
+  groups.map(group => Sighting { possibilities: group.sorted_by(each => listing_order(each)) })
 }

@@ -29,6 +29,23 @@ test "both poses are listed if their difference is covered" {
   expect seen([mouth_open, mouth_shut], frame) == ["0@1,1|1@1,1"]
 }
 
+test "a stray pixel of a cover doesn't tip a tie" {
+  (lips, teeth) = ("1234567 8911111 2345111", "1234567 8911111 2345121")
+  frame = scene([(lips, 0, 0), ("777 727", 4, 1)])
+  expect seen([lips, teeth], frame) == ["0@0,0|1@0,0"]
+}
+
+test "a cover of the same flat color as one pose doesn't tip a tie" {
+  (long_arm, short_arm) = ("1234561777 6789121777", "1234561 6789121")
+  frame = scene([(short_arm, 0, 0), ("9777 9777", 6, 0)])
+  expect seen([long_arm, short_arm], frame) == ["0@0,0|1@0,0"]
+}
+
+test "a partly covered pose wins by a patch that isn't indexed" {
+  (lips, teeth) = ("2341111 5671111 8921111", "2341111 5671111 8921112")
+  expect seen([lips, teeth], scene([(teeth, 0, 0), ("9", 4, 0)]), 1) == ["1@0,0"]
+}
+
 test "a drawing that was filed twice is listed under both names" {
   expect seen([mouth_open, mouth_open], scene([(mouth_open, 0, 0)])) == ["0@0,0|1@0,0"]
 }
@@ -103,10 +120,14 @@ fn expect_all_ties_listed(seed: u64) {
   (cels, frame) = crowded_scene(seed)
   library = library_of(cels, 2)
   for sighting in locate(library, frame, 40) {
-    best = sighting.first()
+    best = sighting.possibilities.max_by(each => fit(library, each)) else panic("it has one")
     shown = pixels_shown(library.drawings[best.drawing].art, frame, best.at)
     is_all = shown.size == library.drawings[best.drawing].painted
-    expect sighting.possibilities.all(each => each.visible == shown.size)
+    bests = sighting.possibilities.filter(each => fit(library, each) == fit(library, best))
+    for each in sighting.possibilities {
+      expect bests.any(one => fits_as_well(library, frame, each, one))
+    }
+
     for drawing, other in library.drawings {
       if 100 * shown.size < 40 * other.painted { continue }
       if is_all and shown.size < other.painted { continue }
@@ -120,8 +141,31 @@ fn expect_all_ties_listed(seed: u64) {
   }
 }
 
+// Whether it shows as many pixels as the best does, or every patch of it that isn't flat.
+fn fits_as_well(library: Library, frame: Picture, each: Placement, best: Placement) -> Bool {
+  ours = pixels_shown(library.drawings[each.drawing].art, frame, each.at)
+  theirs = pixels_shown(library.drawings[best.drawing].art, frame, best.at)
+  ours.size == theirs.size or theirs.all(corner => {
+    patch = [point(0, 0), point(1, 0), point(0, 1), point(1, 1)].map(step => corner.plus(step))
+    is_flat = Set.of(patch.map(pixel => color_at(frame, pixel.x, pixel.y))).size == 1
+    is_flat or not patch.all(pixel => theirs.has(pixel)) or patch.all(pixel => ours.has(pixel))
+  })
+}
+
 test "whatever shows the same pixels as a sighting is listed with it" (seed: u64) {
   expect_all_ties_listed(seed)
+}
+
+test "a tie doesn't rest on a patch that a better drawing explains" {
+  expect_all_ties_listed(1235473861651906174)
+}
+
+test "a tie doesn't bring back a placement that was ruled out" {
+  expect_all_ties_listed(8103139185409717162)
+}
+
+test "a sighting may have two best fits that show different pixels" {
+  expect_all_ties_listed(8289487521754761364)
 }
 
 test "a tie joins the right one of two overlapping sightings that fit equally well" {
