@@ -42,10 +42,11 @@ fn judge(library: Library, frame: Picture, share: Percent, matches: [Match]) -> 
   for each in best_first(library, matches) {
     placement = each.placement
     witnesses = own_witnesses(library, coverage, each)
-    is_real = not witnesses.is_empty()
-      and not verdict.accepted.any(
-        rival => is_echo(library, frame, share, placement, rival.placement)
-      )
+    is_real = not witnesses.is_empty() and not verdict.accepted.any(rival => {
+      is_echo(library, frame, share, placement, rival.placement)
+        or ties(library, frame, each, rival)
+    })
+
     if is_real {
       coverage.add(library.drawings[placement.drawing], placement.at)
       verdict.accepted.push(Match { placement, witnesses })

@@ -41,6 +41,12 @@ test "a cover of the same flat color as one pose doesn't tip a tie" {
   expect seen([long_arm, short_arm], frame) == ["0@0,0|1@0,0"]
 }
 
+test "a pose that leads only by flat color doesn't become a second sighting" {
+  (wide, narrow) = ("9123488888 .567888888 9.........", "9123488 .567888 .23....")
+  frame = scene([("888888 888888", 4, 0), (narrow, 0, 0)])
+  expect seen([wide, narrow], frame) == ["0@0,0|1@0,0"]
+}
+
 test "a partly covered pose wins by a patch that isn't indexed" {
   (lips, teeth) = ("2341111 5671111 8921111", "2341111 5671111 8921112")
   expect seen([lips, teeth], scene([(teeth, 0, 0), ("9", 4, 0)]), 1) == ["1@0,0"]
