@@ -73,23 +73,24 @@ pub fn is_whole(library: Library, placement: Placement) -> Bool {
   placement.visible == library.drawings[placement.drawing].painted
 }
 
-// Whether a placement fits as well as an accepted one, on the same part of the frame.
+// Whether a match fits as well as the last of the accepted ones, on the same part of the frame.
 //
 // The counts needn't be equal. Every cover has an outline, and a few of its pixels will fall on the
 // lines of one pose or another. So a partly covered drawing only wins by a patch that the other
-// lacks.
-pub fn ties(library: Library, frame: Picture, other: Match, accepted: Match) -> Bool {
-  (other_fit, accepted_fit) = (fit(library, other.placement), fit(library, accepted.placement))
+// lacks, and that isn't the work of a drawing that was accepted before it.
+pub fn ties(library: Library, frame: Picture, other: Placement, accepted: [Match]) -> Bool {
+  require accepted.size > 0
+
+  (last, better) = (accepted[accepted.size - 1], accepted[..accepted.size - 1])
+  (other_fit, last_fit) = (fit(library, other), fit(library, last.placement))
 
   // If it has the better count, it was ruled out before this one was judged.
-  if other_fit > accepted_fit { return false }
-  if other_fit == accepted_fit {
-    return accepted.witnesses.any(hit => has_patch(library, other.placement, hit))
-  }
-
-  not is_whole(library, accepted.placement)
-    and accepted.witnesses.all(hit => has_patch(library, other.placement, hit))
-    and not has_telling_patch(library, frame, accepted.placement, other.placement)
+  if other_fit > last_fit { return false }
+  if not last.witnesses.any(hit => has_patch(library, other, hit)) { return false }
+  if other_fit == last_fit { return true }
+  if is_whole(library, last.placement) { return false }
+  others = [other] + better.map(each => each.placement)
+  not has_telling_patch(library, frame, last.placement, others)
 }
 
 fn has_patch(library: Library, placement: Placement, hit: Hit) -> Bool {
@@ -97,20 +98,20 @@ fn has_patch(library: Library, placement: Placement, hit: Hit) -> Bool {
   art.shows(library.table.patches[hit.patch], hit.at.minus(placement.at))
 }
 
-// Whether the frame shows any patch of the placement, indexed or not, that the other doesn't have.
+// Whether the frame shows any patch of the placement, indexed or not, with a pixel that none of the
+// others has.
 fn has_telling_patch(
   library: Library,
   frame: Picture,
   placement: Placement,
-  other: Placement,
+  others: [Placement],
 ) -> Bool {
   drawing = library.drawings[placement.drawing]
-  other_art = library.drawings[other.drawing].art
   for y in 0..drawing.art.height {
     for x, color in drawing.art.row(y) {
       pixel = placement.at.plus(Point { x, y })
-      if color == drawing.clear or other_art.get(pixel.minus(other.at)) == color { continue }
-      if frame.get(pixel) != color { continue }
+      if color == drawing.clear or frame.get(pixel) != color { continue }
+      if others.any(other => color_at(library, other, pixel) == color) { continue }
       if is_in_shown_patch(drawing, frame, placement.at, Point { x, y }, library.table.size) {
         return true
       }
@@ -118,6 +119,10 @@ fn has_telling_patch(
   }
 
   false
+}
+
+fn color_at(library: Library, placement: Placement, pixel: Point) -> Color? {
+  library.drawings[placement.drawing].art.get(pixel.minus(placement.at))
 }
 
 // Whether a pixel of the art is in a patch that's fully painted, isn't flat and is all in the

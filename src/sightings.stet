@@ -42,11 +42,11 @@ fn judge(library: Library, frame: Picture, share: Percent, matches: [Match]) -> 
   for each in best_first(library, matches) {
     placement = each.placement
     witnesses = own_witnesses(library, coverage, each)
-    is_real = not witnesses.is_empty() and not verdict.accepted.any(rival => {
-      is_echo(library, frame, share, placement, rival.placement)
-        or ties(library, frame, each, rival)
-    })
-
+    is_real = not witnesses.is_empty()
+      and not verdict.accepted.any(
+        rival => is_echo(library, frame, share, placement, rival.placement)
+      )
+      and tied_with(library, frame, placement, verdict.accepted).is_empty()
     if is_real {
       coverage.add(library.drawings[placement.drawing], placement.at)
       verdict.accepted.push(Match { placement, witnesses })
@@ -89,16 +89,24 @@ fn with_ties(library: Library, frame: Picture, verdict: Verdict) -> List<Sightin
   accepted = verdict.accepted
   var groups = accepted.map(each => List.filled(1, each.placement))
   for other in verdict.rejected {
-    var tied = List<Int>()
-    for index, each in accepted {
-      if ties(library, frame, other, each) { tied.push(index) }
-    }
-
-    closest = tied.max_by(
-      index => overlap(library, frame, other.placement, accepted[index].placement).shared
-    )
+    closest = tied_with(library, frame, other.placement, accepted)
+      .max_by(index => overlap(library, frame, other.placement, accepted[index].placement).shared)
     if closest is some(index) { groups[index].push(other.placement) }
   }
 
   groups.map(group => Sighting { possibilities: group.sorted_by(each => listing_order(each)) })
+}
+
+fn tied_with(
+  library: Library,
+  frame: Picture,
+  placement: Placement,
+  accepted: [Match],
+) -> List<Int> {
+  var indexes = List<Int>()
+  for index in 0..accepted.size {
+    if ties(library, frame, placement, accepted[..index + 1]) { indexes.push(index) }
+  }
+
+  indexes
 }

@@ -47,6 +47,12 @@ test "a pose that leads only by flat color doesn't become a second sighting" {
   expect seen([wide, narrow], frame) == ["0@0,0|1@0,0"]
 }
 
+test "a patch of the drawing in front doesn't tip a tie" {
+  (wave, rest, crate) = ("1234567 8912345", "1234599 8912399", "67222222 45333333")
+  frame = scene([(rest, 0, 0), ("9", 0, 0), (crate, 5, 0)])
+  expect seen([wave, rest, crate], frame) == ["2@5,0", "0@0,0|1@0,0"]
+}
+
 test "a partly covered pose wins by a patch that isn't indexed" {
   (lips, teeth) = ("2341111 5671111 8921111", "2341111 5671111 8921112")
   expect seen([lips, teeth], scene([(teeth, 0, 0), ("9", 4, 0)]), 1) == ["1@0,0"]
@@ -125,13 +131,18 @@ fn pixels_shown(art: Picture, frame: Picture, at: Point) -> List<Point> {
 fn expect_all_ties_listed(seed: u64) {
   (cels, frame) = crowded_scene(seed)
   library = library_of(cels, 2)
+  var explained = List<Point>()
   for sighting in locate(library, frame, 40) {
     best = sighting.possibilities.max_by(each => fit(library, each)) else panic("it has one")
     shown = pixels_shown(library.drawings[best.drawing].art, frame, best.at)
     is_all = shown.size == library.drawings[best.drawing].painted
     bests = sighting.possibilities.filter(each => fit(library, each) == fit(library, best))
     for each in sighting.possibilities {
-      expect bests.any(one => fits_as_well(library, frame, each, one))
+      expect bests.any(one => fits_as_well(library, frame, each, one, explained))
+    }
+
+    for one in bests {
+      explained.append(pixels_shown(library.drawings[one.drawing].art, frame, one.at))
     }
 
     for drawing, other in library.drawings {
@@ -147,14 +158,23 @@ fn expect_all_ties_listed(seed: u64) {
   }
 }
 
-// Whether it shows as many pixels as the best does, or every patch of it that isn't flat.
-fn fits_as_well(library: Library, frame: Picture, each: Placement, best: Placement) -> Bool {
+// Whether it shows as many pixels as the best does, or every patch of it that isn't flat, apart
+// from the pixels that earlier sightings explain.
+fn fits_as_well(
+  library: Library,
+  frame: Picture,
+  each: Placement,
+  best: Placement,
+  explained: [Point],
+) -> Bool {
   ours = pixels_shown(library.drawings[each.drawing].art, frame, each.at)
   theirs = pixels_shown(library.drawings[best.drawing].art, frame, best.at)
   ours.size == theirs.size or theirs.all(corner => {
     patch = [point(0, 0), point(1, 0), point(0, 1), point(1, 1)].map(step => corner.plus(step))
     is_flat = Set.of(patch.map(pixel => color_at(frame, pixel.x, pixel.y))).size == 1
-    is_flat or not patch.all(pixel => theirs.has(pixel)) or patch.all(pixel => ours.has(pixel))
+    is_flat
+      or not patch.all(pixel => theirs.has(pixel))
+      or patch.all(pixel => ours.has(pixel) or explained.has(pixel))
   })
 }
 
