@@ -1,0 +1,92 @@
+#!/usr/bin/env python3
+"""Runs the built program on painted cuts, and compares its answers with what was painted."""
+import collections
+import os
+import random
+import subprocess
+import sys
+
+sys.dont_write_bytecode = True
+sys.path.insert(0, os.path.join(os.path.dirname(os.path.abspath(__file__)), "..", "example"))
+import street
+
+TIMELINE = """\
+frames  motion  drawing                                 where
+1-48    hold    street                                  at 0,0
+1-24    slide   bus                                     from 330,125 to 54,125, -12,+0 every frame
+1-12    hold    mouth_shut                              at 390,160
+1-48    cycle   walk1 x2, walk2 x2, walk3 x2, walk2 x2  from 10,135 to 240,135, +40,+0 every 8 frames
+13-33   cycle   mouth_open x3, mouth_shut x3            at 390,160
+34-42   hold    mouth_shut                              at 390,160
+37-42   slide   leaf                                    from 415,25 to 415,175, +0,+30 every frame
+43-48   hold    mouth_open or mouth_shut                at 390,160
+43-48   hold    leaf                                    at 415,205
+"""
+
+
+def run(folder, *options):
+    command = [os.environ["PROGRAM"], f"{folder}/drawings", f"{folder}/frames", *options]
+    return subprocess.run(command, check=True, stdout=subprocess.PIPE, text=True).stdout
+
+
+def sightings_in(folder):
+    """Returns each sighting's possibilities, as (frame, drawing, x, y)."""
+    sightings = collections.defaultdict(set)
+    for row in run(folder, "--sheet").splitlines()[1:]:
+        frame, _, number, name, x, y, visible, painted, _ = row.split("\t")
+        assert 2 * int(visible) >= int(painted), row
+        sightings[frame, number].add((int(frame) - 1, name, int(x), int(y)))
+    return list(sightings.values())
+
+
+def test_sample():
+    street.write_cut("sample")
+    assert run("sample") == TIMELINE, run("sample")
+
+
+def test_full_size():
+    """Frames of 1920 by 1080, and 200 unused poses that look like the walker."""
+    street.write_cut("large", frames=48, scale=4, spares=200)
+    painted = {(frame, *layer) for frame in range(48) for layer in street.layers(frame, 4)}
+    sightings = sightings_in("large")
+    assert len(sightings) == len(painted)
+    assert painted <= set().union(*sightings)
+    assert all(name.startswith("mouth") for each in sightings if len(each) > 1 for _, name, *_ in each)
+
+
+def test_crowd():
+    """Seven drawings in one palette, thrown over each other, the edges and three unlisted posts."""
+    street.write_cut("crowd", frames=0, scale=3, spares=6)
+    drawings, dice = street.paint_drawings(3, 6), random.Random(5)
+    drawings["post"] = street.post(3)
+    cast = [name for name in drawings if name not in ("street", "post")]
+    painted, plain_to_see = set(), set()
+    for frame in range(200):
+        layers = [(dice.choice(cast), dice.randrange(-60, 1260), dice.randrange(180, 480)) for _ in range(7)]
+        layers[6:6] = [("post", dice.randrange(1440), 210) for _ in range(3)]
+        layers.insert(0, ("street", 0, 0))
+        picture, owners = street.Cel(480, 270, 3), street.Cel(480, 270, 3)
+        for owner, (name, x, y) in enumerate(layers):
+            picture.lay(drawings[name], x, y)
+            for row, left, paint in drawings[name].runs:
+                owners.span(y + row, x + left, x + left + len(paint), bytes([owner]) * len(paint))
+        picture.save(f"crowd/frames/{frame + 1}.pgm")
+        for owner, (name, x, y) in enumerate(layers):
+            painted.add((frame, name, x, y))
+            area = sum(len(paint) for _, _, paint in drawings[name].runs)
+            if name != "post" and 2 * owners.pixels.count(owner) >= area:
+                plain_to_see.add((frame, name, x, y))
+
+    # Chance can still paint a whole patch of the wrong drawing, so a crowd isn't quite exact.
+    sightings = sightings_in("crowd")
+    missed = plain_to_see - set().union(*sightings)
+    false = [each for each in sightings if not each & painted]
+    print(f"{len(sightings)} sightings, {len(false)} false, {len(missed)} missed")
+    assert len(sightings) > 1000
+    assert 500 * len(false) <= len(sightings), false
+    assert 500 * len(missed) <= len(sightings), missed
+
+
+test_sample()
+test_full_size()
+test_crowd()
