@@ -1,5 +1,4 @@
 // A set of square patches, and a search for all of them at once in a picture.
-import hint
 import ./picture { Picture, Point }
 import ./rolling { PatchSize }
 
@@ -47,7 +46,6 @@ pub fn PatchTable.search(self, picture: Picture) -> List<Hit> {
   filter = @filter[..filter_words]
   rolling.each_window(picture, @size, (at, hash) => {
     if filter[filter_word(hash)] & filter_bit(hash) != 0 and last_absent != hash {
-      hint.cold_path()
       if not @look_up(picture, at, hash, edit hits) { last_absent = hash }
     }
   })
@@ -57,7 +55,6 @@ pub fn PatchTable.search(self, picture: Picture) -> List<Hit> {
 
 // Returns whether any patch has this hash. Patches can share one, so it's their pixels that decide.
 fn PatchTable.look_up(self, picture: Picture, at: Point, hash: u32, edit hits: List<Hit>) -> Bool {
-  hint.no_inline()
   numbers = @by_hash.get(hash) else return false
   for number in numbers {
     if picture.shows(@patches[number], at) { hits.push(Hit { patch: number, at }) }
