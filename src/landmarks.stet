@@ -3,7 +3,7 @@
 // A good patch has detail in both directions and is rare in its drawing, so that it seldom suggests
 // a wrong place. A good set is spread out, so that a cover is unlikely to hide all of it.
 import ./drawing { Drawing }
-import ./picture { Color, Picture, Point }
+import ./picture { Bounds, Color, Picture, Point }
 import ./rolling { PatchSize }
 
 pub type PatchCount = Int where it >= 1
@@ -11,9 +11,32 @@ pub type PatchCount = Int where it >= 1
 // The gap is the square of the distance to the nearest patch that has been chosen.
 type Candidate { at: Point, hash: u32, worth: F64, gap: F64 }
 
-// Returns the top left corners, in the drawing's art, of up to `count` patches.
-pub fn choose(drawing: Drawing, size: PatchSize, count: PatchCount) -> List<Point> {
-  var candidates = candidates_in(drawing, size), chosen = List<Point>()
+// `chosen` has the top left corners, in the drawing's art, of the patches to index. `strips` has
+// all of its patches, chosen or not: a strip is as high as a patch, and each square in it is one.
+pub data Survey { chosen: List<Point>, strips: List<Bounds> }
+
+pub fn survey(drawing: Drawing, size: PatchSize, count: PatchCount) -> Survey {
+  candidates = candidates_in(drawing, size)
+  strips = strips_of(candidates, size)
+  Survey { chosen: choose(candidates, count), strips }
+}
+
+// The candidates are in reading order.
+fn strips_of(candidates: [Candidate], size: PatchSize) -> List<Bounds> {
+  var strips = List<Bounds>()
+  for index, candidate in candidates {
+    if index > 0 and candidate.at.minus(candidates[index - 1].at) == Point { x: 1, y: 0 } {
+      strips[strips.size - 1].width += 1
+    } else {
+      strips.push(Bounds { corner: candidate.at, width: size, height: size })
+    }
+  }
+
+  strips
+}
+
+fn choose(take candidates: List<Candidate>, count: PatchCount) -> List<Point> {
+  var chosen = List<Point>()
   while chosen.size < count {
     best = candidates.find_max_by(candidate => candidate.worth * candidate.gap) else break
     at = candidates.swap_remove(best).at

@@ -2,7 +2,7 @@ import random
 import ./sketches { point, sketch, speckled }
 
 fn chosen_in(text: Str, count: PatchCount) -> List<Point> {
-  choose(Drawing.new(sketch(text), 0), 2, count)
+  survey(Drawing.new(sketch(text), 0), 2, count).chosen
 }
 
 test "a flat, thin, tiny or blank drawing has no patches" {
@@ -37,7 +37,11 @@ test "as many patches as asked for are chosen, all painted and none flat" (seed:
     }
   }
 
-  chosen = choose(drawing, size, count)
+  Survey { chosen, strips } = survey(drawing, size, count)
+  expect usable == strips.flat_map(strip => {
+    List.filled_by(strip.width - size + 1, x => strip.corner.plus(point(x, 0)))
+  })
+
   expect chosen.all(at => usable.has(at))
   expect Set.of(chosen).size == chosen.size and chosen.size == min(count, usable.size)
 }

@@ -3,7 +3,7 @@ import parallel
 import ./drawing { Drawing }
 import ./landmarks { PatchCount }
 import ./patch_table { PatchTable }
-import ./picture { Point }
+import ./picture { Bounds, Point }
 import ./rolling { PatchSize }
 
 // A place in a drawing's art.
@@ -14,14 +14,16 @@ pub type Library {
   pub readonly table: PatchTable,
   pub readonly chosen_at: List<List<Spot>>,   // For each patch, where it was chosen.
   pub readonly painted_at: List<List<Spot>>,  // For each patch, everywhere that any drawing has it.
+  pub readonly strips: List<List<Bounds>>,    // For each drawing, its patches, indexed or not.
   pub readonly unfindable: List<Size>,        // The drawings that have no patch to be found by.
 }
 
 pub fn Library.new(take drawings: List<Drawing>, size: PatchSize, count: PatchCount) -> Library {
   var table = PatchTable.new(size), chosen_at = List<List<Spot>>(), unfindable = List<Size>()
-  for drawing, corners in parallel.map(drawings, each => landmarks.choose(each, size, count)) {
-    if corners.is_empty() { unfindable.push(drawing) }
-    for at in corners {
+  surveys = parallel.map(drawings, each => landmarks.survey(each, size, count))
+  for drawing, survey in surveys {
+    if survey.chosen.is_empty() { unfindable.push(drawing) }
+    for at in survey.chosen {
       patch = table.add(drawings[drawing].art.crop(at, size, size))
       if patch == chosen_at.size { chosen_at.push([]) }
       chosen_at[patch].push(Spot { drawing, at })
@@ -33,7 +35,8 @@ pub fn Library.new(take drawings: List<Drawing>, size: PatchSize, count: PatchCo
     for hit in hits { painted_at[hit.patch].push(Spot { drawing, at: hit.at }) }
   }
 
-  Library { drawings, table, chosen_at, painted_at, unfindable }
+  strips = surveys.map(survey => survey.strips)
+  Library { drawings, table, chosen_at, painted_at, strips, unfindable }
 }
 
 // Returns where a drawing's whole cel begins, if its art begins at `at`.

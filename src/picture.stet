@@ -24,6 +24,16 @@ pub fn Point.plus(self, other: Point) -> Point { Point { x: @x + other.x, y: @y 
 pub fn Point.minus(self, other: Point) -> Point { Point { x: @x - other.x, y: @y - other.y } }
 pub fn Point.length_squared(self) -> Int { @x * @x + @y * @y }
 
+pub data Bounds { corner: Point, width: Size, height: Size }
+
+// Returns the area that both cover as a share of the area that either does, from 0 to 1.
+pub fn Bounds.overlap(self, other: Bounds) -> F64 {
+  width = min(@corner.x + @width, other.corner.x + other.width) - max(@corner.x, other.corner.x)
+  height = min(@corner.y + @height, other.corner.y + other.height) - max(@corner.y, other.corner.y)
+  if width <= 0 or height <= 0 { return 0.0 }
+  F64(width * height) / F64(@width * @height + other.width * other.height - width * height)
+}
+
 // Returns none outside the picture.
 pub fn Picture.get(self, at: Point) -> Color? {
   if 0 <= at.x < @width and 0 <= at.y < @height { @row(at.y)[at.x] } else { none }
@@ -43,12 +53,18 @@ pub fn Picture.crop(self, corner: Point, width: Side, height: Side) -> Picture {
 
 // Whether all of the patch is in this picture, with its top left corner at `at`.
 pub fn Picture.shows(self, patch: Picture, at: Point) -> Bool {
-  if not (0 <= at.x <= @width - patch.width and 0 <= at.y <= @height - patch.height) {
-    return false
-  }
+  whole = Bounds { corner: Point { x: 0, y: 0 }, width: patch.width, height: patch.height }
+  @shows_part(patch, whole, at)
+}
 
-  for y in 0..patch.height {
-    if @row(at.y + y)[at.x..at.x + patch.width] != patch.row(y) { return false }
+// Whether this picture shows one part of the art, when the art's top left corner is at `at`.
+pub fn Picture.shows_part(self, art: Picture, part: Bounds, at: Point) -> Bool {
+  (from, to) = (part.corner, at.plus(part.corner))
+  if not (0 <= to.x <= @width - part.width and 0 <= to.y <= @height - part.height) { return false }
+
+  for y in 0..part.height {
+    seen = @row(to.y + y)[to.x..to.x + part.width]
+    if seen != art.row(from.y + y)[from.x..from.x + part.width] { return false }
   }
 
   true

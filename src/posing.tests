@@ -1,5 +1,6 @@
 // Ways for tests to make poses.
-import ./poses { Bounds, Choice, Pose }
+import ./picture { Bounds }
+import ./poses { Choice, Pose }
 import ./sketches { point }
 
 // A drawing of 10 by 10, on a cel with no margin.

@@ -1,11 +1,9 @@
 // Compares two placements that lay claim to the same part of a frame.
-import ./drawing { Drawing, Percent }
-import ./landmarks
+import ./drawing { Percent }
 import ./library { Library }
 import ./patch_table { Hit }
-import ./picture { Color, Picture, Point }
+import ./picture { Bounds, Color, Picture, Point }
 import ./placements { Match, Placement }
-import ./rolling { PatchSize }
 
 // Of the pixels that a rival shows, how many a placement shows too, and how many it paints
 // otherwise.
@@ -73,6 +71,12 @@ pub fn is_whole(library: Library, placement: Placement) -> Bool {
   placement.visible == library.drawings[placement.drawing].painted
 }
 
+// Returns the rectangle that the placement's paint fills.
+pub fn bounds(library: Library, placement: Placement) -> Bounds {
+  art = library.drawings[placement.drawing].art
+  Bounds { corner: placement.at, width: art.width, height: art.height }
+}
+
 // Whether a match fits as well as the last of the accepted ones, on the same part of the frame.
 //
 // The counts needn't be equal. Every cover has an outline, and a few of its pixels will fall on the
@@ -82,6 +86,7 @@ pub fn ties(library: Library, frame: Picture, other: Placement, accepted: [Match
   require accepted.size > 0
 
   (last, better) = (accepted[accepted.size - 1], accepted[..accepted.size - 1])
+  if bounds(library, other).overlap(bounds(library, last.placement)) == 0.0 { return false }
   (other_fit, last_fit) = (fit(library, other), fit(library, last.placement))
 
   // If it has the better count, it was ruled out before this one was judged.
@@ -106,13 +111,14 @@ fn has_telling_patch(
   placement: Placement,
   others: [Placement],
 ) -> Bool {
-  drawing = library.drawings[placement.drawing]
-  for y in 0..drawing.art.height {
-    for x, color in drawing.art.row(y) {
-      pixel = placement.at.plus(Point { x, y })
-      if color == drawing.clear or frame.get(pixel) != color { continue }
-      if others.any(other => color_at(library, other, pixel) == color) { continue }
-      if is_in_shown_patch(drawing, frame, placement.at, Point { x, y }, library.table.size) {
+  (art, size) = (library.drawings[placement.drawing].art, library.table.size)
+  for strip in library.strips[placement.drawing] {
+    // Poses that tie have most strips in common, and those needn't be taken a patch at a time.
+    if others.any(other => has_part(library, other, placement, strip)) { continue }
+    for x in 0..=strip.width - size {
+      patch = Bounds { corner: strip.corner.plus(Point { x, y: 0 }), width: size, height: size }
+      if frame.shows_part(art, patch, placement.at)
+          and not is_explained(library, frame, placement.at.plus(patch.corner), others) {
         return true
       }
     }
@@ -121,27 +127,26 @@ fn has_telling_patch(
   false
 }
 
-fn color_at(library: Library, placement: Placement, pixel: Point) -> Color? {
-  library.drawings[placement.drawing].art.get(pixel.minus(placement.at))
+// Whether a rival paints the same as the placement does in this part of the placement's art.
+fn has_part(library: Library, rival: Placement, placement: Placement, part: Bounds) -> Bool {
+  (ours, theirs) = (library.drawings[placement.drawing].art, library.drawings[rival.drawing].art)
+  theirs.shows_part(ours, part, placement.at.minus(rival.at))
 }
 
-// Whether a pixel of the art is in a patch that's fully painted, isn't flat and is all in the
-// frame.
-fn is_in_shown_patch(
-  drawing: Drawing,
-  frame: Picture,
-  at: Point,
-  pixel: Point,
-  size: PatchSize,
-) -> Bool {
-  art = drawing.art
-  for y in max(0, pixel.y - size + 1)..=min(pixel.y, art.height - size) {
-    for x in max(0, pixel.x - size + 1)..=min(pixel.x, art.width - size) {
-      corner = Point { x, y }
-      if landmarks.detail(art, corner, size, drawing.clear) is none { continue }
-      if frame.shows(art.crop(corner, size, size), at.plus(corner)) { return true }
+// Whether the placements, between them, have every pixel of the frame's patch at this corner.
+fn is_explained(library: Library, frame: Picture, corner: Point, placements: [Placement]) -> Bool {
+  for y in corner.y..corner.y + library.table.size {
+    for x in corner.x..corner.x + library.table.size {
+      color = frame.row(y)[x]
+      if not placements.any(each => color_at(library, each, Point { x, y }) == color) {
+        return false
+      }
     }
   }
 
-  false
+  true
+}
+
+fn color_at(library: Library, placement: Placement, pixel: Point) -> Color? {
+  library.drawings[placement.drawing].art.get(pixel.minus(placement.at))
 }

@@ -87,6 +87,19 @@ def test_crowd():
     assert 500 * len(missed) <= len(sightings), missed
 
 
+def test_horizon():
+    """Sky over sea passes the check at over 1,000 places, and each is weighed against the right one."""
+    for part in ("drawings", "frames"):
+        os.makedirs(f"horizon/{part}")
+    picture = street.Cel(480, 270, 4, street.SKY)
+    picture.lay(street.Cel(480, 135, 4, street.GLASS), 0, 540)
+    picture.save("horizon/drawings/sea.pgm")
+    picture.lay(street.post(4), 900, 200)
+    picture.save("horizon/frames/1.pgm")
+    assert sightings_in("horizon") == [{(0, "sea", 0, 0)}]
+
+
 test_sample()
 test_full_size()
 test_crowd()
+test_horizon()
