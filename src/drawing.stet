@@ -21,6 +21,8 @@ pub fn Drawing.new(cel: Picture, clear: Color) -> Drawing {
 // at `at`. Returns none if that's less than the share. What's outside the frame counts as hidden.
 pub simd fn Drawing.check(self, frame: Picture, at: Point, share: Percent) -> Size? {
   needed = (@painted * share).ceil_div(100)
+  if @area_inside(frame, at) < needed { return none }
+
   var visible: Size = 0, unchecked = @painted
   for y in 0..@art.height {
     visible += @visible_in_row(frame, at, y)
@@ -29,6 +31,14 @@ pub simd fn Drawing.check(self, frame: Picture, at: Point, share: Percent) -> Si
   }
 
   visible
+}
+
+// A repeating pattern suggests a great many placements, and most hang too far off the frame to
+// pass.
+fn Drawing.area_inside(self, frame: Picture, at: Point) -> Int {
+  width = min(@art.width, frame.width - at.x) - max(0, -at.x)
+  height = min(@art.height, frame.height - at.y) - max(0, -at.y)
+  if width > 0 and height > 0 { width * height } else { 0 }
 }
 
 inline fn Drawing.visible_in_row(self, frame: Picture, at: Point, y: Int) -> Side {

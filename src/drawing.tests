@@ -27,6 +27,8 @@ test "what's outside the frame is hidden" {
   drawing = Drawing.new(sketch("12 34"), 0)
   expect drawing.check(sketch("4"), point(-1, -1), 25) == 1
   expect drawing.check(sketch("4"), point(-1, -1), 26) is none
+  expect drawing.check(sketch("91 93"), point(1, 0), 50) == 2
+  expect drawing.check(sketch("91 93"), each(point(2, 0), point(-3, -3)), 1) is none
 }
 
 test "the check agrees with a plain count" (seed: u64, share: Percent) {
