@@ -33,10 +33,10 @@ fn refusal(message: Str) -> CommandResult {
 test "the timeline is printed unless the sheet is asked for" with scenarios {
   with_cut(() => {
     expect run_command("cels cut --patch-size 2").stdout.lines() == [
-      "frames  motion  drawing             where",
-      "1       hold    open                at 1,0",
-      "2       hold    shut                at 1,-1",
-      "3       hold    open or shut@-1,-1  at 0,0",
+      "frames  motion  where    drawing",
+      "1       hold    at 1,0   open",
+      "2       hold    at 1,-1  shut",
+      "3       hold    at 0,0   open or shut@-1,-1",
     ]
   })
 }

@@ -7,7 +7,10 @@ import ./tracks { Exposure }
 
 pub fn text(passages: [Passage], titles: [Text]) -> Text {
   if passages.is_empty() { return "No drawing was found in any frame.\n" }
-  var rows: List<List<Text>> = [["frames", "motion", "drawing", "where"]]
+
+  // The drawings come last, since one long cycle would otherwise push every row's place out of
+  // view.
+  var rows: List<List<Text>> = [["frames", "motion", "where", "drawing"]]
   for passage in passages { rows.push(row(passage, titles)) }
   unicode.format_table(rows, [])
 }
@@ -18,9 +21,9 @@ fn row(passage: Passage, titles: [Text]) -> List<Text> {
   frames = if first == last { "{first}" } else { "{first}-{last}" }
   drawing = name(exposures[0].pose.look, titles)
   match passage.motion {
-    :hold => [frames, "hold", drawing, path(exposures, 1)]
-    :slide => [frames, "slide", drawing, path(exposures, 1)]
-    :cycle(period) => [frames, "cycle", round(exposures[..period], titles), path(exposures, period)]
+    :hold => [frames, "hold", path(exposures, 1), drawing]
+    :slide => [frames, "slide", path(exposures, 1), drawing]
+    :cycle(period) => [frames, "cycle", path(exposures, period), round(exposures[..period], titles)]
   }
 }
 

@@ -14,25 +14,25 @@ fn rows_of(frames: [List<Pose>]) -> List<Text> {
 fn described(frames: Str) -> Text { rows_of(cut(frames)).join("\n") }
 
 test described {
-  "- A4 A4"        => "2-3|hold|a|at 4,0"
-  "A-4"            => "1|hold|a|at -4,0"
-  "A0 A3 A6"       => "1-3|slide|a|from 0,0 to 6,0, +3,+0 every frame"
-  "A6 A6 A3 A3 A0" => "1-5|slide|a|from 6,0 to 0,0, -3,+0 every 2 frames"
-  "A0 A3 A7"       => "1-3|slide|a|from 0,0 to 7,0, unevenly"
-  "A0 A1 A1 A2"    => "1-4|slide|a|from 0,0 to 2,0, unevenly"
-  "A A B A A B"    => "1-6|cycle|a x2, b x1|at 0,0"
-  "A0 B1 A4 B5"    => "1-4|cycle|a x1, b x1|from 0,0 to 5,0, +4,+0 every 2 frames"
-  "A0 B1 A4 B6"    => "1-4|cycle|a x1, b x1|from 0,0 to 6,0, unevenly"
-  "A0 A1 A0 A1"    => "1-4|cycle|a x2|back at 0,0 every 2 frames"
+  "- A4 A4"        => "2-3|hold|at 4,0|a"
+  "A-4"            => "1|hold|at -4,0|a"
+  "A0 A3 A6"       => "1-3|slide|from 0,0 to 6,0, +3,+0 every frame|a"
+  "A6 A6 A3 A3 A0" => "1-5|slide|from 6,0 to 0,0, -3,+0 every 2 frames|a"
+  "A0 A3 A7"       => "1-3|slide|from 0,0 to 7,0, unevenly|a"
+  "A0 A1 A1 A2"    => "1-4|slide|from 0,0 to 2,0, unevenly|a"
+  "A A B A A B"    => "1-6|cycle|at 0,0|a x2, b x1"
+  "A0 B1 A4 B5"    => "1-4|cycle|from 0,0 to 5,0, +4,+0 every 2 frames|a x1, b x1"
+  "A0 B1 A4 B6"    => "1-4|cycle|from 0,0 to 6,0, unevenly|a x1, b x1"
+  "A0 A1 A0 A1"    => "1-4|cycle|back at 0,0 every 2 frames|a x2"
 }
 
 test "every possibility is named" {
   var either = pose(0, 0)
   either.look.push(Choice { drawing: 1, offset: point(0, 0) })
   expect rows_of([[either], [pose(2, 0)], [either], [pose(2, 0)]])
-    == ["1-4|cycle|(a or b) x1, c x1|at 0,0"]
+    == ["1-4|cycle|at 0,0|(a or b) x1, c x1"]
   either.look.push(Choice { drawing: 0, offset: point(2, -1) })
-  expect rows_of([[either]]) == ["1|hold|a or b or a@+2,-1|at 0,0"]
+  expect rows_of([[either]]) == ["1|hold|at 0,0|a or b or a@+2,-1"]
 }
 
 test "an empty timeline says so" {

@@ -11,16 +11,16 @@ sys.path.insert(0, os.path.join(os.path.dirname(os.path.abspath(__file__)), ".."
 import street
 
 TIMELINE = """\
-frames  motion  drawing                                 where
-1-48    hold    street                                  at 0,0
-1-24    slide   bus                                     from 330,125 to 54,125, -12,+0 every frame
-1-12    hold    mouth_shut                              at 390,160
-1-48    cycle   walk1 x2, walk2 x2, walk3 x2, walk2 x2  from 10,135 to 240,135, +40,+0 every 8 frames
-13-33   cycle   mouth_open x3, mouth_shut x3            at 390,160
-34-42   hold    mouth_shut                              at 390,160
-37-42   slide   leaf                                    from 415,25 to 415,175, +0,+30 every frame
-43-48   hold    mouth_open or mouth_shut                at 390,160
-43-48   hold    leaf                                    at 415,205
+frames  motion  where                                          drawing
+1-48    hold    at 0,0                                         street
+1-24    slide   from 330,125 to 54,125, -12,+0 every frame     bus
+1-12    hold    at 390,160                                     mouth_shut
+1-48    cycle   from 10,135 to 240,135, +40,+0 every 8 frames  walk1 x2, walk2 x2, walk3 x2, walk2 x2
+13-33   cycle   at 390,160                                     mouth_open x3, mouth_shut x3
+34-42   hold    at 390,160                                     mouth_shut
+37-42   slide   from 415,25 to 415,175, +0,+30 every frame     leaf
+43-48   hold    at 390,160                                     mouth_open or mouth_shut
+43-48   hold    at 415,205                                     leaf
 """
 
 
