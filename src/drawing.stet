@@ -1,5 +1,5 @@
 // A drawing on clear cel, and the pixel-by-pixel check of how much of it a frame shows.
-import ./picture { Color, Picture, Point, Side }
+import ./picture { Color, Picture, Point, Side, origin }
 
 pub type Percent = Int where 1 <= it <= 100
 
@@ -73,9 +73,7 @@ fn trim(cel: Picture, clear: Color) -> (Point, Picture) {
     (top, bottom) = (min(top, y), y + 1)
   }
 
-  if bottom == 0 {
-    return (Point { x: 0, y: 0 }, Picture { width: 0, height: 0, pixels: [] })
-  }
+  if bottom == 0 { return (origin, Picture { width: 0, height: 0, pixels: [] }) }
 
   corner = Point { x: left, y: top }
   (corner, cel.crop(corner, right - left, bottom - top))

@@ -16,6 +16,8 @@ type Candidate { at: Point, hash: u32, worth: F64, gap: F64 }
 pub data Survey { chosen: List<Point>, strips: List<Bounds> }
 
 pub fn survey(drawing: Drawing, size: PatchSize, count: PatchCount) -> Survey {
+  claim every at in result.chosen { not drawing.art.is_flat_at(at, size) }
+
   candidates = candidates_in(drawing, size)
   strips = strips_of(candidates, size)
   Survey { chosen: choose(candidates, count), strips }
@@ -52,6 +54,8 @@ fn choose(take candidates: List<Candidate>, count: PatchCount) -> List<Point> {
 }
 
 fn candidates_in(drawing: Drawing, size: PatchSize) -> List<Candidate> {
+  claim every candidate in result { not drawing.art.is_flat_at(candidate.at, size) }
+
   art = drawing.art
   if art.width < size or art.height < size { return [] }
 
@@ -75,7 +79,9 @@ fn candidates_in(drawing: Drawing, size: PatchSize) -> List<Candidate> {
 
 // Rates a window by the changes of color in whichever direction has fewer, so a straight edge gets
 // the least. Returns none if it's flat, or has a clear pixel, where a frame could show anything.
-pub fn detail(art: Picture, at: Point, size: PatchSize, clear: Color) -> Int? {
+fn detail(art: Picture, at: Point, size: PatchSize, clear: Color) -> Int? {
+  claim if art.is_flat_at(at, size) { result is none }
+
   var across = 0, down = 0
   for y in at.y..at.y + size {
     row = art.row(y)[at.x..at.x + size]

@@ -3,7 +3,7 @@ import parallel
 import ./drawing { Drawing }
 import ./landmarks { PatchCount }
 import ./patch_table { PatchTable }
-import ./picture { Bounds, Point }
+import ./picture { Bounds, Picture, Point, origin }
 import ./rolling { PatchSize }
 
 // A place in a drawing's art.
@@ -17,14 +17,24 @@ pub type Library {
   pub readonly strips: List<List<Bounds>>,    // For each drawing, its patches, indexed or not.
   pub readonly unfindable: List<Size>,        // The drawings that have no patch to be found by.
 }
+  // No patch of one flat color is ever searched for, so none can count as evidence.
+  claim has_no_flat_patch(@table)
+
+spec fn has_no_flat_patch(table: PatchTable) -> Bool {
+  every patch in table.patches { not patch.is_flat_at(origin, table.size) }
+}
 
 pub fn Library.new(take drawings: List<Drawing>, size: PatchSize, count: PatchCount) -> Library {
   var table = PatchTable.new(size), chosen_at = List<List<Spot>>(), unfindable = List<Size>()
   surveys = parallel.map(drawings, each => landmarks.survey(each, size, count))
   for drawing, survey in surveys {
+    invariant table.size == size and has_no_flat_patch(table)
+
     if survey.chosen.is_empty() { unfindable.push(drawing) }
     for at in survey.chosen {
-      patch = table.add(drawings[drawing].art.crop(at, size, size))
+      invariant table.size == size and has_no_flat_patch(table)
+
+      patch = table.add(patch_at(drawings[drawing].art, at, size))
       if patch == chosen_at.size { chosen_at.push([]) }
       chosen_at[patch].push(Spot { drawing, at })
     }
@@ -37,6 +47,12 @@ pub fn Library.new(take drawings: List<Drawing>, size: PatchSize, count: PatchCo
 
   strips = surveys.map(survey => survey.strips)
   Library { drawings, table, chosen_at, painted_at, strips, unfindable }
+}
+
+fn patch_at(art: Picture, at: Point, size: PatchSize) -> Picture {
+  claim if result.is_flat_at(origin, size) { art.is_flat_at(at, size) }
+
+  art.crop(at, size, size)
 }
 
 // Returns where a drawing's whole cel begins, if its art begins at `at`.

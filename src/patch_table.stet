@@ -24,6 +24,7 @@ pub fn PatchTable.new(size: PatchSize) -> PatchTable {
 // Returns the patch's number, which is an earlier one's if they have the same pixels.
 pub fn PatchTable.add(edit self, take patch: Picture) -> Size {
   require patch.width == @size, patch.height == @size
+  claim every each in @patches { each == old patch or (old @patches).has(each) }
 
   hash = rolling.hash_of(patch)
   edit numbers = @by_hash.get_or_insert(hash, [])

@@ -13,12 +13,29 @@ pub data Picture { width: Side, height: Side, pixels: List<Color> }
 pub inline fn Picture.row(self, y: Int) -> [Color] {
   require 0 <= y < @height
   claim result.size == @width
+  claim every x in 0..@width { @color_at(x, y) == result[x] }
 
   @pixels[y * @width..(y + 1) * @width]
 }
 
+// What claims mean by a pixel. It's none outside the picture.
+pub spec fn Picture.color_at(self, x: Int, y: Int) -> Color? {
+  if 0 <= x < @width and 0 <= y < @height { @pixels.get(y * @width + x) } else { none }
+}
+
+// Whether the square with this top left corner is all of one color.
+pub spec fn Picture.is_flat_at(self, corner: Point, size: Int) -> Bool {
+  every y in 0..size {
+    every x in 0..size {
+      @color_at(corner.x + x, corner.y + y) == @color_at(corner.x, corner.y)
+    }
+  }
+}
+
 // x grows to the right, and y downward.
 pub data Point { x: Int, y: Int }
+
+pub const origin = Point { x: 0, y: 0 }
 
 pub fn Point.plus(self, other: Point) -> Point { Point { x: @x + other.x, y: @y + other.y } }
 pub fn Point.minus(self, other: Point) -> Point { Point { x: @x - other.x, y: @y - other.y } }
@@ -41,6 +58,12 @@ pub fn Picture.get(self, at: Point) -> Color? {
 
 pub fn Picture.crop(self, corner: Point, width: Side, height: Side) -> Picture {
   require 0 <= corner.x <= @width - width, 0 <= corner.y <= @height - height
+  claim result.width == width and result.height == height
+  claim every y in 0..height {
+    every x in 0..width {
+      result.color_at(x, y) == @color_at(corner.x + x, corner.y + y)
+    }
+  }
 
   var pixels = List<Color>()
   pixels.reserve(width * height)
@@ -53,7 +76,7 @@ pub fn Picture.crop(self, corner: Point, width: Side, height: Side) -> Picture {
 
 // Whether all of the patch is in this picture, with its top left corner at `at`.
 pub fn Picture.shows(self, patch: Picture, at: Point) -> Bool {
-  whole = Bounds { corner: Point { x: 0, y: 0 }, width: patch.width, height: patch.height }
+  whole = Bounds { corner: origin, width: patch.width, height: patch.height }
   @shows_part(patch, whole, at)
 }
 
