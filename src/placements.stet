@@ -10,6 +10,27 @@ pub data Placement { drawing: Size, at: Point, visible: Size }
 // A placement that has passed the check, and the patches that suggested it.
 pub data Match { placement: Placement, witnesses: List<Hit> }
 
+// Whether the count is what the frame really shows of the drawing, and meets the share.
+pub spec fn is_verified(
+  library: Library,
+  frame: Picture,
+  share: Percent,
+  placement: Placement,
+) -> Bool {
+  drawing = library.drawings.get(placement.drawing) else return false
+  placement.visible == drawing.shown(frame, placement.at)
+    and 100 * placement.visible >= share * drawing.painted
+}
+
+pub spec fn are_verified(
+  library: Library,
+  frame: Picture,
+  share: Percent,
+  matches: [Match],
+) -> Bool {
+  every each in matches { is_verified(library, frame, share, each.placement) }
+}
+
 pub type Matches {
   pub readonly passed: List<Match>,
   // Each drawing and position that has been checked, and where it is in `passed` if it did pass.
@@ -18,6 +39,8 @@ pub type Matches {
 
 // Checks each placement that a drawing's own patches suggest.
 pub fn Matches.find(library: Library, frame: Picture, share: Percent) -> Matches {
+  claim are_verified(library, frame, share, result.passed)
+
   var matches = Matches { passed: [], checked: Map() }
   for hit in library.table.search(frame) {
     for spot in library.chosen_at[hit.patch] { matches.consider(library, frame, share, hit, spot) }
@@ -35,6 +58,10 @@ pub fn Matches.add_look_alikes(
   share: Percent,
   hit: Hit,
 ) {
+  claim if are_verified(library, frame, share, old @passed) {
+    are_verified(library, frame, share, @passed)
+  }
+
   for spot in library.painted_at[hit.patch] { @consider(library, frame, share, hit, spot) }
 }
 
@@ -47,6 +74,10 @@ fn Matches.consider(
   hit: Hit,
   spot: Spot,
 ) {
+  claim if are_verified(library, frame, share, old @passed) {
+    are_verified(library, frame, share, @passed)
+  }
+
   at = hit.at.minus(spot.at)
   if @checked.get((spot.drawing, at)) is some(outcome) {
     if outcome is some(index) { @passed[index].witnesses.push(hit) }

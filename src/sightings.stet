@@ -9,7 +9,7 @@ import ./drawing { Percent }
 import ./library { Library }
 import ./patch_table { Hit }
 import ./picture { Picture }
-import ./placements { Match, Matches, Placement }
+import ./placements { Match, Matches, Placement, are_verified, is_verified }
 import ./rivals { fit, is_echo, is_whole, overlap, ties }
 
 // One thing in a frame. It has several possibilities if they fit equally well.
@@ -19,12 +19,18 @@ pub fn Sighting.first(self) -> Placement { @possibilities[0] }
 
 // Returns what the frame shows, with the best fit first.
 pub fn locate(library: Library, frame: Picture, share: Percent) -> List<Sighting> {
+  claim every sighting in result {
+    every each in sighting.possibilities { is_verified(library, frame, share, each) }
+  }
+
   var matches = Matches.find(library, frame, share), followed = Set<Hit>()
 
   // A drawing whose own patches are all covered may still fit as well as one that was accepted, or
   // better. If so it has that one's patches too, so each of those is followed as a lead. The
   // drawings that turn up can change the verdict, and then there may be new leads.
   loop {
+    invariant are_verified(library, frame, share, matches.passed)
+
     verdict = judge(library, frame, share, matches.passed)
     leads = verdict.accepted.flat_map(each => each.witnesses).filter(hit => not followed.has(hit))
     if leads.is_empty() { return with_ties(library, frame, verdict) }
@@ -37,7 +43,20 @@ pub fn locate(library: Library, frame: Picture, share: Percent) -> List<Sighting
 // An accepted match keeps only its own witnesses.
 type Verdict { accepted: List<Match>, rejected: List<Match> }
 
+spec fn Verdict.has(self, placement: Placement) -> Bool {
+  is_among(placement, @accepted) or is_among(placement, @rejected)
+}
+
+spec fn is_among(placement: Placement, matches: [Match]) -> Bool {
+  any each in matches { each.placement == placement }
+}
+
 fn judge(library: Library, frame: Picture, share: Percent, matches: [Match]) -> Verdict {
+  claim if are_verified(library, frame, share, matches) {
+    are_verified(library, frame, share, result.accepted)
+      and are_verified(library, frame, share, result.rejected)
+  }
+
   var verdict = Verdict { accepted: [], rejected: [] }, coverage = Coverage.new(frame)
   for each in best_first(library, matches) {
     placement = each.placement
@@ -86,9 +105,17 @@ fn own_witnesses(library: Library, coverage: Coverage, each: Match) -> List<Hit>
 // Lists each rejected match beside an accepted one that it ties with. If there are several, it's
 // the one that shows most of the same pixels.
 fn with_ties(library: Library, frame: Picture, verdict: Verdict) -> List<Sighting> {
+  claim every sighting in result {
+    every each in sighting.possibilities { verdict.has(each) }
+  }
+
   accepted = verdict.accepted
   var groups = accepted.map(each => List.filled(1, each.placement))
   for other in verdict.rejected {
+    invariant every group in groups {
+      every each in group { verdict.has(each) }
+    }
+
     closest = tied_with(library, frame, other.placement, accepted)
       .max_by(index => overlap(library, frame, other.placement, accepted[index].placement).shared)
     if closest is some(index) { groups[index].push(other.placement) }
