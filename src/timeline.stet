@@ -11,14 +11,35 @@ pub type Motion = hold | slide | cycle(period: Size)
 // One line of the timeline. It keeps its exposures, so naming the motion loses nothing.
 pub data Passage { motion: Motion, exposures: List<Exposure> } where exposures.size > 0
 
+// Whether the first `count` exposures deserve this name.
+spec fn is_motion(motion: Motion, exposures: [Exposure], count: Int) -> Bool {
+  count <= exposures.size and match motion {
+    :hold => count == 1
+    :slide => count >= 3 and repeats_looks(exposures, count, 1)
+    :cycle(period) =>
+      period >= 2 and count >= 2 * period and repeats_looks(exposures, count, period)
+  }
+}
+
+spec fn repeats_looks(exposures: [Exposure], count: Int, period: Int) -> Bool {
+  0 <= period <= count <= exposures.size
+    and every i in period..count { exposures[i].pose.look == exposures[i - period].pose.look }
+}
+
 // Returns the passages in the order that they begin.
 pub fn of(tracks: [Track]) -> List<Passage> {
   tracks.flat_map(track => divide(track)).sorted_by(passage => passage.exposures[0].start)
 }
 
 fn divide(track: [Exposure]) -> List<Passage> {
+  claim result.flat_map(passage => passage.exposures) == track
+  claim every each in result { is_motion(each.motion, each.exposures, each.exposures.size) }
+
   var passages = List<Passage>(), done: Size = 0
   while done < track.size {
+    invariant done <= track.size
+      and passages.flat_map(passage => passage.exposures) == track[..done]
+
     (motion, count) = longest_motion(track[done..])
     passages.push(Passage { motion, exposures: track[done..done + count] })
     done += count
@@ -31,6 +52,7 @@ fn divide(track: [Exposure]) -> List<Passage> {
 // that cover as many, it's the one with the shortest round.
 fn longest_motion(rest: [Exposure]) -> (Motion, Size) {
   require rest.size > 0
+  claim is_motion(result.0, rest, result.1)
 
   var motion = Motion.hold, count: Size = 1
   sliding = slide_size(rest)
@@ -51,6 +73,7 @@ fn longest_motion(rest: [Exposure]) -> (Motion, Size) {
 // moves a pixel every 2.5 frames, say, so its exposures may differ in length by a frame.
 fn slide_size(rest: [Exposure]) -> Size {
   require rest.size > 0
+  claim repeats_looks(rest, result, 1)
 
   first = rest[0]
   var shortest = first.length, longest = first.length
@@ -74,6 +97,7 @@ fn turns_back(start: Point, last: Point, next: Point) -> Bool {
 // Counts the first round, and the exposures after it that repeat those of the round before.
 fn cycle_size(rest: [Exposure], period: Size, in_place: Bool) -> Size {
   require period <= rest.size
+  claim repeats_looks(rest, result, period)
 
   for i in period..rest.size {
     (earlier, next) = (rest[i - period], rest[i])
