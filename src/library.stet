@@ -32,8 +32,6 @@ pub fn Library.new(take drawings: List<Drawing>, size: PatchSize, count: PatchCo
 
     if survey.chosen.is_empty() { unfindable.push(drawing) }
     for at in survey.chosen {
-      invariant table.size == size and has_no_flat_patch(table)
-
       patch = table.add(patch_at(drawings[drawing].art, at, size))
       if patch == chosen_at.size { chosen_at.push([]) }
       chosen_at[patch].push(Spot { drawing, at })

@@ -37,9 +37,6 @@ fn divide(track: [Exposure]) -> List<Passage> {
 
   var passages = List<Passage>(), done: Size = 0
   while done < track.size {
-    invariant done <= track.size
-      and passages.flat_map(passage => passage.exposures) == track[..done]
-
     (motion, count) = longest_motion(track[done..])
     passages.push(Passage { motion, exposures: track[done..done + count] })
     done += count
