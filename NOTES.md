@@ -22,3 +22,19 @@
 5. The timeline says just what the frames show: each sighting is in exactly one line, and a hold,
    a slide or a cycle is only called that if it is one.
 6. A damaged file is refused by name, and never turned into a wrong or partial sheet.
+
+## Other rules
+- Frames are numbered from 1 in the order of their names, with `f2` before `f10`. A gap in the names'
+  numbers leaves no gap in the timeline. The sheet gives each frame's file.
+- Hidden files, and those that don't end in `.pgm`, are ignored. A link that leads out of its folder
+  is refused.
+- A patch has to be fully painted, so line art with no fill can't be found.
+- A slide is one drawing in three or more places, on a beat that varies by at most a frame. It ends
+  where it rests or turns back.
+- A cycle takes two full rounds with the same timing. It may travel, and may stop partway through a
+  later round. One drawing that keeps returning to the same places is a cycle too.
+- Anything else is a hold, even if it lasts for one frame. A frame in which a figure isn't found
+  ends its line.
+- `a or b@+2,-1` means that b's cel would lie 2 pixels to the right of a's, and 1 above it.
+- In the sheet, the possibilities of one sighting share its number, and a frame with no sighting has
+  a row that says `nothing`.
