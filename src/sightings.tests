@@ -1,5 +1,8 @@
+import random
 import ./picture { Point }
-import ./sketches { color_at, crowded_scene, library_of, paint, point, sketch }
+import ./drawing { Drawing }
+import ./plain { Settings }
+import ./sketches { color_at, crowded_scene, library_of, paint, painted_scene, point, sketch }
 
 const mouth_open = "123456 718191 234567 811118"
 const mouth_shut = "123456 718191 234567 812218"
@@ -230,4 +233,26 @@ test "a placement is listed, unless ones that fit as well explain it or rule it 
       expect patch.size == 4 and patch.all(pixel => explained.has(pixel))
     }
   }
+}
+
+fn expect_plain_answer(cels: [Picture], frame: Picture, settings: Settings) {
+  drawings = cels.map(cel => Drawing.new(cel, settings.clear))
+  library = Library.new(drawings, settings.size, settings.count)
+  found = locate(library, frame, settings.share).map(sighting => sighting.possibilities)
+  expect found == plain.locate(cels, frame, settings)
+}
+
+type Few = Int where 1 <= it <= 8
+
+test "a crowded scene gets the plain version's answer" (seed: u64, share: Percent, count: Few) {
+  (cels, frame) = crowded_scene(seed)
+  expect_plain_answer(cels, frame, Settings { clear: 0, size: 2, count, share })
+}
+
+test "a painted scene gets the plain version's answer" (seed: u64) {
+  set_time_limit(120s)
+  (cels, frame) = painted_scene(seed)
+  var rng = random.new(seed)
+  (size, count, share) = (2 + rng.below(9), 1 + rng.below(12), 10 + rng.below(50))
+  expect_plain_answer(cels, frame, Settings { clear: 0, size, count, share })
 }

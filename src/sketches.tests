@@ -70,3 +70,71 @@ pub fn crowded_scene(seed: u64) -> (List<Picture>, Picture) {
 
   (cels, frame)
 }
+
+// Paints an outlined oval, whose colors are `line` and `fill`.
+fn oval(width: Int, height: Int, line: Color, fill: Color) -> Picture {
+  pixels = List.filled_by(width * height, i => {
+    x = F64(2 * (i % width) + 1 - width) / F64(width)
+    y = F64(2 * (i / width) + 1 - height) / F64(height)
+    if x * x + y * y > 1.0 { Color(0) } else if x * x + y * y > 0.7 { line } else { fill }
+  })
+
+  Picture { width, height, pixels }
+}
+
+// Lays ovals on a picture, and sometimes a spot of grain.
+pub fn doodle(edit rng: random.Rng, edit picture: Picture, ovals: Int, colors: Int) {
+  for _ in 0..ovals {
+    (width, height) = (4 + rng.below(picture.width), 4 + rng.below(20))
+    shape = if rng.below(12) == 0 {
+      speckled(edit rng, 9, 4, 3 * colors)
+    } else {
+      oval(width, height, 1, Color(2 + rng.below(colors)))
+    }
+
+    at = point(rng.below(picture.width) - shape.width / 2, rng.below(picture.height) - 4)
+    paint(edit picture, shape, at)
+  }
+}
+
+pub fn blank(width: Int, height: Int, color: Color = 0) -> Picture {
+  Picture { width, height, pixels: List.filled(width * height, color) }
+}
+
+// Gives some of the colors two bytes, of which the lower may be the same as another color's.
+pub fn widened(picture: Picture) -> Picture {
+  Picture { ..picture, pixels: picture.pixels.map(color => color % 3 + color / 3 * 256) }
+}
+
+// Makes a background and some look-alike poses in flat colors, and a frame in which they overlap
+// each other, the edges and a cover that isn't among them.
+pub fn painted_scene(seed: u64) -> (List<Picture>, Picture) {
+  var rng = random.new(seed)
+  colors = 2 + rng.below(12)
+  var frame = blank(50 + rng.below(100), 24 + rng.below(30), 2)
+  var background = blank(frame.width + rng.below(2) * rng.below(60), frame.height + rng.below(3), 2)
+  doodle(edit rng, edit background, 2 + rng.below(8), colors)
+  var body = blank(12 + rng.below(70), 12 + rng.below(14))
+  doodle(edit rng, edit body, 5, colors)
+
+  var cels: List<Picture> = [background]
+  for _ in 0..2 + rng.below(4) {
+    var pose = body
+    paint(edit pose, oval(6, 5, 1, Color(2 + rng.below(colors))), point(rng.below(body.width), 4))
+    doodle(edit rng, edit pose, rng.below(2), colors)
+    cels.push(pose)
+  }
+
+  paint(
+    edit frame,
+    background,
+    point(-rng.below(1 + background.width - frame.width), -rng.below(2)),
+  )
+  for _ in 0..1 + rng.below(3) {
+    at = point(rng.below(frame.width) - body.width / 2, rng.below(frame.height) - 8)
+    paint(edit frame, cels[1 + rng.below(cels.size - 1)], at)
+  }
+
+  doodle(edit rng, edit frame, rng.below(2), colors + 1)
+  if rng.below(4) > 0 { (cels, frame) } else { (cels.map(cel => widened(cel)), widened(frame)) }
+}

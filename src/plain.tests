@@ -1,0 +1,214 @@
+// The whole search, done a pixel at a time and with every candidate counted in full. The program
+// has to give the same answers, so this shares none of its code.
+import ./picture { Color, Picture, Point }
+import ./placements { Placement }
+import ./sketches { color_at, point }
+
+pub data Settings { clear: Color, size: Int, count: Int, share: Int }
+
+fn corners(picture: Picture, size: Int) -> List<Point> {
+  var all = List<Point>()
+  for y in 0..=picture.height - size {
+    for x in 0..=picture.width - size { all.push(point(x, y)) }
+  }
+
+  all
+}
+
+fn square(corner: Point, size: Int) -> List<Point> {
+  List.filled_by(size * size, i => point(corner.x + i % size, corner.y + i / size))
+}
+
+fn window(picture: Picture, corner: Point, size: Int) -> List<Color> {
+  var colors = List<Color>()
+  for y in corner.y..corner.y + size {
+    start = y * picture.width + corner.x
+    colors.extend(picture.pixels[start..start + size])
+  }
+
+  colors
+}
+
+pub fn hash(colors: [Color], size: Int) -> u32 {
+  var total: u32 = 0
+  for x in 0..size {
+    var column: u32 = 0
+    for y in 0..size {
+      column = (column +% u32(colors[y * size + x])) *% 0x9e37_79b1
+    }
+
+    total = (total +% column) *% 0x85eb_ca6b
+  }
+
+  total
+}
+
+pub fn trim(cel: Picture, clear: Color) -> Picture {
+  painted = corners(cel, 1).filter(at => color_at(cel, at.x, at.y) != clear)
+  if painted.is_empty() { return Picture { width: 0, height: 0, pixels: [] } }
+  xs = painted.map(at => at.x).sorted()
+  (top, bottom) = (painted[0].y, painted[painted.size - 1].y)
+  cel.crop(point(xs[0], top), xs[xs.size - 1] - xs[0] + 1, bottom - top + 1)
+}
+
+// Returns the corner of every window that could be indexed.
+pub fn patches(art: Picture, clear: Color, size: Int) -> List<Point> {
+  corners(art, size).filter(at => {
+    colors = window(art, at, size)
+    not colors.has(clear)
+      and colors.any(color => color != colors[0])
+      and hash(colors, size) != hash(List.filled(size * size, colors[0]), size)
+  })
+}
+
+pub fn chosen(art: Picture, settings: Settings) -> List<Point> {
+  size = settings.size
+  all = patches(art, settings.clear, size)
+  var repeats = Map<u32, Int>(), picked = List<Point>()
+  for at in all { repeats.increment(hash(window(art, at, size), size)) }
+  var left = all.map(at => {
+    colors = window(art, at, size)
+    var across = 0, down = 0
+    for i, color in colors {
+      if i % size > 0 and color != colors[i - 1] { across += 1 }
+      if i >= size and color != colors[i - size] { down += 1 }
+    }
+
+    (at, F64(1 + min(across, down)) / F64(repeats[hash(colors, size)]))
+  })
+
+  while picked.size < settings.count {
+    best = left.find_max_by(((at, worth)) => {
+      worth * F64(picked.map(other => at.minus(other).length_squared()).min() else 1)
+    }) else break
+
+    picked.push(left.swap_remove(best).0)
+  }
+
+  picked
+}
+
+type Scene {
+  arts: List<Picture>,
+  frame: Picture,
+  settings: Settings,
+  // Each drawing and position that has been suggested, and the corners of the patches that did so.
+  witnesses: Map<(Int, Point), Set<Point>> = Map(),
+}
+
+type Match { placement: Placement, painted: Int, shown: Set<Point>, witnesses: List<Point> }
+
+// Returns the possibilities of each sighting.
+pub fn locate(cels: [Picture], frame: Picture, settings: Settings) -> List<List<Placement>> {
+  var scene = Scene { arts: cels.map(cel => trim(cel, settings.clear)), frame, settings }
+  indexed = scene.arts.map(art => chosen(art, settings))
+  everywhere = scene.arts.map(art => corners(art, settings.size))
+  scene.suggest(corners(frame, settings.size), indexed)
+
+  var followed = Set<Point>()
+  loop {
+    (accepted, rejected) = scene.judge()
+    leads = accepted.flat_map(each => each.witnesses).filter(hit => followed.add(hit))
+    if leads.is_empty() { return scene.with_ties(accepted, rejected) }
+    scene.suggest(leads, everywhere)
+  }
+}
+
+// Puts each drawing's spots on the hits that have the same pixels.
+fn Scene.suggest(edit self, hits: [Point], spots: [List<Point>]) {
+  size = @settings.size
+  hits_by_colors = hits.group_by(hit => window(@frame, hit, size))
+  for drawing in 0..spots.size {
+    for spot in spots[drawing] {
+      for hit in hits_by_colors.get(window(@arts[drawing], spot, size)) else continue {
+        _ = @witnesses.get_or_insert((drawing, hit.minus(spot)), Set()).add(hit)
+      }
+    }
+  }
+}
+
+// Returns the placements that meet the share, from the best fit down.
+fn Scene.matches(self) -> List<Match> {
+  var matches = List<Match>()
+  for (drawing, at), witnesses in @witnesses {
+    art = @arts[drawing]
+    var painted = 0, shown = Set<Point>()
+    for i, color in art.pixels {
+      if color == @settings.clear { continue }
+      painted += 1
+      (x, y) = (at.x + i % art.width, at.y + i / art.width)
+      if color_at(@frame, x, y) == color { _ = shown.add(point(x, y)) }
+    }
+
+    if 100 * shown.size < @settings.share * painted { continue }
+    placement = Placement { drawing, at, visible: shown.size }
+    matches.push(Match { placement, painted, shown, witnesses: witnesses.keys() })
+  }
+
+  matches.sorted_by(each => (-each.shown.size, not each.is_whole(), order(each.placement)))
+}
+
+fn Match.is_whole(self) -> Bool { @shown.size == @painted }
+fn Match.fit(self) -> (Int, Bool) { (@shown.size, @is_whole()) }
+fn Match.shared(self, other: Match) -> Int { @shown.count(pixel => other.shown.has(pixel)) }
+fn order(each: Placement) -> (Int, Int, Int) { (each.drawing, each.at.y, each.at.x) }
+
+fn Scene.judge(self) -> (List<Match>, List<Match>) {
+  var accepted = List<Match>(), rejected = List<Match>(), taken = Set<Point>()
+  for each in take @matches() {
+    own = each.witnesses.filter(hit => square(hit, @settings.size).any(at => not taken.has(at)))
+    is_correction = own.is_empty() and each.is_whole() and not taken.has_all(each.shown)
+    witnesses = if is_correction { copy each.witnesses } else { own }
+    if witnesses.is_empty()
+        or accepted.any(rival => @is_echo(each, rival))
+        or not @tied_with(each, accepted).is_empty() {
+      rejected.push(each)
+    } else {
+      taken.add_all(each.shown)
+      accepted.push(Match { ..each, witnesses })
+    }
+  }
+
+  (accepted, rejected)
+}
+
+fn Scene.is_echo(self, each: Match, rival: Match) -> Bool {
+  (art, at) = (@arts[each.placement.drawing], each.placement.at)
+  own = each.shown.size - each.shared(rival)
+  overruled = rival.shown.count(pixel => {
+    color = color_at(art, pixel.x - at.x, pixel.y - at.y) else @settings.clear
+    color != @settings.clear and not each.shown.has(pixel)
+  })
+
+  100 * own < @settings.share * each.painted and overruled > own
+}
+
+fn Scene.tied_with(self, other: Match, accepted: [Match]) -> List<Int> {
+  List.filled_by(accepted.size, i => i).filter(i => @ties(other, accepted[i], accepted[..i]))
+}
+
+fn Scene.ties(self, other: Match, last: Match, better: [Match]) -> Bool {
+  size = @settings.size
+  if other.fit() > last.fit() { return false }
+  if not last.witnesses.any(hit => square(hit, size).all(at => other.shown.has(at))) {
+    return false
+  }
+
+  if other.fit() == last.fit() { return true }
+  if last.is_whole() { return false }
+  patches(@arts[last.placement.drawing], @settings.clear, size).all(corner => {
+    pixels = square(corner.plus(last.placement.at), size)
+    not pixels.all(at => last.shown.has(at))
+      or pixels.all(at => other.shown.has(at) or better.any(each => each.shown.has(at)))
+  })
+}
+
+fn Scene.with_ties(self, accepted: [Match], rejected: [Match]) -> List<List<Placement>> {
+  var groups = accepted.map(each => List.filled(1, each.placement))
+  for other in rejected {
+    closest = @tied_with(other, accepted).max_by(index => other.shared(accepted[index]))
+    if closest is some(index) { groups[index].push(other.placement) }
+  }
+
+  groups.map(group => group.sorted_by(each => order(each)))
+}
