@@ -1,5 +1,6 @@
 // Ways for tests to make pictures.
 import random
+import ./bitmap { Bitmap }
 import ./drawing { Drawing }
 import ./library { Library }
 import ./picture { Color, Picture, Point }
@@ -137,4 +138,15 @@ pub fn painted_scene(seed: u64) -> (List<Picture>, Picture) {
 
   doodle(edit rng, edit frame, rng.below(2), colors + 1)
   if rng.below(4) > 0 { (cels, frame) } else { (cels.map(cel => widened(cel)), widened(frame)) }
+}
+
+pub fn pixels_of(bitmap: Bitmap) -> Set<Point> {
+  var pixels = Set<Point>()
+  bitmap.each_word((start, word) => {
+    for k in 0..64 {
+      if (word >> k) & 1 != 0 { pixels.add(start.plus(point(k, 0))) }
+    }
+  })
+
+  pixels
 }
