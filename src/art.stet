@@ -1,0 +1,319 @@
+// A drawing's paint, kept as a mask for each color of each small cell.
+//
+// Flat colors take about a third of the room that their bytes would, and so more poses stay in the
+// cache. A cell with many colors keeps its bytes.
+import cpu/simd512
+import ./bitmap { Bitmap, all_bits, bits_between, word_width }
+import ./picture { Bounds, Color, Point, Side }
+import ./raster {
+  Raster, Row, bits_alike, bits_equal_to, color_of, high_byte, low_byte, padding, row_at,
+}
+
+// A cell is one word wide.
+pub const cell_height = 8
+const cell_area = word_width * cell_height
+
+// With more colors than this, a cell's masks would be larger than its bytes.
+const most_colors = 7
+
+pub type Mask = [u64; cell_height]
+type Block = [Row; cell_height]
+
+// A mixed cell has a number, which says where its bytes are.
+pub type Paint = flat(Color) | mixed(u32)
+
+// Some of a cell's pixels. No two pieces of a cell overlap.
+pub data Piece { mask: u32, paint: Paint }
+
+// All the cells that one piece fills share this mask.
+const full_mask: u32 = 0
+
+pub type Art {
+  pub readonly width: Side,
+  pub readonly height: Side,
+  pub readonly columns: Size,
+  pub readonly rows: Size,
+  pub readonly masks: List<Mask>,
+  pieces: List<Piece>,
+  first_pieces: List<u32>,    // For each cell in reading order, and then for the end.
+  painted_above: List<Size>,  // For each row of cells, and then for the end.
+  mixed_low: List<u8>,
+  mixed_high: List<u8>,  // This is empty unless the art is wide.
+  is_wide: Bool,         // Whether it may have colors over 255.
+}
+
+// Takes the paint within these bounds.
+pub simd fn Art.of(cel: Raster, bounds: Bounds, clear: Color) -> Art {
+  simd512.enable()
+  var art = Art {
+    width: bounds.width,
+    height: bounds.height,
+    columns: bounds.width.ceil_div(word_width),
+    rows: bounds.height.ceil_div(cell_height),
+    masks: [[all_bits; cell_height]],
+    pieces: [],
+    first_pieces: [0],
+    painted_above: [0],
+    mixed_low: [],
+    mixed_high: [],
+    is_wide: cel.is_wide(),
+  }
+
+  var painted: Size = 0
+  for top in 0..bounds.height by cell_height {
+    for left in 0..bounds.width by word_width {
+      corner = bounds.corner.plus(Point { x: left, y: top })
+      inside = bits_between(0, bounds.width - left)
+      var paint = pixels_of_color(cel, corner, clear)
+      for r in 0..cell_height {
+        paint[r] = if top + r < bounds.height { inside & ~paint[r] } else { 0 }
+      }
+
+      painted += count(paint)
+      art.add_cell(cel, corner, paint)
+      art.first_pieces.push(u32(art.pieces.size))
+    }
+
+    art.painted_above.push(painted)
+  }
+
+  art.masks.shrink_to_fit()
+  art.pieces.shrink_to_fit()
+  art.mixed_low.shrink_to_fit()
+  art
+}
+
+inline fn Art.add_cell(edit self, cel: Raster, corner: Point, paint: Mask) {
+  (pieces_before, masks_before) = (@pieces.size, @masks.size)
+  var rest = paint
+  for _ in 0..most_colors {
+    y = rest.find_where(word => word != 0) else return
+    color = cel.color(cel.index(corner.x + rest[y].trailing_zeros(), corner.y + y))
+    var mask = pixels_of_color(cel, corner, color)
+    for r in 0..cell_height { mask[r] &= rest[r] }
+    for r in 0..cell_height { rest[r] &= ~mask[r] }
+    @add_piece(mask, :flat(color))
+  }
+
+  if count(rest) == 0 { return }
+  @pieces.truncate(pieces_before)
+  @masks.truncate(masks_before)
+  @add_piece(paint, :mixed(u32(@mixed_low.size / cell_area)))
+  for row in block_at(cel, cel.low, corner) { @mixed_low.extend(row) }
+  if @is_wide {
+    for row in block_at(cel, cel.high, corner) { @mixed_high.extend(row) }
+  }
+}
+
+inline fn Art.add_piece(edit self, mask: Mask, paint: Paint) {
+  if count(mask) == cell_area {
+    @pieces.push(Piece { mask: full_mask, paint })
+  } else {
+    @pieces.push(Piece { mask: u32(@masks.size), paint })
+    @masks.push(mask)
+  }
+}
+
+pub inline fn count(mask: Mask) -> Size {
+  var total: u64 = 0
+  for r in 0..cell_height { total = total +% u64(mask[r].count_ones()) }
+  Size(total)
+}
+
+// A row outside the picture is read from the nearest one inside, and a missing plane is all zeros.
+inline fn block_at(raster: Raster, plane: [u8], corner: Point) -> Block {
+  var block = [[u8(0); word_width]; cell_height]
+  if plane.is_empty() { return block }
+  for r in 0..cell_height {
+    block[r] = row_at(plane, raster.index(corner.x, max(0, min(corner.y + r, raster.height - 1))))
+  }
+
+  block
+}
+
+inline fn pixels_of_color(raster: Raster, corner: Point, color: Color) -> Mask {
+  var mask = [u64(0); cell_height]
+  low = block_at(raster, raster.low, corner)
+  for r in 0..cell_height { mask[r] = bits_equal_to(low[r], low_byte(color)) }
+  if raster.is_wide() or color > 255 {
+    high = block_at(raster, raster.high, corner)
+    for r in 0..cell_height { mask[r] &= bits_equal_to(high[r], high_byte(color)) }
+  }
+
+  mask
+}
+
+pub fn Art.painted(self) -> Size { @painted_above[@rows] }
+
+// Counts the paint from one row of cells up to another.
+pub fn Art.painted_in_rows(self, first: Int, last: Int) -> Int {
+  @painted_above[last] - @painted_above[first]
+}
+
+pub inline fn Art.cell(self, column: Int, row: Int) -> [Piece] {
+  index = row * @columns + column
+  @pieces[Int(@first_pieces[index])..Int(@first_pieces[index + 1])]
+}
+
+// Returns none where there's no paint.
+pub fn Art.color_at(self, x: Int, y: Int) -> Color? {
+  if not (0 <= x < @width and 0 <= y < @height) { return none }
+  (across, down) = (x & 63, y & 7)
+  piece = try @cell(x >> 6, y >> 3)
+    .first_where(each => { (@masks[Int(each.mask)][down] >> across) & 1 != 0 })
+
+  match piece.paint {
+    :flat(color) => color
+    :mixed(number) => {
+      index = Int(number) * cell_area + down * word_width + across
+      color_of(@mixed_low[index], if @is_wide { @mixed_high[index] } else { 0 })
+    }
+  }
+}
+
+// A rectangle of cells, from the first column and row up to the last.
+pub data Cells { first_column: Int, last_column: Int, first_row: Int, last_row: Int }
+
+// Returns the cells that reach into the frame, with the art's top left corner at `at`.
+pub inline fn Art.cells_inside(self, frame: Raster, at: Point) -> Cells {
+  first_column = min(max(0, -at.x >> 6), @columns)
+  first_row = min(max(0, -at.y >> 3), @rows)
+  last_column = max(first_column, min(@columns, (frame.width - at.x + 63) >> 6))
+  last_row = max(first_row, min(@rows, (frame.height - at.y + 7) >> 3))
+  Cells { first_column, last_column, first_row, last_row }
+}
+
+// Returns the painted pixels of a cell that have the same color in the frame. The cell has to reach
+// into the frame.
+pub inline fn Art.shown_in_cell(self, frame: Raster, at: Point, column: Int, row: Int) -> Mask {
+  var shown = [u64(0); cell_height]
+  pieces = @cell(column, row)
+  if pieces.is_empty() { return shown }
+
+  corner = Point { x: at.x + word_width * column, y: at.y + cell_height * row }
+  shown = @alike(pieces, block_at(frame, frame.low, corner), @mixed_low, color => low_byte(color))
+  if @is_wide or frame.is_wide() {
+    block = block_at(frame, frame.high, corner)
+    high = @alike(pieces, block, @mixed_high, color => high_byte(color))
+    for r in 0..cell_height { shown[r] &= high[r] }
+  }
+
+  if not (0 <= corner.x <= frame.width - word_width
+      and 0 <= corner.y <= frame.height - cell_height) {
+    inside = frame.bits_inside(corner.x)
+    for r in 0..cell_height {
+      shown[r] &= if 0 <= corner.y + r < frame.height { inside } else { 0 }
+    }
+  }
+
+  shown
+}
+
+// Compares a cell with the frame in one of the two planes.
+inline fn Art.alike(
+  self,
+  pieces: [Piece],
+  block: Block,
+  mixed: [u8],
+  byte_of: fn(Color) -> u8,
+) -> Mask {
+  var same = [u64(0); cell_height]
+  for piece in pieces {
+    mask = @masks[Int(piece.mask)]
+    match piece.paint {
+      :flat(color) => for r in 0..cell_height {
+        same[r] |= bits_equal_to(block[r], byte_of(color)) & mask[r]
+      }
+      :mixed(number) => for r in 0..cell_height {
+        same[r] = bits_alike(block[r], mixed_row(mixed, number, r)) & mask[r]
+      }
+    }
+  }
+
+  same
+}
+
+inline fn mixed_row(mixed: [u8], number: u32, r: Int) -> Row {
+  if mixed.is_empty() { return [u8(0); word_width] }
+  row_at(mixed, Int(number) * cell_area + r * word_width)
+}
+
+// Counts the pixels of these cells that the frame shows.
+pub simd fn Art.count_shown(self, frame: Raster, at: Point, cells: Cells) -> Size {
+  simd512.enable()
+  var total: Size = 0
+  for row in cells.first_row..cells.last_row {
+    for column in cells.first_column..cells.last_column {
+      total += count(@shown_in_cell(frame, at, column, row))
+    }
+  }
+
+  total
+}
+
+// Returns the pixels of the frame that have the art's color.
+pub simd fn Art.shown(self, frame: Raster, at: Point) -> Bitmap {
+  simd512.enable()
+  bitmap_of(@cells_inside(frame, at), at, (column, row) => @shown_in_cell(frame, at, column, row))
+}
+
+// Returns the pixels in and around the frame that the art would paint.
+pub fn Art.silhouette(self, frame: Raster, at: Point) -> Bitmap {
+  bitmap_of(@cells_inside(frame, at), at, (column, row) => {
+    var paint = [u64(0); cell_height]
+    for piece in @cell(column, row) {
+      for r in 0..cell_height { paint[r] |= @masks[Int(piece.mask)][r] }
+    }
+
+    paint
+  })
+}
+
+inline fn bitmap_of(cells: Cells, at: Point, mask_of: fn(Int, Int) -> Mask) -> Bitmap {
+  (columns, rows) = (cells.last_column - cells.first_column, cells.last_row - cells.first_row)
+  corner = at.plus(Point { x: word_width * cells.first_column, y: cell_height * cells.first_row })
+  var bitmap =
+    Bitmap.new(Bounds { corner, width: word_width * columns, height: cell_height * rows })
+  for row in 0..rows {
+    for column in 0..columns {
+      mask = mask_of(cells.first_column + column, cells.first_row + row)
+      edit words = bitmap.column(column)[cell_height * row..cell_height * row + cell_height]
+      for r in 0..cell_height { words[r] = mask[r] }
+    }
+  }
+
+  bitmap
+}
+
+// Paints the art on clear cel, which is rounded up to whole cells.
+pub fn Art.unpack(self, clear: Color) -> Raster {
+  is_wide = @is_wide or clear > 255
+  var cel = Raster.filled(word_width * @columns, cell_height * @rows, clear, is_wide)
+  @paint_plane(edit cel.low, @mixed_low, false)
+  if is_wide { @paint_plane(edit cel.high, @mixed_high, true) }
+  cel
+}
+
+simd fn Art.paint_plane(self, edit plane: [u8], mixed: [u8], is_high: Bool) {
+  simd512.enable()
+  for row in 0..@rows {
+    for column in 0..@columns {
+      for piece in @cell(column, row) {
+        for r, word in @masks[Int(piece.mask)] {
+          paint = match piece.paint {
+            :flat(color) => [if is_high { high_byte(color) } else { low_byte(color) }; word_width]
+            :mixed(number) => mixed_row(mixed, number, r)
+          }
+
+          start = padding + word_width * ((cell_height * row + r) * @columns + column)
+          var bytes = row_at(plane, start)
+          for k in 0..word_width {
+            bytes[k] = if (word >> k) & 1 != 0 { paint[k] } else { bytes[k] }
+          }
+
+          plane[start..start + word_width].copy_from(bytes)
+        }
+      }
+    }
+  }
+}
