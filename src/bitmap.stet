@@ -150,6 +150,11 @@ pub fn Bitmap.complement(self, bounds: Bounds) -> Bitmap {
   rest
 }
 
+pub fn Bitmap.remove_pixel(edit self, pixel: Point) {
+  (x, y) = (pixel.x - @corner.x, pixel.y - @corner.y)
+  if @has(pixel) { @column(x >> 6)[y] &= ~(u64(1) << (x & 63)) }
+}
+
 pub fn Bitmap.move_by(edit self, step: Point) { @corner = @corner.plus(step) }
 
 // Turns the set into the top left corners, within its rectangle, of the squares that touch it.
@@ -174,6 +179,26 @@ pub inline fn Bitmap.each_word(self, visit: fn(Point, u64)) {
       if word != 0 {
         visit(Point { x: @corner.x + word_width * column, y: @corner.y + y }, word)
       }
+    }
+  }
+}
+
+// Calls visit with where each run of pixels in a row starts and ends, from left to right.
+pub inline fn Bitmap.each_run(self, y: Int, visit: fn(Int, Int)) {
+  row = y - @corner.y
+  if not (0 <= row < @height) { return }
+
+  // The column of zeros ends a run that reaches the right edge.
+  var start = 0, carry: u64 = 0
+  for column in 0..=@columns {
+    word = @words[column * @height + row]
+    var edges = word ^ (word <<% 1 | carry)
+    carry = word >> 63
+    while edges != 0 {
+      bit = edges.trailing_zeros()
+      x = @corner.x + word_width * column + bit
+      if (word >> bit) & 1 != 0 { start = x } else { visit(start, x) }
+      edges &= edges - 1
     }
   }
 }

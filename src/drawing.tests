@@ -1,34 +1,34 @@
 import random
-import ./sketches { plain_visible, point, sketch, speckled }
+import ./sketches { art_of, plain_visible, point, raster, sketch, speckled }
 
 test "clear margins are trimmed, and remembered" {
-  drawing = Drawing.new(sketch("..... ..... ..1.. .2.3. ....."), 0)
-  expect drawing.art == sketch(".1. 2.3")
+  drawing = Drawing.new(raster("..... ..... ..1.. .2.3. ....."), 0)
+  expect art_of(drawing) == sketch(".1. 2.3")
   expect drawing.margin == point(1, 2) and drawing.painted == 3
 }
 
 test "any number can be the clear one" {
-  expect Drawing.new(sketch("77 7."), 7).art == sketch(".")
-  expect Drawing.new(sketch("77 77"), 7).painted == 0
+  expect art_of(Drawing.new(raster("77 7."), 7)) == sketch(".")
+  expect Drawing.new(raster("77 77"), 7).painted == 0
 }
 
 test "the share is met exactly, and never rounded up" {
-  drawing = Drawing.new(sketch("123"), 0)
-  expect drawing.check(sketch("129"), point(0, 0), 66) == 2
-  expect drawing.check(sketch("129"), point(0, 0), 67) is none
-  expect Drawing.new(sketch("12"), 0).check(sketch("19"), point(0, 0), 50) == 1
+  drawing = Drawing.new(raster("123"), 0)
+  expect drawing.check(raster("129"), point(0, 0), 66) == 2
+  expect drawing.check(raster("129"), point(0, 0), 67) is none
+  expect Drawing.new(raster("12"), 0).check(raster("19"), point(0, 0), 50) == 1
 }
 
 test "clear pixels don't count, even over the same number" {
-  expect Drawing.new(sketch("1.2"), 0).check(sketch("1.2"), point(0, 0), 100) == 2
+  expect Drawing.new(raster("1.2"), 0).check(raster("1.2"), point(0, 0), 100) == 2
 }
 
 test "what's outside the frame is hidden" {
-  drawing = Drawing.new(sketch("12 34"), 0)
-  expect drawing.check(sketch("4"), point(-1, -1), 25) == 1
-  expect drawing.check(sketch("4"), point(-1, -1), 26) is none
-  expect drawing.check(sketch("91 93"), point(1, 0), 50) == 2
-  expect drawing.check(sketch("91 93"), each(point(2, 0), point(-3, -3)), 1) is none
+  drawing = Drawing.new(raster("12 34"), 0)
+  expect drawing.check(raster("4"), point(-1, -1), 25) == 1
+  expect drawing.check(raster("4"), point(-1, -1), 26) is none
+  expect drawing.check(raster("91 93"), point(1, 0), 50) == 2
+  expect drawing.check(raster("91 93"), each(point(2, 0), point(-3, -3)), 1) is none
 }
 
 test "the check agrees with a plain count" (seed: u64, share: Percent) {
@@ -36,9 +36,9 @@ test "the check agrees with a plain count" (seed: u64, share: Percent) {
   cel = speckled(edit rng, 1 + rng.below(70), 1 + rng.below(4), 3)
   frame = speckled(edit rng, 1 + rng.below(70), 1 + rng.below(6), 3)
   at = point(rng.below(40) - 20, rng.below(6) - 2)
-  drawing = Drawing.new(cel, 0)
+  drawing = Drawing.new(Raster.of(cel), 0)
   visible = plain_visible(cel, frame, at)
   is_enough = 100 * visible >= share * cel.pixels.count(color => color != 0)
   expected: Int? = if is_enough { visible } else { none }
-  expect drawing.check(frame, at.plus(drawing.margin), share) == expected
+  expect drawing.check(Raster.of(frame), at.plus(drawing.margin), share) == expected
 }

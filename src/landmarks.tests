@@ -1,8 +1,8 @@
 import random
-import ./sketches { point, sketch, speckled }
+import ./sketches { pixels_of, point, raster, speckled }
 
 fn chosen_in(text: Str, count: PatchCount) -> List<Point> {
-  survey(Drawing.new(sketch(text), 0), 2, count).chosen
+  survey(raster(text), 0, 2, count).chosen
 }
 
 test "a flat, thin, tiny or blank drawing has no patches" {
@@ -27,21 +27,18 @@ test "as many patches as asked for are chosen, all painted and none flat" (seed:
   (size, count) = (2 + rng.below(2), 1 + rng.below(12))
   var cel = speckled(edit rng, 1 + rng.below(10), 1 + rng.below(10), 12)
   for edit color in cel.pixels { color = min(color, 3) }
-  drawing = Drawing.new(cel, 0)
 
   var usable = List<Point>()
-  for y in 0..=drawing.art.height - size {
-    for x in 0..=drawing.art.width - size {
-      colors = Set.of(drawing.art.crop(point(x, y), size, size).pixels)
+  for y in 0..=cel.height - size {
+    for x in 0..=cel.width - size {
+      colors = Set.of(cel.crop(point(x, y), size, size).pixels)
       if colors.size > 1 and not colors.has(0) { usable.push(point(x, y)) }
     }
   }
 
-  Survey { chosen, strips } = survey(drawing, size, count)
-  expect usable == strips.flat_map(strip => {
-    List.filled_by(strip.width - size + 1, x => strip.corner.plus(point(x, 0)))
-  })
-
+  Survey { chosen, passed_over } = survey(Raster.of(cel), 0, size, count)
+  expect pixels_of(usable_windows(Raster.of(cel), 0, size)) == Set.of(usable)
+  expect passed_over.is_empty()
   expect chosen.all(at => usable.has(at))
   expect Set.of(chosen).size == chosen.size and chosen.size == min(count, usable.size)
 }

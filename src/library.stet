@@ -3,7 +3,7 @@ import parallel
 import ./drawing { Drawing }
 import ./landmarks { PatchCount }
 import ./patch_table { PatchTable }
-import ./picture { Bounds, Picture, Point, origin }
+import ./picture { Point, origin }
 import ./rolling { PatchSize }
 
 // A place in a drawing's art.
@@ -12,13 +12,13 @@ pub data Spot { drawing: Size, at: Point }
 pub type Library {
   pub readonly drawings: List<Drawing>,
   pub readonly table: PatchTable,
-  pub readonly chosen_at: List<List<Spot>>,   // For each patch, where it was chosen.
+  pub readonly chosen_at: List<List<Spot>>,  // For each patch, where it was chosen.
   pub readonly painted_at: List<List<Spot>>,  // For each patch, everywhere that any drawing has it.
-  pub readonly strips: List<List<Bounds>>,    // For each drawing, its patches, indexed or not.
-  pub readonly unfindable: List<Size>,        // The drawings that have no patch to be found by.
+  pub readonly passed_over: List<List<Point>>,  // For each drawing, as in its survey.
+  pub readonly unfindable: List<Size>,  // The drawings that have no patch to be found by.
 }
   // No patch of one flat color is ever searched for, so none can count as evidence.
-  claim has_no_flat_patch(@table)
+  tested claim has_no_flat_patch(@table)
 
 spec fn has_no_flat_patch(table: PatchTable) -> Bool {
   every patch in table.patches { not patch.is_flat_at(origin, table.size) }
@@ -26,31 +26,28 @@ spec fn has_no_flat_patch(table: PatchTable) -> Bool {
 
 pub fn Library.new(take drawings: List<Drawing>, size: PatchSize, count: PatchCount) -> Library {
   var table = PatchTable.new(size), chosen_at = List<List<Spot>>(), unfindable = List<Size>()
-  surveys = parallel.map(drawings, each => landmarks.survey(each, size, count))
-  for drawing, survey in surveys {
-    invariant table.size == size and has_no_flat_patch(table)
+  surveys = parallel.map(drawings, each => {
+    cel = each.cel()
+    survey = landmarks.survey(cel, each.clear, size, count)
+    (survey.chosen.map(at => cel.crop(at, size, size)), survey)
+  })
 
+  for drawing, (patches, survey) in surveys {
     if survey.chosen.is_empty() { unfindable.push(drawing) }
-    for at in survey.chosen {
-      patch = table.add(patch_at(drawings[drawing].art, at, size))
+    for index, at in survey.chosen {
+      patch = table.add(patches[index])
       if patch == chosen_at.size { chosen_at.push([]) }
       chosen_at[patch].push(Spot { drawing, at })
     }
   }
 
   var painted_at = List.filled_by(table.patches.size, _ => List<Spot>())
-  for drawing, hits in parallel.map(drawings, each => table.search(each.art)) {
+  for drawing, hits in parallel.map(drawings, each => table.search(each.cel())) {
     for hit in hits { painted_at[hit.patch].push(Spot { drawing, at: hit.at }) }
   }
 
-  strips = surveys.map(survey => survey.strips)
-  Library { drawings, table, chosen_at, painted_at, strips, unfindable }
-}
-
-fn patch_at(art: Picture, at: Point, size: PatchSize) -> Picture {
-  claim if result.is_flat_at(origin, size) { art.is_flat_at(at, size) }
-
-  art.crop(at, size, size)
+  passed_over = surveys.map(((_, survey)) => survey.passed_over)
+  Library { drawings, table, chosen_at, painted_at, passed_over, unfindable }
 }
 
 // Returns where a drawing's whole cel begins, if its art begins at `at`.

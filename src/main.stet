@@ -10,8 +10,9 @@ import ./landmarks { PatchCount }
 import ./library { Library }
 import ./names
 import ./pgm
-import ./picture { Color, Picture }
+import ./picture { Color }
 import ./poses { Pose }
+import ./raster { Raster }
 import ./report
 import ./rolling { PatchSize }
 import ./sheet
@@ -58,9 +59,9 @@ fn list_pictures(folder: cli.File) -> List<Text> {
   files
 }
 
-fn read_picture(folder: cli.File, file: Str) -> Picture {
+fn read_picture(folder: cli.File, file: Str) -> Raster {
   bytes = io.read("{folder.path()}/{file}") catch e { fail BadInput { message: e.unquoted() } }
-  pgm.decode(bytes) catch damage {
+  Raster.of(pgm.decode(bytes)) catch damage {
     fail BadInput { message: "{folder.text()}/{file}: {damage.message}" }
   }
 }

@@ -1,5 +1,6 @@
 // A set of square patches, and a search for all of them at once in a picture.
 import ./picture { Picture, Point }
+import ./raster { Raster }
 import ./rolling { PatchSize }
 
 // The picture shows the patch with this number, with its top left corner here.
@@ -38,30 +39,25 @@ pub fn PatchTable.add(edit self, take patch: Picture) -> Size {
   @patches.size - 1
 }
 
-// Returns every place where the picture shows one of the patches, in reading order.
-pub fn PatchTable.search(self, picture: Picture) -> List<Hit> {
+// Returns every place where the picture shows one of the patches, in reading order. Flat areas
+// are passed over.
+pub fn PatchTable.search(self, picture: Raster) -> List<Hit> {
   var hits = List<Hit>()
-
-  // If a flat color gets past the filter by chance, this saves looking it up at every pixel.
-  var last_absent: u32? = none
   filter = @filter[..filter_words]
-  rolling.each_window(picture, @size, (at, hash) => {
-    if filter[filter_word(hash)] & filter_bit(hash) != 0 and last_absent != hash {
-      if not @look_up(picture, at, hash, edit hits) { last_absent = hash }
-    }
+  detailed = picture.detailed_squares(picture.bounds(), @size)
+  rolling.each_window(picture, @size, detailed, (at, hash) => {
+    if filter[filter_word(hash)] & filter_bit(hash) != 0 { @look_up(picture, at, hash, edit hits) }
   })
 
   hits
 }
 
-// Returns whether any patch has this hash. Patches can share one, so it's their pixels that decide.
-fn PatchTable.look_up(self, picture: Picture, at: Point, hash: u32, edit hits: List<Hit>) -> Bool {
-  numbers = @by_hash.get(hash) else return false
+// Patches can share a hash, so it's their pixels that decide.
+fn PatchTable.look_up(self, picture: Raster, at: Point, hash: u32, edit hits: List<Hit>) {
+  numbers = @by_hash.get(hash) else return
   for number in numbers {
     if picture.shows(@patches[number], at) { hits.push(Hit { patch: number, at }) }
   }
-
-  true
 }
 
 inline fn filter_word(hash: u32) -> Int { Int(hash >> (32 - filter_bits + 6)) }

@@ -12,7 +12,11 @@ test "a search finds just the windows that equal a patch" (seed: u64) {
   size = 2 + rng.below(2)
   picture = speckled(edit rng, 1 + rng.below(16), 1 + rng.below(12), 2)
   var table = PatchTable.new(size), expected = List<Hit>()
-  for _ in 0..8 { _ = table.add(speckled(edit rng, size, size, 2)) }
+  for _ in 0..8 {
+    patch = speckled(edit rng, size, size, 2)
+    if Set.of(patch.pixels).size > 1 { _ = table.add(patch) }
+  }
+
   for y in 0..=picture.height - size {
     for x in 0..=picture.width - size {
       patch = table.patches.find(picture.crop(point(x, y), size, size)) else continue
@@ -20,7 +24,7 @@ test "a search finds just the windows that equal a patch" (seed: u64) {
     }
   }
 
-  expect table.search(picture) == expected
+  expect table.search(Raster.of(picture)) == expected
 }
 
 // Random patches soon collide, by the birthday paradox.
@@ -38,7 +42,7 @@ test "patches with the same hash are told apart" {
   (first, second) = colliding_patches()
   var table = PatchTable.new(2)
   expect table.add(first) == 0
-  expect table.search(second).is_empty()
+  expect table.search(Raster.of(second)).is_empty()
   expect table.add(second) == 1
-  expect table.search(second) == [Hit { patch: 1, at: point(0, 0) }]
+  expect table.search(Raster.of(second)) == [Hit { patch: 1, at: point(0, 0) }]
 }

@@ -51,9 +51,12 @@ pub fn Bounds.overlap(self, other: Bounds) -> F64 {
   F64(width * height) / F64(@width * @height + other.width * other.height - width * height)
 }
 
-// Returns none outside the picture.
-pub fn Picture.get(self, at: Point) -> Color? {
-  if 0 <= at.x < @width and 0 <= at.y < @height { @row(at.y)[at.x] } else { none }
+// Returns the part of this rectangle that's inside the other.
+pub fn Bounds.within(self, other: Bounds) -> Bounds {
+  corner = Point { x: max(@corner.x, other.corner.x), y: max(@corner.y, other.corner.y) }
+  width = min(@corner.x + @width, other.corner.x + other.width) - corner.x
+  height = min(@corner.y + @height, other.corner.y + other.height) - corner.y
+  Bounds { corner, width: max(width, 0), height: max(height, 0) }
 }
 
 pub fn Picture.crop(self, corner: Point, width: Side, height: Side) -> Picture {
@@ -72,23 +75,4 @@ pub fn Picture.crop(self, corner: Point, width: Side, height: Side) -> Picture {
   }
 
   Picture { width, height, pixels }
-}
-
-// Whether all of the patch is in this picture, with its top left corner at `at`.
-pub fn Picture.shows(self, patch: Picture, at: Point) -> Bool {
-  whole = Bounds { corner: origin, width: patch.width, height: patch.height }
-  @shows_part(patch, whole, at)
-}
-
-// Whether this picture shows one part of the art, when the art's top left corner is at `at`.
-pub fn Picture.shows_part(self, art: Picture, part: Bounds, at: Point) -> Bool {
-  (from, to) = (part.corner, at.plus(part.corner))
-  if not (0 <= to.x <= @width - part.width and 0 <= to.y <= @height - part.height) { return false }
-
-  for y in 0..part.height {
-    seen = @row(to.y + y)[to.x..to.x + part.width]
-    if seen != art.row(from.y + y)[from.x..from.x + part.width] { return false }
-  }
-
-  true
 }

@@ -2,7 +2,8 @@
 import ./drawing { Percent }
 import ./library { Library, Spot }
 import ./patch_table { Hit }
-import ./picture { Picture, Point }
+import ./picture { Point }
+import ./raster { Raster }
 
 // The frame shows `visible` pixels of this drawing, with its art's top left corner at `at`.
 pub data Placement { drawing: Size, at: Point, visible: Size }
@@ -13,7 +14,7 @@ pub data Match { placement: Placement, witnesses: List<Hit> }
 // Whether the count is what the frame really shows of the drawing, and meets the share.
 pub spec fn is_verified(
   library: Library,
-  frame: Picture,
+  frame: Raster,
   share: Percent,
   placement: Placement,
 ) -> Bool {
@@ -24,7 +25,7 @@ pub spec fn is_verified(
 
 pub spec fn are_verified(
   library: Library,
-  frame: Picture,
+  frame: Raster,
   share: Percent,
   matches: [Match],
 ) -> Bool {
@@ -38,8 +39,8 @@ pub type Matches {
 }
 
 // Checks each placement that a drawing's own patches suggest.
-pub fn Matches.find(library: Library, frame: Picture, share: Percent) -> Matches {
-  claim are_verified(library, frame, share, result.passed)
+pub fn Matches.find(library: Library, frame: Raster, share: Percent) -> Matches {
+  tested claim are_verified(library, frame, share, result.passed)
 
   var matches = Matches { passed: [], checked: Map() }
   for hit in library.table.search(frame) {
@@ -54,11 +55,11 @@ pub fn Matches.find(library: Library, frame: Picture, share: Percent) -> Matches
 pub fn Matches.add_look_alikes(
   edit self,
   library: Library,
-  frame: Picture,
+  frame: Raster,
   share: Percent,
   hit: Hit,
 ) {
-  claim if are_verified(library, frame, share, old @passed) {
+  tested claim if are_verified(library, frame, share, old @passed) {
     are_verified(library, frame, share, @passed)
   }
 
@@ -69,12 +70,12 @@ pub fn Matches.add_look_alikes(
 fn Matches.consider(
   edit self,
   library: Library,
-  frame: Picture,
+  frame: Raster,
   share: Percent,
   hit: Hit,
   spot: Spot,
 ) {
-  claim if are_verified(library, frame, share, old @passed) {
+  tested claim if are_verified(library, frame, share, old @passed) {
     are_verified(library, frame, share, @passed)
   }
 

@@ -1,7 +1,7 @@
-import ./sketches { crowded_scene, library_of, plain_visible, point, sketch }
+import ./sketches { art_of, crowded_scene, library_of, plain_visible, point, raster, sketch }
 
 fn placements_in(cel: Str, frame: Str, share: Percent) -> List<Placement> {
-  Matches.find(library_of([sketch(cel)]), sketch(frame), share).passed.map(each => each.placement)
+  Matches.find(library_of([sketch(cel)]), raster(frame), share).passed.map(each => each.placement)
 }
 
 test "a partly covered drawing is found once, if enough of it shows" {
@@ -30,9 +30,9 @@ test "it finds what trying every drawing at every position does" (seed: u64, sha
     for y in -6..frame.height {
       for x in -6..frame.width {
         at = point(x, y)
-        visible = plain_visible(each.art, frame, at)
+        visible = plain_visible(art_of(each), frame, at)
         shows_a_patch = corners.any(corner => {
-          plain_visible(each.art.crop(corner, 2, 2), frame, at.plus(corner)) == 4
+          plain_visible(art_of(each).crop(corner, 2, 2), frame, at.plus(corner)) == 4
         })
 
         if shows_a_patch and 100 * visible >= share * each.painted {
@@ -42,6 +42,6 @@ test "it finds what trying every drawing at every position does" (seed: u64, sha
     }
   }
 
-  found = Matches.find(library, frame, share).passed.map(each => each.placement)
+  found = Matches.find(library, Raster.of(frame), share).passed.map(each => each.placement)
   expect Set.of(found) == expected and found.size == expected.size
 }

@@ -1,7 +1,7 @@
 // A picture with a byte for each pixel, laid out so that 64 pixels can be compared at once.
 import cpu/simd512
 import ./bitmap { Bitmap, all_bits, bits_between, word_width }
-import ./picture { Bounds, Color, Picture, Point, Side }
+import ./picture { Bounds, Color, Picture, Point, Side, origin }
 
 // Each plane has this many spare bytes at both ends, so that a row's worth can be read from just
 // outside the picture.
@@ -40,6 +40,7 @@ pub simd fn Raster.of(picture: Picture) -> Raster {
   raster
 }
 
+pub fn Raster.bounds(self) -> Bounds { Bounds { corner: origin, width: @width, height: @height } }
 pub inline fn Raster.is_wide(self) -> Bool { not @high.is_empty() }
 pub inline fn Raster.index(self, x: Int, y: Int) -> Int { padding + y * @width + x }
 
@@ -50,6 +51,15 @@ pub inline fn Raster.color(self, index: Int) -> Color {
 // Returns none outside the picture.
 pub fn Raster.color_at(self, x: Int, y: Int) -> Color? {
   if 0 <= x < @width and 0 <= y < @height { @color(@index(x, y)) } else { none }
+}
+
+// Whether the square with this top left corner is all of one color.
+pub spec fn Raster.is_flat_at(self, corner: Point, size: Int) -> Bool {
+  every y in 0..size {
+    every x in 0..size {
+      @color_at(corner.x + x, corner.y + y) == @color_at(corner.x, corner.y)
+    }
+  }
 }
 
 pub fn Raster.crop(self, corner: Point, width: Side, height: Side) -> Picture {
@@ -129,9 +139,9 @@ pub simd fn Raster.find_color(self, color: Color, start: Point, edit words: [u64
 pub fn Raster.detailed_squares(self, bounds: Bounds, size: Int) -> Bitmap {
   require size >= 2
 
-  (left, top) = (max(bounds.corner.x, 0), max(bounds.corner.y, 0))
-  width = max(0, min(bounds.corner.x + bounds.width, @width) - left - 1)
-  height = max(0, min(bounds.corner.y + bounds.height, @height) - top - 1)
+  area = bounds.within(@bounds())
+  (left, top) = (area.corner.x, area.corner.y)
+  (width, height) = (max(0, area.width - 1), max(0, area.height - 1))
 
   // A square has more than one color just if one of the squares of 2 by 2 inside it does.
   corner = Point { x: left, y: top }

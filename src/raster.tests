@@ -1,5 +1,4 @@
 import random
-import ./picture { origin }
 import ./sketches { blank, color_at, doodle, pixels_of, point, widened }
 
 fn any_picture(edit rng: random.Rng) -> Picture {

@@ -1,36 +1,17 @@
 // Compares two placements that lay claim to the same part of a frame.
+import ./bitmap { Bitmap }
 import ./drawing { Percent }
 import ./library { Library }
 import ./patch_table { Hit }
-import ./picture { Bounds, Color, Picture, Point }
-import ./placements { Match, Placement }
+import ./picture { Bounds, Point }
+import ./placements { Placement }
+import ./raster { Raster }
 
-// Of the pixels that a rival shows, how many a placement shows too, and how many it paints
-// otherwise.
-pub data Overlap { shared: Size, overruled: Size }
+// A placement that has been accepted, the pixels that it shows, and the patches that speak for it.
+pub data Winner { placement: Placement, shown: Bitmap, witnesses: List<Hit> }
 
-pub fn overlap(
-  library: Library,
-  frame: Picture,
-  placement: Placement,
-  rival: Placement,
-) -> Overlap {
-  (ours, theirs) = (library.drawings[placement.drawing], library.drawings[rival.drawing])
-  (a, b) = (placement.at, rival.at)
-  left = max(0, max(a.x, b.x))
-  right = min(frame.width, min(a.x + ours.art.width, b.x + theirs.art.width))
-  top = max(0, max(a.y, b.y))
-  bottom = min(frame.height, min(a.y + ours.art.height, b.y + theirs.art.height))
-
-  var total = Overlap { shared: 0, overruled: 0 }
-  if left >= right { return total }
-  for y in top..bottom {
-    our_row = ours.art.row(y - a.y)[left - a.x..right - a.x]
-    their_row = theirs.art.row(y - b.y)[left - b.x..right - b.x]
-    add_row(edit total, our_row, their_row, frame.row(y)[left..right], ours.clear)
-  }
-
-  total
+pub fn shown_by(library: Library, frame: Raster, placement: Placement) -> Bitmap {
+  library.drawings[placement.drawing].art.shown(frame, placement.at)
 }
 
 // An echo is a near copy of an accepted drawing, or that drawing a little out of place, which only
@@ -38,28 +19,18 @@ pub fn overlap(
 // left. And it can't be in front, since the rival shows through more of it than it adds.
 pub fn is_echo(
   library: Library,
-  frame: Picture,
+  frame: Raster,
   share: Percent,
   placement: Placement,
-  rival: Placement,
+  shown: Bitmap,
+  rival: Winner,
 ) -> Bool {
-  both = overlap(library, frame, placement, rival)
-  own = placement.visible - both.shared
-  100 * own < share * library.drawings[placement.drawing].painted and both.overruled > own
-}
-
-simd fn add_row(edit total: Overlap, ours: [Color], theirs: [Color], frame: [Color], clear: Color) {
-  require ours.size == frame.size, theirs.size == frame.size
-
-  var shared = 0, overruled = 0
-  for x in 0..frame.size {
-    is_contested = (theirs[x] == frame[x]) & (theirs[x] != clear) & (ours[x] != clear)
-    shared += Int(is_contested & (ours[x] == frame[x]))
-    overruled += Int(is_contested & (ours[x] != frame[x]))
-  }
-
-  total.shared += shared
-  total.overruled += overruled
+  drawing = library.drawings[placement.drawing]
+  shared = shown.count_common(rival.shown)
+  own = placement.visible - shared
+  if own >= drawing.needed(share) { return false }
+  overruled = drawing.art.silhouette(frame, placement.at).count_common(rival.shown) - shared
+  overruled > own
 }
 
 // Greater is better. More matching pixels win, and then a drawing that has none hidden.
@@ -77,76 +48,52 @@ pub fn bounds(library: Library, placement: Placement) -> Bounds {
   Bounds { corner: placement.at, width: art.width, height: art.height }
 }
 
-// Whether a match fits as well as the last of the accepted ones, on the same part of the frame.
+// Whether a placement fits as well as the last of the winners, on the same part of the frame.
 //
 // The counts needn't be equal. Every cover has an outline, and a few of its pixels will fall on the
 // lines of one pose or another. So a partly covered drawing only wins by a patch that the other
 // lacks, and that isn't the work of a drawing that was accepted before it.
-pub fn ties(library: Library, frame: Picture, other: Placement, accepted: [Match]) -> Bool {
-  require accepted.size > 0
+pub fn ties(
+  library: Library,
+  frame: Raster,
+  other: Placement,
+  shown: Bitmap,
+  winners: [Winner],
+) -> Bool {
+  require winners.size > 0
 
-  (last, better) = (accepted[accepted.size - 1], accepted[..accepted.size - 1])
-  if bounds(library, other).overlap(bounds(library, last.placement)) == 0.0 { return false }
+  last = winners[winners.size - 1]
   (other_fit, last_fit) = (fit(library, other), fit(library, last.placement))
 
   // If it has the better count, it was ruled out before this one was judged.
   if other_fit > last_fit { return false }
-  if not last.witnesses.any(hit => has_patch(library, other, hit)) { return false }
+  if not last.witnesses.any(hit => shown.has_square(hit.at, library.table.size)) { return false }
   if other_fit == last_fit { return true }
   if is_whole(library, last.placement) { return false }
-  others = [other] + better.map(each => each.placement)
-  not has_telling_patch(library, frame, last.placement, others)
+  telling = telling_pixels(library, frame, winners)
+  telling.count_common(shown) == telling.count()
 }
 
-fn has_patch(library: Library, placement: Placement, hit: Hit) -> Bool {
-  art = library.drawings[placement.drawing].art
-  art.shows(library.table.patches[hit.patch], hit.at.minus(placement.at))
-}
+// Returns the pixels of each patch of the last winner that the frame shows, indexed or not, apart
+// from those that an earlier winner shows.
+fn telling_pixels(library: Library, frame: Raster, winners: [Winner]) -> Bitmap {
+  require winners.size > 0
 
-// Whether the frame shows any patch of the placement, indexed or not, with a pixel that none of the
-// others has.
-fn has_telling_patch(
-  library: Library,
-  frame: Picture,
-  placement: Placement,
-  others: [Placement],
-) -> Bool {
-  (art, size) = (library.drawings[placement.drawing].art, library.table.size)
-  for strip in library.strips[placement.drawing] {
-    // Poses that tie have most strips in common, and those needn't be taken a patch at a time.
-    if others.any(other => has_part(library, other, placement, strip)) { continue }
-    for x in 0..=strip.width - size {
-      patch = Bounds { corner: strip.corner.plus(Point { x, y: 0 }), width: size, height: size }
-      if frame.shows_part(art, patch, placement.at)
-          and not is_explained(library, frame, placement.at.plus(patch.corner), others) {
-        return true
-      }
-    }
+  (last, size) = (winners[winners.size - 1], library.table.size)
+  area = bounds(library, last.placement).within(frame.bounds())
+  var spoiled = last.shown.complement(area)
+  spoiled.spread(size)
+  var corners = frame.detailed_squares(area, size)
+  corners.remove(spoiled)
+  for at in library.passed_over[last.placement.drawing] {
+    corners.remove_pixel(last.placement.at.plus(at))
   }
 
-  false
-}
-
-// Whether a rival paints the same as the placement does in this part of the placement's art.
-fn has_part(library: Library, rival: Placement, placement: Placement, part: Bounds) -> Bool {
-  (ours, theirs) = (library.drawings[placement.drawing].art, library.drawings[rival.drawing].art)
-  theirs.shows_part(ours, part, placement.at.minus(rival.at))
-}
-
-// Whether the placements, between them, have every pixel of the frame's patch at this corner.
-fn is_explained(library: Library, frame: Picture, corner: Point, placements: [Placement]) -> Bool {
-  for y in corner.y..corner.y + library.table.size {
-    for x in corner.x..corner.x + library.table.size {
-      color = frame.row(y)[x]
-      if not placements.any(each => color_at(library, each, Point { x, y }) == color) {
-        return false
-      }
-    }
-  }
-
-  true
-}
-
-fn color_at(library: Library, placement: Placement, pixel: Point) -> Color? {
-  library.drawings[placement.drawing].art.get(pixel.minus(placement.at))
+  // A patch covers a pixel just if the patch's bottom right corner is in the square at that pixel.
+  corners.move_by(Point { x: size - 1, y: size - 1 })
+  var pixels = Bitmap.new(area)
+  pixels.add(corners)
+  pixels.spread(size)
+  for winner in winners[..winners.size - 1] { pixels.remove(winner.shown) }
+  pixels
 }

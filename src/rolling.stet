@@ -3,7 +3,9 @@
 // A window's hash is the sum of its pixels, each times a power of `down` for its row and a power of
 // `across` for its column, modulo 2^32. Each column keeps the hash of its last `size` pixels, and a
 // window's hash rolls along those. So a pixel costs the same few operations whatever the size.
+import ./bitmap { Bitmap }
 import ./picture { Color, Picture, Point }
+import ./raster { Raster, color_of }
 
 // A single pixel is always one flat color, so the smallest useful patch is 2 by 2.
 pub type PatchSize = Int where 2 <= it < 1 << 31
@@ -12,29 +14,26 @@ pub type PatchSize = Int where 2 <= it < 1 << 31
 const down: u32 = 0x9e37_79b1
 const across: u32 = 0x85eb_ca6b
 
-// Calls visit with each window's top left corner and its hash, in reading order.
-pub inline fn each_window(picture: Picture, size: PatchSize, visit: fn(Point, u32)) {
-  if picture.width < size or picture.height < size { return }
+// Calls visit with the top left corner and the hash of each wanted window, in reading order.
+pub inline fn each_window(raster: Raster, size: PatchSize, wanted: Bitmap, visit: fn(Point, u32)) {
+  if raster.width < size or raster.height < size { return }
   oldest_row_weight = power(down, size)
   oldest_column_weight = power(across, size)
 
-  var columns = List.filled(picture.width, u32(0))
-  for y in 0..size - 1 { add_row(edit columns, picture.row(y)) }
-  for top in 0..=picture.height - size {
-    entering = picture.row(top + size - 1)
-    if top == 0 {
-      add_row(edit columns, entering)
-    } else {
-      roll_rows(edit columns, entering, picture.row(top - 1), oldest_row_weight)
-    }
-
-    var hash: u32 = 0, leaving: u32 = 0
-    for column in columns[..size - 1] { hash = (hash +% column) *% across }
-    for left, column in columns[size - 1..] {
-      hash = (hash +% (column -% leaving)) *% across
-      visit(Point { x: left, y: top }, hash)
-      leaving = columns[left] *% oldest_column_weight
-    }
+  var columns = List.filled(raster.width, u32(0))
+  for y in 0..size - 1 { roll_rows(edit columns, raster, y, y, 0) }
+  for top in 0..=raster.height - size {
+    weight = if top == 0 { 0 } else { oldest_row_weight }
+    roll_rows(edit columns, raster, top + size - 1, max(top - 1, 0), weight)
+    wanted.each_run(top, (start, end) => {
+      var hash: u32 = 0, leaving: u32 = 0
+      for column in columns[start..start + size - 1] { hash = (hash +% column) *% across }
+      for left in start..end {
+        hash = (hash +% (columns[left + size - 1] -% leaving)) *% across
+        visit(Point { x: left, y: top }, hash)
+        leaving = columns[left] *% oldest_column_weight
+      }
+    })
   }
 }
 
@@ -60,18 +59,24 @@ pub fn flat_factor(size: PatchSize) -> u32 {
   column *% row
 }
 
-simd fn add_row(edit columns: [u32], entering: [Color]) {
-  require entering.size == columns.size
-
-  for x in 0..columns.size { columns[x] = (columns[x] +% u32(entering[x])) *% down }
+simd fn roll_rows(edit columns: [u32], raster: Raster, entering: Int, leaving: Int, weight: u32) {
+  (first, last, width) = (raster.index(0, entering), raster.index(0, leaving), columns.size)
+  (new_low, old_low) = (raster.low[first..first + width], raster.low[last..last + width])
+  if raster.is_wide() {
+    (new_high, old_high) = (raster.high[first..first + width], raster.high[last..last + width])
+    for x in 0..width {
+      (added, dropped) = (color_of(new_low[x], new_high[x]), color_of(old_low[x], old_high[x]))
+      columns[x] = roll(columns[x], added, dropped, weight)
+    }
+  } else {
+    for x in 0..width {
+      columns[x] = roll(columns[x], new_low[x], old_low[x], weight)
+    }
+  }
 }
 
-simd fn roll_rows(edit columns: [u32], entering: [Color], leaving: [Color], weight: u32) {
-  require entering.size == columns.size, leaving.size == columns.size
-
-  for x in 0..columns.size {
-    columns[x] = (columns[x] +% u32(entering[x]) -% u32(leaving[x]) *% weight) *% down
-  }
+inline fn roll(column: u32, entering: Color, leaving: Color, weight: u32) -> u32 {
+  (column +% u32(entering) -% u32(leaving) *% weight) *% down
 }
 
 fn power(base: u32, exponent: PatchSize) -> u32 {

@@ -1,14 +1,19 @@
 import random
+import ./picture { Bounds, origin }
 import ./sketches { point, sketch, speckled }
 
 test "rolling gives each window the hash that it has by itself" (seed: u64) {
   var rng = random.new(seed)
   size = 2 + rng.below(5)
-  picture = speckled(edit rng, 1 + rng.below(24), 1 + rng.below(10), 65_536)
+  picture = speckled(edit rng, 1 + rng.below(140), 1 + rng.below(10), each(256, 65_536))
   var rolled = List<(Point, u32)>(), expected = List<(Point, u32)>()
-  each_window(picture, size, (corner, hash) => rolled.push((corner, hash)))
+  corners = Bounds { corner: origin, width: max(0, picture.width - size + 1), height: 10 }
+  var wanted = Bitmap.new(corners).complement(corners)
+  for _ in 0..rng.below(40) { wanted.remove_pixel(point(rng.below(24), rng.below(10))) }
+  each_window(Raster.of(picture), size, wanted, (corner, hash) => rolled.push((corner, hash)))
   for y in 0..=picture.height - size {
     for x in 0..=picture.width - size {
+      if not wanted.has(point(x, y)) { continue }
       expected.push((point(x, y), hash_of(picture.crop(point(x, y), size, size))))
     }
   }

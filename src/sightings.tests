@@ -1,8 +1,10 @@
 import random
-import ./picture { Point }
+import ./picture { Picture, Point }
 import ./drawing { Drawing }
 import ./plain { Settings }
-import ./sketches { color_at, crowded_scene, library_of, paint, painted_scene, point, sketch }
+import ./sketches {
+  art_of, color_at, crowded_scene, library_of, paint, painted_scene, point, sketch,
+}
 
 const mouth_open = "123456 718191 234567 811118"
 const mouth_shut = "123456 718191 234567 812218"
@@ -10,7 +12,7 @@ const mouth_shut = "123456 718191 234567 812218"
 // Describes each sighting by its drawings' numbers and positions, as in "0@1,1|1@1,1".
 fn seen(cels: [Str], frame: Picture, patch_count: Int = 16) -> List<Text> {
   library = library_of(cels.map(cel => sketch(cel)), patch_count)
-  locate(library, frame, 50).map(sighting => {
+  locate(library, Raster.of(frame), 50).map(sighting => {
     sighting.possibilities.map(each => "{each.drawing}@{each.at.x},{each.at.y}").join("|")
   })
 }
@@ -135,9 +137,9 @@ fn expect_all_ties_listed(seed: u64) {
   (cels, frame) = crowded_scene(seed)
   library = library_of(cels, 2)
   var explained = List<Point>()
-  for sighting in locate(library, frame, 40) {
+  for sighting in locate(library, Raster.of(frame), 40) {
     best = sighting.possibilities.max_by(each => fit(library, each)) else panic("it has one")
-    shown = pixels_shown(library.drawings[best.drawing].art, frame, best.at)
+    shown = pixels_shown(art_of(library.drawings[best.drawing]), frame, best.at)
     is_all = shown.size == library.drawings[best.drawing].painted
     bests = sighting.possibilities.filter(each => fit(library, each) == fit(library, best))
     for each in sighting.possibilities {
@@ -145,15 +147,15 @@ fn expect_all_ties_listed(seed: u64) {
     }
 
     for one in bests {
-      explained.append(pixels_shown(library.drawings[one.drawing].art, frame, one.at))
+      explained.append(pixels_shown(art_of(library.drawings[one.drawing]), frame, one.at))
     }
 
     for drawing, other in library.drawings {
       if 100 * shown.size < 40 * other.painted { continue }
       if is_all and shown.size < other.painted { continue }
-      for i in 0..other.art.pixels.size {
-        at = shown[0].minus(point(i % other.art.width, i / other.art.width))
-        if pixels_shown(other.art, frame, at) != shown { continue }
+      for i in 0..art_of(other).pixels.size {
+        at = shown[0].minus(point(i % art_of(other).width, i / art_of(other).width))
+        if pixels_shown(art_of(other), frame, at) != shown { continue }
         expect is_all == (shown.size == other.painted)
         expect sighting.possibilities.has(Placement { drawing, at, visible: shown.size })
       }
@@ -170,8 +172,8 @@ fn fits_as_well(
   best: Placement,
   explained: [Point],
 ) -> Bool {
-  ours = pixels_shown(library.drawings[each.drawing].art, frame, each.at)
-  theirs = pixels_shown(library.drawings[best.drawing].art, frame, best.at)
+  ours = pixels_shown(art_of(library.drawings[each.drawing]), frame, each.at)
+  theirs = pixels_shown(art_of(library.drawings[best.drawing]), frame, best.at)
   ours.size == theirs.size or theirs.all(corner => {
     patch = [point(0, 0), point(1, 0), point(0, 1), point(1, 1)].map(step => corner.plus(step))
     is_flat = Set.of(patch.map(pixel => color_at(frame, pixel.x, pixel.y))).size == 1
@@ -204,11 +206,11 @@ test "a tie joins the right one of two overlapping sightings that fit equally we
 // Whether the placement could be neither behind the other one nor in front of it.
 fn is_impossible(library: Library, frame: Picture, placement: Placement, other: Placement) -> Bool {
   drawing = library.drawings[placement.drawing]
-  ours = pixels_shown(drawing.art, frame, placement.at)
-  theirs = pixels_shown(library.drawings[other.drawing].art, frame, other.at)
+  ours = pixels_shown(art_of(drawing), frame, placement.at)
+  theirs = pixels_shown(art_of(library.drawings[other.drawing]), frame, other.at)
   own = ours.count(pixel => not theirs.has(pixel))
   showing_through = theirs.count(pixel => {
-    color = color_at(drawing.art, pixel.x - placement.at.x, pixel.y - placement.at.y)
+    color = color_at(art_of(drawing), pixel.x - placement.at.x, pixel.y - placement.at.y)
     color is some(paint_color) and paint_color != 0 and not ours.has(pixel)
   })
 
@@ -218,14 +220,14 @@ fn is_impossible(library: Library, frame: Picture, placement: Placement, other: 
 test "a placement is listed, unless ones that fit as well explain it or rule it out" (seed: u64) {
   (cels, frame) = crowded_scene(seed)
   library = library_of(cels, 2)
-  listed = locate(library, frame, 40).flat_map(sighting => sighting.possibilities)
+  listed = locate(library, Raster.of(frame), 40).flat_map(sighting => sighting.possibilities)
   expect Set.of(listed).size == listed.size
-  for each in Matches.find(library, frame, 40).passed {
+  for each in Matches.find(library, Raster.of(frame), 40).passed {
     if listed.has(each.placement) { continue }
     better = listed.filter(other => other.visible >= each.placement.visible)
     if better.any(other => is_impossible(library, frame, each.placement, other)) { continue }
     explained = better.flat_map(other => {
-      pixels_shown(library.drawings[other.drawing].art, frame, other.at)
+      pixels_shown(art_of(library.drawings[other.drawing]), frame, other.at)
     })
 
     for hit in each.witnesses {
@@ -236,9 +238,9 @@ test "a placement is listed, unless ones that fit as well explain it or rule it 
 }
 
 fn expect_plain_answer(cels: [Picture], frame: Picture, settings: Settings) {
-  drawings = cels.map(cel => Drawing.new(cel, settings.clear))
+  drawings = cels.map(cel => Drawing.new(Raster.of(cel), settings.clear))
   library = Library.new(drawings, settings.size, settings.count)
-  found = locate(library, frame, settings.share).map(sighting => sighting.possibilities)
+  found = locate(library, Raster.of(frame), settings.share).map(sighting => sighting.possibilities)
   expect found == plain.locate(cels, frame, settings)
 }
 

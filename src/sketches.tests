@@ -3,7 +3,8 @@ import random
 import ./bitmap { Bitmap }
 import ./drawing { Drawing }
 import ./library { Library }
-import ./picture { Color, Picture, Point }
+import ./picture { Color, Picture, Point, origin }
+import ./raster { Raster }
 
 pub fn point(x: Int, y: Int) -> Point { Point { x, y } }
 
@@ -49,7 +50,7 @@ pub fn paint(edit frame: Picture, cel: Picture, at: Point) {
 
 // Indexes the cels by patches of 2 by 2.
 pub fn library_of(cels: [Picture], patch_count: Int = 16) -> Library {
-  Library.new(cels.map(cel => Drawing.new(cel, 0)), 2, patch_count)
+  Library.new(cels.map(cel => Drawing.new(Raster.of(cel), 0)), 2, patch_count)
 }
 
 // Makes a few small cels, most of them slight variations of the first, and a frame in which some of
@@ -149,4 +150,11 @@ pub fn pixels_of(bitmap: Bitmap) -> Set<Point> {
   })
 
   pixels
+}
+
+pub fn raster(text: Str) -> Raster { Raster.of(sketch(text)) }
+
+// Returns a drawing's picture without its clear margins.
+pub fn art_of(drawing: Drawing) -> Picture {
+  drawing.cel().crop(origin, drawing.art.width, drawing.art.height)
 }
