@@ -24,6 +24,16 @@ pub fn Bitmap.new(bounds: Bounds) -> Bitmap {
   Bitmap { corner: bounds.corner, columns, height: bounds.height, words }
 }
 
+// Returns the set of all the rectangle's pixels.
+pub fn Bitmap.filled(bounds: Bounds) -> Bitmap {
+  var bitmap = Bitmap.new(bounds)
+  for column in 0..bitmap.columns {
+    bitmap.column(column).fill(bits_below(bounds.width - word_width * column))
+  }
+
+  bitmap
+}
+
 pub inline fn Bitmap.column(self, number: Int) -> edit [u64] {
   require 0 <= number < @columns
 
@@ -66,6 +76,8 @@ pub fn Bitmap.misses_square(self, corner: Point, size: Int) -> Bool {
 }
 
 inline fn Bitmap.is_square_all(self, corner: Point, size: Int, bits: u64) -> Bool {
+  (across, down) = (corner.x - @corner.x, corner.y - @corner.y)
+  if not (-size < across < word_width * @columns and -size < down < @height) { return bits == 0 }
   for x in 0..size by word_width {
     inside = bits_below(size - x)
     for y in corner.y..corner.y + size {
@@ -139,17 +151,6 @@ pub simd fn Bitmap.remove(edit self, other: Bitmap) {
   @combine(other, (ours, theirs) => ours & ~theirs)
 }
 
-// Returns the pixels of the rectangle that aren't in this set.
-pub fn Bitmap.complement(self, bounds: Bounds) -> Bitmap {
-  var rest = Bitmap.new(bounds)
-  for column in 0..rest.columns {
-    rest.column(column).fill(bits_below(bounds.width - word_width * column))
-  }
-
-  rest.remove(self)
-  rest
-}
-
 pub fn Bitmap.remove_pixel(edit self, pixel: Point) {
   (x, y) = (pixel.x - @corner.x, pixel.y - @corner.y)
   if @has(pixel) { @column(x >> 6)[y] &= ~(u64(1) << (x & 63)) }
@@ -172,15 +173,16 @@ pub fn Bitmap.spread(edit self, size: Int) {
   }
 }
 
-// Calls visit with each word that has a pixel, and the place where it starts.
-pub inline fn Bitmap.each_word(self, visit: fn(Point, u64)) {
-  for column in 0..@columns {
-    for y, word in @column(column) {
-      if word != 0 {
-        visit(Point { x: @corner.x + word_width * column, y: @corner.y + y }, word)
-      }
-    }
-  }
+// Returns a pixel from about the middle of the set, or none if it's empty.
+pub fn Bitmap.middle_pixel(self) -> Point? {
+  var to_skip = @count() / 2
+  index = try @words.find_where(word => {
+    to_skip -= word.count_ones()
+    to_skip < 0
+  })
+
+  x = word_width * (index / @height) + @words[index].trailing_zeros()
+  @corner.plus(Point { x, y: index % @height })
 }
 
 // Calls visit with where each run of pixels in a row starts and ends, from left to right.

@@ -43,7 +43,8 @@ test "bitmaps combine as sets do, however they're aligned" (seed: u64) {
   expect pixels_of(less) == ours.difference(theirs)
 
   bounds = Bounds { ..second.bounds(), width: rng.below(100) }
-  expect pixels_of(first.complement(bounds)) == Set.of(points_in(bounds)).difference(ours)
+  expect pixels_of(Bitmap.filled(bounds)) == Set.of(points_in(bounds))
+  expect if first.middle_pixel() is some(pixel) { ours.has(pixel) } else { ours.is_empty() }
 }
 
 test "squares are judged by all of their pixels" (seed: u64) {
@@ -62,6 +63,6 @@ test "squares are judged by all of their pixels" (seed: u64) {
 
 test "a square may be wider than a word" {
   bounds = Bounds { corner: point(-3, 0), width: 70, height: 71 }
-  full = Bitmap.new(bounds).complement(bounds)
+  full = Bitmap.filled(bounds)
   expect full.has_square(point(-3, 1), 70) and not full.has_square(point(-2, 0), 70)
 }

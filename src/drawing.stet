@@ -37,16 +37,6 @@ pub fn Drawing.new(cel: Raster, clear: Color) -> Drawing {
 // The fewest pixels that meet the share.
 pub fn Drawing.needed(self, share: Percent) -> Size { (@painted * share).ceil_div(100) }
 
-// Returns how many pixels are shown, or none if that's less than the share.
-pub fn Drawing.check(self, frame: Raster, at: Point, share: Percent) -> Size? {
-  tested claim (result is none) == (100 * @shown(frame, at) < share * @painted)
-  tested claim if result is some(count) { count == @shown(frame, at) }
-
-  if @area_inside(frame, at) < @needed(share) { return none }
-  visible = @art.count_shown(frame, at, @art.cells_inside(frame, at))
-  if visible < @needed(share) { none } else { visible }
-}
-
 // A repeating pattern suggests a great many placements, and most hang too far off the frame to
 // pass.
 pub fn Drawing.area_inside(self, frame: Raster, at: Point) -> Int {

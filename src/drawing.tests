@@ -1,5 +1,4 @@
-import random
-import ./sketches { art_of, plain_visible, point, raster, sketch, speckled }
+import ./sketches { art_of, point, raster, sketch }
 
 test "clear margins are trimmed, and remembered" {
   drawing = Drawing.new(raster("..... ..... ..1.. .2.3. ....."), 0)
@@ -10,35 +9,4 @@ test "clear margins are trimmed, and remembered" {
 test "any number can be the clear one" {
   expect art_of(Drawing.new(raster("77 7."), 7)) == sketch(".")
   expect Drawing.new(raster("77 77"), 7).painted == 0
-}
-
-test "the share is met exactly, and never rounded up" {
-  drawing = Drawing.new(raster("123"), 0)
-  expect drawing.check(raster("129"), point(0, 0), 66) == 2
-  expect drawing.check(raster("129"), point(0, 0), 67) is none
-  expect Drawing.new(raster("12"), 0).check(raster("19"), point(0, 0), 50) == 1
-}
-
-test "clear pixels don't count, even over the same number" {
-  expect Drawing.new(raster("1.2"), 0).check(raster("1.2"), point(0, 0), 100) == 2
-}
-
-test "what's outside the frame is hidden" {
-  drawing = Drawing.new(raster("12 34"), 0)
-  expect drawing.check(raster("4"), point(-1, -1), 25) == 1
-  expect drawing.check(raster("4"), point(-1, -1), 26) is none
-  expect drawing.check(raster("91 93"), point(1, 0), 50) == 2
-  expect drawing.check(raster("91 93"), each(point(2, 0), point(-3, -3)), 1) is none
-}
-
-test "the check agrees with a plain count" (seed: u64, share: Percent) {
-  var rng = random.new(seed)
-  cel = speckled(edit rng, 1 + rng.below(70), 1 + rng.below(4), 3)
-  frame = speckled(edit rng, 1 + rng.below(70), 1 + rng.below(6), 3)
-  at = point(rng.below(40) - 20, rng.below(6) - 2)
-  drawing = Drawing.new(Raster.of(cel), 0)
-  visible = plain_visible(cel, frame, at)
-  is_enough = 100 * visible >= share * cel.pixels.count(color => color != 0)
-  expected: Int? = if is_enough { visible } else { none }
-  expect drawing.check(Raster.of(frame), at.plus(drawing.margin), share) == expected
 }

@@ -1,5 +1,6 @@
-// Turns the patches that a frame shows into checked placements of whole drawings.
+// Turns the patches that a frame shows into candidate placements of whole drawings.
 import ./drawing { Percent }
+import ./estimates { Estimate }
 import ./library { Library, Spot }
 import ./patch_table { Hit }
 import ./picture { Point }
@@ -7,9 +8,6 @@ import ./raster { Raster }
 
 // The frame shows `visible` pixels of this drawing, with its art's top left corner at `at`.
 pub data Placement { drawing: Size, at: Point, visible: Size }
-
-// A placement that has passed the check, and the patches that suggested it.
-pub data Match { placement: Placement, witnesses: List<Hit> }
 
 // Whether the count is what the frame really shows of the drawing, and meets the share.
 pub spec fn is_verified(
@@ -23,72 +21,97 @@ pub spec fn is_verified(
     and 100 * placement.visible >= share * drawing.painted
 }
 
-pub spec fn are_verified(
-  library: Library,
-  frame: Raster,
-  share: Percent,
-  matches: [Match],
-) -> Bool {
-  every each in matches { is_verified(library, frame, share, each.placement) }
+// A placement that a patch suggests. It's only counted as far as the verdict needs.
+pub type Candidate {
+  pub readonly drawing: Size,
+  pub readonly at: Point,
+  pub readonly estimate: Estimate,
+  last_link: Int,
 }
 
-pub type Matches {
-  pub readonly passed: List<Match>,
-  // Each drawing and position that has been checked, and where it is in `passed` if it did pass.
-  checked: Map<(Size, Point), Size?>,
+pub fn Candidate.placement(self) -> Placement {
+  require @estimate.is_exact
+
+  Placement { drawing: @drawing, at: @at, visible: @estimate.most }
 }
 
-// Checks each placement that a drawing's own patches suggest.
-pub fn Matches.find(library: Library, frame: Raster, share: Percent) -> Matches {
-  tested claim are_verified(library, frame, share, result.passed)
+// A candidate's witnesses are the hits that suggested it. They're chained from the latest back.
+type Link { hit: Size, earlier: Int }
 
-  var matches = Matches { passed: [], checked: Map() }
-  for hit in library.table.search(frame) {
-    for spot in library.chosen_at[hit.patch] { matches.consider(library, frame, share, hit, spot) }
-  }
+const no_link = -1
 
-  matches
+// Hits and candidates are known by their positions in these lists.
+pub type Candidates {
+  library: read Library,
+  frame: read Raster,
+  pub readonly hits: List<Hit>,
+  pub readonly all: List<Candidate> = [],
+  // For each hit that has been followed, every candidate that would show it.
+  pub readonly look_alikes: List<List<Size>>,
+  links: List<Link> = [],
+  numbers: Map<(Size, Point), Size> = Map(),
 }
 
-// Checks each placement of any drawing that would show this patch here, whether or not the patch is
-// one of that drawing's own.
-pub fn Matches.add_look_alikes(
-  edit self,
-  library: Library,
-  frame: Raster,
-  share: Percent,
-  hit: Hit,
-) {
-  tested claim if are_verified(library, frame, share, old @passed) {
-    are_verified(library, frame, share, @passed)
+// Takes each placement that a drawing's own patches suggest.
+pub fn Candidates.new(library: Library, frame: Raster, take hits: List<Hit>) -> Candidates {
+  look_alikes = List.filled_by(hits.size, _ => List<Size>())
+  var candidates = Candidates { library, frame, hits, look_alikes }
+  for hit in 0..candidates.hits.size {
+    for spot in library.chosen_at[candidates.hits[hit].patch] { _ = candidates.suggest(hit, spot) }
   }
 
-  for spot in library.painted_at[hit.patch] { @consider(library, frame, share, hit, spot) }
+  candidates
 }
 
-// Tries the placement that puts the spot on the hit.
-fn Matches.consider(
-  edit self,
-  library: Library,
-  frame: Raster,
-  share: Percent,
-  hit: Hit,
-  spot: Spot,
-) {
-  tested claim if are_verified(library, frame, share, old @passed) {
-    are_verified(library, frame, share, @passed)
+// Adds each placement of any drawing that would show this patch here, whether or not the patch is
+// one of that drawing's own. Returns false if that has been done already.
+pub fn Candidates.follow(edit self, hit: Size) -> Bool {
+  if not @look_alikes[hit].is_empty() { return false }
+  library = @library
+  numbers = library.painted_at[@hits[hit].patch].map(spot => @suggest(hit, spot))
+  @look_alikes[hit] = numbers
+  true
+}
+
+// Returns the candidate that puts the spot on the hit.
+fn Candidates.suggest(edit self, hit: Size, spot: Spot) -> Size {
+  (drawing, at) = (spot.drawing, @hits[hit].at.minus(spot.at))
+  number: Size = @numbers.get_or_insert((drawing, at), @all.size)
+  if number == @all.size {
+    estimate = Estimate.new(@library.drawings[drawing], @frame, at)
+    @all.push(Candidate { drawing, at, estimate, last_link: no_link })
   }
 
-  at = hit.at.minus(spot.at)
-  if @checked.get((spot.drawing, at)) is some(outcome) {
-    if outcome is some(index) { @passed[index].witnesses.push(hit) }
-  } else if library.drawings[spot.drawing].check(frame, at, share) is some(visible) {
-    @checked[(spot.drawing, at)] = @passed.size
-    @passed.push(Match {
-      placement: Placement { drawing: spot.drawing, at, visible },
-      witnesses: [hit],
-    })
-  } else {
-    @checked[(spot.drawing, at)] = none
+  @links.push(Link { hit, earlier: @all[number].last_link })
+  @all[number].last_link = @links.size - 1
+  number
+}
+
+pub inline fn Candidates.has_witness(self, number: Size, is_wanted: fn(Size) -> Bool) -> Bool {
+  var link = @all[number].last_link
+  while link != no_link {
+    if is_wanted(@links[link].hit) { return true }
+    link = @links[link].earlier
   }
+
+  false
+}
+
+pub fn Candidates.witnesses(self, number: Size) -> List<Size> {
+  var hits = List<Size>(), link = @all[number].last_link
+  while link != no_link {
+    hits.push(@links[link].hit)
+    link = @links[link].earlier
+  }
+
+  hits.sort()
+  hits.dedup()
+  hits
+}
+
+// Whether a candidate shows at least this many pixels. If so, its estimate is now exact.
+pub fn Candidates.reaches(edit self, number: Size, target: Int) -> Bool {
+  edit candidate = @all[number]
+  candidate.estimate.lower(@library.drawings[candidate.drawing], @frame, candidate.at, target)
+  candidate.estimate.most >= target
 }

@@ -1,7 +1,9 @@
-import ./sketches { art_of, crowded_scene, library_of, plain_visible, point, raster, sketch }
+import ./sketches {
+  art_of, crowded_scene, library_of, passing, plain_visible, point, raster, sketch,
+}
 
 fn placements_in(cel: Str, frame: Str, share: Percent) -> List<Placement> {
-  Matches.find(library_of([sketch(cel)]), raster(frame), share).passed.map(each => each.placement)
+  passing(library_of([sketch(cel)]), raster(frame), share).map(((placement, _)) => placement)
 }
 
 test "a partly covered drawing is found once, if enough of it shows" {
@@ -42,6 +44,6 @@ test "it finds what trying every drawing at every position does" (seed: u64, sha
     }
   }
 
-  found = Matches.find(library, Raster.of(frame), share).passed.map(each => each.placement)
+  found = passing(library, Raster.of(frame), share).map(((placement, _)) => placement)
   expect Set.of(found) == expected and found.size == expected.size
 }

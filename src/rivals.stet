@@ -1,44 +1,17 @@
-// Compares two placements that lay claim to the same part of a frame.
+// The placements that have been accepted in a frame, and how another one stands with them.
 import ./bitmap { Bitmap }
 import ./drawing { Percent }
 import ./library { Library }
-import ./patch_table { Hit }
 import ./picture { Bounds, Point }
 import ./placements { Placement }
 import ./raster { Raster }
-
-// A placement that has been accepted, the pixels that it shows, and the patches that speak for it.
-pub data Winner { placement: Placement, shown: Bitmap, witnesses: List<Hit> }
-
-pub fn shown_by(library: Library, frame: Raster, placement: Placement) -> Bitmap {
-  library.drawings[placement.drawing].art.shown(frame, placement.at)
-}
-
-// An echo is a near copy of an accepted drawing, or that drawing a little out of place, which only
-// passed the check on its pixels. It can't be behind the rival, since too little of it would be
-// left. And it can't be in front, since the rival shows through more of it than it adds.
-pub fn is_echo(
-  library: Library,
-  frame: Raster,
-  share: Percent,
-  placement: Placement,
-  shown: Bitmap,
-  rival: Winner,
-) -> Bool {
-  drawing = library.drawings[placement.drawing]
-  shared = shown.count_common(rival.shown)
-  own = placement.visible - shared
-  if own >= drawing.needed(share) { return false }
-  overruled = drawing.art.silhouette(frame, placement.at).count_common(rival.shown) - shared
-  overruled > own
-}
 
 // Greater is better. More matching pixels win, and then a drawing that has none hidden.
 pub fn fit(library: Library, placement: Placement) -> (Int, Bool) {
   (placement.visible, is_whole(library, placement))
 }
 
-pub fn is_whole(library: Library, placement: Placement) -> Bool {
+fn is_whole(library: Library, placement: Placement) -> Bool {
   placement.visible == library.drawings[placement.drawing].painted
 }
 
@@ -48,45 +21,94 @@ pub fn bounds(library: Library, placement: Placement) -> Bounds {
   Bounds { corner: placement.at, width: art.width, height: art.height }
 }
 
-// Whether a placement fits as well as the last of the winners, on the same part of the frame.
+// An accepted candidate, the pixels that it shows, and the hits that speak for it.
+pub data Winner {
+  candidate: Size,
+  placement: Placement,
+  shown: Bitmap,
+  witnesses: List<Size>,
+  evidence: Evidence? = none,  // This is worked out when it's first needed.
+}
+
+// The pixels of a winner's patches, indexed or not, that the frame shows and no earlier winner
+// does. Look-alikes tend to differ in the same places, so `hints` keeps a few that rivals have
+// lacked.
+pub type Evidence { pixels: Bitmap, hints: List<Point> = [] }
+
+const most_hints = 16
+
+// The winners are in the order that they were accepted, from the best fit down.
+pub data Winners { library: read Library, frame: read Raster, all: List<Winner> = [] }
+
+// Whether the winners, between them, show every pixel of the patch at this corner.
+pub fn Winners.account_for(self, corner: Point) -> Bool {
+  size = @library.table.size
+  @show_all(Bitmap.filled(Bounds { corner, width: size, height: size }))
+}
+
+// Whether the winners, between them, show all of these pixels.
+pub fn Winners.show_all(self, take pixels: Bitmap) -> Bool {
+  for winner in @all { pixels.remove(winner.shown) }
+  pixels.count() == 0
+}
+
+// An echo is a near copy of an accepted drawing, or that drawing a little out of place, which only
+// passed the check on its pixels. It can't be behind the winner, since too little of it would be
+// left. And it can't be in front, since the winner shows through more of it than it adds.
+pub fn Winners.have_echo(self, placement: Placement, shown: Bitmap, share: Percent) -> Bool {
+  drawing = @library.drawings[placement.drawing]
+  @all.any(winner => {
+    shared = shown.count_common(winner.shown)
+    own = placement.visible - shared
+    own < drawing.needed(share)
+      and drawing.art.silhouette(@frame, placement.at).count_common(winner.shown) - shared > own
+  })
+}
+
+// Whether a placement that has one of a winner's witnesses fits as well as the winner does.
 //
 // The counts needn't be equal. Every cover has an outline, and a few of its pixels will fall on the
 // lines of one pose or another. So a partly covered drawing only wins by a patch that the other
 // lacks, and that isn't the work of a drawing that was accepted before it.
-pub fn ties(
-  library: Library,
-  frame: Raster,
-  other: Placement,
-  shown: Bitmap,
-  winners: [Winner],
-) -> Bool {
-  require winners.size > 0
-
-  last = winners[winners.size - 1]
-  (other_fit, last_fit) = (fit(library, other), fit(library, last.placement))
+pub fn ties(library: Library, other: Placement, best: Placement, has_evidence: Bool) -> Bool {
+  (other_fit, best_fit) = (fit(library, other), fit(library, best))
 
   // If it has the better count, it was ruled out before this one was judged.
-  if other_fit > last_fit { return false }
-  if not last.witnesses.any(hit => shown.has_square(hit.at, library.table.size)) { return false }
-  if other_fit == last_fit { return true }
-  if is_whole(library, last.placement) { return false }
-  telling = telling_pixels(library, frame, winners)
-  telling.count_common(shown) == telling.count()
+  other_fit == best_fit or (other_fit < best_fit and has_evidence)
 }
 
-// Returns the pixels of each patch of the last winner that the frame shows, indexed or not, apart
-// from those that an earlier winner shows.
-fn telling_pixels(library: Library, frame: Raster, winners: [Winner]) -> Bitmap {
-  require winners.size > 0
+// Whether a drawing at this place would show all of a winner's evidence. If the winner is whole,
+// that isn't enough.
+pub fn Winners.has_evidence_of(edit self, index: Int, drawing: Size, at: Point) -> Bool {
+  if is_whole(@library, @all[index].placement) { return false }
+  if @all[index].evidence is none {
+    pixels = @telling_pixels(index)
+    @all[index].evidence = Evidence { pixels }
+  }
 
-  (last, size) = (winners[winners.size - 1], library.table.size)
-  area = bounds(library, last.placement).within(frame.bounds())
-  var spoiled = last.shown.complement(area)
+  (art, frame) = (@library.drawings[drawing].art, @frame)
+  edit evidence = @all[index].evidence else panic("it was just worked out")
+  for hint in evidence.hints {
+    if art.color_at(hint.x - at.x, hint.y - at.y) != frame.color_at(hint.x, hint.y) { return false }
+  }
+
+  var lacking = copy evidence.pixels
+  lacking.remove(art.shown(frame, at))
+  hint = lacking.middle_pixel() else return true
+  if evidence.hints.size < most_hints { evidence.hints.push(hint) }
+  false
+}
+
+fn Winners.telling_pixels(self, index: Int) -> Bitmap {
+  (winner, size) = (@all[index], @library.table.size)
+  area = bounds(@library, winner.placement).within(@frame.bounds())
+  var spoiled = Bitmap.filled(area)
+  spoiled.remove(winner.shown)
   spoiled.spread(size)
-  var corners = frame.detailed_squares(area, size)
+  var corners = @frame.detailed_squares(area, size)
   corners.remove(spoiled)
-  for at in library.passed_over[last.placement.drawing] {
-    corners.remove_pixel(last.placement.at.plus(at))
+  for at in @library.passed_over[winner.placement.drawing] {
+    corners.remove_pixel(winner.placement.at.plus(at))
   }
 
   // A patch covers a pixel just if the patch's bottom right corner is in the square at that pixel.
@@ -94,6 +116,6 @@ fn telling_pixels(library: Library, frame: Raster, winners: [Winner]) -> Bitmap 
   var pixels = Bitmap.new(area)
   pixels.add(corners)
   pixels.spread(size)
-  for winner in winners[..winners.size - 1] { pixels.remove(winner.shown) }
+  for earlier in @all[..index] { pixels.remove(earlier.shown) }
   pixels
 }

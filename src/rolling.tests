@@ -8,7 +8,7 @@ test "rolling gives each window the hash that it has by itself" (seed: u64) {
   picture = speckled(edit rng, 1 + rng.below(140), 1 + rng.below(10), each(256, 65_536))
   var rolled = List<(Point, u32)>(), expected = List<(Point, u32)>()
   corners = Bounds { corner: origin, width: max(0, picture.width - size + 1), height: 10 }
-  var wanted = Bitmap.new(corners).complement(corners)
+  var wanted = Bitmap.filled(corners)
   for _ in 0..rng.below(40) { wanted.remove_pixel(point(rng.below(24), rng.below(10))) }
   each_window(Raster.of(picture), size, wanted, (corner, hash) => rolled.push((corner, hash)))
   for y in 0..=picture.height - size {

@@ -1,16 +1,19 @@
-// Decides which of the checked placements are really in a frame.
+// Decides which of the candidate placements are really in a frame.
 //
 // Poses of one character have most of their pixels in common, so several often pass the check at
 // one place. They're judged from the best fit down, and one is only accepted if it shows something
 // that the better ones don't account for. Otherwise it's dropped, or listed beside one that it ties
 // with.
+//
+// So a loser's exact count seldom matters. Candidates queue by an upper bound on it, and only the
+// one at the front is counted further. Once a winner accounts for its witnesses, it leaves the
+// queue.
 import ./bitmap { Bitmap }
 import ./drawing { Percent }
 import ./library { Library }
-import ./patch_table { Hit }
-import ./placements { Match, Matches, Placement, is_verified }
+import ./placements { Candidate, Candidates, Placement, is_verified }
 import ./raster { Raster }
-import ./rivals { Winner, fit, is_echo, is_whole, shown_by, ties }
+import ./rivals { Winner, Winners, ties }
 
 // One thing in a frame. It has several possibilities if they fit equally well.
 pub data Sighting { possibilities: List<Placement> } where possibilities.size > 0
@@ -23,48 +26,73 @@ pub fn locate(library: Library, frame: Raster, share: Percent) -> List<Sighting>
     every each in sighting.possibilities { is_verified(library, frame, share, each) }
   }
 
-  var matches = Matches.find(library, frame, share), followed = Set<Hit>()
+  candidates = Candidates.new(library, frame, library.table.search(frame))
+  var contest = Contest { library, frame, share, candidates, winners: Winners { library, frame } }
 
   // A drawing whose own patches are all covered may still fit as well as one that was accepted, or
   // better. If so it has that one's patches too, so each of those is followed as a lead. The
   // drawings that turn up can change the verdict, and then there may be new leads.
   loop {
-    verdict = judge(library, frame, share, matches.passed)
-    leads = verdict.accepted.flat_map(each => each.witnesses).filter(hit => not followed.has(hit))
-    if leads.is_empty() { return with_ties(library, frame, verdict) }
-    for hit in leads {
-      if followed.add(hit) { matches.add_look_alikes(library, frame, share, hit) }
+    contest.judge()
+    if not contest.follow_leads() { return contest.with_ties() }
+  }
+}
+
+type Contest {
+  library: read Library,
+  frame: read Raster,
+  share: Percent,
+  candidates: Candidates,
+  winners: Winners,
+  is_free: List<Bool> = [],          // For each hit, whether it has a pixel that no winner shows.
+  shown: Map<Size, Bitmap> = Map(),  // The pixels of earlier rounds' winners, to save finding them.
+}
+
+type Ticket { most: Size, candidate: Size }
+
+fn Contest.judge(edit self) {
+  for winner in take @winners.all.take() { @shown[winner.candidate] = take winner.shown }
+  @is_free = List.filled(@candidates.hits.size, true)
+  var queue = @line_up(List.filled_by(@candidates.all.size, number => @ticket(number)))
+  while queue.pop((a, b) => @is_before(a, b)) is some(first) {
+    number = first.candidate
+    least = @least_that_matters(number)
+    if first.most < least { continue }
+    if not @candidates.all[number].estimate.is_exact {
+      _ = @candidates.reaches(number, max(least, queue.peek()?.most else 0))
+      queue.push(@ticket(number), (a, b) => @is_before(a, b))
+    } else if @accept(number) {
+      queue = @line_up(queue.into_list())
     }
   }
 }
 
-type Verdict { accepted: List<Winner>, rejected: List<Placement> }
-
-fn judge(library: Library, frame: Raster, share: Percent, matches: [Match]) -> Verdict {
-  var verdict = Verdict { accepted: [], rejected: [] }, taken = Bitmap.new(frame.bounds())
-  for each in best_first(library, matches) {
-    placement = each.placement
-    shown = shown_by(library, frame, placement)
-    witnesses = own_witnesses(library, taken, each, shown)
-    is_real = not witnesses.is_empty()
-      and not verdict.accepted.any(rival => is_echo(library, frame, share, placement, shown, rival))
-      and tied_with(library, frame, placement, shown, verdict.accepted).is_empty()
-    if is_real {
-      taken.add(shown)
-      verdict.accepted.push(Winner { placement, shown, witnesses })
-    } else {
-      verdict.rejected.push(placement)
-    }
-  }
-
-  verdict
+inline fn Contest.ticket(self, candidate: Size) -> Ticket {
+  Ticket { most: @candidates.all[candidate].estimate.most, candidate }
 }
 
-fn best_first(library: Library, matches: [Match]) -> List<Match> {
-  matches.sorted_by(each => {
-    (visible, whole) = fit(library, each.placement)
-    (-visible, not whole, listing_order(each.placement))
-  })
+fn Contest.line_up(self, take tickets: List<Ticket>) -> Heap<Ticket> {
+  tickets.retain(each => each.most >= @least_that_matters(each.candidate))
+  Heap.of(tickets, (a, b) => @is_before(a, b))
+}
+
+// One with no witness of its own can only be a correction, which has to be whole.
+inline fn Contest.least_that_matters(self, number: Size) -> Size {
+  drawing = @library.drawings[@candidates.all[number].drawing]
+  has_own = @candidates.has_witness(number, hit => @is_free[hit])
+  if has_own { drawing.needed(@share) } else { drawing.painted }
+}
+
+inline fn Contest.is_before(self, a: Ticket, b: Ticket) -> Bool {
+  if a.most != b.most { return a.most > b.most }
+  rank(@library, @candidates.all[a.candidate]) < rank(@library, @candidates.all[b.candidate])
+}
+
+// Orders candidates with the same bound. Any that might still reach it are counted before the first
+// is judged.
+fn rank(library: Library, each: Candidate) -> (Bool, Bool, (Int, Int, Int)) {
+  is_partial = each.estimate.most != library.drawings[each.drawing].painted
+  (each.estimate.is_exact, is_partial, (each.drawing, each.at.y, each.at.x))
 }
 
 // The same possibilities have to come in the same order in every frame, or a hold would be broken
@@ -73,44 +101,114 @@ fn listing_order(placement: Placement) -> (Int, Int, Int) {
   (placement.drawing, placement.at.y, placement.at.x)
 }
 
-// Returns the witnesses that speak for this placement, and not just for one that has been accepted.
-fn own_witnesses(library: Library, taken: Bitmap, each: Match, shown: Bitmap) -> List<Hit> {
-  own = each.witnesses.filter(hit => not taken.has_square(hit.at, library.table.size))
+// Judges the best candidate that's left, and returns whether it's a winner.
+fn Contest.accept(edit self, candidate: Size) -> Bool {
+  placement = @candidates.all[candidate].placement()
+  shown = @shown.swap_remove(candidate) else @pixels_of(placement)
+  var witnesses = @candidates.witnesses(candidate)
+  if witnesses.any(hit => @is_free[hit]) {
+    witnesses.retain(hit => @is_free[hit])
+  } else if @winners.show_all(shown) {
+    // A correction that's laid over a pose may differ from it only between its patches. If every
+    // one of its pixels matches, that's no accident. But this one adds nothing.
+    return false
+  }
 
-  // A correction that's laid over a pose may differ from it only between its patches. If every one
-  // of its pixels matches, that's no accident.
-  is_correction = own.is_empty()
-    and is_whole(library, each.placement)
-    and shown.count_common(taken) < each.placement.visible
-  if is_correction { each.witnesses } else { own }
+  if @winners.have_echo(placement, shown, @share) { return false }
+  size = @library.table.size
+  for index in 0..@winners.all.size {
+    is_alike =
+      @winners.all[index].witnesses.any(hit => { shown.has_square(@candidates.hits[hit].at, size) })
+
+    if not is_alike { continue }
+    has_evidence = @winners.has_evidence_of(index, placement.drawing, placement.at)
+    if ties(@library, placement, @winners.all[index].placement, has_evidence) { return false }
+  }
+
+  @winners.all.push(Winner { candidate, placement, shown, witnesses })
+  @take_hits()
+  true
 }
 
-// Lists each rejected match beside an accepted one that it ties with. If there are several, it's
-// the one that shows most of the same pixels.
-fn with_ties(library: Library, frame: Raster, verdict: Verdict) -> List<Sighting> {
-  accepted = verdict.accepted
-  var groups = accepted.map(each => List.filled(1, each.placement))
-  for other in verdict.rejected {
-    shown = shown_by(library, frame, other)
-    closest = tied_with(library, frame, other, shown, accepted)
-      .max_by(index => shown.count_common(accepted[index].shown))
-    if closest is some(index) { groups[index].push(other) }
+fn Contest.pixels_of(self, placement: Placement) -> Bitmap {
+  @library.drawings[placement.drawing].art.shown(@frame, placement.at)
+}
+
+// Finds the hits that the latest winner has left with no free pixel.
+fn Contest.take_hits(edit self) {
+  (shown, size) = (@winners.all[@winners.all.size - 1].shown, @library.table.size)
+  for number, hit in @candidates.hits {
+    if not @is_free[number] or shown.misses_square(hit.at, size) { continue }
+    @is_free[number] = not (shown.has_square(hit.at, size) or @winners.account_for(hit.at))
+  }
+}
+
+// Returns whether there were any new ones.
+fn Contest.follow_leads(edit self) -> Bool {
+  var has_new = false
+  for winner in @winners.all {
+    for hit in winner.witnesses { has_new |= @candidates.follow(hit) }
+  }
+
+  has_new
+}
+
+// Lists each loser beside a winner that it ties with. If there are several, it's the one that shows
+// most of the same pixels.
+fn Contest.with_ties(edit self) -> List<Sighting> {
+  var tied_with = Map<Size, List<Int>>()
+  for index in 0..@winners.all.size {
+    for loser in @losers_tied_with(index) { tied_with.get_or_insert(loser, []).push(index) }
+  }
+
+  for winner in @winners.all { _ = tied_with.swap_remove(winner.candidate) }
+  var groups = @winners.all.map(winner => List.filled(1, winner.placement))
+  for loser, indexes in tied_with {
+    placement = @candidates.all[loser].placement()
+    groups[@closest(placement, indexes)].push(placement)
   }
 
   groups.map(group => Sighting { possibilities: group.sorted_by(each => listing_order(each)) })
 }
 
-fn tied_with(
-  library: Library,
-  frame: Raster,
-  placement: Placement,
-  shown: Bitmap,
-  accepted: [Winner],
-) -> List<Int> {
-  var indexes = List<Int>()
-  for index in 0..accepted.size {
-    if ties(library, frame, placement, shown, accepted[..index + 1]) { indexes.push(index) }
+fn Contest.closest(self, placement: Placement, indexes: [Int]) -> Int {
+  if indexes.size == 1 { return indexes[0] }
+  shown = @pixels_of(placement)
+  indexes.max_by(index => shown.count_common(@winners.all[index].shown)) else panic("it has a tie")
+}
+
+// Every lead has been followed by now, so it's known which candidates have each witness.
+fn Contest.losers_tied_with(edit self, index: Int) -> List<Size> {
+  (best, winner) = (@winners.all[index].placement, @winners.all[index].candidate)
+
+  // A witness that no earlier winner touches is evidence, and most rivals lack one of those.
+  var clean_witnesses = 0, shared = Map<Size, Int>()
+  for hit in @winners.all[index].witnesses {
+    is_clean = @winners.all[..index].all(earlier => {
+      earlier.shown.misses_square(@candidates.hits[hit].at, @library.table.size)
+    })
+
+    clean_witnesses += Int(is_clean)
+    for rival in @candidates.look_alikes[hit] { shared.get_or_insert(rival, 0) += Int(is_clean) }
   }
 
-  indexes
+  var tied = List<Size>()
+  for rival, count in shared {
+    (drawing, at) = (@candidates.all[rival].drawing, @candidates.all[rival].at)
+    needed = @library.drawings[drawing].needed(@share)
+    if rival == winner or @candidates.all[rival].estimate.most < needed { continue }
+    has_evidence = count == clean_witnesses and @winners.has_evidence_of(index, drawing, at)
+
+    // Without the evidence, it takes the very same fit.
+    if not @candidates.reaches(
+      rival,
+      if has_evidence { needed } else { max(needed, best.visible) },
+    ) {
+      continue
+    }
+
+    if ties(@library, @candidates.all[rival].placement(), best, has_evidence) { tied.push(rival) }
+  }
+
+  tied
 }

@@ -2,8 +2,9 @@ import random
 import ./picture { Picture, Point }
 import ./drawing { Drawing }
 import ./plain { Settings }
+import ./rivals { fit }
 import ./sketches {
-  art_of, color_at, crowded_scene, library_of, paint, painted_scene, point, sketch,
+  art_of, color_at, crowded_scene, library_of, paint, painted_scene, passing, point, sketch,
 }
 
 const mouth_open = "123456 718191 234567 811118"
@@ -222,15 +223,15 @@ test "a placement is listed, unless ones that fit as well explain it or rule it 
   library = library_of(cels, 2)
   listed = locate(library, Raster.of(frame), 40).flat_map(sighting => sighting.possibilities)
   expect Set.of(listed).size == listed.size
-  for each in Matches.find(library, Raster.of(frame), 40).passed {
-    if listed.has(each.placement) { continue }
-    better = listed.filter(other => other.visible >= each.placement.visible)
-    if better.any(other => is_impossible(library, frame, each.placement, other)) { continue }
+  for (placement, witnesses) in passing(library, Raster.of(frame), 40) {
+    if listed.has(placement) { continue }
+    better = listed.filter(other => other.visible >= placement.visible)
+    if better.any(other => is_impossible(library, frame, placement, other)) { continue }
     explained = better.flat_map(other => {
       pixels_shown(art_of(library.drawings[other.drawing]), frame, other.at)
     })
 
-    for hit in each.witnesses {
+    for hit in witnesses {
       patch = pixels_shown(library.table.patches[hit.patch], frame, hit.at)
       expect patch.size == 4 and patch.all(pixel => explained.has(pixel))
     }

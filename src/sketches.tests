@@ -1,9 +1,11 @@
 // Ways for tests to make pictures.
 import random
 import ./bitmap { Bitmap }
-import ./drawing { Drawing }
+import ./drawing { Drawing, Percent }
 import ./library { Library }
 import ./picture { Color, Picture, Point, origin }
+import ./patch_table { Hit }
+import ./placements { Candidates, Placement }
 import ./raster { Raster }
 
 pub fn point(x: Int, y: Int) -> Point { Point { x, y } }
@@ -143,11 +145,11 @@ pub fn painted_scene(seed: u64) -> (List<Picture>, Picture) {
 
 pub fn pixels_of(bitmap: Bitmap) -> Set<Point> {
   var pixels = Set<Point>()
-  bitmap.each_word((start, word) => {
-    for k in 0..64 {
-      if (word >> k) & 1 != 0 { pixels.add(start.plus(point(k, 0))) }
-    }
-  })
+  for y in bitmap.corner.y..bitmap.corner.y + bitmap.height {
+    bitmap.each_run(y, (start, end) => {
+      for x in start..end { pixels.add(point(x, y)) }
+    })
+  }
 
   pixels
 }
@@ -157,4 +159,19 @@ pub fn raster(text: Str) -> Raster { Raster.of(sketch(text)) }
 // Returns a drawing's picture without its clear margins.
 pub fn art_of(drawing: Drawing) -> Picture {
   drawing.cel().crop(origin, drawing.art.width, drawing.art.height)
+}
+
+// Returns each placement that a drawing's own patches suggest and that meets the share, with those
+// patches.
+pub fn passing(library: Library, frame: Raster, share: Percent) -> List<(Placement, List<Hit>)> {
+  var candidates = Candidates.new(library, frame, library.table.search(frame))
+  var passed = List<(Placement, List<Hit>)>()
+  for number in 0..candidates.all.size {
+    drawing = library.drawings[candidates.all[number].drawing]
+    if not candidates.reaches(number, drawing.needed(share)) { continue }
+    witnesses = candidates.witnesses(number).map(hit => candidates.hits[hit])
+    passed.push((candidates.all[number].placement(), witnesses))
+  }
+
+  passed
 }

@@ -1,0 +1,41 @@
+import random
+import ./drawing { Percent }
+import ./sketches { plain_visible, point, raster, speckled }
+
+// Returns how many pixels are shown, or none if that's less than the share.
+fn check(drawing: Drawing, frame: Raster, at: Point, share: Percent) -> Size? {
+  var estimate = Estimate.new(drawing, frame, at)
+  estimate.lower(drawing, frame, at, drawing.needed(share))
+  if estimate.most < drawing.needed(share) { none } else { estimate.most }
+}
+
+test "the share is met exactly, and never rounded up" {
+  drawing = Drawing.new(raster("123"), 0)
+  expect check(drawing, raster("129"), point(0, 0), 66) == 2
+  expect check(drawing, raster("129"), point(0, 0), 67) is none
+  expect check(Drawing.new(raster("12"), 0), raster("19"), point(0, 0), 50) == 1
+}
+
+test "clear pixels don't count, even over the same number" {
+  expect check(Drawing.new(raster("1.2"), 0), raster("1.2"), point(0, 0), 100) == 2
+}
+
+test "what's outside the frame is hidden" {
+  drawing = Drawing.new(raster("12 34"), 0)
+  expect check(drawing, raster("4"), point(-1, -1), 25) == 1
+  expect check(drawing, raster("4"), point(-1, -1), 26) is none
+  expect check(drawing, raster("91 93"), point(1, 0), 50) == 2
+  expect check(drawing, raster("91 93"), each(point(2, 0), point(-3, -3)), 1) is none
+}
+
+test "the check agrees with a plain count" (seed: u64, share: Percent) {
+  var rng = random.new(seed)
+  cel = speckled(edit rng, 1 + rng.below(70), 1 + rng.below(4), 3)
+  frame = speckled(edit rng, 1 + rng.below(70), 1 + rng.below(6), 3)
+  at = point(rng.below(40) - 20, rng.below(6) - 2)
+  drawing = Drawing.new(Raster.of(cel), 0)
+  visible = plain_visible(cel, frame, at)
+  is_enough = 100 * visible >= share * cel.pixels.count(color => color != 0)
+  expected: Int? = if is_enough { visible } else { none }
+  expect check(drawing, Raster.of(frame), at.plus(drawing.margin), share) == expected
+}
