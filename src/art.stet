@@ -114,7 +114,7 @@ inline fn Art.add_piece(edit self, mask: Mask, paint: Paint) {
   }
 }
 
-pub inline fn count(mask: Mask) -> Size {
+inline fn count(mask: Mask) -> Size {
   var total: u64 = 0
   for r in 0..cell_height { total = total +% u64(mask[r].count_ones()) }
   Size(total)
@@ -155,6 +155,8 @@ pub inline fn Art.cell(self, column: Int, row: Int) -> [Piece] {
   @pieces[Int(@first_pieces[index])..Int(@first_pieces[index + 1])]
 }
 
+pub fn Art.area_of(self, piece: Piece) -> Size { count(@masks[Int(piece.mask)]) }
+
 // Returns none where there's no paint.
 pub fn Art.color_at(self, x: Int, y: Int) -> Color? {
   if not (0 <= x < @width and 0 <= y < @height) { return none }
@@ -173,6 +175,15 @@ pub fn Art.color_at(self, x: Int, y: Int) -> Color? {
 
 // A rectangle of cells, from the first column and row up to the last.
 pub data Cells { first_column: Int, last_column: Int, first_row: Int, last_row: Int }
+
+// Returns the cells that are in both rectangles, if any are.
+pub inline fn Cells.within(self, other: Cells) -> Cells? {
+  (first_column, last_column) =
+    (max(@first_column, other.first_column), min(@last_column, other.last_column))
+  (first_row, last_row) = (max(@first_row, other.first_row), min(@last_row, other.last_row))
+  if first_column >= last_column or first_row >= last_row { return none }
+  Cells { first_column, last_column, first_row, last_row }
+}
 
 // Returns the cells that reach into the frame, with the art's top left corner at `at`.
 pub inline fn Art.cells_inside(self, frame: Raster, at: Point) -> Cells {

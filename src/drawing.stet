@@ -2,16 +2,19 @@
 import cpu/simd512
 import ./art { Art }
 import ./bitmap { word_width }
+import ./layers { Layer, layers_of }
 import ./picture { Bounds, Color, Point, origin }
 import ./raster { Raster, bits_equal_to, high_byte, low_byte, row_at }
 
 pub type Percent = Int where 1 <= it <= 100
 
 pub type Drawing {
-  pub readonly art: Art,       // The file's picture, without its clear margins.
-  pub readonly margin: Point,  // Where the art was in the file's picture.
-  pub readonly clear: Color,   // The number that means no paint.
-  pub readonly painted: Size,  // How many pixels have paint.
+  pub readonly art: Art,  // The file's picture, without its clear margins.
+  pub readonly layers: List<Layer>,
+  pub readonly unlayered: Size,  // How many pixels have paint that's in no layer.
+  pub readonly margin: Point,    // Where the art was in the file's picture.
+  pub readonly clear: Color,     // The number that means no paint.
+  pub readonly painted: Size,    // How many pixels have paint.
 }
 
 // How many painted pixels have the same color in the frame, with the art's top left corner at `at`.
@@ -31,7 +34,9 @@ spec fn Drawing.is_shown(self, frame: Raster, at: Point, x: Int, y: Int) -> Bool
 pub fn Drawing.new(cel: Raster, clear: Color) -> Drawing {
   bounds = painted_bounds(cel, clear)
   art = Art.of(cel, bounds, clear)
-  Drawing { painted: art.painted(), art, margin: bounds.corner, clear }
+  (painted, layers) = (art.painted(), layers_of(art))
+  unlayered = painted - layers.sum(layer => layer.painted)
+  Drawing { painted, layers, unlayered, art, margin: bounds.corner, clear }
 }
 
 // The fewest pixels that meet the share.

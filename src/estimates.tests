@@ -1,11 +1,15 @@
 import random
 import ./drawing { Percent }
-import ./sketches { plain_visible, point, raster, speckled }
+import ./sketches { paint, painted_scene, plain_visible, point, raster, speckled }
 
 // Returns how many pixels are shown, or none if that's less than the share.
 fn check(drawing: Drawing, frame: Raster, at: Point, share: Percent) -> Size? {
   var estimate = Estimate.new(drawing, frame, at)
-  estimate.lower(drawing, frame, at, drawing.needed(share))
+  var maps = ColorMaps.new(frame)
+  near = allowance_near(edit maps, drawing, at.minus(point(3, 1)), at)
+  allowance: Allowance? = each(none, full_allowance(drawing), near)
+  if allowance is some(limits) { estimate.limit_to(limits) }
+  estimate.lower(edit maps, drawing, at, allowance, drawing.needed(share))
   if estimate.most < drawing.needed(share) { none } else { estimate.most }
 }
 
@@ -38,4 +42,28 @@ test "the check agrees with a plain count" (seed: u64, share: Percent) {
   is_enough = 100 * visible >= share * cel.pixels.count(color => color != 0)
   expected: Int? = if is_enough { visible } else { none }
   expect check(drawing, Raster.of(frame), at.plus(drawing.margin), share) == expected
+}
+
+test "the bound is never below the true count, and comes down to it" (seed: u64) {
+  (cels, scene) = painted_scene(seed)
+  var rng = random.new(seed), frame = scene
+  cel = cels[rng.below(cels.size)]
+  paint(edit frame, cel, point(3, 2))
+  (drawing, seen) = (Drawing.new(Raster.of(cel), 0), Raster.of(frame))
+
+  // The maps are shared, so they have to grow from one place to the next.
+  var maps = ColorMaps.new(seen)
+  for spread in [1, 8, 60, 300] {
+    corner = point(3 + rng.below(spread) - spread / 2, 2 + rng.below(spread) / 2 - spread / 4)
+    (at, visible) = (corner.plus(drawing.margin), plain_visible(cel, frame, corner))
+    allowance = allowance_near(edit maps, drawing, at, at)
+    var estimate = Estimate.new(drawing, seen, at)
+    estimate.limit_to(allowance)
+    while not estimate.is_exact() {
+      expect estimate.most >= visible
+      estimate.lower(edit maps, drawing, at, allowance, estimate.most)
+    }
+
+    expect estimate.most == visible
+  }
 }

@@ -1,6 +1,7 @@
 // Turns the patches that a frame shows into candidate placements of whole drawings.
+import ./color_maps { ColorMaps }
 import ./drawing { Percent }
-import ./estimates { Estimate }
+import ./estimates { Allowance, Estimate, allowance_near, full_allowance }
 import ./library { Library, Spot }
 import ./patch_table { Hit }
 import ./picture { Point }
@@ -26,11 +27,12 @@ pub type Candidate {
   pub readonly drawing: Size,
   pub readonly at: Point,
   pub readonly estimate: Estimate,
+  pub readonly family: Size,
   last_link: Int,
 }
 
 pub fn Candidate.placement(self) -> Placement {
-  require @estimate.is_exact
+  require @estimate.is_exact()
 
   Placement { drawing: @drawing, at: @at, visible: @estimate.most }
 }
@@ -40,22 +42,58 @@ type Link { hit: Size, earlier: Int }
 
 const no_link = -1
 
-// Hits and candidates are known by their positions in these lists.
+// Candidates that put one drawing in about the same place. One look at the frame's colors bounds
+// them all, and their masks are only fetched once if they're counted together.
+pub type Family {
+  pub readonly members: List<Size> = [],
+  drawing: Size,
+  least: Point,  // The members' corners are all between these two.
+  greatest: Point,
+  allowance: Allowance? = none,
+  is_weighed: Bool = false,  // Whether the allowance holds for all the members.
+  earlier: Size?,            // The drawing's previous family.
+}
+
+const largest_family = 64
+const families_to_try = 4
+
+// Mapping the colors of most of a frame only pays if it serves this many candidates.
+const fewest_large_candidates = 6
+
+// Hits, candidates and families are known by their positions in these lists.
 pub type Candidates {
   library: read Library,
   frame: read Raster,
+  maps: ColorMaps,
   pub readonly hits: List<Hit>,
   pub readonly all: List<Candidate> = [],
   // For each hit that has been followed, every candidate that would show it.
   pub readonly look_alikes: List<List<Size>>,
+  pub readonly families: List<Family> = [],
+  latest_families: List<Size?>,  // For each drawing.
+  suggestions: List<Size>,       // For each drawing, how many candidates it has.
   links: List<Link> = [],
-  numbers: Map<(Size, Point), Size> = Map(),
+  slots: List<u32>,  // A hash table of the candidates' numbers.
 }
+
+const empty_slot = u32.max_value()
 
 // Takes each placement that a drawing's own patches suggest.
 pub fn Candidates.new(library: Library, frame: Raster, take hits: List<Hit>) -> Candidates {
-  look_alikes = List.filled_by(hits.size, _ => List<Size>())
-  var candidates = Candidates { library, frame, hits, look_alikes }
+  expected = hits.sum(hit => library.chosen_at[hit.patch].size)
+  var candidates = Candidates {
+    library,
+    frame,
+    maps: ColorMaps.new(frame),
+    look_alikes: List.filled_by(hits.size, _ => List<Size>()),
+    hits,
+    latest_families: List.filled(library.drawings.size, none),
+    suggestions: List.filled(library.drawings.size, 0),
+    slots: List.filled(4 << u64(expected).bit_width(), empty_slot),
+  }
+
+  candidates.all.reserve(2 * expected)
+  candidates.links.reserve(2 * expected)
   for hit in 0..candidates.hits.size {
     for spot in library.chosen_at[candidates.hits[hit].patch] { _ = candidates.suggest(hit, spot) }
   }
@@ -76,15 +114,89 @@ pub fn Candidates.follow(edit self, hit: Size) -> Bool {
 // Returns the candidate that puts the spot on the hit.
 fn Candidates.suggest(edit self, hit: Size, spot: Spot) -> Size {
   (drawing, at) = (spot.drawing, @hits[hit].at.minus(spot.at))
-  number: Size = @numbers.get_or_insert((drawing, at), @all.size)
-  if number == @all.size {
-    estimate = Estimate.new(@library.drawings[drawing], @frame, at)
-    @all.push(Candidate { drawing, at, estimate, last_link: no_link })
-  }
-
+  slot = @slot_of(drawing, at)
+  number = if @slots[slot] == empty_slot { @add(drawing, at, slot) } else { Size(@slots[slot]) }
   @links.push(Link { hit, earlier: @all[number].last_link })
   @all[number].last_link = @links.size - 1
   number
+}
+
+// Returns the slot that has this candidate, or else an empty one for it.
+inline fn Candidates.slot_of(self, drawing: Size, at: Point) -> Int {
+  key = u64(drawing) +% (u64.wrap(at.x) <<% 20) +% (u64.wrap(at.y) <<% 40)
+  var slot = Int((key *% 0x9e37_79b9_7f4a_7c15).mul_high(u64(@slots.size)))
+  while @slots[slot] != empty_slot {
+    other = @all[Int(@slots[slot])]
+    if other.drawing == drawing and other.at == at { break }
+    slot = if slot + 1 == @slots.size { 0 } else { slot + 1 }
+  }
+
+  slot
+}
+
+inline fn Candidates.add(edit self, drawing: Size, at: Point, slot: Int) -> Size {
+  (number, family) = (@all.size, @family_for(drawing, at))
+  var estimate = Estimate.new(@library.drawings[drawing], @frame, at)
+  @families[family].admit(number, at, edit estimate)
+  @all.push(Candidate { drawing, at, estimate, family, last_link: no_link })
+  @suggestions[drawing] += 1
+  @slots[slot] = u32(number)
+  if 2 * @all.size > @slots.size { @grow_slots() }
+  number
+}
+
+fn Candidates.grow_slots(edit self) {
+  @slots = List.filled(4 * @slots.size, empty_slot)
+  for number, each in @all {
+    slot = @slot_of(each.drawing, each.at)
+    @slots[slot] = u32(number)
+  }
+}
+
+inline fn Candidates.family_for(edit self, drawing: Size, at: Point) -> Size {
+  art = @library.drawings[drawing].art
+  var next = @latest_families[drawing]
+  for _ in 0..families_to_try {
+    number = next else break
+    family = @families[number]
+    width = max(family.greatest.x, at.x) - min(family.least.x, at.x)
+    height = max(family.greatest.y, at.y) - min(family.least.y, at.y)
+    if width < art.width and height < art.height and family.members.size < largest_family {
+      return number
+    }
+
+    next = family.earlier
+  }
+
+  @families.push(Family { drawing, least: at, greatest: at, earlier: @latest_families[drawing] })
+  @latest_families[drawing] = @families.size - 1
+  @families.size - 1
+}
+
+inline fn Family.admit(edit self, number: Size, at: Point, edit estimate: Estimate) {
+  @members.push(number)
+  least = Point { x: min(@least.x, at.x), y: min(@least.y, at.y) }
+  greatest = Point { x: max(@greatest.x, at.x), y: max(@greatest.y, at.y) }
+  if least != @least or greatest != @greatest {
+    (@least, @greatest, @is_weighed) = (least, greatest, false)
+  } else if @is_weighed and @allowance is some(allowance) {
+    estimate.limit_to(allowance)
+  }
+}
+
+// Bounds a family's members by the colors that the frame has around them.
+pub fn Candidates.weigh(edit self, number: Size) {
+  edit family = @families[number]
+  if family.is_weighed { return }
+  family.is_weighed = true
+  drawing = @library.drawings[family.drawing]
+  if 4 * drawing.painted <= @frame.width * @frame.height {
+    allowance = allowance_near(edit @maps, drawing, family.least, family.greatest)
+    for member in family.members { @all[member].estimate.limit_to(allowance) }
+    family.allowance = allowance
+  } else if @suggestions[family.drawing] >= fewest_large_candidates {
+    family.allowance = full_allowance(drawing)
+  }
 }
 
 pub inline fn Candidates.has_witness(self, number: Size, is_wanted: fn(Size) -> Bool) -> Bool {
@@ -111,7 +223,11 @@ pub fn Candidates.witnesses(self, number: Size) -> List<Size> {
 
 // Whether a candidate shows at least this many pixels. If so, its estimate is now exact.
 pub fn Candidates.reaches(edit self, number: Size, target: Int) -> Bool {
+  if @all[number].estimate.most < target { return false }
+  @weigh(@all[number].family)
   edit candidate = @all[number]
-  candidate.estimate.lower(@library.drawings[candidate.drawing], @frame, candidate.at, target)
+  (drawing, allowance) =
+    (@library.drawings[candidate.drawing], @families[candidate.family].allowance)
+  candidate.estimate.lower(edit @maps, drawing, candidate.at, allowance, target)
   candidate.estimate.most >= target
 }

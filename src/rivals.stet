@@ -11,7 +11,7 @@ pub fn fit(library: Library, placement: Placement) -> (Int, Bool) {
   (placement.visible, is_whole(library, placement))
 }
 
-fn is_whole(library: Library, placement: Placement) -> Bool {
+pub fn is_whole(library: Library, placement: Placement) -> Bool {
   placement.visible == library.drawings[placement.drawing].painted
 }
 

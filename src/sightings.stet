@@ -11,9 +11,9 @@
 import ./bitmap { Bitmap }
 import ./drawing { Percent }
 import ./library { Library }
-import ./placements { Candidate, Candidates, Placement, is_verified }
+import ./placements { Candidates, Placement, is_verified }
 import ./raster { Raster }
-import ./rivals { Winner, Winners, ties }
+import ./rivals { Winner, Winners, is_whole, ties }
 
 // One thing in a frame. It has several possibilities if they fit equally well.
 pub data Sighting { possibilities: List<Placement> } where possibilities.size > 0
@@ -45,35 +45,56 @@ type Contest {
   candidates: Candidates,
   winners: Winners,
   is_free: List<Bool> = [],          // For each hit, whether it has a pixel that no winner shows.
+  is_out: List<Bool> = [],           // For each candidate, whether this round has done with it.
   shown: Map<Size, Bitmap> = Map(),  // The pixels of earlier rounds' winners, to save finding them.
 }
 
+// A family queues by its best candidate that's still in the running.
 type Ticket { most: Size, candidate: Size }
 
 fn Contest.judge(edit self) {
   for winner in take @winners.all.take() { @shown[winner.candidate] = take winner.shown }
   @is_free = List.filled(@candidates.hits.size, true)
-  var queue = @line_up(List.filled_by(@candidates.all.size, number => @ticket(number)))
+  @is_out = List.filled(@candidates.all.size, false)
+  var tickets = List<Ticket>()
+  for family in 0..@candidates.families.size {
+    @candidates.weigh(family)
+    if @ticket_for(family, Int.max_value()) is some(ticket) { tickets.push(ticket) }
+  }
+
+  var queue = Heap.of(tickets, (a, b) => @is_before(a, b))
   while queue.pop((a, b) => @is_before(a, b)) is some(first) {
     number = first.candidate
-    least = @least_that_matters(number)
-    if first.most < least { continue }
-    if not @candidates.all[number].estimate.is_exact {
-      _ = @candidates.reaches(number, max(least, queue.peek()?.most else 0))
-      queue.push(@ticket(number), (a, b) => @is_before(a, b))
-    } else if @accept(number) {
-      queue = @line_up(queue.into_list())
+    if @candidates.all[number].estimate.is_exact() {
+      @is_out[number] = true
+      if first.most >= @least_that_matters(number) { @consider(number) }
     }
+
+    ticket = @ticket_for(@candidates.all[number].family, queue.peek()?.most else 0) else continue
+    queue.push(ticket, (a, b) => @is_before(a, b))
   }
 }
 
-inline fn Contest.ticket(self, candidate: Size) -> Ticket {
-  Ticket { most: @candidates.all[candidate].estimate.most, candidate }
-}
+// Counts each member further, until it's exact or behind what another candidate may show.
+fn Contest.ticket_for(edit self, family: Size, rival_most: Int) -> Ticket? {
+  var best: Ticket? = none, target = rival_most
+  for index in 0..@candidates.families[family].members.size {
+    candidate = @candidates.families[family].members[index]
+    if @is_out[candidate] { continue }
+    least = @least_that_matters(candidate)
+    if @candidates.reaches(candidate, max(least, target)) {
+      target = @candidates.all[candidate].estimate.most
+    }
 
-fn Contest.line_up(self, take tickets: List<Ticket>) -> Heap<Ticket> {
-  tickets.retain(each => each.most >= @least_that_matters(each.candidate))
-  Heap.of(tickets, (a, b) => @is_before(a, b))
+    ticket = Ticket { most: @candidates.all[candidate].estimate.most, candidate }
+    if ticket.most < least {
+      @is_out[candidate] = true
+    } else if best is not some(leader) or @is_before(ticket, leader) {
+      best = ticket
+    }
+  }
+
+  best
 }
 
 // One with no witness of its own can only be a correction, which has to be whole.
@@ -85,14 +106,16 @@ inline fn Contest.least_that_matters(self, number: Size) -> Size {
 
 inline fn Contest.is_before(self, a: Ticket, b: Ticket) -> Bool {
   if a.most != b.most { return a.most > b.most }
-  rank(@library, @candidates.all[a.candidate]) < rank(@library, @candidates.all[b.candidate])
+
+  // Any that might still reach this count is settled before one that has it is judged.
+  (first, second) = (@candidates.all[a.candidate], @candidates.all[b.candidate])
+  second.estimate.is_exact()
+    and (not first.estimate.is_exact()
+      or rank(@library, first.placement()) < rank(@library, second.placement()))
 }
 
-// Orders candidates with the same bound. Any that might still reach it are counted before the first
-// is judged.
-fn rank(library: Library, each: Candidate) -> (Bool, Bool, (Int, Int, Int)) {
-  is_partial = each.estimate.most != library.drawings[each.drawing].painted
-  (each.estimate.is_exact, is_partial, (each.drawing, each.at.y, each.at.x))
+fn rank(library: Library, placement: Placement) -> (Bool, (Int, Int, Int)) {
+  (not is_whole(library, placement), listing_order(placement))
 }
 
 // The same possibilities have to come in the same order in every frame, or a hold would be broken
@@ -101,8 +124,8 @@ fn listing_order(placement: Placement) -> (Int, Int, Int) {
   (placement.drawing, placement.at.y, placement.at.x)
 }
 
-// Judges the best candidate that's left, and returns whether it's a winner.
-fn Contest.accept(edit self, candidate: Size) -> Bool {
+// Judges the best candidate that's left.
+fn Contest.consider(edit self, candidate: Size) {
   placement = @candidates.all[candidate].placement()
   shown = @shown.swap_remove(candidate) else @pixels_of(placement)
   var witnesses = @candidates.witnesses(candidate)
@@ -111,10 +134,10 @@ fn Contest.accept(edit self, candidate: Size) -> Bool {
   } else if @winners.show_all(shown) {
     // A correction that's laid over a pose may differ from it only between its patches. If every
     // one of its pixels matches, that's no accident. But this one adds nothing.
-    return false
+    return
   }
 
-  if @winners.have_echo(placement, shown, @share) { return false }
+  if @winners.have_echo(placement, shown, @share) { return }
   size = @library.table.size
   for index in 0..@winners.all.size {
     is_alike =
@@ -122,12 +145,11 @@ fn Contest.accept(edit self, candidate: Size) -> Bool {
 
     if not is_alike { continue }
     has_evidence = @winners.has_evidence_of(index, placement.drawing, placement.at)
-    if ties(@library, placement, @winners.all[index].placement, has_evidence) { return false }
+    if ties(@library, placement, @winners.all[index].placement, has_evidence) { return }
   }
 
   @winners.all.push(Winner { candidate, placement, shown, witnesses })
   @take_hits()
-  true
 }
 
 fn Contest.pixels_of(self, placement: Placement) -> Bitmap {
