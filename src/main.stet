@@ -6,10 +6,11 @@ import cores
 import io
 import system
 import ./drawing { Drawing, Percent }
+import ./files { Reader }
 import ./landmarks { PatchCount }
 import ./library { Library }
 import ./names
-import ./pgm
+import ./pgm { Damage }
 import ./picture { Color }
 import ./poses { Pose }
 import ./raster { Raster }
@@ -51,33 +52,71 @@ type Outcome { output: Text, unfindable: List<Text> }
 
 fn list_pictures(folder: cli.File) -> List<Text> {
   all = io.list_names(folder.path()) catch e { fail BadInput { message: e.unquoted() } }
-  files = names.pictures_in_order(all)
-  if files.is_empty() {
+  pictures = names.pictures_in_order(all)
+  if pictures.is_empty() {
     fail BadInput { message: "{folder.text()}: it has no .pgm files" }
   }
 
-  files
+  pictures
 }
 
-fn read_picture(folder: cli.File, file: Str) -> Raster {
-  bytes = io.read("{folder.path()}/{file}") catch e { fail BadInput { message: e.unquoted() } }
-  Raster.of(pgm.decode(bytes)) catch damage {
-    fail BadInput { message: "{folder.text()}/{file}: {damage.message}" }
+// The results for some files, up to the first that couldn't be read.
+type Batch<T> { results: List<T>, problem: Text? = none }
+
+// Calls `examine` with each picture, on all cores. A held frame is only examined once.
+fn map_pictures<T: Copy + Owned>(
+  folder: cli.File,
+  pictures: [Text],
+  examine: concurrent fn(Raster) -> T,
+) -> List<T> {
+  batches = cores.map(divide(pictures, cores.count()), batch => {
+    var reader = Reader.new(), results = List<T>()
+    for file in batch {
+      is_repeat = reader.read("{folder.path()}/{file}") catch e {
+        problem = match e {
+          io.Error(error) => error.unquoted()
+          Damage(damage) => "{folder.text()}/{file}: {damage.message}"
+        }
+
+        return Batch { results, problem }
+      }
+
+      results.push(if is_repeat { copy results[results.size - 1] } else { examine(reader.picture) })
+    }
+
+    Batch { results }
+  })
+
+  var all = List<T>()
+  for batch in take batches {
+    if batch.problem is some(message) { fail BadInput { message } }
+    all.append(take batch.results)
   }
+
+  all
+}
+
+// The batches get shorter, so that the cores finish together.
+fn divide(pictures: [Text], core_count: Int) -> List<[Text]> {
+  var batches = List<[Text]>(), rest = pictures
+  while not rest.is_empty() {
+    size = rest.size.ceil_div(2 * core_count)
+    batches.push(rest[..size])
+    rest = rest[size..]
+  }
+
+  batches
 }
 
 fn run(options: Options) -> Outcome {
   drawing_files = list_pictures(options.drawings)
   frame_files = list_pictures(options.frames)
-  drawings = cores.map(drawing_files, file => {
-    Drawing.new(read_picture(options.drawings, file), options.clear)
-  })
-
+  drawings = map_pictures(options.drawings, drawing_files, cel => Drawing.new(cel, options.clear))
   library = Library.new(drawings, options.patch_size, options.patches)
 
   // Only a frame's sightings are kept, so a long cut needs little more memory than a short one.
-  frames = cores.map(frame_files, file => {
-    sightings.locate(library, read_picture(options.frames, file), options.visible)
+  frames = map_pictures(options.frames, frame_files, frame => {
+    sightings.locate(library, frame, options.visible)
   })
 
   titles = drawing_files.map(file => "{names.title(file)}")

@@ -90,6 +90,41 @@ test "a damaged file is named, and nothing is printed" with scenarios {
   })
 }
 
+// Returns a binary file with a byte for each pixel.
+fn bytes_of(header: Str, text: Str) -> List<u8> {
+  concat([header, sketch(text).pixels.map(color => u8(color))])
+}
+
+test "binary frames are read as plain ones are, whether or not they repeat" with scenarios {
+  with_cut(() => {
+    header = each("P5 5 2 255\n", "P5 5 2 9\n", "P5 #{"-".repeat(300)}\n5 2 9\n")
+    texts = ["81238 84568", "81238 84568", "81238 84578", "88123 88457", "88123 88457"]
+    for number in 0..40 {
+      write_file("plain/{number}.pgm", pgm_of(texts[number % 5]))
+      write_file("binary/{number}.pgm", bytes_of(header, texts[number % 5]))
+    }
+
+    // These have the same bytes as the frame before, in another shape.
+    write_file("plain/1.pgm", pgm_of("81 23 88 45 68"))
+    write_file("binary/1.pgm", bytes_of("P5 2 5 9\n", "81 23 88 45 68"))
+    expected = run_command("cels plain --sheet --patch-size 2")
+    expect expected.exit_code == 0 and run_command("cels binary --sheet --patch-size 2") == expected
+  })
+}
+
+test "a repeated frame still has to agree with its own header" with scenarios {
+  with_cut(() => {
+    for number in 0..40 {
+      write_file("held/{number}.pgm", bytes_of("P5 2 1 9\n", "18"))
+    }
+
+    write_file("held/1.pgm", bytes_of("P5 2 1 7\n", "18"))
+    write_file("held/30.pgm", "P5")
+    reason = "a pixel isn't a number from 0 to the header's largest"
+    expect run_command("cels held") == refusal("held/1.pgm: {reason}")
+  })
+}
+
 test "a missing or empty folder is refused" with scenarios {
   with_cut(() => {
     write_file("other/a.png", "")

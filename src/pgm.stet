@@ -15,7 +15,10 @@ const blank = ascii_set(" \t\r\n\u{b}\u{c}")
 const word_byte = ascii_set_where(c => c is '!'..='~' and c != '#')
 const line_end = ascii_set("\r\n")
 
-pub fn decode(file: [u8]) -> Picture {
+// `size` is how many bytes it takes, which is where a binary file's pixels begin.
+pub data Header { is_binary: Bool, width: Side, height: Side, maximum: Color, size: Size }
+
+fn read_header(file: [u8]) -> Header {
   var cursor = Cursor { rest: file }
   magic = cursor.word()
   if magic != "P2".bytes and magic != "P5".bytes { fail Damage.not_pgm }
@@ -24,11 +27,25 @@ pub fn decode(file: [u8]) -> Picture {
   maximum = cursor.color() else fail Damage.bad_maximum
   if maximum == 0 { fail Damage.bad_maximum }
 
-  pixels = if magic == "P2".bytes {
-    cursor.plain_pixels(width * height)
-  } else {
-    cursor.end_header()
+  is_binary = magic == "P5".bytes
+  if is_binary { cursor.end_header() }
+  Header { is_binary, width, height, maximum, size: file.size - cursor.rest.size }
+}
+
+// Returns the header at the start of a file, if the rest of the file is just a byte for each pixel.
+pub fn header_of_bytes(start: [u8], file_size: Int) -> Header? {
+  header = read_header(start) catch _ { return none }
+  fits = header.size + header.width * header.height == file_size
+  if header.is_binary and header.maximum < 256 and fits { header } else { none }
+}
+
+pub fn decode(file: [u8]) -> Picture {
+  Header { is_binary, width, height, maximum, size } = read_header(file)
+  var cursor = Cursor { rest: file[size..] }
+  pixels = if is_binary {
     binary_pixels(cursor.rest, width * height, maximum)
+  } else {
+    cursor.plain_pixels(width * height)
   }
 
   if largest(pixels) > maximum { fail Damage.bad_pixel }
