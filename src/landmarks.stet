@@ -2,15 +2,14 @@
 //
 // A good patch has detail in both directions and is rare in its drawing, so that it seldom suggests
 // a wrong place. A good set is spread out, so that a cover is unlikely to hide all of it.
+import cpu/simd512
 import ./bitmap { Bitmap, word_width }
 import ./picture { Color, Point }
 import ./raster { Raster }
 import ./rolling { PatchSize }
+import ./spreading { Windows }
 
 pub type PatchCount = Int where it >= 1
-
-// The gap is the square of the distance to the nearest patch that has been chosen.
-type Candidate { at: Point, hash: u32, worth: F64, gap: F64 }
 
 // Both lists have top left corners. `chosen` has those of the patches to index. `passed_over` has
 // the rare windows that aren't patches, though they're fully painted and have more than one color.
@@ -19,20 +18,13 @@ pub data Survey { chosen: List<Point>, passed_over: List<Point> }
 pub fn survey(cel: Raster, clear: Color, size: PatchSize, count: PatchCount) -> Survey {
   tested claim every at in result.chosen { not cel.is_flat_at(at, size) }
 
-  var candidates = List<Candidate>(), passed_over = List<Point>(), repeats = Map<u32, Int>()
-  flat_factor = rolling.flat_factor(size)
-  rolling.each_window(cel, size, usable_windows(cel, clear, size), (at, hash) => {
-    // A window with the hash of a flat one would make a poor patch.
-    if hash == u32(cel.color(cel.index(at.x, at.y))) *% flat_factor {
-      passed_over.push(at)
-    } else {
-      candidates.push(Candidate { at, hash, worth: F64(detail(cel, at, size)), gap: 1.0 })
-      repeats.increment(hash)
-    }
-  })
+  if cel.width < size or cel.height < size { return Survey { chosen: [], passed_over: [] } }
+  var usable = usable_windows(cel, clear, size)
+  (hashes, passed_over) = hash_windows(cel, size, usable)
+  for at in passed_over { usable.remove_pixel(at) }
 
-  for edit candidate in candidates { candidate.worth /= F64(repeats[candidate.hash]) }
-  Survey { chosen: choose(candidates, count), passed_over }
+  (windows, worths) = rate(cel, size, usable, count_repeats(hashes))
+  Survey { chosen: windows.pick(worths, count), passed_over }
 }
 
 // A window with a clear pixel is no use, since a frame could show anything there.
@@ -47,33 +39,103 @@ fn usable_windows(cel: Raster, clear: Color, size: PatchSize) -> Bitmap {
   usable
 }
 
-fn choose(take candidates: List<Candidate>, count: PatchCount) -> List<Point> {
-  var chosen = List<Point>()
-  while chosen.size < count {
-    best = candidates.find_max_by(candidate => candidate.worth * candidate.gap) else break
-    at = candidates.swap_remove(best).at
-    for edit candidate in candidates {
-      gap = F64(candidate.at.minus(at).length_squared())
-      candidate.gap = if chosen.is_empty() { gap } else { min(candidate.gap, gap) }
+// Returns the windows' hashes, and apart from those, the corners of any with the hash of a flat
+// one.
+fn hash_windows(cel: Raster, size: PatchSize, usable: Bitmap) -> (List<u32>, List<Point>) {
+  var hashes = List<u32>(), passed_over = List<Point>()
+  hashes.reserve_exact(usable.count())
+  flat_factor = rolling.flat_factor(size)
+  rolling.each_window(cel, size, usable, (at, hash) => {
+    if hash == u32(cel.color(cel.index(at.x, at.y))) *% flat_factor {
+      passed_over.push(at)
+    } else {
+      hashes.push(hash)
     }
+  })
 
-    chosen.push(at)
-  }
-
-  chosen
+  (hashes, passed_over)
 }
 
-// Rates a window by the changes of color in whichever direction has fewer, so a straight edge gets
-// the least.
-fn detail(cel: Raster, at: Point, size: PatchSize) -> Int {
-  var across = 0, down = 0
-  for y in at.y..at.y + size {
-    for x in at.x..at.x + size {
-      color = cel.color(cel.index(x, y))
-      across += Int(color != cel.color(cel.index(max(x - 1, at.x), y)))
-      down += Int(color != cel.color(cel.index(x, max(y - 1, at.y))))
-    }
+// A hash and how often it has come up. The count is 0 in an empty slot.
+type Tally { hash: u32, count: u32 }
+
+// Replaces each hash with how often it's in the list.
+fn count_repeats(take hashes: List<u32>) -> List<u32> {
+  // Most windows are repeats, so the table starts small.
+  var slots = List.filled(hashes.size / 4 + 16, Tally { hash: 0, count: 0 }), used = 0
+  for hash in hashes {
+    slot = slot_of(slots, hash)
+    used += Int(slots[slot].count == 0)
+    slots[slot] = Tally { hash, count: slots[slot].count + 1 }
+    if 2 * used > slots.size { slots = enlarged(slots) }
   }
 
-  1 + min(across, down)
+  for edit hash in hashes { hash = slots[slot_of(slots, hash)].count }
+  hashes
+}
+
+inline fn slot_of(slots: [Tally], hash: u32) -> Int {
+  var slot = Int((u64(hash) << 32).mul_high(u64(slots.size)))
+  while (slots[slot].hash != hash) & (slots[slot].count != 0) {
+    slot = if slot + 1 == slots.size { 0 } else { slot + 1 }
+  }
+
+  slot
+}
+
+fn enlarged(slots: [Tally]) -> List<Tally> {
+  var larger = List.filled(2 * slots.size, Tally { hash: 0, count: 0 })
+  for tally in slots {
+    if tally.count == 0 { continue }
+    slot = slot_of(larger, tally.hash)
+    larger[slot] = tally
+  }
+
+  larger
+}
+
+// Rates each window by its changes of color in whichever direction has fewer, so that a straight
+// edge gets the least, and divides that among its repeats.
+simd fn rate(cel: Raster, size: PatchSize, usable: Bitmap, repeats: [u32]) -> (Windows, List<F64>) {
+  simd512.enable()
+  var windows = Windows.new(), worths = List<F64>()
+  worths.reserve_exact(repeats.size)
+
+  // Each column keeps count of its changes in the rows of the current windows.
+  (rightward, downward) = (cel.changes(:rightward), cel.changes(:downward))
+  var across = List.filled(word_width * rightward.columns, u32(0)), down = copy across
+  for bottom in 0..cel.height {
+    top = bottom - size + 1
+    roll_counts(edit across, rightward, bottom, top - 1)
+    roll_counts(edit down, downward, bottom - 1, top - 1)
+    usable.each_run(top, (start, end) => {
+      windows.add_run(top, start, end)
+      var across_sum = 0, down_sum = 0
+      for x in start..start + size - 1 {
+        (across_sum, down_sum) = (across_sum + across[x], down_sum + down[x])
+      }
+
+      for x in start..end {
+        down_sum += down[x + size - 1]
+        worths.push(F64(1 + min(across_sum, down_sum)) / F64(repeats[worths.size]))
+        (across_sum, down_sum) = (across_sum + across[x + size - 1] - across[x], down_sum - down[x])
+      }
+    })
+  }
+
+  (windows, worths)
+}
+
+// Rows above the picture have no changes.
+inline fn roll_counts(edit counts: [u32], changes: Bitmap, entering: Int, leaving: Int) {
+  for column in 0..changes.columns {
+    words = changes.column(column)
+    (added, dropped) = (words.get(entering) else 0, words.get(leaving) else 0)
+    if added == dropped { continue }
+    for start in 0..word_width by 16 {
+      edit part = counts[word_width * column + start..word_width * column + start + 16]
+      (plus, minus) = (u32.wrap(added >> start), u32.wrap(dropped >> start))
+      for k in 0..16 { part[k] = part[k] +% ((plus >> k) & 1) -% ((minus >> k) & 1) }
+    }
+  }
 }

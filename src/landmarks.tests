@@ -1,5 +1,6 @@
 import random
-import ./sketches { pixels_of, point, raster, speckled }
+import ./plain { Settings }
+import ./sketches { blank, doodle, widened, pixels_of, point, raster, speckled }
 
 fn chosen_in(text: Str, count: PatchCount) -> List<Point> {
   survey(raster(text), 0, 2, count).chosen
@@ -41,4 +42,19 @@ test "as many patches as asked for are chosen, all painted and none flat" (seed:
   expect passed_over.is_empty()
   expect chosen.all(at => usable.has(at))
   expect Set.of(chosen).size == chosen.size and chosen.size == min(count, usable.size)
+}
+
+test "the patches are the plain version's, even where many are as good" (seed: u64) {
+  var rng = random.new(seed)
+  (size, count) = (2 + rng.below(8), 1 + rng.below(each(6, 40)))
+  var cel = blank(1 + rng.below(100), 1 + rng.below(16), Color(2 * rng.below(2)))
+  stripe = 1 + rng.below(5)
+  if rng.below(3) == 0 {
+    cel.pixels = List.filled_by(cel.pixels.size, i => Color(1 + i / stripe % 2))
+  }
+
+  doodle(edit rng, edit cel, rng.below(4), 3)
+  if rng.below(3) == 0 { cel = widened(cel) }
+  expected = plain.chosen(cel, Settings { clear: 0, size, count, share: 1 })
+  expect survey(Raster.of(cel), 0, size, count).chosen == expected
 }

@@ -177,3 +177,26 @@ simd fn add_changes(plane: [u8], start: Int, width: Side, edit words: [u64]) {
     index += width
   }
 }
+
+pub type Direction = rightward | downward
+
+// Returns the pixels that differ from their neighbors. A bit means nothing if there's no neighbor.
+pub simd fn Raster.changes(self, direction: Direction) -> Bitmap {
+  simd512.enable()
+  var changes = Bitmap.new(@bounds())
+  (step, rows) = if direction is :rightward { (1, @height) } else { (@width, @height - 1) }
+  for y in 0..rows {
+    for column in 0..changes.columns {
+      index = @index(word_width * column, y)
+      other = index + step
+      var same = bits_alike(row_at(@low, index), row_at(@low, other))
+      if @is_wide() {
+        same &= bits_alike(row_at(@high, index), row_at(@high, other))
+      }
+
+      changes.column(column)[y] = ~same
+    }
+  }
+
+  changes
+}

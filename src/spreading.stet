@@ -1,0 +1,173 @@
+// Picks windows one at a time, each for its worth times its gap, which is the square of its
+// distance from the nearest that has been picked.
+//
+// Scores only fall, so each run of windows keeps a bound on its best, and a round only looks inside
+// the few runs that could still win.
+import cpu/simd512
+import ./picture { Point }
+
+// A bound on a longer run would be too loose.
+const longest_run = 32
+
+// The windows to pick from, in reading order, as runs that lie side by side. Each fact about the
+// runs has a list of its own, so that a loop can take many at once.
+pub type Windows {
+  lefts: List<i32> = [],
+  rights: List<i32> = [],  // This is the last window's x, and not the one after it.
+  tops: List<i32> = [],
+  firsts: List<Size> = [],
+  pub readonly count: Size = 0,
+}
+
+pub fn Windows.new() -> Windows { Windows {} }
+
+pub inline fn Windows.add_run(edit self, y: Int, start: Int, end: Int) {
+  for left in start..end by longest_run {
+    right = min(left + longest_run, end)
+    @lefts.push(i32(left))
+    @rights.push(i32(right - 1))
+    @tops.push(i32(y))
+    @firsts.push(@count)
+    @count += right - left
+  }
+}
+
+inline fn Windows.size_of(self, run: Int) -> Int { Int(@rights[run]) - Int(@lefts[run]) + 1 }
+
+fn Windows.corner_of(self, window: Size) -> Point {
+  run = @firsts.partition_point(first => first <= window) - 1
+  Point { x: @lefts[run] + window - @firsts[run], y: @tops[run] }
+}
+
+// Returns the corners of as many as `count` windows. Each worth has to be positive.
+pub fn Windows.pick(self, worths: [F64], count: Int) -> List<Point> {
+  require worths.size == @count
+
+  first = worths.find_max_by(worth => worth) else return []
+  var picker = Picker {
+    windows: self,
+    worths,
+    best_worths: List.filled_by(@firsts.size, run => {
+      var best = 0.0
+      for worth in worths[@firsts[run]..@firsts[run] + @size_of(run)] { best = max(best, worth) }
+      best
+    }),
+    bounds: List.filled(@firsts.size, F64.infinity()),
+  }
+
+  picker.take_window(first)
+  while picker.picked.size < min(count, @count) { picker.take_window(picker.best_window()) }
+  picker.picked
+}
+
+// A run that has been looked inside has gaps, which allow for the first few picks.
+type Gaps { start: Size, picks: Size }
+
+type Choice { window: Size, score: F64 }
+
+type Picker {
+  windows: read Windows,
+  worths: [F64],
+  best_worths: List<F64>,  // For each run.
+  bounds: List<F64>,       // For each run.
+  picked: List<Point> = [],
+  gaps_by_run: Map<Int, Gaps> = Map(),
+  gaps: List<F64> = [],
+  queue: Queue = Queue {},
+}
+
+fn Picker.take_window(edit self, window: Size) {
+  corner = @windows.corner_of(window)
+  @queue.remove(window, @windows.count - 1 - @picked.size)
+  @picked.push(corner)
+  lower_bounds(edit @bounds, @windows, @best_worths, corner)
+}
+
+simd fn lower_bounds(edit bounds: [F64], windows: Windows, best_worths: [F64], corner: Point) {
+  simd512.enable()
+  size = bounds.size
+  (lefts, rights, tops) = (windows.lefts[..size], windows.rights[..size], windows.tops[..size])
+  (x, y, worths) = (F64(corner.x), F64(corner.y), best_worths[..size])
+  for run in 0..size {
+    (to_left, to_right, down) = (x - F64(lefts[run]), F64(rights[run]) - x, F64(tops[run]) - y)
+    across = if to_left > to_right { to_left } else { to_right }
+
+    // The last factor covers any rounding.
+    bound = worths[run] * (across * across + down * down) * 1.000_001
+    bounds[run] = if bound < bounds[run] { bound } else { bounds[run] }
+  }
+}
+
+fn Picker.best_window(edit self) -> Size {
+  var best = Choice { window: 0, score: 0.0 }
+  @look_inside(find_at_least(@bounds, 0, largest(@bounds)), edit best)
+  var run = find_at_least(@bounds, 0, best.score)
+  while run < @bounds.size {
+    @look_inside(run, edit best)
+    run = find_at_least(@bounds, run + 1, best.score)
+  }
+
+  best.window
+}
+
+// A window that has been picked has no gap, and so it never wins again.
+fn Picker.look_inside(edit self, run: Int, edit best: Choice) {
+  (first, size) = (@windows.firsts[run], @windows.size_of(run))
+  edit known = @gaps_by_run.get_or_insert(run, Gaps { start: @gaps.size, picks: 0 })
+  @gaps.grow_to(known.start + size, F64.infinity())
+  var bound = 0.0
+  for k in 0..size {
+    corner = Point { x: @windows.lefts[run] + k, y: @windows.tops[run] }
+    edit gap = @gaps[known.start + k]
+    for other in @picked[known.picks..] {
+      gap = min(gap, F64(corner.minus(other).length_squared()))
+    }
+
+    score = @worths[first + k] * gap
+    bound = max(bound, score)
+    if score > best.score
+        or (score == best.score and @queue.place_of(first + k) < @queue.place_of(best.window)) {
+      best = Choice { window: first + k, score }
+    }
+  }
+
+  known.picks = @picked.size
+  @bounds[run] = bound
+}
+
+simd fn largest(numbers: [F64]) -> F64 {
+  simd512.enable()
+  var lanes = [0.0; 32]
+  whole = numbers.size - numbers.size % 32
+  for at in 0..whole by 32 {
+    block = numbers[at..at + 32]
+    for k in 0..32 {
+      lanes[k] = if block[k] > lanes[k] { block[k] } else { lanes[k] }
+    }
+  }
+
+  max(lanes.max() else 0.0, numbers[whole..].max() else 0.0)
+}
+
+// Returns the size if there's no such number.
+simd fn find_at_least(numbers: [F64], start: Int, least: F64) -> Int {
+  simd512.enable()
+  for index in start..numbers.size {
+    if numbers[index] >= least { return index }
+  }
+
+  numbers.size
+}
+
+// Of windows with the same score, the first in this queue wins. It starts in reading order, and the
+// last window takes the place of each that's picked. The maps only have the windows that have
+// moved.
+type Queue { places: Map<Size, Size> = Map(), windows: Map<Size, Size> = Map() }
+
+fn Queue.place_of(self, window: Size) -> Size { @places.get(window) else window }
+
+fn Queue.remove(edit self, window: Size, last_place: Size) {
+  (place, last) = (@place_of(window), @windows.get(last_place) else last_place)
+  @places[last] = place
+  @windows[place] = last
+}
