@@ -25,13 +25,14 @@ spec fn has_no_flat_patch(table: PatchTable) -> Bool {
 }
 
 pub fn Library.new(take drawings: List<Drawing>, size: PatchSize, count: PatchCount) -> Library {
-  var table = PatchTable.new(size), chosen_at = List<List<Spot>>(), unfindable = List<Size>()
   surveys = parallel.map(drawings, each => {
     cel = each.cel()
     survey = landmarks.survey(cel, each.clear, size, count)
     (survey.chosen.map(at => cel.crop(at, size, size)), survey)
   })
 
+  var table = PatchTable.new(size, surveys.sum(((patches, _)) => patches.size))
+  var chosen_at = List<List<Spot>>(), unfindable = List<Size>()
   for drawing, (patches, survey) in surveys {
     if survey.chosen.is_empty() { unfindable.push(drawing) }
     for index, at in survey.chosen {

@@ -1,6 +1,7 @@
 import random
 import ./picture { Color }
-import ./sketches { point, sketch, speckled }
+import ./plain
+import ./sketches { blank, doodle, point, sketch, speckled, widened }
 
 test "equal patches share a number" {
   var table = PatchTable.new(2)
@@ -24,7 +25,27 @@ test "a search finds just the windows that equal a patch" (seed: u64) {
     }
   }
 
-  expect table.search(Raster.of(picture)) == expected
+  expect table.search(Raster.of(picture)).sorted_by(hit => (hit.at.y, hit.at.x)) == expected
+}
+
+test "patches of any size are found among flat areas" (seed: u64) {
+  var rng = random.new(seed)
+  size = 2 + rng.below(10)
+  var picture = blank(size + rng.below(80), size + rng.below(80), 2)
+  doodle(edit rng, edit picture, 1 + rng.below(3), 4)
+  if rng.below(3) == 0 { picture = widened(picture) }
+  corners = plain.corners(picture, size)
+  windows = corners.map(at => picture.crop(at, size, size))
+  detailed = windows.filter(window => window.pixels.any(color => color != window.pixels[0]))
+  var table = PatchTable.new(size), expected = List<Hit>()
+  for _ in 0..8 { _ = table.add(rng.choice(detailed) else break) }
+  for index, window in windows {
+    if table.patches.find(window) is some(patch) {
+      expected.push(Hit { patch, at: corners[index] })
+    }
+  }
+
+  expect table.search(Raster.of(picture)).sorted_by(hit => (hit.at.y, hit.at.x)) == expected
 }
 
 // Random patches soon collide, by the birthday paradox.
@@ -32,7 +53,7 @@ fn colliding_patches() -> (Picture, Picture) {
   var rng = random.new(1), seen = Map<u32, Picture>()
   loop {
     patch = speckled(edit rng, 2, 2, 65_536)
-    hash = rolling.hash_of(patch)
+    hash = PatchTable.new(2).hash_of(patch)
     if seen.get(hash) is some(earlier) and earlier != patch { return (earlier, patch) }
     seen[hash] = patch
   }

@@ -6,7 +6,7 @@ import ./sketches { color_at, point }
 
 pub data Settings { clear: Color, size: Int, count: Int, share: Int }
 
-fn corners(picture: Picture, size: Int) -> List<Point> {
+pub fn corners(picture: Picture, size: Int) -> List<Point> {
   var all = List<Point>()
   for y in 0..=picture.height - size {
     for x in 0..=picture.width - size { all.push(point(x, y)) }
