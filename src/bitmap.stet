@@ -1,6 +1,6 @@
 // A set of pixels, with a bit for each pixel of a rectangle.
 import cpu/simd512
-import ./picture { Bounds, Point }
+import ./picture { Bounds, Point, origin }
 
 // A word has the bits of this many pixels of one row. Its lowest bit is the leftmost.
 pub const word_width = 64
@@ -23,6 +23,8 @@ pub fn Bitmap.new(bounds: Bounds) -> Bitmap {
   words = List.filled((columns + 1) * bounds.height, u64(0))
   Bitmap { corner: bounds.corner, columns, height: bounds.height, words }
 }
+
+pub fn Bitmap.empty() -> Bitmap { Bitmap.new(Bounds { corner: origin, width: 0, height: 0 }) }
 
 // Returns the set of all the rectangle's pixels.
 pub fn Bitmap.filled(bounds: Bounds) -> Bitmap {
@@ -63,6 +65,15 @@ pub inline fn Bitmap.word_at(self, x: Int, y: Int) -> u64 {
   if not (0 <= row < @height) { return 0 }
   (left, right) = (@column_or_zeros(across >> 6), @column_or_zeros((across >> 6) + 1))
   straddle(left[row], right[row], across & 63)
+}
+
+// Returns the bits that some rows all have, in the column of words that starts at x.
+pub inline fn Bitmap.common_to_rows(self, x: Int, top: Int, rows: Size) -> u64 {
+  (column, row) = ((x - @corner.x) >> 6, top - @corner.y)
+  if not (0 <= column < @columns and 0 <= row <= @height - rows) { return 0 }
+  var common = all_bits
+  for word in @column(column)[row..row + rows] { common &= word }
+  common
 }
 
 pub fn Bitmap.has(self, pixel: Point) -> Bool { @word_at(pixel.x, pixel.y) & 1 != 0 }

@@ -49,6 +49,8 @@ pub fn Estimate.new(drawing: Drawing, frame: Raster, at: Point) -> Estimate {
   Estimate { most: min(drawing.painted, drawing.area_inside(frame, at)) }
 }
 
+pub fn Estimate.exact(visible: Size) -> Estimate { Estimate { most: visible, progress: :done } }
+
 pub inline fn Estimate.is_exact(self) -> Bool { @progress is :done }
 
 pub inline fn Estimate.limit_to(edit self, allowance: Allowance) {

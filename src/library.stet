@@ -2,7 +2,7 @@
 import parallel
 import ./drawing { Drawing }
 import ./landmarks { PatchCount }
-import ./patch_table { PatchTable }
+import ./patch_table { Hit, PatchTable }
 import ./picture { Point, origin }
 import ./rolling { PatchSize }
 
@@ -15,6 +15,7 @@ pub type Library {
   pub readonly chosen_at: List<List<Spot>>,  // For each patch, where it was chosen.
   pub readonly painted_at: List<List<Spot>>,  // For each patch, everywhere that any drawing has it.
   pub readonly passed_over: List<List<Point>>,  // For each drawing, as in its survey.
+  pub readonly patches_in: List<List<Hit>>,  // For each drawing, the indexed patches that it has.
   pub readonly unfindable: List<Size>,  // The drawings that have no patch to be found by.
 }
   // No patch of one flat color is ever searched for, so none can count as evidence.
@@ -43,12 +44,13 @@ pub fn Library.new(take drawings: List<Drawing>, size: PatchSize, count: PatchCo
   }
 
   var painted_at = List.filled_by(table.patches.size, _ => List<Spot>())
-  for drawing, hits in parallel.map(drawings, each => table.search(each.cel())) {
+  patches_in = parallel.map(drawings, each => table.search(each.cel()))
+  for drawing, hits in patches_in {
     for hit in hits { painted_at[hit.patch].push(Spot { drawing, at: hit.at }) }
   }
 
   passed_over = surveys.map(((_, survey)) => survey.passed_over)
-  Library { drawings, table, chosen_at, painted_at, passed_over, unfindable }
+  Library { drawings, table, chosen_at, painted_at, passed_over, patches_in, unfindable }
 }
 
 // Returns where a drawing's whole cel begins, if its art begins at `at`.

@@ -1,6 +1,7 @@
 // A set of square patches, and a search for all of them at once in a picture.
 import cpu/simd512
 import ./art { cell_height }
+import ./bitmap { Bitmap, all_bits, straddle, word_width }
 import ./picture { Picture, Point }
 import ./raster { Raster }
 import ./rolling { PatchSize }
@@ -50,15 +51,13 @@ pub fn PatchTable.add(edit self, take patch: Picture) -> Size {
 // Returns every place where the picture shows one of the patches. Flat areas are passed over.
 pub fn PatchTable.search(self, picture: Raster) -> List<Hit> {
   var hits = List<Hit>()
-  if @hasher is none {
+  if not @has_bands() {
     detailed = picture.detailed_squares(picture.bounds(), @size)
     rolling.each_window(picture, @size, detailed, (at, hash) => {
       if @filter.may_have(hash) { @look_up(picture, Suspect { at, hash }, edit hits) }
     })
   } else {
-    for top in 0..picture.height by band_height {
-      @search_band(picture, top, top + band_height, edit hits)
-    }
+    @search_rows(picture, 0, picture.height, Bitmap.empty(), edit hits)
   }
 
   hits
@@ -73,35 +72,111 @@ fn PatchTable.look_up(self, picture: Raster, suspect: Suspect, edit hits: List<H
   }
 }
 
-// A band of the picture stays in the cache while the hash slides down each part of it.
-const band_height = 64
+// The hash slides down a band of blocks at a time, which stays in the cache meanwhile. A block is
+// the corners of 16 by 8 windows.
+const blocks_in_band = 8
+pub const band_height = blocks_in_band * cell_height
 
-simd fn PatchTable.search_band(self, picture: Raster, top: Int, limit: Int, edit hits: List<Hit>) {
+// How far a block's windows reach from its corner.
+const block_reach = lanes + sliding.largest_size - 1
+
+// Whether the patches are small enough for `search_rows`.
+pub fn PatchTable.has_bands(self) -> Bool { @hasher is not none }
+
+// Adds the hits whose corners are in these rows. It may leave out any that are wholly in `known`.
+pub simd fn PatchTable.search_rows(
+  self,
+  picture: Raster,
+  top: Int,
+  limit: Int,
+  known: Bitmap,
+  edit hits: List<Hit>,
+) {
+  require @has_bands()
+
   simd512.enable()
-  hasher = @hasher else return
-  bottom = min(limit, picture.height - @size + 1)
+  hasher = @hasher else panic("the patches are small")
+  (bottom, right) = (min(limit, picture.height - @size + 1), picture.width - @size + 1)
+  if top >= bottom { return }
+
+  // The blocks line up with the words of `known`.
+  first_x = -(-known.corner.x).floor_mod(word_width)
+  first_y = top - (top - known.corner.y).floor_mod(cell_height)
   var suspects = List<Suspect>()
-  for left in 0..=picture.width - @size by lanes {
-    var start = top
-    for y in top..bottom by cell_height {
-      if is_flat(picture, left, y) {
-        if start < y {
-          hasher.slide(picture, left, start, y, @filter, edit suspects)
+  for band in first_y..bottom by band_height {
+    var next = unknown_in_blocks(picture, known, first_x, band)
+    for x in first_x..right by word_width {
+      unknown = replace(edit next, unknown_in_blocks(picture, known, x + word_width, band))
+      for shift in 0..word_width by lanes {
+        left = x + shift
+        if left + lanes <= 0 or left >= right { continue }
+        var blocks: u32 = 0
+        for k in 0..blocks_in_band {
+          reached = straddle(unknown[k], next[k], shift) & ((1 << block_reach) - 1)
+          blocks |= if reached != 0 { u32(1) << k } else { 0 }
         }
 
-        start = y + cell_height
+        each_run(detailed_blocks(picture, left, band, bottom, blocks), (first, last) => {
+          (start, end) = (band + cell_height * first, band + cell_height * last)
+          hasher.slide(picture, left, max(start, top), min(end, bottom), @filter, edit suspects)
+        })
       }
     }
 
-    if start < bottom {
-      hasher.slide(picture, left, start, bottom, @filter, edit suspects)
-    }
+    for suspect in suspects { @look_up(picture, suspect, edit hits) }
+    suspects.clear()
   }
-
-  for suspect in suspects { @look_up(picture, suspect, edit hits) }
 }
 
-// Whether one color fills all the small windows whose corners are in a block of 16 by 8.
+// For each block of a band, returns the columns where its windows' rows have a pixel that isn't
+// known.
+inline fn unknown_in_blocks(
+  picture: Raster,
+  known: Bitmap,
+  x: Int,
+  band: Int,
+) -> [u64; blocks_in_band] {
+  var unknown = [u64(0); blocks_in_band]
+  inside = picture.bits_inside(x)
+  var below = known.common_to_rows(x, band, cell_height)
+  for k in 0..blocks_in_band {
+    y = band + cell_height * (k + 1)
+    above = replace(
+      edit below,
+      if y < picture.height { known.common_to_rows(x, y, cell_height) } else { all_bits },
+    )
+    unknown[k] = inside & ~(above & below)
+  }
+
+  unknown
+}
+
+// Drops the blocks that are flat, or below the bottom.
+inline fn detailed_blocks(picture: Raster, left: Int, band: Int, bottom: Int, blocks: u32) -> u32 {
+  var rest = blocks, detailed: u32 = 0
+  while rest != 0 {
+    k = rest.trailing_zeros()
+    y = band + cell_height * k
+    if y >= bottom { break }
+    detailed |= u32(not is_flat(picture, left, max(y, 0))) << k
+    rest &= rest - 1
+  }
+
+  detailed
+}
+
+// Calls visit with where each run of set bits starts and ends.
+inline fn each_run(bits: u32, visit: fn(Int, Int)) {
+  var edges = bits ^ (bits << 1)
+  while edges != 0 {
+    first = edges.trailing_zeros()
+    edges &= edges - 1
+    visit(first, edges.trailing_zeros())
+    edges &= edges - 1
+  }
+}
+
+// Whether one color fills all of a block's windows.
 inline fn is_flat(picture: Raster, left: Int, top: Int) -> Bool {
   is_flat_in(picture, picture.low, left, top)
     and (not picture.is_wide() or is_flat_in(picture, picture.high, left, top))
@@ -121,5 +196,5 @@ inline fn is_flat_in(picture: Raster, plane: [u8], left: Int, top: Int) -> Bool 
     changed |= if differences[k] != 0 { u32(1) << k } else { 0 }
   }
 
-  changed & ((1 << (lanes + sliding.largest_size - 1)) - 1) == 0
+  changed & ((1 << block_reach) - 1) == 0
 }

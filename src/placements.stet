@@ -221,6 +221,13 @@ pub fn Candidates.witnesses(self, number: Size) -> List<Size> {
   hits
 }
 
+// Records the exact count of a placement that has been suggested, and returns its number.
+pub fn Candidates.settle(edit self, drawing: Size, at: Point, visible: Size) -> Size {
+  number = Size(@slots[@slot_of(drawing, at)])
+  @all[number].estimate = Estimate.exact(visible)
+  number
+}
+
 // Whether a candidate shows at least this many pixels. If so, its estimate is now exact.
 pub fn Candidates.reaches(edit self, number: Size, target: Int) -> Bool {
   if @all[number].estimate.most < target { return false }

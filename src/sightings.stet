@@ -8,6 +8,7 @@
 // So a loser's exact count seldom matters. Candidates queue by an upper bound on it, and only the
 // one at the front is counted further. Once a winner accounts for its witnesses, it leaves the
 // queue.
+import ./backdrops
 import ./bitmap { Bitmap }
 import ./drawing { Percent }
 import ./library { Library }
@@ -26,8 +27,13 @@ pub fn locate(library: Library, frame: Raster, share: Percent) -> List<Sighting>
     every each in sighting.possibilities { is_verified(library, frame, share, each) }
   }
 
-  candidates = Candidates.new(library, frame, library.table.search(frame))
+  (hits, backdrop) = backdrops.search(library, frame)
+  candidates = Candidates.new(library, frame, hits)
   var contest = Contest { library, frame, share, candidates, winners: Winners { library, frame } }
+  if take backdrop is some(known) {
+    number = contest.candidates.settle(known.drawing, known.at, known.shown.count())
+    contest.shown[number] = take known.shown
+  }
 
   // A drawing whose own patches are all covered may still fit as well as one that was accepted, or
   // better. If so it has that one's patches too, so each of those is followed as a lead. The
@@ -46,7 +52,7 @@ type Contest {
   winners: Winners,
   is_free: List<Bool> = [],          // For each hit, whether it has a pixel that no winner shows.
   is_out: List<Bool> = [],           // For each candidate, whether this round has done with it.
-  shown: Map<Size, Bitmap> = Map(),  // The pixels of earlier rounds' winners, to save finding them.
+  shown: Map<Size, Bitmap> = Map(),  // Candidates' pixels that have been found already.
 }
 
 // A family queues by its best candidate that's still in the running.
