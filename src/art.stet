@@ -269,7 +269,8 @@ pub simd fn Art.shown(self, frame: Raster, at: Point) -> Bitmap {
 }
 
 // Returns the pixels in and around the frame that the art would paint.
-pub fn Art.silhouette(self, frame: Raster, at: Point) -> Bitmap {
+pub simd fn Art.silhouette(self, frame: Raster, at: Point) -> Bitmap {
+  simd512.enable()
   bitmap_of(@cells_inside(frame, at), at, (column, row) => {
     var paint = [u64(0); cell_height]
     for piece in @cell(column, row) {

@@ -89,11 +89,15 @@ pub fn Bitmap.misses_square(self, corner: Point, size: Int) -> Bool {
 inline fn Bitmap.is_square_all(self, corner: Point, size: Int, bits: u64) -> Bool {
   (across, down) = (corner.x - @corner.x, corner.y - @corner.y)
   if not (-size < across < word_width * @columns and -size < down < @height) { return bits == 0 }
+  (top, bottom) = (max(down, 0), min(down + size, @height))
+  if bottom - top < size and bits != 0 { return false }
   for x in 0..size by word_width {
-    inside = bits_below(size - x)
-    for y in corner.y..corner.y + size {
-      if (@word_at(corner.x + x, y) ^ bits) & inside != 0 { return false }
-    }
+    column = (across + x) >> 6
+    (left, right) =
+      (@column_or_zeros(column)[top..bottom], @column_or_zeros(column + 1)[top..bottom])
+    var others: u64 = 0
+    for y in 0..left.size { others |= straddle(left[y], right[y], across & 63) ^ bits }
+    if others & bits_below(size - x) != 0 { return false }
   }
 
   true

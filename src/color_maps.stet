@@ -9,33 +9,91 @@ import ./picture { Color, Point }
 import ./raster { Raster }
 
 // A strip grows by at least this many more rows than it needs.
-const growth = 32
+const growth = 16
 
 // The part of one color's map that's in one column of words. `count` is how many pixels it has.
 type Strip { top: Int = 0, bottom: Int = 0, count: Size = 0, start: Size = 0 }
 
+// A rectangle of the frame, from its left and top up to its right and bottom.
+data Area { left: Int, right: Int, top: Int, bottom: Int }
+
+inline fn Area.size(self) -> Int { max(0, @right - @left) * max(0, @bottom - @top) }
+
+inline fn Area.has(self, other: Area) -> Bool {
+  (@left <= other.left) & (other.right <= @right) & (@top <= other.top) & (other.bottom <= @bottom)
+}
+
+inline fn Area.within(self, other: Area) -> Area {
+  (left, right) = (max(@left, other.left), min(@right, other.right))
+  Area { left, right, top: max(@top, other.top), bottom: min(@bottom, other.bottom) }
+}
+
+inline fn Area.around(self, other: Area) -> Area {
+  (left, right) = (min(@left, other.left), max(@right, other.right))
+  Area { left, right, top: min(@top, other.top), bottom: max(@bottom, other.bottom) }
+}
+
+// Where a figure's look-alikes have one color, and once it's known, how much the frame has there.
+type Region { area: Area, count: Size? = none }
+
+// A color's strips start one to the left of the frame.
+type ColorMap { first_strip: Size, regions: List<Region> = [] }
+
+// A new area only joins one of the latest regions, so that a frame of many figures isn't slow.
+const regions_to_try = 8
+
 pub type ColorMaps {
   pub readonly frame: read Raster,
-  first_strips: List<Size?> = [],  // For each color. Its strips start one to the left of the frame.
+  numbers: List<u32?> = [],  // For each color, where its map is.
+  maps: List<ColorMap> = [],
   strips: List<Strip> = [],
   words: List<u64> = [],
 }
 
-pub fn ColorMaps.new(frame: Raster) -> ColorMaps { ColorMaps { frame } }
+pub fn ColorMaps.new(frame: Raster) -> ColorMaps {
+  var maps = ColorMaps { frame }
+  maps.words.reserve(frame.width * frame.height / 16)
+  maps
+}
 
-// Counts the pixels of a layer's color that are under or near it, with the art's top left corner
-// anywhere from `least` to `greatest`.
-pub inline fn ColorMaps.count_near(edit self, layer: Layer, least: Point, greatest: Point) -> Size {
-  cells = layer.cells
-  left = max(0, least.x + word_width * cells.first_column)
-  right = min(@frame.width, greatest.x + word_width * cells.last_column)
-  top = max(0, least.y + cell_height * cells.first_row)
-  bottom = min(@frame.height, greatest.y + cell_height * cells.last_row)
-  if left >= right or top >= bottom { return 0 }
+// Returns the region that has all that a layer covers, with the art's top left corner anywhere from
+// `least` to `greatest`. It's quickest to ask for all the regions before counting any.
+pub inline fn ColorMaps.region_of(edit self, layer: Layer, least: Point, greatest: Point) -> u32? {
+  area = Area {
+    left: max(0, least.x + word_width * layer.cells.first_column),
+    right: min(@frame.width, greatest.x + word_width * layer.cells.last_column),
+    top: max(0, least.y + cell_height * layer.cells.first_row),
+    bottom: min(@frame.height, greatest.y + cell_height * layer.cells.last_row),
+  }
 
-  (first, last) = (left >> 6, (right - 1) >> 6)
-  index = @prepare(layer.color, first, last, top, bottom)
-  @strips[index..=index + last - first].sum(strip => strip.count)
+  if area.size() == 0 { return none }
+  number = @map_of(layer.color)
+  edit regions = @maps[number].regions
+  for index in reverse max(0, regions.size - regions_to_try)..regions.size {
+    known = regions[index].area
+    if known.has(area) { return u32(index) }
+
+    // They're joined if they're mostly in the same place.
+    if 2 * known.within(area).size() > max(area.size(), known.size() / 2) {
+      regions[index] = Region { area: known.around(area) }
+      return u32(index)
+    }
+  }
+
+  regions.push(Region { area })
+  u32(regions.size - 1)
+}
+
+// Returns at least the number of pixels of the color in one of its regions.
+pub inline fn ColorMaps.count_in(edit self, color: Color, region: u32) -> Size {
+  number = @map_of(color)
+  Region { area, count } = @maps[number].regions[Int(region)]
+  if count is some(known) { return known }
+  (first, last) = (area.left >> 6, (area.right - 1) >> 6)
+  index = @prepare(color, first, last, area.top, area.bottom)
+  total = @strips[index..=index + last - first].sum(strip => strip.count)
+  @maps[number].regions[Int(region)].count = total
+  total
 }
 
 // Returns how much of a layer the frame shows.
@@ -50,6 +108,7 @@ pub simd fn ColorMaps.count_shown(edit self, art: Art, layer: Layer, at: Point) 
   var totals = [u64(0); cell_height]
   for column in cells.first_column..cells.last_column {
     index = first + column - cells.first_column
+    if @strips[index].count + @strips[index + 1].count == 0 { continue }
     (left, right) = (@rows_of(index, top, height), @rows_of(index + 1, top, height))
     for stamp in layer.stamps_in(column) {
       y = cell_height * (Int(stamp.row) - cells.first_row)
@@ -80,7 +139,8 @@ inline fn ColorMaps.prepare(
   top: Int,
   bottom: Int,
 ) -> Int {
-  origin = ((@first_strips.get(Int(color)) else none) else @add_color(color)) + 1
+  number = @map_of(color)
+  origin = @maps[number].first_strip + 1
   for column in first..=last {
     if top < @strips[origin + column].top or bottom > @strips[origin + column].bottom {
       @grow(origin + column, color, word_width * column, top, bottom)
@@ -90,12 +150,16 @@ inline fn ColorMaps.prepare(
   origin + first
 }
 
-fn ColorMaps.add_color(edit self, color: Color) -> Size {
-  first = @strips.size
-  @first_strips.grow_to(Int(color) + 1, none)
-  @first_strips[Int(color)] = first
+inline fn ColorMaps.map_of(edit self, color: Color) -> Int {
+  if @numbers.get(Int(color)) is some(some(number)) { Int(number) } else { @add_map(color) }
+}
+
+fn ColorMaps.add_map(edit self, color: Color) -> Int {
+  @numbers.grow_to(Int(color) + 1, none)
+  @numbers[Int(color)] = u32(@maps.size)
+  @maps.push(ColorMap { first_strip: @strips.size })
   @strips.grow_by(@frame.width.ceil_div(word_width) + 2, Strip {})
-  first
+  @maps.size - 1
 }
 
 // The strip moves to the end of the words. It takes some spare rows, so that it seldom has to.

@@ -18,23 +18,36 @@ pub type Allowance = [Size; most_layers + 1]
 
 // Returns one that holds wherever the drawing is.
 pub fn full_allowance(drawing: Drawing) -> Allowance {
-  allowance_by(drawing, layer => layer.painted)
+  allowance_by(drawing, (_, layer) => layer.painted)
 }
 
-// Returns one that holds with the art's top left corner anywhere from `least` to `greatest`.
-pub fn allowance_near(
+// For each of a drawing's layers, its region of the color maps, unless it's outside the frame.
+pub type Regions = [u32?; most_layers]
+
+// Returns those for the art's top left corner being anywhere from `least` to `greatest`.
+pub fn regions_of(
   edit maps: ColorMaps,
   drawing: Drawing,
   least: Point,
   greatest: Point,
-) -> Allowance {
-  allowance_by(drawing, layer => min(layer.painted, maps.count_near(layer, least, greatest)))
+) -> Regions {
+  var regions: Regions = [none; most_layers]
+  for number, layer in drawing.layers { regions[number] = maps.region_of(layer, least, greatest) }
+  regions
 }
 
-inline fn allowance_by(drawing: Drawing, bound: fn(Layer) -> Size) -> Allowance {
+// Returns one that holds while the layers are in these regions.
+pub fn allowance_in(edit maps: ColorMaps, drawing: Drawing, regions: Regions) -> Allowance {
+  allowance_by(drawing, (number, layer) => {
+    region = regions[number] else return 0
+    min(layer.painted, maps.count_in(layer.color, region))
+  })
+}
+
+inline fn allowance_by(drawing: Drawing, bound: fn(Int, Layer) -> Size) -> Allowance {
   var allowance: Allowance = [drawing.unlayered; most_layers + 1]
   for number, layer in reverse drawing.layers {
-    allowance[number] = allowance[number + 1] + bound(layer)
+    allowance[number] = allowance[number + 1] + bound(number, layer)
   }
 
   allowance

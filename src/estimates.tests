@@ -13,6 +13,16 @@ fn check(drawing: Drawing, frame: Raster, at: Point, share: Percent) -> Size? {
   if estimate.most < drawing.needed(share) { none } else { estimate.most }
 }
 
+fn allowance_near(
+  edit maps: ColorMaps,
+  drawing: Drawing,
+  least: Point,
+  greatest: Point,
+) -> Allowance {
+  regions = regions_of(edit maps, drawing, least, greatest)
+  allowance_in(edit maps, drawing, regions)
+}
+
 test "the share is met exactly, and never rounded up" {
   drawing = Drawing.new(raster("123"), 0)
   expect check(drawing, raster("129"), point(0, 0), 66) == 2

@@ -1,7 +1,7 @@
 // Turns the patches that a frame shows into candidate placements of whole drawings.
 import ./color_maps { ColorMaps }
 import ./drawing { Percent }
-import ./estimates { Allowance, Estimate, allowance_near, full_allowance }
+import ./estimates { Allowance, Estimate, Regions, allowance_in, full_allowance, regions_of }
 import ./library { Library, Spot }
 import ./patch_table { Hit }
 import ./picture { Point }
@@ -27,7 +27,7 @@ pub type Candidate {
   pub readonly drawing: Size,
   pub readonly at: Point,
   pub readonly estimate: Estimate,
-  pub readonly family: Size,
+  family: Size,
   last_link: Int,
 }
 
@@ -46,7 +46,7 @@ const no_link = -1
 // them all, and their masks are only fetched once if they're counted together.
 pub type Family {
   pub readonly members: List<Size> = [],
-  drawing: Size,
+  pub readonly drawing: Size,
   least: Point,  // The members' corners are all between these two.
   greatest: Point,
   allowance: Allowance? = none,
@@ -98,17 +98,24 @@ pub fn Candidates.new(library: Library, frame: Raster, take hits: List<Hit>) -> 
     for spot in library.chosen_at[candidates.hits[hit].patch] { _ = candidates.suggest(hit, spot) }
   }
 
+  candidates.weigh_families()
   candidates
 }
 
-// Adds each placement of any drawing that would show this patch here, whether or not the patch is
+// Adds each placement of any drawing that would show one of these hits, whether or not its patch is
 // one of that drawing's own. Returns false if that has been done already.
-pub fn Candidates.follow(edit self, hit: Size) -> Bool {
-  if not @look_alikes[hit].is_empty() { return false }
+pub fn Candidates.follow(edit self, leads: [Size]) -> Bool {
+  var has_new = false
   library = @library
-  numbers = library.painted_at[@hits[hit].patch].map(spot => @suggest(hit, spot))
-  @look_alikes[hit] = numbers
-  true
+  for hit in leads {
+    if not @look_alikes[hit].is_empty() { continue }
+    numbers = library.painted_at[@hits[hit].patch].map(spot => @suggest(hit, spot))
+    @look_alikes[hit] = numbers
+    has_new = true
+  }
+
+  @weigh_families()
+  has_new
 }
 
 // Returns the candidate that puts the spot on the hit.
@@ -184,18 +191,34 @@ inline fn Family.admit(edit self, number: Size, at: Point, edit estimate: Estima
   }
 }
 
-// Bounds a family's members by the colors that the frame has around them.
-pub fn Candidates.weigh(edit self, number: Size) {
-  edit family = @families[number]
-  if family.is_weighed { return }
-  family.is_weighed = true
-  drawing = @library.drawings[family.drawing]
-  if 4 * drawing.painted <= @frame.width * @frame.height {
-    allowance = allowance_near(edit @maps, drawing, family.least, family.greatest)
+// Bounds each family that has spread by the colors that the frame has around it.
+fn Candidates.weigh_families(edit self) {
+  var to_weigh = List<(Size, Regions)>()
+  for number, edit family in @families {
+    if replace(edit family.is_weighed, true) { continue }
+    drawing = @library.drawings[family.drawing]
+    if 4 * drawing.painted <= @frame.width * @frame.height {
+      to_weigh.push((number, regions_of(edit @maps, drawing, family.least, family.greatest)))
+    } else if @suggestions[family.drawing] >= fewest_large_candidates {
+      family.allowance = full_allowance(drawing)
+    }
+  }
+
+  for (number, regions) in to_weigh {
+    edit family = @families[number]
+    allowance = allowance_in(edit @maps, @library.drawings[family.drawing], regions)
     for member in family.members { @all[member].estimate.limit_to(allowance) }
     family.allowance = allowance
-  } else if @suggestions[family.drawing] >= fewest_large_candidates {
-    family.allowance = full_allowance(drawing)
+  }
+}
+
+// Returns a bound on what any of a family's members shows.
+pub fn Candidates.family_most(self, number: Size) -> Size {
+  family = @families[number]
+  if family.allowance is some(allowance) {
+    allowance[0]
+  } else {
+    @library.drawings[family.drawing].painted
   }
 }
 
@@ -229,9 +252,11 @@ pub fn Candidates.settle(edit self, drawing: Size, at: Point, visible: Size) -> 
 }
 
 // Whether a candidate shows at least this many pixels. If so, its estimate is now exact.
-pub fn Candidates.reaches(edit self, number: Size, target: Int) -> Bool {
-  if @all[number].estimate.most < target { return false }
-  @weigh(@all[number].family)
+pub inline fn Candidates.reaches(edit self, number: Size, target: Int) -> Bool {
+  @all[number].estimate.most >= target and @count_further(number, target)
+}
+
+fn Candidates.count_further(edit self, number: Size, target: Int) -> Bool {
   edit candidate = @all[number]
   (drawing, allowance) =
     (@library.drawings[candidate.drawing], @families[candidate.family].allowance)

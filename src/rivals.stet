@@ -40,6 +40,8 @@ const most_hints = 16
 // The winners are in the order that they were accepted, from the best fit down.
 pub data Winners { library: read Library, frame: read Raster, all: List<Winner> = [] }
 
+pub fn Winners.has(self, candidate: Size) -> Bool { @all.any(each => each.candidate == candidate) }
+
 // Whether the winners, between them, show every pixel of the patch at this corner.
 pub fn Winners.account_for(self, corner: Point) -> Bool {
   size = @library.table.size
@@ -55,14 +57,18 @@ pub fn Winners.show_all(self, take pixels: Bitmap) -> Bool {
 // An echo is a near copy of an accepted drawing, or that drawing a little out of place, which only
 // passed the check on its pixels. It can't be behind the winner, since too little of it would be
 // left. And it can't be in front, since the winner shows through more of it than it adds.
-pub fn Winners.have_echo(self, placement: Placement, shown: Bitmap, share: Percent) -> Bool {
+//
+// Returns the winner's candidate, if the placement is an echo of one.
+pub fn Winners.source_of_echo(self, placement: Placement, shown: Bitmap, share: Percent) -> Size? {
   drawing = @library.drawings[placement.drawing]
-  @all.any(winner => {
+  source = try @all.first_where(winner => {
     shared = shown.count_common(winner.shown)
     own = placement.visible - shared
     own < drawing.needed(share)
       and drawing.art.silhouette(@frame, placement.at).count_common(winner.shown) - shared > own
   })
+
+  source.candidate
 }
 
 // Whether a placement that has one of a winner's witnesses fits as well as the winner does.

@@ -40,7 +40,8 @@ pub fn locate(library: Library, frame: Raster, share: Percent) -> List<Sighting>
   // drawings that turn up can change the verdict, and then there may be new leads.
   loop {
     contest.judge()
-    if not contest.follow_leads() { return contest.with_ties() }
+    leads = contest.winners.all.flat_map(winner => winner.witnesses)
+    if not contest.candidates.follow(leads) { return contest.with_ties() }
   }
 }
 
@@ -53,75 +54,74 @@ type Contest {
   is_free: List<Bool> = [],          // For each hit, whether it has a pixel that no winner shows.
   is_out: List<Bool> = [],           // For each candidate, whether this round has done with it.
   shown: Map<Size, Bitmap> = Map(),  // Candidates' pixels that have been found already.
+  // Echoes from earlier rounds, and the candidates that they echo.
+  echoes: Map<Size, Size> = Map(),
 }
 
-// A family queues by its best candidate that's still in the running.
-type Ticket { most: Size, candidate: Size }
+// A family queues by a bound on its members that are still in the running. `counted` is the best of
+// them, once that's certain.
+type Ticket { most: Size, family: Size, counted: Size? = none }
 
 fn Contest.judge(edit self) {
   for winner in take @winners.all.take() { @shown[winner.candidate] = take winner.shown }
   @is_free = List.filled(@candidates.hits.size, true)
   @is_out = List.filled(@candidates.all.size, false)
-  var tickets = List<Ticket>()
-  for family in 0..@candidates.families.size {
-    @candidates.weigh(family)
-    if @ticket_for(family, Int.max_value()) is some(ticket) { tickets.push(ticket) }
-  }
+  tickets = List.filled_by(@candidates.families.size, family => {
+    Ticket { most: @candidates.family_most(family), family }
+  })
 
   var queue = Heap.of(tickets, (a, b) => @is_before(a, b))
   while queue.pop((a, b) => @is_before(a, b)) is some(first) {
-    number = first.candidate
-    if @candidates.all[number].estimate.is_exact() {
-      @is_out[number] = true
-      if first.most >= @least_that_matters(number) { @consider(number) }
+    if first.counted is some(best) {
+      @is_out[best] = true
+      @consider(best)
     }
 
-    ticket = @ticket_for(@candidates.all[number].family, queue.peek()?.most else 0) else continue
+    ticket = @ticket_for(first.family, queue.peek()?.most else 0) else continue
     queue.push(ticket, (a, b) => @is_before(a, b))
   }
 }
 
 // Counts each member further, until it's exact or behind what another candidate may show.
 fn Contest.ticket_for(edit self, family: Size, rival_most: Int) -> Ticket? {
+  drawing = @library.drawings[@candidates.families[family].drawing]
+  needed = drawing.needed(@share)
   var best: Ticket? = none, target = rival_most
   for index in 0..@candidates.families[family].members.size {
-    candidate = @candidates.families[family].members[index]
-    if @is_out[candidate] { continue }
-    least = @least_that_matters(candidate)
-    if @candidates.reaches(candidate, max(least, target)) {
-      target = @candidates.all[candidate].estimate.most
+    member = @candidates.families[family].members[index]
+    if @is_out[member] { continue }
+
+    // One with no witness of its own can only be a correction, which has to be whole.
+    has_own = @candidates.has_witness(member, hit => @is_free[hit])
+    least = if has_own { needed } else { drawing.painted }
+    is_ahead = @candidates.reaches(member, max(least, target))
+    estimate = @candidates.all[member].estimate
+    if estimate.most < least {
+      @is_out[member] = true
+      continue
     }
 
-    ticket = Ticket { most: @candidates.all[candidate].estimate.most, candidate }
-    if ticket.most < least {
-      @is_out[candidate] = true
-    } else if best is not some(leader) or @is_before(ticket, leader) {
-      best = ticket
-    }
+    if is_ahead { target = estimate.most }
+    counted: Size? = if estimate.is_exact() { member } else { none }
+    ticket = Ticket { most: estimate.most, family, counted }
+    if best is not some(leader) or @is_before(ticket, leader) { best = ticket }
   }
 
   best
-}
-
-// One with no witness of its own can only be a correction, which has to be whole.
-inline fn Contest.least_that_matters(self, number: Size) -> Size {
-  drawing = @library.drawings[@candidates.all[number].drawing]
-  has_own = @candidates.has_witness(number, hit => @is_free[hit])
-  if has_own { drawing.needed(@share) } else { drawing.painted }
 }
 
 inline fn Contest.is_before(self, a: Ticket, b: Ticket) -> Bool {
   if a.most != b.most { return a.most > b.most }
 
   // Any that might still reach this count is settled before one that has it is judged.
-  (first, second) = (@candidates.all[a.candidate], @candidates.all[b.candidate])
-  second.estimate.is_exact()
-    and (not first.estimate.is_exact()
-      or rank(@library, first.placement()) < rank(@library, second.placement()))
+  second = b.counted else return false
+  first = a.counted else return true
+  @rank(first) < @rank(second)
 }
 
-fn rank(library: Library, placement: Placement) -> (Bool, (Int, Int, Int)) {
-  (not is_whole(library, placement), listing_order(placement))
+fn Contest.rank(self, candidate: Size) -> (Bool, (Int, Int, Int)) {
+  placement = @candidates.all[candidate].placement()
+  (not is_whole(@library, placement), listing_order(placement))
 }
 
 // The same possibilities have to come in the same order in every frame, or a hold would be broken
@@ -133,9 +133,13 @@ fn listing_order(placement: Placement) -> (Int, Int, Int) {
 // Judges the best candidate that's left.
 fn Contest.consider(edit self, candidate: Size) {
   placement = @candidates.all[candidate].placement()
-  shown = @shown.swap_remove(candidate) else @pixels_of(placement)
   var witnesses = @candidates.witnesses(candidate)
-  if witnesses.any(hit => @is_free[hit]) {
+  has_own = witnesses.any(hit => @is_free[hit])
+  if not has_own and not is_whole(@library, placement) { return }
+  if @echoes.get(candidate) is some(source) and @winners.has(source) { return }
+
+  shown = @shown.swap_remove(candidate) else @pixels_of(placement)
+  if has_own {
     witnesses.retain(hit => @is_free[hit])
   } else if @winners.show_all(shown) {
     // A correction that's laid over a pose may differ from it only between its patches. If every
@@ -143,7 +147,11 @@ fn Contest.consider(edit self, candidate: Size) {
     return
   }
 
-  if @winners.have_echo(placement, shown, @share) { return }
+  if @winners.source_of_echo(placement, shown, @share) is some(source) {
+    @echoes[candidate] = source
+    return
+  }
+
   size = @library.table.size
   for index in 0..@winners.all.size {
     is_alike =
@@ -169,16 +177,6 @@ fn Contest.take_hits(edit self) {
     if not @is_free[number] or shown.misses_square(hit.at, size) { continue }
     @is_free[number] = not (shown.has_square(hit.at, size) or @winners.account_for(hit.at))
   }
-}
-
-// Returns whether there were any new ones.
-fn Contest.follow_leads(edit self) -> Bool {
-  var has_new = false
-  for winner in @winners.all {
-    for hit in winner.witnesses { has_new |= @candidates.follow(hit) }
-  }
-
-  has_new
 }
 
 // Lists each loser beside a winner that it ties with. If there are several, it's the one that shows
