@@ -2,6 +2,7 @@
 //
 // Flat colors take about a third of the room that their bytes would, and so more poses stay in the
 // cache. A cell with many colors keeps its bytes.
+import hint
 import cpu/simd512
 import ./bitmap { Bitmap, all_bits, bits_between, word_width }
 import ./picture { Bounds, Color, Point, Side }
@@ -194,27 +195,52 @@ pub inline fn Art.cells_inside(self, frame: Raster, at: Point) -> Cells {
   Cells { first_column, last_column, first_row, last_row }
 }
 
-// Returns the painted pixels of a cell that have the same color in the frame. The cell has to reach
-// into the frame.
-pub inline fn Art.shown_in_cell(self, frame: Raster, at: Point, column: Int, row: Int) -> Mask {
-  var shown = [u64(0); cell_height]
-  pieces = @cell(column, row)
-  if pieces.is_empty() { return shown }
-
-  corner = Point { x: at.x + word_width * column, y: at.y + cell_height * row }
-  shown = @alike(pieces, block_at(frame, frame.low, corner), @mixed_low, color => low_byte(color))
-  if @is_wide or frame.is_wide() {
-    block = block_at(frame, frame.high, corner)
-    high = @alike(pieces, block, @mixed_high, color => high_byte(color))
-    for r in 0..cell_height { shown[r] &= high[r] }
-  }
-
-  if not (0 <= corner.x <= frame.width - word_width
-      and 0 <= corner.y <= frame.height - cell_height) {
-    inside = frame.bits_inside(corner.x)
-    for r in 0..cell_height {
-      shown[r] &= if 0 <= corner.y + r < frame.height { inside } else { 0 }
+// Calls visit with the column of each of these cells in one row, and its painted pixels that have
+// the same color in the frame. The cells have to reach into the frame.
+inline fn Art.each_shown(
+  self,
+  frame: Raster,
+  at: Point,
+  cells: Cells,
+  row: Int,
+  visit: fn(Int, Mask),
+) {
+  (top, width) = (at.y + cell_height * row, frame.width)
+  is_usual = not (@is_wide or frame.is_wide()) and 0 <= top <= frame.height - cell_height
+  starts = @first_pieces[row * @columns..(row + 1) * @columns + 1]
+  for column in cells.first_column..cells.last_column {
+    pieces = @pieces[Int(starts[column])..Int(starts[column + 1])]
+    if pieces.is_empty() { continue }
+    left = at.x + word_width * column
+    var shown = if is_usual {
+      index = frame.index(left, top)
+      pixels = frame.low[index..index + (cell_height - 1) * width + word_width]
+      var block = [[u8(0); word_width]; cell_height]
+      for r in 0..cell_height { block[r] = row_at(pixels, r * width) }
+      for r in 0..cell_height { frame.low.prefetch(index + (cell_height + r) * width) }
+      @alike(pieces, block, @mixed_low, color => low_byte(color))
+    } else {
+      @shown_in_any_cell(frame, Point { x: left, y: top }, pieces)
     }
+
+    if not (0 <= left <= width - word_width) {
+      inside = frame.bits_inside(left)
+      for r in 0..cell_height { shown[r] &= inside }
+    }
+
+    visit(column, shown)
+  }
+}
+
+// This one allows for colors over 255, and for rows outside the frame.
+simd fn Art.shown_in_any_cell(self, frame: Raster, corner: Point, pieces: [Piece]) -> Mask {
+  simd512.enable()
+  hint.no_inline()
+  var shown =
+    @alike(pieces, block_at(frame, frame.low, corner), @mixed_low, color => low_byte(color))
+  high = @alike(pieces, block_at(frame, frame.high, corner), @mixed_high, color => high_byte(color))
+  for r in 0..cell_height {
+    shown[r] &= if 0 <= corner.y + r < frame.height { high[r] } else { 0 }
   }
 
   shown
@@ -254,9 +280,7 @@ pub simd fn Art.count_shown(self, frame: Raster, at: Point, cells: Cells) -> Siz
   simd512.enable()
   var total: Size = 0
   for row in cells.first_row..cells.last_row {
-    for column in cells.first_column..cells.last_column {
-      total += count(@shown_in_cell(frame, at, column, row))
-    }
+    @each_shown(frame, at, cells, row, (_, shown) => { total += count(shown) })
   }
 
   total
@@ -265,36 +289,54 @@ pub simd fn Art.count_shown(self, frame: Raster, at: Point, cells: Cells) -> Siz
 // Returns the pixels of the frame that have the art's color.
 pub simd fn Art.shown(self, frame: Raster, at: Point) -> Bitmap {
   simd512.enable()
-  bitmap_of(@cells_inside(frame, at), at, (column, row) => @shown_in_cell(frame, at, column, row))
+  cells = @cells_inside(frame, at)
+  var bitmap = cells.bitmap(at)
+  for row in cells.first_row..cells.last_row {
+    @each_shown(
+      frame,
+      at,
+      cells,
+      row,
+      (column, shown) => cells.put(edit bitmap, column, row, shown),
+    )
+  }
+
+  bitmap
 }
 
 // Returns the pixels in and around the frame that the art would paint.
 pub simd fn Art.silhouette(self, frame: Raster, at: Point) -> Bitmap {
   simd512.enable()
-  bitmap_of(@cells_inside(frame, at), at, (column, row) => {
-    var paint = [u64(0); cell_height]
-    for piece in @cell(column, row) {
-      for r in 0..cell_height { paint[r] |= @masks[Int(piece.mask)][r] }
-    }
+  cells = @cells_inside(frame, at)
+  var bitmap = cells.bitmap(at)
+  for row in cells.first_row..cells.last_row {
+    for column in cells.first_column..cells.last_column {
+      var paint = [u64(0); cell_height]
+      for piece in @cell(column, row) {
+        mask = @masks[Int(piece.mask)]
+        for r in 0..cell_height { paint[r] |= mask[r] }
+      }
 
-    paint
-  })
-}
-
-inline fn bitmap_of(cells: Cells, at: Point, mask_of: fn(Int, Int) -> Mask) -> Bitmap {
-  (columns, rows) = (cells.last_column - cells.first_column, cells.last_row - cells.first_row)
-  corner = at.plus(Point { x: word_width * cells.first_column, y: cell_height * cells.first_row })
-  var bitmap =
-    Bitmap.new(Bounds { corner, width: word_width * columns, height: cell_height * rows })
-  for row in 0..rows {
-    for column in 0..columns {
-      mask = mask_of(cells.first_column + column, cells.first_row + row)
-      edit words = bitmap.column(column)[cell_height * row..cell_height * row + cell_height]
-      for r in 0..cell_height { words[r] = mask[r] }
+      cells.put(edit bitmap, column, row, paint)
     }
   }
 
   bitmap
+}
+
+// Returns an empty one that just covers the cells, with the art's top left corner at `at`.
+fn Cells.bitmap(self, at: Point) -> Bitmap {
+  Bitmap.new(Bounds {
+    corner: at.plus(Point { x: word_width * @first_column, y: cell_height * @first_row }),
+    width: word_width * (@last_column - @first_column),
+    height: cell_height * (@last_row - @first_row),
+  })
+}
+
+inline fn Cells.put(self, edit bitmap: Bitmap, column: Int, row: Int, mask: Mask) {
+  top = cell_height * (row - @first_row)
+  edit words = bitmap.column(column - @first_column)[top..top + cell_height]
+  for r in 0..cell_height { words[r] = mask[r] }
 }
 
 // Paints the art on clear cel, which is rounded up to whole cells.

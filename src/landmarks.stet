@@ -23,7 +23,7 @@ pub fn survey(cel: Raster, clear: Color, size: PatchSize, count: PatchCount) -> 
   (hashes, passed_over) = hash_windows(cel, size, usable)
   for at in passed_over { usable.remove_pixel(at) }
 
-  (windows, worths) = rate(cel, size, usable, count_repeats(hashes))
+  (windows, worths) = rate(cel, size, usable, count_repeats(hashes, 1))
   Survey { chosen: windows.pick(worths, count), passed_over }
 }
 
@@ -56,42 +56,38 @@ fn hash_windows(cel: Raster, size: PatchSize, usable: Bitmap) -> (List<u32>, Lis
   (hashes, passed_over)
 }
 
-// A hash and how often it has come up. The count is 0 in an empty slot.
 type Tally { hash: u32, count: u32 }
 
-// Replaces each hash with how often it's in the list.
-fn count_repeats(take hashes: List<u32>) -> List<u32> {
-  // Most windows are repeats, so the table starts small.
-  var slots = List.filled(hashes.size / 4 + 16, Tally { hash: 0, count: 0 }), used = 0
+// Replaces each hash with how often it's in the list. The last hash to want a slot gets it, and the
+// losers try again by themselves, which avoids the unpredictable branches of probing.
+fn count_repeats(take hashes: List<u32>, salt: u32) -> List<u32> {
+  var slots = List.filled(hashes.size + 1, Tally { hash: 0, count: 0 })
+  size = u64(slots.size)
+  for hash in hashes { slots[slot_of(hash, salt, size)].hash = hash }
   for hash in hashes {
-    slot = slot_of(slots, hash)
-    used += Int(slots[slot].count == 0)
-    slots[slot] = Tally { hash, count: slots[slot].count + 1 }
-    if 2 * used > slots.size { slots = enlarged(slots) }
+    edit tally = slots[slot_of(hash, salt, size)]
+    tally.count += u32(tally.hash == hash)
   }
 
-  for edit hash in hashes { hash = slots[slot_of(slots, hash)].count }
+  var losers = List<u32>()
+  for edit hash in hashes {
+    tally = slots[slot_of(hash, salt, size)]
+    if tally.hash != hash { losers.push(hash) }
+    hash = if tally.hash == hash { tally.count } else { 0 }
+  }
+
+  if losers.is_empty() { return hashes }
+  slots = []
+  var counts = count_repeats(losers, salt *% 0x9e37_79b1), next = 0
+  for edit count in hashes {
+    if count == 0 { (count, next) = (counts[next], next + 1) }
+  }
+
   hashes
 }
 
-inline fn slot_of(slots: [Tally], hash: u32) -> Int {
-  var slot = Int((u64(hash) << 32).mul_high(u64(slots.size)))
-  while (slots[slot].hash != hash) & (slots[slot].count != 0) {
-    slot = if slot + 1 == slots.size { 0 } else { slot + 1 }
-  }
-
-  slot
-}
-
-fn enlarged(slots: [Tally]) -> List<Tally> {
-  var larger = List.filled(2 * slots.size, Tally { hash: 0, count: 0 })
-  for tally in slots {
-    if tally.count == 0 { continue }
-    slot = slot_of(larger, tally.hash)
-    larger[slot] = tally
-  }
-
-  larger
+inline fn slot_of(hash: u32, salt: u32, size: u64) -> Int {
+  Int((u64(hash *% salt) << 32).mul_high(size))
 }
 
 // Rates each window by its changes of color in whichever direction has fewer, so that a straight
