@@ -6,9 +6,11 @@
 import ./art { Art, Cells, Piece, cell_height }
 import ./bitmap { Bitmap, word_width }
 import ./library { Library }
-import ./patch_table { Hit, band_height }
+import ./patch_table { Hit }
 import ./picture { Point }
 import ./raster { Raster }
+
+const band_height = 32
 
 // A wrong guess only costs time, so a few cells are enough to go by.
 const cells_to_sample = 24

@@ -110,18 +110,20 @@ pub simd fn ColorMaps.count_shown(edit self, art: Art, layer: Layer, at: Point) 
     index = first + column - cells.first_column
     if @strips[index].count + @strips[index + 1].count == 0 { continue }
     (left, right) = (@rows_of(index, top, height), @rows_of(index + 1, top, height))
-    for stamp in layer.stamps_in(column) {
+    for stamp in layer.stamps_in(column, cells.first_row, cells.last_row) {
       y = cell_height * (Int(stamp.row) - cells.first_row)
-      if y < 0 or y + cell_height > height { continue }
+      (ours, next) = (left[y..y + cell_height], right[y..y + cell_height])
       mask = masks[Int(stamp.mask)]
       for r in 0..cell_height {
-        found = straddle(left[y + r], right[y + r], shift) & mask[r]
+        found = straddle(ours[r], next[r], shift) & mask[r]
         totals[r] = totals[r] +% u64(found.count_ones())
       }
     }
   }
 
-  totals.sum(total => Int(total))
+  var total: u64 = 0
+  for r in 0..cell_height { total = total +% totals[r] }
+  Size(total)
 }
 
 inline fn ColorMaps.rows_of(self, index: Int, top: Int, height: Int) -> [u64] {

@@ -53,7 +53,11 @@ fn Layer.add(edit self, column: Int, row: Int, mask: u32, area: Size) {
   @painted += area
 }
 
-pub inline fn Layer.stamps_in(self, column: Int) -> [Stamp] {
+// Returns those of one column, from the first row up to the last.
+pub inline fn Layer.stamps_in(self, column: Int, first_row: Int, last_row: Int) -> [Stamp] {
   index = column - @cells.first_column
-  @stamps[@starts[index]..@starts[index + 1]]
+  stamps = @stamps[@starts[index]..@starts[index + 1]]
+  if first_row <= @cells.first_row and @cells.last_row <= last_row { return stamps }
+  start = stamps.partition_point(stamp => stamp.row < first_row)
+  stamps[start..stamps.partition_point(stamp => stamp.row < last_row)]
 }

@@ -75,7 +75,7 @@ fn PatchTable.look_up(self, picture: Raster, suspect: Suspect, edit hits: List<H
 // The hash slides down a band of blocks at a time, which stays in the cache meanwhile. A block is
 // the corners of 16 by 8 windows.
 const blocks_in_band = 8
-pub const band_height = blocks_in_band * cell_height
+const band_height = blocks_in_band * cell_height
 
 // How far a block's windows reach from its corner.
 const block_reach = lanes + sliding.largest_size - 1

@@ -118,10 +118,9 @@ pub inline fn bits_alike(row: Row, other: Row) -> u64 {
 // Of the word that starts at x, returns the bits that are inside the picture.
 pub inline fn Raster.bits_inside(self, x: Int) -> u64 { bits_between(-x, @width - x) }
 
-// Fills a column of words, which starts at this pixel, with the pixels that have the color.
+// Fills an empty column of words, which starts at this pixel, with the pixels that have the color.
 pub simd fn Raster.find_color(self, color: Color, start: Point, edit words: [u64]) {
   simd512.enable()
-  words.fill(0)
   inside = @bits_inside(start.x)
   (top, bottom) = (max(0, -start.y), min(words.size, @height - start.y))
   if inside == 0 or top >= bottom or (color > 255 and not @is_wide()) { return }

@@ -43,18 +43,22 @@ fn Windows.corner_of(self, window: Size) -> Point {
 pub fn Windows.pick(self, worths: [F64], count: Int) -> List<Point> {
   require worths.size == @count
 
-  first = worths.find_max_by(worth => worth) else return []
+  if @count == 0 { return [] }
   var picker = Picker {
     windows: self,
     worths,
     best_worths: List.filled_by(@firsts.size, run => {
       var best = 0.0
-      for worth in worths[@firsts[run]..@firsts[run] + @size_of(run)] { best = max(best, worth) }
+      for worth in worths[@firsts[run]..@firsts[run] + @size_of(run)] {
+        best = if worth > best { worth } else { best }
+      }
+
       best
     }),
     bounds: List.filled(@firsts.size, F64.infinity()),
   }
 
+  first = find_at_least(worths, 0, largest(picker.best_worths))
   picker.take_window(first)
   while picker.picked.size < min(count, @count) { picker.take_window(picker.best_window()) }
   picker.picked
