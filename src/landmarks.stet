@@ -6,6 +6,7 @@ import cpu/simd512
 import ./bitmap { Bitmap, word_width }
 import ./picture { Color, Point }
 import ./raster { Raster }
+import ./repeats { count_repeats }
 import ./rolling { PatchSize }
 import ./spreading { Windows }
 
@@ -23,7 +24,7 @@ pub fn survey(cel: Raster, clear: Color, size: PatchSize, count: PatchCount) -> 
   (hashes, passed_over) = hash_windows(cel, size, usable)
   for at in passed_over { usable.remove_pixel(at) }
 
-  (windows, worths) = rate(cel, size, usable, count_repeats(hashes, 1))
+  (windows, worths) = rate(cel, size, usable, count_repeats(hashes))
   Survey { chosen: windows.pick(worths, count), passed_over }
 }
 
@@ -54,40 +55,6 @@ fn hash_windows(cel: Raster, size: PatchSize, usable: Bitmap) -> (List<u32>, Lis
   })
 
   (hashes, passed_over)
-}
-
-type Tally { hash: u32, count: u32 }
-
-// Replaces each hash with how often it's in the list. The last hash to want a slot gets it, and the
-// losers try again by themselves, which avoids the unpredictable branches of probing.
-fn count_repeats(take hashes: List<u32>, salt: u32) -> List<u32> {
-  var slots = List.filled(hashes.size + 1, Tally { hash: 0, count: 0 })
-  size = u64(slots.size)
-  for hash in hashes { slots[slot_of(hash, salt, size)].hash = hash }
-  for hash in hashes {
-    edit tally = slots[slot_of(hash, salt, size)]
-    tally.count += u32(tally.hash == hash)
-  }
-
-  var losers = List<u32>()
-  for edit hash in hashes {
-    tally = slots[slot_of(hash, salt, size)]
-    if tally.hash != hash { losers.push(hash) }
-    hash = if tally.hash == hash { tally.count } else { 0 }
-  }
-
-  if losers.is_empty() { return hashes }
-  slots = []
-  var counts = count_repeats(losers, salt *% 0x9e37_79b1), next = 0
-  for edit count in hashes {
-    if count == 0 { (count, next) = (counts[next], next + 1) }
-  }
-
-  hashes
-}
-
-inline fn slot_of(hash: u32, salt: u32, size: u64) -> Int {
-  Int((u64(hash *% salt) << 32).mul_high(size))
 }
 
 // Rates each window by its changes of color in whichever direction has fewer, so that a straight

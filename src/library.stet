@@ -1,5 +1,5 @@
 // The drawings of a cut, with an index of their distinctive patches.
-import parallel
+import cores
 import ./drawing { Drawing }
 import ./landmarks { PatchCount }
 import ./patch_table { Hit, PatchTable }
@@ -26,7 +26,7 @@ spec fn has_no_flat_patch(table: PatchTable) -> Bool {
 }
 
 pub fn Library.new(take drawings: List<Drawing>, size: PatchSize, count: PatchCount) -> Library {
-  surveys = parallel.map(drawings, each => {
+  surveys = map_largest_first(drawings, each => {
     cel = each.cel()
     survey = landmarks.survey(cel, each.clear, size, count)
     (survey.chosen.map(at => cel.crop(at, size, size)), survey)
@@ -44,13 +44,23 @@ pub fn Library.new(take drawings: List<Drawing>, size: PatchSize, count: PatchCo
   }
 
   var painted_at = List.filled_by(table.patches.size, _ => List<Spot>())
-  patches_in = parallel.map(drawings, each => table.search(each.cel()))
+  patches_in = map_largest_first(drawings, each => table.search(each.cel()))
   for drawing, hits in patches_in {
     for hit in hits { painted_at[hit.patch].push(Spot { drawing, at: hit.at }) }
   }
 
   passed_over = surveys.map(((_, survey)) => survey.passed_over)
   Library { drawings, table, chosen_at, painted_at, passed_over, patches_in, unfindable }
+}
+
+// A background takes as long as dozens of poses, so it mustn't be left until last.
+inline fn map_largest_first<T: Copy + Owned>(
+  drawings: [Drawing],
+  f: pure fn(Drawing) -> T,
+) -> List<T> {
+  order = drawings.sorted_indexes((a, b) => a.painted > b.painted)
+  results = cores.map(order, index => f(drawings[index]))
+  order.sorted_indexes((a, b) => a < b).map(place => results[place])
 }
 
 // Returns where a drawing's whole cel begins, if its art begins at `at`.
