@@ -8,7 +8,7 @@ import ./picture { Color, Point }
 import ./raster { Raster }
 import ./repeats { count_repeats }
 import ./rolling { PatchSize }
-import ./spreading { Windows }
+import ./spreading { Windows, Worths }
 
 pub type PatchCount = Int where it >= 1
 
@@ -24,8 +24,9 @@ pub fn survey(cel: Raster, clear: Color, size: PatchSize, count: PatchCount) -> 
   (hashes, passed_over) = hash_windows(cel, size, usable)
   for at in passed_over { usable.remove_pixel(at) }
 
-  (windows, worths) = rate(cel, size, usable, count_repeats(hashes))
-  Survey { chosen: windows.pick(worths, count), passed_over }
+  repeats = count_repeats(hashes)
+  (windows, details) = rate(cel, size, usable)
+  Survey { chosen: windows.pick(Worths { details, repeats }, count), passed_over }
 }
 
 // A window with a clear pixel is no use, since a frame could show anything there.
@@ -58,11 +59,11 @@ fn hash_windows(cel: Raster, size: PatchSize, usable: Bitmap) -> (List<u32>, Lis
 }
 
 // Rates each window by its changes of color in whichever direction has fewer, so that a straight
-// edge gets the least, and divides that among its repeats.
-simd fn rate(cel: Raster, size: PatchSize, usable: Bitmap, repeats: [u32]) -> (Windows, List<F64>) {
+// edge gets the least.
+simd fn rate(cel: Raster, size: PatchSize, usable: Bitmap) -> (Windows, List<u32>) {
   simd512.enable()
-  var windows = Windows.new(), worths = List<F64>()
-  worths.reserve_exact(repeats.size)
+  var windows = Windows.new(), details = List<u32>()
+  details.reserve_exact(usable.count())
 
   // Each column keeps count of its changes in the rows of the current windows.
   (rightward, downward) = (cel.changes(:rightward), cel.changes(:downward))
@@ -80,13 +81,13 @@ simd fn rate(cel: Raster, size: PatchSize, usable: Bitmap, repeats: [u32]) -> (W
 
       for x in start..end {
         down_sum += down[x + size - 1]
-        worths.push(F64(1 + min(across_sum, down_sum)) / F64(repeats[worths.size]))
+        details.push(u32(1 + min(across_sum, down_sum)))
         (across_sum, down_sum) = (across_sum + across[x + size - 1] - across[x], down_sum - down[x])
       }
     })
   }
 
-  (windows, worths)
+  (windows, details)
 }
 
 // Rows above the picture have no changes.

@@ -1,5 +1,5 @@
 // Picks windows one at a time, each for its worth times its gap, which is the square of its
-// distance from the nearest that has been picked.
+// distance from the nearest that has been picked. The first is picked for its worth alone.
 //
 // Scores only fall, so each run of windows keeps a bound on its best, and a round only looks inside
 // the few runs that could still win.
@@ -39,27 +39,24 @@ fn Windows.corner_of(self, window: Size) -> Point {
   Point { x: @lefts[run] + window - @firsts[run], y: @tops[run] }
 }
 
-// Returns the corners of as many as `count` windows. Each worth has to be positive.
-pub fn Windows.pick(self, worths: [F64], count: Int) -> List<Point> {
-  require worths.size == @count
+// A window's worth is its detail divided by its repeats. Both are positive.
+pub data Worths { details: List<u32>, repeats: List<u32> }
 
-  if @count == 0 { return [] }
-  var picker = Picker {
-    windows: self,
-    worths,
-    best_worths: List.filled_by(@firsts.size, run => {
-      var best = 0.0
-      for worth in worths[@firsts[run]..@firsts[run] + @size_of(run)] {
-        best = if worth > best { worth } else { best }
-      }
+// Returns the corners of as many as `count` windows.
+pub fn Windows.pick(self, worths: Worths, count: Int) -> List<Point> {
+  require worths.details.size == @count, worths.repeats.size == @count
 
-      best
-    }),
-    bounds: List.filled(@firsts.size, F64.infinity()),
-  }
+  best_worths = List.filled_by(@firsts.size, run => {
+    var detail: u32 = 0, repeats = u32.max_value()
+    for window in @firsts[run]..@firsts[run] + @size_of(run) {
+      (detail, repeats) =
+        (max(detail, worths.details[window]), min(repeats, worths.repeats[window]))
+    }
 
-  first = find_at_least(worths, 0, largest(picker.best_worths))
-  picker.take_window(first)
+    F64(detail) / F64(repeats)
+  })
+
+  var picker = Picker { windows: self, worths, best_worths, bounds: best_worths }
   while picker.picked.size < min(count, @count) { picker.take_window(picker.best_window()) }
   picker.picked
 }
@@ -71,8 +68,8 @@ type Choice { window: Size, score: F64 }
 
 type Picker {
   windows: read Windows,
-  worths: [F64],
-  best_worths: List<F64>,  // For each run.
+  worths: read Worths,
+  best_worths: List<F64>,  // For each run, a bound on its windows' worths.
   bounds: List<F64>,       // For each run.
   picked: List<Point> = [],
   gaps_by_run: Map<Int, Gaps> = Map(),
@@ -83,6 +80,7 @@ type Picker {
 fn Picker.take_window(edit self, window: Size) {
   corner = @windows.corner_of(window)
   @queue.remove(window, @windows.count - 1 - @picked.size)
+  if @picked.is_empty() { @bounds.fill(F64.infinity()) }
   @picked.push(corner)
   lower_bounds(edit @bounds, @windows, @best_worths, corner)
 }
@@ -127,7 +125,8 @@ fn Picker.look_inside(edit self, run: Int, edit best: Choice) {
       gap = min(gap, F64(corner.minus(other).length_squared()))
     }
 
-    score = @worths[first + k] * gap
+    worth = F64(@worths.details[first + k]) / F64(@worths.repeats[first + k])
+    score = if @picked.is_empty() { worth } else { worth * gap }
     bound = max(bound, score)
     if score > best.score
         or (score == best.score and @queue.place_of(first + k) < @queue.place_of(best.window)) {
