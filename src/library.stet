@@ -32,7 +32,7 @@ pub fn Library.new(take drawings: List<Drawing>, size: PatchSize, count: PatchCo
     (survey.chosen.map(at => cel.crop(at, size, size)), survey)
   })
 
-  var table = PatchTable.new(size, surveys.sum(((patches, _)) => patches.size))
+  var table = PatchTable.new(size)
   var chosen_at = List<List<Spot>>(), unfindable = List<Size>()
   for drawing, (patches, survey) in surveys {
     if survey.chosen.is_empty() { unfindable.push(drawing) }

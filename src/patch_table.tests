@@ -48,6 +48,16 @@ test "patches of any size are found among flat areas" (seed: u64) {
   expect table.search(Raster.of(picture)).sorted_by(hit => (hit.at.y, hit.at.x)) == expected
 }
 
+test "the filter grows with the table" {
+  var rng = random.new(1), table = PatchTable.new(2)
+  patches = List.filled_by(5000, _ => speckled(edit rng, 2, 2, 256))
+  numbers = patches.map(patch => table.add(patch))
+  for index in 0..patches.size by 50 {
+    expect table.search(Raster.of(patches[index]))
+      == [Hit { patch: numbers[index], at: point(0, 0) }]
+  }
+}
+
 // Random patches soon collide, by the birthday paradox.
 fn colliding_patches() -> (Picture, Picture) {
   var rng = random.new(1), seen = Map<u32, Picture>()

@@ -81,10 +81,15 @@ pub fn Raster.shows(self, patch: Picture, at: Point) -> Bool {
   }
 
   for y in 0..patch.height {
-    start = @index(at.x, at.y + y)
-    for x, color in patch.row(y) {
-      if @color(start + x) != color { return false }
+    (start, colors) = (@index(at.x, at.y + y), patch.row(y))
+    var differences: Color = 0
+    if @is_wide() {
+      for x, color in colors { differences |= color ^ @color(start + x) }
+    } else {
+      for x, byte in @low[start..start + colors.size] { differences |= colors[x] ^ byte }
     }
+
+    if differences != 0 { return false }
   }
 
   true

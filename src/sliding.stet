@@ -3,6 +3,7 @@
 // A row of a window fits in two words, and is hashed by multiplying them. At each step down, the
 // window's hash shifts right and takes in the new row, and so an old row has shifted out just as it
 // leaves the window. Only the low byte of a color is hashed.
+import hint
 import masks
 import cpu/simd
 import cpu/simd512
@@ -46,18 +47,33 @@ pub fn Hasher.hash_of(self, patch: Picture) -> u32 {
 // A Bloom filter, with two bits of one word for each hash. Its size is a power of two.
 pub type Filter { words: List<u32> }
 
-// It takes 16 KB for the usual few thousand patches, and so stays in the nearest cache.
-pub fn Filter.new(hash_count: Size) -> Filter {
-  Filter { words: List.filled(max(1 << 12, 2 << u64(hash_count).bit_width()), u32(0)) }
+// It takes 16 KB for up to 2,048 hashes, and so stays in the nearest cache.
+pub fn Filter.of(hashes: [u32]) -> Filter {
+  var filter = Filter {
+    words: List.filled(max(1 << 12, 2 << u64(hashes.size).bit_width()), u32(0)),
+  }
+
+  for hash in hashes { filter.add(hash) }
+  filter
 }
 
-pub fn Filter.add(edit self, hash: u32) { @words[Int(hash) & (@words.size - 1)] |= bits_of(hash) }
+pub fn Filter.capacity(self) -> Int { @words.size / 2 }
+
+pub fn Filter.add(edit self, hash: u32) {
+  bits = u32(1) << first_bit(hash) | u32(1) << second_bit(hash)
+  @words[Int(hash) & (@words.size - 1)] |= bits
+}
 
 pub inline fn Filter.may_have(self, hash: u32) -> Bool {
-  bits_of(hash) & ~@words[Int(hash) & (@words.size - 1)] == 0
+  has_bits(@words[Int(hash) & (@words.size - 1)], hash)
 }
 
-inline fn bits_of(hash: u32) -> u32 { u32(1) << Int(hash >> 27) | u32(1) << Int((hash >> 16) & 31) }
+inline fn first_bit(hash: u32) -> Int { Int(hash >> 27) }
+inline fn second_bit(hash: u32) -> Int { Int((hash >> 16) & 31) }
+
+inline fn has_bits(word: u32, hash: u32) -> Bool {
+  (word >> first_bit(hash)) & (word >> second_bit(hash)) & 1 != 0
+}
 
 // A window whose hash got past the filter. It may hang off the side of the picture.
 pub data Suspect { at: Point, hash: u32 }
@@ -72,10 +88,11 @@ pub simd fn Hasher.slide(
   filter: Filter,
   edit suspects: List<Suspect>,
 ) {
+  hint.no_inline()
   simd512.enable()
   simd.enable_gathers()
   (pixels, width, words) = (raster.low[..], raster.width, filter.words[..])
-  last_word = u32.wrap(words.size - 1)
+  last_word = u32(words.size - 1)
   var hashes = [u32(0); lanes], index = raster.index(left, top)
   for _ in 0..@size - 1 {
     row = pixels[index..index + 2 * lanes]
@@ -89,7 +106,7 @@ pub simd fn Hasher.slide(
     for k in 0..lanes { hashes[k] = @roll(hashes[k], row, k) }
     var found = [u32(0); lanes]
     for k in 0..lanes { found[k] = words[Int(hashes[k] & last_word)] }
-    var passed = masks.bitmask_x16(k => bits_of(hashes[k]) & ~found[k] == 0)
+    var passed = masks.bitmask_x16(k => has_bits(found[k], hashes[k]))
     while passed != 0 {
       k = passed.trailing_zeros()
       suspects.push(Suspect { at: Point { x: left + k, y }, hash: hashes[k] })
