@@ -79,4 +79,5 @@ simd fn painted_bounds(cel: Raster, clear: Color) -> Bounds {
   Bounds { corner: Point { x: left, y: top }, width: right - left, height: bottom - top }
 }
 
+// Paints the art on clear cel, which may be a little larger.
 pub fn Drawing.cel(self) -> Raster { @art.unpack(@clear) }

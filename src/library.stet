@@ -4,6 +4,7 @@ import ./drawing { Drawing }
 import ./landmarks { PatchCount }
 import ./patch_table { Hit, PatchTable }
 import ./picture { Point, origin }
+import ./raster { Raster }
 import ./rolling { PatchSize }
 
 // A place in a drawing's art.
@@ -27,7 +28,7 @@ spec fn has_no_flat_patch(table: PatchTable) -> Bool {
 
 pub fn Library.new(take drawings: List<Drawing>, size: PatchSize, count: PatchCount) -> Library {
   surveys = map_largest_first(drawings, each => {
-    cel = each.cel()
+    cel = cel_for_patches(each, size)
     survey = landmarks.survey(cel, each.clear, size, count)
     (survey.chosen.map(at => cel.crop(at, size, size)), survey)
   })
@@ -44,13 +45,22 @@ pub fn Library.new(take drawings: List<Drawing>, size: PatchSize, count: PatchCo
   }
 
   var painted_at = List.filled_by(table.patches.size, _ => List<Spot>())
-  patches_in = map_largest_first(drawings, each => table.search(each.cel()))
+  patches_in = map_largest_first(drawings, each => table.search(cel_for_patches(each, size)))
   for drawing, hits in patches_in {
     for hit in hits { painted_at[hit.patch].push(Spot { drawing, at: hit.at }) }
   }
 
   passed_over = surveys.map(((_, survey)) => survey.passed_over)
   Library { drawings, table, chosen_at, painted_at, passed_over, patches_in, unfindable }
+}
+
+// A drawing that's thinner than a patch isn't worth unpacking.
+fn cel_for_patches(drawing: Drawing, size: PatchSize) -> Raster {
+  if min(drawing.art.width, drawing.art.height) < size {
+    Raster.filled(0, 0, 0, false)
+  } else {
+    drawing.cel()
+  }
 }
 
 // A background takes as long as dozens of poses, so it mustn't be left until last.

@@ -65,7 +65,7 @@ pub type Candidates {
   library: read Library,
   frame: read Raster,
   maps: ColorMaps,
-  pub readonly hits: List<Hit>,
+  pub readonly hits: List<Hit>,  // From the top down.
   pub readonly all: List<Candidate> = [],
   // For each hit that has been followed, every candidate that would show it.
   pub readonly look_alikes: List<List<Size>>,
@@ -80,6 +80,7 @@ const empty_slot = u32.max_value()
 
 // Takes each placement that a drawing's own patches suggest.
 pub fn Candidates.new(library: Library, frame: Raster, take hits: List<Hit>) -> Candidates {
+  hits.sort_by_int(hit => hit.at.y)
   expected = hits.sum(hit => library.chosen_at[hit.patch].size)
   var candidates = Candidates {
     library,

@@ -27,6 +27,7 @@ pub data Winner {
   placement: Placement,
   shown: Bitmap,
   witnesses: List<Size>,
+  neighbors: List<Int>,        // The earlier winners that are near it.
   evidence: Evidence? = none,  // This is worked out when it's first needed.
 }
 
@@ -38,19 +39,54 @@ pub type Evidence { pixels: Bitmap, hints: List<Point> = [] }
 const most_hints = 16
 
 // The winners are in the order that they were accepted, from the best fit down.
-pub data Winners { library: read Library, frame: read Raster, all: List<Winner> = [] }
-
-pub fn Winners.has(self, candidate: Size) -> Bool { @all.any(each => each.candidate == candidate) }
-
-// Whether the winners, between them, show every pixel of the patch at this corner.
-pub fn Winners.account_for(self, corner: Point) -> Bool {
-  size = @library.table.size
-  @show_all(Bitmap.filled(Bounds { corner, width: size, height: size }))
+pub type Winners {
+  library: read Library,
+  frame: read Raster,
+  pub all: List<Winner> = [],
+  areas: List<Bounds> = [],  // Their bounds, packed together for a quick scan.
 }
 
-// Whether the winners, between them, show all of these pixels.
-pub fn Winners.show_all(self, take pixels: Bitmap) -> Bool {
-  for winner in @all { pixels.remove(winner.shown) }
+pub fn Winners.new(library: Library, frame: Raster) -> Winners { Winners { library, frame } }
+
+pub fn Winners.add(edit self, take winner: Winner) {
+  @areas.push(bounds(@library, winner.placement))
+  @all.push(winner)
+}
+
+pub fn Winners.take_all(edit self) -> List<Winner> {
+  @areas.clear()
+  @all.take()
+}
+
+// Returns the winners that are within a patch of the placement. No other has any bearing on it.
+pub fn Winners.near(self, placement: Placement) -> List<Int> {
+  (ours, size) = (bounds(@library, placement), @library.table.size)
+  (left, top) = (ours.corner.x - size, ours.corner.y - size)
+  (right, bottom) = (left + ours.width + 2 * size, top + ours.height + 2 * size)
+  var neighbors = List<Int>()
+  for index, area in @areas {
+    if area.corner.x < right
+        and area.corner.x + area.width > left
+        and area.corner.y < bottom
+        and area.corner.y + area.height > top {
+      neighbors.push(index)
+    }
+  }
+
+  neighbors
+}
+
+// Whether a winner and its neighbors, between them, show every pixel of the patch at this corner.
+pub fn Winners.account_for(self, corner: Point, winner: Winner) -> Bool {
+  size = @library.table.size
+  var rest = Bitmap.filled(Bounds { corner, width: size, height: size })
+  rest.remove(winner.shown)
+  @show_all(winner.neighbors, rest)
+}
+
+// Whether these winners, between them, show all of the pixels.
+pub fn Winners.show_all(self, indexes: [Int], take pixels: Bitmap) -> Bool {
+  for index in indexes { pixels.remove(@all[index].shown) }
   pixels.count() == 0
 }
 
@@ -59,16 +95,23 @@ pub fn Winners.show_all(self, take pixels: Bitmap) -> Bool {
 // left. And it can't be in front, since the winner shows through more of it than it adds.
 //
 // Returns the winner's candidate, if the placement is an echo of one.
-pub fn Winners.source_of_echo(self, placement: Placement, shown: Bitmap, share: Percent) -> Size? {
+pub fn Winners.source_of_echo(
+  self,
+  neighbors: [Int],
+  placement: Placement,
+  shown: Bitmap,
+  share: Percent,
+) -> Size? {
   drawing = @library.drawings[placement.drawing]
-  source = try @all.first_where(winner => {
-    shared = shown.count_common(winner.shown)
+  source = try neighbors.first_where(index => {
+    theirs = @all[index].shown
+    shared = shown.count_common(theirs)
     own = placement.visible - shared
     own < drawing.needed(share)
-      and drawing.art.silhouette(@frame, placement.at).count_common(winner.shown) - shared > own
+      and drawing.art.silhouette(@frame, placement.at).count_common(theirs) - shared > own
   })
 
-  source.candidate
+  @all[source].candidate
 }
 
 // Whether a placement that has one of a winner's witnesses fits as well as the winner does.
@@ -122,6 +165,6 @@ fn Winners.telling_pixels(self, index: Int) -> Bitmap {
   var pixels = Bitmap.new(area)
   pixels.add(corners)
   pixels.spread(size)
-  for earlier in @all[..index] { pixels.remove(earlier.shown) }
+  for earlier in winner.neighbors { pixels.remove(@all[earlier].shown) }
   pixels
 }

@@ -29,7 +29,7 @@ pub fn locate(library: Library, frame: Raster, share: Percent) -> List<Sighting>
 
   (hits, backdrop) = backdrops.search(library, frame)
   candidates = Candidates.new(library, frame, hits)
-  var contest = Contest { library, frame, share, candidates, winners: Winners { library, frame } }
+  var contest = Contest { library, frame, share, candidates, winners: Winners.new(library, frame) }
   if take backdrop is some(known) {
     number = contest.candidates.settle(known.drawing, known.at, known.shown.count())
     contest.shown[number] = take known.shown
@@ -63,7 +63,7 @@ type Contest {
 type Ticket { most: Size, family: Size, counted: Size? = none }
 
 fn Contest.judge(edit self) {
-  for winner in take @winners.all.take() { @shown[winner.candidate] = take winner.shown }
+  for winner in take @winners.take_all() { @shown[winner.candidate] = take winner.shown }
   @is_free = List.filled(@candidates.hits.size, true)
   @is_out = List.filled(@candidates.all.size, false)
   tickets = List.filled_by(@candidates.families.size, family => {
@@ -136,24 +136,28 @@ fn Contest.consider(edit self, candidate: Size) {
   var witnesses = @candidates.witnesses(candidate)
   has_own = witnesses.any(hit => @is_free[hit])
   if not has_own and not is_whole(@library, placement) { return }
-  if @echoes.get(candidate) is some(source) and @winners.has(source) { return }
+  neighbors = @winners.near(placement)
+  if @echoes.get(candidate) is some(source)
+      and neighbors.any(index => @winners.all[index].candidate == source) {
+    return
+  }
 
   shown = @shown.swap_remove(candidate) else @pixels_of(placement)
   if has_own {
     witnesses.retain(hit => @is_free[hit])
-  } else if @winners.show_all(shown) {
+  } else if @winners.show_all(neighbors, shown) {
     // A correction that's laid over a pose may differ from it only between its patches. If every
     // one of its pixels matches, that's no accident. But this one adds nothing.
     return
   }
 
-  if @winners.source_of_echo(placement, shown, @share) is some(source) {
+  if @winners.source_of_echo(neighbors, placement, shown, @share) is some(source) {
     @echoes[candidate] = source
     return
   }
 
   size = @library.table.size
-  for index in 0..@winners.all.size {
+  for index in neighbors {
     is_alike =
       @winners.all[index].witnesses.any(hit => { shown.has_square(@candidates.hits[hit].at, size) })
 
@@ -162,7 +166,7 @@ fn Contest.consider(edit self, candidate: Size) {
     if ties(@library, placement, @winners.all[index].placement, has_evidence) { return }
   }
 
-  @winners.all.push(Winner { candidate, placement, shown, witnesses })
+  @winners.add(Winner { candidate, placement, shown, witnesses, neighbors })
   @take_hits()
 }
 
@@ -172,10 +176,13 @@ fn Contest.pixels_of(self, placement: Placement) -> Bitmap {
 
 // Finds the hits that the latest winner has left with no free pixel.
 fn Contest.take_hits(edit self) {
-  (shown, size) = (@winners.all[@winners.all.size - 1].shown, @library.table.size)
-  for number, hit in @candidates.hits {
-    if not @is_free[number] or shown.misses_square(hit.at, size) { continue }
-    @is_free[number] = not (shown.has_square(hit.at, size) or @winners.account_for(hit.at))
+  (winner, size) = (@winners.all[@winners.all.size - 1], @library.table.size)
+  (shown, hits) = (winner.shown, @candidates.hits[..])
+  for number in hits.partition_point(hit => hit.at.y + size <= shown.corner.y)..hits.size {
+    at = hits[number].at
+    if at.y >= shown.corner.y + shown.height { break }
+    if not @is_free[number] or shown.misses_square(at, size) { continue }
+    @is_free[number] = not (shown.has_square(at, size) or @winners.account_for(at, winner))
   }
 }
 
@@ -210,8 +217,8 @@ fn Contest.losers_tied_with(edit self, index: Int) -> List<Size> {
   // A witness that no earlier winner touches is evidence, and most rivals lack one of those.
   var clean_witnesses = 0, shared = Map<Size, Int>()
   for hit in @winners.all[index].witnesses {
-    is_clean = @winners.all[..index].all(earlier => {
-      earlier.shown.misses_square(@candidates.hits[hit].at, @library.table.size)
+    is_clean = @winners.all[index].neighbors.all(earlier => {
+      @winners.all[earlier].shown.misses_square(@candidates.hits[hit].at, @library.table.size)
     })
 
     clean_witnesses += Int(is_clean)
