@@ -22,7 +22,7 @@ pub data Backdrop { drawing: Size, at: Point, shown: Bitmap }
 // Returns every place where the frame shows an indexed patch, and the backdrop if it found one.
 pub fn search(library: Library, frame: Raster) -> (List<Hit>, Backdrop?) {
   table = library.table
-  if not table.has_bands() { return (table.search(frame), none) }
+  if not table.has_small_patches() { return (table.search(frame), none) }
 
   nothing = Bitmap.empty()
   var hits = List<Hit>()

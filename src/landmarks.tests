@@ -1,6 +1,6 @@
 import random
 import ./plain { Settings }
-import ./sketches { blank, doodle, widened, pixels_of, point, raster, speckled }
+import ./sketches { blank, crop, doodle, pixels_of, point, raster, speckled, widened }
 
 fn chosen_in(text: Str, count: PatchCount) -> List<Point> {
   survey(raster(text), 0, 2, count).chosen
@@ -32,7 +32,7 @@ test "as many patches as asked for are chosen, all painted and none flat" (seed:
   var usable = List<Point>()
   for y in 0..=cel.height - size {
     for x in 0..=cel.width - size {
-      colors = Set.of(cel.crop(point(x, y), size, size).pixels)
+      colors = Set.of(crop(cel, point(x, y), size, size).pixels)
       if colors.size > 1 and not colors.has(0) { usable.push(point(x, y)) }
     }
   }

@@ -51,7 +51,7 @@ pub fn PatchTable.add(edit self, take patch: Picture) -> Size {
 // Returns every place where the picture shows one of the patches. Flat areas are passed over.
 pub fn PatchTable.search(self, picture: Raster) -> List<Hit> {
   var hits = List<Hit>()
-  if not @has_bands() {
+  if not @has_small_patches() {
     detailed = picture.detailed_squares(picture.bounds(), @size)
     rolling.each_window(picture, @size, detailed, (at, hash) => {
       if @filter.may_have(hash) { @look_up(picture, Suspect { at, hash }, edit hits) }
@@ -73,7 +73,7 @@ fn PatchTable.look_up(self, picture: Raster, suspect: Suspect, edit hits: List<H
 }
 
 // Whether the patches are small enough for `search_rows`.
-pub fn PatchTable.has_bands(self) -> Bool { @hasher is not none }
+pub fn PatchTable.has_small_patches(self) -> Bool { @hasher is not none }
 
 // Adds the hits whose corners are in these rows. It may leave out any that are wholly in `known`.
 pub simd fn PatchTable.search_rows(
@@ -84,7 +84,7 @@ pub simd fn PatchTable.search_rows(
   known: Bitmap,
   edit hits: List<Hit>,
 ) {
-  require @has_bands()
+  require @has_small_patches()
 
   simd512.enable()
   hasher = @hasher else panic("the patches are small")

@@ -1,7 +1,7 @@
 import random
 import ./picture { Color }
 import ./plain
-import ./sketches { blank, doodle, point, sketch, speckled, widened }
+import ./sketches { blank, crop, doodle, point, sketch, speckled, widened }
 
 test "equal patches share a number" {
   var table = PatchTable.new(2)
@@ -20,7 +20,7 @@ test "a search finds just the windows that equal a patch" (seed: u64) {
 
   for y in 0..=picture.height - size {
     for x in 0..=picture.width - size {
-      patch = table.patches.find(picture.crop(point(x, y), size, size)) else continue
+      patch = table.patches.find(crop(picture, point(x, y), size, size)) else continue
       expected.push(Hit { patch, at: point(x, y) })
     }
   }
@@ -35,7 +35,7 @@ test "patches of any size are found among flat areas" (seed: u64) {
   doodle(edit rng, edit picture, 1 + rng.below(3), 4)
   if rng.below(3) == 0 { picture = widened(picture) }
   corners = plain.corners(picture, size)
-  windows = corners.map(at => picture.crop(at, size, size))
+  windows = corners.map(at => crop(picture, at, size, size))
   detailed = windows.filter(window => window.pixels.any(color => color != window.pixels[0]))
   var table = PatchTable.new(size), expected = List<Hit>()
   for _ in 0..8 { _ = table.add(rng.choice(detailed) else break) }

@@ -58,21 +58,3 @@ pub fn Bounds.within(self, other: Bounds) -> Bounds {
   height = min(@corner.y + @height, other.corner.y + other.height) - corner.y
   Bounds { corner, width: max(width, 0), height: max(height, 0) }
 }
-
-pub fn Picture.crop(self, corner: Point, width: Side, height: Side) -> Picture {
-  require 0 <= corner.x <= @width - width, 0 <= corner.y <= @height - height
-  claim result.width == width and result.height == height
-  claim every y in 0..height {
-    every x in 0..width {
-      result.color_at(x, y) == @color_at(corner.x + x, corner.y + y)
-    }
-  }
-
-  var pixels = List<Color>()
-  pixels.reserve(width * height)
-  for y in 0..height {
-    pixels.extend(@row(corner.y + y)[corner.x..corner.x + width])
-  }
-
-  Picture { width, height, pixels }
-}

@@ -1,5 +1,5 @@
 import ./sketches {
-  art_of, crowded_scene, library_of, passing, plain_visible, point, raster, sketch,
+  art_of, crop, crowded_scene, library_of, passing, plain_visible, point, raster, sketch,
 }
 
 fn placements_in(cel: Str, frame: Str, share: Percent) -> List<Placement> {
@@ -34,7 +34,7 @@ test "it finds what trying every drawing at every position does" (seed: u64, sha
         at = point(x, y)
         visible = plain_visible(art_of(each), frame, at)
         shows_a_patch = corners.any(corner => {
-          plain_visible(art_of(each).crop(corner, 2, 2), frame, at.plus(corner)) == 4
+          plain_visible(crop(art_of(each), corner, 2, 2), frame, at.plus(corner)) == 4
         })
 
         if shows_a_patch and 100 * visible >= share * each.painted {

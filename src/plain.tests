@@ -2,7 +2,7 @@
 // has to give the same answers, so this shares none of its code.
 import ./picture { Color, Picture, Point }
 import ./placements { Placement }
-import ./sketches { color_at, point }
+import ./sketches { color_at, crop, point }
 
 pub data Settings { clear: Color, size: Int, count: Int, share: Int }
 
@@ -48,7 +48,7 @@ pub fn trim(cel: Picture, clear: Color) -> Picture {
   if painted.is_empty() { return Picture { width: 0, height: 0, pixels: [] } }
   xs = painted.map(at => at.x).sorted()
   (top, bottom) = (painted[0].y, painted[painted.size - 1].y)
-  cel.crop(point(xs[0], top), xs[xs.size - 1] - xs[0] + 1, bottom - top + 1)
+  crop(cel, point(xs[0], top), xs[xs.size - 1] - xs[0] + 1, bottom - top + 1)
 }
 
 // Returns the corner of every window that could be indexed.

@@ -1,5 +1,5 @@
 import random
-import ./sketches { blank, color_at, doodle, pixels_of, point, widened }
+import ./sketches { blank, color_at, crop, doodle, pixels_of, point, widened }
 
 fn any_picture(edit rng: random.Rng) -> Picture {
   var picture = blank(1 + rng.below(140), 1 + rng.below(12), 2)
@@ -41,7 +41,9 @@ test "the detailed squares are those with more than one color" (seed: u64) {
   var expected = Set<Point>()
   for y in max(top, 0)..=min(top + bounds.height, picture.height) - size {
     for x in max(left, 0)..=min(left + bounds.width, picture.width) - size {
-      if Set.of(picture.crop(point(x, y), size, size).pixels).size > 1 { expected.add(point(x, y)) }
+      if Set.of(crop(picture, point(x, y), size, size).pixels).size > 1 {
+        expected.add(point(x, y))
+      }
     }
   }
 

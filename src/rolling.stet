@@ -1,4 +1,5 @@
-// A two-dimensional rolling hash of every square window of a picture.
+// A two-dimensional rolling hash of a picture's square windows, whatever their size. It tells how
+// rare a drawing's windows are, and finds the patches that are too large for sliding.stet.
 //
 // A window's hash is the sum of its pixels, each times a power of `down` for its row and a power of
 // `across` for its column, modulo 2^32. Each column keeps the hash of its last `size` pixels, and a

@@ -1,6 +1,6 @@
 import random
 import ./picture { Bounds, origin }
-import ./sketches { point, sketch, speckled }
+import ./sketches { crop, point, sketch, speckled }
 
 test "rolling gives each window the hash that it has by itself" (seed: u64) {
   var rng = random.new(seed)
@@ -14,7 +14,7 @@ test "rolling gives each window the hash that it has by itself" (seed: u64) {
   for y in 0..=picture.height - size {
     for x in 0..=picture.width - size {
       if not wanted.has(point(x, y)) { continue }
-      expected.push((point(x, y), hash_of(picture.crop(point(x, y), size, size))))
+      expected.push((point(x, y), hash_of(crop(picture, point(x, y), size, size))))
     }
   }
 

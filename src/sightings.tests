@@ -245,6 +245,17 @@ fn expect_plain_answer(cels: [Picture], frame: Picture, settings: Settings) {
   expect found == plain.locate(cels, frame, settings)
 }
 
+test "a window that only looks flat to the hash doesn't tip a tie" {
+  pose = Picture { width: 7, height: 2, pixels: [5, 6, 0, 1, 9, 0, 7, 7, 8, 0, 479, 16_047, 0, 7] }
+  var other = copy pose, frame = copy pose
+  other.pixels[4] = 3
+  frame.pixels[6] = 3
+  library = library_of([pose, other])
+  expect library.passed_over[0] == [point(3, 0)]
+  expect locate(library, Raster.of(frame), 50).map(each => each.possibilities.size) == [2]
+  expect_plain_answer([pose, other], frame, Settings { clear: 0, size: 2, count: 16, share: 50 })
+}
+
 type Few = Int where 1 <= it <= 8
 
 test "a crowded scene gets the plain version's answer" (seed: u64, share: Percent, count: Few) {

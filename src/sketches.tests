@@ -175,3 +175,9 @@ pub fn passing(library: Library, frame: Raster, share: Percent) -> List<(Placeme
 
   passed
 }
+
+pub fn crop(picture: Picture, corner: Point, width: Int, height: Int) -> Picture {
+  var pixels = List<Color>()
+  for y in corner.y..corner.y + height { pixels.extend(picture.row(y)[corner.x..corner.x + width]) }
+  Picture { width, height, pixels }
+}

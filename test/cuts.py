@@ -8,6 +8,7 @@ import sys
 
 sys.dont_write_bytecode = True
 sys.path.insert(0, os.path.join(os.path.dirname(os.path.abspath(__file__)), "..", "example"))
+import reel
 import street
 
 TIMELINE = """\
@@ -29,12 +30,12 @@ def run(folder, *options):
     return subprocess.run(command, check=True, stdout=subprocess.PIPE, text=True).stdout
 
 
-def sightings_in(folder):
+def sightings_in(folder, share=50):
     """Returns each sighting's possibilities, as (frame, drawing, x, y)."""
     sightings = collections.defaultdict(set)
-    for row in run(folder, "--sheet").splitlines()[1:]:
+    for row in run(folder, "--sheet", "--visible", str(share)).splitlines()[1:]:
         frame, _, number, name, x, y, visible, painted, _ = row.split("\t")
-        assert 2 * int(visible) >= int(painted), row
+        assert 100 * int(visible) >= share * int(painted), row
         sightings[frame, number].add((int(frame) - 1, name, int(x), int(y)))
     return list(sightings.values())
 
@@ -99,7 +100,37 @@ def test_horizon():
     assert sightings_in("horizon") == [{(0, "sea", 0, 0)}]
 
 
+def test_reel():
+    """A still cut and the start of a pan, from the sequence that the program is tuned on."""
+    reel.write_reel("reel", frames=84)
+    painted = {(frame, *layer) for frame in range(84) for layer in reel.layers(frame)}
+    sightings = sightings_in("reel", 30)
+    assert all(len(each) == 1 for each in sightings)
+    found = set().union(*sightings)
+    assert found <= painted, found - painted
+
+    # In these frames, a character is mostly behind a walker.
+    hidden = [(0, "c0"), (1, "c0"), (2, "c0"), (44, "a6"), (75, "c3"), (76, "c3"), (77, "c3")]
+    assert sorted(each[:2] for each in painted - found) == hidden
+
+
+def test_late_change():
+    """A held frame is only searched once, but one that differs in its last pixel isn't held."""
+    for part in ("drawings", "frames"):
+        os.makedirs(f"held/{part}")
+    picture = street.street(2)
+    picture.save("held/drawings/street.pgm")
+    area, last = len(picture.pixels), picture.pixels[-1]
+    for frame in range(64):
+        picture.pixels[-1] = street.POST if frame % 3 == 2 else last
+        picture.save(f"held/frames/{frame}.pgm")
+    counts = [int(row.split("\t")[6]) for row in run("held", "--sheet").splitlines()[1:]]
+    assert counts == [area - (frame % 3 == 2) for frame in range(64)], counts
+
+
 test_sample()
 test_full_size()
 test_crowd()
 test_horizon()
+test_reel()
+test_late_change()
