@@ -2,7 +2,6 @@
 //
 // Flat colors take about a third of the room that their bytes would, and so more poses stay in the
 // cache. A cell with many colors keeps its bytes.
-import hint
 import cpu/simd512
 import ./bitmap { Bitmap, all_bits, bits_between, word_width }
 import ./picture { Bounds, Color, Point, Side }
@@ -235,7 +234,6 @@ inline fn Art.each_shown(
 // This one allows for colors over 255, and for rows outside the frame.
 simd fn Art.shown_in_any_cell(self, frame: Raster, corner: Point, pieces: [Piece]) -> Mask {
   simd512.enable()
-  hint.no_inline()
   var shown =
     @alike(pieces, block_at(frame, frame.low, corner), @mixed_low, color => low_byte(color))
   high = @alike(pieces, block_at(frame, frame.high, corner), @mixed_high, color => high_byte(color))

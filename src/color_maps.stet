@@ -1,6 +1,5 @@
 // Where a frame has each color. A map is only made for the places that a layer asks about, and then
 // serves all the look-alikes there.
-import hint
 import cpu/simd512
 import ./art { Art, Cells, cell_height }
 import ./bitmap { straddle, word_width }
@@ -167,7 +166,6 @@ fn ColorMaps.add_map(edit self, color: Color) -> Int {
 // The strip moves to the end of the words. It takes some spare rows, so that it seldom has to.
 simd fn ColorMaps.grow(edit self, index: Int, color: Color, x: Int, top: Int, bottom: Int) {
   simd512.enable()
-  hint.no_inline()
   was = @strips[index]
   before = if was.top == was.bottom { Strip { top, bottom: top } } else { was }
   height = before.bottom - before.top

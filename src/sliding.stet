@@ -3,7 +3,6 @@
 // A row of a window fits in two words, and is hashed by multiplying them. At each step down, the
 // window's hash shifts right and takes in the new row, and so an old row has shifted out just as it
 // leaves the window. Only the low byte of a color is hashed.
-import hint
 import masks
 import cpu/simd
 import cpu/simd512
@@ -88,7 +87,6 @@ pub simd fn Hasher.slide(
   filter: Filter,
   edit suspects: List<Suspect>,
 ) {
-  hint.no_inline()
   simd512.enable()
   simd.enable_gathers()
   (pixels, width, words) = (raster.low[..], raster.width, filter.words[..])
