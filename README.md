@@ -4,7 +4,7 @@ Finds where painted drawings reappear in animation frames, even when they're par
 prints a timeline of held poses, slides and repeating cycles.
 
 It indexes a few distinctive patches of each drawing, and slides a two-dimensional rolling hash
-across each frame to find them. Each placement that a patch suggests is then checked pixel by pixel.
+across each frame to find them. Each placement that it reports has been checked pixel by pixel.
 
 ## Running it
 It takes a folder of drawings and a folder of frames. Each picture is a PGM file (P2 or P5) whose
@@ -48,30 +48,47 @@ A drawing has to match exactly, so one that was scaled, turned or recolored isn'
 outside the frame counts as hidden, so lower `--visible` for a long panning background.
 
 ## Speed
-On four cores, 480 frames of 1920 by 1080 take about 1.5 seconds and 45 MB with the sample's 8
-drawings, and 7 seconds with 200 more poses that look alike.
+This paints 720 frames of 1920 by 1080 (1.9 GB with the drawings), with two backgrounds and 200
+look-alike poses, and searches them:
 
-The hash costs the same for every pixel, but the checks depend on the art. The worst case is a
-full-size drawing that's nothing but a fine regular pattern, which really does fit in tens of
-thousands of places. That takes 10 to 25 seconds of one core for each frame.
+```sh
+python3 example/reel.py tmp/reel
+tmp/main tmp/reel/drawings tmp/reel/frames --visible 30
+```
+
+On four cores, with the files in the system's cache, that takes about 0.4 seconds and 40 MB, or 0.5
+seconds without AVX-512. A fifth of that is reading the files. It saves work in these ways, none of
+which changes an answer:
+- The hash passes over flat areas. Once it has placed a background, it also passes over whatever
+  matches that, where the patches are already known.
+- A placement is only counted until it's certain to lose. Most are ruled out by how much of each color
+  the frame has nearby.
+- A frame that's the same as the one before it usually isn't searched again.
+
+It's quickest with binary files of under 256 colors, and patches of up to 8 pixels. Grainy
+backgrounds take about 0.6 seconds and 90 MB, and characters that share their colors and differ very
+little take about 0.7 seconds. A drawing that's nothing but a fine regular pattern really does fit in
+a great many places, and takes much more time and memory than others.
 
 ## What's proved and what's tested
 Proved for every input, if the program gives an answer:
-- Each placement that's found in a frame shows the required share of the drawing, and its count of
-  visible pixels is exact. The pixel check never refuses a placement that shows the share. Reading
-  the files, trimming a drawing's clear margins and printing are only tested.
-- The index never holds a patch of one flat color. That a placement needs a patch from the index is
-  only tested.
 - Dividing one figure's poses into lines of the timeline loses none, and repeats none. A hold is one
   pose, a slide keeps to one drawing, and a cycle's drawings come round at least twice, in the same
   order. The timing, a slide's direction and following a figure from frame to frame are only tested.
 
+Stated as claims, but only tested:
+- Each placement that's found in a frame shows the required share of the drawing, and its count of
+  visible pixels is exact.
+- The index never holds a patch of one flat color.
+
 Tested against plain, slow versions, on generated pictures:
-- The rolling hash finds just the windows that equal a patch.
+- The whole search of a frame gives the same sightings as src/plain.tests, which takes no shortcuts.
+- The rolling hash finds just the windows that equal a patch, with or without a background.
+- A bound on a placement's count is never too low, and comes down to the true count.
 - The placements that are checked and pass are those that trying every position would give.
 - Drawings that fit equally well are all listed, and a placement is only dropped for one that fits at
   least as well.
 
-test/cuts.py runs the built program on painted cuts. Choosing among overlapping drawings is a
-judgment, which chance can mislead: in frames crowded with look-alikes, that test allows 1 sighting
-in 500 to be wrong, and 1 in 500 to be missed.
+Reading the files and printing are tested on examples. test/cuts.py runs the built program on
+painted cuts. Choosing among overlapping drawings is a judgment, which chance can mislead: in frames
+crowded with look-alikes, that test allows 1 sighting in 500 to be wrong, and 1 in 500 to be missed.
