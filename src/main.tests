@@ -62,6 +62,20 @@ test "the share and the clear number can be chosen" with scenarios {
   })
 }
 
+test "with another clear number, a patch may have 0 in it, but not that number" with scenarios {
+  with_cut(() => {
+    write_file("inked/ink.pgm", pgm_of(".1 2."))
+    write_file("inked/lace.pgm", pgm_of("71 27"))
+    write_file("shot/1.pgm", pgm_of(".171 2.27"))
+    reason = "it has no fully painted 2x2 patch of more than one color"
+    expect run_command("inked shot --patch-size 2 --clear 7") == CommandResult {
+      exit_code: 1,
+      stdout: "frames  motion  where   drawing\n1       hold    at 0,0  ink\n",
+      stderr: "celfind: lace.pgm wasn't searched for: {reason}\n",
+    }
+  })
+}
+
 test "a name may be Japanese, and can't break a row" with scenarios {
   with_cut(() => {
     write_file("cels/背景\t1.pgm", pgm_of("81 84"))
@@ -109,6 +123,19 @@ test "binary frames are read as plain ones are, whether or not they repeat" with
     write_file("binary/1.pgm", bytes_of("P5 2 5 9\n", "81 23 88 45 68"))
     expected = run_command("cels plain --sheet --patch-size 2")
     expect expected.exit_code == 0 and run_command("cels binary --sheet --patch-size 2") == expected
+  })
+}
+
+test "a frame with colors over 255 leaves no trace in the next ones" with scenarios {
+  with_cut(() => {
+    write_file("one/tile.pgm", "P2 2 2 9 1 2 3 4")
+    write_file("mixed/1.pgm", "P2 2 2 300 300 300 300 300")
+    for number in 2..=40 {
+      write_file("mixed/{number}.pgm", bytes_of("P5 2 2 9\n", "12 34"))
+    }
+
+    expect run_command("one mixed --patch-size 2").stdout.lines()
+      == ["frames  motion  where   drawing", "2-40    hold    at 0,0  tile"]
   })
 }
 

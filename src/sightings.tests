@@ -1,10 +1,11 @@
 import random
-import ./picture { Picture, Point }
+import ./picture { Color, Picture, Point }
 import ./drawing { Drawing }
 import ./plain { Settings }
 import ./rivals { fit }
 import ./sketches {
   art_of, color_at, crowded_scene, library_of, paint, painted_scene, passing, point, sketch,
+  with_clear,
 }
 
 const mouth_open = "123456 718191 234567 811118"
@@ -269,4 +270,33 @@ test "a painted scene gets the plain version's answer" (seed: u64) {
   var rng = random.new(seed)
   (size, count, share) = (2 + rng.below(9), 1 + rng.below(12), 10 + rng.below(50))
   expect_plain_answer(cels, frame, Settings { clear: 0, size, count, share })
+}
+
+// The scenes paint with the first few, so with one of those, 0 is a paint.
+const clear_numbers: List<Color> = [1, 2, 3, 255, 256, 257, 65_535]
+
+fn expect_plain_answer_with_clear(scene: (List<Picture>, Picture), settings: Settings) {
+  cels = scene.0.map(cel => with_clear(cel, settings.clear))
+  expect_plain_answer(cels, with_clear(scene.1, settings.clear), settings)
+}
+
+test "a crowded scene gets that answer with any clear number" (
+  seed: u64,
+  share: Percent,
+  count: Few,
+) {
+  settings = Settings { clear: each(clear_numbers), size: 2, count, share }
+  expect_plain_answer_with_clear(crowded_scene(seed), settings)
+
+  // Here the cels may have no clear pixel at all, or be too narrow for one.
+  (cels, frame) = crowded_scene(seed)
+  expect_plain_answer(cels, frame, settings)
+}
+
+test "a painted scene gets that answer with any clear number" (seed: u64) {
+  set_time_limit(120s)
+  var rng = random.new(seed)
+  clear = clear_numbers[rng.below(clear_numbers.size)]
+  (size, count, share) = (2 + rng.below(9), 1 + rng.below(12), 10 + rng.below(50))
+  expect_plain_answer_with_clear(painted_scene(seed), Settings { clear, size, count, share })
 }

@@ -110,6 +110,13 @@ pub fn widened(picture: Picture) -> Picture {
   Picture { ..picture, pixels: picture.pixels.map(color => color % 3 + color / 3 * 256) }
 }
 
+// Exchanges 0 with another number, which is then the clear one, while 0 may be paint.
+pub fn with_clear(picture: Picture, clear: Color) -> Picture {
+  pixels =
+    picture.pixels.map(color => if color == 0 { clear } else if color == clear { 0 } else { color })
+  Picture { ..picture, pixels }
+}
+
 // Makes a background and some look-alike poses in flat colors, and a frame in which they overlap
 // each other, the edges and a cover that isn't among them.
 pub fn painted_scene(seed: u64) -> (List<Picture>, Picture) {
