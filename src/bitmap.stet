@@ -1,5 +1,6 @@
 // A set of pixels, with a bit for each pixel of a rectangle.
 import cpu/simd512
+import ./counting { Rect, ones_in, rect }
 import ./picture { Bounds, Point, origin }
 
 // A word has the bits of this many pixels of one row. Its lowest bit is the leftmost.
@@ -16,9 +17,46 @@ pub type Bitmap {
   pub readonly height: Size,
   words: List<u64>,
 }
+  claim @words.size == (@columns + 1) * @height
+  claim every i in @columns * @height..@words.size { @words[i] == 0 }
+
+pub spec fn Bitmap.area(self) -> Rect {
+  rect(@corner.x, @corner.x + word_width * @columns, @corner.y, @corner.y + @height)
+}
+
+pub spec fn Bitmap.word(self, column: Int, row: Int) -> u64 {
+  if 0 <= column < @columns and 0 <= row < @height {
+    @words.get(column * @height + row) else 0
+  } else {
+    0
+  }
+}
+
+// What claims mean by a pixel's being in the set.
+pub spec fn Bitmap.holds(self, x: Int, y: Int) -> Bool {
+  opaque
+
+  claim if result { @area().has(x, y) }
+
+  across = x - @corner.x
+  across >= 0 and has_bit(@word(across / word_width, y - @corner.y), across % word_width)
+}
+
+pub proof fn holds_by_word(bitmap: Bitmap, column: Int, row: Int) {
+  claim every k in 0..word_width {
+    has_bit(bitmap.word(column, row), k)
+      == bitmap.holds(bitmap.corner.x + word_width * column + k, bitmap.corner.y + row)
+  }
+}
 
 // Returns an empty set, whose width is rounded up to whole words.
 pub fn Bitmap.new(bounds: Bounds) -> Bitmap {
+  claim result.corner == bounds.corner and result.height == bounds.height
+  claim result.columns == bounds.width.ceil_div(word_width)
+  claim every column in 0..result.columns {
+    every row in 0..result.height { result.word(column, row) == 0 }
+  }
+
   columns = bounds.width.ceil_div(word_width)
   words = List.filled((columns + 1) * bounds.height, u64(0))
   Bitmap { corner: bounds.corner, columns, height: bounds.height, words }
@@ -42,20 +80,68 @@ pub inline fn Bitmap.column(self, number: Int) -> edit [u64] {
   @words[number * @height..(number + 1) * @height]
 }
 
+// Replaces some of a column's words, from this row down.
+pub inline fn Bitmap.put<n>(edit self, column: Int, top: Int, words: [u64; n]) {
+  claim @corner == old @corner and @columns == old @columns and @height == old @height
+  claim every c in 0..@columns {
+    every row in 0..@height {
+      @word(c, row)
+        == if c == column and top <= row < top + n {
+          words[row - top]
+        } else {
+          (old self).word(c, row)
+        }
+    }
+  }
+
+  @column(column)[top..top + n].copy_from(words)
+  proof columns_are_apart(@columns, @height, column)
+}
+
+proof fn columns_are_apart(columns: Int, height: Int, column: Int) {
+  require height >= 0
+  claim every c in 0..column { c * height + height <= column * height }
+  claim every c in column + 1..columns + 1 { column * height + height <= c * height }
+}
+
 inline fn Bitmap.column_or_zeros(self, number: Int) -> [u64] {
+  claim result.size == @height and every row in 0..@height { result[row] == @word(number, row) }
+
   start = (if 0 <= number < @columns { number } else { @columns }) * @height
   @words[start..start + @height]
 }
 
 // Returns a word that starts `shift` pixels into the left one of two neighbors.
 pub inline fn straddle(left: u64, right: u64, shift: Shift) -> u64 {
+  claim every k in 0..word_width {
+    has_bit(result, k) == (has_bit(left, k + shift) or has_bit(right, k + shift - word_width))
+  }
+
   (left >> shift) | ((right <<% 1) <<% (63 - shift))
 }
 
+proof fn holds_by_straddle(bitmap: Bitmap, across: Int, row: Int) {
+  spec column = across.floor_div(word_width)
+  spec word =
+    straddle(bitmap.word(column, row), bitmap.word(column + 1, row), across.floor_mod(word_width))
+  claim every k in 0..word_width {
+    has_bit(word, k) == bitmap.holds(bitmap.corner.x + across + k, bitmap.corner.y + row)
+  }
+
+  holds_by_word(bitmap, column, row)
+  holds_by_word(bitmap, column + 1, row)
+}
+
 // Returns a word with the bits from `start` up to `end`, which may lie outside it.
-pub inline fn bits_between(start: Int, end: Int) -> u64 { bits_below(end) & ~bits_below(start) }
+pub inline fn bits_between(start: Int, end: Int) -> u64 {
+  claim every k in 0..word_width { has_bit(result, k) == (start <= k < end) }
+
+  bits_below(end) & ~bits_below(start)
+}
 
 inline fn bits_below(end: Int) -> u64 {
+  claim every k in 0..word_width { has_bit(result, k) == (k < end) }
+
   if end <= 0 { 0 } else if end >= word_width { all_bits } else { (u64(1) << end) - 1 }
 }
 
@@ -78,7 +164,15 @@ pub inline fn Bitmap.common_to_rows(self, x: Int, top: Int, rows: Size) -> u64 {
 
 pub fn Bitmap.has(self, pixel: Point) -> Bool { @word_at(pixel.x, pixel.y) & 1 != 0 }
 
+pub spec fn Bitmap.holds_all(self, corner: Point, width: Int, height: Int) -> Bool {
+  every y in corner.y..corner.y + height {
+    every x in corner.x..corner.x + width { @holds(x, y) }
+  }
+}
+
 pub fn Bitmap.has_square(self, corner: Point, size: Int) -> Bool {
+  claim if result { @holds_all(corner, size, size) }
+
   @is_square_all(corner, size, all_bits)
 }
 
@@ -87,26 +181,83 @@ pub fn Bitmap.misses_square(self, corner: Point, size: Int) -> Bool {
 }
 
 inline fn Bitmap.is_square_all(self, corner: Point, size: Int, bits: u64) -> Bool {
+  claim if result and bits == all_bits { @holds_all(corner, size, size) }
+
   (across, down) = (corner.x - @corner.x, corner.y - @corner.y)
   if not (-size < across < word_width * @columns and -size < down < @height) { return bits == 0 }
   (top, bottom) = (max(down, 0), min(down + size, @height))
   if bottom - top < size and bits != 0 { return false }
-  for x in 0..size by word_width {
+  for step in 0..size.ceil_div(word_width) {
+    invariant if bits == all_bits { @holds_all(corner, min(size, word_width * step), size) }
+
+    x = word_width * step
     column = (across + x) >> 6
     (left, right) =
       (@column_or_zeros(column)[top..bottom], @column_or_zeros(column + 1)[top..bottom])
     var others: u64 = 0
-    for y in 0..left.size { others |= straddle(left[y], right[y], across & 63) ^ bits }
+    for y in 0..left.size {
+      invariant if bits == all_bits {
+        every v in corner.y..corner.y + y {
+          every u in corner.x + x..corner.x + x + word_width {
+            has_bit(others, u - corner.x - x) or @holds(u, v)
+          }
+        }
+      }
+
+      proof holds_by_straddle(self, across + x, top + y)
+      others |= straddle(left[y], right[y], across & 63) ^ bits
+    }
+
     if others & bits_below(size - x) != 0 { return false }
+    prove every k in 0..min(word_width, size - x) { not has_bit(others, k) }
   }
 
   true
 }
 
 pub simd fn Bitmap.count(self) -> Size {
+  claim result == @area().count((x, y) => @holds(x, y))
+
   simd512.enable()
+  proof columns_count(self, @columns)
+  prove ones_in(@words[@columns * @height..]) == 0
+  count_ones(@words)
+}
+
+proof fn columns_count(bitmap: Bitmap, columns: Int) {
+  spec area = Rect { ..bitmap.area(), right: bitmap.corner.x + word_width * columns }
+
+  require 0 <= columns <= bitmap.columns
+
+  claim ones_in(bitmap.words[..columns * bitmap.height]) == area.count((x, y) => bitmap.holds(x, y))
+
+  if columns == 0 {
+    counting.none_pass(area, (x, y) => bitmap.holds(x, y))
+  } else {
+    (last, left) = (columns - 1, area.right - word_width)
+    words = bitmap.words[last * bitmap.height..columns * bitmap.height]
+    columns_count(bitmap, last)
+    prove every r in 0..words.size {
+      every k in 0..word_width { has_bit(words[r], k) == bitmap.holds(left + k, area.top + r) }
+    } by {
+      holds_by_word(bitmap, last, r)
+    }
+
+    counting.column_counts(words, left, area.top, (x, y) => bitmap.holds(x, y))
+    counting.split_at_x(area, left, (x, y) => bitmap.holds(x, y))
+  }
+}
+
+pub inline fn count_ones(words: [u64]) -> Size {
+  claim result == ones_in(words)
+
   var total: u64 = 0
-  for word in @words { total = total +% u64(word.count_ones()) }
+  for done, word in words {
+    invariant total == ones_in(words[..done]) and total <= word_width * done
+
+    total = total +% u64(word.count_ones())
+  }
+
   Size(total)
 }
 

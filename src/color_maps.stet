@@ -99,7 +99,7 @@ pub inline fn ColorMaps.count_in(edit self, color: Color, region: u32) -> Size {
 pub simd fn ColorMaps.count_shown(edit self, art: Art, layer: Layer, at: Point) -> Size {
   simd512.enable()
   cells = layer.cells.within(art.cells_inside(@frame, at)) else return 0
-  (shift, masks) = (at.x & 63, art.masks[..])
+  (shift, masks) = (at.x & 63, art.packed.masks[..])
   (top, height) =
     (at.y + cell_height * cells.first_row, cell_height * (cells.last_row - cells.first_row))
   leftmost = (at.x >> 6) + cells.first_column

@@ -20,7 +20,7 @@ pub inline fn Picture.row(self, y: Int) -> [Color] {
 
 // What claims mean by a pixel. It's none outside the picture.
 pub spec fn Picture.color_at(self, x: Int, y: Int) -> Color? {
-  if 0 <= x < @width and 0 <= y < @height { @pixels.get(y * @width + x) } else { none }
+  if 0 <= x < @width and 0 <= y < @height { @pixels[y * @width + x] } else { none }
 }
 
 // Whether the square with this top left corner is all of one color.

@@ -19,6 +19,47 @@ pub inline fn high_byte(color: Color) -> u8 { u8(color >> 8) }
 pub inline fn low_byte(color: Color) -> u8 { u8.wrap(color) +% high_byte(color) *% stir }
 pub inline fn color_of(low: u8, high: u8) -> Color { Color(high) << 8 | Color(low -% high *% stir) }
 
+// No two colors have the same bytes.
+pub proof fn bytes_name_color(low: u8, high: u8, color: Color) {
+  claim (color_of(low, high) == color) == (low == low_byte(color) and high == high_byte(color))
+}
+
+// A plane that's missing is all zeros.
+pub spec fn byte_at(plane: [u8], index: Int) -> u8 {
+  if 0 <= index < plane.size { plane[index] } else { 0 }
+}
+
+pub spec fn Raster.byte(self, plane: [u8], x: Int, y: Int) -> u8 {
+  byte_at(plane, padding + y * @width + x)
+}
+
+pub spec fn Raster.has(self, x: Int, y: Int) -> Bool { 0 <= x < @width and 0 <= y < @height }
+
+pub spec fn Raster.has_all(self, bounds: Bounds) -> Bool {
+  0 <= bounds.corner.x <= @width - bounds.width and 0 <= bounds.corner.y <= @height - bounds.height
+}
+
+// What claims mean by a pixel. It's none outside the picture.
+pub spec fn Raster.pixel(self, x: Int, y: Int) -> Color? {
+  opaque
+
+  claim (result is not none) == @has(x, y)
+  claim if result is some(color) {
+    low_byte(color) == @byte(@low, x, y) and high_byte(color) == @byte(@high, x, y)
+  }
+
+  if @has(x, y) { color_of(@byte(@low, x, y), @byte(@high, x, y)) } else { none }
+}
+
+pub proof fn pixel_by_bytes(raster: Raster, x: Int, y: Int, color: Color) {
+  claim (raster.pixel(x, y) == color)
+    == (raster.has(x, y)
+      and raster.byte(raster.low, x, y) == low_byte(color)
+      and raster.byte(raster.high, x, y) == high_byte(color))
+
+  bytes_name_color(raster.byte(raster.low, x, y), raster.byte(raster.high, x, y), color)
+}
+
 pub fn Raster.filled(width: Side, height: Side, color: Color, is_wide: Bool) -> Raster {
   size = width * height + 2 * padding
   high = List.filled(if is_wide { size } else { 0 }, high_byte(color))
@@ -26,15 +67,40 @@ pub fn Raster.filled(width: Side, height: Side, color: Color, is_wide: Bool) -> 
 }
 
 pub simd fn Raster.of(picture: Picture) -> Raster {
+  claim result.width == picture.width and result.height == picture.height
+  claim every y in 0..picture.height {
+    every x in 0..picture.width { result.pixel(x, y) == picture.color_at(x, y) }
+  }
+
   pixels = picture.pixels[..]
   var largest: Color = 0
-  for color in pixels { largest = max(largest, color) }
+  for done, color in pixels {
+    invariant every i in 0..done { pixels[i] <= largest }
+
+    largest = max(largest, color)
+  }
+
   var raster = Raster.filled(picture.width, picture.height, 0, largest > 255)
   edit low = raster.low[padding..padding + pixels.size]
-  for i in 0..pixels.size { low[i] = low_byte(pixels[i]) }
+  for i in 0..pixels.size {
+    invariant every j in 0..i { low[j] == low_byte(pixels[j]) }
+
+    low[i] = low_byte(pixels[i])
+  }
+
   if raster.is_wide() {
     edit high = raster.high[padding..padding + pixels.size]
-    for i in 0..pixels.size { high[i] = high_byte(pixels[i]) }
+    for i in 0..pixels.size {
+      invariant every j in 0..i { high[j] == high_byte(pixels[j]) }
+
+      high[i] = high_byte(pixels[i])
+    }
+  }
+
+  prove every i in 0..pixels.size {
+    color_of(byte_at(raster.low, padding + i), byte_at(raster.high, padding + i)) == pixels[i]
+  } by {
+    bytes_name_color(byte_at(raster.low, padding + i), byte_at(raster.high, padding + i), pixels[i])
   }
 
   raster
@@ -50,6 +116,8 @@ pub inline fn Raster.color(self, index: Int) -> Color {
 
 // Returns none outside the picture.
 pub fn Raster.color_at(self, x: Int, y: Int) -> Color? {
+  claim result == @pixel(x, y)
+
   if 0 <= x < @width and 0 <= y < @height { @color(@index(x, y)) } else { none }
 }
 
@@ -57,36 +125,82 @@ pub fn Raster.color_at(self, x: Int, y: Int) -> Color? {
 pub spec fn Raster.is_flat_at(self, corner: Point, size: Int) -> Bool {
   every y in 0..size {
     every x in 0..size {
-      @color_at(corner.x + x, corner.y + y) == @color_at(corner.x, corner.y)
+      @pixel(corner.x + x, corner.y + y) == @pixel(corner.x, corner.y)
     }
   }
 }
 
+// Whether all of the patch is in this picture, with its top left corner at `at`.
+pub spec fn Raster.has_patch(self, patch: Picture, at: Point) -> Bool {
+  every y in 0..patch.height {
+    every x in 0..patch.width { @pixel(at.x + x, at.y + y) == patch.color_at(x, y) }
+  }
+}
+
+spec fn Raster.has_row(self, pixels: [Color], start: Int, width: Int, left: Int, y: Int) -> Bool {
+  0 <= start
+    and start + width <= pixels.size
+    and every x in 0..width { @pixel(left + x, y) == pixels[start + x] }
+}
+
 pub fn Raster.crop(self, corner: Point, width: Side, height: Side) -> Picture {
   require 0 <= corner.x <= @width - width, 0 <= corner.y <= @height - height
+  claim result.width == width and result.height == height and @has_patch(result, corner)
 
   var pixels = List<Color>()
   pixels.reserve_exact(width * height)
   for y in corner.y..corner.y + height {
-    for x in corner.x..corner.x + width { pixels.push(@color(@index(x, y))) }
+    spec above = y - corner.y
+
+    invariant pixels.size == above * width
+    invariant every v in 0..above { @has_row(pixels, v * width, width, corner.x, corner.y + v) }
+
+    spec before = pixels
+    for x in corner.x..corner.x + width {
+      invariant pixels.size == before.size + x - corner.x and before.is_prefix_of(pixels)
+      invariant @has_row(pixels, before.size, x - corner.x, corner.x, y)
+
+      pixels.push(@color(@index(x, y)))
+    }
   }
 
   Picture { width, height, pixels }
 }
 
-// Whether all of the patch is in this picture, with its top left corner at `at`.
 pub fn Raster.shows(self, patch: Picture, at: Point) -> Bool {
+  claim if result { @has_patch(patch, at) }
+
   if not (0 <= at.x <= @width - patch.width and 0 <= at.y <= @height - patch.height) {
     return false
   }
 
   for y in 0..patch.height {
+    invariant every v in 0..y {
+      every x in 0..patch.width { @pixel(at.x + x, at.y + v) == patch.color_at(x, v) }
+    }
+
     (start, colors) = (@index(at.x, at.y + y), patch.row(y))
     var differences: Color = 0
     if @is_wide() {
-      for x, color in colors { differences |= color ^ @color(start + x) }
+      for x, color in colors {
+        invariant if differences == 0 { @has_row(colors, 0, x, at.x, at.y + y) }
+
+        prove @pixel(at.x + x, at.y + y)
+          == color_of(byte_at(@low, start + x), byte_at(@high, start + x))
+        proof stays_zero(
+          differences,
+          color,
+          color_of(byte_at(@low, start + x), byte_at(@high, start + x)),
+        )
+        differences |= color ^ @color(start + x)
+      }
     } else {
-      for x, byte in @low[start..start + colors.size] { differences |= colors[x] ^ byte }
+      for x, byte in @low[start..start + colors.size] {
+        invariant if differences == 0 { @has_row(colors, 0, x, at.x, at.y + y) }
+
+        prove @pixel(at.x + x, at.y + y) == Color(byte)
+        differences |= colors[x] ^ byte
+      }
     }
 
     if differences != 0 { return false }
@@ -95,7 +209,13 @@ pub fn Raster.shows(self, patch: Picture, at: Point) -> Bool {
   true
 }
 
+proof fn stays_zero(differences: Color, a: Color, b: Color) {
+  claim if differences | (a ^ b) == 0 { differences == 0 and a == b }
+}
+
 pub inline fn row_at(plane: [u8], index: Int) -> Row {
+  claim every k in 0..word_width { result[k] == byte_at(plane, index + k) }
+
   bytes = plane[index..index + word_width]
   var row = [u8(0); word_width]
   for k in 0..word_width { row[k] = bytes[k] }
@@ -103,6 +223,8 @@ pub inline fn row_at(plane: [u8], index: Int) -> Row {
 }
 
 pub inline fn bits_equal_to(row: Row, byte: u8) -> u64 {
+  claim every k in 0..word_width { has_bit(result, k) == (row[k] == byte) }
+
   var bits: u64 = 0
   for k in 0..word_width {
     bits |= if row[k] == byte { u64(1) << k } else { 0 }
@@ -112,6 +234,8 @@ pub inline fn bits_equal_to(row: Row, byte: u8) -> u64 {
 }
 
 pub inline fn bits_alike(row: Row, other: Row) -> u64 {
+  claim every k in 0..word_width { has_bit(result, k) == (row[k] == other[k]) }
+
   var bits: u64 = 0
   for k in 0..word_width {
     bits |= if row[k] == other[k] { u64(1) << k } else { 0 }
@@ -123,8 +247,17 @@ pub inline fn bits_alike(row: Row, other: Row) -> u64 {
 // Of the word that starts at x, returns the bits that are inside the picture.
 pub inline fn Raster.bits_inside(self, x: Int) -> u64 { bits_between(-x, @width - x) }
 
+// Whether a word has just the pixels of this color, of the 64 that start at x.
+pub spec fn Raster.maps_to(self, color: Color, x: Int, y: Int, word: u64) -> Bool {
+  opaque
+  every k in 0..word_width { has_bit(word, k) == (@pixel(x + k, y) == color) }
+}
+
 // Fills an empty column of words, which starts at this pixel, with the pixels that have the color.
 pub simd fn Raster.find_color(self, color: Color, start: Point, edit words: [u64]) {
+  proved require every word in words { word == 0 }
+  claim every r in 0..words.size { @maps_to(color, start.x, start.y + r, words[r]) }
+
   simd512.enable()
   inside = @bits_inside(start.x)
   (top, bottom) = (max(0, -start.y), min(words.size, @height - start.y))
@@ -132,9 +265,19 @@ pub simd fn Raster.find_color(self, color: Color, start: Point, edit words: [u64
 
   (low, high, width) = (@low[..], @high[..], @width)
   var index = @index(start.x, start.y + top)
-  for edit word in words[top..bottom] {
+  for done, edit word in words[top..bottom] {
+    invariant index == padding + (start.y + top + done) * @width + start.x
+    invariant every r in top..top + done { @maps_to(color, start.x, start.y + r, words[r]) }
+    invariant every r in 0..words.size { top <= r < bottom or words[r] == 0 }
+
     word = bits_equal_to(row_at(low, index), low_byte(color)) & inside
     if not high.is_empty() { word &= bits_equal_to(row_at(high, index), high_byte(color)) }
+    spec y = start.y + top + done
+    prove every k in 0..word_width { has_bit(word, k) == (@pixel(start.x + k, y) == color) } by {
+      pixel_by_bytes(self, start.x + k, y, color)
+    }
+
+    prove @maps_to(color, start.x, y, word)
     index += width
   }
 }
