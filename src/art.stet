@@ -452,11 +452,49 @@ pub inline fn Art.cell(self, column: Int, row: Int) -> [Piece] {
     @packed.is_cell(result, Cell { source: @source, column, row })
   }
 
+  claim if 0 <= column < @columns and 0 <= row < @rows { result == @pieces_at(column, row) }
+
   index = row * @columns + column
   @packed.pieces[Int(@first_pieces[index])..Int(@first_pieces[index + 1])]
 }
 
-pub fn Art.area_of(self, piece: Piece) -> Size { count(@packed.masks[Int(piece.mask)]) }
+pub spec fn Art.has_flat_piece(self, color: Color, column: Int, row: Int) -> Bool {
+  opaque
+  any piece in @pieces_at(column, row) { piece.paint == :flat(color) }
+}
+
+// Whether this pixel has the color, and isn't in a mixed cell.
+pub spec fn Art.is_flat_color(self, color: Color, x: Int, y: Int) -> Bool {
+  @paint(x, y) == color and @has_flat_piece(color, x / word_width, y / cell_height)
+}
+
+pub spec fn Art.is_mask_of(self, color: Color, column: Int, row: Int, mask: u32) -> Bool {
+  opaque
+  mask < @packed.masks.size and every r in 0..cell_height {
+    every k in 0..word_width {
+      has_bit(@packed.masks[Int(mask)][r], k)
+        == @is_flat_color(color, word_width * column + k, cell_height * row + r)
+    }
+  }
+}
+
+// Returns the mask of a cell's flat piece of this color, if it has one.
+pub inline fn Art.flat_mask(self, color: Color, column: Int, row: Int) -> u32? {
+  proved require 0 <= column < @columns and 0 <= row < @rows
+  claim (result is not none) == @has_flat_piece(color, column, row)
+  claim if result is some(mask) { @is_mask_of(color, column, row, mask) }
+
+  piece = try @cell(column, row).first_where(each => each.paint == :flat(color))
+  prove @packed.is_piece(piece, Cell { source: @source, column, row })
+  prove @has_flat_piece(color, column, row)
+  piece.mask
+}
+
+pub fn Art.area_of(self, mask: u32) -> Size {
+  claim mask < @packed.masks.size and result == ones_in(@packed.masks[Int(mask)])
+
+  count(@packed.masks[Int(mask)])
+}
 
 // Returns none where there's no paint.
 pub fn Art.color_at(self, x: Int, y: Int) -> Color? {

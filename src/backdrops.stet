@@ -85,7 +85,7 @@ fn looks_right(art: Art, frame: Raster, at: Point) -> Bool {
     }
 
     sampled += 1
-    right += Int(art.count_shown(frame, at, cell) == pieces.sum(piece => art.area_of(piece)))
+    right += Int(art.count_shown(frame, at, cell) == pieces.sum(piece => art.area_of(piece.mask)))
     if sampled == cells_to_sample { break }
   }
 

@@ -97,6 +97,8 @@ pub inline fn ColorMaps.count_in(edit self, color: Color, region: u32) -> Size {
 
 // Returns how much of a layer the frame shows.
 pub simd fn ColorMaps.count_shown(edit self, art: Art, layer: Layer, at: Point) -> Size {
+  proved require layer.is_of(art)
+
   simd512.enable()
   cells = layer.cells.within(art.cells_inside(@frame, at)) else return 0
   (shift, masks) = (at.x & 63, art.packed.masks[..])
@@ -109,7 +111,7 @@ pub simd fn ColorMaps.count_shown(edit self, art: Art, layer: Layer, at: Point) 
     index = first + column - cells.first_column
     if @strips[index].count + @strips[index + 1].count == 0 { continue }
     (left, right) = (@rows_of(index, top, height), @rows_of(index + 1, top, height))
-    for stamp in layer.stamps_in(column, cells.first_row, cells.last_row) {
+    for stamp in layer.stamps_in(column, cells.first_row, cells.last_row, proof_only(art)) {
       y = cell_height * (Int(stamp.row) - cells.first_row)
       (ours, next) = (left[y..y + cell_height], right[y..y + cell_height])
       mask = masks[Int(stamp.mask)]

@@ -5,7 +5,7 @@ import cpu/simd512
 import ./art { Art, Source }
 import ./bitmap { word_width }
 import ./counting { Rect, rect }
-import ./layers { Layer, layers_of }
+import ./layers { Layer, are_layers_of, layers_of, most_layers }
 import ./picture { Bounds, Color, Point, origin }
 import ./raster { Raster, bits_equal_to, high_byte, low_byte, row_at }
 
@@ -24,6 +24,8 @@ pub type Drawing {
   claim is_clear_outside(@art.source.cel, @clear, @art.source.bounds)
   claim @painted == @art.source.painted_in(@art.area())
   claim @painted == painted_pixels(@art.source.cel, @clear)
+  claim @layers.size <= most_layers and are_layers_of(@art, @layers)
+  claim @unlayered == @painted - @layers.sum(layer => layer.painted)
 
 // The file's picture, with its margins.
 pub spec fn Drawing.original(self) -> Raster { @art.source.cel }

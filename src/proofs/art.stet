@@ -92,6 +92,12 @@ pub spec fn Packed.is_cell(self, pieces: [Piece], cell: Cell) -> Bool {
   }
 }
 
+spec fn Art.pieces_at(self, column: Int, row: Int) -> [Piece] {
+  index = row * @columns + column
+  (start, end) = (Int(@first_pieces.get(index) else 0), Int(@first_pieces.get(index + 1) else 0))
+  if start <= end <= @packed.pieces.size { @packed.pieces[start..end] } else { [] }
+}
+
 // The first few cells of a row, whose starts begin at `first`.
 spec fn has_row(
   packed: Packed,
