@@ -1,9 +1,12 @@
 // Where a frame has each color. A map is only made for the places that a layer asks about, and then
 // serves all the look-alikes there.
+part proofs/color_maps
+
 import cpu/simd512
-import ./art { Art, Cells, cell_height }
-import ./bitmap { straddle, word_width }
-import ./layers { Layer }
+import ./art { Art, Cells, Mask, cell_height, rect_of_cells }
+import ./bitmap { count_ones, straddle, word_width }
+import ./counting { Rect, ones_in, rect }
+import ./layers { Layer, Stamp, are_stamps }
 import ./picture { Color, Point }
 import ./raster { Raster }
 
@@ -36,7 +39,7 @@ inline fn Area.around(self, other: Area) -> Area {
 type Region { area: Area, count: Size? = none }
 
 // A color's strips start one to the left of the frame.
-type ColorMap { first_strip: Size, regions: List<Region> = [] }
+type ColorMap { first_strip: Size, regions: List<Region> = [], color: ProofOnly<Color> }
 
 // A new area only joins one of the latest regions, so that a frame of many figures isn't slow.
 const regions_to_try = 8
@@ -48,8 +51,41 @@ pub type ColorMaps {
   strips: List<Strip> = [],
   words: List<u64> = [],
 }
+  claim are_numbered(@numbers, @maps)
+  claim are_laid_out(@frame, @maps, @strips.size)
+  // What has been mapped or counted so far is true of the frame.
+  claim every map in @maps {
+    are_strips_true(@frame, map.color, map.first_strip, @strips, @words)
+  }
+  claim every map in @maps { are_regions_true(@frame, map.color, map.regions) }
+
+// How many of the art's flat pixels of this color the frame shows, within an area of the art.
+pub spec fn color_shown_in(art: Art, color: Color, frame: Raster, at: Point, area: Rect) -> Int {
+  area.count((x, y) => art.is_flat_color(color, x, y) and art.shows(frame, at, x, y))
+}
+
+// Whether the region has all of the frame that the layer could cover, with the art's top left
+// corner anywhere from `least` to `greatest`. With no region, there's no such part.
+pub spec fn ColorMaps.covers(
+  self,
+  region: u32?,
+  layer: Layer,
+  least: Point,
+  greatest: Point,
+) -> Bool {
+  reach = reach_of(@frame, layer, least, greatest)
+  number = region else return reach.right <= reach.left or reach.bottom <= reach.top
+  area_of(@numbers, @maps, layer.color, number) is some(area) and area.takes_in(reach)
+}
+
+// It's of the same frame, and no region has been lost or has shrunk.
+pub spec fn ColorMaps.keeps(self, before: ColorMaps) -> Bool {
+  @frame == before.frame and keeps_regions(before.numbers, before.maps, @numbers, @maps)
+}
 
 pub fn ColorMaps.new(frame: Raster) -> ColorMaps {
+  claim result.frame == frame
+
   var maps = ColorMaps { frame }
   maps.words.reserve(frame.width * frame.height / 16)
   maps
@@ -58,6 +94,8 @@ pub fn ColorMaps.new(frame: Raster) -> ColorMaps {
 // Returns the region that has all that a layer covers, with the art's top left corner anywhere from
 // `least` to `greatest`. It's quickest to ask for all the regions before counting any.
 pub inline fn ColorMaps.region_of(edit self, layer: Layer, least: Point, greatest: Point) -> u32? {
+  claim @keeps(old self) and @covers(result, layer, least, greatest)
+
   area = Area {
     left: max(0, least.x + word_width * layer.cells.first_column),
     right: min(@frame.width, greatest.x + word_width * layer.cells.last_column),
@@ -65,9 +103,28 @@ pub inline fn ColorMaps.region_of(edit self, layer: Layer, least: Point, greates
     bottom: min(@frame.height, greatest.y + cell_height * layer.cells.last_row),
   }
 
-  if area.size() == 0 { return none }
+  if area.right <= area.left or area.bottom <= area.top { return none }
   number = @map_of(layer.color)
-  edit regions = @maps[number].regions
+  spec before = self
+  region =
+    join_region(edit @maps[number].regions, area, proof_only(@frame), proof_only(layer.color))
+  prove keeps_regions(before.numbers, before.maps, @numbers, @maps)
+  region
+}
+
+// Returns a region that has the area, which may have had to grow.
+inline fn join_region(
+  edit regions: List<Region>,
+  area: Area,
+  frame: ProofOnly<Raster>,
+  color: ProofOnly<Color>,
+) -> u32 {
+  proved require are_regions_true(frame, color, regions) and area.is_in(frame)
+  claim are_regions_true(frame, color, regions)
+  claim result < regions.size and regions[Int(result)].area.takes_in(area.pixels())
+  claim regions.size >= old regions.size
+  claim every i in 0..old regions.size { regions[i].area.takes_in((old regions)[i].area.pixels()) }
+
   for index in reverse max(0, regions.size - regions_to_try)..regions.size {
     known = regions[index].area
     if known.has(area) { return u32(index) }
@@ -83,70 +140,253 @@ pub inline fn ColorMaps.region_of(edit self, layer: Layer, least: Point, greates
   u32(regions.size - 1)
 }
 
-// Returns at least the number of pixels of the color in one of its regions.
+// How many pixels of the color the frame has in one of its regions.
+pub spec fn ColorMaps.pixels_in(self, color: Color, region: u32) -> Int {
+  area = area_of(@numbers, @maps, color, region) else return 0
+  color_in(@frame, color, area.pixels())
+}
+
+// Returns at least that many.
 pub inline fn ColorMaps.count_in(edit self, color: Color, region: u32) -> Size {
+  claim @keeps(old self) and result >= (old self).pixels_in(color, region)
+
   number = @map_of(color)
   Region { area, count } = @maps[number].regions[Int(region)]
   if count is some(known) { return known }
   (first, last) = (area.left >> 6, (area.right - 1) >> 6)
-  index = @prepare(color, first, last, area.top, area.bottom)
-  total = @strips[index..=index + last - first].sum(strip => strip.count)
+  index = @prepare(number, color, first, last, area.top, area.bottom)
+  total = @strips[index..index + last - first + 1].sum(strip => strip.count)
+  proof strips_bound_area(
+    @frame,
+    color,
+    @strips[index..index + last - first + 1],
+    @words,
+    first,
+    area.pixels(),
+  )
+  spec before = self
   @maps[number].regions[Int(region)].count = total
+  prove keeps_regions(before.numbers, before.maps, @numbers, @maps)
   total
 }
 
 // Returns how much of a layer the frame shows.
 pub simd fn ColorMaps.count_shown(edit self, art: Art, layer: Layer, at: Point) -> Size {
   proved require layer.is_of(art)
+  claim @frame == old @frame and result == color_shown_in(art, layer.color, @frame, at, art.area())
 
   simd512.enable()
-  cells = layer.cells.within(art.cells_inside(@frame, at)) else return 0
-  (shift, masks) = (at.x & 63, art.packed.masks[..])
+  inside = art.cells_inside(@frame, at)
+  proof only_shown_within(art, layer, @frame, at, inside, layer.cells.within(inside))
+  cells = layer.cells.within(inside) else return 0
+  (top, bottom) = (at.y + cell_height * cells.first_row, at.y + cell_height * cells.last_row)
+  (leftmost, rightmost) = ((at.x >> 6) + cells.first_column, (at.x >> 6) + cells.last_column)
+  number = @map_of(layer.color)
+  first = @prepare(number, layer.color, leftmost, rightmost, top, bottom)
+  count_in_strips(
+    @strips[first..first + rightmost - leftmost + 1],
+    @words,
+    art,
+    layer,
+    at,
+    cells,
+    proof_only(@frame),
+  )
+}
+
+// The strips are those that the cells straddle.
+inline fn count_in_strips(
+  strips: [Strip],
+  words: [u64],
+  art: Art,
+  layer: Layer,
+  at: Point,
+  cells: Cells,
+  frame: ProofOnly<Raster>,
+) -> Size {
+  proved require layer.is_of(art)
+    and art.has_cells(cells)
+    and strips.size == cells.last_column - cells.first_column + 1
+  proved require are_ready(
+    frame,
+    layer.color,
+    strips,
+    words,
+    at.x.floor_div(word_width) + cells.first_column,
+    at.y + cell_height * cells.first_row,
+    at.y + cell_height * cells.last_row,
+  )
+  claim result == color_shown_in(art, layer.color, frame, at, cells.area())
+
   (top, height) =
     (at.y + cell_height * cells.first_row, cell_height * (cells.last_row - cells.first_row))
-  leftmost = (at.x >> 6) + cells.first_column
-  first = @prepare(layer.color, leftmost, (at.x >> 6) + cells.last_column, top, top + height)
   var totals = [u64(0); cell_height]
+  proof no_color_shown(
+    art, layer.color, frame, at, cells.first_column, cells.first_column, cells.first_row,
+    cells.last_row,
+  )
   for column in cells.first_column..cells.last_column {
-    index = first + column - cells.first_column
-    if @strips[index].count + @strips[index + 1].count == 0 { continue }
-    (left, right) = (@rows_of(index, top, height), @rows_of(index + 1, top, height))
-    for stamp in layer.stamps_in(column, cells.first_row, cells.last_row, proof_only(art)) {
-      y = cell_height * (Int(stamp.row) - cells.first_row)
-      (ours, next) = (left[y..y + cell_height], right[y..y + cell_height])
-      mask = masks[Int(stamp.mask)]
-      for r in 0..cell_height {
-        found = straddle(ours[r], next[r], shift) & mask[r]
-        totals[r] = totals[r] +% u64(found.count_ones())
-      }
+    invariant sum_of(totals)
+      == color_shown_in(art, layer.color, frame, at, Cells { ..cells, last_column: column }.area())
+
+    (left, right) = (strips[column - cells.first_column], strips[column - cells.first_column + 1])
+    spec lane = Lane {
+      art,
+      color: layer.color,
+      frame,
+      at,
+      column,
+      first_row: cells.first_row,
+      last_row: cells.last_row,
+    }
+
+    proof lane_is_next(lane, cells.first_column)
+    proof lane_is_in_strips(lane, left, right, words)
+    if left.count + right.count == 0 { continue }
+    stamps = layer.stamps_in(column, cells.first_row, cells.last_row, proof_only(art))
+    (ours, next) = (left.rows(words, top, height), right.rows(words, top, height))
+    prove lane.has_words(0, ours) and lane.has_words(1, next)
+    count_stamps(
+      edit totals,
+      stamps,
+      art.packed.masks,
+      ours,
+      next,
+      at.x & 63,
+      cells.first_row,
+      proof_only(lane),
+    )
+  }
+
+  proof shown_fits(art, layer.color, frame, at, cells.area())
+  Size(add_up(totals))
+}
+
+inline fn Strip.rows(self, words: [u64], top: Int, height: Int) -> [u64] {
+  start = @start + top - @top
+  words[start..start + height]
+}
+
+// Adds the pixels of a column's stamps that two strips have. Their words start at the first row of
+// cells.
+inline fn count_stamps(
+  edit totals: Mask,
+  stamps: [Stamp],
+  masks: [Mask],
+  left: [u64],
+  right: [u64],
+  shift: bitmap.Shift,
+  first_row: Int,
+  lane: ProofOnly<Lane>,
+) {
+  proved require masks == lane.art.packed.masks
+    and shift == lane.at.x.floor_mod(word_width)
+    and first_row == lane.first_row
+  proved require first_row <= lane.last_row
+    and lane.has_stamps(stamps)
+    and lane.has_words(0, left)
+    and lane.has_words(1, right)
+  proved require sum_of(totals) + lane.shown_above(lane.last_row) < 1 << 62
+  claim sum_of(totals) == sum_of(old totals) + lane.shown_above(lane.last_row)
+
+  proof no_color_shown(
+    lane.art,
+    lane.color,
+    lane.frame,
+    lane.at,
+    lane.column,
+    lane.column + 1,
+    first_row,
+    first_row,
+  )
+  for done, stamp in stamps {
+    invariant sum_of(totals) == sum_of(old totals) + lane.shown_above(lane.row_after(stamps, done))
+
+    y = cell_height * (Int(stamp.row) - first_row)
+    found =
+      under_mask(left[y..y + cell_height], right[y..y + cell_height], shift, masks[Int(stamp.mask)])
+    proof stamp_is_counted(lane, stamps, done, left, right, found)
+    add_ones(edit totals, found)
+  }
+
+  proof nothing_between_stamps(lane, stamps, stamps.size)
+}
+
+inline fn under_mask(left: [u64], right: [u64], shift: bitmap.Shift, mask: Mask) -> Mask {
+  require left.size == cell_height, right.size == cell_height
+  claim every r in 0..cell_height {
+    every k in 0..word_width {
+      has_bit(result[r], k)
+        == (has_bit(mask[r], k)
+          and (has_bit(left[r], k + shift) or has_bit(right[r], k + shift - word_width)))
     }
   }
 
-  var total: u64 = 0
-  for r in 0..cell_height { total = total +% totals[r] }
-  Size(total)
+  var found = [u64(0); cell_height]
+  for r in 0..cell_height { found[r] = straddle(left[r], right[r], shift) & mask[r] }
+  found
 }
 
-inline fn ColorMaps.rows_of(self, index: Int, top: Int, height: Int) -> [u64] {
-  start = @strips[index].start + top - @strips[index].top
-  @words[start..start + height]
+// Each row has its own total, so that they can all be added at once.
+inline fn add_ones(edit totals: Mask, found: Mask) {
+  proved require sum_of(totals) + ones_in(found) < 1 << 62
+  claim sum_of(totals) == sum_of(old totals) + ones_in(found)
+
+  proof ones_of_eight(found)
+  for r in 0..cell_height { totals[r] = totals[r] +% u64(found[r].count_ones()) }
+}
+
+inline fn add_up(totals: Mask) -> u64 {
+  proved require sum_of(totals) < 1 << 62
+  claim result == sum_of(totals)
+
+  var total: u64 = 0
+  for r in 0..cell_height { total = total +% totals[r] }
+  total
 }
 
 // Maps the color in these rows, from the first column of words through the last. Returns the
 // position of the first one's strip.
 inline fn ColorMaps.prepare(
   edit self,
+  number: Int,
   color: Color,
   first: Int,
   last: Int,
   top: Int,
   bottom: Int,
 ) -> Int {
-  number = @map_of(color)
+  proved require 0 <= number < @maps.size and @maps[number].color == color
+  proved require -1 <= first <= last < strips_across(@frame) - 1
+    and -cell_height <= top < bottom <= @frame.height + cell_height
+  claim @frame == old @frame and @numbers == old @numbers and @maps == old @maps
+  claim 0 <= result and result + last - first < @strips.size
+  claim are_ready(
+    @frame,
+    color,
+    @strips[result..result + last - first + 1],
+    @words,
+    first,
+    top,
+    bottom,
+  )
+
   origin = @maps[number].first_strip + 1
-  for column in first..=last {
-    if top < @strips[origin + column].top or bottom > @strips[origin + column].bottom {
-      @grow(origin + column, color, word_width * column, top, bottom)
+  for column in first..last + 1 {
+    invariant @strips.size == old @strips.size
+    invariant every map in @maps {
+      are_strips_true(@frame, map.color, map.first_strip, @strips, @words)
+    }
+
+    invariant every i in origin + first..origin + column {
+      @strips[i].top <= top and bottom <= @strips[i].bottom
+    }
+
+    strip = @strips[origin + column]
+    if top < strip.top or bottom > strip.bottom {
+      spec (strips, words) = (@strips, @words)
+      @strips[origin + column] = strip.grown(edit @words, @frame, color, column, top, bottom)
+      proof strip_is_replaced(@frame, @maps, strips, words, @strips, @words, number, column)
     }
   }
 
@@ -154,43 +394,77 @@ inline fn ColorMaps.prepare(
 }
 
 inline fn ColorMaps.map_of(edit self, color: Color) -> Int {
+  claim @has_map(color, result) and @has_same_regions(old self)
+
   if @numbers.get(Int(color)) is some(some(number)) { Int(number) } else { @add_map(color) }
 }
 
 fn ColorMaps.add_map(edit self, color: Color) -> Int {
+  proved require @numbers.get(Int(color)) is not some(some(_))
+  claim @has_map(color, result) and @has_same_regions(old self)
+
   @numbers.grow_to(Int(color) + 1, none)
   @numbers[Int(color)] = u32(@maps.size)
-  @maps.push(ColorMap { first_strip: @strips.size })
+  @maps.push(ColorMap { first_strip: @strips.size, color: proof_only(color) })
   @strips.grow_by(@frame.width.ceil_div(word_width) + 2, Strip {})
+  proof new_strips_are_true(@frame, color, old @strips.size, @strips, @words)
+  prove every map in old @maps {
+    are_strips_true(@frame, map.color, map.first_strip, @strips, @words)
+  }
+
   @maps.size - 1
 }
 
 // The strip moves to the end of the words. It takes some spare rows, so that it seldom has to.
-simd fn ColorMaps.grow(edit self, index: Int, color: Color, x: Int, top: Int, bottom: Int) {
+simd fn Strip.grown(
+  self,
+  edit words: List<u64>,
+  frame: Raster,
+  color: Color,
+  column: Int,
+  top: Int,
+  bottom: Int,
+) -> Strip {
+  proved require @is_true(frame, color, column, words)
+    and -cell_height <= top < bottom <= frame.height + cell_height
+  claim result.is_true(frame, color, column, words)
+    and result.top <= top
+    and bottom <= result.bottom
+  claim (old words).is_prefix_of(words)
+
   simd512.enable()
-  was = @strips[index]
-  before = if was.top == was.bottom { Strip { top, bottom: top } } else { was }
-  height = before.bottom - before.top
-  spare = max(growth, height / 4)
-  new_top = if top < before.top or height == 0 {
-    max(top - spare, -cell_height)
-  } else {
-    before.top
-  }
-
-  new_bottom = if bottom > before.bottom {
-    min(bottom + spare, @frame.height + cell_height)
-  } else {
-    before.bottom
-  }
-
-  start = @words.size
+  before = if @top == @bottom { Strip { top, bottom: top } } else { self }
+  (new_top, new_bottom) = before.rows_to_reach(top, bottom, frame.height)
+  (x, start, height) = (word_width * column, words.size, before.bottom - before.top)
   kept = start + before.top - new_top
-  @words.grow_by(new_bottom - new_top, 0)
-  @words.copy_items(before.start, kept, height)
-  @frame.find_color(color, Point { x, y: new_top }, edit @words[start..kept])
-  @frame.find_color(color, Point { x, y: before.bottom }, edit @words[kept + height..])
-  var count: u64 = 0
-  for word in @words[start..] { count = count +% u64(word.count_ones()) }
-  @strips[index] = Strip { top: new_top, bottom: new_bottom, count: Size(count), start }
+  words.grow_by(new_bottom - new_top, 0)
+  words.copy_items(before.start, kept, height)
+  frame.find_color(color, Point { x, y: new_top }, edit words[start..kept])
+  frame.find_color(color, Point { x, y: before.bottom }, edit words[kept + height..])
+  prove every y in new_top..before.top { frame.maps_to(color, x, y, words[start + y - new_top]) }
+  prove every y in before.top..before.bottom {
+    frame.maps_to(color, x, y, words[start + y - new_top])
+  }
+
+  prove every y in before.bottom..new_bottom {
+    frame.maps_to(color, x, y, words[start + y - new_top])
+  }
+
+  proof words_count_color(frame, color, x, new_top, words[start..])
+  Strip { top: new_top, bottom: new_bottom, count: count_ones(words[start..]), start }
+}
+
+inline fn Strip.rows_to_reach(self, top: Int, bottom: Int, frame_height: Int) -> (Int, Int) {
+  proved require -cell_height <= top
+    and bottom <= frame_height + cell_height
+    and (@top < @bottom or @top == top)
+  claim result.0 <= min(top, @top) and result.1 >= max(bottom, @bottom)
+
+  height = @bottom - @top
+  spare = max(growth, height / 4)
+  new_top = if top < @top or height == 0 { max(top - spare, -cell_height) } else { @top }
+  (
+    new_top,
+    if bottom > @bottom { min(bottom + spare, frame_height + cell_height) } else { @bottom },
+  )
 }

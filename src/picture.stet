@@ -41,6 +41,10 @@ pub fn Point.plus(self, other: Point) -> Point { Point { x: @x + other.x, y: @y 
 pub fn Point.minus(self, other: Point) -> Point { Point { x: @x - other.x, y: @y - other.y } }
 pub fn Point.length_squared(self) -> Int { @x * @x + @y * @y }
 
+pub spec fn Point.is_between(self, least: Point, greatest: Point) -> Bool {
+  least.x <= @x <= greatest.x and least.y <= @y <= greatest.y
+}
+
 pub data Bounds { corner: Point, width: Size, height: Size }
 
 // Returns the area that both cover as a share of the area that either does, from 0 to 1.
