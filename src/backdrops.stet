@@ -21,6 +21,11 @@ pub data Backdrop { drawing: Size, at: Point, shown: Bitmap }
 
 // Returns every place where the frame shows an indexed patch, and the backdrop if it found one.
 pub fn search(library: Library, frame: Raster) -> (List<Hit>, Backdrop?) {
+  claim if result.1 is some(backdrop) {
+    library.drawings.get(backdrop.drawing) is some(drawing)
+      and drawing.art.is_shown_by(frame, backdrop.at, backdrop.shown)
+  }
+
   table = library.table
   if not table.has_small_patches() { return (table.search(frame), none) }
 

@@ -4,10 +4,13 @@
 // 1. A layer can't show more pixels than the frame has of its color nearby.
 // 2. The layers are counted, from the largest down.
 // 3. If there's paint in no layer, the whole drawing is checked, a band at a time.
-import ./art { Cells, cell_height }
-import ./color_maps { ColorMaps }
-import ./drawing { Drawing }
-import ./layers { Layer, most_layers }
+part proofs/estimates
+
+import ./art { Art, Cells, cell_height, nothing_shown, rect_of_cells, shown_splits }
+import ./color_maps { ColorMaps, color_shown_in }
+import ./counting
+import ./drawing { Drawing, all_shown_in, shown_is_bounded }
+import ./layers { Layer, are_layers_of, most_layers }
 import ./picture { Point }
 import ./raster { Raster }
 
@@ -16,13 +19,48 @@ const bands = 8
 // For each n, a bound on how many of a drawing's pixels a frame shows outside its first n layers.
 pub type Allowance = [Size; most_layers + 1]
 
+// Whether it's true with the art's top left corner at `at`.
+pub spec fn allows(allowance: Allowance, drawing: Drawing, frame: Raster, at: Point) -> Bool {
+  opaque
+  allowance[drawing.layers.size] == drawing.unlayered and every n in 0..=drawing.layers.size {
+    drawing.shown(frame, at) - shown_by(drawing.art, drawing.layers[..n], frame, at) <= allowance[n]
+  }
+}
+
+spec fn shown_by(art: Art, layers: [Layer], frame: Raster, at: Point) -> Int {
+  layers.sum(layer => color_shown_in(art, layer.color, frame, at, art.area()))
+}
+
 // Returns one that holds wherever the drawing is.
 pub fn full_allowance(drawing: Drawing) -> Allowance {
-  allowance_by(drawing, (_, layer) => layer.painted)
+  claim every frame: Raster {
+    every at: Point { allows(result, drawing, frame, at) }
+  } by {
+    paint_bounds_layers(drawing, frame, at)
+  }
+
+  var limits: Limits = [0; most_layers]
+  for number, layer in drawing.layers {
+    invariant every n in 0..number { limits[n] == drawing.layers[n].painted }
+
+    limits[number] = layer.painted
+  }
+
+  allowance_by(drawing, limits)
 }
 
 // For each of a drawing's layers, its region of the color maps, unless it's outside the frame.
 pub type Regions = [u32?; most_layers]
+
+pub spec fn are_regions(
+  maps: ColorMaps,
+  regions: Regions,
+  drawing: Drawing,
+  least: Point,
+  greatest: Point,
+) -> Bool {
+  every n in 0..drawing.layers.size { maps.covers(regions[n], drawing.layers[n], least, greatest) }
+}
 
 // Returns those for the art's top left corner being anywhere from `least` to `greatest`.
 pub fn regions_of(
@@ -31,34 +69,94 @@ pub fn regions_of(
   least: Point,
   greatest: Point,
 ) -> Regions {
+  claim maps.keeps(old maps) and are_regions(maps, result, drawing, least, greatest)
+
   var regions: Regions = [none; most_layers]
-  for number, layer in drawing.layers { regions[number] = maps.region_of(layer, least, greatest) }
+  for number, layer in drawing.layers {
+    invariant maps.keeps(old maps)
+    invariant every n in 0..number { maps.covers(regions[n], drawing.layers[n], least, greatest) }
+
+    regions[number] = maps.region_of(layer, least, greatest)
+  }
+
   regions
 }
 
 // Returns one that holds while the layers are in these regions.
 pub fn allowance_in(edit maps: ColorMaps, drawing: Drawing, regions: Regions) -> Allowance {
-  allowance_by(drawing, (number, layer) => {
-    region = regions[number] else return 0
-    min(layer.painted, maps.count_in(layer.color, region))
-  })
+  claim maps.keeps(old maps)
+  claim every at: Point {
+    if is_within(old maps, regions, drawing, at) { allows(result, drawing, maps.frame, at) }
+  } by {
+    paint_bounds_layers(drawing, maps.frame, at)
+  }
+
+  var limits: Limits = [0; most_layers]
+  for number, layer in drawing.layers {
+    invariant maps.keeps(old maps)
+    invariant every n in 0..number {
+      limits[n]
+        >= min(drawing.layers[n].painted, pixels_in(old maps, drawing.layers[n], regions[n]))
+    }
+
+    region = regions[number] else continue
+    proof color_maps.regions_only_grow(old maps, maps, layer.color, region)
+    limits[number] = min(layer.painted, maps.count_in(layer.color, region))
+  }
+
+  allowance_by(drawing, limits)
 }
 
-inline fn allowance_by(drawing: Drawing, bound: fn(Int, Layer) -> Size) -> Allowance {
+// For each layer, a bound on how many of its pixels a frame shows.
+type Limits = [Size; most_layers]
+
+inline fn allowance_by(drawing: Drawing, limits: Limits) -> Allowance {
+  claim every frame: Raster {
+    every at: Point {
+      if are_limits(limits, drawing, frame, at) { allows(result, drawing, frame, at) }
+    }
+  } by {
+    limits_add_up(result, limits, drawing, frame, at, 0)
+  }
+
   var allowance: Allowance = [drawing.unlayered; most_layers + 1]
-  for number, layer in reverse drawing.layers {
-    allowance[number] = allowance[number + 1] + bound(number, layer)
+  for number in reverse 0..drawing.layers.size {
+    invariant allowance[drawing.layers.size] == drawing.unlayered
+    invariant every n in number..drawing.layers.size {
+      allowance[n] == allowance[n + 1] + limits[n]
+    }
+
+    allowance[number] = allowance[number + 1] + limits[number]
   }
 
   allowance
 }
 
-// `seen` is how many pixels are shown by the layers, or the rows of cells, that have been counted.
-type Progress = layers(counted: u8) | rows(counted: u32) | done
+// `seen` is how many pixels are shown by the layers that have been counted, or by the rows of cells
+// above `end`.
+type Progress = layers(counted: u8) | rows(end: u32) | done
 
 pub type Estimate { pub readonly most: Size, progress: Progress = :layers(0), seen: Size = 0 }
 
+// The bound is never below the true count, and once it's exact, it is that count.
+pub spec fn Estimate.is_true(self, drawing: Drawing, frame: Raster, at: Point) -> Bool {
+  opaque
+
+  claim if result { drawing.shown(frame, at) <= @most }
+  claim if result and @is_exact() { drawing.shown(frame, at) == @most }
+
+  drawing.shown(frame, at) <= @most and match @progress {
+    :layers(counted) => counted <= drawing.layers.size
+      and @seen == shown_by(drawing.art, drawing.layers[..Int(counted)], frame, at)
+      and (counted < drawing.layers.size or @most <= @seen + drawing.unlayered)
+    :rows(end) => end <= drawing.art.rows and @seen == shown_above(drawing.art, frame, at, end)
+    :done => @most == drawing.shown(frame, at)
+  }
+}
+
 pub fn Estimate.new(drawing: Drawing, frame: Raster, at: Point) -> Estimate {
+  claim result.is_true(drawing, frame, at)
+
   Estimate { most: min(drawing.painted, drawing.area_inside(frame, at)) }
 }
 
@@ -80,38 +178,47 @@ pub fn Estimate.lower(
   allowance: Allowance?,
   target: Int,
 ) {
+  spec frame = (old maps).frame
+  proved require @is_true(drawing, frame, at)
+  proved require if allowance is some(rest) { allows(rest, drawing, frame, at) }
+  claim maps.frame == frame and @is_true(drawing, frame, at)
   claim @is_exact() or @most < target
 
   while @most >= target {
+    invariant maps.frame == frame and @is_true(drawing, frame, at)
+
     match @progress {
       :layers(counted) => if allowance is some(rest) and counted < drawing.layers.size {
         @seen += maps.count_shown(drawing.art, drawing.layers[Int(counted)], at)
         @most = min(@most, @seen + rest[Int(counted) + 1])
         @progress = :layers(counted + 1)
       } else if counted == drawing.layers.size and drawing.unlayered == 0 {
+        proof layers_are_apart(drawing, frame, at)
         @progress = :done
       } else {
+        proof nothing_shown(drawing.art, frame, at, rect_of_cells(0, drawing.art.columns, 0, 0))
         (@progress, @seen) = (:rows(0), 0)
       }
-      :rows(counted) => @check_band(drawing, maps.frame, at, counted)
+      :rows(end) => @check_band(drawing, maps.frame, at, end)
       :done => return
     }
   }
 }
 
-fn Estimate.check_band(edit self, drawing: Drawing, frame: Raster, at: Point, counted: Int) {
+fn Estimate.check_band(edit self, drawing: Drawing, frame: Raster, at: Point, start: u32) {
+  proved require @is_true(drawing, frame, at) and @progress == :rows(start)
+  claim @is_true(drawing, frame, at)
+
   art = drawing.art
   inside = art.cells_inside(frame, at)
-  first_row = inside.first_row + counted
+  first_row = Int(start).clamp(inside.first_row, inside.last_row)
   last_row = min(first_row + (inside.last_row - inside.first_row).ceil_div(bands), inside.last_row)
   @seen += art.count_shown(frame, at, Cells { ..inside, first_row, last_row })
+  proof band_is_next(art, frame, at, inside, start, first_row, last_row)
 
   width = max(0, min(art.width, frame.width - at.x) - max(0, -at.x))
   area_left = width * cell_height * (inside.last_row - last_row)
+  proof rest_is_bounded(art, frame, at, inside, last_row)
   @most = min(@most, @seen + min(art.painted_in_rows(last_row, inside.last_row), area_left))
-  @progress = if last_row == inside.last_row {
-    :done
-  } else {
-    :rows(u32(last_row - inside.first_row))
-  }
+  @progress = if last_row == inside.last_row { :done } else { :rows(u32(last_row)) }
 }

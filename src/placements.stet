@@ -1,7 +1,9 @@
 // Turns the patches that a frame shows into candidate placements of whole drawings.
 import ./color_maps { ColorMaps }
-import ./drawing { Percent }
-import ./estimates { Allowance, Estimate, Regions, allowance_in, full_allowance, regions_of }
+import ./drawing { Drawing, Percent, shown_is_painted }
+import ./estimates {
+  Allowance, Estimate, Regions, allowance_in, allows, are_regions, full_allowance, regions_of,
+}
 import ./library { Library, Spot }
 import ./patch_table { Hit }
 import ./picture { Point }
@@ -50,7 +52,7 @@ pub type Family {
   least: Point,  // The members' corners are all between these two.
   greatest: Point,
   allowance: Allowance? = none,
-  is_weighed: Bool = false,  // Whether the allowance holds for all the members.
+  is_weighed: Bool = false,  // Whether it has been weighed since it last spread.
   earlier: Size?,            // The drawing's previous family.
 }
 
@@ -62,8 +64,8 @@ const fewest_large_candidates = 6
 
 // Hits, candidates and families are known by their positions in these lists.
 pub type Candidates {
-  library: read Library,
-  frame: read Raster,
+  pub readonly library: read Library,
+  pub readonly frame: read Raster,
   maps: ColorMaps,
   pub readonly hits: List<Hit>,  // From the top down.
   pub readonly all: List<Candidate> = [],
@@ -75,11 +77,77 @@ pub type Candidates {
   links: List<Link> = [],
   slots: List<u32>,  // A hash table of the candidates' numbers.
 }
+  claim @maps.frame == @frame
+  // No candidate's bound is below its true count, and one that's exact is that count.
+  claim every each in @all { each.is_true(@library.drawings, @frame) }
+  claim every family in @families { family.is_true(@library.drawings, @frame) }
+  claim every each in @all {
+    each.family < @families.size and @families[each.family].has_room_for(each)
+  }
+  claim every number, family in @families {
+    every member in family.members { member < @all.size and @all[member].family == number }
+  }
+  claim every drawing, latest in @latest_families { leads_to(@families, latest, drawing) }
+  claim every family in @families { leads_to(@families, family.earlier, family.drawing) }
+
+spec fn leads_to(families: [Family], link: Size?, drawing: Int) -> Bool {
+  link is not some(number) or (number < families.size and families[number].drawing == drawing)
+}
+
+spec fn Candidate.is_true(self, drawings: [Drawing], frame: Raster) -> Bool {
+  @drawing < drawings.size and @estimate.is_true(drawings[@drawing], frame, @at)
+}
+
+spec fn Family.is_true(self, drawings: [Drawing], frame: Raster) -> Bool {
+  @drawing < drawings.size
+    and (@allowance is not some(allowance)
+      or allows_between(allowance, drawings[@drawing], frame, @least, @greatest))
+}
+
+spec fn allows_between(
+  allowance: Allowance,
+  drawing: Drawing,
+  frame: Raster,
+  least: Point,
+  greatest: Point,
+) -> Bool {
+  opaque
+  every at: Point {
+    if at.is_between(least, greatest) { allows(allowance, drawing, frame, at) }
+  }
+}
+
+spec fn Family.has_room_for(self, candidate: Candidate) -> Bool {
+  candidate.drawing == @drawing and candidate.at.is_between(@least, @greatest)
+}
+
+// How many of a candidate's pixels the frame really shows.
+pub spec fn Candidates.true_count(self, number: Int) -> Int {
+  each = @all.get(number) else return 0
+  @library.drawings[each.drawing].shown(@frame, each.at)
+}
+
+pub spec fn Candidates.is_for(self, library: Library, frame: Raster) -> Bool {
+  identical(@library, library) and @frame == frame
+}
+
+// They may have been counted further, and that's all.
+pub spec fn Candidates.are_still(self, before: Candidates) -> Bool {
+  @is_for(before.library, before.frame)
+    and @hits == before.hits
+    and @look_alikes == before.look_alikes
+    and @all.size == before.all.size
+    and every i in 0..@all.size {
+      @all[i].drawing == before.all[i].drawing and @all[i].at == before.all[i].at
+    }
+}
 
 const empty_slot = u32.max_value()
 
 // Takes each placement that a drawing's own patches suggest.
 pub fn Candidates.new(library: Library, frame: Raster, take hits: List<Hit>) -> Candidates {
+  claim result.is_for(library, frame)
+
   hits.sort_by_int(hit => hit.at.y)
   expected = hits.sum(hit => library.chosen_at[hit.patch].size)
   var candidates = Candidates {
@@ -106,9 +174,13 @@ pub fn Candidates.new(library: Library, frame: Raster, take hits: List<Hit>) -> 
 // Adds each placement of any drawing that would show one of these hits, whether or not its patch is
 // one of that drawing's own. Returns false if that has been done already.
 pub fn Candidates.follow(edit self, leads: [Size]) -> Bool {
+  claim @is_for(old @library, old @frame)
+
   var has_new = false
   library = @library
   for hit in leads {
+    invariant @is_for(old @library, old @frame)
+
     if not @look_alikes[hit].is_empty() { continue }
     numbers = library.painted_at[@hits[hit].patch].map(spot => @suggest(hit, spot))
     @look_alikes[hit] = numbers
@@ -121,6 +193,8 @@ pub fn Candidates.follow(edit self, leads: [Size]) -> Bool {
 
 // Returns the candidate that puts the spot on the hit.
 fn Candidates.suggest(edit self, hit: Size, spot: Spot) -> Size {
+  claim @is_for(old @library, old @frame)
+
   (drawing, at) = (spot.drawing, @hits[hit].at.minus(spot.at))
   slot = @slot_of(drawing, at)
   number = if @slots[slot] == empty_slot { @add(drawing, at, slot) } else { Size(@slots[slot]) }
@@ -131,6 +205,10 @@ fn Candidates.suggest(edit self, hit: Size, spot: Spot) -> Size {
 
 // Returns the slot that has this candidate, or else an empty one for it.
 inline fn Candidates.slot_of(self, drawing: Size, at: Point) -> Int {
+  claim 0 <= result < @slots.size
+  claim @slots[result] == empty_slot
+    or (@all.get(Int(@slots[result])) is some(each) and each.drawing == drawing and each.at == at)
+
   key = u64(drawing) +% (u64.wrap(at.x) <<% 20) +% (u64.wrap(at.y) <<% 40)
   var slot = Int((key *% 0x9e37_79b9_7f4a_7c15).mul_high(u64(@slots.size)))
   while @slots[slot] != empty_slot {
@@ -143,6 +221,8 @@ inline fn Candidates.slot_of(self, drawing: Size, at: Point) -> Int {
 }
 
 inline fn Candidates.add(edit self, drawing: Size, at: Point, slot: Int) -> Size {
+  claim @is_for(old @library, old @frame)
+
   (number, family) = (@all.size, @family_for(drawing, at))
   var estimate = Estimate.new(@library.drawings[drawing], @frame, at)
   @families[family].admit(number, at, edit estimate)
@@ -162,9 +242,13 @@ fn Candidates.grow_slots(edit self) {
 }
 
 inline fn Candidates.family_for(edit self, drawing: Size, at: Point) -> Size {
+  claim result < @families.size and @families[result].drawing == drawing
+
   art = @library.drawings[drawing].art
   var next = @latest_families[drawing]
   for _ in 0..families_to_try {
+    invariant leads_to(@families, next, drawing)
+
     number = next else break
     family = @families[number]
     width = max(family.greatest.x, at.x) - min(family.least.x, at.x)
@@ -186,35 +270,98 @@ inline fn Family.admit(edit self, number: Size, at: Point, edit estimate: Estima
   least = Point { x: min(@least.x, at.x), y: min(@least.y, at.y) }
   greatest = Point { x: max(@greatest.x, at.x), y: max(@greatest.y, at.y) }
   if least != @least or greatest != @greatest {
-    (@least, @greatest, @is_weighed) = (least, greatest, false)
-  } else if @is_weighed and @allowance is some(allowance) {
+    (@least, @greatest, @allowance, @is_weighed) = (least, greatest, none, false)
+  } else if @allowance is some(allowance) {
     estimate.limit_to(allowance)
   }
 }
 
 // Bounds each family that has spread by the colors that the frame has around it.
 fn Candidates.weigh_families(edit self) {
+  claim @are_still(old self)
+
   var to_weigh = List<(Size, Regions)>()
-  for number, edit family in @families {
-    if replace(edit family.is_weighed, true) { continue }
-    drawing = @library.drawings[family.drawing]
-    if 4 * drawing.painted <= @frame.width * @frame.height {
-      to_weigh.push((number, regions_of(edit @maps, drawing, family.least, family.greatest)))
-    } else if @suggestions[family.drawing] >= fewest_large_candidates {
-      family.allowance = full_allowance(drawing)
-    }
+  for number in 0..@families.size {
+    invariant @are_still(old self) and @families.size == old @families.size
+    invariant every each in to_weigh { @has_regions(each.0, each.1) }
+
+    if @families[number].is_weighed { continue }
+    if @start_weighing(number) is some(regions) { to_weigh.push((number, regions)) }
   }
 
   for (number, regions) in to_weigh {
-    edit family = @families[number]
-    allowance = allowance_in(edit @maps, @library.drawings[family.drawing], regions)
-    for member in family.members { @all[member].estimate.limit_to(allowance) }
-    family.allowance = allowance
+    invariant @are_still(old self)
+    invariant every each in to_weigh { @has_regions(each.0, each.1) }
+
+    @weigh(number, regions)
   }
+}
+
+spec fn Candidates.has_regions(self, number: Int, regions: Regions) -> Bool {
+  opaque
+  family = @families.get(number) else return false
+  are_regions(@maps, regions, @library.drawings[family.drawing], family.least, family.greatest)
+}
+
+spec fn Candidates.keeps_regions(self, before: Candidates) -> Bool {
+  @maps.keeps(before.maps)
+    and @families.size == before.families.size
+    and every i, family in before.families {
+      @families[i].drawing == family.drawing
+        and @families[i].least == family.least
+        and @families[i].greatest == family.greatest
+    }
+}
+
+// Returns the regions to count, unless the drawing is too large for that to pay.
+inline fn Candidates.start_weighing(edit self, number: Size) -> Regions? {
+  claim @are_still(old self) and @keeps_regions(old self)
+  claim if result is some(regions) { @has_regions(number, regions) }
+
+  edit family = @families[number]
+  family.is_weighed = true
+  drawing = @library.drawings[family.drawing]
+  if 4 * drawing.painted <= @frame.width * @frame.height {
+    return regions_of(edit @maps, drawing, family.least, family.greatest)
+  }
+
+  if @suggestions[family.drawing] >= fewest_large_candidates {
+    family.allowance = full_allowance(drawing)
+  }
+
+  none
+}
+
+inline fn Candidates.weigh(edit self, number: Size, regions: Regions) {
+  proved require @has_regions(number, regions)
+  claim @are_still(old self) and @keeps_regions(old self)
+
+  edit family = @families[number]
+  drawing = @library.drawings[family.drawing]
+  proof estimates.regions_hold_layers(@maps, regions, drawing, family.least, family.greatest)
+  allowance = allowance_in(edit @maps, drawing, regions)
+  prove allows_between(allowance, drawing, @frame, family.least, family.greatest)
+  for member in family.members {
+    invariant @all.size == old @all.size
+    invariant every i, each in @all {
+      each.is_true(@library.drawings, @frame)
+        and each == Candidate { ..(old @all)[i], estimate: each.estimate }
+    }
+
+    prove allows(allowance, drawing, @frame, @all[member].at)
+    @all[member].estimate.limit_to(allowance)
+  }
+
+  family.allowance = allowance
 }
 
 // Returns a bound on what any of a family's members shows.
 pub fn Candidates.family_most(self, number: Size) -> Size {
+  require number < @families.size
+  claim every member in @families[number].members { @true_count(member) <= result } by {
+    shown_is_painted(@library.drawings[@all[member].drawing], @frame, @all[member].at)
+  }
+
   family = @families[number]
   if family.allowance is some(allowance) {
     allowance[0]
@@ -247,17 +394,31 @@ pub fn Candidates.witnesses(self, number: Size) -> List<Size> {
 
 // Records the exact count of a placement that has been suggested, and returns its number.
 pub fn Candidates.settle(edit self, drawing: Size, at: Point, visible: Size) -> Size {
-  number = Size(@slots[@slot_of(drawing, at)])
+  proved require drawing < @library.drawings.size
+    and visible == @library.drawings[drawing].shown(@frame, at)
+  claim @are_still(old self)
+
+  slot = @slot_of(drawing, at)
+  if @slots[slot] == empty_slot { panic("the placement has been suggested") }
+  number = Size(@slots[slot])
   @all[number].estimate = Estimate.exact(visible)
   number
 }
 
 // Whether a candidate shows at least this many pixels. If so, its estimate is now exact.
 pub inline fn Candidates.reaches(edit self, number: Size, target: Int) -> Bool {
+  claim @are_still(old self) and @families == old @families and number < @all.size
+  claim result == (@true_count(number) >= target)
+  claim if result { @all[number].estimate.is_exact() }
+
   @all[number].estimate.most >= target and @count_further(number, target)
 }
 
 fn Candidates.count_further(edit self, number: Size, target: Int) -> Bool {
+  claim @are_still(old self) and @families == old @families and number < @all.size
+  claim result == (@true_count(number) >= target)
+  claim if result { @all[number].estimate.is_exact() }
+
   edit candidate = @all[number]
   (drawing, allowance) =
     (@library.drawings[candidate.drawing], @families[candidate.family].allowance)

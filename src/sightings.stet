@@ -8,6 +8,7 @@
 // So a loser's exact count seldom matters. Candidates queue by an upper bound on it, and only the
 // one at the front is counted further. Once a winner accounts for its witnesses, it leaves the
 // queue.
+import ./art
 import ./backdrops
 import ./bitmap { Bitmap }
 import ./drawing { Percent }
@@ -31,6 +32,7 @@ pub fn locate(library: Library, frame: Raster, share: Percent) -> List<Sighting>
   candidates = Candidates.new(library, frame, hits)
   var contest = Contest { library, frame, share, candidates, winners: Winners.new(library, frame) }
   if take backdrop is some(known) {
+    proof art.count_of_shown(library.drawings[known.drawing].art, frame, known.at, known.shown)
     number = contest.candidates.settle(known.drawing, known.at, known.shown.count())
     contest.shown[number] = take known.shown
   }

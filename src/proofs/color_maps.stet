@@ -258,6 +258,24 @@ spec fn ColorMaps.has_same_regions(self, before: ColorMaps) -> Bool {
   }
 }
 
+pub proof fn regions_only_grow(before: ColorMaps, after: ColorMaps, color: Color, region: u32) {
+  require after.keeps(before)
+  claim before.pixels_in(color, region) <= after.pixels_in(color, region)
+
+  frame = before.frame
+  if area_of(before.numbers, before.maps, color, region) is some(area)
+      and area_of(after.numbers, after.maps, color, region) is some(later) {
+    counting.moves_into(
+      area.pixels(),
+      (x, y) => frame.pixel(x, y) == color,
+      0,
+      0,
+      later.pixels(),
+      (x, y) => frame.pixel(x, y) == color,
+    )
+  }
+}
+
 spec fn reach_of(frame: Raster, layer: Layer, least: Point, greatest: Point) -> Rect {
   area = layer.cells.area()
   rect(

@@ -102,3 +102,9 @@ pub proof fn shown_is_bounded(art: Art, frame: Raster, at: Point, area: Rect) {
   )
   counting.at_most_area(inside, (x, y) => art.shows(frame, at, x, y))
 }
+
+pub proof fn shown_is_painted(drawing: Drawing, frame: Raster, at: Point) {
+  claim drawing.shown(frame, at) <= drawing.painted
+
+  shown_is_bounded(drawing.art, frame, at, drawing.art.area())
+}
