@@ -19,6 +19,7 @@ pub spec fn is_verified(
   share: Percent,
   placement: Placement,
 ) -> Bool {
+  opaque
   drawing = library.drawings.get(placement.drawing) else return false
   placement.visible == drawing.shown(frame, placement.at)
     and 100 * placement.visible >= share * drawing.painted
@@ -89,6 +90,8 @@ pub type Candidates {
   }
   claim every drawing, latest in @latest_families { leads_to(@families, latest, drawing) }
   claim every family in @families { leads_to(@families, family.earlier, family.drawing) }
+  claim every number, link in @links { link.earlier < number }
+  claim every each in @all { each.last_link < @links.size }
 
 spec fn leads_to(families: [Family], link: Size?, drawing: Int) -> Bool {
   link is not some(number) or (number < families.size and families[number].drawing == drawing)
@@ -127,6 +130,11 @@ pub spec fn Candidates.true_count(self, number: Int) -> Int {
   @library.drawings[each.drawing].shown(@frame, each.at)
 }
 
+pub spec fn Candidates.meets(self, number: Int, share: Int) -> Bool {
+  @all.get(number) is some(each)
+    and 100 * @true_count(number) >= share * @library.drawings[each.drawing].painted
+}
+
 pub spec fn Candidates.is_for(self, library: Library, frame: Raster) -> Bool {
   identical(@library, library) and @frame == frame
 }
@@ -135,10 +143,13 @@ pub spec fn Candidates.is_for(self, library: Library, frame: Raster) -> Bool {
 pub spec fn Candidates.are_still(self, before: Candidates) -> Bool {
   @is_for(before.library, before.frame)
     and @hits == before.hits
+    and @links == before.links
     and @look_alikes == before.look_alikes
     and @all.size == before.all.size
     and every i in 0..@all.size {
-      @all[i].drawing == before.all[i].drawing and @all[i].at == before.all[i].at
+      @all[i].drawing == before.all[i].drawing
+        and @all[i].at == before.all[i].at
+        and @all[i].last_link == before.all[i].last_link
     }
 }
 
@@ -370,10 +381,27 @@ pub fn Candidates.family_most(self, number: Size) -> Size {
   }
 }
 
-pub inline fn Candidates.has_witness(self, number: Size, is_wanted: fn(Size) -> Bool) -> Bool {
+pub spec fn Candidates.is_witnessed(self, number: Int, is_wanted: [Bool]) -> Bool {
+  @all.get(number) is some(each) and chain_has(@links, each.last_link, is_wanted)
+}
+
+spec fn chain_has(links: [Link], last: Int, is_wanted: [Bool]) -> Bool {
+  decreases max(last + 1, 0)
+
+  link = links.get(last) else return false
+  is_wanted.get(link.hit) == true
+    or (link.earlier < last and chain_has(links, link.earlier, is_wanted))
+}
+
+// `is_wanted` has a flag for each hit.
+pub inline fn Candidates.has_witness(self, number: Size, is_wanted: [Bool]) -> Bool {
+  claim result == @is_witnessed(number, is_wanted)
+
   var link = @all[number].last_link
   while link != no_link {
-    if is_wanted(@links[link].hit) { return true }
+    invariant chain_has(@links, link, is_wanted) == @is_witnessed(number, is_wanted)
+
+    if is_wanted[@links[link].hit] { return true }
     link = @links[link].earlier
   }
 

@@ -46,6 +46,13 @@ pub type Winners {
   areas: List<Bounds> = [],  // Their bounds, packed together for a quick scan.
 }
 
+// Some evidence may have been worked out, and that's all.
+pub spec fn Winners.are_still(self, before: Winners) -> Bool {
+  identical(@library, before.library) and @all.size == before.all.size and every i, winner in @all {
+    winner == Winner { ..before.all[i], evidence: winner.evidence }
+  }
+}
+
 pub fn Winners.new(library: Library, frame: Raster) -> Winners { Winners { library, frame } }
 
 pub fn Winners.add(edit self, take winner: Winner) {
@@ -129,6 +136,8 @@ pub fn ties(library: Library, other: Placement, best: Placement, has_evidence: B
 // Whether a drawing at this place would show all of a winner's evidence. If the winner is whole,
 // that isn't enough.
 pub fn Winners.has_evidence_of(edit self, index: Int, drawing: Size, at: Point) -> Bool {
+  claim @are_still(old self)
+
   if is_whole(@library, @all[index].placement) { return false }
   if @all[index].evidence is none {
     pixels = @telling_pixels(index)

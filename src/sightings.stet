@@ -24,7 +24,7 @@ pub fn Sighting.first(self) -> Placement { @possibilities[0] }
 
 // Returns what the frame shows, with the best fit first.
 pub fn locate(library: Library, frame: Raster, share: Percent) -> List<Sighting> {
-  tested claim every sighting in result {
+  claim every sighting in result {
     every each in sighting.possibilities { is_verified(library, frame, share, each) }
   }
 
@@ -41,6 +41,8 @@ pub fn locate(library: Library, frame: Raster, share: Percent) -> List<Sighting>
   // better. If so it has that one's patches too, so each of those is followed as a lead. The
   // drawings that turn up can change the verdict, and then there may be new leads.
   loop {
+    invariant contest.is_for(library, frame, share)
+
     contest.judge()
     leads = contest.winners.all.flat_map(winner => winner.witnesses)
     if not contest.candidates.follow(leads) { return contest.with_ties() }
@@ -59,12 +61,28 @@ type Contest {
   // Echoes from earlier rounds, and the candidates that they echo.
   echoes: Map<Size, Size> = Map(),
 }
+  claim @candidates.is_for(@library, @frame)
+  claim every winner in @winners.all { is_verified(@library, @frame, @share, winner.placement) }
+
+spec fn Contest.is_for(self, library: Library, frame: Raster, share: Percent) -> Bool {
+  identical(@library, library) and @frame == frame and @share == share
+}
+
+spec fn Contest.is_still(self, before: Contest) -> Bool {
+  @share == before.share and @candidates.are_still(before.candidates)
+}
+
+spec fn Contest.is_fair(self, ticket: Ticket) -> Bool {
+  ticket.counted is not some(number) or @candidates.meets(number, @share)
+}
 
 // A family queues by a bound on its members that are still in the running. `counted` is the best of
 // them, once that's certain.
 type Ticket { most: Size, family: Size, counted: Size? = none }
 
 fn Contest.judge(edit self) {
+  claim @is_still(old self)
+
   for winner in take @winners.take_all() { @shown[winner.candidate] = take winner.shown }
   @is_free = List.filled(@candidates.hits.size, true)
   @is_out = List.filled(@candidates.all.size, false)
@@ -74,6 +92,8 @@ fn Contest.judge(edit self) {
 
   var queue = Heap.of(tickets, (a, b) => @is_before(a, b))
   while queue.pop((a, b) => @is_before(a, b)) is some(first) {
+    invariant @is_still(old self) and every ticket in queue.items() { (old self).is_fair(ticket) }
+
     if first.counted is some(best) {
       @is_out[best] = true
       @consider(best)
@@ -84,17 +104,37 @@ fn Contest.judge(edit self) {
   }
 }
 
+// A candidate is only refused by its count if it misses the share, or if it's partly hidden and
+// winners account for all of its witnesses.
+spec fn Contest.only_refuses_losers(self, before: Contest) -> Bool {
+  @is_out.size == before.is_out.size and every number in 0..@is_out.size {
+    if @is_out[number] and not before.is_out[number] {
+      not before.candidates.meets(
+        number,
+        if before.candidates.is_witnessed(number, before.is_free) { @share } else { 100 },
+      )
+    }
+  }
+}
+
 // Counts each member further, until it's exact or behind what another candidate may show.
 fn Contest.ticket_for(edit self, family: Size, rival_most: Int) -> Ticket? {
+  claim @is_still(old self) and if result is some(ticket) { (old self).is_fair(ticket) }
+  claim @only_refuses_losers(old self)
+
   drawing = @library.drawings[@candidates.families[family].drawing]
   needed = drawing.needed(@share)
   var best: Ticket? = none, target = rival_most
   for index in 0..@candidates.families[family].members.size {
+    invariant @is_still(old self) and @candidates.families == old @candidates.families
+    invariant if best is some(ticket) { (old self).is_fair(ticket) }
+    invariant @only_refuses_losers(old self)
+
     member = @candidates.families[family].members[index]
     if @is_out[member] { continue }
 
     // One with no witness of its own can only be a correction, which has to be whole.
-    has_own = @candidates.has_witness(member, hit => @is_free[hit])
+    has_own = @candidates.has_witness(member, @is_free)
     least = if has_own { needed } else { drawing.painted }
     is_ahead = @candidates.reaches(member, max(least, target))
     estimate = @candidates.all[member].estimate
@@ -134,6 +174,9 @@ fn listing_order(placement: Placement) -> (Int, Int, Int) {
 
 // Judges the best candidate that's left.
 fn Contest.consider(edit self, candidate: Size) {
+  proved require @candidates.meets(candidate, @share)
+  claim @is_still(old self)
+
   placement = @candidates.all[candidate].placement()
   var witnesses = @candidates.witnesses(candidate)
   has_own = witnesses.any(hit => @is_free[hit])
@@ -160,6 +203,10 @@ fn Contest.consider(edit self, candidate: Size) {
 
   size = @library.table.size
   for index in neighbors {
+    invariant every winner in @winners.all {
+      is_verified(@library, @frame, @share, winner.placement)
+    }
+
     is_alike =
       @winners.all[index].witnesses.any(hit => { shown.has_square(@candidates.hits[hit].at, size) })
 
@@ -191,15 +238,31 @@ fn Contest.take_hits(edit self) {
 // Lists each loser beside a winner that it ties with. If there are several, it's the one that shows
 // most of the same pixels.
 fn Contest.with_ties(edit self) -> List<Sighting> {
+  claim every sighting in result {
+    every each in sighting.possibilities { is_verified(old @library, old @frame, old @share, each) }
+  }
+
   var tied_with = Map<Size, List<Int>>()
   for index in 0..@winners.all.size {
-    for loser in @losers_tied_with(index) { tied_with.get_or_insert(loser, []).push(index) }
+    invariant @is_still(old self)
+      and every loser, _ in tied_with { (old self).candidates.meets(loser, @share) }
+
+    for loser in @losers_tied_with(index) {
+      invariant every each, _ in tied_with { (old self).candidates.meets(each, @share) }
+
+      tied_with.get_or_insert(loser, []).push(index)
+    }
   }
 
   for winner in @winners.all { _ = tied_with.swap_remove(winner.candidate) }
   var groups = @winners.all.map(winner => List.filled(1, winner.placement))
   for loser, indexes in tied_with {
+    invariant every group in groups {
+      every each in group { is_verified(@library, @frame, @share, each) }
+    }
+
     placement = @candidates.all[loser].placement()
+    prove is_verified(@library, @frame, @share, placement)
     groups[@closest(placement, indexes)].push(placement)
   }
 
@@ -214,6 +277,8 @@ fn Contest.closest(self, placement: Placement, indexes: [Int]) -> Int {
 
 // Every lead has been followed by now, so it's known which candidates have each witness.
 fn Contest.losers_tied_with(edit self, index: Int) -> List<Size> {
+  claim @is_still(old self) and every rival in result { (old self).candidates.meets(rival, @share) }
+
   (best, winner) = (@winners.all[index].placement, @winners.all[index].candidate)
 
   // A witness that no earlier winner touches is evidence, and most rivals lack one of those.
@@ -229,6 +294,9 @@ fn Contest.losers_tied_with(edit self, index: Int) -> List<Size> {
 
   var tied = List<Size>()
   for rival, count in shared {
+    invariant @is_still(old self)
+      and every each in tied { (old self).candidates.meets(each, @share) }
+
     (drawing, at) = (@candidates.all[rival].drawing, @candidates.all[rival].at)
     needed = @library.drawings[drawing].needed(@share)
     if rival == winner or @candidates.all[rival].estimate.most < needed { continue }
