@@ -69,6 +69,10 @@ spec fn Packed.mask_of(self, piece: Piece) -> Mask {
   if piece.mask < @masks.size { @masks[Int(piece.mask)] } else { [0; cell_height] }
 }
 
+spec fn Packed.has_pixel(self, piece: Piece, k: Int, r: Int) -> Bool {
+  0 <= r < cell_height and has_bit(@mask_of(piece)[r], k)
+}
+
 // A flat piece has all of the cell's paint of its color, and a mixed one has all of its paint.
 spec fn Packed.is_piece(self, piece: Piece, cell: Cell) -> Bool {
   opaque
@@ -509,4 +513,74 @@ pub proof fn count_of_shown(art: Art, frame: Raster, at: Point, pixels: Bitmap) 
     pixels.area(),
     (x, y) => pixels.holds(x, y),
   )
+}
+
+// An unpacked plane is words of 64 bytes, in reading order.
+spec fn slot(columns: Int, column: Int, y: Int) -> Int {
+  opaque
+  y * columns + column
+}
+
+proof fn slots_differ(columns: Int, column: Int, y: Int, other_column: Int, other_y: Int) {
+  require 0 <= column < columns, 0 <= other_column < columns
+  claim (slot(columns, column, y) == slot(columns, other_column, other_y))
+    == (column == other_column and y == other_y)
+}
+
+proof fn slots_fit(columns: Int, height: Int) {
+  claim every y in 0..height {
+    every column in 0..columns { 0 <= slot(columns, column, y) < columns * height }
+  }
+}
+
+spec fn Art.byte_of_plane(self, plane: [u8], column: Int, y: Int, k: Int) -> u8 {
+  byte_at(plane, padding + word_width * slot(@columns, column, y) + k)
+}
+
+// The paint has been laid on those pixels that `is_done` picks by their column, y and bit. The rest
+// are as they were.
+spec fn Art.is_painted(
+  self,
+  before: [u8],
+  after: [u8],
+  is_high: Bool,
+  is_done: fn(Int, Int, Int) -> Bool,
+) -> Bool {
+  before.size == after.size and every y in 0..cell_height * @rows {
+    every column in 0..@columns {
+      every k in 0..word_width {
+        @byte_of_plane(after, column, y, k)
+          == if is_done(column, y, k) and @paint(word_width * column + k, y) is some(color) {
+            byte_of(color, is_high)
+          } else {
+            @byte_of_plane(before, column, y, k)
+          }
+      }
+    }
+  }
+}
+
+proof fn planes_are_painted(art: Art, cel: Raster, clear: Color) {
+  require cel.width == word_width * art.columns, cel.height == cell_height * art.rows
+  require every y in 0..cel.height {
+    every column in 0..art.columns {
+      every k in 0..word_width {
+        color = art.paint(word_width * column + k, y) else clear
+        art.byte_of_plane(cel.low, column, y, k) == low_byte(color)
+          and art.byte_of_plane(cel.high, column, y, k) == high_byte(color)
+      }
+    }
+  }
+
+  claim art.is_unpacked_as(cel, clear)
+
+  prove every y in 0..cel.height {
+    every x in 0..cel.width { cel.pixel(x, y) == (art.paint(x, y) else clear) }
+  } by {
+    (column, k) = (x / word_width, x % word_width)
+    prove word_width * slot(art.columns, column, y) + k == y * cel.width + x
+    prove art.byte_of_plane(cel.low, column, y, k) == cel.byte(cel.low, x, y)
+    prove art.byte_of_plane(cel.high, column, y, k) == cel.byte(cel.high, x, y)
+    raster.pixel_by_bytes(cel, x, y, art.paint(word_width * column + k, y) else clear)
+  }
 }
