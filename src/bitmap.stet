@@ -1,4 +1,6 @@
 // A set of pixels, with a bit for each pixel of a rectangle.
+part proofs/bitmap
+
 import cpu/simd512
 import ./counting { Rect, ones_in, rect }
 import ./picture { Bounds, Point, origin }
@@ -42,11 +44,25 @@ pub spec fn Bitmap.holds(self, x: Int, y: Int) -> Bool {
   across >= 0 and has_bit(@word(across / word_width, y - @corner.y), across % word_width)
 }
 
-pub proof fn holds_by_word(bitmap: Bitmap, column: Int, row: Int) {
-  claim every k in 0..word_width {
-    has_bit(bitmap.word(column, row), k)
-      == bitmap.holds(bitmap.corner.x + word_width * column + k, bitmap.corner.y + row)
+// Whether it has just those pixels of its rectangle that pass the test.
+pub spec fn Bitmap.has_just(self, f: fn(Int, Int) -> Bool) -> Bool {
+  area = @area()
+  every y in area.top..area.bottom {
+    every x in area.left..area.right { @holds(x, y) == f(x, y) }
   }
+}
+
+pub spec fn Bitmap.all(self, f: fn(Int, Int) -> Bool) -> Bool {
+  area = @area()
+  every y in area.top..area.bottom {
+    every x in area.left..area.right {
+      if @holds(x, y) { f(x, y) }
+    }
+  }
+}
+
+pub spec fn Bitmap.has_shape_of(self, other: Bitmap) -> Bool {
+  @corner == other.corner and @columns == other.columns and @height == other.height
 }
 
 // Returns an empty set, whose width is rounded up to whole words.
@@ -98,12 +114,6 @@ pub inline fn Bitmap.put<n>(edit self, column: Int, top: Int, words: [u64; n]) {
   proof columns_are_apart(@columns, @height, column)
 }
 
-proof fn columns_are_apart(columns: Int, height: Int, column: Int) {
-  require height >= 0
-  claim every c in 0..column { c * height + height <= column * height }
-  claim every c in column + 1..columns + 1 { column * height + height <= c * height }
-}
-
 inline fn Bitmap.column_or_zeros(self, number: Int) -> [u64] {
   claim result.size == @height and every row in 0..@height { result[row] == @word(number, row) }
 
@@ -118,18 +128,6 @@ pub inline fn straddle(left: u64, right: u64, shift: Shift) -> u64 {
   }
 
   (left >> shift) | ((right <<% 1) <<% (63 - shift))
-}
-
-proof fn holds_by_straddle(bitmap: Bitmap, across: Int, row: Int) {
-  spec column = across.floor_div(word_width)
-  spec word =
-    straddle(bitmap.word(column, row), bitmap.word(column + 1, row), across.floor_mod(word_width))
-  claim every k in 0..word_width {
-    has_bit(word, k) == bitmap.holds(bitmap.corner.x + across + k, bitmap.corner.y + row)
-  }
-
-  holds_by_word(bitmap, column, row)
-  holds_by_word(bitmap, column + 1, row)
 }
 
 // Returns a word with the bits from `start` up to `end`, which may lie outside it.
@@ -224,30 +222,6 @@ pub simd fn Bitmap.count(self) -> Size {
   count_ones(@words)
 }
 
-proof fn columns_count(bitmap: Bitmap, columns: Int) {
-  spec area = Rect { ..bitmap.area(), right: bitmap.corner.x + word_width * columns }
-
-  require 0 <= columns <= bitmap.columns
-
-  claim ones_in(bitmap.words[..columns * bitmap.height]) == area.count((x, y) => bitmap.holds(x, y))
-
-  if columns == 0 {
-    counting.none_pass(area, (x, y) => bitmap.holds(x, y))
-  } else {
-    (last, left) = (columns - 1, area.right - word_width)
-    words = bitmap.words[last * bitmap.height..columns * bitmap.height]
-    columns_count(bitmap, last)
-    prove every r in 0..words.size {
-      every k in 0..word_width { has_bit(words[r], k) == bitmap.holds(left + k, area.top + r) }
-    } by {
-      holds_by_word(bitmap, last, r)
-    }
-
-    counting.column_counts(words, left, area.top, (x, y) => bitmap.holds(x, y))
-    counting.split_at_x(area, left, (x, y) => bitmap.holds(x, y))
-  }
-}
-
 pub inline fn count_ones(words: [u64]) -> Size {
   claim result == ones_in(words)
 
@@ -265,6 +239,17 @@ pub inline fn count_ones(words: [u64]) -> Size {
 type Meeting { first: Int, last: Int, top: Int, rows: Int, offset: Point }
 
 inline fn Bitmap.meeting(self, other: Bitmap) -> Meeting? {
+  claim if result is some(meeting) { meeting.is_of(self, other) }
+  claim every column in 0..@columns {
+    every row in 0..@height {
+      every k in 0..word_width {
+        if other.is_under(self, column, row, k) {
+          result is some(meeting) and meeting.has(column, row)
+        }
+      }
+    }
+  }
+
   offset = @corner.minus(other.corner)
   first = max(0, -offset.x >> 6)
   last = min(@columns, other.columns - (offset.x >> 6))
@@ -296,47 +281,208 @@ pub simd fn Bitmap.count_common(self, other: Bitmap) -> Size {
   Size(total)
 }
 
-inline fn Bitmap.combine(edit self, other: Bitmap, join: fn(u64, u64) -> u64) {
-  meeting = @meeting(other) else return
-  shift = meeting.offset.x & 63
-  for column in meeting.first..meeting.last {
-    edit ours = @column(column)[meeting.top..meeting.top + meeting.rows]
-    (left, right) = other.under(meeting, column)
-    for y in 0..ours.size { ours[y] = join(ours[y], straddle(left[y], right[y], shift)) }
+// Adds the other's pixels, or removes them.
+inline fn Bitmap.combine(edit self, other: Bitmap, is_adding: Bool) {
+  claim @has_shape_of(old self) and @has_just((x, y) => if other.holds(x, y) {
+    is_adding
+  } else {
+    (old self).holds(x, y)
+  }) by {
+    words_are_combined(old self, self, other, is_adding)
   }
+
+  meeting = @meeting(other) else return
+  for column in meeting.first..meeting.last {
+    invariant @has_shape_of(old self)
+    invariant every c in 0..@columns {
+      every row in 0..@height {
+        if c < column {
+          @is_combined(old self, other, is_adding, c, row)
+        } else {
+          @word(c, row) == (old self).word(c, row)
+        }
+      }
+    }
+
+    @combine_column(other, meeting, column, is_adding)
+  }
+}
+
+inline fn Bitmap.combine_column(
+  edit self,
+  other: Bitmap,
+  meeting: Meeting,
+  column: Int,
+  is_adding: Bool,
+) {
+  proved require meeting.is_of(self, other)
+  claim @has_shape_of(old self)
+  claim every c in 0..@columns {
+    every row in 0..@height {
+      if c == column and meeting.top <= row < meeting.top + meeting.rows {
+        @is_combined(old self, other, is_adding, c, row)
+      } else {
+        @word(c, row) == (old self).word(c, row)
+      }
+    }
+  }
+
+  (left, right) = other.under(meeting, column)
+  shift = meeting.offset.x & 63
+  prove every y in 0..meeting.rows {
+    every k in 0..word_width {
+      has_bit(straddle(left[y], right[y], shift), k)
+        == other.is_under(self, column, meeting.top + y, k)
+    }
+  } by {
+    holds_by_straddle(
+      other,
+      meeting.offset.x + word_width * column,
+      meeting.top + meeting.offset.y + y,
+    )
+  }
+
+  combine_words(
+    edit @column(column)[meeting.top..meeting.top + meeting.rows],
+    left,
+    right,
+    shift,
+    is_adding,
+  )
+  proof columns_are_apart(@columns, @height, column)
+}
+
+inline fn combine_words(
+  edit ours: [u64],
+  left: [u64],
+  right: [u64],
+  shift: Shift,
+  is_adding: Bool,
+) {
+  claim every y in 0..ours.size {
+    y < min(left.size, right.size)
+      and ours[y] == joined((old ours)[y], straddle(left[y], right[y], shift), is_adding)
+  }
+
+  for y in 0..ours.size {
+    ours[y] = joined(ours[y], straddle(left[y], right[y], shift), is_adding)
+  }
+}
+
+inline fn joined(ours: u64, theirs: u64, is_adding: Bool) -> u64 {
+  claim every k in 0..word_width {
+    has_bit(result, k) == if has_bit(theirs, k) { is_adding } else { has_bit(ours, k) }
+  }
+
+  if is_adding { ours | theirs } else { ours & ~theirs }
 }
 
 // Adds those of the other's pixels that are in this one's rectangle.
 pub simd fn Bitmap.add(edit self, other: Bitmap) {
+  claim @has_shape_of(old self) and @has_just((x, y) => (old self).holds(x, y) or other.holds(x, y))
+
   simd512.enable()
-  @combine(other, (ours, theirs) => ours | theirs)
+  @combine(other, true)
 }
 
 pub simd fn Bitmap.remove(edit self, other: Bitmap) {
+  claim @has_shape_of(old self)
+    and @has_just((x, y) => (old self).holds(x, y) and not other.holds(x, y))
+
   simd512.enable()
-  @combine(other, (ours, theirs) => ours & ~theirs)
+  @combine(other, false)
 }
 
 pub fn Bitmap.remove_pixel(edit self, pixel: Point) {
-  (x, y) = (pixel.x - @corner.x, pixel.y - @corner.y)
-  if @has(pixel) { @column(x >> 6)[y] &= ~(u64(1) << (x & 63)) }
+  claim @has_shape_of(old self) and @all((x, y) => (old self).holds(x, y))
+
+  (across, row) = (pixel.x - @corner.x, pixel.y - @corner.y)
+  if not @has(pixel) { return }
+  word = joined(@column(across >> 6)[row], u64(1) << (across & 63), false)
+  @put(across >> 6, row, [word])
+}
+
+// Keeps only the pixels that are within this width and height of its corner.
+pub fn Bitmap.clip(edit self, width: Int, height: Int) {
+  claim @has_shape_of(old self)
+  claim @all((x, y) => (old self).holds(x, y) and x < @corner.x + width and y < @corner.y + height)
+
+  for column in 0..@columns {
+    invariant @has_shape_of(old self)
+    invariant every c in 0..@columns {
+      every row in 0..@height {
+        every k in 0..word_width {
+          if has_bit(@word(c, row), k) {
+            has_bit((old self).word(c, row), k)
+              and (c >= column or (word_width * c + k < width and row < height))
+          }
+        }
+      }
+    }
+
+    spec before = self
+    clip_words(edit @column(column), width - word_width * column, height)
+    proof other_columns_stay(before, self, column)
+  }
+}
+
+inline fn clip_words(edit words: [u64], width: Int, height: Int) {
+  claim every y in 0..words.size {
+    every k in 0..word_width {
+      has_bit(words[y], k) == (has_bit((old words)[y], k) and k < width and y < height)
+    }
+  }
+
+  inside = bits_below(width)
+  for y, edit word in words {
+    word &= if y < height { inside } else { 0 }
+  }
 }
 
 pub fn Bitmap.move_by(edit self, step: Point) { @corner = @corner.plus(step) }
 
 // Turns the set into the top left corners, within its rectangle, of the squares that touch it.
 pub fn Bitmap.spread(edit self, size: Int) {
-  var reach = 1, before = copy self
-  while reach < size {
-    step = min(reach, size - reach)
-    for direction in [Point { x: step, y: 0 }, Point { x: 0, y: step }] {
-      before.words.copy_from(@words)
-      before.corner = @corner.minus(direction)
-      @add(before)
-    }
+  require size >= 1
+  claim @has_shape_of(old self) and @has_just((x, y) => (old self).touches(x, y, size, size))
 
+  var reach = 1, scratch = copy self
+  while reach < size {
+    invariant 1 <= reach <= size
+      and @has_shape_of(old self)
+      and scratch.columns == @columns
+      and scratch.height == @height
+    invariant @has_just((x, y) => (old self).touches(x, y, reach, reach))
+
+    step = min(reach, size - reach)
+    spec square = self
+    @smear(Point { x: step, y: 0 }, edit scratch)
+    proof smearing_reaches(old self, square, self, reach, reach, step, 0)
+    spec wider = self
+    @smear(Point { x: 0, y: step }, edit scratch)
+    proof smearing_reaches(old self, wider, self, reach + step, reach, 0, step)
     reach += step
   }
+}
+
+// Whether it has a pixel of the rectangle with this top left corner.
+pub spec fn Bitmap.touches(self, left: Int, top: Int, width: Int, height: Int) -> Bool {
+  opaque
+  any y in top..top + height {
+    any x in left..left + width { @holds(x, y) }
+  }
+}
+
+// Adds each pixel that this step would take into the set.
+inline fn Bitmap.smear(edit self, step: Point, edit scratch: Bitmap) {
+  proved require scratch.columns == @columns and scratch.height == @height
+  claim scratch.columns == @columns and scratch.height == @height and @has_shape_of(old self)
+  claim @has_just((x, y) => (old self).holds(x, y) or (old self).holds(x + step.x, y + step.y))
+
+  scratch.words.copy_from(@words)
+  scratch.corner = @corner.minus(step)
+  proof moving_shifts_pixels(self, scratch, step)
+  @add(scratch)
 }
 
 // Returns a pixel from about the middle of the set, or none if it's empty.

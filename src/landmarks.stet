@@ -4,7 +4,7 @@
 // a wrong place. A good set is spread out, so that a cover is unlikely to hide all of it.
 import cpu/simd512
 import ./bitmap { Bitmap, word_width }
-import ./picture { Color, Point }
+import ./picture { Color, Point, origin }
 import ./raster { Raster }
 import ./repeats { count_repeats }
 import ./rolling { PatchSize }
@@ -16,8 +16,16 @@ pub type PatchCount = Int where it >= 1
 // the rare windows that aren't patches, though they're fully painted and have more than one color.
 pub data Survey { chosen: List<Point>, passed_over: List<Point> }
 
+// Whether the square with this top left corner is fully painted, and has more than one color.
+pub spec fn is_usable(cel: Raster, clear: Color, left: Int, top: Int, size: Int) -> Bool {
+  opaque
+  cel.is_detailed_at(left, top, size) and every y in top..top + size {
+    every x in left..left + size { cel.pixel(x, y) != clear }
+  }
+}
+
 pub fn survey(cel: Raster, clear: Color, size: PatchSize, count: PatchCount) -> Survey {
-  tested claim every at in result.chosen { not cel.is_flat_at(at, size) }
+  tested claim every at in result.chosen { not cel.is_flat_at(at.x, at.y, size) }
 
   if cel.width < size or cel.height < size { return Survey { chosen: [], passed_over: [] } }
   var usable = usable_windows(cel, clear, size)
@@ -31,14 +39,41 @@ pub fn survey(cel: Raster, clear: Color, size: PatchSize, count: PatchCount) -> 
 
 // A window with a clear pixel is no use, since a frame could show anything there.
 fn usable_windows(cel: Raster, clear: Color, size: PatchSize) -> Bitmap {
-  var usable = cel.detailed_squares(cel.bounds(), size), bare = Bitmap.new(cel.bounds())
-  for column in 0..bare.columns {
-    cel.find_color(clear, Point { x: word_width * column, y: 0 }, edit bare.column(column))
-  }
+  claim result.all((x, y) => is_usable(cel, clear, x, y, size))
 
+  var usable = cel.detailed_squares(cel.bounds(), size), bare = bare_pixels(cel, clear)
   bare.spread(size)
   usable.remove(bare)
   usable
+}
+
+fn bare_pixels(cel: Raster, clear: Color) -> Bitmap {
+  claim result.corner == origin
+    and result.height == cel.height
+    and word_width * result.columns >= cel.width
+  claim result.has_just((x, y) => cel.pixel(x, y) == clear)
+
+  var bare = Bitmap.new(cel.bounds())
+  spec empty = bare
+  for column in 0..bare.columns {
+    invariant bare.has_shape_of(empty)
+    invariant every c in 0..bare.columns {
+      every y in 0..bare.height {
+        if c < column {
+          cel.maps_to(clear, word_width * c, y, bare.word(c, y))
+        } else {
+          bare.word(c, y) == 0
+        }
+      }
+    }
+
+    spec before = bare
+    prove every y in 0..bare.height { bare.column(column)[y] == bare.word(column, y) }
+    cel.find_color(clear, Point { x: word_width * column, y: 0 }, edit bare.column(column))
+    proof bitmap.other_columns_stay(before, bare, column)
+  }
+
+  bare
 }
 
 // Returns the windows' hashes, and apart from those, the corners of any with the hash of a flat

@@ -122,12 +122,16 @@ pub fn Raster.color_at(self, x: Int, y: Int) -> Color? {
 }
 
 // Whether the square with this top left corner is all of one color.
-pub spec fn Raster.is_flat_at(self, corner: Point, size: Int) -> Bool {
-  every y in 0..size {
-    every x in 0..size {
-      @pixel(corner.x + x, corner.y + y) == @pixel(corner.x, corner.y)
-    }
+pub spec fn Raster.is_flat_at(self, left: Int, top: Int, size: Int) -> Bool {
+  opaque
+  every y in top..top + size {
+    every x in left..left + size { @pixel(x, y) == @pixel(left, top) }
   }
+}
+
+// Whether that square is all in the picture, and has more than one color.
+pub spec fn Raster.is_detailed_at(self, left: Int, top: Int, size: Int) -> Bool {
+  @has(left, top) and @has(left + size - 1, top + size - 1) and not @is_flat_at(left, top, size)
 }
 
 // Whether all of the patch is in this picture, with its top left corner at `at`.
@@ -285,41 +289,105 @@ pub simd fn Raster.find_color(self, color: Color, start: Point, edit words: [u64
 // Returns the top left corners of the squares within these bounds that have more than one color.
 pub fn Raster.detailed_squares(self, bounds: Bounds, size: Int) -> Bitmap {
   require size >= 2
+  claim result.all((x, y) => @is_detailed_at(x, y, size))
 
   area = bounds.within(@bounds())
-  (left, top) = (area.corner.x, area.corner.y)
   (width, height) = (max(0, area.width - 1), max(0, area.height - 1))
 
   // A square has more than one color just if one of the squares of 2 by 2 inside it does.
-  corner = Point { x: left, y: top }
-  var corners = Bitmap.new(Bounds { corner, width, height })
-  for column in 0..corners.columns {
-    index = @index(left + word_width * column, top)
-    add_changes(@low, index, @width, edit corners.column(column))
-    if @is_wide() {
-      add_changes(@high, index, @width, edit corners.column(column))
-    }
-  }
-
+  var corners = @small_changes(Bounds { corner: area.corner, width, height })
+  spec small = corners
   corners.spread(size - 1)
-  for column in 0..corners.columns {
-    inside = bits_between(0, width + 2 - size - word_width * column)
-    for y, edit word in corners.column(column) {
-      word &= if y < height + 2 - size { inside } else { 0 }
+  corners.clip(width + 2 - size, height + 2 - size)
+  prove every y in area.corner.y..area.corner.y + height + 2 - size {
+    every x in area.corner.x..area.corner.x + width + 2 - size {
+      if corners.holds(x, y) { @is_detailed_at(x, y, size) }
     }
+  } by {
+    detail_spreads(self, small, x, y, size)
   }
 
   corners
 }
 
-simd fn add_changes(plane: [u8], start: Int, width: Side, edit words: [u64]) {
+proof fn detail_spreads(raster: Raster, small: Bitmap, left: Int, top: Int, size: Int) {
+  require small.all((x, y) => raster.may_change_at(x, y)),
+    small.touches(left, top, size - 1, size - 1)
+  require raster.has(left, top), raster.has(left + size - 1, top + size - 1)
+  claim not raster.is_flat_at(left, top, size)
+}
+
+// Whether a byte of the square of 2 by 2 differs from its first. The square may be off the edge.
+spec fn Raster.may_change_at(self, x: Int, y: Int) -> Bool {
+  @changes_in(@low, x, y) or @changes_in(@high, x, y)
+}
+
+spec fn Raster.changes_in(self, plane: [u8], x: Int, y: Int) -> Bool {
+  opaque
+  byte = @byte(plane, x, y)
+  byte != @byte(plane, x + 1, y)
+    or byte != @byte(plane, x, y + 1)
+    or byte != @byte(plane, x + 1, y + 1)
+}
+
+inline fn Raster.small_changes(self, bounds: Bounds) -> Bitmap {
+  claim result.corner == bounds.corner
+    and result.height == bounds.height
+    and result.columns == bounds.width.ceil_div(word_width)
+  claim result.all((x, y) => @may_change_at(x, y))
+
+  (left, top) = (bounds.corner.x, bounds.corner.y)
+  var corners = Bitmap.new(bounds)
+  spec empty = corners
+  for column in 0..corners.columns {
+    invariant corners.has_shape_of(empty)
+    invariant every c in 0..corners.columns {
+      every row in 0..corners.height {
+        every k in 0..word_width {
+          if has_bit(corners.word(c, row), k) {
+            @may_change_at(left + word_width * c + k, top + row)
+          }
+        }
+      }
+    }
+
+    spec before = corners
+    x = left + word_width * column
+    @add_changes(@low, x, top, edit corners.column(column))
+    if @is_wide() { @add_changes(@high, x, top, edit corners.column(column)) }
+    proof bitmap.other_columns_stay(before, corners, column)
+  }
+
+  corners
+}
+
+simd fn Raster.add_changes(self, plane: [u8], x: Int, top: Int, edit words: [u64]) {
+  claim every r in 0..words.size {
+    every k in 0..word_width {
+      if has_bit(words[r], k) {
+        has_bit((old words)[r], k) or @changes_in(plane, x + k, top + r)
+      }
+    }
+  }
+
   simd512.enable()
-  var index = start
-  for edit word in words {
+  width = @width
+  var index = @index(x, top)
+  for done, edit word in words {
+    invariant index == padding + (top + done) * width + x
+    invariant every r in 0..words.size {
+      every k in 0..word_width {
+        if has_bit(words[r], k) {
+          has_bit((old words)[r], k) or @changes_in(plane, x + k, top + r)
+        }
+      }
+    }
+
     row = row_at(plane, index)
     same = bits_alike(row, row_at(plane, index + 1))
       & bits_alike(row, row_at(plane, index + width))
       & bits_alike(row, row_at(plane, index + width + 1))
+    prove every k in 0..word_width { has_bit(same, k) or @changes_in(plane, x + k, top + done) }
     word |= same ^ all_bits
     index += width
   }
