@@ -505,14 +505,41 @@ pub inline fn Bitmap.each_run(self, y: Int, visit: fn(Int, Int)) {
   // The column of zeros ends a run that reaches the right edge.
   var start = 0, carry: u64 = 0
   for column in 0..=@columns {
+    spec left = @corner.x + word_width * column
+
+    invariant carry == 0 or (carry == 1 and @holds_run(y, start, left))
+
     word = @words[column * @height + row]
-    var edges = word ^ (word <<% 1 | carry)
-    carry = word >> 63
+    proof holds_by_word(self, column, row)
+    prove word == @word(column, row)
+    previous = word <<% 1 | carry
+    prove has_bit(previous, 0) == (carry == 1)
+      and every k in 1..word_width { has_bit(previous, k) == has_bit(word, k - 1) }
+    var edges = word ^ previous
+    spec var done = 0
     while edges != 0 {
+      invariant 0 <= done <= word_width
+      invariant every k in 0..word_width {
+        has_bit(edges, k) == (k >= done and has_bit(word, k) != is_after_bit(word, carry, k))
+      }
+
+      invariant if is_after_bit(word, carry, done) { @holds_run(y, start, left + done) }
+
       bit = edges.trailing_zeros()
       x = @corner.x + word_width * column + bit
+      proof lowest_bit_clears(edges)
+      proof run_goes_on(word, carry, done, bit)
+      prove has_bit(word, bit) or @holds_run(y, start, x)
       if (word >> bit) & 1 != 0 { start = x } else { visit(start, x) }
       edges &= edges - 1
+      spec done = bit + 1
     }
+
+    proof run_goes_on(word, carry, done, word_width)
+    carry = word >> 63
   }
+}
+
+pub spec fn Bitmap.holds_run(self, y: Int, start: Int, end: Int) -> Bool {
+  every x in start..end { @holds(x, y) }
 }

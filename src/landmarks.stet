@@ -25,12 +25,16 @@ pub spec fn is_usable(cel: Raster, clear: Color, left: Int, top: Int, size: Int)
 }
 
 pub fn survey(cel: Raster, clear: Color, size: PatchSize, count: PatchCount) -> Survey {
-  tested claim every at in result.chosen { not cel.is_flat_at(at.x, at.y, size) }
+  claim every at in result.chosen { is_usable(cel, clear, at.x, at.y, size) }
 
   if cel.width < size or cel.height < size { return Survey { chosen: [], passed_over: [] } }
   var usable = usable_windows(cel, clear, size)
   (hashes, passed_over) = hash_windows(cel, size, usable)
-  for at in passed_over { usable.remove_pixel(at) }
+  for at in passed_over {
+    invariant usable.all((x, y) => is_usable(cel, clear, x, y, size))
+
+    usable.remove_pixel(at)
+  }
 
   repeats = count_repeats(hashes)
   (windows, details) = rate(cel, size, usable)
@@ -96,6 +100,8 @@ fn hash_windows(cel: Raster, size: PatchSize, usable: Bitmap) -> (List<u32>, Lis
 // Rates each window by its changes of color in whichever direction has fewer, so that a straight
 // edge gets the least.
 simd fn rate(cel: Raster, size: PatchSize, usable: Bitmap) -> (Windows, List<u32>) {
+  claim result.0.are_in(usable)
+
   simd512.enable()
   var windows = Windows.new(), details = List<u32>()
   details.reserve_exact(usable.count())
@@ -104,10 +110,14 @@ simd fn rate(cel: Raster, size: PatchSize, usable: Bitmap) -> (Windows, List<u32
   (rightward, downward) = (cel.changes(:rightward), cel.changes(:downward))
   var across = List.filled(word_width * rightward.columns, u32(0)), down = copy across
   for bottom in 0..cel.height {
+    invariant windows.are_in(usable)
+
     top = bottom - size + 1
     roll_counts(edit across, rightward, bottom, top - 1)
     roll_counts(edit down, downward, bottom - 1, top - 1)
     usable.each_run(top, (start, end) => {
+      invariant windows.are_in(usable)
+
       windows.add_run(top, start, end)
       var across_sum = 0, down_sum = 0
       for x in start..start + size - 1 {

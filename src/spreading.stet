@@ -4,6 +4,7 @@
 // Scores only fall, so each run of windows keeps a bound on its best, and a round only looks inside
 // the few runs that could still win.
 import cpu/simd512
+import ./bitmap { Bitmap }
 import ./picture { Point }
 
 // A bound on a longer run would be too loose.
@@ -18,23 +19,54 @@ pub type Windows {
   firsts: List<Size> = [],
   pub readonly count: Size = 0,
 }
+  claim @lefts.size == @firsts.size and @rights.size == @firsts.size and @tops.size == @firsts.size
+  // The runs' windows are numbered in turn, with no gaps.
+  claim (@firsts.get(0) else @count) == 0
+  claim every run, first in @firsts { first < first + @rights[run] - @lefts[run] + 1 <= @count }
+  claim every run, first in @firsts {
+    first + @rights[run] - @lefts[run] + 1 == (@firsts.get(run + 1) else @count)
+  }
+
+// Whether each window's top left corner is in the set.
+pub spec fn Windows.are_in(self, corners: Bitmap) -> Bool {
+  opaque
+  every run in 0..@firsts.size { corners.holds_run(@tops[run], @lefts[run], @rights[run] + 1) }
+}
 
 pub fn Windows.new() -> Windows { Windows {} }
 
 pub inline fn Windows.add_run(edit self, y: Int, start: Int, end: Int) {
-  for left in start..end by longest_run {
-    right = min(left + longest_run, end)
-    @lefts.push(i32(left))
-    @rights.push(i32(right - 1))
-    @tops.push(i32(y))
-    @firsts.push(@count)
-    @count += right - left
+  claim every corners: Bitmap {
+    if (old self).are_in(corners) and corners.holds_run(y, start, end) { @are_in(corners) }
   }
+
+  for left in start..end by longest_run {
+    invariant every corners: Bitmap {
+      if (old self).are_in(corners) and corners.holds_run(y, start, end) { @are_in(corners) }
+    }
+
+    @add_short_run(y, left, min(left + longest_run, end))
+  }
+}
+
+inline fn Windows.add_short_run(edit self, y: Int, start: Int, end: Int) {
+  proved require start < end
+
+  @lefts.push(i32(start))
+  @rights.push(i32(end - 1))
+  @tops.push(i32(y))
+  @firsts.push(@count)
+  @count += end - start
 }
 
 inline fn Windows.size_of(self, run: Int) -> Int { Int(@rights[run]) - Int(@lefts[run]) + 1 }
 
 fn Windows.corner_of(self, window: Size) -> Point {
+  require window < @count
+  claim every corners: Bitmap {
+    if @are_in(corners) { corners.holds(result.x, result.y) }
+  }
+
   run = @firsts.partition_point(first => first <= window) - 1
   Point { x: @lefts[run] + window - @firsts[run], y: @tops[run] }
 }
@@ -45,6 +77,11 @@ pub data Worths { details: List<u32>, repeats: List<u32> }
 // Returns the corners of as many as `count` windows.
 pub fn Windows.pick(self, worths: Worths, count: Int) -> List<Point> {
   require worths.details.size == @count, worths.repeats.size == @count
+  claim every corners: Bitmap {
+    if @are_in(corners) {
+      every at in result { corners.holds(at.x, at.y) }
+    }
+  }
 
   best_worths = List.filled_by(@firsts.size, run => {
     var detail: u32 = 0, repeats = u32.max_value()
@@ -57,7 +94,17 @@ pub fn Windows.pick(self, worths: Worths, count: Int) -> List<Point> {
   })
 
   var picker = Picker { windows: self, worths, best_worths, bounds: best_worths }
-  while picker.picked.size < min(count, @count) { picker.take_window(picker.best_window()) }
+  while picker.picked.size < min(count, @count) {
+    invariant picker.windows == self
+    invariant every corners: Bitmap {
+      if @are_in(corners) {
+        every at in picker.picked { corners.holds(at.x, at.y) }
+      }
+    }
+
+    picker.take_window(picker.best_window())
+  }
+
   picker.picked
 }
 

@@ -157,3 +157,26 @@ proof fn smearing_reaches(
       == (first.touches(x, y, width, height) or first.touches(x + dx, y + dy, width, height))
   }
 }
+
+spec fn is_after_bit(word: u64, carry: u64, k: Int) -> Bool {
+  if k == 0 { carry == 1 } else { has_bit(word, k - 1) }
+}
+
+proof fn lowest_bit_clears(word: u64) {
+  require word != 0
+
+  spec bit = word.trailing_zeros()
+  claim has_bit(word, bit) and every k in 0..bit { not has_bit(word, k) }
+  claim every k in 0..word_width {
+    has_bit(word & u64(word - 1), k) == (has_bit(word, k) and k > bit)
+  }
+}
+
+// Between two edges, all the bits are the same.
+proof fn run_goes_on(word: u64, carry: u64, start: Int, end: Int) {
+  require 0 <= start <= end,
+    every k in start..end { has_bit(word, k) == is_after_bit(word, carry, k) }
+  claim every k in start..end { has_bit(word, k) == is_after_bit(word, carry, start) }
+
+  if start < end { run_goes_on(word, carry, start, end - 1) }
+}
