@@ -5,9 +5,10 @@
 // from there on, the hash only goes over the parts that differ.
 import ./art { Art, Cells, Piece, cell_height }
 import ./bitmap { Bitmap, word_width }
+import ./drawing { Drawing }
 import ./library { Library }
 import ./patch_table { Hit }
-import ./picture { Point }
+import ./picture { Picture, Point }
 import ./raster { Raster }
 
 const band_height = 32
@@ -19,12 +20,15 @@ const guesses_for_each_band = 16
 
 pub data Backdrop { drawing: Size, at: Point, shown: Bitmap }
 
+pub spec fn Backdrop.is_true(self, library: Library, frame: Raster) -> Bool {
+  @drawing < library.drawings.size
+    and library.drawings[@drawing].art.is_shown_by(frame, @at, @shown)
+}
+
 // Returns every place where the frame shows an indexed patch, and the backdrop if it found one.
 pub fn search(library: Library, frame: Raster) -> (List<Hit>, Backdrop?) {
-  claim if result.1 is some(backdrop) {
-    library.drawings.get(backdrop.drawing) is some(drawing)
-      and drawing.art.is_shown_by(frame, backdrop.at, backdrop.shown)
-  }
+  claim library.table.are_hits(frame, result.0)
+  claim if result.1 is some(backdrop) { backdrop.is_true(library, frame) }
 
   table = library.table
   if not table.has_small_patches() { return (table.search(frame), none) }
@@ -32,6 +36,8 @@ pub fn search(library: Library, frame: Raster) -> (List<Hit>, Backdrop?) {
   nothing = Bitmap.empty()
   var hits = List<Hit>()
   for top in 0..frame.height by band_height {
+    invariant table.are_hits(frame, hits)
+
     earlier = hits.size
     table.search_rows(frame, top, top + band_height, nothing, edit hits)
     (drawing, at) = guess(library, frame, hits[earlier..]) else continue
@@ -39,15 +45,54 @@ pub fn search(library: Library, frame: Raster) -> (List<Hit>, Backdrop?) {
     table.search_rows(frame, top + band_height, frame.height, shown, edit hits)
 
     hits.retain(hit => not shown.has_square(hit.at, table.size))
-    for hit in library.patches_in[drawing] {
-      place = at.plus(hit.at)
-      if shown.has_square(place, table.size) { hits.push(Hit { patch: hit.patch, at: place }) }
-    }
-
-    return (hits, Backdrop { drawing, at, shown })
+    backdrop = Backdrop { drawing, at, shown }
+    backdrop.add_hits(library, edit hits, proof_only(frame))
+    return (hits, backdrop)
   }
 
   (hits, none)
+}
+
+// Adds those of the drawing's patches that the frame shows.
+fn Backdrop.add_hits(self, library: Library, edit hits: List<Hit>, frame: ProofOnly<Raster>) {
+  proved require @is_true(library, frame) and library.table.are_hits(frame, hits)
+  claim library.table.are_hits(frame, hits)
+
+  for hit in library.patches_in[@drawing] {
+    invariant library.table.are_hits(frame, hits)
+
+    place = @at.plus(hit.at)
+    if not @shown.has_square(place, library.table.size) { continue }
+    proof shown_patch_is_in_frame(
+      library.drawings[@drawing],
+      frame,
+      self,
+      library.table.patches[hit.patch],
+      place,
+    )
+    hits.push(Hit { patch: hit.patch, at: place })
+  }
+}
+
+proof fn shown_patch_is_in_frame(
+  drawing: Drawing,
+  frame: Raster,
+  backdrop: Backdrop,
+  patch: Picture,
+  place: Point,
+) {
+  require drawing.art.is_shown_by(frame, backdrop.at, backdrop.shown)
+  require drawing.paints(patch, place.x - backdrop.at.x, place.y - backdrop.at.y),
+    backdrop.shown.holds_all(place, patch.width, patch.height)
+  claim frame.has_patch(patch, place)
+
+  prove every y in 0..patch.height {
+    every x in 0..patch.width {
+      frame.pixel(place.x + x, place.y + y) == patch.color_at(x, y)
+    }
+  } by {
+    prove backdrop.shown.holds(place.x + x, place.y + y)
+  }
 }
 
 fn guess(library: Library, frame: Raster, hits: [Hit]) -> (Size, Point)? {

@@ -6,7 +6,7 @@ import ./art { Art, Source }
 import ./bitmap { word_width }
 import ./counting { Rect, rect }
 import ./layers { Layer, are_layers_of, layers_of, most_layers }
-import ./picture { Bounds, Color, Point, origin }
+import ./picture { Bounds, Color, Picture, Point, origin }
 import ./raster { Raster, bits_equal_to, high_byte, low_byte, row_at }
 
 pub type Percent = Int where 1 <= it <= 100
@@ -53,6 +53,14 @@ pub spec fn Drawing.shown(self, frame: Raster, at: Point) -> Int {
   claim result == @art.shown_count(frame, at) by { trimming_keeps_matches(self, frame, at) }
 
   matching_pixels(@original(), @clear, frame, at.x - @margin.x, at.y - @margin.y)
+}
+
+// Whether the drawing paints all of the patch, with its top left corner at this place in the art.
+pub spec fn Drawing.paints(self, patch: Picture, left: Int, top: Int) -> Bool {
+  opaque
+  every y in 0..patch.height {
+    every x in 0..patch.width { @art.paint(left + x, top + y) == patch.color_at(x, y) }
+  }
 }
 
 spec fn is_clear_outside(cel: Raster, clear: Color, bounds: Bounds) -> Bool {

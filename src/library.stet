@@ -1,9 +1,11 @@
 // The drawings of a cut, with an index of their distinctive patches.
+part proofs/library
+
 import cores
 import ./drawing { Drawing }
-import ./landmarks { PatchCount }
+import ./landmarks { PatchCount, Survey, is_usable }
 import ./patch_table { Hit, PatchTable }
-import ./picture { Point, origin }
+import ./picture { Color, Picture, Point, origin }
 import ./raster { Raster }
 import ./rolling { PatchSize }
 
@@ -20,42 +22,132 @@ pub type Library {
   pub readonly unfindable: List<Size>,  // The drawings that have no patch to be found by.
 }
   // No patch of one flat color is ever searched for, so none can count as evidence.
-  tested claim has_no_flat_patch(@table)
+  claim has_no_flat_patch(@table)
+  // A drawing really does paint a patch wherever the index says so.
+  claim is_index(@drawings, @table.patches, @chosen_at)
+    and is_index(@drawings, @table.patches, @painted_at)
+  claim @patches_in.size == @drawings.size
+    and every number, hits in @patches_in { paints_all(@drawings[number], @table.patches, hits) }
 
 spec fn has_no_flat_patch(table: PatchTable) -> Bool {
-  every patch in table.patches { not patch.is_flat_at(origin, table.size) }
+  every patch in table.patches { is_detailed(patch, table.size) }
+}
+
+pub spec fn is_detailed(patch: Picture, size: Int) -> Bool {
+  opaque
+  patch.width == size and patch.height == size and not patch.is_flat_at(origin, size)
+}
+
+pub spec fn Spot.has(self, drawings: [Drawing], patch: Picture) -> Bool {
+  @drawing < drawings.size and drawings[@drawing].paints(patch, @at.x, @at.y)
+}
+
+spec fn is_index(drawings: [Drawing], patches: [Picture], index: [List<Spot>]) -> Bool {
+  index.size == patches.size and every patch, spots in index {
+    every spot in spots { spot.has(drawings, patches[patch]) }
+  }
+}
+
+spec fn paints_all(drawing: Drawing, patches: [Picture], hits: [Hit]) -> Bool {
+  every hit in hits {
+    hit.patch < patches.size and drawing.paints(patches[hit.patch], hit.at.x, hit.at.y)
+  }
 }
 
 pub fn Library.new(take drawings: List<Drawing>, size: PatchSize, count: PatchCount) -> Library {
-  surveys = map_largest_first(drawings, each => {
-    cel = cel_for_patches(each, size)
-    survey = landmarks.survey(cel, each.clear, size, count)
-    (survey.chosen.map(at => cel.crop(at, size, size)), survey)
-  })
+  require every each in drawings { each.clear == drawings[0].clear }
+  claim result.drawings == old drawings and result.table.size == size
+
+  spec clear = drawings.get(0)?.clear else 0
+  surveys = map_largest_first(drawings, each => choose_patches(each, size, count))
+  prove every number, (patches, survey) in surveys {
+    are_chosen(drawings[number], patches, survey.chosen, size)
+  }
 
   var table = PatchTable.new(size)
   var chosen_at = List<List<Spot>>(), unfindable = List<Size>()
   for drawing, (patches, survey) in surveys {
+    invariant table.size == size and is_index(drawings, table.patches, chosen_at)
+    invariant every patch in table.patches { is_detailed(patch, size) and lacks(patch, clear) }
+
     if survey.chosen.is_empty() { unfindable.push(drawing) }
     for index, at in survey.chosen {
+      invariant table.size == size and is_index(drawings, table.patches, chosen_at)
+      invariant every each in table.patches { is_detailed(each, size) and lacks(each, clear) }
+
       patch = table.add(patches[index])
       if patch == chosen_at.size { chosen_at.push([]) }
       chosen_at[patch].push(Spot { drawing, at })
     }
   }
 
-  var painted_at = List.filled_by(table.patches.size, _ => List<Spot>())
-  patches_in = map_largest_first(drawings, each => table.search(cel_for_patches(each, size)))
-  for drawing, hits in patches_in {
-    for hit in hits { painted_at[hit.patch].push(Spot { drawing, at: hit.at }) }
-  }
-
+  patches_in = map_largest_first(drawings, each => find_patches(table, each))
+  painted_at = spots_of(patches_in, table.patches, proof_only(drawings))
   passed_over = surveys.map(((_, survey)) => survey.passed_over)
   Library { drawings, table, chosen_at, painted_at, passed_over, patches_in, unfindable }
 }
 
+// Returns the patches that the survey chose too.
+fn choose_patches(drawing: Drawing, size: PatchSize, count: PatchCount) -> (List<Picture>, Survey) {
+  claim are_chosen(drawing, result.0, result.1.chosen, size)
+
+  cel = cel_for_patches(drawing, size)
+  survey = landmarks.survey(cel, drawing.clear, size, count)
+  patches = survey.chosen.map(at => cel.crop(at, size, size))
+  prove every i, at in survey.chosen { is_chosen(drawing, patches[i], at, size) } by {
+    usable_window_is_patch(cel, drawing.clear, patches[i], at, size)
+    patch_is_painted(drawing, cel, patches[i], at)
+  }
+
+  (patches, survey)
+}
+
+fn find_patches(table: PatchTable, drawing: Drawing) -> List<Hit> {
+  claim if every patch in table.patches { lacks(patch, drawing.clear) } {
+    paints_all(drawing, table.patches, result)
+  }
+
+  cel = cel_for_patches(drawing, table.size)
+  hits = table.search(cel)
+  prove every hit in hits {
+    if lacks(table.patches[hit.patch], drawing.clear) {
+      drawing.paints(table.patches[hit.patch], hit.at.x, hit.at.y)
+    }
+  } by {
+    patch_is_painted(drawing, cel, table.patches[hit.patch], hit.at)
+  }
+
+  hits
+}
+
+// Turns each drawing's hits into each patch's spots.
+fn spots_of(
+  patches_in: [List<Hit>],
+  patches: [Picture],
+  drawings: ProofOnly<List<Drawing>>,
+) -> List<List<Spot>> {
+  proved require patches_in.size == drawings.size
+    and every number, hits in patches_in { paints_all(drawings[number], patches, hits) }
+  claim is_index(drawings, patches, result)
+
+  var spots = List.filled_by(patches.size, _ => List<Spot>())
+  for drawing, hits in patches_in {
+    invariant is_index(drawings, patches, spots)
+
+    for hit in hits {
+      invariant is_index(drawings, patches, spots)
+
+      spots[hit.patch].push(Spot { drawing, at: hit.at })
+    }
+  }
+
+  spots
+}
+
 // A drawing that's thinner than a patch isn't worth unpacking.
 fn cel_for_patches(drawing: Drawing, size: PatchSize) -> Raster {
+  claim drawing.art.is_unpacked_as(result, drawing.clear)
+
   if min(drawing.art.width, drawing.art.height) < size {
     Raster.filled(0, 0, 0, false)
   } else {
@@ -68,9 +160,28 @@ inline fn map_largest_first<T: Copy + Owned>(
   drawings: [Drawing],
   f: pure fn(Drawing) -> T,
 ) -> List<T> {
+  claim result.size == drawings.size and every i, each in drawings { identical(result[i], f(each)) }
+
   order = drawings.sorted_indexes((a, b) => a.painted > b.painted)
   results = cores.map(order, index => f(drawings[index]))
-  order.sorted_indexes((a, b) => a < b).map(place => results[place])
+  places_in(order).map(place => results[place])
+}
+
+// Returns where each number is in an order of them all.
+fn places_in(order: [Int]) -> List<Int> {
+  proved require every number in 0..order.size { order.has(number) }
+  claim result.size == order.size and every number, place in result { order.get(place) == number }
+
+  var places = List.filled(order.size, 0)
+  for place, number in order {
+    invariant every earlier in order[..place] {
+      0 <= earlier < places.size and order.get(places[earlier]) == earlier
+    }
+
+    places[number] = place
+  }
+
+  places
 }
 
 // Returns where a drawing's whole cel begins, if its art begins at `at`.

@@ -18,6 +18,14 @@ pub type PatchTable {
   filter: Filter,
 }
 
+pub spec fn PatchTable.is_hit(self, picture: Raster, hit: Hit) -> Bool {
+  hit.patch < @patches.size and picture.has_patch(@patches[hit.patch], hit.at)
+}
+
+pub spec fn PatchTable.are_hits(self, picture: Raster, hits: [Hit]) -> Bool {
+  every hit in hits { @is_hit(picture, hit) }
+}
+
 pub fn PatchTable.new(size: PatchSize) -> PatchTable {
   PatchTable {
     size,
@@ -34,6 +42,10 @@ fn PatchTable.hash_of(self, patch: Picture) -> u32 {
 pub fn PatchTable.add(edit self, take patch: Picture) -> Size {
   require patch.width == @size, patch.height == @size
   claim every each in @patches { each == old patch or (old @patches).has(each) }
+  claim @size == old @size and (old @patches).is_prefix_of(@patches)
+  claim result <= old @patches.size
+    and @patches.size == max(old @patches.size, result + 1)
+    and @patches[result] == old patch
 
   hash = @hash_of(patch)
   edit numbers = @by_hash.get_or_insert(hash, [])
@@ -50,10 +62,14 @@ pub fn PatchTable.add(edit self, take patch: Picture) -> Size {
 
 // Returns every place where the picture shows one of the patches. Flat areas are passed over.
 pub fn PatchTable.search(self, picture: Raster) -> List<Hit> {
+  claim @are_hits(picture, result)
+
   var hits = List<Hit>()
   if not @has_small_patches() {
     detailed = picture.detailed_squares(picture.bounds(), @size)
     rolling.each_window(picture, @size, detailed, (at, hash) => {
+      invariant @are_hits(picture, hits)
+
       if @filter.may_have(hash) { @look_up(picture, Suspect { at, hash }, edit hits) }
     })
   } else {
@@ -65,7 +81,11 @@ pub fn PatchTable.search(self, picture: Raster) -> List<Hit> {
 
 // Patches can share a hash, so it's their pixels that decide.
 fn PatchTable.look_up(self, picture: Raster, suspect: Suspect, edit hits: List<Hit>) {
+  claim if @are_hits(picture, old hits) { @are_hits(picture, hits) }
+
   for number in @by_hash.get(suspect.hash) else return {
+    invariant if @are_hits(picture, old hits) { @are_hits(picture, hits) }
+
     if picture.shows(@patches[number], suspect.at) {
       hits.push(Hit { patch: number, at: suspect.at })
     }
@@ -85,12 +105,15 @@ pub simd fn PatchTable.search_rows(
   edit hits: List<Hit>,
 ) {
   require @has_small_patches()
+  claim if @are_hits(picture, old hits) { @are_hits(picture, hits) }
 
   simd512.enable()
   hasher = @hasher else panic("the patches are small")
   (bottom, right) = (min(limit, picture.height - @size + 1), picture.width - @size + 1)
   var suspects = List<Suspect>()
   blocks.each_stretch(picture, known, top, bottom, right, (left, start, end) => {
+    invariant if @are_hits(picture, old hits) { @are_hits(picture, hits) }
+
     hasher.slide(picture, left, start, end, @filter, edit suspects)
     for suspect in suspects { @look_up(picture, suspect, edit hits) }
     suspects.clear()

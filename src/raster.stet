@@ -136,6 +136,7 @@ pub spec fn Raster.is_detailed_at(self, left: Int, top: Int, size: Int) -> Bool 
 
 // Whether all of the patch is in this picture, with its top left corner at `at`.
 pub spec fn Raster.has_patch(self, patch: Picture, at: Point) -> Bool {
+  opaque
   every y in 0..patch.height {
     every x in 0..patch.width { @pixel(at.x + x, at.y + y) == patch.color_at(x, y) }
   }
