@@ -63,6 +63,24 @@ pub spec fn Drawing.paints(self, patch: Picture, left: Int, top: Int) -> Bool {
   }
 }
 
+// Whether every pixel of a square of the frame matches paint in the drawing's file.
+pub spec fn Drawing.matches_square(
+  self,
+  frame: Raster,
+  at: Point,
+  corner: Point,
+  size: Int,
+) -> Bool {
+  opaque
+  (cel, left, top) = (@original(), at.x - @margin.x, at.y - @margin.y)
+  every y in corner.y..corner.y + size {
+    every x in corner.x..corner.x + size {
+      has_paint(cel, @clear, x - left, y - top)
+        and frame.pixel(x, y) == cel.pixel(x - left, y - top)
+    }
+  }
+}
+
 spec fn is_clear_outside(cel: Raster, clear: Color, bounds: Bounds) -> Bool {
   opaque
   area = rect(

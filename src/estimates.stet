@@ -22,6 +22,9 @@ pub type Allowance = [Size; most_layers + 1]
 // Whether it's true with the art's top left corner at `at`.
 pub spec fn allows(allowance: Allowance, drawing: Drawing, frame: Raster, at: Point) -> Bool {
   opaque
+
+  claim if result { drawing.shown(frame, at) <= allowance[0] }
+
   allowance[drawing.layers.size] == drawing.unlayered and every n in 0..=drawing.layers.size {
     drawing.shown(frame, at) - shown_by(drawing.art, drawing.layers[..n], frame, at) <= allowance[n]
   }

@@ -1,10 +1,10 @@
 // Turns the patches that a frame shows into candidate placements of whole drawings.
 import ./color_maps { ColorMaps }
-import ./drawing { Drawing, Percent, shown_is_painted }
+import ./drawing { Drawing, Percent, patch_matches, shown_is_painted }
 import ./estimates {
   Allowance, Estimate, Regions, allowance_in, allows, are_regions, full_allowance, regions_of,
 }
-import ./library { Library, Spot }
+import ./library { Library, Spot, flat_alike }
 import ./patch_table { Hit }
 import ./picture { Point }
 import ./raster { Raster }
@@ -25,6 +25,40 @@ pub spec fn is_verified(
     and 100 * placement.visible >= share * drawing.painted
 }
 
+// Whether some square of the frame, of the patches' size, has more than one color, and all of it
+// matches the drawing's paint.
+pub spec fn rests_on_patch(library: Library, frame: Raster, number: Int, at: Point) -> Bool {
+  opaque
+  drawing = library.drawings.get(number) else return false
+  any corner: Point {
+    drawing.matches_square(frame, at, corner, library.table.size)
+      and not frame.is_flat_at(corner.x, corner.y, library.table.size)
+  }
+}
+
+// Whether the frame has the hit's patch, and this placement would put that patch there.
+pub spec fn vouches(library: Library, frame: Raster, hit: Hit, drawing: Size, at: Point) -> Bool {
+  opaque
+  library.table.is_hit(frame, hit)
+    and drawing < library.drawings.size
+    and library.drawings[drawing].paints(
+      library.table.patches[hit.patch],
+      hit.at.x - at.x,
+      hit.at.y - at.y,
+    )
+}
+
+pub proof fn hit_is_evidence(library: Library, frame: Raster, hit: Hit, drawing: Size, at: Point) {
+  require vouches(library, frame, hit, drawing, at)
+  claim rests_on_patch(library, frame, drawing, at)
+
+  (patch, size) = (library.table.patches[hit.patch], library.table.size)
+  flat_alike(frame, patch, hit.at, size)
+  patch_matches(library.drawings[drawing], frame, at, patch, hit.at)
+  prove library.drawings[drawing].matches_square(frame, at, hit.at, size)
+    and not frame.is_flat_at(hit.at.x, hit.at.y, size)
+}
+
 // A placement that a patch suggests. It's only counted as far as the verdict needs.
 pub type Candidate {
   pub readonly drawing: Size,
@@ -41,7 +75,7 @@ pub fn Candidate.placement(self) -> Placement {
 }
 
 // A candidate's witnesses are the hits that suggested it. They're chained from the latest back.
-type Link { hit: Size, earlier: Int }
+type Link { hit: Size, earlier: Int, candidate: ProofOnly<Size> }
 
 const no_link = -1
 
@@ -90,8 +124,43 @@ pub type Candidates {
   }
   claim every drawing, latest in @latest_families { leads_to(@families, latest, drawing) }
   claim every family in @families { leads_to(@families, family.earlier, family.drawing) }
-  claim every number, link in @links { link.earlier < number }
-  claim every each in @all { each.last_link < @links.size }
+  // Every candidate has a witness, and each of its witnesses is real.
+  claim @library.table.are_hits(@frame, @hits)
+  claim every number, each in @all { is_link_of(@links, each.last_link, number) }
+  claim every number, link in @links {
+    link.earlier < number
+      and (link.earlier == no_link or is_link_of(@links, link.earlier, link.candidate))
+  }
+  claim every link in @links {
+    link.hit < @hits.size
+      and link.candidate < @all.size
+      and vouches(
+        @library,
+        @frame,
+        @hits[link.hit],
+        @all[link.candidate].drawing,
+        @all[link.candidate].at,
+      )
+  }
+
+spec fn is_link_of(links: [Link], link: Int, candidate: Int) -> Bool {
+  0 <= link < links.size and links[link].candidate == candidate
+}
+
+pub proof fn candidate_rests_on_patch(candidates: Candidates, number: Int) {
+  require 0 <= number < candidates.all.size
+
+  spec each = candidates.all[number]
+  claim rests_on_patch(candidates.library, candidates.frame, each.drawing, each.at)
+
+  hit_is_evidence(
+    candidates.library,
+    candidates.frame,
+    candidates.hits[candidates.links[each.last_link].hit],
+    each.drawing,
+    each.at,
+  )
+}
 
 spec fn leads_to(families: [Family], link: Size?, drawing: Int) -> Bool {
   link is not some(number) or (number < families.size and families[number].drawing == drawing)
@@ -139,6 +208,14 @@ pub spec fn Candidates.is_for(self, library: Library, frame: Raster) -> Bool {
   identical(@library, library) and @frame == frame
 }
 
+// There may be more of them now.
+pub spec fn Candidates.extends(self, before: Candidates) -> Bool {
+  @is_for(before.library, before.frame)
+    and @hits == before.hits
+    and @all.size >= before.all.size
+    and every i, each in before.all { @all[i].drawing == each.drawing and @all[i].at == each.at }
+}
+
 // They may have been counted further, and that's all.
 pub spec fn Candidates.are_still(self, before: Candidates) -> Bool {
   @is_for(before.library, before.frame)
@@ -157,6 +234,7 @@ const empty_slot = u32.max_value()
 
 // Takes each placement that a drawing's own patches suggest.
 pub fn Candidates.new(library: Library, frame: Raster, take hits: List<Hit>) -> Candidates {
+  proved require library.table.are_hits(frame, hits)
   claim result.is_for(library, frame)
 
   hits.sort_by_int(hit => hit.at.y)
@@ -175,7 +253,14 @@ pub fn Candidates.new(library: Library, frame: Raster, take hits: List<Hit>) -> 
   candidates.all.reserve(2 * expected)
   candidates.links.reserve(2 * expected)
   for hit in 0..candidates.hits.size {
-    for spot in library.chosen_at[candidates.hits[hit].patch] { _ = candidates.suggest(hit, spot) }
+    invariant candidates.is_for(library, frame)
+
+    spec before = candidates
+    for spot in library.chosen_at[candidates.hits[hit].patch] {
+      invariant candidates.extends(before)
+
+      _ = candidates.suggest(hit, spot)
+    }
   }
 
   candidates.weigh_families()
@@ -185,16 +270,14 @@ pub fn Candidates.new(library: Library, frame: Raster, take hits: List<Hit>) -> 
 // Adds each placement of any drawing that would show one of these hits, whether or not its patch is
 // one of that drawing's own. Returns false if that has been done already.
 pub fn Candidates.follow(edit self, leads: [Size]) -> Bool {
-  claim @is_for(old @library, old @frame)
+  claim @extends(old self)
 
   var has_new = false
-  library = @library
   for hit in leads {
-    invariant @is_for(old @library, old @frame)
+    invariant @extends(old self)
 
     if not @look_alikes[hit].is_empty() { continue }
-    numbers = library.painted_at[@hits[hit].patch].map(spot => @suggest(hit, spot))
-    @look_alikes[hit] = numbers
+    @follow_one(hit)
     has_new = true
   }
 
@@ -202,14 +285,34 @@ pub fn Candidates.follow(edit self, leads: [Size]) -> Bool {
   has_new
 }
 
+inline fn Candidates.follow_one(edit self, hit: Size) {
+  claim @extends(old self)
+
+  library = @library
+  spots = library.painted_at[@hits[hit].patch]
+  var numbers = List<Size>()
+  numbers.reserve_exact(spots.size)
+  for spot in spots {
+    invariant @extends(old self)
+
+    numbers.push(@suggest(hit, spot))
+  }
+
+  @look_alikes[hit] = numbers
+}
+
 // Returns the candidate that puts the spot on the hit.
 fn Candidates.suggest(edit self, hit: Size, spot: Spot) -> Size {
-  claim @is_for(old @library, old @frame)
+  proved require hit < @hits.size
+    and spot.has(@library.drawings, @library.table.patches[@hits[hit].patch])
+  claim @extends(old self)
 
   (drawing, at) = (spot.drawing, @hits[hit].at.minus(spot.at))
+  prove vouches(@library, @frame, @hits[hit], drawing, at)
   slot = @slot_of(drawing, at)
-  number = if @slots[slot] == empty_slot { @add(drawing, at, slot) } else { Size(@slots[slot]) }
-  @links.push(Link { hit, earlier: @all[number].last_link })
+  if @slots[slot] == empty_slot { return @add(drawing, at, hit, slot) }
+  number = Size(@slots[slot])
+  @links.push(Link { hit, earlier: @all[number].last_link, candidate: proof_only(number) })
   @all[number].last_link = @links.size - 1
   number
 }
@@ -231,13 +334,22 @@ inline fn Candidates.slot_of(self, drawing: Size, at: Point) -> Int {
   slot
 }
 
-inline fn Candidates.add(edit self, drawing: Size, at: Point, slot: Int) -> Size {
-  claim @is_for(old @library, old @frame)
+inline fn Candidates.add(edit self, drawing: Size, at: Point, hit: Size, slot: Int) -> Size {
+  proved require hit < @hits.size and vouches(@library, @frame, @hits[hit], drawing, at)
+  claim result < @all.size and @all[result].drawing == drawing and @all[result].at == at
+  claim @extends(old self)
 
   (number, family) = (@all.size, @family_for(drawing, at))
   var estimate = Estimate.new(@library.drawings[drawing], @frame, at)
+  prove if @families[family].allowance is some(allowance)
+      and at.is_between(@families[family].least, @families[family].greatest) {
+    allows(allowance, @library.drawings[drawing], @frame, at)
+  }
+
   @families[family].admit(number, at, edit estimate)
-  @all.push(Candidate { drawing, at, estimate, family, last_link: no_link })
+  prove estimate.is_true(@library.drawings[drawing], @frame, at)
+  @all.push(Candidate { drawing, at, estimate, family, last_link: @links.size })
+  @links.push(Link { hit, earlier: no_link, candidate: proof_only(number) })
   @suggestions[drawing] += 1
   @slots[slot] = u32(number)
   if 2 * @all.size > @slots.size { @grow_slots() }

@@ -13,7 +13,7 @@ import ./backdrops
 import ./bitmap { Bitmap }
 import ./drawing { Percent }
 import ./library { Library }
-import ./placements { Candidates, Placement, is_verified }
+import ./placements { Candidates, Placement, is_verified, rests_on_patch }
 import ./raster { Raster }
 import ./rivals { Winner, Winners, is_whole, ties }
 
@@ -26,6 +26,10 @@ pub fn Sighting.first(self) -> Placement { @possibilities[0] }
 pub fn locate(library: Library, frame: Raster, share: Percent) -> List<Sighting> {
   claim every sighting in result {
     every each in sighting.possibilities { is_verified(library, frame, share, each) }
+  }
+
+  claim every sighting in result {
+    every each in sighting.possibilities { rests_on_patch(library, frame, each.drawing, each.at) }
   }
 
   (hits, backdrop) = backdrops.search(library, frame)
@@ -62,7 +66,12 @@ type Contest {
   echoes: Map<Size, Size> = Map(),
 }
   claim @candidates.is_for(@library, @frame)
-  claim every winner in @winners.all { is_verified(@library, @frame, @share, winner.placement) }
+  claim every winner in @winners.all { is_sound(@library, @frame, @share, winner.placement) }
+
+spec fn is_sound(library: Library, frame: Raster, share: Percent, placement: Placement) -> Bool {
+  is_verified(library, frame, share, placement)
+    and rests_on_patch(library, frame, placement.drawing, placement.at)
+}
 
 spec fn Contest.is_for(self, library: Library, frame: Raster, share: Percent) -> Bool {
   identical(@library, library) and @frame == frame and @share == share
@@ -178,6 +187,7 @@ fn Contest.consider(edit self, candidate: Size) {
   claim @is_still(old self)
 
   placement = @candidates.all[candidate].placement()
+  proof placements.candidate_rests_on_patch(@candidates, candidate)
   var witnesses = @candidates.witnesses(candidate)
   has_own = witnesses.any(hit => @is_free[hit])
   if not has_own and not is_whole(@library, placement) { return }
@@ -203,9 +213,7 @@ fn Contest.consider(edit self, candidate: Size) {
 
   size = @library.table.size
   for index in neighbors {
-    invariant every winner in @winners.all {
-      is_verified(@library, @frame, @share, winner.placement)
-    }
+    invariant every winner in @winners.all { is_sound(@library, @frame, @share, winner.placement) }
 
     is_alike =
       @winners.all[index].witnesses.any(hit => { shown.has_square(@candidates.hits[hit].at, size) })
@@ -239,7 +247,7 @@ fn Contest.take_hits(edit self) {
 // most of the same pixels.
 fn Contest.with_ties(edit self) -> List<Sighting> {
   claim every sighting in result {
-    every each in sighting.possibilities { is_verified(old @library, old @frame, old @share, each) }
+    every each in sighting.possibilities { is_sound(old @library, old @frame, old @share, each) }
   }
 
   var tied_with = Map<Size, List<Int>>()
@@ -258,11 +266,12 @@ fn Contest.with_ties(edit self) -> List<Sighting> {
   var groups = @winners.all.map(winner => List.filled(1, winner.placement))
   for loser, indexes in tied_with {
     invariant every group in groups {
-      every each in group { is_verified(@library, @frame, @share, each) }
+      every each in group { is_sound(@library, @frame, @share, each) }
     }
 
     placement = @candidates.all[loser].placement()
-    prove is_verified(@library, @frame, @share, placement)
+    proof placements.candidate_rests_on_patch(@candidates, loser)
+    prove is_sound(@library, @frame, @share, placement)
     groups[@closest(placement, indexes)].push(placement)
   }
 
