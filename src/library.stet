@@ -42,6 +42,11 @@ pub spec fn Spot.has(self, drawings: [Drawing], patch: Picture) -> Bool {
   @drawing < drawings.size and drawings[@drawing].paints(patch, @at.x, @at.y)
 }
 
+// Whether this placement of a drawing puts the spot at that corner of the frame.
+pub spec fn Spot.is_put_at(self, corner: Point, drawing: Size, at: Point) -> Bool {
+  drawing == @drawing and at.x + @at.x == corner.x and at.y + @at.y == corner.y
+}
+
 spec fn is_index(drawings: [Drawing], patches: [Picture], index: [List<Spot>]) -> Bool {
   index.size == patches.size and every patch, spots in index {
     every spot in spots { spot.has(drawings, patches[patch]) }

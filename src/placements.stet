@@ -1,4 +1,6 @@
 // Turns the patches that a frame shows into candidate placements of whole drawings.
+part proofs/placements
+
 import ./color_maps { ColorMaps }
 import ./drawing { Drawing, Percent, patch_matches, shown_is_painted }
 import ./estimates {
@@ -46,17 +48,6 @@ pub spec fn vouches(library: Library, frame: Raster, hit: Hit, drawing: Size, at
       hit.at.x - at.x,
       hit.at.y - at.y,
     )
-}
-
-pub proof fn hit_is_evidence(library: Library, frame: Raster, hit: Hit, drawing: Size, at: Point) {
-  require vouches(library, frame, hit, drawing, at)
-  claim rests_on_patch(library, frame, drawing, at)
-
-  (patch, size) = (library.table.patches[hit.patch], library.table.size)
-  flat_alike(frame, patch, hit.at, size)
-  patch_matches(library.drawings[drawing], frame, at, patch, hit.at)
-  prove library.drawings[drawing].matches_square(frame, at, hit.at, size)
-    and not frame.is_flat_at(hit.at.x, hit.at.y, size)
 }
 
 // A placement that a patch suggests. It's only counted as far as the verdict needs.
@@ -142,56 +133,10 @@ pub type Candidates {
         @all[link.candidate].at,
       )
   }
-
-spec fn is_link_of(links: [Link], link: Int, candidate: Int) -> Bool {
-  0 <= link < links.size and links[link].candidate == candidate
-}
-
-pub proof fn candidate_rests_on_patch(candidates: Candidates, number: Int) {
-  require 0 <= number < candidates.all.size
-
-  spec each = candidates.all[number]
-  claim rests_on_patch(candidates.library, candidates.frame, each.drawing, each.at)
-
-  hit_is_evidence(
-    candidates.library,
-    candidates.frame,
-    candidates.hits[candidates.links[each.last_link].hit],
-    each.drawing,
-    each.at,
-  )
-}
-
-spec fn leads_to(families: [Family], link: Size?, drawing: Int) -> Bool {
-  link is not some(number) or (number < families.size and families[number].drawing == drawing)
-}
-
-spec fn Candidate.is_true(self, drawings: [Drawing], frame: Raster) -> Bool {
-  @drawing < drawings.size and @estimate.is_true(drawings[@drawing], frame, @at)
-}
-
-spec fn Family.is_true(self, drawings: [Drawing], frame: Raster) -> Bool {
-  @drawing < drawings.size
-    and (@allowance is not some(allowance)
-      or allows_between(allowance, drawings[@drawing], frame, @least, @greatest))
-}
-
-spec fn allows_between(
-  allowance: Allowance,
-  drawing: Drawing,
-  frame: Raster,
-  least: Point,
-  greatest: Point,
-) -> Bool {
-  opaque
-  every at: Point {
-    if at.is_between(least, greatest) { allows(allowance, drawing, frame, at) }
+  claim @look_alikes.size == @hits.size and every hit, numbers in @look_alikes {
+    numbers.is_empty()
+      or are_placed(@all, numbers, @library.painted_at[@hits[hit].patch], @hits[hit].at)
   }
-}
-
-spec fn Family.has_room_for(self, candidate: Candidate) -> Bool {
-  candidate.drawing == @drawing and candidate.at.is_between(@least, @greatest)
-}
 
 // How many of a candidate's pixels the frame really shows.
 pub spec fn Candidates.true_count(self, number: Int) -> Int {
@@ -202,32 +147,6 @@ pub spec fn Candidates.true_count(self, number: Int) -> Int {
 pub spec fn Candidates.meets(self, number: Int, share: Int) -> Bool {
   @all.get(number) is some(each)
     and 100 * @true_count(number) >= share * @library.drawings[each.drawing].painted
-}
-
-pub spec fn Candidates.is_for(self, library: Library, frame: Raster) -> Bool {
-  identical(@library, library) and @frame == frame
-}
-
-// There may be more of them now.
-pub spec fn Candidates.extends(self, before: Candidates) -> Bool {
-  @is_for(before.library, before.frame)
-    and @hits == before.hits
-    and @all.size >= before.all.size
-    and every i, each in before.all { @all[i].drawing == each.drawing and @all[i].at == each.at }
-}
-
-// They may have been counted further, and that's all.
-pub spec fn Candidates.are_still(self, before: Candidates) -> Bool {
-  @is_for(before.library, before.frame)
-    and @hits == before.hits
-    and @links == before.links
-    and @look_alikes == before.look_alikes
-    and @all.size == before.all.size
-    and every i in 0..@all.size {
-      @all[i].drawing == before.all[i].drawing
-        and @all[i].at == before.all[i].at
-        and @all[i].last_link == before.all[i].last_link
-    }
 }
 
 const empty_slot = u32.max_value()
@@ -272,8 +191,14 @@ pub fn Candidates.new(library: Library, frame: Raster, take hits: List<Hit>) -> 
 pub fn Candidates.follow(edit self, leads: [Size]) -> Bool {
   claim @extends(old self)
 
+  claim if not result {
+    every hit in leads { hit < @hits.size and not @look_alikes[hit].is_empty() }
+  }
+
   var has_new = false
-  for hit in leads {
+  for done, hit in leads {
+    invariant has_new
+      or every lead in leads[..done] { lead < @hits.size and not @look_alikes[lead].is_empty() }
     invariant @extends(old self)
 
     if not @look_alikes[hit].is_empty() { continue }
@@ -292,7 +217,8 @@ inline fn Candidates.follow_one(edit self, hit: Size) {
   spots = library.painted_at[@hits[hit].patch]
   var numbers = List<Size>()
   numbers.reserve_exact(spots.size)
-  for spot in spots {
+  for done, spot in spots {
+    invariant are_placed(@all, numbers, spots[..done], (old @hits)[hit].at)
     invariant @extends(old self)
 
     numbers.push(@suggest(hit, spot))
@@ -306,6 +232,8 @@ fn Candidates.suggest(edit self, hit: Size, spot: Spot) -> Size {
   proved require hit < @hits.size
     and spot.has(@library.drawings, @library.table.patches[@hits[hit].patch])
   claim @extends(old self)
+
+  claim result < @all.size and spot.is_put_at(@hits[hit].at, @all[result].drawing, @all[result].at)
 
   (drawing, at) = (spot.drawing, @hits[hit].at.minus(spot.at))
   prove vouches(@library, @frame, @hits[hit], drawing, at)
@@ -420,22 +348,6 @@ fn Candidates.weigh_families(edit self) {
   }
 }
 
-spec fn Candidates.has_regions(self, number: Int, regions: Regions) -> Bool {
-  opaque
-  family = @families.get(number) else return false
-  are_regions(@maps, regions, @library.drawings[family.drawing], family.least, family.greatest)
-}
-
-spec fn Candidates.keeps_regions(self, before: Candidates) -> Bool {
-  @maps.keeps(before.maps)
-    and @families.size == before.families.size
-    and every i, family in before.families {
-      @families[i].drawing == family.drawing
-        and @families[i].least == family.least
-        and @families[i].greatest == family.greatest
-    }
-}
-
 // Returns the regions to count, unless the drawing is too large for that to pay.
 inline fn Candidates.start_weighing(edit self, number: Size) -> Regions? {
   claim @are_still(old self) and @keeps_regions(old self)
@@ -497,14 +409,6 @@ pub spec fn Candidates.is_witnessed(self, number: Int, is_wanted: [Bool]) -> Boo
   @all.get(number) is some(each) and chain_has(@links, each.last_link, is_wanted)
 }
 
-spec fn chain_has(links: [Link], last: Int, is_wanted: [Bool]) -> Bool {
-  decreases max(last + 1, 0)
-
-  link = links.get(last) else return false
-  is_wanted.get(link.hit) == true
-    or (link.earlier < last and chain_has(links, link.earlier, is_wanted))
-}
-
 // `is_wanted` has a flag for each hit.
 pub inline fn Candidates.has_witness(self, number: Size, is_wanted: [Bool]) -> Bool {
   claim result == @is_witnessed(number, is_wanted)
@@ -520,9 +424,22 @@ pub inline fn Candidates.has_witness(self, number: Size, is_wanted: [Bool]) -> B
   false
 }
 
+pub spec fn Candidates.are_witnesses(self, hits: [Size], number: Size) -> Bool {
+  number < @all.size and every hit in hits {
+    hit < @hits.size
+      and vouches(@library, @frame, @hits[hit], @all[number].drawing, @all[number].at)
+  }
+}
+
 pub fn Candidates.witnesses(self, number: Size) -> List<Size> {
+  require number < @all.size
+  claim result.size > 0 and @are_witnesses(result, number)
+
   var hits = List<Size>(), link = @all[number].last_link
   while link != no_link {
+    invariant @are_witnesses(hits, number)
+      and if link == no_link { hits.size > 0 } else { is_link_of(@links, link, number) }
+
     hits.push(@links[link].hit)
     link = @links[link].earlier
   }

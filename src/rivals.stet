@@ -15,6 +15,22 @@ pub fn is_whole(library: Library, placement: Placement) -> Bool {
   placement.visible == library.drawings[placement.drawing].painted
 }
 
+pub spec fn shows_all(library: Library, drawing: Size, visible: Int) -> Bool {
+  drawing < library.drawings.size and library.drawings[drawing].painted == visible
+}
+
+// Whether a placement may be listed with the best. It can't fit better, and if the best is wholly
+// visible, it has to be too, with as many pixels.
+pub spec fn may_tie(library: Library, other: Placement, best: Placement) -> Bool {
+  opaque
+  is_other_whole = shows_all(library, other.drawing, other.visible)
+  if shows_all(library, best.drawing, best.visible) {
+    is_other_whole and other.visible == best.visible
+  } else {
+    other.visible < best.visible or (other.visible == best.visible and not is_other_whole)
+  }
+}
+
 // Returns the rectangle that the placement's paint fills.
 pub fn bounds(library: Library, placement: Placement) -> Bounds {
   art = library.drawings[placement.drawing].art
@@ -40,7 +56,7 @@ const most_hints = 16
 
 // The winners are in the order that they were accepted, from the best fit down.
 pub type Winners {
-  library: read Library,
+  pub readonly library: read Library,
   frame: read Raster,
   pub all: List<Winner> = [],
   areas: List<Bounds> = [],  // Their bounds, packed together for a quick scan.
@@ -127,6 +143,13 @@ pub fn Winners.source_of_echo(
 // lines of one pose or another. So a partly covered drawing only wins by a patch that the other
 // lacks, and that isn't the work of a drawing that was accepted before it.
 pub fn ties(library: Library, other: Placement, best: Placement, has_evidence: Bool) -> Bool {
+  spec is_best_whole = shows_all(library, best.drawing, best.visible)
+  claim if result and not (has_evidence and is_best_whole) { may_tie(library, other, best) }
+  claim if other.visible == best.visible
+      and shows_all(library, other.drawing, other.visible) == is_best_whole {
+    result
+  }
+
   (other_fit, best_fit) = (fit(library, other), fit(library, best))
 
   // If it has the better count, it was ruled out before this one was judged.
@@ -137,6 +160,7 @@ pub fn ties(library: Library, other: Placement, best: Placement, has_evidence: B
 // that isn't enough.
 pub fn Winners.has_evidence_of(edit self, index: Int, drawing: Size, at: Point) -> Bool {
   claim @are_still(old self)
+  claim if result { not is_whole(@library, @all[index].placement) }
 
   if is_whole(@library, @all[index].placement) { return false }
   if @all[index].evidence is none {

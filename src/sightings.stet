@@ -8,19 +8,78 @@
 // So a loser's exact count seldom matters. Candidates queue by an upper bound on it, and only the
 // one at the front is counted further. Once a winner accounts for its witnesses, it leaves the
 // queue.
+part proofs/sightings
+
 import ./art
 import ./backdrops
 import ./bitmap { Bitmap }
 import ./drawing { Percent }
 import ./library { Library }
-import ./placements { Candidates, Placement, is_verified, rests_on_patch }
+import ./patch_table { Hit }
+import ./picture { Point }
+import ./placements { Candidates, Placement, is_verified, rests_on_patch, vouches }
 import ./raster { Raster }
-import ./rivals { Winner, Winners, is_whole, ties }
+import ./rivals { Winner, Winners, is_whole, may_tie, shows_all, ties }
 
 // One thing in a frame. It has several possibilities if they fit equally well.
 pub data Sighting { possibilities: List<Placement> } where possibilities.size > 0
 
 pub fn Sighting.first(self) -> Placement { @possibilities[0] }
+
+// Whether a drawing here would meet the share, match as many pixels as the best, and be as whole.
+spec fn fits_equally(
+  library: Library,
+  frame: Raster,
+  share: Percent,
+  drawing: Size,
+  at: Point,
+  best: Placement,
+) -> Bool {
+  is_verified(library, frame, share, Placement { drawing, at, visible: best.visible })
+    and shows_all(library, drawing, best.visible) == shows_all(library, best.drawing, best.visible)
+}
+
+spec fn is_listed(sightings: [Sighting], drawing: Size, at: Point) -> Bool {
+  opaque
+  any sighting in sightings {
+    any each in sighting.possibilities { each.drawing == drawing and each.at == at }
+  }
+}
+
+// Whether some patch vouches for the best, and every placement that fits equally is listed, of
+// those that the index says would have that patch there too.
+spec fn lists_equals(
+  library: Library,
+  frame: Raster,
+  share: Percent,
+  sightings: [Sighting],
+  best: Placement,
+) -> Bool {
+  opaque
+  any hit: Hit {
+    vouches(library, frame, hit, best.drawing, best.at)
+      and lists_equals_by(library, frame, share, sightings, best, hit)
+  }
+}
+
+spec fn lists_equals_by(
+  library: Library,
+  frame: Raster,
+  share: Percent,
+  sightings: [Sighting],
+  best: Placement,
+  hit: Hit,
+) -> Bool {
+  opaque
+  hit.patch < library.painted_at.size and every spot in library.painted_at[hit.patch] {
+    every at: Point {
+      if spot.is_put_at(hit.at, spot.drawing, at)
+          and fits_equally(library, frame, share, spot.drawing, at, best) {
+        is_listed(sightings, spot.drawing, at)
+      }
+    }
+  }
+}
 
 // Returns what the frame shows, with the best fit first.
 pub fn locate(library: Library, frame: Raster, share: Percent) -> List<Sighting> {
@@ -30,6 +89,13 @@ pub fn locate(library: Library, frame: Raster, share: Percent) -> List<Sighting>
 
   claim every sighting in result {
     every each in sighting.possibilities { rests_on_patch(library, frame, each.drawing, each.at) }
+  }
+
+  claim every sighting in result {
+    any best in sighting.possibilities {
+      lists_equals(library, frame, share, result, best)
+        and every each in sighting.possibilities { may_tie(library, each, best) }
+    }
   }
 
   (hits, backdrop) = backdrops.search(library, frame)
@@ -49,7 +115,17 @@ pub fn locate(library: Library, frame: Raster, share: Percent) -> List<Sighting>
 
     contest.judge()
     leads = contest.winners.all.flat_map(winner => winner.witnesses)
-    if not contest.candidates.follow(leads) { return contest.with_ties() }
+    if contest.candidates.follow(leads) { continue }
+    spec last = contest
+    prove every winner in last.winners.all { leads.has(winner.witnesses[0]) }
+    sightings = contest.with_ties()
+    prove every winner in last.winners.all {
+      lists_equals(library, frame, share, sightings, winner.placement)
+    } by {
+      equals_are_listed(last, sightings, winner)
+    }
+
+    return sightings
   }
 }
 
@@ -65,25 +141,9 @@ type Contest {
   // Echoes from earlier rounds, and the candidates that they echo.
   echoes: Map<Size, Size> = Map(),
 }
-  claim @candidates.is_for(@library, @frame)
+  claim @candidates.is_for(@library, @frame) and identical(@winners.library, @library)
   claim every winner in @winners.all { is_sound(@library, @frame, @share, winner.placement) }
-
-spec fn is_sound(library: Library, frame: Raster, share: Percent, placement: Placement) -> Bool {
-  is_verified(library, frame, share, placement)
-    and rests_on_patch(library, frame, placement.drawing, placement.at)
-}
-
-spec fn Contest.is_for(self, library: Library, frame: Raster, share: Percent) -> Bool {
-  identical(@library, library) and @frame == frame and @share == share
-}
-
-spec fn Contest.is_still(self, before: Contest) -> Bool {
-  @share == before.share and @candidates.are_still(before.candidates)
-}
-
-spec fn Contest.is_fair(self, ticket: Ticket) -> Bool {
-  ticket.counted is not some(number) or @candidates.meets(number, @share)
-}
+  claim every winner in @winners.all { is_candidate(@candidates, winner) }
 
 // A family queues by a bound on its members that are still in the running. `counted` is the best of
 // them, once that's certain.
@@ -246,81 +306,205 @@ fn Contest.take_hits(edit self) {
 // Lists each loser beside a winner that it ties with. If there are several, it's the one that shows
 // most of the same pixels.
 fn Contest.with_ties(edit self) -> List<Sighting> {
-  claim every sighting in result {
-    every each in sighting.possibilities { is_sound(old @library, old @frame, old @share, each) }
-  }
+  claim result.size == old @winners.all.size
+  claim every index, sighting in result { (old self).is_group(sighting.possibilities, index) }
+  claim (old self).has_equals_in(result)
 
-  var tied_with = Map<Size, List<Int>>()
-  for index in 0..@winners.all.size {
-    invariant @is_still(old self)
-      and every loser, _ in tied_with { (old self).candidates.meets(loser, @share) }
-
-    for loser in @losers_tied_with(index) {
-      invariant every each, _ in tied_with { (old self).candidates.meets(each, @share) }
-
-      tied_with.get_or_insert(loser, []).push(index)
+  spec before = self
+  var tied_with = @all_ties()
+  spec all = tied_with
+  for winner in @winners.all {
+    invariant before.are_ties(tied_with)
+    invariant every rival, _ in all {
+      tied_with.has(rival) or any each in before.winners.all { each.candidate == rival }
     }
+
+    _ = tied_with.swap_remove(winner.candidate)
   }
 
-  for winner in @winners.all { _ = tied_with.swap_remove(winner.candidate) }
   var groups = @winners.all.map(winner => List.filled(1, winner.placement))
+  prove every index, group in groups { group[0] == before.winners.all[index].placement }
   for loser, indexes in tied_with {
-    invariant every group in groups {
-      every each in group { is_sound(@library, @frame, @share, each) }
+    invariant groups.size == @winners.all.size
+      and every index, group in groups { before.is_group(group, index) }
+    invariant every rival, each in @candidates.all {
+      if tied_with.has(rival) and not _rest.has(rival) { is_grouped(groups, each.drawing, each.at) }
     }
 
     placement = @candidates.all[loser].placement()
+    index = @closest(placement, indexes)
     proof placements.candidate_rests_on_patch(@candidates, loser)
+    prove before.may_join(loser, index)
     prove is_sound(@library, @frame, @share, placement)
-    groups[@closest(placement, indexes)].push(placement)
+      and may_tie(@library, placement, before.winners.all[index].placement)
+    join_group(edit groups, index, placement)
+  }
+
+  prove every winner in before.winners.all {
+    is_grouped(groups, winner.placement.drawing, winner.placement.at)
+  }
+
+  in_listing_order(groups)
+}
+
+fn join_group(edit groups: List<List<Placement>>, index: Int, placement: Placement) {
+  claim is_grouped(groups, placement.drawing, placement.at)
+  claim every drawing: Size {
+    every at: Point {
+      if is_grouped(old groups, drawing, at) { is_grouped(groups, drawing, at) }
+    }
+  }
+
+  groups[index].push(placement)
+}
+
+fn in_listing_order(groups: [List<Placement>]) -> List<Sighting> {
+  claim result.size == groups.size
+    and every index, group in groups { is_permutation(result[index].possibilities, group) }
+  claim every drawing: Size {
+    every at: Point {
+      if is_grouped(groups, drawing, at) { is_listed(result, drawing, at) }
+    }
   }
 
   groups.map(group => Sighting { possibilities: group.sorted_by(each => listing_order(each)) })
 }
 
+// For each candidate that ties with any winners, returns those winners.
+fn Contest.all_ties(edit self) -> Map<Size, List<Int>> {
+  claim @is_still(old self) and @winners.are_still(old @winners) and (old self).are_ties(result)
+  claim every winner in old @winners.all {
+    every rival: Size {
+      if (old self).is_equal(rival, winner) { rival == winner.candidate or result.has(rival) }
+    }
+  }
+
+  var tied_with = Map<Size, List<Int>>()
+  for index in 0..@winners.all.size {
+    invariant @is_still(old self)
+      and @winners.are_still(old @winners)
+      and (old self).are_ties(tied_with)
+    invariant every winner in (old @winners.all)[..index] {
+      every rival: Size {
+        if (old self).is_equal(rival, winner) { rival == winner.candidate or tied_with.has(rival) }
+      }
+    }
+
+    spec earlier = tied_with
+    losers = @losers_tied_with(index, proof_only(old self))
+    for done, loser in losers {
+      invariant (old self).are_ties(tied_with)
+      invariant every rival: Size {
+        if earlier.has(rival) or losers[..done].has(rival) { tied_with.has(rival) }
+      }
+
+      tied_with.get_or_insert(loser, []).push(index)
+    }
+  }
+
+  tied_with
+}
+
 fn Contest.closest(self, placement: Placement, indexes: [Int]) -> Int {
+  claim indexes.has(result)
+
   if indexes.size == 1 { return indexes[0] }
   shown = @pixels_of(placement)
   indexes.max_by(index => shown.count_common(@winners.all[index].shown)) else panic("it has a tie")
 }
 
 // Every lead has been followed by now, so it's known which candidates have each witness.
-fn Contest.losers_tied_with(edit self, index: Int) -> List<Size> {
-  claim @is_still(old self) and every rival in result { (old self).candidates.meets(rival, @share) }
+fn Contest.losers_tied_with(edit self, index: Int, judged: ProofOnly<Contest>) -> List<Size> {
+  proved require @is_still(judged)
+    and @winners.are_still(judged.winners)
+    and 0 <= index < @winners.all.size
+  claim @is_still(judged) and @winners.are_still(judged.winners)
+  claim every rival in result { judged.may_join(rival, index) }
+  claim every rival: Size {
+    if judged.is_equal(rival, judged.winners.all[index]) {
+      rival == judged.winners.all[index].candidate or result.has(rival)
+    }
+  }
 
-  (best, winner) = (@winners.all[index].placement, @winners.all[index].candidate)
-
-  // A witness that no earlier winner touches is evidence, and most rivals lack one of those.
-  var clean_witnesses = 0, shared = Map<Size, Int>()
-  for hit in @winners.all[index].witnesses {
-    is_clean = @winners.all[index].neighbors.all(earlier => {
-      @winners.all[earlier].shown.misses_square(@candidates.hits[hit].at, @library.table.size)
-    })
-
-    clean_witnesses += Int(is_clean)
-    for rival in @candidates.look_alikes[hit] { shared.get_or_insert(rival, 0) += Int(is_clean) }
+  winner = @winners.all[index].candidate
+  (clean_witnesses, shared) = @clean_witnesses(@winners.all[index])
+  prove every rival: Size {
+    if judged.is_equal(rival, judged.winners.all[index]) { shared.has(rival) }
   }
 
   var tied = List<Size>()
   for rival, count in shared {
-    invariant @is_still(old self)
-      and every each in tied { (old self).candidates.meets(each, @share) }
-
-    (drawing, at) = (@candidates.all[rival].drawing, @candidates.all[rival].at)
-    needed = @library.drawings[drawing].needed(@share)
-    if rival == winner or @candidates.all[rival].estimate.most < needed { continue }
-    has_evidence = count == clean_witnesses and @winners.has_evidence_of(index, drawing, at)
-
-    // Without the evidence, it takes the very same fit.
-    if not @candidates.reaches(
-      rival,
-      if has_evidence { needed } else { max(needed, best.visible) },
-    ) {
-      continue
+    invariant @is_still(judged) and @winners.are_still(judged.winners)
+    invariant every each in tied { judged.may_join(each, index) }
+    invariant every each: Size {
+      if judged.is_equal(each, judged.winners.all[index]) {
+        each == winner or tied.has(each) or _rest.has(each)
+      }
     }
 
-    if ties(@library, @candidates.all[rival].placement(), best, has_evidence) { tied.push(rival) }
+    if rival != winner and @is_tied(rival, index, count == clean_witnesses, judged) {
+      tied.push(rival)
+    }
   }
 
   tied
+}
+
+// A witness that no earlier winner touches is evidence, and most rivals lack one of those. Returns
+// how many of them the winner has, and how many each of its look-alikes has.
+fn Contest.clean_witnesses(self, winner: Winner) -> (Int, Map<Size, Int>) {
+  claim every rival: Size {
+    if @has_any_of(rival, winner.witnesses) { result.1.has(rival) }
+  }
+
+  var count = 0, shared = Map<Size, Int>()
+  for done, hit in winner.witnesses {
+    invariant every rival: Size {
+      if @has_any_of(rival, winner.witnesses[..done]) { shared.has(rival) }
+    }
+
+    is_clean = winner.neighbors.all(earlier => {
+      @winners.all[earlier].shown.misses_square(@candidates.hits[hit].at, @library.table.size)
+    })
+
+    count += Int(is_clean)
+    spec known = shared
+    for seen, rival in @candidates.look_alikes[hit] {
+      invariant every each: Size {
+        if known.has(each) or @candidates.look_alikes[hit][..seen].has(each) { shared.has(each) }
+      }
+
+      shared.get_or_insert(rival, 0) += Int(is_clean)
+    }
+  }
+
+  (count, shared)
+}
+
+inline fn Contest.is_tied(
+  edit self,
+  rival: Size,
+  index: Int,
+  has_witnesses: Bool,
+  judged: ProofOnly<Contest>,
+) -> Bool {
+  proved require @is_still(judged)
+    and @winners.are_still(judged.winners)
+    and 0 <= index < @winners.all.size
+  claim @is_still(judged) and @winners.are_still(judged.winners)
+  claim if result {
+    judged.may_join(rival, index)
+  } else {
+    not judged.is_equal(rival, judged.winners.all[index])
+  }
+
+  (drawing, at) = (@candidates.all[rival].drawing, @candidates.all[rival].at)
+  (best, needed) = (@winners.all[index].placement, @library.drawings[drawing].needed(@share))
+  if @candidates.all[rival].estimate.most < needed { return false }
+  has_evidence = has_witnesses and @winners.has_evidence_of(index, drawing, at)
+
+  // Without the evidence, it takes the very same fit.
+  least = if has_evidence { needed } else { max(needed, best.visible) }
+  @candidates.reaches(rival, least)
+    and ties(@library, @candidates.all[rival].placement(), best, has_evidence)
 }

@@ -1,0 +1,114 @@
+// What a contest keeps true on the way to its verdict.
+part of sightings
+
+spec fn is_sound(library: Library, frame: Raster, share: Percent, placement: Placement) -> Bool {
+  is_verified(library, frame, share, placement)
+    and rests_on_patch(library, frame, placement.drawing, placement.at)
+}
+
+spec fn is_candidate(candidates: Candidates, winner: Winner) -> Bool {
+  winner.witnesses.size > 0
+    and candidates.are_witnesses(winner.witnesses, winner.candidate)
+    and candidates.all[winner.candidate].drawing == winner.placement.drawing
+    and candidates.all[winner.candidate].at == winner.placement.at
+}
+
+spec fn Contest.is_for(self, library: Library, frame: Raster, share: Percent) -> Bool {
+  identical(@library, library) and @frame == frame and @share == share
+}
+
+spec fn Contest.is_still(self, before: Contest) -> Bool {
+  @share == before.share and @candidates.are_still(before.candidates)
+}
+
+spec fn Contest.is_fair(self, ticket: Ticket) -> Bool {
+  ticket.counted is not some(number) or @candidates.meets(number, @share)
+}
+
+// Whether a candidate has one of the winner's witnesses, and fits equally.
+spec fn Contest.is_equal(self, rival: Size, winner: Winner) -> Bool {
+  opaque
+  each = @candidates.all.get(rival) else return false
+  fits_equally(@library, @frame, @share, each.drawing, each.at, winner.placement)
+    and @has_any_of(rival, winner.witnesses)
+}
+
+spec fn Contest.has_any_of(self, rival: Size, hits: [Size]) -> Bool {
+  any hit in hits {
+    hit < @candidates.hits.size and @candidates.look_alikes[hit].has(rival)
+  }
+}
+
+// Whether a candidate meets the share, and may be listed with this winner.
+spec fn Contest.may_join(self, rival: Size, index: Int) -> Bool {
+  opaque
+  each = @candidates.all.get(rival) else return false
+  visible = @candidates.true_count(rival)
+  0 <= index < @winners.all.size
+    and @candidates.meets(rival, @share)
+    and 0 <= visible <= each.estimate.most
+    and may_tie(
+      @library,
+      Placement { drawing: each.drawing, at: each.at, visible },
+      @winners.all[index].placement,
+    )
+}
+
+spec fn Contest.are_ties(self, tied_with: Map<Size, List<Int>>) -> Bool {
+  every loser, indexes in tied_with {
+    every index in indexes { @may_join(loser, index) }
+  }
+}
+
+spec fn Contest.is_group(self, group: [Placement], index: Int) -> Bool {
+  winner = @winners.all.get(index) else return false
+  best = winner.placement
+  group.has(best) and every each in group {
+    is_sound(@library, @frame, @share, each) and may_tie(@library, each, best)
+  }
+}
+
+spec fn is_grouped(groups: [List<Placement>], drawing: Size, at: Point) -> Bool {
+  opaque
+  any group in groups {
+    any each in group { each.drawing == drawing and each.at == at }
+  }
+}
+
+spec fn Contest.has_equals_in(self, sightings: [Sighting]) -> Bool {
+  every winner in @winners.all {
+    every rival, each in @candidates.all {
+      if @is_equal(rival, winner) { is_listed(sightings, each.drawing, each.at) }
+    }
+  }
+}
+
+proof fn equals_are_listed(contest: Contest, sightings: [Sighting], winner: Winner) {
+  spec (library, frame, share, candidates) =
+    (contest.library, contest.frame, contest.share, contest.candidates)
+
+  require contest.winners.all.has(winner), contest.has_equals_in(sightings)
+  require not candidates.look_alikes[winner.witnesses[0]].is_empty()
+
+  claim lists_equals(library, frame, share, sightings, winner.placement)
+
+  (hit, rivals, best) = (
+    candidates.hits[winner.witnesses[0]],
+    candidates.look_alikes[winner.witnesses[0]],
+    winner.placement,
+  )
+  prove placements.are_placed(candidates.all, rivals, library.painted_at[hit.patch], hit.at)
+  prove every i, spot in library.painted_at[hit.patch] {
+    every at: Point {
+      if spot.is_put_at(hit.at, spot.drawing, at)
+          and fits_equally(library, frame, share, spot.drawing, at, best) {
+        is_listed(sightings, spot.drawing, at)
+      }
+    }
+  } by {
+    prove contest.is_equal(rivals[i], winner)
+  }
+
+  prove vouches(library, frame, hit, best.drawing, best.at)
+    and lists_equals_by(library, frame, share, sightings, best, hit)
+}
