@@ -1,6 +1,7 @@
 // Divides each track into held poses, slides and repeating cycles.
 import ./picture { Point }
-import ./tracks { Exposure, Track }
+import ./poses { Pose }
+import ./tracks { Exposure, Track, is_unbroken, mentions, mentions_in }
 
 // Two places are only a jump.
 const shortest_slide = 3
@@ -26,17 +27,71 @@ spec fn repeats_looks(exposures: [Exposure], count: Int, period: Int) -> Bool {
     and every i in period..count { exposures[i].pose.look == exposures[i - period].pose.look }
 }
 
+// How many times the passages say that this frame has this pose.
+spec fn lines_with(passages: [Passage], frame: Int, pose: Pose) -> Int {
+  passages.sum(passage => mentions(passage.exposures, frame, pose))
+}
+
 // Returns the passages in the order that they begin.
 pub fn of(tracks: [Track]) -> List<Passage> {
-  tracks.flat_map(track => divide(track)).sorted_by(passage => passage.exposures[0].start)
+  claim every frame: Int {
+    every pose: Pose {
+      lines_with(result, frame, pose) == mentions_in(tracks, frame, pose)
+    }
+  }
+
+  claim if every track in tracks { is_unbroken(track) } {
+    every each in result { is_unbroken(each.exposures) }
+  }
+
+  claim every each in result { is_motion(each.motion, each.exposures, each.exposures.size) }
+
+  var passages = List<Passage>()
+  for done, track in tracks {
+    invariant every frame: Int {
+      every pose: Pose {
+        lines_with(passages, frame, pose) == mentions_in(tracks[..done], frame, pose)
+      }
+    }
+
+    invariant if every each in tracks { is_unbroken(each) } {
+      every each in passages { is_unbroken(each.exposures) }
+    }
+
+    invariant every each in passages { is_motion(each.motion, each.exposures, each.exposures.size) }
+
+    passages.append(divide(track))
+  }
+
+  passages.sorted_by(passage => passage.exposures[0].start)
 }
 
 fn divide(track: [Exposure]) -> List<Passage> {
   claim result.flat_map(passage => passage.exposures) == track
+  claim every frame: Int {
+    every pose: Pose {
+      lines_with(result, frame, pose) == mentions(track, frame, pose)
+    }
+  }
+
+  claim if is_unbroken(track) {
+    every each in result { is_unbroken(each.exposures) }
+  }
+
   claim every each in result { is_motion(each.motion, each.exposures, each.exposures.size) }
 
   var passages = List<Passage>(), done: Size = 0
   while done < track.size {
+    invariant done <= track.size and every frame: Int {
+      every pose: Pose {
+        lines_with(passages, frame, pose) == mentions(track[..done], frame, pose)
+      }
+    }
+
+    invariant if is_unbroken(track) {
+      every each in passages { is_unbroken(each.exposures) }
+    }
+
     (motion, count) = longest_motion(track[done..])
     passages.push(Passage { motion, exposures: track[done..done + count] })
     done += count

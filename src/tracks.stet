@@ -12,29 +12,129 @@ pub fn Exposure.end(self) -> Int { @start + @length }
 // Each exposure starts as the one before it ends, and has a different pose.
 pub type Track = List<Exposure>
 
+pub spec fn is_unbroken(exposures: [Exposure]) -> Bool {
+  every i in 1..exposures.size {
+    (last, next) = (exposures[i - 1], exposures[i])
+    next.start == last.start + last.length and next.pose != last.pose
+  }
+}
+
+// How many of the exposures say that this frame has this pose.
+pub spec fn mentions(exposures: [Exposure], frame: Int, pose: Pose) -> Int {
+  exposures.count(each => each.pose == pose and each.start <= frame < each.start + each.length)
+}
+
+// How many times the frame really has it.
+pub spec fn times_seen(frames: [List<Pose>], frame: Int, pose: Pose) -> Int {
+  if 0 <= frame < frames.size { frames[frame].count(each => each == pose) } else { 0 }
+}
+
+pub spec fn mentions_in(tracks: [Track], frame: Int, pose: Pose) -> Int {
+  tracks.sum(track => mentions(track, frame, pose))
+}
+
 // The reasons to think that a pose continues one in the frame before, from the strongest down.
 type Bond = nudged | redrawn | jumped | on_same_pegs
 
 // Returns the tracks in the order that they begin. The poses of a frame have to be distinct.
 pub fn follow(frames: [List<Pose>]) -> List<Track> {
-  var tracks = List<Track>(), previous_tracks = List<Int>()
+  claim every track in result { is_unbroken(track) }
+  claim every frame: Int {
+    every pose: Pose {
+      mentions_in(result, frame, pose) == times_seen(frames, frame, pose)
+    }
+  }
+
+  var tracks = List<Track>(), open = List<Int>()
   for frame, poses in frames {
-    sources = link(if frame == 0 { poses[..0] } else { frames[frame - 1][..] }, poses)
-    var current_tracks = List<Int>()
-    for index, pose in poses {
-      track = if sources[index] is some(source) { previous_tracks[source] } else { tracks.size }
-      if track == tracks.size { tracks.push([]) }
-      expose(edit tracks[track], pose, frame)
-      current_tracks.push(track)
+    invariant every track in tracks { is_unbroken(track) }
+    invariant every f: Int {
+      every pose: Pose {
+        mentions_in(tracks, f, pose) == if f < frame { times_seen(frames, f, pose) } else { 0 }
+      }
     }
 
-    previous_tracks = current_tracks
+    invariant are_open(tracks, open, frame)
+
+    sources = link(if frame == 0 { poses[..0] } else { frames[frame - 1][..] }, poses)
+    open = add_frame(edit tracks, frame, poses, sources, open)
   }
 
   tracks
 }
 
+// Whether these are different tracks, which all end just before the frame.
+spec fn are_open(tracks: [Track], numbers: [Int], frame: Int) -> Bool {
+  (every number in numbers { 0 <= number < tracks.size and ends_at(tracks[number], frame) })
+    and every j in 0..numbers.size {
+      every i in 0..j { numbers[i] != numbers[j] }
+    }
+}
+
+spec fn ends_at(track: [Exposure], frame: Int) -> Bool {
+  track.size > 0 and track[track.size - 1].start + track[track.size - 1].length == frame
+}
+
+spec fn has_no_repeats(sources: [Int?]) -> Bool {
+  every j in 0..sources.size {
+    every i in 0..j { sources[i] is none or sources[i] != sources[j] }
+  }
+}
+
+// Returns the track of each pose. `previous` has those of the frame before.
+fn add_frame(
+  edit tracks: List<Track>,
+  frame: Size,
+  poses: [Pose],
+  sources: [Int?],
+  previous: [Int],
+) -> List<Int> {
+  proved require are_open(tracks, previous, frame) and has_no_repeats(sources)
+  proved require every track in tracks { is_unbroken(track) }
+  claim are_open(tracks, result, frame + 1) and every track in tracks { is_unbroken(track) }
+  claim every f: Int {
+    every p: Pose {
+      mentions_in(tracks, f, p)
+        == mentions_in(old tracks, f, p)
+          + if f == frame { poses.count(each => each == p) } else { 0 }
+    }
+  }
+
+  var current = List<Int>()
+  for index, pose in poses {
+    invariant are_open(tracks, current, frame + 1) and every track in tracks { is_unbroken(track) }
+    invariant every f: Int {
+      every p: Pose {
+        mentions_in(tracks, f, p)
+          == mentions_in(old tracks, f, p)
+            + if f == frame { poses[..index].count(each => each == p) } else { 0 }
+      }
+    }
+
+    invariant every i in index..sources.size {
+      if sources[i] is some(source) and previous.get(source) is some(track) {
+        0 <= track < tracks.size and ends_at(tracks[track], frame)
+      }
+    }
+
+    track = if sources[index] is some(source) { previous[source] } else { tracks.size }
+    if track == tracks.size { tracks.push([]) }
+    expose(edit tracks[track], pose, frame)
+    current.push(track)
+  }
+
+  current
+}
+
 fn expose(edit track: Track, pose: Pose, frame: Size) {
+  proved require is_unbroken(track) and (track.is_empty() or ends_at(track, frame))
+  claim is_unbroken(track) and ends_at(track, frame + 1)
+  claim every f: Int {
+    every p: Pose {
+      mentions(track, f, p) == mentions(old track, f, p) + Int(f == frame and p == pose)
+    }
+  }
+
   if track.last() is some(last) and last.pose == pose {
     track[track.size - 1].length += 1
   } else {
@@ -44,12 +144,26 @@ fn expose(edit track: Track, pose: Pose, frame: Size) {
 
 // For each pose after, returns the one before that it continues. None is continued twice.
 fn link(before: [Pose], after: [Pose]) -> List<Int?> {
+  claim has_no_repeats(result)
+
   // Most poses are held, and those are paired off without comparing each with all the others.
   var unlinked = Map<Pose, Int>()
-  for source, pose in before { unlinked[pose] = source }
-  var sources = after.map(pose => unlinked.swap_remove(pose))
+  for source, pose in before {
+    invariant are_unlinked(unlinked, before, [])
+
+    unlinked[pose] = source
+  }
+
+  var sources: List<Int?> = List.filled(after.size, none)
+  for target, pose in after {
+    invariant has_no_repeats(sources) and are_unlinked(unlinked, before, sources)
+
+    sources[target] = unlinked.swap_remove(pose)
+  }
 
   for bond in Bond.all {
+    invariant has_no_repeats(sources) and are_unlinked(unlinked, before, sources)
+
     var pairs = List<(F64, Int, Int)>()
     for target, pose in after {
       if sources[target] is not none { continue }
@@ -60,11 +174,21 @@ fn link(before: [Pose], after: [Pose]) -> List<Int?> {
 
     pairs.sort_by(pair => pair)
     for (_, source, target) in pairs {
+      invariant has_no_repeats(sources) and are_unlinked(unlinked, before, sources)
+
       if sources[target] is none { sources[target] = unlinked.swap_remove(before[source]) }
     }
   }
 
   sources
+}
+
+spec fn are_unlinked(unlinked: Map<Pose, Int>, before: [Pose], sources: [Int?]) -> Bool {
+  every pose: Pose {
+    if unlinked.get(pose) is some(source) {
+      before.get(source) == pose and every each in sources { each != source }
+    }
+  }
 }
 
 // Returns none if the poses don't have this bond. Otherwise, less is closer.
