@@ -12,14 +12,59 @@ pub type Motion = hold | slide | cycle(period: Size)
 // One line of the timeline. It keeps its exposures, so naming the motion loses nothing.
 pub data Passage { motion: Motion, exposures: List<Exposure> } where exposures.size > 0
 
-// Whether the first `count` exposures deserve this name.
-spec fn is_motion(motion: Motion, exposures: [Exposure], count: Int) -> Bool {
+// Whether the first `count` exposures deserve this name. The one at `last` may have been cut short,
+// since it ends its track.
+spec fn is_motion(motion: Motion, exposures: [Exposure], count: Int, last: Int) -> Bool {
   count <= exposures.size and match motion {
     :hold => count == 1
-    :slide => count >= 3 and repeats_looks(exposures, count, 1)
-    :cycle(period) =>
-      period >= 2 and count >= 2 * period and repeats_looks(exposures, count, period)
+    :slide => count >= 3 and repeats_looks(exposures, count, 1) and is_slide(exposures, count, last)
+    :cycle(period) => period >= 2
+      and count >= 2 * period
+      and repeats_looks(exposures, count, period)
+      and repeats_timing(exposures, count, period, last)
+      and (repeats_places(exposures, count, period) or not has_one_look(exposures, period))
   }
+}
+
+spec fn Passage.is_as_named(self, may_be_cut_short: Bool) -> Bool {
+  is_motion(@motion, @exposures, @exposures.size, @exposures.size - Int(may_be_cut_short))
+}
+
+// It never turns back, and no exposure is more than a frame longer than another.
+spec fn is_slide(exposures: [Exposure], count: Int, last: Int) -> Bool {
+  count <= exposures.size
+    and (every i in 1..count {
+      moves_away(exposures[0].pose.at, exposures[i - 1].pose.at, exposures[i].pose.at)
+    })
+    and every i in 0..count {
+      every j in 0..count { j == last or exposures[i].length <= exposures[j].length + 1 }
+    }
+}
+
+// The step takes it at least as far from the start as one at a right angle would.
+spec fn moves_away(start: Point, from: Point, to: Point) -> Bool {
+  opaque
+  gap(start, to) >= gap(start, from) + gap(from, to)
+}
+
+// The square of the distance.
+spec fn gap(a: Point, b: Point) -> Int { (a.x - b.x) * (a.x - b.x) + (a.y - b.y) * (a.y - b.y) }
+
+spec fn has_one_look(exposures: [Exposure], count: Int) -> Bool {
+  count <= exposures.size
+    and every i in 0..count { exposures[i].pose.look == exposures[0].pose.look }
+}
+
+spec fn repeats_timing(exposures: [Exposure], count: Int, period: Int, last: Int) -> Bool {
+  0 <= period <= count <= exposures.size and every i in period..count {
+    (length, usual) = (exposures[i].length, exposures[i - period].length)
+    length == usual or (i == last and length < usual)
+  }
+}
+
+spec fn repeats_places(exposures: [Exposure], count: Int, period: Int) -> Bool {
+  0 <= period <= count <= exposures.size
+    and every i in period..count { exposures[i].pose.at == exposures[i - period].pose.at }
 }
 
 spec fn repeats_looks(exposures: [Exposure], count: Int, period: Int) -> Bool {
@@ -44,7 +89,7 @@ pub fn of(tracks: [Track]) -> List<Passage> {
     every each in result { is_unbroken(each.exposures) }
   }
 
-  claim every each in result { is_motion(each.motion, each.exposures, each.exposures.size) }
+  claim every each in result { each.is_as_named(true) }
 
   var passages = List<Passage>()
   for done, track in tracks {
@@ -58,7 +103,7 @@ pub fn of(tracks: [Track]) -> List<Passage> {
       every each in passages { is_unbroken(each.exposures) }
     }
 
-    invariant every each in passages { is_motion(each.motion, each.exposures, each.exposures.size) }
+    invariant every each in passages { each.is_as_named(true) }
 
     passages.append(divide(track))
   }
@@ -78,7 +123,7 @@ fn divide(track: [Exposure]) -> List<Passage> {
     every each in result { is_unbroken(each.exposures) }
   }
 
-  claim every each in result { is_motion(each.motion, each.exposures, each.exposures.size) }
+  claim every number, each in result { each.is_as_named(number == result.size - 1) }
 
   var passages = List<Passage>(), done: Size = 0
   while done < track.size {
@@ -90,6 +135,10 @@ fn divide(track: [Exposure]) -> List<Passage> {
 
     invariant if is_unbroken(track) {
       every each in passages { is_unbroken(each.exposures) }
+    }
+
+    invariant every number, each in passages {
+      each.is_as_named(number == passages.size - 1 and done == track.size)
     }
 
     (motion, count) = longest_motion(track[done..])
@@ -104,7 +153,7 @@ fn divide(track: [Exposure]) -> List<Passage> {
 // that cover as many, it's the one with the shortest round.
 fn longest_motion(rest: [Exposure]) -> (Motion, Size) {
   require rest.size > 0
-  claim is_motion(result.0, rest, result.1)
+  claim is_motion(result.0, rest, result.1, rest.size - 1)
 
   var motion = Motion.hold, count: Size = 1
   sliding = slide_size(rest)
@@ -125,11 +174,16 @@ fn longest_motion(rest: [Exposure]) -> (Motion, Size) {
 // moves a pixel every 2.5 frames, say, so its exposures may differ in length by a frame.
 fn slide_size(rest: [Exposure]) -> Size {
   require rest.size > 0
-  claim repeats_looks(rest, result, 1)
+  claim repeats_looks(rest, result, 1) and is_slide(rest, result, rest.size - 1)
 
   first = rest[0]
   var shortest = first.length, longest = first.length
   for i in 1..rest.size {
+    invariant is_slide(rest, i, rest.size - 1) and longest <= shortest + 1
+    invariant every j in 0..i {
+      rest[j].length <= longest and (j == rest.size - 1 or shortest <= rest[j].length)
+    }
+
     (last, next) = (rest[i - 1].pose, rest[i].pose)
     if next.look != last.look or turns_back(first.pose.at, last.at, next.at) { return i }
     if not is_cut_short(rest, i, shortest) {
@@ -142,6 +196,8 @@ fn slide_size(rest: [Exposure]) -> Size {
 }
 
 fn turns_back(start: Point, last: Point, next: Point) -> Bool {
+  claim result == not moves_away(start, last, next)
+
   (so_far, step) = (last.minus(start), next.minus(last))
   so_far.x * step.x + so_far.y * step.y < 0
 }
@@ -149,7 +205,8 @@ fn turns_back(start: Point, last: Point, next: Point) -> Bool {
 // Counts the first round, and the exposures after it that repeat those of the round before.
 fn cycle_size(rest: [Exposure], period: Size, in_place: Bool) -> Size {
   require period <= rest.size
-  claim repeats_looks(rest, result, period)
+  claim repeats_looks(rest, result, period) and repeats_timing(rest, result, period, rest.size - 1)
+  claim if in_place { repeats_places(rest, result, period) }
 
   for i in period..rest.size {
     (earlier, next) = (rest[i - period], rest[i])
