@@ -1,7 +1,8 @@
 // Reads pictures from files, one after another, into the same memory.
 import io
 import ./pgm { Header }
-import ./raster { Raster, padding }
+import ./raster { Raster, byte_at, padding }
+import ./picture
 
 // A longer header is still read, but by the slower way.
 const usual_header_size = 256
@@ -15,6 +16,8 @@ pub fn Reader.new() -> Reader { Reader { picture: Raster.filled(0, 0, 0, false) 
 
 // Replaces the picture, and returns true if it's known to be the same as the one before.
 pub fn Reader.read(edit self, path: Path) -> Bool {
+  claim if succeeds and result { old @has_picture and @picture == old @picture }
+
   had_picture = replace(edit @has_picture, false)
   file = io.open(path)
 
@@ -40,6 +43,16 @@ fn Reader.read_bytes(edit self, file: io.File, had_picture: Bool) -> Bool? {
 }
 
 fn Reader.read_pixels(edit self, file: io.File, header: Header, had_picture: Bool) -> Bool? {
+  claim never uses files except [files.read]
+  claim if succeeds and result == true { had_picture and @picture == old @picture }
+  claim every contents: List<u8> {
+    if succeeds and result is not none and io.holds(file.name, contents) {
+      is_picture_in(contents, header, @picture)
+    }
+  } by {
+    bytes_are_pixels(contents, header, @picture)
+  }
+
   var is_repeat = had_picture
   if header.width != @picture.width or header.height != @picture.height or @picture.is_wide() {
     @picture = Raster.filled(0, 0, 0, false)  // The old one is freed before the new one is made.
@@ -48,7 +61,13 @@ fn Reader.read_pixels(edit self, file: io.File, header: Header, had_picture: Boo
   }
 
   area = header.width * header.height
-  for at in 0..area by chunk_size {
+  var at = 0
+  while at < area {
+    invariant 0 <= at <= area and if is_repeat { had_picture and @picture == old @picture }
+    invariant every contents: List<u8> {
+      if io.holds(file.name, contents) { has_bytes(contents, header, @picture.low, at) }
+    }
+
     size = min(chunk_size, area - at)
     edit pixels = @picture.low[padding + at..padding + at + size]
     if is_repeat {
@@ -61,13 +80,43 @@ fn Reader.read_pixels(edit self, file: io.File, header: Header, had_picture: Boo
     }
 
     if header.maximum < 255 and largest(pixels) > header.maximum { return none }
+    at += size
   }
 
   is_repeat
 }
 
+// Whether each pixel is its byte after the header, and none is over the header's largest.
+spec fn is_picture_in(contents: [u8], header: Header, picture: Raster) -> Bool {
+  opaque
+  picture.width == header.width
+    and picture.height == header.height
+    and every y in 0..header.height {
+      every x in 0..header.width {
+        contents.get(header.size + y * header.width + x) is some(byte)
+          and byte <= header.maximum
+          and picture.pixel(x, y) == picture.Color(byte)
+      }
+    }
+}
+
+spec fn has_bytes(contents: [u8], header: Header, plane: [u8], count: Int) -> Bool {
+  every i in 0..count {
+    contents.get(header.size + i) == byte_at(plane, padding + i)
+      and byte_at(plane, padding + i) <= header.maximum
+  }
+}
+
+proof fn bytes_are_pixels(contents: [u8], header: Header, picture: Raster) {
+  require picture.width == header.width, picture.height == header.height, not picture.is_wide()
+  require has_bytes(contents, header, picture.low, header.width * header.height)
+  claim is_picture_in(contents, header, picture)
+}
+
 simd fn largest(bytes: [u8]) -> u8 {
-  var result: u8 = 0
-  for byte in bytes { result = max(result, byte) }
-  result
+  claim every byte in bytes { byte <= result }
+
+  var most: u8 = 0
+  for byte in bytes { most = max(most, byte) }
+  most
 }

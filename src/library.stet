@@ -2,7 +2,7 @@
 part proofs/library
 
 import cores
-import ./drawing { Drawing }
+import ./drawing { Drawing, matching_pixels }
 import ./landmarks { PatchCount, Survey, is_usable }
 import ./patch_table { Hit, PatchTable }
 import ./picture { Color, Picture, Point, origin }
@@ -191,5 +191,13 @@ fn places_in(order: [Int]) -> List<Int> {
 
 // Returns where a drawing's whole cel begins, if its art begins at `at`.
 pub fn Library.cel_corner(self, drawing: Size, at: Point) -> Point {
+  require drawing < @drawings.size
+  spec each = @drawings[drawing]
+
+  // This is the place that's printed, and it's where the pixels were counted.
+  claim every frame: Raster {
+    each.shown(frame, at) == matching_pixels(each.original(), each.clear, frame, result.x, result.y)
+  }
+
   at.minus(@drawings[drawing].margin)
 }

@@ -18,6 +18,17 @@ const line_end = ascii_set("\r\n")
 // `size` is how many bytes it takes, which is where a binary file's pixels begin.
 pub data Header { is_binary: Bool, width: Side, height: Side, maximum: Color, size: Size }
 
+// Whether a binary file has just these samples after its header.
+spec fn Header.has_samples(self, file: [u8], samples: [Color]) -> Bool {
+  if @maximum < 256 {
+    file.size == @size + samples.size and every i, sample in samples { sample == file[@size + i] }
+  } else {
+    file.size == @size + 2 * samples.size and every i, sample in samples {
+      sample == 256 * file[@size + 2 * i] + file[@size + 2 * i + 1]
+    }
+  }
+}
+
 fn read_header(file: [u8]) -> Header {
   var cursor = Cursor { rest: file }
   magic = cursor.word()
@@ -40,6 +51,13 @@ pub fn header_of_bytes(start: [u8], file_size: Int) -> Header? {
 }
 
 pub fn decode(file: [u8]) -> Picture {
+  claim if succeeds and read_header(file) returns header {
+    result.width == header.width
+      and result.height == header.height
+      and (every pixel in result.pixels { pixel <= header.maximum })
+      and (not header.is_binary or header.has_samples(file, result.pixels))
+  }
+
   Header { is_binary, width, height, maximum, size } = read_header(file)
   var cursor = Cursor { rest: file[size..] }
   pixels = if is_binary {
@@ -111,7 +129,9 @@ simd fn binary_pixels(bytes: [u8], count: Int, maximum: Color) -> List<Color> {
 }
 
 simd fn largest(pixels: [Color]) -> Color {
-  var result: Color = 0
-  for pixel in pixels { result = max(result, pixel) }
-  result
+  claim every pixel in pixels { pixel <= result }
+
+  var most: Color = 0
+  for pixel in pixels { most = max(most, pixel) }
+  most
 }

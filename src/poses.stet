@@ -15,6 +15,15 @@ pub type Look = List<Choice>
 pub data Pose { look: Look, at: Point, bounds: Bounds }
 
 pub fn Pose.of(library: Library, sighting: Sighting) -> Pose {
+  claim result.look.size == sighting.possibilities.size
+  claim every i, each in sighting.possibilities {
+    result.look.get(i) is some(choice)
+      and choice.drawing == each.drawing
+      and library.drawings.get(each.drawing) is some(drawing)
+      and result.at.x + choice.offset.x == each.at.x - drawing.margin.x
+      and result.at.y + choice.offset.y == each.at.y - drawing.margin.y
+  }
+
   first = sighting.first()
   at = library.cel_corner(first.drawing, first.at)
   look = sighting.possibilities.map(each => {
