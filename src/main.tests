@@ -1,6 +1,9 @@
 // These tests run the real main on a simulated machine.
+import random
 import server/scenarios { CommandResult, run_command, write_file }
-import ./sketches { sketch }
+import ./picture { Picture, Point }
+import ./plain { Settings }
+import ./sketches { blank, color_at, crowded_scene, paint, point, sketch, widened, with_clear }
 
 fn pgm_of(text: Str) -> Text {
   picture = sketch(text)
@@ -149,6 +152,94 @@ test "a repeated frame still has to agree with its own header" with scenarios {
     write_file("held/30.pgm", "P5")
     reason = "a pixel isn't a number from 0 to the header's largest"
     expect run_command("cels held") == refusal("held/1.pgm: {reason}")
+  })
+}
+
+// Writes it as a plain or a binary file, whose header may allow for more colors than it has.
+fn write_in_any_form(edit rng: random.Rng, name: Str, picture: Picture) {
+  largest = max(picture.pixels.max() else 0, [Color(1), 255, 256][rng.below(3)])
+  header = "{picture.width} {picture.height} {largest}\n"
+  if rng.below(4) == 0 {
+    write_file(name, "P2 {header}{picture.pixels.map(color => "{color}").join(" ")}")
+    return
+  }
+
+  var bytes = concat(["P5 ", header])
+  for color in picture.pixels {
+    if largest > 255 { bytes.put_be16(color) } else { bytes.push(u8(color)) }
+  }
+
+  write_file(name, bytes)
+}
+
+// Returns a frame's rows of the sheet. The plain search says what's where, and the pixels are
+// counted again from the whole cel.
+fn plain_rows(cels: [Picture], frame: Picture, number: Int, settings: Settings) -> List<Text> {
+  found = plain.locate(cels, frame, settings)
+  if found.is_empty() { return ["{number}|{number}.pgm|||||||nothing"] }
+  var rows = List<Text>()
+  for sighting, possibilities in found {
+    verdict = if possibilities.size == 1 { "found" } else { "possible" }
+    for each in possibilities {
+      cel = cels[each.drawing]
+      painted = plain.corners(cel, 1).filter(at => color_at(cel, at.x, at.y) != settings.clear)
+      Point { x, y } = each.at.minus(point(painted.map(at => at.x).sorted()[0], painted[0].y))
+      visible =
+        painted.count(at => color_at(cel, at.x, at.y) == color_at(frame, x + at.x, y + at.y))
+      place = "{number}|{number}.pgm|{sighting + 1}|{each.drawing}|{x}|{y}"
+      rows.push("{place}|{visible}|{painted.size}|{verdict}")
+    }
+  }
+
+  rows
+}
+
+// Returns cels with clear margins, and frames of which some are held, and some have colors
+// over 255.
+fn any_cut(edit rng: random.Rng, clear: Color) -> (List<Picture>, List<Picture>) {
+  (arts, first) = crowded_scene(u64(rng.below(1 << 40)))
+  var cels = arts.map(art => {
+    var cel = blank(art.width + 3, art.height + 3)
+    paint(edit cel, art, point(rng.below(4), rng.below(4)))
+    cel
+  })
+
+  cels[1] = widened(cels[1])
+  var frames = List<Picture>(), frame = copy first
+  for _ in 0..24 {
+    if rng.below(4) == 0 { frame = copy first }
+    if rng.below(2) == 0 {
+      paint(edit frame, cels[rng.below(cels.size)], point(rng.below(14) - 4, rng.below(9) - 4))
+    }
+
+    frames.push(with_clear(frame, clear))
+  }
+
+  (cels.map(cel => with_clear(cel, clear)), frames)
+}
+
+test "the sheet of any cut is the plain version's, with the files' own counts" (seed: u64)
+    with scenarios {
+  set_time_limit(120s)
+  var rng = random.new(seed)
+  (clear, count, share) =
+    ([Color(0), 1, 3, 255, 256][rng.below(5)], 1 + rng.below(6), 20 + rng.below(70))
+  (cels, frames) = any_cut(edit rng, clear)
+  var expected = List<Text>()
+  for index, frame in frames {
+    expected.append(plain_rows(cels, frame, index + 1, Settings { clear, size: 2, count, share }))
+  }
+
+  with_cut(() => {
+    for number, cel in cels { write_in_any_form(edit rng, "any_cels/{number}.pgm", cel) }
+    for index, frame in frames {
+      write_in_any_form(edit rng, "any_cut/{index + 1}.pgm", frame)
+    }
+
+    options = "--patch-size 2 --patches {count} --visible {share} --clear {clear}"
+    result = run_command("any_cels any_cut --sheet {options}")
+    expect result.exit_code == u8(cels.any(cel => plain.patches(cel, clear, 2).is_empty()))
+    expect result.stdout.lines()[1..].map(line => line.replace("\t", "|")) == expected
   })
 }
 
