@@ -104,6 +104,9 @@ pub type Candidates {
   slots: List<u32>,  // A hash table of the candidates' numbers.
 }
   claim @maps.frame == @frame
+  claim every number, each in @all {
+    @families.get(each.family) is some(family) and family.members.has(number)
+  }
   // No candidate's bound is below its true count, and one that's exact is that count.
   claim every each in @all { each.is_true(@library.drawings, @frame) }
   claim every family in @families { family.is_true(@library.drawings, @frame) }

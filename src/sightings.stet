@@ -152,6 +152,9 @@ type Ticket { most: Size, family: Size, counted: Size? = none }
 fn Contest.judge(edit self) {
   claim @is_still(old self)
 
+  // No candidate is forgotten: each is either considered, or refused by its count.
+  claim every number in 0..@candidates.all.size { @is_out.get(number) == true }
+
   for winner in take @winners.take_all() { @shown[winner.candidate] = take winner.shown }
   @is_free = List.filled(@candidates.hits.size, true)
   @is_out = List.filled(@candidates.all.size, false)
@@ -162,6 +165,10 @@ fn Contest.judge(edit self) {
   var queue = Heap.of(tickets, (a, b) => @is_before(a, b))
   while queue.pop((a, b) => @is_before(a, b)) is some(first) {
     invariant @is_still(old self) and every ticket in queue.items() { (old self).is_fair(ticket) }
+
+    invariant every family in 0..@candidates.families.size {
+      @is_done_with(family) or any ticket in queue.items() { ticket.family == family }
+    }
 
     if first.counted is some(best) {
       @is_out[best] = true
@@ -190,6 +197,8 @@ spec fn Contest.only_refuses_losers(self, before: Contest) -> Bool {
 fn Contest.ticket_for(edit self, family: Size, rival_most: Int) -> Ticket? {
   claim @is_still(old self) and if result is some(ticket) { (old self).is_fair(ticket) }
   claim @only_refuses_losers(old self)
+  claim @goes_on_from(old self) and (result is not none or @is_done_with(family))
+  claim if result is some(ticket) { ticket.family == family }
 
   drawing = @library.drawings[@candidates.families[family].drawing]
   needed = drawing.needed(@share)
@@ -198,6 +207,12 @@ fn Contest.ticket_for(edit self, family: Size, rival_most: Int) -> Ticket? {
     invariant @is_still(old self) and @candidates.families == old @candidates.families
     invariant if best is some(ticket) { (old self).is_fair(ticket) }
     invariant @only_refuses_losers(old self)
+    invariant @goes_on_from(old self)
+    invariant if best is some(ticket) {
+      ticket.family == family
+    } else {
+      every each in @candidates.families[family].members[..index] { @is_out.get(each) == true }
+    }
 
     member = @candidates.families[family].members[index]
     if @is_out[member] { continue }
@@ -244,6 +259,7 @@ fn listing_order(placement: Placement) -> (Int, Int, Int) {
 // Judges the best candidate that's left.
 fn Contest.consider(edit self, candidate: Size) {
   proved require @candidates.meets(candidate, @share)
+  claim @goes_on_from(old self)
   claim @is_still(old self)
 
   placement = @candidates.all[candidate].placement()

@@ -21,6 +21,19 @@ spec fn Contest.is_still(self, before: Contest) -> Bool {
   @share == before.share and @candidates.are_still(before.candidates)
 }
 
+// The families are the same, and no candidate has come back into the running.
+spec fn Contest.goes_on_from(self, before: Contest) -> Bool {
+  @candidates.families == before.candidates.families
+    and @is_out.size == before.is_out.size
+    and every number, was_out in before.is_out { @is_out[number] or not was_out }
+}
+
+spec fn Contest.is_done_with(self, family: Int) -> Bool {
+  opaque
+  @candidates.families.get(family) is some(known)
+    and every member in known.members { @is_out.get(member) == true }
+}
+
 spec fn Contest.is_fair(self, ticket: Ticket) -> Bool {
   ticket.counted is not some(number) or @candidates.meets(number, @share)
 }
