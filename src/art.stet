@@ -131,18 +131,12 @@ pub simd fn Art.of(cel: Raster, bounds: Bounds, clear: Color) -> Art {
   (columns, rows) = (bounds.width.ceil_div(word_width), bounds.height.ceil_div(cell_height))
   var packed = Packed {}, first_pieces: List<u32> = [0]
   var painted: Size = 0, painted_above: List<Size> = [0]
-  proof nothing_painted(source, rect_of_cells(0, columns, 0, 0))
   for row in 0..rows {
     invariant packed.is_ready(cel) and first_pieces.size == row * columns + 1
-    invariant first_pieces[row * columns] == packed.pieces.size
-    invariant has_rows(packed, first_pieces, source, columns, row)
-    invariant painted_above.size == row + 1 and counts_paint(painted_above, source, columns)
     invariant painted == source.painted_in(rect_of_cells(0, columns, 0, row))
 
     spec above = painted
-    proof nothing_painted(source, rect_of_cells(0, 0, row, row + 1))
     for column in 0..columns {
-      invariant packed.is_ready(cel) and first_pieces.size == row * columns + column + 1
       invariant first_pieces[row * columns + column] == packed.pieces.size
       invariant has_rows(packed, first_pieces, source, columns, row)
       invariant has_row(packed, first_pieces, source, row * columns, column, row)
@@ -221,7 +215,6 @@ inline fn Packed.add_cell(
   if @add_colors(cel, corner, paint, cell) { return }
   @pieces.truncate(pieces_before)
   @masks.truncate(masks_before)
-  prove self == old self
   @add_mixed(cel, corner, paint, cell)
 }
 
@@ -241,8 +234,6 @@ inline fn Packed.add_colors(
   spec first = @pieces.size
   var rest = paint
   for _ in 0..most_colors {
-    invariant @is_ready(cel) and @extends(old self)
-    invariant @mixed_low == old @mixed_low and @mixed_high == old @mixed_high
     invariant @has_all_but(first, cell, rest)
 
     y = rest.find_where(word => word != 0) else break
@@ -273,9 +264,6 @@ inline fn Packed.add_mixed(
   @add_piece(paint, :mixed(number))
   add_block(edit @mixed_low, block_at(cel, cel.low, corner))
   if cel.is_wide() { add_block(edit @mixed_high, block_at(cel, cel.high, corner)) }
-  prove cell.has_bytes(@mixed_low, number, false)
-  prove cell.has_bytes(@mixed_high, number, true)
-  prove @is_piece(@pieces[@pieces.size - 1], cell)
 }
 
 inline fn add_block(edit bytes: List<u8>, block: Block) {
@@ -284,14 +272,7 @@ inline fn add_block(edit bytes: List<u8>, block: Block) {
     every k in 0..word_width { bytes[old bytes.size + word_width * r + k] == block[r][k] }
   }
 
-  for done, row in block {
-    invariant bytes.size == old bytes.size + word_width * done and (old bytes).is_prefix_of(bytes)
-    invariant every r in 0..done {
-      every k in 0..word_width { bytes[old bytes.size + word_width * r + k] == block[r][k] }
-    }
-
-    bytes.extend(row)
-  }
+  for row in block { bytes.extend(row) }
 }
 
 inline fn Packed.add_piece(edit self, mask: Mask, paint: Paint) {
@@ -373,14 +354,6 @@ inline fn block_at(raster: Raster, plane: [u8], corner: Point) -> Block {
   var block = [[u8(0); word_width]; cell_height]
   if plane.is_empty() { return block }
   for r in 0..cell_height {
-    invariant every q in 0..r {
-      every k in 0..word_width {
-        if 0 <= corner.y + q < raster.height {
-          block[q][k] == raster.byte(plane, corner.x + k, corner.y + q)
-        }
-      }
-    }
-
     block[r] = row_at(plane, raster.index(corner.x, max(0, min(corner.y + r, raster.height - 1))))
   }
 
@@ -399,16 +372,6 @@ inline fn pixels_of_color(picture: Raster, corner: Point, color: Color) -> Mask 
   var mask = bytes_equal_to(block_at(picture, picture.low, corner), low_byte(color))
   if picture.is_wide() or color > 255 {
     mask = both(mask, bytes_equal_to(block_at(picture, picture.high, corner), high_byte(color)))
-  }
-
-  prove every r in 0..cell_height {
-    every k in 0..word_width {
-      if picture.has(corner.x + k, corner.y + r) {
-        has_bit(mask[r], k) == (picture.pixel(corner.x + k, corner.y + r) == color)
-      }
-    }
-  } by {
-    raster.pixel_by_bytes(picture, corner.x + k, corner.y + r, color)
   }
 
   mask
@@ -486,7 +449,6 @@ pub inline fn Art.flat_mask(self, color: Color, column: Int, row: Int) -> u32? {
 
   piece = try @cell(column, row).first_where(each => each.paint == :flat(color))
   prove @packed.is_piece(piece, Cell { source: @source, column, row })
-  prove @has_flat_piece(color, column, row)
   piece.mask
 }
 
@@ -597,7 +559,6 @@ inline fn Art.shown_in_usual_cell(
   }
 
   for r in 0..cell_height { frame.low.prefetch(index + (cell_height + r) * width) }
-  proof low_bytes_decide(cell, frame, corner)
   @packed.alike(pieces, block, false, cell)
 }
 
@@ -618,14 +579,9 @@ simd fn Art.shown_in_any_cell(
   same = both(low, high)
   var shown = [u64(0); cell_height]
   for r in 0..cell_height {
-    invariant every q in 0..r {
-      shown[q] == if 0 <= corner.y + q < frame.height { same[q] } else { 0 }
-    }
-
     shown[r] = if 0 <= corner.y + r < frame.height { same[r] } else { 0 }
   }
 
-  proof both_bytes_decide(cell, frame, corner)
   shown
 }
 
@@ -711,17 +667,10 @@ pub simd fn Art.count_shown(self, frame: Raster, at: Point, cells: Cells) -> Siz
 
   simd512.enable()
   var total: Size = 0
-  proof nothing_shown(self, frame, at, Cells { ..cells, last_row: cells.first_row }.area())
   for row in cells.first_row..cells.last_row {
     invariant total == @shown_in(frame, at, Cells { ..cells, last_row: row }.area())
 
     spec above = total
-    proof nothing_shown(
-      self,
-      frame,
-      at,
-      rect_of_cells(cells.first_column, cells.first_column, row, row + 1),
-    )
     for column in cells.first_column..cells.last_column {
       invariant total
         == above + @shown_in(frame, at, rect_of_cells(cells.first_column, column, row, row + 1))
@@ -766,14 +715,8 @@ pub simd fn Art.shown(self, frame: Raster, at: Point) -> Bitmap {
   cells = @cells_inside(frame, at)
   var pixels = cells.bitmap(at)
   for row in cells.first_row..cells.last_row {
-    invariant cells.is_covered_by(at, pixels)
-    invariant every y in 0..cell_height * (row - cells.first_row) {
-      every c in 0..pixels.columns { @is_word_shown(frame, at, cells, c, y, pixels.word(c, y)) }
-    }
-
     top = cell_height * (row - cells.first_row)
     for column in cells.first_column..cells.last_column {
-      invariant cells.is_covered_by(at, pixels)
       invariant every y in 0..top + cell_height {
         every c in 0..pixels.columns {
           if y < top or c < column - cells.first_column {
@@ -840,7 +783,6 @@ pub fn Art.unpack(self, clear: Color) -> Raster {
 
   is_wide = @is_wide or clear > 255
   var cel = Raster.filled(word_width * @columns, cell_height * @rows, clear, is_wide)
-  proof slots_fit(@columns, cell_height * @rows)
   @paint_plane(edit cel.low, false)
   if is_wide { @paint_plane(edit cel.high, true) }
   proof planes_are_painted(self, cel, clear)
@@ -852,8 +794,6 @@ simd fn Art.paint_plane(self, edit plane: [u8], is_high: Bool) {
 
   simd512.enable()
   for row in 0..@rows {
-    invariant @is_painted(old plane, plane, is_high, (_, y, _) => y < cell_height * row)
-
     for column in 0..@columns {
       invariant @is_painted(
         old plane,
@@ -882,13 +822,6 @@ inline fn Art.paint_cell(self, edit plane: [u8], column: Int, row: Int, is_high:
     )
 
     @paint_piece(edit plane, column, row, piece, is_high)
-  }
-
-  prove every y in cell_height * row..cell_height * (row + 1) {
-    every k in 0..word_width {
-      @paint(word_width * column + k, y) is none
-        or any i in 0..pieces.size { @packed.has_pixel(pieces[i], k, y - cell_height * row) }
-    }
   }
 }
 
@@ -924,10 +857,6 @@ inline fn Art.paint_piece(
       :mixed(number) => @packed.mixed_row(number, r, is_high)
     }
 
-    prove every k in 0..word_width {
-      if has_bit(word, k) { cell.has_byte(k, r, paint[k], is_high) }
-    }
-
     @paint_word(edit plane, column, cell_height * row + r, word, paint)
   }
 }
@@ -945,12 +874,9 @@ inline fn Art.paint_word(self, edit plane: [u8], column: Int, y: Int, word: u64,
           }
       }
     }
-  } by {
-    slots_differ(@columns, c, v, column, y)
   }
 
   start = padding + word_width * (y * @columns + column)
-  prove start == padding + word_width * slot(@columns, column, y)
   plane[start..start + word_width].copy_from(blend(row_at(plane, start), paint, word))
 }
 

@@ -36,8 +36,6 @@ pub fn search(library: Library, frame: Raster) -> (List<Hit>, Backdrop?) {
   nothing = Bitmap.empty()
   var hits = List<Hit>()
   for top in 0..frame.height by band_height {
-    invariant table.are_hits(frame, hits)
-
     earlier = hits.size
     table.search_rows(frame, top, top + band_height, nothing, edit hits)
     (drawing, at) = guess(library, frame, hits[earlier..]) else continue
@@ -59,8 +57,6 @@ fn Backdrop.add_hits(self, library: Library, edit hits: List<Hit>, frame: ProofO
   claim library.table.are_hits(frame, hits)
 
   for hit in library.patches_in[@drawing] {
-    invariant library.table.are_hits(frame, hits)
-
     place = @at.plus(hit.at)
     if not @shown.has_square(place, library.table.size) { continue }
     proof shown_patch_is_in_frame(

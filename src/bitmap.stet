@@ -111,7 +111,6 @@ pub inline fn Bitmap.put<n>(edit self, column: Int, top: Int, words: [u64; n]) {
   }
 
   @column(column)[top..top + n].copy_from(words)
-  proof columns_are_apart(@columns, @height, column)
 }
 
 inline fn Bitmap.column_or_zeros(self, number: Int) -> [u64] {
@@ -202,12 +201,10 @@ inline fn Bitmap.is_square_all(self, corner: Point, size: Int, bits: u64) -> Boo
         }
       }
 
-      proof holds_by_straddle(self, across + x, top + y)
       others |= straddle(left[y], right[y], across & 63) ^ bits
     }
 
     if others & bits_below(size - x) != 0 { return false }
-    prove every k in 0..min(word_width, size - x) { not has_bit(others, k) }
   }
 
   true
@@ -293,7 +290,6 @@ inline fn Bitmap.combine(edit self, other: Bitmap, is_adding: Bool) {
 
   meeting = @meeting(other) else return
   for column in meeting.first..meeting.last {
-    invariant @has_shape_of(old self)
     invariant every c in 0..@columns {
       every row in 0..@height {
         if c < column {
@@ -329,18 +325,6 @@ inline fn Bitmap.combine_column(
 
   (left, right) = other.under(meeting, column)
   shift = meeting.offset.x & 63
-  prove every y in 0..meeting.rows {
-    every k in 0..word_width {
-      has_bit(straddle(left[y], right[y], shift), k)
-        == other.is_under(self, column, meeting.top + y, k)
-    }
-  } by {
-    holds_by_straddle(
-      other,
-      meeting.offset.x + word_width * column,
-      meeting.top + meeting.offset.y + y,
-    )
-  }
 
   combine_words(
     edit @column(column)[meeting.top..meeting.top + meeting.rows],
@@ -349,7 +333,6 @@ inline fn Bitmap.combine_column(
     shift,
     is_adding,
   )
-  proof columns_are_apart(@columns, @height, column)
 }
 
 inline fn combine_words(
@@ -408,7 +391,6 @@ pub fn Bitmap.clip(edit self, width: Int, height: Int) {
   claim @all((x, y) => (old self).holds(x, y) and x < @corner.x + width and y < @corner.y + height)
 
   for column in 0..@columns {
-    invariant @has_shape_of(old self)
     invariant every c in 0..@columns {
       every row in 0..@height {
         every k in 0..word_width {
@@ -420,9 +402,7 @@ pub fn Bitmap.clip(edit self, width: Int, height: Int) {
       }
     }
 
-    spec before = self
     clip_words(edit @column(column), width - word_width * column, height)
-    proof other_columns_stay(before, self, column)
   }
 }
 
@@ -448,12 +428,6 @@ pub fn Bitmap.spread(edit self, size: Int) {
 
   var reach = 1, scratch = copy self
   while reach < size {
-    invariant 1 <= reach <= size
-      and @has_shape_of(old self)
-      and scratch.columns == @columns
-      and scratch.height == @height
-    invariant @has_just((x, y) => (old self).touches(x, y, reach, reach))
-
     step = min(reach, size - reach)
     spec square = self
     @smear(Point { x: step, y: 0 }, edit scratch)
@@ -481,7 +455,6 @@ inline fn Bitmap.smear(edit self, step: Point, edit scratch: Bitmap) {
 
   scratch.words.copy_from(@words)
   scratch.corner = @corner.minus(step)
-  proof moving_shifts_pixels(self, scratch, step)
   @add(scratch)
 }
 

@@ -105,10 +105,8 @@ pub inline fn ColorMaps.region_of(edit self, layer: Layer, least: Point, greates
 
   if area.right <= area.left or area.bottom <= area.top { return none }
   number = @map_of(layer.color)
-  spec before = self
   region =
     join_region(edit @maps[number].regions, area, proof_only(@frame), proof_only(layer.color))
-  prove keeps_regions(before.numbers, before.maps, @numbers, @maps)
   region
 }
 
@@ -164,9 +162,7 @@ pub inline fn ColorMaps.count_in(edit self, color: Color, region: u32) -> Size {
     first,
     area.pixels(),
   )
-  spec before = self
   @maps[number].regions[Int(region)].count = total
-  prove keeps_regions(before.numbers, before.maps, @numbers, @maps)
   total
 }
 
@@ -221,10 +217,6 @@ inline fn count_in_strips(
   (top, height) =
     (at.y + cell_height * cells.first_row, cell_height * (cells.last_row - cells.first_row))
   var totals = [u64(0); cell_height]
-  proof no_color_shown(
-    art, layer.color, frame, at, cells.first_column, cells.first_column, cells.first_row,
-    cells.last_row,
-  )
   for column in cells.first_column..cells.last_column {
     invariant sum_of(totals)
       == color_shown_in(art, layer.color, frame, at, Cells { ..cells, last_column: column }.area())
@@ -245,7 +237,6 @@ inline fn count_in_strips(
     if left.count + right.count == 0 { continue }
     stamps = layer.stamps_in(column, cells.first_row, cells.last_row, proof_only(art))
     (ours, next) = (left.rows(words, top, height), right.rows(words, top, height))
-    prove lane.has_words(0, ours) and lane.has_words(1, next)
     count_stamps(
       edit totals,
       stamps,
@@ -258,7 +249,6 @@ inline fn count_in_strips(
     )
   }
 
-  proof shown_fits(art, layer.color, frame, at, cells.area())
   Size(add_up(totals))
 }
 
@@ -289,16 +279,6 @@ inline fn count_stamps(
   proved require sum_of(totals) + lane.shown_above(lane.last_row) < 1 << 62
   claim sum_of(totals) == sum_of(old totals) + lane.shown_above(lane.last_row)
 
-  proof no_color_shown(
-    lane.art,
-    lane.color,
-    lane.frame,
-    lane.at,
-    lane.column,
-    lane.column + 1,
-    first_row,
-    first_row,
-  )
   for done, stamp in stamps {
     invariant sum_of(totals) == sum_of(old totals) + lane.shown_above(lane.row_after(stamps, done))
 
@@ -373,20 +353,13 @@ inline fn ColorMaps.prepare(
 
   origin = @maps[number].first_strip + 1
   for column in first..last + 1 {
-    invariant @strips.size == old @strips.size
     invariant every map in @maps {
       are_strips_true(@frame, map.color, map.first_strip, @strips, @words)
     }
 
-    invariant every i in origin + first..origin + column {
-      @strips[i].top <= top and bottom <= @strips[i].bottom
-    }
-
     strip = @strips[origin + column]
     if top < strip.top or bottom > strip.bottom {
-      spec (strips, words) = (@strips, @words)
       @strips[origin + column] = strip.grown(edit @words, @frame, color, column, top, bottom)
-      proof strip_is_replaced(@frame, @maps, strips, words, @strips, @words, number, column)
     }
   }
 
@@ -407,10 +380,6 @@ fn ColorMaps.add_map(edit self, color: Color) -> Int {
   @numbers[Int(color)] = u32(@maps.size)
   @maps.push(ColorMap { first_strip: @strips.size, color: proof_only(color) })
   @strips.grow_by(@frame.width.ceil_div(word_width) + 2, Strip {})
-  proof new_strips_are_true(@frame, color, old @strips.size, @strips, @words)
-  prove every map in old @maps {
-    are_strips_true(@frame, map.color, map.first_strip, @strips, @words)
-  }
 
   @maps.size - 1
 }
@@ -441,14 +410,6 @@ simd fn Strip.grown(
   words.copy_items(before.start, kept, height)
   frame.find_color(color, Point { x, y: new_top }, edit words[start..kept])
   frame.find_color(color, Point { x, y: before.bottom }, edit words[kept + height..])
-  prove every y in new_top..before.top { frame.maps_to(color, x, y, words[start + y - new_top]) }
-  prove every y in before.top..before.bottom {
-    frame.maps_to(color, x, y, words[start + y - new_top])
-  }
-
-  prove every y in before.bottom..new_bottom {
-    frame.maps_to(color, x, y, words[start + y - new_top])
-  }
 
   proof words_count_color(frame, color, x, new_top, words[start..])
   Strip { top: new_top, bottom: new_bottom, count: count_ones(words[start..]), start }

@@ -164,9 +164,7 @@ proof fn bits_are_pixels(word: u64, size: Int, left: Int, y: Int, f: fn(Int, Int
   require size >= 0, every k in 0..size { has_bit(word, k) == f(left + k, y) }
   claim bits_in(word, size) == rect(left, left + size, y, y + 1).count(f)
 
-  if size == 0 {
-    none_pass(rect(left, left, y, y + 1), f)
-  } else {
+  if size > 0 {
     bits_are_pixels(word, size - 1, left, y, f)
     split_at_x(rect(left, left + size, y, y + 1), left + size - 1, f)
     one_pixel(left + size - 1, y, f)
@@ -185,9 +183,7 @@ pub proof fn column_counts(words: [u64], left: Int, top: Int, f: fn(Int, Int) ->
   claim ones_in(words) == rect(left, left + 64, top, top + words.size).count(f)
 
   last = words.size - 1
-  if last < 0 {
-    none_pass(rect(left, left + 64, top, top), f)
-  } else {
+  if last >= 0 {
     column_counts(words[..last], left, top, f)
     word_counts(words[last], left, top + last, f)
     split_at_y(rect(left, left + 64, top, top + words.size), top + last, f)

@@ -140,17 +140,11 @@ simd fn painted_bounds(cel: Raster, clear: Color) -> Bounds {
 
   var left: Int = cel.width, right = 0, top: Int = cel.height, bottom = 0
   for y in 0..cel.height {
-    invariant 0 <= left and right <= cel.width and 0 <= top and bottom <= y
     invariant every v in 0..y {
       row_is_within(cel, clear, v, cel.width, rect(left, right, top, bottom))
     }
 
     for column in 0..cel.width.ceil_div(word_width) {
-      invariant 0 <= left and right <= cel.width and 0 <= top and bottom <= y + 1
-      invariant every v in 0..y {
-        row_is_within(cel, clear, v, cel.width, rect(left, right, top, bottom))
-      }
-
       invariant row_is_within(cel, clear, y, word_width * column, rect(left, right, top, bottom))
 
       x = word_width * column

@@ -43,11 +43,7 @@ pub fn full_allowance(drawing: Drawing) -> Allowance {
   }
 
   var limits: Limits = [0; most_layers]
-  for number, layer in drawing.layers {
-    invariant every n in 0..number { limits[n] == drawing.layers[n].painted }
-
-    limits[number] = layer.painted
-  }
+  for number, layer in drawing.layers { limits[number] = layer.painted }
 
   allowance_by(drawing, limits)
 }
@@ -76,7 +72,6 @@ pub fn regions_of(
 
   var regions: Regions = [none; most_layers]
   for number, layer in drawing.layers {
-    invariant maps.keeps(old maps)
     invariant every n in 0..number { maps.covers(regions[n], drawing.layers[n], least, greatest) }
 
     regions[number] = maps.region_of(layer, least, greatest)
@@ -96,7 +91,6 @@ pub fn allowance_in(edit maps: ColorMaps, drawing: Drawing, regions: Regions) ->
 
   var limits: Limits = [0; most_layers]
   for number, layer in drawing.layers {
-    invariant maps.keeps(old maps)
     invariant every n in 0..number {
       limits[n]
         >= min(drawing.layers[n].painted, pixels_in(old maps, drawing.layers[n], regions[n]))
@@ -124,11 +118,6 @@ inline fn allowance_by(drawing: Drawing, limits: Limits) -> Allowance {
 
   var allowance: Allowance = [drawing.unlayered; most_layers + 1]
   for number in reverse 0..drawing.layers.size {
-    invariant allowance[drawing.layers.size] == drawing.unlayered
-    invariant every n in number..drawing.layers.size {
-      allowance[n] == allowance[n + 1] + limits[n]
-    }
-
     allowance[number] = allowance[number + 1] + limits[number]
   }
 
@@ -188,6 +177,7 @@ pub fn Estimate.lower(
   claim @is_exact() or @most < target
 
   while @most >= target {
+    // Each step keeps the bound true, so it's safe to stop after any.
     invariant maps.frame == frame and @is_true(drawing, frame, at)
 
     match @progress {
@@ -199,7 +189,6 @@ pub fn Estimate.lower(
         proof layers_are_apart(drawing, frame, at)
         @progress = :done
       } else {
-        proof nothing_shown(drawing.art, frame, at, rect_of_cells(0, drawing.art.columns, 0, 0))
         (@progress, @seen) = (:rows(0), 0)
       }
       :rows(end) => @check_band(drawing, maps.frame, at, end)

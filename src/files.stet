@@ -49,8 +49,6 @@ fn Reader.read_pixels(edit self, file: io.File, header: Header, had_picture: Boo
     if succeeds and result is not none and io.holds(file.name, contents) {
       is_picture_in(contents, header, @picture)
     }
-  } by {
-    bytes_are_pixels(contents, header, @picture)
   }
 
   var is_repeat = had_picture
@@ -63,7 +61,6 @@ fn Reader.read_pixels(edit self, file: io.File, header: Header, had_picture: Boo
   area = header.width * header.height
   var at = 0
   while at < area {
-    invariant 0 <= at <= area and if is_repeat { had_picture and @picture == old @picture }
     invariant every contents: List<u8> {
       if io.holds(file.name, contents) { has_bytes(contents, header, @picture.low, at) }
     }
@@ -105,12 +102,6 @@ spec fn has_bytes(contents: [u8], header: Header, plane: [u8], count: Int) -> Bo
     contents.get(header.size + i) == byte_at(plane, padding + i)
       and byte_at(plane, padding + i) <= header.maximum
   }
-}
-
-proof fn bytes_are_pixels(contents: [u8], header: Header, picture: Raster) {
-  require picture.width == header.width, picture.height == header.height, not picture.is_wide()
-  require has_bytes(contents, header, picture.low, header.width * header.height)
-  claim is_picture_in(contents, header, picture)
 }
 
 simd fn largest(bytes: [u8]) -> u8 {

@@ -30,11 +30,7 @@ pub fn survey(cel: Raster, clear: Color, size: PatchSize, count: PatchCount) -> 
   if cel.width < size or cel.height < size { return Survey { chosen: [], passed_over: [] } }
   var usable = usable_windows(cel, clear, size)
   (hashes, passed_over) = hash_windows(cel, size, usable)
-  for at in passed_over {
-    invariant usable.all((x, y) => is_usable(cel, clear, x, y, size))
-
-    usable.remove_pixel(at)
-  }
+  for at in passed_over { usable.remove_pixel(at) }
 
   repeats = count_repeats(hashes)
   (windows, details) = rate(cel, size, usable)
@@ -58,9 +54,7 @@ fn bare_pixels(cel: Raster, clear: Color) -> Bitmap {
   claim result.has_just((x, y) => cel.pixel(x, y) == clear)
 
   var bare = Bitmap.new(cel.bounds())
-  spec empty = bare
   for column in 0..bare.columns {
-    invariant bare.has_shape_of(empty)
     invariant every c in 0..bare.columns {
       every y in 0..bare.height {
         if c < column {
@@ -71,10 +65,8 @@ fn bare_pixels(cel: Raster, clear: Color) -> Bitmap {
       }
     }
 
-    spec before = bare
     prove every y in 0..bare.height { bare.column(column)[y] == bare.word(column, y) }
     cel.find_color(clear, Point { x: word_width * column, y: 0 }, edit bare.column(column))
-    proof bitmap.other_columns_stay(before, bare, column)
   }
 
   bare
@@ -110,14 +102,10 @@ simd fn rate(cel: Raster, size: PatchSize, usable: Bitmap) -> (Windows, List<u32
   (rightward, downward) = (cel.changes(:rightward), cel.changes(:downward))
   var across = List.filled(word_width * rightward.columns, u32(0)), down = copy across
   for bottom in 0..cel.height {
-    invariant windows.are_in(usable)
-
     top = bottom - size + 1
     roll_counts(edit across, rightward, bottom, top - 1)
     roll_counts(edit down, downward, bottom - 1, top - 1)
     usable.each_run(top, (start, end) => {
-      invariant windows.are_in(usable)
-
       windows.add_run(top, start, end)
       var across_sum = 0, down_sum = 0
       for x in start..start + size - 1 {

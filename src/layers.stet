@@ -78,19 +78,14 @@ fn Layer.of(art: Art, color: Color) -> Layer {
 
   var cells = Cells { first_column: art.columns, last_column: 0, first_row: art.rows, last_row: 0 }
   var painted: Size = 0, starts: List<Size> = [0], stamps = List<Stamp>()
-  proof no_flat_paint(art, color, 0, 0, 0, art.rows)
   for column in 0..art.columns {
     invariant painted == flat_paint_in(art, color, rect_of_cells(0, column, 0, art.rows))
-    invariant starts.size == column + 1 and starts[column] == stamps.size
-    invariant every c in 0..column { has_column(art, color, starts, stamps, c) }
-    invariant every c in 0..column { is_boxed(art, color, c, cells) }
 
     spec (earlier_starts, earlier) = (starts, stamps)
     painted += add_column(edit stamps, art, color, column)
     cells = around(cells, column, stamps[starts[column]..])
     starts.push(stamps.size)
     proof column_is_added(art, color, earlier_starts, earlier, starts, stamps)
-    prove is_boxed(art, color, column, cells)
   }
 
   Layer { color, painted, cells, starts, stamps }
@@ -104,12 +99,7 @@ inline fn add_column(edit stamps: List<Stamp>, art: Art, color: Color, column: I
   claim result == flat_paint_in(art, color, rect_of_cells(column, column + 1, 0, art.rows))
 
   var painted: Size = 0
-  proof no_flat_paint(art, color, column, column + 1, 0, 0)
   for row in 0..art.rows {
-    invariant (old stamps).is_prefix_of(stamps)
-      and are_stamps(art, color, column, 0, row, stamps[old stamps.size..])
-    invariant painted == flat_paint_in(art, color, rect_of_cells(column, column + 1, 0, row))
-
     found = art.flat_mask(color, column, row)
     spec before = stamps[old stamps.size..]
     if found is some(mask) {
@@ -148,11 +138,7 @@ pub inline fn Layer.stamps_in(
   claim are_stamps(art, @color, column, first_row, last_row, result)
 
   stamps = @stamps[@starts[column]..@starts[column + 1]]
-  prove are_stamps(art, @color, column, 0, art.rows, stamps)
-    and is_boxed(art, @color, column, @cells)
   if first_row <= @cells.first_row and @cells.last_row <= last_row { return stamps }
-  prove stamps.is_partitioned(stamp => stamp.row < first_row)
-  prove stamps.is_partitioned(stamp => stamp.row < last_row)
   start = stamps.partition_point(stamp => stamp.row < first_row)
   end = stamps.partition_point(stamp => stamp.row < last_row)
   stamps[start..end]

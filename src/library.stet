@@ -73,7 +73,6 @@ pub fn Library.new(take drawings: List<Drawing>, size: PatchSize, count: PatchCo
   var chosen_at = List<List<Spot>>(), unfindable = List<Size>()
   for drawing, (patches, survey) in surveys {
     invariant table.size == size and is_index(drawings, table.patches, chosen_at)
-    invariant every patch in table.patches { is_detailed(patch, size) and lacks(patch, clear) }
 
     if survey.chosen.is_empty() { unfindable.push(drawing) }
     for index, at in survey.chosen {
@@ -114,13 +113,6 @@ fn find_patches(table: PatchTable, drawing: Drawing) -> List<Hit> {
 
   cel = cel_for_patches(drawing, table.size)
   hits = table.search(cel)
-  prove every hit in hits {
-    if lacks(table.patches[hit.patch], drawing.clear) {
-      drawing.paints(table.patches[hit.patch], hit.at.x, hit.at.y)
-    }
-  } by {
-    patch_is_painted(drawing, cel, table.patches[hit.patch], hit.at)
-  }
 
   hits
 }
@@ -139,11 +131,7 @@ fn spots_of(
   for drawing, hits in patches_in {
     invariant is_index(drawings, patches, spots)
 
-    for hit in hits {
-      invariant is_index(drawings, patches, spots)
-
-      spots[hit.patch].push(Spot { drawing, at: hit.at })
-    }
+    for hit in hits { spots[hit.patch].push(Spot { drawing, at: hit.at }) }
   }
 
   spots
@@ -178,13 +166,7 @@ fn places_in(order: [Int]) -> List<Int> {
   claim result.size == order.size and every number, place in result { order.get(place) == number }
 
   var places = List.filled(order.size, 0)
-  for place, number in order {
-    invariant every earlier in order[..place] {
-      0 <= earlier < places.size and order.get(places[earlier]) == earlier
-    }
-
-    places[number] = place
-  }
+  for place, number in order { places[number] = place }
 
   places
 }

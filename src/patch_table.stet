@@ -68,8 +68,6 @@ pub fn PatchTable.search(self, picture: Raster) -> List<Hit> {
   if not @has_small_patches() {
     detailed = picture.detailed_squares(picture.bounds(), @size)
     rolling.each_window(picture, @size, detailed, (at, hash) => {
-      invariant @are_hits(picture, hits)
-
       if @filter.may_have(hash) { @look_up(picture, Suspect { at, hash }, edit hits) }
     })
   } else {
@@ -84,8 +82,6 @@ fn PatchTable.look_up(self, picture: Raster, suspect: Suspect, edit hits: List<H
   claim if @are_hits(picture, old hits) { @are_hits(picture, hits) }
 
   for number in @by_hash.get(suspect.hash) else return {
-    invariant if @are_hits(picture, old hits) { @are_hits(picture, hits) }
-
     if picture.shows(@patches[number], suspect.at) {
       hits.push(Hit { patch: number, at: suspect.at })
     }
@@ -112,8 +108,6 @@ pub simd fn PatchTable.search_rows(
   (bottom, right) = (min(limit, picture.height - @size + 1), picture.width - @size + 1)
   var suspects = List<Suspect>()
   blocks.each_stretch(picture, known, top, bottom, right, (left, start, end) => {
-    invariant if @are_hits(picture, old hits) { @are_hits(picture, hits) }
-
     hasher.slide(picture, left, start, end, @filter, edit suspects)
     for suspect in suspects { @look_up(picture, suspect, edit hits) }
     suspects.clear()

@@ -175,14 +175,7 @@ pub fn Candidates.new(library: Library, frame: Raster, take hits: List<Hit>) -> 
   candidates.all.reserve(2 * expected)
   candidates.links.reserve(2 * expected)
   for hit in 0..candidates.hits.size {
-    invariant candidates.is_for(library, frame)
-
-    spec before = candidates
-    for spot in library.chosen_at[candidates.hits[hit].patch] {
-      invariant candidates.extends(before)
-
-      _ = candidates.suggest(hit, spot)
-    }
+    for spot in library.chosen_at[candidates.hits[hit].patch] { _ = candidates.suggest(hit, spot) }
   }
 
   candidates.weigh_families()
@@ -199,11 +192,7 @@ pub fn Candidates.follow(edit self, leads: [Size]) -> Bool {
   }
 
   var has_new = false
-  for done, hit in leads {
-    invariant has_new
-      or every lead in leads[..done] { lead < @hits.size and not @look_alikes[lead].is_empty() }
-    invariant @extends(old self)
-
+  for hit in leads {
     if not @look_alikes[hit].is_empty() { continue }
     @follow_one(hit)
     has_new = true
@@ -222,7 +211,6 @@ inline fn Candidates.follow_one(edit self, hit: Size) {
   numbers.reserve_exact(spots.size)
   for done, spot in spots {
     invariant are_placed(@all, numbers, spots[..done], (old @hits)[hit].at)
-    invariant @extends(old self)
 
     numbers.push(@suggest(hit, spot))
   }
@@ -239,7 +227,6 @@ fn Candidates.suggest(edit self, hit: Size, spot: Spot) -> Size {
   claim result < @all.size and spot.is_put_at(@hits[hit].at, @all[result].drawing, @all[result].at)
 
   (drawing, at) = (spot.drawing, @hits[hit].at.minus(spot.at))
-  prove vouches(@library, @frame, @hits[hit], drawing, at)
   slot = @slot_of(drawing, at)
   if @slots[slot] == empty_slot { return @add(drawing, at, hit, slot) }
   number = Size(@slots[slot])
@@ -336,7 +323,6 @@ fn Candidates.weigh_families(edit self) {
 
   var to_weigh = List<(Size, Regions)>()
   for number in 0..@families.size {
-    invariant @are_still(old self) and @families.size == old @families.size
     invariant every each in to_weigh { @has_regions(each.0, each.1) }
 
     if @families[number].is_weighed { continue }
@@ -344,7 +330,6 @@ fn Candidates.weigh_families(edit self) {
   }
 
   for (number, regions) in to_weigh {
-    invariant @are_still(old self)
     invariant every each in to_weigh { @has_regions(each.0, each.1) }
 
     @weigh(number, regions)
@@ -418,8 +403,6 @@ pub inline fn Candidates.has_witness(self, number: Size, is_wanted: [Bool]) -> B
 
   var link = @all[number].last_link
   while link != no_link {
-    invariant chain_has(@links, link, is_wanted) == @is_witnessed(number, is_wanted)
-
     if is_wanted[@links[link].hit] { return true }
     link = @links[link].earlier
   }

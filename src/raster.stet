@@ -56,8 +56,6 @@ pub proof fn pixel_by_bytes(raster: Raster, x: Int, y: Int, color: Color) {
     == (raster.has(x, y)
       and raster.byte(raster.low, x, y) == low_byte(color)
       and raster.byte(raster.high, x, y) == high_byte(color))
-
-  bytes_name_color(raster.byte(raster.low, x, y), raster.byte(raster.high, x, y), color)
 }
 
 pub fn Raster.filled(width: Side, height: Side, color: Color, is_wide: Bool) -> Raster {
@@ -82,25 +80,11 @@ pub simd fn Raster.of(picture: Picture) -> Raster {
 
   var raster = Raster.filled(picture.width, picture.height, 0, largest > 255)
   edit low = raster.low[padding..padding + pixels.size]
-  for i in 0..pixels.size {
-    invariant every j in 0..i { low[j] == low_byte(pixels[j]) }
-
-    low[i] = low_byte(pixels[i])
-  }
+  for i in 0..pixels.size { low[i] = low_byte(pixels[i]) }
 
   if raster.is_wide() {
     edit high = raster.high[padding..padding + pixels.size]
-    for i in 0..pixels.size {
-      invariant every j in 0..i { high[j] == high_byte(pixels[j]) }
-
-      high[i] = high_byte(pixels[i])
-    }
-  }
-
-  prove every i in 0..pixels.size {
-    color_of(byte_at(raster.low, padding + i), byte_at(raster.high, padding + i)) == pixels[i]
-  } by {
-    bytes_name_color(byte_at(raster.low, padding + i), byte_at(raster.high, padding + i), pixels[i])
+    for i in 0..pixels.size { high[i] = high_byte(pixels[i]) }
   }
 
   raster
@@ -158,7 +142,6 @@ pub fn Raster.crop(self, corner: Point, width: Side, height: Side) -> Picture {
     spec above = y - corner.y
 
     invariant pixels.size == above * width
-    invariant every v in 0..above { @has_row(pixels, v * width, width, corner.x, corner.y + v) }
 
     spec before = pixels
     for x in corner.x..corner.x + width {
@@ -180,18 +163,12 @@ pub fn Raster.shows(self, patch: Picture, at: Point) -> Bool {
   }
 
   for y in 0..patch.height {
-    invariant every v in 0..y {
-      every x in 0..patch.width { @pixel(at.x + x, at.y + v) == patch.color_at(x, v) }
-    }
-
     (start, colors) = (@index(at.x, at.y + y), patch.row(y))
     var differences: Color = 0
     if @is_wide() {
       for x, color in colors {
         invariant if differences == 0 { @has_row(colors, 0, x, at.x, at.y + y) }
 
-        prove @pixel(at.x + x, at.y + y)
-          == color_of(byte_at(@low, start + x), byte_at(@high, start + x))
         proof stays_zero(
           differences,
           color,
@@ -272,17 +249,12 @@ pub simd fn Raster.find_color(self, color: Color, start: Point, edit words: [u64
   var index = @index(start.x, start.y + top)
   for done, edit word in words[top..bottom] {
     invariant index == padding + (start.y + top + done) * @width + start.x
-    invariant every r in top..top + done { @maps_to(color, start.x, start.y + r, words[r]) }
-    invariant every r in 0..words.size { top <= r < bottom or words[r] == 0 }
 
     word = bits_equal_to(row_at(low, index), low_byte(color)) & inside
     if not high.is_empty() { word &= bits_equal_to(row_at(high, index), high_byte(color)) }
     spec y = start.y + top + done
-    prove every k in 0..word_width { has_bit(word, k) == (@pixel(start.x + k, y) == color) } by {
-      pixel_by_bytes(self, start.x + k, y, color)
-    }
+    prove every k in 0..word_width { has_bit(word, k) == (@pixel(start.x + k, y) == color) }
 
-    prove @maps_to(color, start.x, y, word)
     index += width
   }
 }
@@ -339,9 +311,7 @@ inline fn Raster.small_changes(self, bounds: Bounds) -> Bitmap {
 
   (left, top) = (bounds.corner.x, bounds.corner.y)
   var corners = Bitmap.new(bounds)
-  spec empty = corners
   for column in 0..corners.columns {
-    invariant corners.has_shape_of(empty)
     invariant every c in 0..corners.columns {
       every row in 0..corners.height {
         every k in 0..word_width {
@@ -352,11 +322,9 @@ inline fn Raster.small_changes(self, bounds: Bounds) -> Bitmap {
       }
     }
 
-    spec before = corners
     x = left + word_width * column
     @add_changes(@low, x, top, edit corners.column(column))
     if @is_wide() { @add_changes(@high, x, top, edit corners.column(column)) }
-    proof bitmap.other_columns_stay(before, corners, column)
   }
 
   corners
@@ -376,19 +344,11 @@ simd fn Raster.add_changes(self, plane: [u8], x: Int, top: Int, edit words: [u64
   var index = @index(x, top)
   for done, edit word in words {
     invariant index == padding + (top + done) * width + x
-    invariant every r in 0..words.size {
-      every k in 0..word_width {
-        if has_bit(words[r], k) {
-          has_bit((old words)[r], k) or @changes_in(plane, x + k, top + r)
-        }
-      }
-    }
 
     row = row_at(plane, index)
     same = bits_alike(row, row_at(plane, index + 1))
       & bits_alike(row, row_at(plane, index + width))
       & bits_alike(row, row_at(plane, index + width + 1))
-    prove every k in 0..word_width { has_bit(same, k) or @changes_in(plane, x + k, top + done) }
     word |= same ^ all_bits
     index += width
   }

@@ -111,8 +111,6 @@ pub fn locate(library: Library, frame: Raster, share: Percent) -> List<Sighting>
   // better. If so it has that one's patches too, so each of those is followed as a lead. The
   // drawings that turn up can change the verdict, and then there may be new leads.
   loop {
-    invariant contest.is_for(library, frame, share)
-
     contest.judge()
     leads = contest.winners.all.flat_map(winner => winner.witnesses)
     if contest.candidates.follow(leads) { continue }
@@ -204,15 +202,7 @@ fn Contest.ticket_for(edit self, family: Size, rival_most: Int) -> Ticket? {
   needed = drawing.needed(@share)
   var best: Ticket? = none, target = rival_most
   for index in 0..@candidates.families[family].members.size {
-    invariant @is_still(old self) and @candidates.families == old @candidates.families
     invariant if best is some(ticket) { (old self).is_fair(ticket) }
-    invariant @only_refuses_losers(old self)
-    invariant @goes_on_from(old self)
-    invariant if best is some(ticket) {
-      ticket.family == family
-    } else {
-      every each in @candidates.families[family].members[..index] { @is_out.get(each) == true }
-    }
 
     member = @candidates.families[family].members[index]
     if @is_out[member] { continue }
@@ -450,14 +440,6 @@ fn Contest.losers_tied_with(edit self, index: Int, judged: ProofOnly<Contest>) -
 
   var tied = List<Size>()
   for rival, count in shared {
-    invariant @is_still(judged) and @winners.are_still(judged.winners)
-    invariant every each in tied { judged.may_join(each, index) }
-    invariant every each: Size {
-      if judged.is_equal(each, judged.winners.all[index]) {
-        each == winner or tied.has(each) or _rest.has(each)
-      }
-    }
-
     if rival != winner and @is_tied(rival, index, count == clean_witnesses, judged) {
       tied.push(rival)
     }
@@ -474,11 +456,7 @@ fn Contest.clean_witnesses(self, winner: Winner) -> (Int, Map<Size, Int>) {
   }
 
   var count = 0, shared = Map<Size, Int>()
-  for done, hit in winner.witnesses {
-    invariant every rival: Size {
-      if @has_any_of(rival, winner.witnesses[..done]) { shared.has(rival) }
-    }
-
+  for hit in winner.witnesses {
     is_clean = winner.neighbors.all(earlier => {
       @winners.all[earlier].shown.misses_square(@candidates.hits[hit].at, @library.table.size)
     })

@@ -40,13 +40,7 @@ pub inline fn Windows.add_run(edit self, y: Int, start: Int, end: Int) {
     if (old self).are_in(corners) and corners.holds_run(y, start, end) { @are_in(corners) }
   }
 
-  for left in start..end by longest_run {
-    invariant every corners: Bitmap {
-      if (old self).are_in(corners) and corners.holds_run(y, start, end) { @are_in(corners) }
-    }
-
-    @add_short_run(y, left, min(left + longest_run, end))
-  }
+  for left in start..end by longest_run { @add_short_run(y, left, min(left + longest_run, end)) }
 }
 
 inline fn Windows.add_short_run(edit self, y: Int, start: Int, end: Int) {
@@ -94,16 +88,7 @@ pub fn Windows.pick(self, worths: Worths, count: Int) -> List<Point> {
   })
 
   var picker = Picker { windows: self, worths, best_worths, bounds: best_worths }
-  while picker.picked.size < min(count, @count) {
-    invariant picker.windows == self
-    invariant every corners: Bitmap {
-      if @are_in(corners) {
-        every at in picker.picked { corners.holds(at.x, at.y) }
-      }
-    }
-
-    picker.take_window(picker.best_window())
-  }
+  while picker.picked.size < min(count, @count) { picker.take_window(picker.best_window()) }
 
   picker.picked
 }

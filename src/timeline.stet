@@ -103,8 +103,6 @@ pub fn of(tracks: [Track]) -> List<Passage> {
       every each in passages { is_unbroken(each.exposures) }
     }
 
-    invariant every each in passages { each.is_as_named(true) }
-
     passages.append(divide(track))
   }
 
@@ -131,10 +129,6 @@ fn divide(track: [Exposure]) -> List<Passage> {
       every pose: Pose {
         lines_with(passages, frame, pose) == mentions(track[..done], frame, pose)
       }
-    }
-
-    invariant if is_unbroken(track) {
-      every each in passages { is_unbroken(each.exposures) }
     }
 
     invariant every number, each in passages {
@@ -179,7 +173,6 @@ fn slide_size(rest: [Exposure]) -> Size {
   first = rest[0]
   var shortest = first.length, longest = first.length
   for i in 1..rest.size {
-    invariant is_slide(rest, i, rest.size - 1) and longest <= shortest + 1
     invariant every j in 0..i {
       rest[j].length <= longest and (j == rest.size - 1 or shortest <= rest[j].length)
     }

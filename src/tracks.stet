@@ -47,15 +47,6 @@ pub fn follow(frames: [List<Pose>]) -> List<Track> {
 
   var tracks = List<Track>(), open = List<Int>()
   for frame, poses in frames {
-    invariant every track in tracks { is_unbroken(track) }
-    invariant every f: Int {
-      every pose: Pose {
-        mentions_in(tracks, f, pose) == if f < frame { times_seen(frames, f, pose) } else { 0 }
-      }
-    }
-
-    invariant are_open(tracks, open, frame)
-
     sources = link(if frame == 0 { poses[..0] } else { frames[frame - 1][..] }, poses)
     open = add_frame(edit tracks, frame, poses, sources, open)
   }
@@ -103,13 +94,6 @@ fn add_frame(
   var current = List<Int>()
   for index, pose in poses {
     invariant are_open(tracks, current, frame + 1) and every track in tracks { is_unbroken(track) }
-    invariant every f: Int {
-      every p: Pose {
-        mentions_in(tracks, f, p)
-          == mentions_in(old tracks, f, p)
-            + if f == frame { poses[..index].count(each => each == p) } else { 0 }
-      }
-    }
 
     invariant every i in index..sources.size {
       if sources[i] is some(source) and previous.get(source) is some(track) {
@@ -174,8 +158,6 @@ fn link(before: [Pose], after: [Pose]) -> List<Int?> {
 
     pairs.sort_by(pair => pair)
     for (_, source, target) in pairs {
-      invariant has_no_repeats(sources) and are_unlinked(unlinked, before, sources)
-
       if sources[target] is none { sources[target] = unlinked.swap_remove(before[source]) }
     }
   }

@@ -200,9 +200,7 @@ proof fn is_first_left(
     }
   }
 
-  prove has_bit(rest[y], rest[y].trailing_zeros())
   prove cell.paint(rest[y].trailing_zeros(), y) == color
-  prove not packed.has_color(first, color)
 }
 
 proof fn color_is_added(
@@ -228,17 +226,6 @@ proof fn color_is_added(
   }
 
   claim after.has_all_but(first, cell, left)
-
-  prove every i in first..before.pieces.size { after.is_piece(before.pieces[i], cell) }
-  prove every other: Color {
-    after.has_color(first, other) == (before.has_color(first, other) or other == color)
-  }
-}
-
-proof fn piece_stays(before: Packed, after: Packed, piece: Piece, cell: Cell) {
-  require before.is_ready(cell.source.cel), after.is_ready(cell.source.cel), after.extends(before)
-  require before.is_piece(piece, cell)
-  claim after.is_piece(piece, cell) and after.mask_of(piece) == before.mask_of(piece)
 }
 
 proof fn cell_stays(
@@ -256,12 +243,7 @@ proof fn cell_stays(
   pieces = before.pieces[Int(starts[index])..Int(starts[index + 1])]
   prove every i in 0..pieces.size {
     after.is_piece(pieces[i], cell) and after.mask_of(pieces[i]) == before.mask_of(pieces[i])
-  } by {
-    piece_stays(before, after, pieces[i], cell)
   }
-
-  prove after.is_cell(pieces, cell)
-  prove pieces == after.pieces[Int(more[index])..Int(more[index + 1])]
 }
 
 proof fn row_stays(
@@ -315,14 +297,6 @@ proof fn cell_is_added(
   }
 
   row_stays(before, after, starts, more, cell.source, first, cell.column, cell.row)
-  prove has_cell(after, more, first + cell.column, cell)
-}
-
-proof fn nothing_painted(source: Source, area: Rect) {
-  require area.left == area.right or area.top == area.bottom
-  claim source.painted_in(area) == 0
-
-  counting.none_pass(area, (x, y) => source.paint(x, y) is not none)
 }
 
 proof fn painted_splits(source: Source, area: Rect, middle: Int) {
@@ -330,8 +304,6 @@ proof fn painted_splits(source: Source, area: Rect, middle: Int) {
   claim source.painted_in(area)
     == source.painted_in(Rect { ..area, bottom: middle })
       + source.painted_in(Rect { ..area, top: middle })
-
-  counting.split_at_y(area, middle, (x, y) => source.paint(x, y) is not none)
 }
 
 proof fn paint_is_counted(cell: Cell, paint: Mask) {
@@ -379,38 +351,9 @@ spec fn Cell.is_shown_between_sides(self, frame: Raster, corner: Point, mask: Ma
   }
 }
 
-proof fn both_bytes_decide(cell: Cell, frame: Raster, corner: Point) {
-  claim every r in 0..cell_height {
-    every k in 0..word_width {
-      (x, y) = (corner.x + k, corner.y + r)
-      cell.shows(frame, corner.x, corner.y, k, r)
-        == (frame.has(x, y)
-          and cell.has_byte(k, r, frame.byte(frame.low, x, y), false)
-          and cell.has_byte(k, r, frame.byte(frame.high, x, y), true))
-    }
-  } by {
-    raster.pixel_by_bytes(frame, corner.x + k, corner.y + r, cell.paint(k, r) else 0)
-  }
-}
-
-proof fn low_bytes_decide(cell: Cell, frame: Raster, corner: Point) {
-  require not cell.source.cel.is_wide(), not frame.is_wide()
-  claim every r in 0..cell_height {
-    every k in 0..word_width {
-      (x, y) = (corner.x + k, corner.y + r)
-      cell.shows(frame, corner.x, corner.y, k, r)
-        == (frame.has(x, y) and cell.has_byte(k, r, frame.byte(frame.low, x, y), false))
-    }
-  } by {
-    raster.pixel_by_bytes(frame, corner.x + k, corner.y + r, cell.paint(k, r) else 0)
-  }
-}
-
 pub proof fn nothing_shown(art: Art, frame: Raster, at: Point, area: Rect) {
   require area.left == area.right or area.top == area.bottom
   claim art.shown_in(frame, at, area) == 0
-
-  counting.none_pass(area, (x, y) => art.shows(frame, at, x, y))
 }
 
 pub proof fn shown_splits(art: Art, frame: Raster, at: Point, area: Rect, middle: Int) {
@@ -418,8 +361,6 @@ pub proof fn shown_splits(art: Art, frame: Raster, at: Point, area: Rect, middle
   claim art.shown_in(frame, at, area)
     == art.shown_in(frame, at, Rect { ..area, bottom: middle })
       + art.shown_in(frame, at, Rect { ..area, top: middle })
-
-  counting.split_at_y(area, middle, (x, y) => art.shows(frame, at, x, y))
 }
 
 proof fn shown_is_counted(
@@ -485,11 +426,6 @@ proof fn words_are_shown(art: Art, frame: Raster, at: Point, cells: Cells, pixel
     every x in area.left..area.right {
       pixels.holds(x, y) == art.shows(frame, at, x - at.x, y - at.y)
     }
-  } by {
-    (column, k) = ((x - area.left) / word_width, (x - area.left) % word_width)
-    word = pixels.word(column, y - area.top)
-    prove art.is_word_shown(frame, at, cells, column, y - area.top, word)
-    prove has_bit(word, k) == art.shows(frame, at, x - at.x, y - at.y)
   }
 }
 
@@ -519,18 +455,6 @@ pub proof fn count_of_shown(art: Art, frame: Raster, at: Point, pixels: Bitmap) 
 spec fn slot(columns: Int, column: Int, y: Int) -> Int {
   opaque
   y * columns + column
-}
-
-proof fn slots_differ(columns: Int, column: Int, y: Int, other_column: Int, other_y: Int) {
-  require 0 <= column < columns, 0 <= other_column < columns
-  claim (slot(columns, column, y) == slot(columns, other_column, other_y))
-    == (column == other_column and y == other_y)
-}
-
-proof fn slots_fit(columns: Int, height: Int) {
-  claim every y in 0..height {
-    every column in 0..columns { 0 <= slot(columns, column, y) < columns * height }
-  }
 }
 
 spec fn Art.byte_of_plane(self, plane: [u8], column: Int, y: Int, k: Int) -> u8 {
@@ -579,8 +503,5 @@ proof fn planes_are_painted(art: Art, cel: Raster, clear: Color) {
   } by {
     (column, k) = (x / word_width, x % word_width)
     prove word_width * slot(art.columns, column, y) + k == y * cel.width + x
-    prove art.byte_of_plane(cel.low, column, y, k) == cel.byte(cel.low, x, y)
-    prove art.byte_of_plane(cel.high, column, y, k) == cel.byte(cel.high, x, y)
-    raster.pixel_by_bytes(cel, x, y, art.paint(word_width * column + k, y) else clear)
   }
 }

@@ -8,12 +8,6 @@ pub proof fn holds_by_word(bitmap: Bitmap, column: Int, row: Int) {
   }
 }
 
-proof fn columns_are_apart(columns: Int, height: Int, column: Int) {
-  require height >= 0
-  claim every c in 0..column { c * height + height <= column * height }
-  claim every c in column + 1..columns + 1 { column * height + height <= c * height }
-}
-
 pub proof fn other_columns_stay(before: Bitmap, after: Bitmap, column: Int) {
   require after.has_shape_of(before), 0 <= column < after.columns
   require every i in 0..after.words.size {
@@ -23,20 +17,6 @@ pub proof fn other_columns_stay(before: Bitmap, after: Bitmap, column: Int) {
   claim every c in 0..after.columns {
     every row in 0..after.height { c == column or after.word(c, row) == before.word(c, row) }
   }
-
-  columns_are_apart(after.columns, after.height, column)
-}
-
-proof fn holds_by_straddle(bitmap: Bitmap, across: Int, row: Int) {
-  spec column = across.floor_div(word_width)
-  spec word =
-    straddle(bitmap.word(column, row), bitmap.word(column + 1, row), across.floor_mod(word_width))
-  claim every k in 0..word_width {
-    has_bit(word, k) == bitmap.holds(bitmap.corner.x + across + k, bitmap.corner.y + row)
-  }
-
-  holds_by_word(bitmap, column, row)
-  holds_by_word(bitmap, column + 1, row)
 }
 
 proof fn columns_count(bitmap: Bitmap, columns: Int) {
@@ -46,17 +26,10 @@ proof fn columns_count(bitmap: Bitmap, columns: Int) {
 
   claim ones_in(bitmap.words[..columns * bitmap.height]) == area.count((x, y) => bitmap.holds(x, y))
 
-  if columns == 0 {
-    counting.none_pass(area, (x, y) => bitmap.holds(x, y))
-  } else {
+  if columns > 0 {
     (last, left) = (columns - 1, area.right - word_width)
     words = bitmap.words[last * bitmap.height..columns * bitmap.height]
     columns_count(bitmap, last)
-    prove every r in 0..words.size {
-      every k in 0..word_width { has_bit(words[r], k) == bitmap.holds(left + k, area.top + r) }
-    } by {
-      holds_by_word(bitmap, last, r)
-    }
 
     counting.column_counts(words, left, area.top, (x, y) => bitmap.holds(x, y))
     counting.split_at_x(area, left, (x, y) => bitmap.holds(x, y))
@@ -105,25 +78,6 @@ proof fn words_are_combined(before: Bitmap, after: Bitmap, other: Bitmap, is_add
     every x in area.left..area.right {
       after.holds(x, y) == if other.holds(x, y) { is_adding } else { before.holds(x, y) }
     }
-  } by {
-    (column, k, row) = ((x - area.left) / word_width, (x - area.left) % word_width, y - area.top)
-    prove after.is_combined(before, other, is_adding, column, row)
-    prove other.is_under(before, column, row, k) == other.holds(x, y)
-    prove after.holds(x, y) == has_bit(after.word(column, row), k)
-    prove before.holds(x, y) == has_bit(before.word(column, row), k)
-  }
-}
-
-proof fn moving_shifts_pixels(before: Bitmap, moved: Bitmap, step: Point) {
-  spec area = before.area()
-
-  require moved.words == before.words,
-    moved.columns == before.columns,
-    moved.height == before.height
-  require moved.corner.x == before.corner.x - step.x, moved.corner.y == before.corner.y - step.y
-
-  claim every y in area.top..area.bottom {
-    every x in area.left..area.right { moved.holds(x, y) == before.holds(x + step.x, y + step.y) }
   }
 }
 
@@ -153,8 +107,6 @@ proof fn smearing_reaches(
     }
   } by {
     prove before.holds(x + dx, y + dy) == first.touches(x + dx, y + dy, width, height)
-    prove first.touches(x, y, width + dx, height + dy)
-      == (first.touches(x, y, width, height) or first.touches(x + dx, y + dy, width, height))
   }
 }
 

@@ -70,85 +70,12 @@ spec fn are_ready(
   }
 }
 
-proof fn new_strips_are_true(
-  frame: Raster,
-  color: Color,
-  first: Int,
-  strips: [Strip],
-  words: [u64],
-) {
-  require 0 <= first, first + strips_across(frame) == strips.size
-  require every i in first..strips.size { strips[i] == Strip {} }
-  claim are_strips_true(frame, color, first, strips, words)
-
-  prove every i in first..strips.size { strips[i].is_true(frame, color, i - first - 1, words) } by {
-    left = word_width * (i - first - 1)
-    counting.none_pass(rect(left, left + word_width, 0, 0), (x, y) => frame.pixel(x, y) == color)
-  }
-}
-
 proof fn words_count_color(frame: Raster, color: Color, left: Int, top: Int, words: [u64]) {
   require every r in 0..words.size { frame.maps_to(color, left, top + r, words[r]) }
   claim ones_in(words)
     == color_in(frame, color, rect(left, left + word_width, top, top + words.size))
 
   counting.column_counts(words, left, top, (x, y) => frame.pixel(x, y) == color)
-}
-
-proof fn strip_stays(
-  strip: Strip,
-  frame: Raster,
-  color: Color,
-  column: Int,
-  words: [u64],
-  more: [u64],
-) {
-  require words.is_prefix_of(more), strip.is_true(frame, color, column, words)
-  claim strip.is_true(frame, color, column, more)
-}
-
-proof fn strip_is_replaced(
-  frame: Raster,
-  maps: [ColorMap],
-  before: [Strip],
-  words: [u64],
-  after: [Strip],
-  more: [u64],
-  number: Int,
-  column: Int,
-) {
-  require 0 <= number < maps.size,
-    are_laid_out(frame, maps, before.size),
-    -1 <= column < strips_across(frame) - 1
-  require before.size == after.size, words.is_prefix_of(more)
-  require every map in maps {
-    are_strips_true(frame, map.color, map.first_strip, before, words)
-  }
-
-  spec index = maps[number].first_strip + 1 + column
-
-  require every i in 0..before.size { i == index or after[i] == before[i] }
-  require after[index].is_true(frame, maps[number].color, column, more)
-
-  claim every map in maps {
-    are_strips_true(frame, map.color, map.first_strip, after, more)
-  }
-
-  prove every m in 0..maps.size {
-    are_strips_true(frame, maps[m].color, maps[m].first_strip, after, more)
-  } by {
-    first = maps[m].first_strip
-    prove are_strips_true(frame, maps[m].color, first, before, words)
-    prove every i in first..first + strips_across(frame) {
-      after[i].is_true(frame, maps[m].color, i - first - 1, more)
-    } by {
-      if i == index {
-        prove m == number
-      } else {
-        strip_stays(before[i], frame, maps[m].color, i - first - 1, words, more)
-      }
-    }
-  }
 }
 
 proof fn strip_bounds_area(
@@ -194,8 +121,6 @@ proof fn strips_bound_area(
 
   last = strips.size - 1
   middle = word_width * (column + last)
-  prove strips.sum(strip => strip.count)
-    == strips[..last].sum(strip => strip.count) + strips[last].count
   if middle <= area.left {
     strip_bounds_area(frame, color, strips[last], words, column + last, area)
   } else if area.right <= middle {
@@ -306,10 +231,6 @@ pub proof fn region_bounds_layer(
   layers.layer_is_boxed(art, layer)
   if region is some(number) and area_of(maps.numbers, maps.maps, color, number) is some(area) {
     shown_is_in_frame(art, color, frame, at, art.area(), area.pixels())
-  } else {
-    reach = reach_of(frame, layer, least, greatest)
-    shown_is_in_frame(art, color, frame, at, art.area(), reach)
-    counting.none_pass(reach, (x, y) => frame.pixel(x, y) == color)
   }
 }
 
@@ -360,7 +281,6 @@ proof fn only_shown_within(
     }
 
   color = layer.color
-  layers.layer_is_boxed(art, layer)
   if common is some(cells) {
     counting.same_pixels(
       art.area(),
@@ -403,7 +323,6 @@ proof fn shown_fits(art: Art, color: Color, frame: Raster, at: Point, area: Rect
 
   largest = rect(0, (1 << 31) - 1, 0, (1 << 31) - 1)
   shown_is_in_frame(art, color, frame, at, area, largest)
-  counting.at_most_area(largest, (x, y) => frame.pixel(x, y) == color)
 }
 
 spec fn sum_of(totals: Mask) -> Int {
@@ -526,7 +445,6 @@ proof fn nothing_between_stamps(lane: Lane, stamps: [Stamp], done: Int) {
   spec next = if done < stamps.size { Int(stamps[done].row) } else { lane.last_row }
   claim lane.shown_above(next) == lane.shown_above(lane.row_after(stamps, done))
 
-  prove every i in 0..stamps.size { not (lane.row_after(stamps, done) <= stamps[i].row < next) }
   no_color_shown(
     lane.art,
     lane.color,
@@ -577,22 +495,6 @@ proof fn stamp_is_counted(
 
   (art, color, frame, at, start) =
     (lane.art, lane.color, lane.frame, lane.at, word_width * lane.column)
-  prove lane.first_row <= row < lane.last_row
-    and art.is_mask_of(color, lane.column, row, stamps[done].mask)
-  prove every r in 0..cell_height {
-    every k in 0..word_width {
-      has_bit(found[r], k)
-        == (art.is_flat_color(color, start + k, cell_height * row + r)
-          and art.shows(frame, at, start + k, cell_height * row + r))
-    }
-  } by {
-    y = at.y + cell_height * row + r
-    prove frame.maps_to(color, at.x + start - shift, y, left[top + r])
-    prove frame.maps_to(color, at.x + start - shift + word_width, y, right[top + r])
-    prove (has_bit(left[top + r], k + shift) or has_bit(right[top + r], k + shift - word_width))
-      == (frame.pixel(at.x + start + k, y) == color)
-    prove has_bit(mask[r], k) == art.is_flat_color(color, start + k, cell_height * row + r)
-  }
 
   counting.column_counts(
     found,

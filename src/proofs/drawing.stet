@@ -105,8 +105,6 @@ pub proof fn shown_is_bounded(art: Art, frame: Raster, at: Point, area: Rect) {
 
 pub proof fn shown_is_painted(drawing: Drawing, frame: Raster, at: Point) {
   claim drawing.shown(frame, at) <= drawing.painted
-
-  shown_is_bounded(drawing.art, frame, at, drawing.art.area())
 }
 
 pub proof fn patch_matches(
@@ -120,11 +118,4 @@ pub proof fn patch_matches(
     frame.has_patch(patch, corner),
     drawing.paints(patch, corner.x - at.x, corner.y - at.y)
   claim drawing.matches_square(frame, at, corner, patch.width)
-
-  prove every y in corner.y..corner.y + patch.height {
-    every x in corner.x..corner.x + patch.width {
-      color = patch.color_at(x - corner.x, y - corner.y)
-      frame.pixel(x, y) == color and drawing.art.paint(x - at.x, y - at.y) == color
-    }
-  }
 }

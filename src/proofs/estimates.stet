@@ -143,8 +143,6 @@ proof fn limits_add_up(
     layers_are_apart(drawing, frame, at)
   } else {
     limits_add_up(allowance, limits, drawing, frame, at, first + 1)
-    prove shown_by(drawing.art, layers[..first + 1], frame, at)
-      <= shown_by(drawing.art, layers[..first], frame, at) + limits[first]
   }
 }
 

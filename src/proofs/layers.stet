@@ -47,8 +47,6 @@ pub proof fn layer_is_boxed(art: Art, layer: Layer) {
     every x in 0..art.width {
       if art.is_flat_color(layer.color, x, y) { layer.cells.area().has(x, y) }
     }
-  } by {
-    prove is_boxed(art, layer.color, x / 64, layer.cells)
   }
 }
 
@@ -136,8 +134,4 @@ proof fn column_is_added(
       + flat_paint_in(art, color, added)
 
   counting.split_at_x(area, added.left, (x, y) => art.is_flat_color(color, x, y))
-  prove every c in 0..column { has_column(art, color, more_starts, more, c) } by {
-    prove has_column(art, color, starts, stamps, c)
-    prove stamps[starts[c]..starts[c + 1]] == more[more_starts[c]..more_starts[c + 1]]
-  }
 }

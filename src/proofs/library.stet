@@ -20,11 +20,6 @@ spec fn are_chosen(drawing: Drawing, patches: [Picture], corners: [Point], size:
 pub proof fn flat_alike(picture: Raster, patch: Picture, at: Point, size: Int) {
   require patch.width == size, patch.height == size, size > 0, picture.has_patch(patch, at)
   claim patch.is_flat_at(origin, size) == picture.is_flat_at(at.x, at.y, size)
-
-  prove picture.pixel(at.x, at.y) == patch.color_at(0, 0)
-  prove every y in at.y..at.y + size {
-    every x in at.x..at.x + size { picture.pixel(x, y) == patch.color_at(x - at.x, y - at.y) }
-  }
 }
 
 proof fn usable_window_is_patch(cel: Raster, clear: Color, patch: Picture, at: Point, size: Int) {

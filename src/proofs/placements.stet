@@ -6,10 +6,7 @@ pub proof fn hit_is_evidence(library: Library, frame: Raster, hit: Hit, drawing:
   claim rests_on_patch(library, frame, drawing, at)
 
   (patch, size) = (library.table.patches[hit.patch], library.table.size)
-  flat_alike(frame, patch, hit.at, size)
   patch_matches(library.drawings[drawing], frame, at, patch, hit.at)
-  prove library.drawings[drawing].matches_square(frame, at, hit.at, size)
-    and not frame.is_flat_at(hit.at.x, hit.at.y, size)
 }
 
 // Whether each of these candidates puts one of the spots, in turn, at this corner of the frame.

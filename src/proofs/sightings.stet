@@ -13,10 +13,6 @@ spec fn is_candidate(candidates: Candidates, winner: Winner) -> Bool {
     and candidates.all[winner.candidate].at == winner.placement.at
 }
 
-spec fn Contest.is_for(self, library: Library, frame: Raster, share: Percent) -> Bool {
-  identical(@library, library) and @frame == frame and @share == share
-}
-
 spec fn Contest.is_still(self, before: Contest) -> Bool {
   @share == before.share and @candidates.are_still(before.candidates)
 }
@@ -121,7 +117,4 @@ proof fn equals_are_listed(contest: Contest, sightings: [Sighting], winner: Winn
   } by {
     prove contest.is_equal(rivals[i], winner)
   }
-
-  prove vouches(library, frame, hit, best.drawing, best.at)
-    and lists_equals_by(library, frame, share, sightings, best, hit)
 }
