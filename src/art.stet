@@ -2,7 +2,7 @@
 //
 // Flat colors take about a third of the room that their bytes would, and so more poses stay in the
 // cache. A cell with many colors keeps its bytes.
-part proofs/art
+part art_packing, art_showing, art_unpacking, proofs/art
 
 import cpu/simd512
 import ./bitmap { Bitmap, all_bits, bits_between, count_ones, word_width }
@@ -121,177 +121,6 @@ pub spec fn Art.is_shown_by(self, frame: Raster, at: Point, pixels: Bitmap) -> B
     }
 }
 
-// Takes the paint within these bounds.
-pub simd fn Art.of(cel: Raster, bounds: Bounds, clear: Color) -> Art {
-  proved require cel.has_all(bounds)
-  claim result.source == Source { cel, bounds, clear }
-
-  simd512.enable()
-  spec source = Source { cel, bounds, clear }
-  (columns, rows) = (bounds.width.ceil_div(word_width), bounds.height.ceil_div(cell_height))
-  var packed = Packed {}, first_pieces: List<u32> = [0]
-  var painted: Size = 0, painted_above: List<Size> = [0]
-  for row in 0..rows {
-    invariant packed.is_ready(cel) and first_pieces.size == row * columns + 1
-    invariant painted == source.painted_in(rect_of_cells(0, columns, 0, row))
-
-    spec above = painted
-    for column in 0..columns {
-      invariant first_pieces[row * columns + column] == packed.pieces.size
-      invariant has_rows(packed, first_pieces, source, columns, row)
-      invariant has_row(packed, first_pieces, source, row * columns, column, row)
-      invariant painted == above + source.painted_in(rect_of_cells(0, column, row, row + 1))
-
-      spec cell = Cell { source, column, row }
-      paint = paint_in(cel, bounds, clear, column, row)
-      spec before = packed
-      packed.add_cell(
-        cel,
-        bounds.corner.plus(Point { x: word_width * column, y: cell_height * row }),
-        paint,
-        proof_only(cell),
-      )
-      spec earlier_starts = first_pieces
-      first_pieces.push(u32(packed.pieces.size))
-      proof cell_is_added(before, packed, earlier_starts, first_pieces, columns, cell)
-      painted += count(paint)
-      proof paint_is_counted(cell, paint)
-    }
-
-    proof painted_splits(source, rect_of_cells(0, columns, 0, row + 1), cell_height * row)
-    painted_above.push(painted)
-  }
-
-  packed.masks.shrink_to_fit()
-  packed.pieces.shrink_to_fit()
-  packed.mixed_low.shrink_to_fit()
-  (width, height, is_wide) = (bounds.width, bounds.height, cel.is_wide())
-  Art {
-    width,
-    height,
-    columns,
-    rows,
-    packed,
-    first_pieces,
-    painted_above,
-    is_wide,
-    source: proof_only(source),
-  }
-}
-
-// Returns the pixels of one cell that have paint.
-inline fn paint_in(cel: Raster, bounds: Bounds, clear: Color, column: Size, row: Size) -> Mask {
-  spec cell = Cell { source: Source { cel, bounds, clear }, column, row }
-  proved require cel.has_all(bounds)
-  claim cell.has_paint(result)
-
-  (left, top) = (word_width * column, cell_height * row)
-  inside = bits_between(0, bounds.width - left)
-  bare = pixels_of_color(cel, bounds.corner.plus(Point { x: left, y: top }), clear)
-  var paint = [u64(0); cell_height]
-  for r in 0..cell_height {
-    invariant every q in 0..r {
-      every k in 0..word_width { has_bit(paint[q], k) == (cell.paint(k, q) is not none) }
-    }
-
-    paint[r] = if top + r < bounds.height { inside & ~bare[r] } else { 0 }
-  }
-
-  paint
-}
-
-inline fn Packed.add_cell(
-  edit self,
-  cel: Raster,
-  corner: Point,
-  paint: Mask,
-  cell: ProofOnly<Cell>,
-) {
-  proved require @is_ready(cel) and cell.is_at(cel, corner) and cell.has_paint(paint)
-  claim @is_ready(cel) and @extends(old self)
-  claim @is_cell(@pieces[old @pieces.size..], cell)
-
-  (pieces_before, masks_before) = (@pieces.size, @masks.size)
-  if @add_colors(cel, corner, paint, cell) { return }
-  @pieces.truncate(pieces_before)
-  @masks.truncate(masks_before)
-  @add_mixed(cel, corner, paint, cell)
-}
-
-// Adds a piece for each color, or returns false if there are too many.
-inline fn Packed.add_colors(
-  edit self,
-  cel: Raster,
-  corner: Point,
-  paint: Mask,
-  cell: ProofOnly<Cell>,
-) -> Bool {
-  proved require @is_ready(cel) and cell.is_at(cel, corner) and cell.has_paint(paint)
-  claim @is_ready(cel) and @extends(old self)
-  claim @mixed_low == old @mixed_low and @mixed_high == old @mixed_high
-  claim if result { @is_cell(@pieces[old @pieces.size..], cell) }
-
-  spec first = @pieces.size
-  var rest = paint
-  for _ in 0..most_colors {
-    invariant @has_all_but(first, cell, rest)
-
-    y = rest.find_where(word => word != 0) else break
-    color = cel.color(cel.index(corner.x + rest[y].trailing_zeros(), corner.y + y))
-    proof is_first_left(self, first, cell, rest, cel, corner, y, color)
-    mask = both(pixels_of_color(cel, corner, color), rest)
-    spec before = self
-    @add_piece(mask, :flat(color))
-    proof color_is_added(before, self, first, cell, rest, without(rest, mask), color)
-    rest = without(rest, mask)
-  }
-
-  rest.all(word => word == 0)
-}
-
-inline fn Packed.add_mixed(
-  edit self,
-  cel: Raster,
-  corner: Point,
-  paint: Mask,
-  cell: ProofOnly<Cell>,
-) {
-  proved require @is_ready(cel) and cell.is_at(cel, corner) and cell.has_paint(paint)
-  claim @is_ready(cel) and @extends(old self)
-  claim @is_cell(@pieces[old @pieces.size..], cell)
-
-  number = u32(@mixed_low.size / cell_area)
-  @add_piece(paint, :mixed(number))
-  add_block(edit @mixed_low, block_at(cel, cel.low, corner))
-  if cel.is_wide() { add_block(edit @mixed_high, block_at(cel, cel.high, corner)) }
-}
-
-inline fn add_block(edit bytes: List<u8>, block: Block) {
-  claim bytes.size == old bytes.size + cell_area and (old bytes).is_prefix_of(bytes)
-  claim every r in 0..cell_height {
-    every k in 0..word_width { bytes[old bytes.size + word_width * r + k] == block[r][k] }
-  }
-
-  for row in block { bytes.extend(row) }
-}
-
-inline fn Packed.add_piece(edit self, mask: Mask, paint: Paint) {
-  proved require @has_full_mask()
-  claim @extends(old self) and @pieces.size == old @pieces.size + 1
-  claim @mixed_low == old @mixed_low and @mixed_high == old @mixed_high
-  claim @pieces[old @pieces.size].paint == paint
-  claim @masks.get(Int(@pieces[old @pieces.size].mask)) == mask
-
-  var common = all_bits
-  for r in 0..cell_height { common &= mask[r] }
-  if common == all_bits {
-    @pieces.push(Piece { mask: full_mask, paint })
-  } else {
-    @pieces.push(Piece { mask: u32(@masks.size), paint })
-    @masks.push(mask)
-  }
-}
-
 inline fn count(mask: Mask) -> Size {
   claim result == ones_in(mask)
 
@@ -358,23 +187,6 @@ inline fn block_at(raster: Raster, plane: [u8], corner: Point) -> Block {
   }
 
   block
-}
-
-inline fn pixels_of_color(picture: Raster, corner: Point, color: Color) -> Mask {
-  claim every r in 0..cell_height {
-    every k in 0..word_width {
-      if picture.has(corner.x + k, corner.y + r) {
-        has_bit(result[r], k) == (picture.pixel(corner.x + k, corner.y + r) == color)
-      }
-    }
-  }
-
-  var mask = bytes_equal_to(block_at(picture, picture.low, corner), low_byte(color))
-  if picture.is_wide() or color > 255 {
-    mask = both(mask, bytes_equal_to(block_at(picture, picture.high, corner), high_byte(color)))
-  }
-
-  mask
 }
 
 inline fn bytes_equal_to(block: Block, byte: u8) -> Mask {
@@ -506,389 +318,10 @@ pub inline fn Art.cells_inside(self, frame: Raster, at: Point) -> Cells {
   Cells { first_column, last_column, first_row, last_row }
 }
 
-// Returns those of a cell's painted pixels that have the same color in the frame. The cell has to
-// reach into the frame.
-inline fn Art.shown_in_cell(
-  self,
-  frame: Raster,
-  corner: Point,
-  pieces: [Piece],
-  cell: ProofOnly<Cell>,
-) -> Mask {
-  proved require cell.source == @source and @packed.is_cell(pieces, cell)
-  claim cell.is_shown(frame, corner.x, corner.y, result)
-
-  (left, top, width) = (corner.x, corner.y, frame.width)
-  is_usual = not (@is_wide or frame.is_wide()) and 0 <= top <= frame.height - cell_height
-  shown = if is_usual {
-    @shown_in_usual_cell(frame, corner, pieces, cell)
-  } else {
-    @shown_in_any_cell(frame, corner, pieces, cell)
-  }
-
-  if 0 <= left <= width - word_width {
-    shown
-  } else {
-    both(shown, [frame.bits_inside(left); cell_height])
-  }
-}
-
-inline fn Art.shown_in_usual_cell(
-  self,
-  frame: Raster,
-  corner: Point,
-  pieces: [Piece],
-  cell: ProofOnly<Cell>,
-) -> Mask {
-  proved require not (cell.source.cel.is_wide() or frame.is_wide())
-    and 0 <= corner.y <= frame.height - cell_height
-  proved require @packed.is_cell(pieces, cell)
-  claim cell.is_shown_between_sides(frame, corner, result)
-
-  (index, width) = (frame.index(corner.x, corner.y), frame.width)
-  pixels = frame.low[index..index + (cell_height - 1) * width + word_width]
-  var block = [[u8(0); word_width]; cell_height]
-  for r in 0..cell_height {
-    invariant every q in 0..r {
-      every k in 0..word_width {
-        block[q][k] == frame.byte(frame.low, corner.x + k, corner.y + q)
-      }
-    }
-
-    block[r] = row_at(pixels, r * width)
-  }
-
-  for r in 0..cell_height { frame.low.prefetch(index + (cell_height + r) * width) }
-  @packed.alike(pieces, block, false, cell)
-}
-
-// This one allows for colors over 255, and for rows outside the frame.
-simd fn Art.shown_in_any_cell(
-  self,
-  frame: Raster,
-  corner: Point,
-  pieces: [Piece],
-  cell: ProofOnly<Cell>,
-) -> Mask {
-  proved require @packed.is_cell(pieces, cell)
-  claim cell.is_shown_between_sides(frame, corner, result)
-
-  simd512.enable()
-  low = @packed.alike(pieces, block_at(frame, frame.low, corner), false, cell)
-  high = @packed.alike(pieces, block_at(frame, frame.high, corner), true, cell)
-  same = both(low, high)
-  var shown = [u64(0); cell_height]
-  for r in 0..cell_height {
-    shown[r] = if 0 <= corner.y + r < frame.height { same[r] } else { 0 }
-  }
-
-  shown
-}
-
-// Compares a cell with the frame in one of the two planes.
-inline fn Packed.alike(
-  self,
-  pieces: [Piece],
-  block: Block,
-  is_high: Bool,
-  cell: ProofOnly<Cell>,
-) -> Mask {
-  proved require @is_cell(pieces, cell)
-  claim every r in 0..cell_height {
-    every k in 0..word_width {
-      has_bit(result[r], k) == cell.has_byte(k, r, block[r][k], is_high)
-    }
-  }
-
-  var same = [u64(0); cell_height]
-  for done, piece in pieces {
-    invariant every r in 0..cell_height {
-      every k in 0..word_width {
-        has_bit(same[r], k)
-          == (cell.has_byte(k, r, block[r][k], is_high)
-            and any i in 0..done { has_bit(@mask_of(pieces[i])[r], k) })
-      }
-    }
-
-    same = either(same, @piece_alike(piece, block, is_high, cell))
-  }
-
-  same
-}
-
-inline fn Packed.piece_alike(
-  self,
-  piece: Piece,
-  block: Block,
-  is_high: Bool,
-  cell: ProofOnly<Cell>,
-) -> Mask {
-  proved require @is_piece(piece, cell)
-  claim every r in 0..cell_height {
-    every k in 0..word_width {
-      has_bit(result[r], k)
-        == (has_bit(@mask_of(piece)[r], k) and cell.has_byte(k, r, block[r][k], is_high))
-    }
-  }
-
-  proof piece_has_its_bytes(self, piece, cell, is_high)
-  mask = @masks[Int(piece.mask)]
-  match piece.paint {
-    :flat(color) => both(bytes_equal_to(block, byte_of(color, is_high)), mask)
-    :mixed(number) => {
-      var same = [u64(0); cell_height]
-      for r in 0..cell_height {
-        invariant every q in 0..r {
-          every k in 0..word_width {
-            has_bit(same[q], k) == (block[q][k] == @byte_in(piece, k, q, is_high))
-          }
-        }
-
-        same[r] = bits_alike(block[r], @mixed_row(number, r, is_high))
-      }
-
-      both(same, mask)
-    }
-  }
-}
-
 inline fn Packed.mixed_row(self, number: u32, r: Int, is_high: Bool) -> Row {
   claim every k in 0..word_width { result[k] == @mixed_byte(number, k, r, is_high) }
 
   mixed = if is_high { @mixed_high[..] } else { @mixed_low[..] }
   if mixed.is_empty() { return [u8(0); word_width] }
   row_at(mixed, Int(number) * cell_area + r * word_width)
-}
-
-// Counts the pixels of these cells that the frame shows.
-pub simd fn Art.count_shown(self, frame: Raster, at: Point, cells: Cells) -> Size {
-  require @has_cells(cells)
-  claim result == @shown_in(frame, at, cells.area())
-
-  simd512.enable()
-  var total: Size = 0
-  for row in cells.first_row..cells.last_row {
-    invariant total == @shown_in(frame, at, Cells { ..cells, last_row: row }.area())
-
-    spec above = total
-    for column in cells.first_column..cells.last_column {
-      invariant total
-        == above + @shown_in(frame, at, rect_of_cells(cells.first_column, column, row, row + 1))
-
-      shown = @shown_at(frame, at, column, row)
-      proof shown_is_counted(self, frame, at, cells.first_column, column, row, shown)
-      total += count(shown)
-    }
-
-    proof shown_splits(
-      self,
-      frame,
-      at,
-      Cells { ..cells, last_row: row + 1 }.area(),
-      cell_height * row,
-    )
-  }
-
-  total
-}
-
-inline fn Art.shown_at(self, frame: Raster, at: Point, column: Int, row: Int) -> Mask {
-  spec cell = Cell { source: @source, column, row }
-  proved require 0 <= column < @columns and 0 <= row < @rows
-  claim cell.is_shown(frame, at.x + word_width * column, at.y + cell_height * row, result)
-
-  pieces = @cell(column, row)
-  if pieces.is_empty() { return [0; cell_height] }
-  @shown_in_cell(
-    frame,
-    Point { x: at.x + word_width * column, y: at.y + cell_height * row },
-    pieces,
-    proof_only(cell),
-  )
-}
-
-// Returns the pixels of the frame that have the art's color.
-pub simd fn Art.shown(self, frame: Raster, at: Point) -> Bitmap {
-  claim @is_shown_by(frame, at, result)
-
-  simd512.enable()
-  cells = @cells_inside(frame, at)
-  var pixels = cells.bitmap(at)
-  for row in cells.first_row..cells.last_row {
-    top = cell_height * (row - cells.first_row)
-    for column in cells.first_column..cells.last_column {
-      invariant every y in 0..top + cell_height {
-        every c in 0..pixels.columns {
-          if y < top or c < column - cells.first_column {
-            @is_word_shown(frame, at, cells, c, y, pixels.word(c, y))
-          }
-        }
-      }
-
-      shown = @shown_at(frame, at, column, row)
-      prove every y in top..top + cell_height {
-        @is_word_shown(frame, at, cells, column - cells.first_column, y, shown[y - top])
-      }
-
-      pixels.put(column - cells.first_column, top, shown)
-    }
-  }
-
-  proof words_are_shown(self, frame, at, cells, pixels)
-  pixels
-}
-
-// Returns the pixels in and around the frame that the art would paint.
-pub simd fn Art.silhouette(self, frame: Raster, at: Point) -> Bitmap {
-  simd512.enable()
-  cells = @cells_inside(frame, at)
-  var bitmap = cells.bitmap(at)
-  for row in cells.first_row..cells.last_row {
-    for column in cells.first_column..cells.last_column {
-      var paint = [u64(0); cell_height]
-      for piece in @cell(column, row) {
-        mask = @packed.masks[Int(piece.mask)]
-        for r in 0..cell_height { paint[r] |= mask[r] }
-      }
-
-      bitmap.put(column - cells.first_column, cell_height * (row - cells.first_row), paint)
-    }
-  }
-
-  bitmap
-}
-
-// Returns an empty one that just covers the cells, with the art's top left corner at `at`.
-fn Cells.bitmap(self, at: Point) -> Bitmap {
-  claim @is_covered_by(at, result)
-
-  Bitmap.new(Bounds {
-    corner: at.plus(Point { x: word_width * @first_column, y: cell_height * @first_row }),
-    width: word_width * (@last_column - @first_column),
-    height: cell_height * (@last_row - @first_row),
-  })
-}
-
-pub spec fn Art.is_unpacked_as(self, cel: Raster, clear: Color) -> Bool {
-  opaque
-  every y in 0..cel.height {
-    every x in 0..cel.width { cel.pixel(x, y) == (@paint(x, y) else clear) }
-  }
-}
-
-// Paints the art on clear cel, which is rounded up to whole cells.
-pub fn Art.unpack(self, clear: Color) -> Raster {
-  claim result.width == word_width * @columns and result.height == cell_height * @rows
-  claim @is_unpacked_as(result, clear)
-
-  is_wide = @is_wide or clear > 255
-  var cel = Raster.filled(word_width * @columns, cell_height * @rows, clear, is_wide)
-  @paint_plane(edit cel.low, false)
-  if is_wide { @paint_plane(edit cel.high, true) }
-  proof planes_are_painted(self, cel, clear)
-  cel
-}
-
-simd fn Art.paint_plane(self, edit plane: [u8], is_high: Bool) {
-  claim @is_painted(old plane, plane, is_high, (_, _, _) => true)
-
-  simd512.enable()
-  for row in 0..@rows {
-    for column in 0..@columns {
-      invariant @is_painted(
-        old plane,
-        plane,
-        is_high,
-        (c, y, _) => y < cell_height * (row + Int(c < column)),
-      )
-
-      @paint_cell(edit plane, column, row, is_high)
-    }
-  }
-}
-
-inline fn Art.paint_cell(self, edit plane: [u8], column: Int, row: Int, is_high: Bool) {
-  proved require 0 <= column < @columns and 0 <= row < @rows
-  claim @is_painted(old plane, plane, is_high, (c, y, _) => c == column and y / cell_height == row)
-
-  pieces = @cell(column, row)
-  for done, piece in pieces {
-    invariant @is_painted(
-      old plane,
-      plane,
-      is_high,
-      (c, y, k) => c == column
-        and any i in 0..done { @packed.has_pixel(pieces[i], k, y - cell_height * row) },
-    )
-
-    @paint_piece(edit plane, column, row, piece, is_high)
-  }
-}
-
-inline fn Art.paint_piece(
-  self,
-  edit plane: [u8],
-  column: Int,
-  row: Int,
-  piece: Piece,
-  is_high: Bool,
-) {
-  spec cell = Cell { source: @source, column, row }
-  spec top = cell_height * row
-  proved require 0 <= column < @columns and 0 <= row < @rows and @packed.is_piece(piece, cell)
-  claim @is_painted(
-    old plane,
-    plane,
-    is_high,
-    (c, y, k) => c == column and @packed.has_pixel(piece, k, y - top),
-  )
-
-  proof piece_has_its_bytes(@packed, piece, cell, is_high)
-  for r, word in @packed.masks[Int(piece.mask)] {
-    invariant @is_painted(
-      old plane,
-      plane,
-      is_high,
-      (c, y, k) => c == column and y < top + r and @packed.has_pixel(piece, k, y - top),
-    )
-
-    paint = match piece.paint {
-      :flat(color) => [byte_of(color, is_high); word_width]
-      :mixed(number) => @packed.mixed_row(number, r, is_high)
-    }
-
-    @paint_word(edit plane, column, cell_height * row + r, word, paint)
-  }
-}
-
-inline fn Art.paint_word(self, edit plane: [u8], column: Int, y: Int, word: u64, paint: Row) {
-  proved require 0 <= column < @columns
-  claim every v in 0..cell_height * @rows {
-    every c in 0..@columns {
-      every k in 0..word_width {
-        @byte_of_plane(plane, c, v, k)
-          == if c == column and v == y and has_bit(word, k) {
-            paint[k]
-          } else {
-            @byte_of_plane(old plane, c, v, k)
-          }
-      }
-    }
-  }
-
-  start = padding + word_width * (y * @columns + column)
-  plane[start..start + word_width].copy_from(blend(row_at(plane, start), paint, word))
-}
-
-inline fn blend(under: Row, over: Row, word: u64) -> Row {
-  claim every k in 0..word_width {
-    result[k] == if has_bit(word, k) { over[k] } else { under[k] }
-  }
-
-  var bytes = [u8(0); word_width]
-  for k in 0..word_width {
-    bytes[k] = if (word >> k) & 1 != 0 { over[k] } else { under[k] }
-  }
-
-  bytes
 }

@@ -222,7 +222,7 @@ inline fn count_in_strips(
       == color_shown_in(art, layer.color, frame, at, Cells { ..cells, last_column: column }.area())
 
     (left, right) = (strips[column - cells.first_column], strips[column - cells.first_column + 1])
-    spec lane = Lane {
+    spec stack = Stack {
       art,
       color: layer.color,
       frame,
@@ -232,8 +232,8 @@ inline fn count_in_strips(
       last_row: cells.last_row,
     }
 
-    proof lane_is_next(lane, cells.first_column)
-    proof lane_is_in_strips(lane, left, right, words)
+    proof stack_is_next(stack, cells.first_column)
+    proof stack_is_in_strips(stack, left, right, words)
     if left.count + right.count == 0 { continue }
     stamps = layer.stamps_in(column, cells.first_row, cells.last_row, proof_only(art))
     (ours, next) = (left.rows(words, top, height), right.rows(words, top, height))
@@ -245,7 +245,7 @@ inline fn count_in_strips(
       next,
       at.x & 63,
       cells.first_row,
-      proof_only(lane),
+      proof_only(stack),
     )
   }
 
@@ -267,29 +267,30 @@ inline fn count_stamps(
   right: [u64],
   shift: bitmap.Shift,
   first_row: Int,
-  lane: ProofOnly<Lane>,
+  stack: ProofOnly<Stack>,
 ) {
-  proved require masks == lane.art.packed.masks
-    and shift == lane.at.x.floor_mod(word_width)
-    and first_row == lane.first_row
-  proved require first_row <= lane.last_row
-    and lane.has_stamps(stamps)
-    and lane.has_words(0, left)
-    and lane.has_words(1, right)
-  proved require sum_of(totals) + lane.shown_above(lane.last_row) < 1 << 62
-  claim sum_of(totals) == sum_of(old totals) + lane.shown_above(lane.last_row)
+  proved require masks == stack.art.packed.masks
+    and shift == stack.at.x.floor_mod(word_width)
+    and first_row == stack.first_row
+  proved require first_row <= stack.last_row
+    and stack.has_stamps(stamps)
+    and stack.has_words(0, left)
+    and stack.has_words(1, right)
+  proved require sum_of(totals) + stack.shown_above(stack.last_row) < 1 << 62
+  claim sum_of(totals) == sum_of(old totals) + stack.shown_above(stack.last_row)
 
   for done, stamp in stamps {
-    invariant sum_of(totals) == sum_of(old totals) + lane.shown_above(lane.row_after(stamps, done))
+    invariant sum_of(totals)
+      == sum_of(old totals) + stack.shown_above(stack.row_after(stamps, done))
 
     y = cell_height * (Int(stamp.row) - first_row)
     found =
       under_mask(left[y..y + cell_height], right[y..y + cell_height], shift, masks[Int(stamp.mask)])
-    proof stamp_is_counted(lane, stamps, done, left, right, found)
+    proof stamp_is_counted(stack, stamps, done, left, right, found)
     add_ones(edit totals, found)
   }
 
-  proof nothing_between_stamps(lane, stamps, stamps.size)
+  proof nothing_between_stamps(stack, stamps, stamps.size)
 }
 
 inline fn under_mask(left: [u64], right: [u64], shift: bitmap.Shift, mask: Mask) -> Mask {

@@ -6,7 +6,7 @@
 // 3. If there's paint in no layer, the whole drawing is checked, a band at a time.
 part proofs/estimates
 
-import ./art { Art, Cells, cell_height, nothing_shown, rect_of_cells, shown_splits }
+import ./art { Art, Cells, cell_height, rect_of_cells, shown_splits }
 import ./color_maps { ColorMaps, color_shown_in }
 import ./counting
 import ./drawing { Drawing, all_shown_in, shown_is_bounded }

@@ -6,7 +6,7 @@ import ./drawing { Drawing, Percent, patch_matches, shown_is_painted }
 import ./estimates {
   Allowance, Estimate, Regions, allowance_in, allows, are_regions, full_allowance, regions_of,
 }
-import ./library { Library, Spot, flat_alike }
+import ./library { Library, Spot }
 import ./patch_table { Hit }
 import ./picture { Point }
 import ./raster { Raster }

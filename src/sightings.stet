@@ -83,14 +83,17 @@ spec fn lists_equals_by(
 
 // Returns what the frame shows, with the best fit first.
 pub fn locate(library: Library, frame: Raster, share: Percent) -> List<Sighting> {
+  // Each count is exact, and meets the share.
   claim every sighting in result {
     every each in sighting.possibilities { is_verified(library, frame, share, each) }
   }
 
+  // Nothing is reported for flat color alone.
   claim every sighting in result {
     every each in sighting.possibilities { rests_on_patch(library, frame, each.drawing, each.at) }
   }
 
+  // A look-alike that fits equally is listed, and one that fits worse doesn't join a whole one.
   claim every sighting in result {
     any best in sighting.possibilities {
       lists_equals(library, frame, share, result, best)

@@ -342,7 +342,7 @@ proof fn ones_of_eight(words: Mask) {
 }
 
 // Some rows of one column of a layer's cells, laid on a frame.
-spec data Lane {
+spec data Stack {
   art: Art,
   color: Color,
   frame: Raster,
@@ -352,20 +352,20 @@ spec data Lane {
   last_row: Int,
 }
 
-spec fn Lane.shown_above(self, row: Int) -> Int {
+spec fn Stack.shown_above(self, row: Int) -> Int {
   color_shown_in(@art, @color, @frame, @at, rect_of_cells(@column, @column + 1, @first_row, row))
 }
 
-spec fn Lane.has_stamps(self, stamps: [Stamp]) -> Bool {
+spec fn Stack.has_stamps(self, stamps: [Stamp]) -> Bool {
   are_stamps(@art, @color, @column, @first_row, @last_row, stamps)
 }
 
-spec fn Lane.row_after(self, stamps: [Stamp], done: Int) -> Int {
+spec fn Stack.row_after(self, stamps: [Stamp], done: Int) -> Int {
   if 0 < done <= stamps.size { stamps[done - 1].row + 1 } else { @first_row }
 }
 
 // It straddles two columns of the frame's words, which are sides 0 and 1.
-spec fn Lane.has_words(self, side: Int, words: [u64]) -> Bool {
+spec fn Stack.has_words(self, side: Int, words: [u64]) -> Bool {
   opaque
   left = word_width * (@at.x.floor_div(word_width) + @column + side)
   words.size == cell_height * (@last_row - @first_row) and every r in 0..words.size {
@@ -373,19 +373,19 @@ spec fn Lane.has_words(self, side: Int, words: [u64]) -> Bool {
   }
 }
 
-proof fn lane_is_next(lane: Lane, first_column: Int) {
-  spec before = rect_of_cells(first_column, lane.column, lane.first_row, lane.last_row)
-  spec area = rect_of_cells(first_column, lane.column + 1, lane.first_row, lane.last_row)
-  spec total = color_shown_in(lane.art, lane.color, lane.frame, lane.at, area)
+proof fn stack_is_next(stack: Stack, first_column: Int) {
+  spec before = rect_of_cells(first_column, stack.column, stack.first_row, stack.last_row)
+  spec area = rect_of_cells(first_column, stack.column + 1, stack.first_row, stack.last_row)
+  spec total = color_shown_in(stack.art, stack.color, stack.frame, stack.at, area)
 
-  require first_column <= lane.column
+  require first_column <= stack.column
 
   claim total < 1 << 62
     and total
-      == color_shown_in(lane.art, lane.color, lane.frame, lane.at, before)
-        + lane.shown_above(lane.last_row)
+      == color_shown_in(stack.art, stack.color, stack.frame, stack.at, before)
+        + stack.shown_above(stack.last_row)
 
-  (art, color, frame, at) = (lane.art, lane.color, lane.frame, lane.at)
+  (art, color, frame, at) = (stack.art, stack.color, stack.frame, stack.at)
   shown_fits(art, color, frame, at, area)
   counting.split_at_x(
     area,
@@ -394,72 +394,72 @@ proof fn lane_is_next(lane: Lane, first_column: Int) {
   )
 }
 
-proof fn lane_is_in_strips(lane: Lane, left: Strip, right: Strip, words: [u64]) {
-  spec column = lane.at.x.floor_div(word_width) + lane.column
+proof fn stack_is_in_strips(stack: Stack, left: Strip, right: Strip, words: [u64]) {
+  spec column = stack.at.x.floor_div(word_width) + stack.column
   spec place = rect(
     word_width * column,
     word_width * (column + 2),
-    lane.at.y + cell_height * lane.first_row,
-    lane.at.y + cell_height * lane.last_row,
+    stack.at.y + cell_height * stack.first_row,
+    stack.at.y + cell_height * stack.last_row,
   )
 
-  require left.is_true(lane.frame, lane.color, column, words),
-    right.is_true(lane.frame, lane.color, column + 1, words)
+  require left.is_true(stack.frame, stack.color, column, words),
+    right.is_true(stack.frame, stack.color, column + 1, words)
   require max(left.top, right.top) <= place.top, place.bottom <= min(left.bottom, right.bottom)
 
-  claim lane.shown_above(lane.last_row) <= left.count + right.count
+  claim stack.shown_above(stack.last_row) <= left.count + right.count
 
   shown_is_in_frame(
-    lane.art,
-    lane.color,
-    lane.frame,
-    lane.at,
-    rect_of_cells(lane.column, lane.column + 1, lane.first_row, lane.last_row),
+    stack.art,
+    stack.color,
+    stack.frame,
+    stack.at,
+    rect_of_cells(stack.column, stack.column + 1, stack.first_row, stack.last_row),
     place,
   )
-  strips_bound_area(lane.frame, lane.color, [left, right], words, column, place)
+  strips_bound_area(stack.frame, stack.color, [left, right], words, column, place)
 }
 
-proof fn lane_splits(lane: Lane, middle: Int, last: Int) {
-  require lane.first_row <= middle <= last
-  claim lane.shown_above(last)
-    == lane.shown_above(middle) + color_shown_in(
-      lane.art,
-      lane.color,
-      lane.frame,
-      lane.at,
-      rect_of_cells(lane.column, lane.column + 1, middle, last),
+proof fn stack_splits(stack: Stack, middle: Int, last: Int) {
+  require stack.first_row <= middle <= last
+  claim stack.shown_above(last)
+    == stack.shown_above(middle) + color_shown_in(
+      stack.art,
+      stack.color,
+      stack.frame,
+      stack.at,
+      rect_of_cells(stack.column, stack.column + 1, middle, last),
     )
 
-  (art, color, frame, at) = (lane.art, lane.color, lane.frame, lane.at)
+  (art, color, frame, at) = (stack.art, stack.color, stack.frame, stack.at)
   counting.split_at_y(
-    rect_of_cells(lane.column, lane.column + 1, lane.first_row, last),
+    rect_of_cells(stack.column, stack.column + 1, stack.first_row, last),
     cell_height * middle,
     (x, y) => art.is_flat_color(color, x, y) and art.shows(frame, at, x, y),
   )
 }
 
-proof fn nothing_between_stamps(lane: Lane, stamps: [Stamp], done: Int) {
-  require 0 <= done <= stamps.size, lane.has_stamps(stamps), lane.first_row <= lane.last_row
+proof fn nothing_between_stamps(stack: Stack, stamps: [Stamp], done: Int) {
+  require 0 <= done <= stamps.size, stack.has_stamps(stamps), stack.first_row <= stack.last_row
 
-  spec next = if done < stamps.size { Int(stamps[done].row) } else { lane.last_row }
-  claim lane.shown_above(next) == lane.shown_above(lane.row_after(stamps, done))
+  spec next = if done < stamps.size { Int(stamps[done].row) } else { stack.last_row }
+  claim stack.shown_above(next) == stack.shown_above(stack.row_after(stamps, done))
 
   no_color_shown(
-    lane.art,
-    lane.color,
-    lane.frame,
-    lane.at,
-    lane.column,
-    lane.column + 1,
-    lane.row_after(stamps, done),
+    stack.art,
+    stack.color,
+    stack.frame,
+    stack.at,
+    stack.column,
+    stack.column + 1,
+    stack.row_after(stamps, done),
     next,
   )
-  lane_splits(lane, lane.row_after(stamps, done), next)
+  stack_splits(stack, stack.row_after(stamps, done), next)
 }
 
 proof fn stamp_is_counted(
-  lane: Lane,
+  stack: Stack,
   stamps: [Stamp],
   done: Int,
   left: [u64],
@@ -467,19 +467,19 @@ proof fn stamp_is_counted(
   found: Mask,
 ) {
   require 0 <= done < stamps.size,
-    lane.has_stamps(stamps),
-    lane.has_words(0, left),
-    lane.has_words(1, right)
+    stack.has_stamps(stamps),
+    stack.has_words(0, left),
+    stack.has_words(1, right)
 
   spec row = Int(stamps[done].row)
-  spec top = cell_height * (row - lane.first_row)
-  spec shift = lane.at.x.floor_mod(word_width)
+  spec top = cell_height * (row - stack.first_row)
+  spec shift = stack.at.x.floor_mod(word_width)
 
-  require stamps[done].mask < lane.art.packed.masks.size,
+  require stamps[done].mask < stack.art.packed.masks.size,
     0 <= top,
     top + cell_height <= min(left.size, right.size)
 
-  spec mask = lane.art.packed.masks[Int(stamps[done].mask)]
+  spec mask = stack.art.packed.masks[Int(stamps[done].mask)]
 
   require every r in 0..cell_height {
     every k in 0..word_width {
@@ -490,11 +490,12 @@ proof fn stamp_is_counted(
     }
   }
 
-  claim lane.shown_above(row + 1) == lane.shown_above(lane.row_after(stamps, done)) + ones_in(found)
-  claim lane.shown_above(row + 1) <= lane.shown_above(lane.last_row)
+  claim stack.shown_above(row + 1)
+    == stack.shown_above(stack.row_after(stamps, done)) + ones_in(found)
+  claim stack.shown_above(row + 1) <= stack.shown_above(stack.last_row)
 
   (art, color, frame, at, start) =
-    (lane.art, lane.color, lane.frame, lane.at, word_width * lane.column)
+    (stack.art, stack.color, stack.frame, stack.at, word_width * stack.column)
 
   counting.column_counts(
     found,
@@ -502,7 +503,7 @@ proof fn stamp_is_counted(
     cell_height * row,
     (x, y) => art.is_flat_color(color, x, y) and art.shows(frame, at, x, y),
   )
-  nothing_between_stamps(lane, stamps, done)
-  lane_splits(lane, row, row + 1)
-  lane_splits(lane, row + 1, lane.last_row)
+  nothing_between_stamps(stack, stamps, done)
+  stack_splits(stack, row, row + 1)
+  stack_splits(stack, row + 1, stack.last_row)
 }
