@@ -19,11 +19,6 @@ pub inline fn high_byte(color: Color) -> u8 { u8(color >> 8) }
 pub inline fn low_byte(color: Color) -> u8 { u8.wrap(color) +% high_byte(color) *% stir }
 pub inline fn color_of(low: u8, high: u8) -> Color { Color(high) << 8 | Color(low -% high *% stir) }
 
-// No two colors have the same bytes.
-pub proof fn bytes_name_color(low: u8, high: u8, color: Color) {
-  claim (color_of(low, high) == color) == (low == low_byte(color) and high == high_byte(color))
-}
-
 // A plane that's missing is all zeros.
 pub spec fn byte_at(plane: [u8], index: Int) -> u8 {
   if 0 <= index < plane.size { plane[index] } else { 0 }

@@ -351,11 +351,6 @@ spec fn Cell.is_shown_between_sides(self, frame: Raster, corner: Point, mask: Ma
   }
 }
 
-pub proof fn nothing_shown(art: Art, frame: Raster, at: Point, area: Rect) {
-  require area.left == area.right or area.top == area.bottom
-  claim art.shown_in(frame, at, area) == 0
-}
-
 pub proof fn shown_splits(art: Art, frame: Raster, at: Point, area: Rect, middle: Int) {
   require area.top <= middle <= area.bottom
   claim art.shown_in(frame, at, area)

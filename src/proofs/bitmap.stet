@@ -8,17 +8,6 @@ pub proof fn holds_by_word(bitmap: Bitmap, column: Int, row: Int) {
   }
 }
 
-pub proof fn other_columns_stay(before: Bitmap, after: Bitmap, column: Int) {
-  require after.has_shape_of(before), 0 <= column < after.columns
-  require every i in 0..after.words.size {
-    column * after.height <= i < (column + 1) * after.height or after.words[i] == before.words[i]
-  }
-
-  claim every c in 0..after.columns {
-    every row in 0..after.height { c == column or after.word(c, row) == before.word(c, row) }
-  }
-}
-
 proof fn columns_count(bitmap: Bitmap, columns: Int) {
   spec area = Rect { ..bitmap.area(), right: bitmap.corner.x + word_width * columns }
 
