@@ -33,6 +33,15 @@ pub fn Reader.read(edit self, path: Path) -> Bool {
 
 // Returns none unless this is a sound, ordinary file with a byte for each pixel.
 fn Reader.read_bytes(edit self, file: io.File, had_picture: Bool) -> Bool? {
+  // A file that's seen to change while it's read is left to the plain decoder.
+  claim if succeeds and result is not none {
+    io.File.stat.calls.size == 2 and every io.File.stat returned one {
+      every io.File.stat returned other {
+        one.size == other.size and one.modified == other.modified
+      }
+    }
+  }
+
   before = file.stat()
   if before.kind is not :file { return none }
   var start = [u8(0); usual_header_size]

@@ -107,6 +107,19 @@ test "a damaged file is named, and nothing is printed" with scenarios {
   })
 }
 
+test "damage is refused even if the file has about a byte for each pixel" with scenarios {
+  with_cut(() => {
+    (contents, reason) = each(
+      ("P5 2 2 255\nabcde", "it goes on after its last pixel"),
+      ("P5 2 2 256\nabcd", "it ends before its last pixel"),
+      ("P2 2 2 255\n1 2", "it ends before its last pixel"),
+      ("P5 2 2 99\nabcd", "a pixel isn't a number from 0 to the header's largest"),
+    )
+    write_file("cut/f5.pgm", contents)
+    expect run_command("cels cut") == refusal("cut/f5.pgm: {reason}")
+  })
+}
+
 // Returns a binary file with a byte for each pixel.
 fn bytes_of(header: Str, text: Str) -> List<u8> {
   concat([header, sketch(text).pixels.map(color => u8(color))])

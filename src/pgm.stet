@@ -45,6 +45,12 @@ fn read_header(file: [u8]) -> Header {
 
 // Returns the header at the start of a file, if the rest of the file is just a byte for each pixel.
 pub fn header_of_bytes(start: [u8], file_size: Int) -> Header? {
+  claim if result is some(header) {
+    header.is_binary
+      and header.maximum <= 255
+      and file_size == header.size + header.width * header.height
+  }
+
   header = read_header(start) catch _ { return none }
   fits = header.size + header.width * header.height == file_size
   if header.is_binary and header.maximum < 256 and fits { header } else { none }
