@@ -48,6 +48,31 @@ test "patches of any size are found among flat areas" (seed: u64) {
   expect table.search(Raster.of(picture)).sorted_by(hit => (hit.at.y, hit.at.x)) == expected
 }
 
+test "a patch that's flat but for one corner is found, however it lies on the blocks" {
+  (across, down) = (each(0, 7), each(0, 7))
+  var patch = blank(8, 8, 2), table = PatchTable.new(8)
+  patch.pixels[8 * down + across] = 3
+  _ = table.add(patch)
+  for x in [0, 1, 15, 16, 56, 57, 63, 64] {
+    for y in [0, 1, 7, 8, 63, 64] {
+      var picture = blank(80, 80, 2)
+      picture.pixels[80 * (y + down) + x + across] = 3
+      expect table.search(Raster.of(picture)) == [Hit { patch: 0, at: point(x, y) }]
+    }
+  }
+}
+
+test "a patch is found if even one of its pixels is outside the known area" {
+  var rng = random.new(1), table = PatchTable.new(8)
+  picture = speckled(edit rng, 80, 24, 9)
+  at = point(each(0, 15, 16, 63), each(0, 7, 8))
+  _ = table.add(crop(picture, at, 8, 8))
+  var known = Bitmap.filled(Raster.of(picture).bounds()), hits = List<Hit>()
+  known.remove_pixel(at.plus(point(each(0, 7), each(0, 7))))
+  table.search_rows(Raster.of(picture), 0, picture.height, known, edit hits)
+  expect hits == [Hit { patch: 0, at }]
+}
+
 test "the filter grows with the table" {
   var rng = random.new(1), table = PatchTable.new(2)
   patches = List.filled_by(5000, _ => speckled(edit rng, 2, 2, 256))

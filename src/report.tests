@@ -26,6 +26,18 @@ test described {
   "A0 A1 A0 A1"    => "1-4|cycle|back at 0,0 every 2 frames|a x2"
 }
 
+test "a path is only called even, or still, if all of it is" {
+  expect described("A0 A3 A7 A10") == "1-4|slide|from 0,0 to 10,0, unevenly|a"
+  expect described("A0 A1 A0 A1 A0") == "1-5|cycle|back at 0,0 every 2 frames|a x2"
+  expect described("A0 A0 B1 A4 A4 B5")
+    == "1-6|cycle|from 0,0 to 5,0, +4,+0 every 3 frames|a x2, b x1"
+}
+
+test "a slide may go straight up" {
+  expect rows_of([[pose(0, 1, 6)], [pose(0, 1, 3)], [pose(0, 1, 0)]])
+    == ["1-3|slide|from 1,6 to 1,0, +0,-3 every frame|a"]
+}
+
 test "every possibility is named" {
   var either = pose(0, 0)
   either.look.push(Choice { drawing: 1, offset: point(0, 0) })

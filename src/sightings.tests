@@ -257,6 +257,11 @@ test "a window that only looks flat to the hash doesn't tip a tie" {
   expect_plain_answer([pose, other], frame, Settings { clear: 0, size: 2, count: 16, share: 50 })
 }
 
+test "an echo is weighed again once the drawing that it echoed has lost" {
+  (cels, frame) = crowded_scene(47_321)
+  expect_plain_answer(cels, frame, Settings { clear: 0, size: 2, count: 3, share: 21 })
+}
+
 type Few = Int where 1 <= it <= 8
 
 test "a crowded scene gets the plain version's answer" (seed: u64, share: Percent, count: Few) {

@@ -52,6 +52,11 @@ test "a cycle may travel, use a drawing twice or contain a shorter one" {
   expect motions("A B A B C A B A B C") == "cycle5:10"
 }
 
+test "a round may be long" {
+  round = "A B C D E F G H I J K L M N O P Q R S T U V W X"
+  expect motions("{round} {round}") == "cycle24:48"
+}
+
 test "a shake or a bounce is a cycle of one drawing" {
   expect motions("A0 A1 A0 A1 A0") == "cycle2:5"
   expect motions("A0 A2 A4 A2 A0 A2 A4 A2") == "cycle4:8"
