@@ -71,24 +71,65 @@ little take about 0.7 seconds. A drawing that's nothing but a fine regular patte
 a great many places, and takes much more time and memory than others.
 
 ## What's proved and what's tested
-Proved for every input, if the program gives an answer:
-- Dividing one figure's poses into lines of the timeline loses none, and repeats none. A hold is one
-  pose, a slide keeps to one drawing, and a cycle's drawings come round at least twice, in the same
-  order. The timing, a slide's direction and following a figure from frame to frame are only tested.
+### Proved for every input, if the program gives an answer
+The proofs are about the tuned code that the command runs.
 
-Stated as claims, but only tested:
-- Each placement that's found in a frame shows the required share of the drawing, and its count of
-  visible pixels is exact.
-- The index never holds a patch of one flat color.
+**Counts** (`locate`, `Library.cel_corner`, `Candidates.reaches`, `Contest.ticket_for`)
+- Each placement's count is exactly how many of the drawing's painted pixels have the same color in
+  the frame, with the corner of its whole picture, margins and all, at the place that's given. The
+  count of painted pixels is exact too, and the share is met.
+- The shortcuts never undercount. A placement that a patch has suggested is only refused by its count
+  if it misses the share, or if it's partly hidden and all the patches that suggested it are marked
+  as explained by other drawings. That marking is only tested.
 
-Tested against plain, slow versions, on generated pictures:
-- The whole search of a frame gives the same sightings as src/plain.tests, which takes no shortcuts.
+**Flat color** (`survey`, `Library`, `locate`)
+- Each patch that's chosen or indexed is fully painted, and has more than one color.
+- Each placement matches a whole square of the frame, of the patches' size, that has more than one
+  color.
+
+**Ties** (`locate`)
+- Take a sighting's best fit, and a rival that meets the share, matches just as many pixels, and is
+  wholly visible just if the best fit is. If the index says that the rival has the patches that the
+  best fit was found by, then it's listed in that frame. That the index knows every drawing with a
+  patch is only tested, and so is which sighting the rival joins.
+- If a sighting's best fit is wholly visible, nothing that fits worse is listed with it. Whether a
+  partly covered one ties with a rival that matches fewer pixels is only tested.
+
+**The timeline** (`Pose.of`, `tracks.follow`, `timeline.of`, `divide`)
+- Each sighting is in exactly one line, with its own frame, possibilities and places. A line has
+  nothing else, and skips no frame.
+- A hold is one pose. A slide is one drawing in three or more steps, none of which turns back toward
+  where it began, and their lengths differ by at most a frame. A cycle's drawings come round at least
+  twice, in the same order and for the same numbers of frames, and a cycle of one drawing returns to
+  the same places. A figure's very last step may be cut short.
+- A timeline of nothing but holds would meet all that. That slides and cycles are recognized, and that
+  the right figure is followed from frame to frame, is only tested.
+
+**Files** (`Reader.read`, `Reader.read_pixels`, `pgm.decode`, `Raster.of`)
+- The pixels that are read from a binary file are the samples after its header, if the file doesn't
+  change meanwhile, and whatever was read before it. No pixel is over the header's largest number.
+- A picture is only taken for a repeat if it's the same as the one before.
+- The proofs stop at both ends. Reading a header or a plain file's numbers is only tested. So is the
+  code that chooses a reader, passes the pictures and options from one stage to the next, and words
+  the output.
+
+A search that found nothing would keep the rules on what's reported, so that drawings aren't missed
+is only tested. Nothing proves that the program ends, or never panics. Indexes and arithmetic are
+checked as it runs.
+
+### Tested against plain, slow versions, on generated pictures
+- The whole search of a frame gives the same sightings as src/plain.tests, which takes no shortcuts,
+  with several clear numbers.
+- The whole command prints the plain version's sheet, from a mix of plain and binary files with one
+  or two bytes for a pixel. Its counts are taken again from the untrimmed pictures.
 - The rolling hash finds just the windows that equal a patch, with or without a background.
-- A bound on a placement's count is never too low, and comes down to the true count.
 - The placements that are checked and pass are those that trying every position would give.
 - Drawings that fit equally well are all listed, and a placement is only dropped for one that fits at
   least as well.
 
-Reading the files and printing are tested on examples. test/cuts.py runs the built program on
-painted cuts. Choosing among overlapping drawings is a judgment, which chance can mislead: in frames
+Damaged files and the timeline's wording are tested on examples. test/cuts.py runs the built program
+on painted cuts. Choosing among overlapping drawings is a judgment, which chance can mislead: in frames
 crowded with look-alikes, that test allows 1 sighting in 500 to be wrong, and 1 in 500 to be missed.
+
+The lemmas are in src/counting.stet and src/proofs/. `stet doc FILE --code` prints a source file
+without its proofs.

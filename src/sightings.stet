@@ -153,7 +153,7 @@ type Ticket { most: Size, family: Size, counted: Size? = none }
 fn Contest.judge(edit self) {
   claim @is_still(old self)
 
-  // No candidate is forgotten: each is either considered, or refused by its count.
+  // The queue loses no candidate: it only runs out once the round has done with them all.
   claim every number in 0..@candidates.all.size { @is_out.get(number) == true }
 
   for winner in take @winners.take_all() { @shown[winner.candidate] = take winner.shown }
