@@ -124,6 +124,13 @@ test "a look-alike doesn't stand in for a drawing whose own patches are covered"
   expect seen([busy_right, plain_right], frame, 1) == ["0@0,0"]
 }
 
+test "a smaller pose doesn't stand in for one that's too hidden to report" {
+  (standing, crouching) = ("1234 5678 9999 9999 9999", "1234 5671 11..")
+  expect seen([standing, crouching], scene([(standing, 2, 5)])) == ["0@2,5"]
+  expect seen([standing, crouching], scene([(crouching, 2, 6)])) == ["1@2,6"]
+  expect seen([standing, crouching], scene([(standing, 2, 6)])).is_empty()
+}
+
 // Returns the pixels of the frame that match the art.
 fn pixels_shown(art: Picture, frame: Picture, at: Point) -> List<Point> {
   var shown = List<Point>()
