@@ -15,7 +15,7 @@ pub fn corners(picture: Picture, size: Int) -> List<Point> {
   all
 }
 
-fn square(corner: Point, size: Int) -> List<Point> {
+pub fn square(corner: Point, size: Int) -> List<Point> {
   List.filled_by(size * size, i => point(corner.x + i % size, corner.y + i / size))
 }
 

@@ -4,8 +4,8 @@ import ./drawing { Drawing }
 import ./plain { Settings }
 import ./rivals { fit }
 import ./sketches {
-  art_of, color_at, crowded_scene, library_of, paint, painted_scene, passing, point, sketch,
-  with_clear,
+  art_of, backing, color_at, crowded_scene, library_of, lone_figure, paint, painted_scene, passing,
+  point, sketch, with_clear,
 }
 
 const mouth_open = "123456 718191 234567 811118"
@@ -210,6 +210,33 @@ test "a sighting may have two best fits that show different pixels" {
 
 test "a tie joins the right one of two overlapping sightings that fit equally well" {
   expect_all_ties_listed(6993574694603891096)
+}
+
+// Only one figure is painted, so the truth is known. A drawing that's wholly visible may be
+// reported for a part of it. Any other has to account, with those before it, for all of its
+// patches.
+test "a partly hidden figure is never taken for a pose that lacks a patch of it" (
+  seed: u64,
+  count: Few,
+) {
+  (cels, frame) = lone_figure(seed)
+  library = library_of(cels, count)
+  patches = plain.corners(frame, 2).map(corner => plain.square(corner, 2)).filter(pixels => {
+    colors = Set.of(pixels.filter_map(pixel => color_at(frame, pixel.x, pixel.y)))
+    colors.size > 1 and not colors.has(backing)
+  })
+
+  for share in 5..=100 by 5 {
+    var explained = Set<Point>()
+    for sighting in locate(library, Raster.of(frame), share) {
+      for each in sighting.possibilities {
+        explained.extend(pixels_shown(art_of(library.drawings[each.drawing]), frame, each.at))
+      }
+
+      expect patches.flatten().all(pixel => explained.has(pixel))
+        or sighting.possibilities.all(each => is_whole(library, each))
+    }
+  }
 }
 
 // Whether the placement could be neither behind the other one nor in front of it.

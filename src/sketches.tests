@@ -75,6 +75,26 @@ pub fn crowded_scene(seed: u64) -> (List<Picture>, Picture) {
   (cels, frame)
 }
 
+// No figure has this color.
+pub const backing: Color = 20
+
+// Makes look-alike poses of different sizes, and a frame that shows just one of them. The frame's
+// edges may hide some of it, and so may a cover of the backing's color.
+pub fn lone_figure(seed: u64) -> (List<Picture>, Picture) {
+  var rng = random.new(seed)
+  body = speckled(edit rng, 7, 10, 3 + rng.below(10))
+  cels = List.filled_by(4, _ => {
+    var pose = crop(body, origin, 4 + rng.below(4), 3 + rng.below(8))
+    paint(edit pose, speckled(edit rng, 2, 1, 9), point(rng.below(6), rng.below(5)))
+    pose
+  })
+
+  var frame = blank(12, 10, backing)
+  paint(edit frame, cels[rng.below(cels.size)], point(rng.below(10) - 1, rng.below(9) - 1))
+  paint(edit frame, blank(rng.below(6), rng.below(6), backing), point(rng.below(12), rng.below(10)))
+  (cels, frame)
+}
+
 // Paints an outlined oval, whose colors are `line` and `fill`.
 fn oval(width: Int, height: Int, line: Color, fill: Color) -> Picture {
   pixels = List.filled_by(width * height, i => {
