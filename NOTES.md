@@ -18,7 +18,8 @@
 3. A drawing that shows the required share, and one whole indexed patch, isn't missed, unless
    drawings that fit better account for that patch, or it could be neither behind nor in front of
    one of them.
-4. When two drawings fit equally well, both are listed. When one fits better, it's listed alone.
+4. When two drawings fit equally well, both are listed. When one fits better, it's listed alone. If
+   that one misses the share, a partly hidden look-alike isn't listed in its place.
 5. The timeline says just what the frames show: each sighting is in exactly one line, and a hold,
    a slide or a cycle is only called that if it is one.
 6. A damaged file is refused by name, and never turned into a wrong or partial sheet.
@@ -29,6 +30,9 @@
 - Hidden files, and those that don't end in `.pgm`, are ignored. A link that leads out of its folder
   is refused.
 - A patch has to be fully painted, so line art with no fill can't be found.
+- A drawing that misses the share only rules out a look-alike if it has all the patches that the
+  look-alike shows, and one more. A pattern that repeats the look-alike's rarest patch over 512 times
+  rules out nothing.
 - A slide is one drawing in three or more places, on a beat that varies by at most a frame. It ends
   where it rests or turns back.
 - A cycle takes two full rounds with the same timing. It may travel, and may stop partway through a

@@ -126,6 +126,7 @@ checked as it runs.
 - The placements that are checked and pass are those that trying every position would give.
 - Drawings that fit equally well are all listed, and a placement is only dropped for one that fits at
   least as well.
+- A partly hidden figure isn't taken for another pose that lacks a patch of it, whatever the share.
 
 Damaged files and the timeline's wording are tested on examples. test/cuts.py runs the built program
 on painted cuts. Choosing among overlapping drawings is a judgment, which chance can mislead: in frames

@@ -94,6 +94,8 @@ type Scene {
   settings: Settings,
   // Each drawing and position that has been suggested, and the corners of the patches that did so.
   witnesses: Map<(Int, Point), Set<Point>> = Map(),
+  // For each window's colors, every drawing and corner that has them.
+  spots: Map<List<Color>, List<(Int, Point)>> = Map(),
 }
 
 type Match { placement: Placement, painted: Int, shown: Set<Point>, witnesses: List<Point> }
@@ -103,12 +105,19 @@ pub fn locate(cels: [Picture], frame: Picture, settings: Settings) -> List<List<
   var scene = Scene { arts: cels.map(cel => trim(cel, settings.clear)), frame, settings }
   indexed = scene.arts.map(art => chosen(art, settings))
   everywhere = scene.arts.map(art => corners(art, settings.size))
+  for drawing, spots in everywhere {
+    for spot in spots {
+      colors = window(scene.arts[drawing], spot, settings.size)
+      scene.spots.get_or_insert(colors, []).push((drawing, spot))
+    }
+  }
+
   scene.suggest(corners(frame, settings.size), indexed)
 
   var followed = Set<Point>()
   loop {
-    (accepted, rejected) = scene.judge()
-    leads = accepted.flat_map(each => each.witnesses).filter(hit => followed.add(hit))
+    (accepted, rejected, all_leads) = scene.judge()
+    leads = all_leads.filter(hit => followed.add(hit))
     if leads.is_empty() { return scene.with_ties(accepted, rejected) }
     scene.suggest(leads, everywhere)
   }
@@ -127,22 +136,29 @@ fn Scene.suggest(edit self, hits: [Point], spots: [List<Point>]) {
   }
 }
 
+fn Scene.match_at(self, drawing: Int, at: Point, witnesses: [Point]) -> Match {
+  art = @arts[drawing]
+  var painted = 0, shown = Set<Point>()
+  for i, color in art.pixels {
+    if color == @settings.clear { continue }
+    painted += 1
+    (x, y) = (at.x + i % art.width, at.y + i / art.width)
+    if color_at(@frame, x, y) == color { _ = shown.add(point(x, y)) }
+  }
+
+  Match { placement: Placement { drawing, at, visible: shown.size }, painted, shown, witnesses }
+}
+
+fn Scene.meets_share(self, each: Match) -> Bool {
+  100 * each.shown.size >= @settings.share * each.painted
+}
+
 // Returns the placements that meet the share, from the best fit down.
 fn Scene.matches(self) -> List<Match> {
   var matches = List<Match>()
   for (drawing, at), witnesses in @witnesses {
-    art = @arts[drawing]
-    var painted = 0, shown = Set<Point>()
-    for i, color in art.pixels {
-      if color == @settings.clear { continue }
-      painted += 1
-      (x, y) = (at.x + i % art.width, at.y + i / art.width)
-      if color_at(@frame, x, y) == color { _ = shown.add(point(x, y)) }
-    }
-
-    if 100 * shown.size < @settings.share * painted { continue }
-    placement = Placement { drawing, at, visible: shown.size }
-    matches.push(Match { placement, painted, shown, witnesses: witnesses.keys() })
+    each = @match_at(drawing, at, witnesses.keys())
+    if @meets_share(each) { matches.push(each) }
   }
 
   matches.sorted_by(each => (-each.shown.size, not each.is_whole(), order(each.placement)))
@@ -153,8 +169,10 @@ fn Match.fit(self) -> (Int, Bool) { (@shown.size, @is_whole()) }
 fn Match.shared(self, other: Match) -> Int { @shown.count(pixel => other.shown.has(pixel)) }
 fn order(each: Placement) -> (Int, Int, Int) { (each.drawing, each.at.y, each.at.x) }
 
-fn Scene.judge(self) -> (List<Match>, List<Match>) {
-  var accepted = List<Match>(), rejected = List<Match>(), taken = Set<Point>()
+// Returns the accepted placements, the rejected ones, and the hits to follow.
+fn Scene.judge(self) -> (List<Match>, List<Match>, List<Point>) {
+  var accepted = List<Match>(), rejected = List<Match>()
+  var leads = List<Point>(), taken = Set<Point>()
   for each in take @matches() {
     own = each.witnesses.filter(hit => square(hit, @settings.size).any(at => not taken.has(at)))
     is_correction = own.is_empty() and each.is_whole() and not taken.has_all(each.shown)
@@ -163,13 +181,35 @@ fn Scene.judge(self) -> (List<Match>, List<Match>) {
         or accepted.any(rival => @is_echo(each, rival))
         or not @tied_with(each, accepted).is_empty() {
       rejected.push(each)
+      continue
+    }
+
+    leads.extend(witnesses)
+    if @is_stand_in(each, witnesses, accepted) {
+      rejected.push(each)
     } else {
       taken.add_all(each.shown)
       accepted.push(Match { ..each, witnesses })
     }
   }
 
-  (accepted, rejected)
+  (accepted, rejected, leads)
+}
+
+fn Scene.is_stand_in(self, each: Match, witnesses: [Point], better: [Match]) -> Bool {
+  if each.is_whole() { return false }
+  size = @settings.size
+  rarest = witnesses.min_by(hit => (@spots[window(@frame, hit, size)].size, hit.y, hit.x))
+    else panic("it has a witness")
+  spots = @spots[window(@frame, rarest, size)]
+  spots.any(((drawing, spot)) => {
+    if spots.count(other => other.0 == drawing) > 512 { return false }
+    rival = @match_at(drawing, rarest.minus(spot), [])
+    rival.shown.size > each.shown.size
+      and not @meets_share(rival)
+      and @has_patches_of(rival, each, better)
+      and not @has_patches_of(each, rival, better)
+  })
 }
 
 fn Scene.is_echo(self, each: Match, rival: Match) -> Bool {
@@ -195,7 +235,12 @@ fn Scene.ties(self, other: Match, last: Match, better: [Match]) -> Bool {
   }
 
   if other.fit() == last.fit() { return true }
-  if last.is_whole() { return false }
+  not last.is_whole() and @has_patches_of(other, last, better)
+}
+
+// Whether it shows each patch that the last one does, apart from pixels that better ones show.
+fn Scene.has_patches_of(self, other: Match, last: Match, better: [Match]) -> Bool {
+  size = @settings.size
   patches(@arts[last.placement.drawing], @settings.clear, size).all(corner => {
     pixels = square(corner.plus(last.placement.at), size)
     not pixels.all(at => last.shown.has(at))

@@ -1,7 +1,9 @@
 // The placements that have been accepted in a frame, and how another one stands with them.
+import ./art { Art }
 import ./bitmap { Bitmap }
 import ./drawing { Percent }
-import ./library { Library }
+import ./library { Library, Spot }
+import ./patch_table { Hit }
 import ./picture { Bounds, Point }
 import ./placements { Placement }
 import ./raster { Raster }
@@ -53,6 +55,9 @@ pub data Winner {
 pub type Evidence { pixels: Bitmap, hints: List<Point> = [] }
 
 const most_hints = 16
+
+// A drawing that has a patch more often than this is a pattern, and too slow to try at each spot.
+const most_spots = 512
 
 // The winners are in the order that they were accepted, from the best fit down.
 pub type Winners {
@@ -164,40 +169,77 @@ pub fn Winners.has_evidence_of(edit self, index: Int, drawing: Size, at: Point) 
 
   if is_whole(@library, @all[index].placement) { return false }
   if @all[index].evidence is none {
-    pixels = @telling_pixels(index)
+    winner = @all[index]
+    pixels = @telling_pixels(winner.placement, winner.shown, winner.neighbors)
     @all[index].evidence = Evidence { pixels }
   }
 
   (art, frame) = (@library.drawings[drawing].art, @frame)
   edit evidence = @all[index].evidence else panic("it was just worked out")
-  for hint in evidence.hints {
+  evidence.is_shown_by(art, frame, at)
+}
+
+fn Evidence.is_shown_by(edit self, art: Art, frame: Raster, at: Point) -> Bool {
+  for hint in @hints {
     if art.color_at(hint.x - at.x, hint.y - at.y) != frame.color_at(hint.x, hint.y) { return false }
   }
 
-  var lacking = copy evidence.pixels
+  var lacking = copy @pixels
   lacking.remove(art.shown(frame, at))
   hint = lacking.middle_pixel() else return true
-  if evidence.hints.size < most_hints { evidence.hints.push(hint) }
+  if @hints.size < most_hints { @hints.push(hint) }
   false
 }
 
-fn Winners.telling_pixels(self, index: Int) -> Bitmap {
-  (winner, size) = (@all[index], @library.table.size)
-  area = bounds(@library, winner.placement).within(@frame.bounds())
+// As a figure goes out of sight, its smaller poses are the last to meet the share. One of those is
+// a stand-in if a drawing that misses the share has its rarest witness and all its evidence,
+// matches more pixels, and shows a patch that it lacks.
+pub fn Winners.is_stand_in(
+  self,
+  placement: Placement,
+  shown: Bitmap,
+  witnesses: [Hit],
+  share: Percent,
+) -> Bool {
+  if is_whole(@library, placement) { return false }
+  rarest = witnesses.min_by(hit => (@library.painted_at[hit.patch].size, hit.at.y, hit.at.x))
+    else panic("it has a witness")
+  var larger = List<Spot>()
+  for spots in @library.painted_at[rarest.patch].chunks_by(spot => spot.drawing) {
+    needed = @library.drawings[spots[0].drawing].needed(share)
+    if needed > placement.visible and spots.size <= most_spots { larger.extend(spots) }
+  }
+
+  if larger.is_empty() { return false }
+  var evidence = Evidence { pixels: @telling_pixels(placement, shown, @near(placement)) }
+  for spot in larger {
+    (drawing, at) = (@library.drawings[spot.drawing], rarest.at.minus(spot.at))
+    if not evidence.is_shown_by(drawing.art, @frame, at) { continue }
+    theirs = drawing.art.shown(@frame, at)
+    rival = Placement { drawing: spot.drawing, at, visible: theirs.count() }
+    if not (placement.visible < rival.visible < drawing.needed(share)) { continue }
+    telling = @telling_pixels(rival, theirs, @near(rival))
+    if telling.count_common(shown) < telling.count() { return true }
+  }
+
+  false
+}
+
+// Returns the pixels of a placement's evidence, given the winners that are near it and came before.
+fn Winners.telling_pixels(self, placement: Placement, shown: Bitmap, earlier: [Int]) -> Bitmap {
+  (area, size) = (bounds(@library, placement).within(@frame.bounds()), @library.table.size)
   var spoiled = Bitmap.filled(area)
-  spoiled.remove(winner.shown)
+  spoiled.remove(shown)
   spoiled.spread(size)
   var corners = @frame.detailed_squares(area, size)
   corners.remove(spoiled)
-  for at in @library.passed_over[winner.placement.drawing] {
-    corners.remove_pixel(winner.placement.at.plus(at))
-  }
+  for at in @library.passed_over[placement.drawing] { corners.remove_pixel(placement.at.plus(at)) }
 
   // A patch covers a pixel just if the patch's bottom right corner is in the square at that pixel.
   corners.move_by(Point { x: size - 1, y: size - 1 })
   var pixels = Bitmap.new(area)
   pixels.add(corners)
   pixels.spread(size)
-  for earlier in winner.neighbors { pixels.remove(@all[earlier].shown) }
+  for index in earlier { pixels.remove(@all[index].shown) }
   pixels
 }

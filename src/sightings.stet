@@ -115,7 +115,8 @@ pub fn locate(library: Library, frame: Raster, share: Percent) -> List<Sighting>
   // drawings that turn up can change the verdict, and then there may be new leads.
   loop {
     contest.judge()
-    leads = contest.winners.all.flat_map(winner => winner.witnesses)
+    var leads = contest.winners.all.flat_map(winner => winner.witnesses)
+    leads.extend(contest.loose_leads)
     if contest.candidates.follow(leads) { continue }
     spec last = contest
     prove every winner in last.winners.all { leads.has(winner.witnesses[0]) }
@@ -141,6 +142,8 @@ type Contest {
   shown: Map<Size, Bitmap> = Map(),  // Candidates' pixels that have been found already.
   // Echoes from earlier rounds, and the candidates that they echo.
   echoes: Map<Size, Size> = Map(),
+  // The witnesses of stand-ins, which may still lead to a drawing that meets the share.
+  loose_leads: List<Size> = [],
 }
   claim @candidates.is_for(@library, @frame) and identical(@winners.library, @library)
   claim every winner in @winners.all { is_sound(@library, @frame, @share, winner.placement) }
@@ -290,6 +293,11 @@ fn Contest.consider(edit self, candidate: Size) {
     if not is_alike { continue }
     has_evidence = @winners.has_evidence_of(index, placement.drawing, placement.at)
     if ties(@library, placement, @winners.all[index].placement, has_evidence) { return }
+  }
+
+  if @winners.is_stand_in(placement, shown, witnesses.map(hit => @candidates.hits[hit]), @share) {
+    @loose_leads.extend(witnesses)
+    return
   }
 
   @winners.add(Winner { candidate, placement, shown, witnesses, neighbors })

@@ -131,6 +131,24 @@ test "a smaller pose doesn't stand in for one that's too hidden to report" {
   expect seen([standing, crouching], scene([(standing, 2, 6)])).is_empty()
 }
 
+test "a stand-in still leads to a drawing whose own patches are covered" {
+  tall = "11211153 11111173 33333333 33333333 33333333"
+  frame = scene([(busy_right, 0, 0), ("9", 7, 1)])
+  expect seen([busy_right, plain_right, tall], frame, 1) == ["0@0,0"]
+}
+
+test "a drawing isn't lost to a larger one that only matches more flat color" {
+  (boy, giant) = ("1234 5678 9999", "1234. 5678. ..... 11111 11111 33333 33333 33333 33333")
+  frame = scene([("11111 11111", 0, 3), (boy, 0, 0), ("4444", 0, 2)])
+  expect seen([boy, giant], frame) == ["0@0,0"]
+}
+
+test "a long pattern isn't tried at each of its repeats for a better fit" {
+  (scrap, frame) = ("1212 3434 9999 9...", scene([("12121 34343", 0, 0)]))
+  expect seen([scrap, "{"12".repeat(500)} {"34".repeat(500)}"], frame).is_empty()
+  expect seen([scrap, "{"12".repeat(520)} {"34".repeat(520)}"], frame) == ["0@0,0"]
+}
+
 // Returns the pixels of the frame that match the art.
 fn pixels_shown(art: Picture, frame: Picture, at: Point) -> List<Point> {
   var shown = List<Point>()
@@ -253,7 +271,25 @@ fn is_impossible(library: Library, frame: Picture, placement: Placement, other: 
   100 * own < 40 * drawing.painted and showing_through > own
 }
 
-test "a placement is listed, unless ones that fit as well explain it or rule it out" (seed: u64) {
+// Whether a drawing that misses the share shows all of these pixels, and more than the placement.
+fn has_hidden_better(
+  library: Library,
+  frame: Picture,
+  placement: Placement,
+  pixels: [Point],
+) -> Bool {
+  library.drawings.any(drawing => {
+    art = art_of(drawing)
+    plain.corners(art, 1).any(spot => {
+      shown = pixels_shown(art, frame, pixels[0].minus(spot))
+      shown.size > placement.visible
+        and 100 * shown.size < 40 * drawing.painted
+        and pixels.all(pixel => shown.has(pixel))
+    })
+  })
+}
+
+fn expect_none_missed(seed: u64) {
   (cels, frame) = crowded_scene(seed)
   library = library_of(cels, 2)
   listed = locate(library, Raster.of(frame), 40).flat_map(sighting => sighting.possibilities)
@@ -266,11 +302,23 @@ test "a placement is listed, unless ones that fit as well explain it or rule it 
       pixels_shown(art_of(library.drawings[other.drawing]), frame, other.at)
     })
 
+    var unexplained = List<Point>()
     for hit in witnesses {
       patch = pixels_shown(library.table.patches[hit.patch], frame, hit.at)
-      expect patch.size == 4 and patch.all(pixel => explained.has(pixel))
+      expect patch.size == 4
+      unexplained.append(patch.filter(pixel => not explained.has(pixel)))
     }
+
+    expect unexplained.is_empty() or has_hidden_better(library, frame, placement, unexplained)
   }
+}
+
+test "a placement is listed, unless ones that fit as well explain it or rule it out" (seed: u64) {
+  expect_none_missed(seed)
+}
+
+test "what explains a placement may miss the share itself" {
+  expect_none_missed(14632993000810819560)
 }
 
 fn expect_plain_answer(cels: [Picture], frame: Picture, settings: Settings) {
