@@ -42,6 +42,11 @@ test "a cycle takes two rounds, and may stop partway through a later one" {
   expect motions("A A B B A A B B A") == "cycle2:9"
 }
 
+test "a second round that's cut short doesn't make a cycle" {
+  expect motions("A B B B B B B A B") == "hold:1 hold:6 hold:1 hold:1"
+  expect motions("A B B B A B B B A B") == "cycle2:10"
+}
+
 test "a cycle has to keep its timing" {
   expect motions("A B A B A A A B") == "cycle2:4 hold:3 hold:1"
 }
