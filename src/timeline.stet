@@ -13,7 +13,7 @@ pub type Motion = hold | slide | cycle(period: Size)
 pub data Passage { motion: Motion, exposures: List<Exposure> } where exposures.size > 0
 
 // Whether the first `count` exposures deserve this name. The one at `last` may have been cut short,
-// since it ends its track.
+// since it ends its track, but a cycle's first two rounds are whole.
 spec fn is_motion(motion: Motion, exposures: [Exposure], count: Int, last: Int) -> Bool {
   count <= exposures.size and match motion {
     :hold => count == 1
@@ -22,6 +22,7 @@ spec fn is_motion(motion: Motion, exposures: [Exposure], count: Int, last: Int) 
       and count >= 2 * period
       and repeats_looks(exposures, count, period)
       and repeats_timing(exposures, count, period, last)
+      and (every i in period..2 * period { exposures[i].length == exposures[i - period].length })
       and (repeats_places(exposures, count, period) or not has_one_look(exposures, period))
   }
 }

@@ -103,7 +103,9 @@ fn is_as_named(passage: Passage) -> Bool {
     :cycle(period) => {
       length = passage.exposures[period].start - passage.exposures[0].start
       looks = frames.map(pose => pose.look)
-      passage.exposures.size >= 2 * period and looks[length..] == looks[..looks.size - length]
+      passage.exposures.size >= 2 * period
+        and looks.size >= 2 * length
+        and looks[length..] == looks[..looks.size - length]
     }
   }
 }
