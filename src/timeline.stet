@@ -159,7 +159,9 @@ fn longest_motion(rest: [Exposure]) -> (Motion, Size) {
   for period in 2..=rest.size / 2 {
     if count == rest.size { break }
     cycling = cycle_size(rest, period, in_place: period <= same_look)
-    if cycling >= 2 * period and cycling > count { (motion, count) = (:cycle(period), cycling) }
+    has_two_rounds =
+      cycling >= 2 * period and rest[2 * period - 1].length == rest[period - 1].length
+    if has_two_rounds and cycling > count { (motion, count) = (:cycle(period), cycling) }
   }
 
   (motion, count)
