@@ -10,6 +10,11 @@ test "numbers in names are in numerical order, however they're padded" {
   expect pictures_in_order(names.reversed()) == names
 }
 
+test "full-width numbers are in numerical order too" {
+  names: List<Text> = ["コマ１.pgm", "コマ２.pgm", "コマ１０.pgm"]
+  expect pictures_in_order(names.reversed()) == names
+}
+
 test "any two frame numbers are in order" (a: u64, b: u64) {
   expect pictures_in_order(["f{a}.pgm", "f{b}.pgm"]) == ["f{min(a, b)}.pgm", "f{max(a, b)}.pgm"]
 }
