@@ -25,8 +25,8 @@
 6. A damaged file is refused by name, and never turned into a wrong or partial sheet.
 
 ## Other rules
-- Frames are numbered from 1 in the order of their names, with `f2` before `f10`. A gap in the names'
-  numbers leaves no gap in the timeline. The sheet gives each frame's file.
+- Frames are numbered from 1 in the order of their names, with `f2` before `f10`, and `f２` before
+  `f１０`. A gap in the names' numbers leaves no gap in the timeline. The sheet gives each frame's file.
 - Hidden files, and those that don't end in `.pgm`, are ignored. A link that leads out of its folder
   is refused.
 - A patch has to be fully painted, so line art with no fill can't be found.

@@ -1,4 +1,5 @@
 // Picks the pictures out of a folder's names, and puts them in order.
+import unicode
 
 const extension = ".pgm"
 
@@ -7,11 +8,18 @@ const extension = ".pgm"
 pub fn pictures_in_order(names: [Text]) -> List<Text> {
   names
     .filter(name => name.lower_ascii().ends_with(extension) and not name.starts_with("."))
-    .sorted_by(name => (sort_key(title(name)), copy name))
+    .sorted_by(name => (sort_key(with_ascii_digits(title(name))), copy name))
 }
 
 // Returns a picture's name without its extension.
 pub fn title(name: Str) -> Str { name[..name.size - extension.size] }
+
+// A Japanese keyboard types full-width digits, as in コマ１２.
+fn with_ascii_digits(title: Str) -> Text {
+  title.char_list()
+    .map(c => if unicode.digit_value(c) is some(digit) { "{digit}" } else { "{c}" })
+    .join("")
+}
 
 // A longer number is a greater one, once its leading zeros are gone. Other text gets a length
 // of -1.
