@@ -7,9 +7,22 @@
   pixels, or if the one that matches more shows no patch that the other lacks. So a cover's outline,
   or a flat area of the same color, doesn't tip a tie. A drawing that's entirely visible does beat
   one that isn't and matches no more. We don't compare shares, since two poses that differ only in a
-  covered arm have different shares, and nothing in the frame tells them apart.
+  covered arm have different shares, and nothing in the frame tells them apart. But two partly
+  covered poses also tie if they differ only in limbs that are thinner than a patch, even when those
+  are in plain sight.
+- **What if two drawings fit equally well, but only the smaller meets the share?** The spec asks both
+  that the two be listed and that each meet the share. We list the smaller alone, as `found`, though
+  it may be the other: a short coat is named for a long one whose hem is out of the frame. We could
+  mark it `possible`, or list the other with it.
 - **Should flat areas count toward the visible share?** We say yes: the rule on flat color is about
   the patches that vouch for a placement, and most of any painted drawing is flat.
+- **How slow can a slide be?** We set no limit, since a cloud may move a pixel a second. So a drawing
+  that's held for 48 frames at each of x = 0, 300 and 310 is one slide, and only `--sheet` gives the
+  middle place. With a limit on the frames for each step, it would be three holds.
+- **Which copy of a drawing is which, from frame to frame?** We take the nearest. So two leaves that
+  pass each other quickly, or thick snow, can swap paths in the timeline. We could go by their speed.
+- **What if two drawings' names print alike?** We print them anyway. That's so for `a.pgm` and
+  `a.PGM`, and for names in Shift JIS, whose bytes print as `�`. We could refuse or convert them.
 
 ## Rules that must always hold
 1. A drawing is only reported where the frame really shows the required share of its pixels, and
@@ -29,6 +42,8 @@
   `f１０`. A gap in the names' numbers leaves no gap in the timeline. The sheet gives each frame's file.
 - Hidden files, and those that don't end in `.pgm`, are ignored. A link that leads out of its folder
   is refused.
+- A plain (P2) file needn't end in a newline, so one that's cut inside its very last number is read
+  with that pixel wrong.
 - A patch has to be fully painted, so line art with no fill can't be found.
 - A drawing that misses the share only rules out a look-alike if it has all the patches that the
   look-alike shows, and one more. A pattern that repeats the look-alike's rarest patch over 512 times

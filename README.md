@@ -68,7 +68,8 @@ which changes an answer:
 It's quickest with binary files of under 256 colors, and patches of up to 8 pixels. Grainy
 backgrounds take about 0.6 seconds and 90 MB, and characters that share their colors and differ very
 little take about 0.7 seconds. A drawing that's nothing but a fine regular pattern really does fit in
-a great many places, and takes much more time and memory than others.
+a great many places: a full frame of one-pixel checks takes 6 seconds and 1.5 GB. With thousands of
+moving copies of one drawing, the timeline takes about ten times as long as `--sheet`.
 
 ## What's proved and what's tested
 ### Proved for every input, if the program gives an answer
@@ -89,11 +90,13 @@ The proofs are about the tuned code that the command runs.
 
 **Ties** (`locate`)
 - Take a sighting's best fit, and a rival that meets the share, matches just as many pixels, and is
-  wholly visible just if the best fit is. If the index says that the rival has the patches that the
-  best fit was found by, then it's listed in that frame. That the index knows every drawing with a
+  wholly visible just if the best fit is. If the index says that the rival has every indexed patch
+  that the best fit shows, then it's listed in that frame. That the index knows every drawing with a
   patch is only tested, and so is which sighting the rival joins.
 - If a sighting's best fit is wholly visible, nothing that fits worse is listed with it. Whether a
   partly covered one ties with a rival that matches fewer pixels is only tested.
+- These only compare a sighting with its own best fit. That no other drawing fits better is only
+  tested.
 
 **The timeline** (`Pose.of`, `tracks.follow`, `timeline.of`, `divide`)
 - Each sighting is in exactly one line, with its own frame, possibilities and places. A line has
@@ -101,7 +104,8 @@ The proofs are about the tuned code that the command runs.
 - A hold is one pose. A slide is one drawing in three or more steps, none of which turns back toward
   where it began, and their lengths differ by at most a frame. A cycle's drawings come round at least
   twice, in the same order and for the same numbers of frames, and a cycle of one drawing returns to
-  the same places. A figure's very last step may be cut short, but not in a cycle's first two rounds.
+  the same places. A figure's very last step may be cut short, unless it's in a cycle's first two
+  rounds.
 - A timeline of nothing but holds would meet all that. That slides and cycles are recognized, and that
   the right figure is followed from frame to frame, is only tested.
 
