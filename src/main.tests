@@ -86,6 +86,56 @@ test "a name may be Japanese, and can't break a row" with scenarios {
   })
 }
 
+// The avenue is twice as wide as the frames. It has the street's sky and road, but other houses.
+fn with_backgrounds(scene: fn()) {
+  with_cut(() => {
+    (sky, road) = ("1".repeat(12), "2".repeat(12))
+    houses = "133311111111115551111111 134311111111115651111111 133311111111115551111111"
+    write_file("d/avenue.pgm", pgm_of("{sky}{sky} {houses} {road}{road} {road}{road}"))
+    write_file("d/street.pgm", pgm_of("{sky} 111111177771 111111178871 111111177771 {road} {road}"))
+    scene()
+  })
+}
+
+const man = "P2 2 3 11 7 9 7 10 11 11"
+
+// Returns a frame of the backgrounds' size, given the rows between its sky and its road.
+fn frame_with(rows: [Str]) -> Text {
+  "P2 12 6 11 {"1 ".repeat(12)}{rows.join(" ")}{" 2".repeat(24)}"
+}
+
+fn output_of(options: Str) -> List<Text> {
+  result = run_command("d f --patch-size 2{options}")
+  expect result.exit_code == 0 and result.stderr == ""
+  result.stdout.lines().map(line => line.replace("\t", "|"))
+}
+
+test "a background isn't named in place of one that's too long to meet the share" with scenarios {
+  with_backgrounds(() => {
+    write_file("f/1.pgm", frame_with([
+      "1 3 3 3 1 1 1 7 9 1 1 1",
+      "1 3 4 3 1 1 1 7 10 1 1 1",
+      "1 3 3 3 1 1 1 11 11 1 1 1",
+    ]))
+    expect output_of("") == ["No drawing was found in any frame."]
+    write_file("d/man.pgm", man)
+    expect output_of("") == ["frames  motion  where   drawing", "1       hold    at 7,1  man"]
+  })
+}
+
+test "a background that's really there is named, though a longer one is like it" with scenarios {
+  with_backgrounds(() => {
+    write_file("d/man.pgm", man)
+    write_file("f/1.pgm", frame_with([
+      "1 1 7 9 1 1 1 7 7 7 7 1",
+      "1 1 7 10 1 1 1 7 8 8 7 1",
+      "1 1 11 11 1 1 1 7 7 7 7 1",
+    ]))
+    expect output_of(" --sheet")[1..]
+      == ["1|1.pgm|1|street|0|0|66|72|found", "1|1.pgm|2|man|2|1|6|6|found"]
+  })
+}
+
 test "a drawing that can't be found is named, and the rest still are" with scenarios {
   with_cut(() => {
     before = run_command("cels cut --patch-size 2").stdout

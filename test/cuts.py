@@ -114,6 +114,39 @@ def test_reel():
     assert sorted(each[:2] for each in painted - found) == hidden
 
 
+def test_pan():
+    """A pan along an avenue of twice the frame's width. The street is like it, and is in no frame."""
+    for part in ("drawings", "frames"):
+        os.makedirs(f"pan/{part}")
+    avenue, dice = street.Cel(960, 270, 4, street.SKY), random.Random(4)
+    for x in range(30, 960, 70):
+        avenue.shape(x, 170, dice.uniform(28, 34), dice.uniform(90, 160), street.WALL, 14)
+        for y in range(90, 150, 26):
+            for side in (-13, 13):
+                avenue.shape(x + side, y, dice.uniform(6, 9), dice.uniform(7, 10), street.GLASS, 5)
+    avenue.shape(480, 230, 900, 66, street.ROAD, 6)
+    walks, post = [street.walker(4, stride) for stride in (0.1, 0.3, 0.5)], street.post(4)
+    for name, cel in zip(("avenue", "street", "walk1", "walk2", "walk3"), (avenue, street.street(4), *walks)):
+        cel.save(f"pan/drawings/{name}.pgm")
+    for t in range(72):
+        picture = street.Cel(480, 270, 4)
+        picture.lay(avenue, -20 * t, 0)
+        picture.lay(walks[t // 2 % 3], 200, 420)
+        picture.lay(walks[t // 3 % 3], 1400, 340)
+        picture.lay(post, 900, 280)
+        picture.save(f"pan/frames/{t + 1}.pgm")
+
+    def lines(*options):
+        return [" ".join(line.split()) for line in run("pan", *options).splitlines()[1:]]
+
+    cycles = [
+        "1-72 cycle at 1400,340 walk1 x3, walk2 x3, walk3 x3",
+        "1-72 cycle at 200,420 walk1 x2, walk2 x2, walk3 x2",
+    ]
+    assert lines("--visible", "30") == ["1-72 slide from 0,0 to -1420,0, -20,+0 every frame avenue", *cycles]
+    assert lines() == cycles, lines()
+
+
 def test_late_change():
     """A held frame is only searched once, but one that differs in its last pixel isn't held."""
     for part in ("drawings", "frames"):
@@ -133,4 +166,5 @@ test_full_size()
 test_crowd()
 test_horizon()
 test_reel()
+test_pan()
 test_late_change()
