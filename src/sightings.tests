@@ -4,8 +4,8 @@ import ./drawing { Drawing }
 import ./plain { Settings }
 import ./rivals { fit }
 import ./sketches {
-  art_of, backing, color_at, crowded_scene, library_of, lone_figure, paint, painted_scene, passing,
-  point, sketch, with_clear,
+  art_of, backing, color_at, crowded_scene, library_of, lone_figure, paint, painted_scene,
+  panned_scene, passing, point, sketch, with_clear,
 }
 
 const mouth_open = "123456 718191 234567 811118"
@@ -255,6 +255,29 @@ test "a partly hidden figure is never taken for a pose that lacks a patch of it"
         or sighting.possibilities.all(each => is_whole(library, each))
     }
   }
+}
+
+fn expect_no_false_background(seed: u64, count: Few) {
+  (cels, frame, at) = panned_scene(seed)
+  library = library_of(cels, count)
+  (raster, visible) = (Raster.of(frame), pixels_shown(cels[0], frame, at).size)
+  truth = Placement { drawing: 0, at, visible }
+  highest = 100 * visible / library.drawings[0].painted
+  named = locate(library, raster, highest).flat_map(sighting => sighting.possibilities)
+  is_known = passing(library, raster, highest).any(((each, _)) => each == truth)
+  if not is_known or named.filter(each => each.drawing < 2) != [truth] { return }
+  for share in highest + 1..=100 by 4 {
+    for sighting in locate(library, raster, share) {
+      expect sighting.possibilities.all(each => each.drawing == 2 or each.visible >= visible)
+    }
+  }
+}
+
+test "a background that wins while it meets the share lets in no other once it misses it" (
+  seed: u64,
+  count: Few,
+) {
+  expect_no_false_background(seed, count)
 }
 
 // Whether the placement could be neither behind the other one nor in front of it.

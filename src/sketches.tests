@@ -95,6 +95,31 @@ pub fn lone_figure(seed: u64) -> (List<Picture>, Picture) {
   (cels, frame)
 }
 
+// Makes a background that's too wide for the frame, a shorter one with the same sky and ground, and
+// a figure. The frame shows the first, the figure, and a scrap of the second as a cover. Returns
+// the first's place too.
+pub fn panned_scene(seed: u64) -> (List<Picture>, Picture, Point) {
+  var rng = random.new(seed)
+  var house = origin
+  backgrounds = [32 + rng.below(32), 16].map(width => {
+    var background = blank(width, 8, 1)
+    paint(edit background, blank(width, 2, 2), point(0, 6))
+    for _ in 0..width / 6 {
+      house = point(rng.below(width - 2), rng.below(4))
+      paint(edit background, speckled(edit rng, 3, 3, 9), house)
+    }
+
+    background
+  })
+
+  (figure, at) = (speckled(edit rng, 3, 4, 12), point(-rng.below(backgrounds[0].width - 15), 0))
+  var frame = blank(16, 8)
+  paint(edit frame, backgrounds[0], at)
+  paint(edit frame, figure, point(rng.below(16), rng.below(7)))
+  paint(edit frame, crop(backgrounds[1], house, 3, 2), house.plus(point(rng.below(3), 0)))
+  (backgrounds + [figure], frame, at)
+}
+
 // Paints an outlined oval, whose colors are `line` and `fill`.
 fn oval(width: Int, height: Int, line: Color, fill: Color) -> Picture {
   pixels = List.filled_by(width * height, i => {
