@@ -30,7 +30,7 @@
 2. A patch of one flat color is never the reason that a drawing is reported.
 3. A drawing that shows the required share, and one whole indexed patch, isn't missed, unless
    drawings that fit better account for that patch, or it could be neither behind nor in front of
-   one of them.
+   one of them. Those drawings needn't meet the share.
 4. When two drawings fit equally well, both are listed. When one fits better, it's listed alone. If
    that one misses the share, a partly hidden look-alike isn't listed in its place.
 5. The timeline says just what the frames show: each sighting is in exactly one line, and a hold,
@@ -45,9 +45,10 @@
 - A plain (P2) file needn't end in a newline, so one that's cut inside its very last number is read
   with that pixel wrong.
 - A patch has to be fully painted, so line art with no fill can't be found.
-- A drawing that misses the share only rules out a look-alike if it has all the patches that the
-  look-alike shows, and one more. A pattern that repeats the look-alike's rarest patch over 512 times
-  rules out nothing.
+- A drawing that misses the share rules out a partly hidden one that it would have beaten had it met
+  the share, as a long background does a shorter one with the same sky. It's only tried where the
+  frame shows one of its own indexed patches, or one that it has in common with a look-alike, and
+  not for a patch that it repeats over 512 times.
 - A slide is one drawing in three or more places, on a beat that varies by at most a frame. It ends
   where it rests or turns back.
 - A cycle takes two full rounds with the same timing. It may travel, and may stop partway through a

@@ -45,7 +45,8 @@ It exits with 1 if a drawing has no usable patch (it's named, and the others are
 2 for a bad option or file, and with 3 if the output couldn't be written.
 
 A drawing has to match exactly, so one that was scaled, turned or recolored isn't found. What's
-outside the frame counts as hidden, so lower `--visible` for a long panning background.
+outside the frame counts as hidden, so a long panning background isn't listed unless you lower
+`--visible`. It still keeps other backgrounds from being taken for it.
 
 ## Speed
 This paints 720 frames of 1920 by 1080 (1.9 GB with the drawings), with two backgrounds and 200
@@ -131,6 +132,7 @@ checked as it runs.
 - Drawings that fit equally well are all listed, and a placement is only dropped for one that fits at
   least as well.
 - A partly hidden figure isn't taken for another pose that lacks a patch of it, whatever the share.
+- A long background that wins while it meets the share lets in no worse one when it misses the share.
 
 Damaged files and the timeline's wording are tested on examples. test/cuts.py runs the built program
 on painted cuts. Choosing among overlapping drawings is a judgment, which chance can mislead: in frames

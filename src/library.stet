@@ -9,6 +9,9 @@ import ./picture { Color, Picture, Point, origin }
 import ./raster { Raster }
 import ./rolling { PatchSize }
 
+// A drawing that has a patch more often than this is a pattern, and too slow to try at each spot.
+const most_spots = 512
+
 // A place in a drawing's art.
 pub data Spot { drawing: Size, at: Point }
 
@@ -17,6 +20,7 @@ pub type Library {
   pub readonly table: PatchTable,
   pub readonly chosen_at: List<List<Spot>>,  // For each patch, where it was chosen.
   pub readonly painted_at: List<List<Spot>>,  // For each patch, everywhere that any drawing has it.
+  patterns: List<List<Size>>,  // For each patch, the drawings that repeat it as a pattern.
   pub readonly passed_over: List<List<Point>>,  // For each drawing, as in its survey.
   pub readonly patches_in: List<List<Hit>>,  // For each drawing, the indexed patches that it has.
   pub readonly unfindable: List<Size>,  // The drawings that have no patch to be found by.
@@ -87,8 +91,9 @@ pub fn Library.new(take drawings: List<Drawing>, size: PatchSize, count: PatchCo
 
   patches_in = map_largest_first(drawings, each => find_patches(table, each))
   painted_at = spots_of(patches_in, table.patches, proof_only(drawings))
+  patterns = painted_at.map(spots => patterns_among(spots))
   passed_over = surveys.map(((_, survey)) => survey.passed_over)
-  Library { drawings, table, chosen_at, painted_at, passed_over, patches_in, unfindable }
+  Library { drawings, table, chosen_at, painted_at, patterns, passed_over, patches_in, unfindable }
 }
 
 // Returns the patches that the survey chose too.
@@ -137,6 +142,13 @@ fn spots_of(
   spots
 }
 
+fn patterns_among(spots: [Spot]) -> List<Size> {
+  spots
+    .chunks_by(spot => spot.drawing)
+    .filter(run => run.size > most_spots)
+    .map(run => run[0].drawing)
+}
+
 // A drawing that's thinner than a patch isn't worth unpacking.
 fn cel_for_patches(drawing: Drawing, size: PatchSize) -> Raster {
   claim drawing.art.is_unpacked_as(result, drawing.clear)
@@ -169,6 +181,10 @@ fn places_in(order: [Int]) -> List<Int> {
   for place, number in order { places[number] = place }
 
   places
+}
+
+pub inline fn Library.is_pattern(self, drawing: Size, patch: Size) -> Bool {
+  @patterns[patch].has(drawing)
 }
 
 // Returns where a drawing's whole cel begins, if its art begins at `at`.

@@ -97,6 +97,8 @@ pub type Candidates {
   pub readonly all: List<Candidate> = [],
   // For each hit that has been followed, every candidate that would show it.
   pub readonly look_alikes: List<List<Size>>,
+  // For each candidate, whether it has a witness that its drawing doesn't repeat as a pattern.
+  pub readonly is_pinned: List<Bool> = [],
   pub readonly families: List<Family> = [],
   latest_families: List<Size?>,  // For each drawing.
   suggestions: List<Size>,       // For each drawing, how many candidates it has.
@@ -232,6 +234,7 @@ fn Candidates.suggest(edit self, hit: Size, spot: Spot) -> Size {
   number = Size(@slots[slot])
   @links.push(Link { hit, earlier: @all[number].last_link, candidate: proof_only(number) })
   @all[number].last_link = @links.size - 1
+  if not @library.is_pattern(drawing, @hits[hit].patch) { @is_pinned[number] = true }
   number
 }
 
@@ -268,6 +271,7 @@ inline fn Candidates.add(edit self, drawing: Size, at: Point, hit: Size, slot: I
   prove estimate.is_true(@library.drawings[drawing], @frame, at)
   @all.push(Candidate { drawing, at, estimate, family, last_link: @links.size })
   @links.push(Link { hit, earlier: no_link, candidate: proof_only(number) })
+  @is_pinned.push(not @library.is_pattern(drawing, @hits[hit].patch))
   @suggestions[drawing] += 1
   @slots[slot] = u32(number)
   if 2 * @all.size > @slots.size { @grow_slots() }

@@ -153,15 +153,25 @@ fn Scene.meets_share(self, each: Match) -> Bool {
   100 * each.shown.size >= @settings.share * each.painted
 }
 
-// Returns the placements that meet the share, from the best fit down.
+// Whether it has a witness that its drawing repeats at most 512 times.
+fn Scene.is_pinned(self, each: Match) -> Bool {
+  each.witnesses.any(hit => {
+    spots = @spots[window(@frame, hit, @settings.size)]
+    spots.count(spot => spot.0 == each.placement.drawing) <= 512
+  })
+}
+
+// Returns the placements that meet the share or are pinned, from the best fit down.
 fn Scene.matches(self) -> List<Match> {
   var matches = List<Match>()
   for (drawing, at), witnesses in @witnesses {
     each = @match_at(drawing, at, witnesses.keys())
-    if @meets_share(each) { matches.push(each) }
+    if @meets_share(each) or @is_pinned(each) { matches.push(each) }
   }
 
-  matches.sorted_by(each => (-each.shown.size, not each.is_whole(), order(each.placement)))
+  matches.sorted_by(
+    each => (-each.shown.size, not @meets_share(each), not each.is_whole(), order(each.placement))
+  )
 }
 
 fn Match.is_whole(self) -> Bool { @shown.size == @painted }
@@ -173,27 +183,55 @@ fn order(each: Placement) -> (Int, Int, Int) { (each.drawing, each.at.y, each.at
 fn Scene.judge(self) -> (List<Match>, List<Match>, List<Point>) {
   var accepted = List<Match>(), rejected = List<Match>()
   var leads = List<Point>(), taken = Set<Point>()
+  var present = List<Match>()  // The accepted ones, and those that only miss the share.
   for each in take @matches() {
+    if not @meets_share(each) {
+      unexplained = each.witnesses.filter(hit => not is_shown(square(hit, @settings.size), present))
+      if not unexplained.is_empty()
+          and not present.any(rival => @is_echo(each, rival, 50 * each.shown.size)) {
+        present.push(Match { ..each, witnesses: unexplained })
+      }
+
+      continue
+    }
+
     own = each.witnesses.filter(hit => square(hit, @settings.size).any(at => not taken.has(at)))
     is_correction = own.is_empty() and each.is_whole() and not taken.has_all(each.shown)
     witnesses = if is_correction { copy each.witnesses } else { own }
     if witnesses.is_empty()
-        or accepted.any(rival => @is_echo(each, rival))
+        or accepted.any(rival => @is_echo(each, rival, @settings.share * each.painted))
         or not @tied_with(each, accepted).is_empty() {
       rejected.push(each)
       continue
     }
 
     leads.extend(witnesses)
-    if @is_stand_in(each, witnesses, accepted) {
+    if @is_stand_in(each, witnesses, accepted) or @is_ruled_out(each, witnesses, present) {
       rejected.push(each)
     } else {
       taken.add_all(each.shown)
       accepted.push(Match { ..each, witnesses })
+      present.push(Match { ..each, witnesses })
     }
   }
 
   (accepted, rejected, leads)
+}
+
+fn is_shown(pixels: [Point], by: [Match]) -> Bool {
+  pixels.all(at => by.any(each => each.shown.has(at)))
+}
+
+fn Scene.is_ruled_out(self, each: Match, witnesses: [Point], present: [Match]) -> Bool {
+  if each.is_whole() { return false }
+  tied = @tied_with(each, present)
+  var others = List<Match>()
+  for index, other in present {
+    if @meets_share(other) or not tied.has(index) { others.push(other) }
+  }
+
+  witnesses.all(hit => is_shown(square(hit, @settings.size), others))
+    or others.any(rival => @is_echo(each, rival, @settings.share * each.painted))
 }
 
 fn Scene.is_stand_in(self, each: Match, witnesses: [Point], better: [Match]) -> Bool {
@@ -212,7 +250,8 @@ fn Scene.is_stand_in(self, each: Match, witnesses: [Point], better: [Match]) -> 
   })
 }
 
-fn Scene.is_echo(self, each: Match, rival: Match) -> Bool {
+// `needed` is in hundredths of a pixel.
+fn Scene.is_echo(self, each: Match, rival: Match, needed: Int) -> Bool {
   (art, at) = (@arts[each.placement.drawing], each.placement.at)
   own = each.shown.size - each.shared(rival)
   overruled = rival.shown.count(pixel => {
@@ -220,7 +259,7 @@ fn Scene.is_echo(self, each: Match, rival: Match) -> Bool {
     color != @settings.clear and not each.shown.has(pixel)
   })
 
-  100 * own < @settings.share * each.painted and overruled > own
+  100 * own < needed and overruled > own
 }
 
 fn Scene.tied_with(self, other: Match, accepted: [Match]) -> List<Int> {

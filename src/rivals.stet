@@ -33,6 +33,12 @@ pub spec fn may_tie(library: Library, other: Placement, best: Placement) -> Bool
   }
 }
 
+// The same possibilities have to come in the same order in every frame, or a hold would be broken
+// up.
+pub fn listing_order(placement: Placement) -> (Int, Int, Int) {
+  (placement.drawing, placement.at.y, placement.at.x)
+}
+
 // Returns the rectangle that the placement's paint fills.
 pub fn bounds(library: Library, placement: Placement) -> Bounds {
   art = library.drawings[placement.drawing].art
@@ -55,9 +61,6 @@ pub data Winner {
 pub type Evidence { pixels: Bitmap, hints: List<Point> = [] }
 
 const most_hints = 16
-
-// A drawing that has a patch more often than this is a pattern, and too slow to try at each spot.
-const most_spots = 512
 
 // The winners are in the order that they were accepted, from the best fit down.
 pub type Winners {
@@ -112,6 +115,12 @@ pub fn Winners.account_for(self, corner: Point, winner: Winner) -> Bool {
   @show_all(winner.neighbors, rest)
 }
 
+// Whether these winners, between them, show every pixel of the patch at this corner.
+pub fn Winners.show_patch(self, indexes: [Int], corner: Point) -> Bool {
+  size = @library.table.size
+  @show_all(indexes, Bitmap.filled(Bounds { corner, width: size, height: size }))
+}
+
 // Whether these winners, between them, show all of the pixels.
 pub fn Winners.show_all(self, indexes: [Int], take pixels: Bitmap) -> Bool {
   for index in indexes { pixels.remove(@all[index].shown) }
@@ -119,8 +128,9 @@ pub fn Winners.show_all(self, indexes: [Int], take pixels: Bitmap) -> Bool {
 }
 
 // An echo is a near copy of an accepted drawing, or that drawing a little out of place, which only
-// passed the check on its pixels. It can't be behind the winner, since too little of it would be
-// left. And it can't be in front, since the winner shows through more of it than it adds.
+// passed the check on its pixels. It can't be behind the winner, since fewer than the
+// `needed` pixels would be left. And it can't be in front, since the winner shows through more of
+// it than it adds.
 //
 // Returns the winner's candidate, if the placement is an echo of one.
 pub fn Winners.source_of_echo(
@@ -128,14 +138,14 @@ pub fn Winners.source_of_echo(
   neighbors: [Int],
   placement: Placement,
   shown: Bitmap,
-  share: Percent,
+  needed: Size,
 ) -> Size? {
   drawing = @library.drawings[placement.drawing]
   source = try neighbors.first_where(index => {
     theirs = @all[index].shown
     shared = shown.count_common(theirs)
     own = placement.visible - shared
-    own < drawing.needed(share)
+    own < needed
       and drawing.art.silhouette(@frame, placement.at).count_common(theirs) - shared > own
   })
 
@@ -206,8 +216,9 @@ pub fn Winners.is_stand_in(
     else panic("it has a witness")
   var larger = List<Spot>()
   for spots in @library.painted_at[rarest.patch].chunks_by(spot => spot.drawing) {
-    needed = @library.drawings[spots[0].drawing].needed(share)
-    if needed > placement.visible and spots.size <= most_spots { larger.extend(spots) }
+    drawing = spots[0].drawing
+    is_larger = @library.drawings[drawing].needed(share) > placement.visible
+    if is_larger and not @library.is_pattern(drawing, rarest.patch) { larger.extend(spots) }
   }
 
   if larger.is_empty() { return false }

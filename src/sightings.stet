@@ -7,7 +7,7 @@
 //
 // So a loser's exact count seldom matters. Candidates queue by an upper bound on it, and only the
 // one at the front is counted further. Once a winner accounts for its witnesses, it leaves the
-// queue.
+// queue. One that misses the share is set aside, in case it fits better than a later winner.
 part proofs/sightings
 
 import ./art
@@ -19,7 +19,8 @@ import ./patch_table { Hit }
 import ./picture { Point }
 import ./placements { Candidates, Placement, is_verified, rests_on_patch, vouches }
 import ./raster { Raster }
-import ./rivals { Winner, Winners, is_whole, may_tie, shows_all, ties }
+import ./rivals { Winner, Winners, is_whole, listing_order, may_tie, shows_all, ties }
+import ./unlisted { Unlisted }
 
 // One thing in a frame. It has several possibilities if they fit equally well.
 pub data Sighting { possibilities: List<Placement> } where possibilities.size > 0
@@ -103,7 +104,8 @@ pub fn locate(library: Library, frame: Raster, share: Percent) -> List<Sighting>
 
   (hits, backdrop) = backdrops.search(library, frame)
   candidates = Candidates.new(library, frame, hits)
-  var contest = Contest { library, frame, share, candidates, winners: Winners.new(library, frame) }
+  (winners, unlisted) = (Winners.new(library, frame), Unlisted.new(library, frame, share))
+  var contest = Contest { library, frame, share, candidates, winners, unlisted }
   if take backdrop is some(known) {
     proof art.count_of_shown(library.drawings[known.drawing].art, frame, known.at, known.shown)
     number = contest.candidates.settle(known.drawing, known.at, known.shown.count())
@@ -137,6 +139,7 @@ type Contest {
   share: Percent,
   candidates: Candidates,
   winners: Winners,
+  unlisted: Unlisted,
   is_free: List<Bool> = [],          // For each hit, whether it has a pixel that no winner shows.
   is_out: List<Bool> = [],           // For each candidate, whether this round has done with it.
   shown: Map<Size, Bitmap> = Map(),  // Candidates' pixels that have been found already.
@@ -160,6 +163,7 @@ fn Contest.judge(edit self) {
   claim every number in 0..@candidates.all.size { @is_out.get(number) == true }
 
   for winner in take @winners.take_all() { @shown[winner.candidate] = take winner.shown }
+  @unlisted = Unlisted.new(@library, @frame, @share)
   @is_free = List.filled(@candidates.hits.size, true)
   @is_out = List.filled(@candidates.all.size, false)
   tickets = List.filled_by(@candidates.families.size, family => {
@@ -220,6 +224,7 @@ fn Contest.ticket_for(edit self, family: Size, rival_most: Int) -> Ticket? {
     estimate = @candidates.all[member].estimate
     if estimate.most < least {
       @is_out[member] = true
+      if has_own { @unlisted.set_aside(@candidates, member) }
       continue
     }
 
@@ -244,12 +249,6 @@ inline fn Contest.is_before(self, a: Ticket, b: Ticket) -> Bool {
 fn Contest.rank(self, candidate: Size) -> (Bool, (Int, Int, Int)) {
   placement = @candidates.all[candidate].placement()
   (not is_whole(@library, placement), listing_order(placement))
-}
-
-// The same possibilities have to come in the same order in every frame, or a hold would be broken
-// up.
-fn listing_order(placement: Placement) -> (Int, Int, Int) {
-  (placement.drawing, placement.at.y, placement.at.x)
 }
 
 // Judges the best candidate that's left.
@@ -278,7 +277,8 @@ fn Contest.consider(edit self, candidate: Size) {
     return
   }
 
-  if @winners.source_of_echo(neighbors, placement, shown, @share) is some(source) {
+  needed = @library.drawings[placement.drawing].needed(@share)
+  if @winners.source_of_echo(neighbors, placement, shown, needed) is some(source) {
     @echoes[candidate] = source
     return
   }
@@ -295,12 +295,17 @@ fn Contest.consider(edit self, candidate: Size) {
     if ties(@library, placement, @winners.all[index].placement, has_evidence) { return }
   }
 
-  if @winners.is_stand_in(placement, shown, witnesses.map(hit => @candidates.hits[hit]), @share) {
-    @loose_leads.extend(witnesses)
+  @unlisted.judge_above(placement.visible, edit @candidates, @is_free)
+  hits = witnesses.map(hit => @candidates.hits[hit])
+  winner = Winner { candidate, placement, shown, witnesses, neighbors }
+  if @unlisted.rules_out(@candidates, winner)
+      or @winners.is_stand_in(placement, winner.shown, hits, @share) {
+    @loose_leads.extend(winner.witnesses)
     return
   }
 
-  @winners.add(Winner { candidate, placement, shown, witnesses, neighbors })
+  @unlisted.note_listed(winner)
+  @winners.add(winner)
   @take_hits()
 }
 

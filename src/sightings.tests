@@ -143,6 +143,13 @@ test "a drawing isn't lost to a larger one that only matches more flat color" {
   expect seen([boy, giant], frame) == ["0@0,0"]
 }
 
+test "a look-alike isn't named for patches that two hidden drawings account for" {
+  (left, right) = ("12345 67891 11111 11111 11111", "23456 78912 22222 22222 22222")
+  frame = scene([(left, 0, 6), (right, 6, 6)])
+  expect seen(["45.23 91.78 33..."], frame) == ["0@3,6"]
+  expect seen(["45.23 91.78 33...", left, right], frame).is_empty()
+}
+
 test "a long pattern isn't tried at each of its repeats for a better fit" {
   (scrap, frame) = ("1212 3434 9999 9...", scene([("12121 34343", 0, 0)]))
   expect seen([scrap, "{"12".repeat(500)} {"34".repeat(500)}"], frame).is_empty()
@@ -372,6 +379,18 @@ type Few = Int where 1 <= it <= 8
 test "a crowded scene gets the plain version's answer" (seed: u64, share: Percent, count: Few) {
   (cels, frame) = crowded_scene(seed)
   expect_plain_answer(cels, frame, Settings { clear: 0, size: 2, count, share })
+}
+
+test "so does a pan, or a figure whose poses differ in size" (
+  seed: u64,
+  share: Percent,
+  count: Few,
+) {
+  (cels, frame, _) = panned_scene(seed)
+  settings = Settings { clear: 0, size: 2, count, share }
+  expect_plain_answer(cels, frame, settings)
+  (poses, lone) = lone_figure(seed)
+  expect_plain_answer(poses, lone, settings)
 }
 
 test "a painted scene gets the plain version's answer" (seed: u64) {

@@ -1,0 +1,107 @@
+// Judges the candidates that miss the share.
+//
+// One of those is never named, but it may be in the frame all the same, as a long background is. So
+// it's accepted much as a winner is, and then counts against the placements that fit worse.
+import ./drawing { Percent }
+import ./library { Library }
+import ./placements { Candidates, Placement }
+import ./raster { Raster }
+import ./rivals { Winner, Winners, is_whole, listing_order }
+
+// A candidate that misses the share, with its bound when it was set aside.
+type Waiting { candidate: Size, most: Size, is_exact: Bool }
+
+pub type Unlisted {
+  share: Percent,
+  waiting: Heap<Waiting> = Heap(),
+  accepted: Winners,    // This has the listed winners too, since they explain pixels as well.
+  own: List<Int> = [],  // Those of them that miss the share.
+}
+
+pub fn Unlisted.new(library: Library, frame: Raster, share: Percent) -> Unlisted {
+  Unlisted { share, accepted: Winners.new(library, frame) }
+}
+
+pub fn Unlisted.note_listed(edit self, winner: Winner) {
+  @accepted.add(Winner { ..winner, neighbors: [] })
+}
+
+// Most of these are never counted further, since no winner turns out to fit worse.
+pub fn Unlisted.set_aside(edit self, candidates: Candidates, candidate: Size) {
+  if not candidates.is_pinned[candidate] { return }
+  estimate = candidates.all[candidate].estimate
+  entry = Waiting { candidate, most: estimate.most, is_exact: estimate.is_exact() }
+  @waiting.push(entry, (a, b) => is_before(candidates, a, b))
+}
+
+inline fn is_before(candidates: Candidates, a: Waiting, b: Waiting) -> Bool {
+  if a.most != b.most { return a.most > b.most }
+  if not (a.is_exact and b.is_exact) { return b.is_exact }
+  listing_order(candidates.all[a.candidate].placement())
+    < listing_order(candidates.all[b.candidate].placement())
+}
+
+fn Unlisted.most_waiting(self) -> Size { @waiting.peek()?.most else 0 }
+
+// Judges those that match more than this many pixels, from the best fit down. `is_free` says which
+// hits have a pixel that no listed winner shows.
+pub fn Unlisted.judge_above(
+  edit self,
+  visible: Size,
+  edit candidates: Candidates,
+  is_free: [Bool],
+) {
+  claim candidates.are_still(old candidates) and candidates.families == old candidates.families
+
+  while @most_waiting() > visible {
+    first = @waiting.pop((a, b) => is_before(candidates, a, b)) else panic("one is waiting")
+    if not candidates.has_witness(first.candidate, is_free) { continue }
+
+    // Until the count is exact, this is only used for its place.
+    each = candidates.all[first.candidate]
+    placement = Placement { drawing: each.drawing, at: each.at, visible: first.most }
+    neighbors = @accepted.near(placement)
+    witnesses = candidates.witnesses(first.candidate).filter(hit => {
+      is_free[hit] and not @accepted.show_patch(neighbors, candidates.hits[hit].at)
+    })
+
+    if witnesses.is_empty() { continue }
+    if not first.is_exact {
+      _ = candidates.reaches(first.candidate, max(visible + 1, @most_waiting()))
+      @set_aside(candidates, first.candidate)
+      continue
+    }
+
+    // It has no share to meet, so it's only an echo if most of what it matches is another's.
+    shown = candidates.library.drawings[placement.drawing].art.shown(candidates.frame, placement.at)
+    half = placement.visible.ceil_div(2)
+    if @accepted.source_of_echo(neighbors, placement, shown, half) is none {
+      @own.push(@accepted.all.size)
+      @accepted.add(Winner { candidate: first.candidate, placement, shown, witnesses, neighbors })
+    }
+  }
+}
+
+// Whether a would-be winner is partly hidden, and would have lost if the unlisted drawings that fit
+// better had met the share.
+pub fn Unlisted.rules_out(edit self, candidates: Candidates, winner: Winner) -> Bool {
+  placement = winner.placement
+  if is_whole(candidates.library, placement) or not @share_pixels_with(winner) { return false }
+  others = @accepted.near(placement).filter(index => not @is_tied(candidates, index, winner))
+  needed = candidates.library.drawings[placement.drawing].needed(@share)
+  winner.witnesses.all(hit => @accepted.show_patch(others, candidates.hits[hit].at))
+    or @accepted.source_of_echo(others, placement, winner.shown, needed) is not none
+}
+
+fn Unlisted.share_pixels_with(self, winner: Winner) -> Bool {
+  @own.any(index => winner.shown.count_common(@accepted.all[index].shown) > 0)
+}
+
+// Whether this accepted drawing misses the share, and shows no patch that the winner lacks.
+fn Unlisted.is_tied(edit self, candidates: Candidates, index: Int, winner: Winner) -> Bool {
+  @own.has(index)
+    and @accepted.all[index].witnesses.any(hit => {
+      winner.shown.has_square(candidates.hits[hit].at, candidates.library.table.size)
+    })
+    and @accepted.has_evidence_of(index, winner.placement.drawing, winner.placement.at)
+}
