@@ -136,6 +136,39 @@ test "a background that's really there is named, though a longer one is like it"
   })
 }
 
+// Two coats differ only in their length. The frames show two rows of one, or three.
+const low_coat = "........ ........ ..1234.. ..5678.."
+const high_coat = "........ ..1234.. ..5678.. ..9999.."
+
+fn with_coats(frames: [Str], scene: fn()) {
+  with_cut(() => {
+    write_file("d/long.pgm", pgm_of("1234 5678 9999 9999 9999 9999"))
+    write_file("d/short.pgm", pgm_of("1234 5678 9999"))
+    for index, frame in frames { write_file("f/{index + 1}.pgm", pgm_of(frame)) }
+    scene()
+  })
+}
+
+test "the timeline says so if a drawing that misses the share fits as well" with scenarios {
+  with_coats([low_coat, low_coat, high_coat], () => {
+    expect output_of("") == [
+      "frames  motion  where   drawing",
+      "1-2     hold    at 2,2  short or ?",
+      "3       hold    at 2,1  short",
+    ]
+  })
+}
+
+test "so does the sheet, without naming it" with scenarios {
+  with_coats([low_coat, high_coat], () => {
+    expect output_of(" --sheet")[1..] == [
+      "1|1.pgm|1|short|2|2|8|12|possible",
+      "1|1.pgm|1||||||unlisted",
+      "2|2.pgm|1|short|2|1|12|12|found",
+    ]
+  })
+}
+
 test "a drawing that can't be found is named, and the rest still are" with scenarios {
   with_cut(() => {
     before = run_command("cels cut --patch-size 2").stdout
