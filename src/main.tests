@@ -3,7 +3,9 @@ import random
 import server/scenarios { CommandResult, run_command, write_file }
 import ./picture { Picture, Point }
 import ./plain { Settings }
-import ./sketches { blank, color_at, crowded_scene, paint, point, sketch, widened, with_clear }
+import ./sketches {
+  blank, color_at, crowded_scene, lone_figure, paint, point, sketch, widened, with_clear,
+}
 
 fn pgm_of(text: Str) -> Text {
   picture = sketch(text)
@@ -336,6 +338,45 @@ test "the sheet of any cut is the plain version's, with the files' own counts" (
     result = run_command("any_cels any_cut --sheet {options}")
     expect result.exit_code == u8(cels.any(cel => plain.patches(cel, clear, 2).is_empty()))
     expect result.stdout.lines()[1..].map(line => line.replace("\t", "|")) == expected
+  })
+}
+
+// Returns the pixels of the frame that match the cel.
+fn matching(cel: Picture, frame: Picture, at: Point) -> Set<Point> {
+  Set.of(plain.corners(cel, 1).filter_map(spot => {
+    (color, pixel) = (color_at(cel, spot.x, spot.y), at.plus(spot))
+    if color != 0 and color == color_at(frame, pixel.x, pixel.y) { pixel } else { none }
+  }))
+}
+
+// This tries every drawing in every place, whatever share of it would show.
+test "a figure is only called found if no other drawing would look the same there" (seed: u64)
+    with scenarios {
+  set_time_limit(120s)
+  (cels, frame) = lone_figure(seed)
+  var rng = random.new(seed)
+  with_cut(() => {
+    for number, cel in cels { write_in_any_form(edit rng, "d/{number}.pgm", cel) }
+    write_in_any_form(edit rng, "f/1.pgm", frame)
+    for share in 20..=100 by 20 {
+      sheet = run_command("d f --sheet --patch-size 2 --visible {share}").stdout
+      for row in sheet.lines().filter(line => line.ends_with("found")) {
+        numbers = row.split('\t').filter_map(cell => cell.to_int())
+        [_, _, drawing, x, y, visible, painted] = numbers else panic("a row has seven numbers")
+        shown = matching(cels[drawing], frame, point(x, y))
+        for other, cel in cels {
+          for spot in plain.corners(cel, 1) {
+            at = shown.keys()[0].minus(spot)
+            theirs = matching(cel, frame, at)
+            if (other, at) == (drawing, point(x, y)) or not theirs.has_all(shown) { continue }
+
+            // A wholly visible drawing beats a partly hidden one that matches no more.
+            expect visible == painted == theirs.size
+            expect theirs.size < cel.pixels.count(color => color != 0)
+          }
+        }
+      }
+    }
   })
 }
 
