@@ -10,10 +10,6 @@
   covered arm have different shares, and nothing in the frame tells them apart. But two partly
   covered poses also tie if they differ only in limbs that are thinner than a patch, even when those
   are in plain sight.
-- **What if two drawings fit equally well, but only the smaller meets the share?** The spec asks both
-  that the two be listed and that each meet the share. We list the smaller alone, as `found`, though
-  it may be the other: a short coat is named for a long one whose hem is out of the frame. We could
-  mark it `possible`, or list the other with it.
 - **Should flat areas count toward the visible share?** We say yes: the rule on flat color is about
   the patches that vouch for a placement, and most of any painted drawing is flat.
 - **How slow can a slide be?** We set no limit, since a cloud may move a pixel a second. So a drawing
@@ -31,7 +27,8 @@
 3. A drawing that shows the required share, and one whole indexed patch, isn't missed, unless
    drawings that fit better account for that patch, or it could be neither behind nor in front of
    one of them. Those drawings needn't meet the share.
-4. When two drawings fit equally well, both are listed. When one fits better, it's listed alone. If
+4. When two drawings fit equally well, both are listed, and neither is called `found`. One that misses
+   the share is never named, and is only listed as `?`. When one fits better, it's listed alone. If
    that one misses the share, a partly hidden look-alike isn't listed in its place.
 5. The timeline says just what the frames show: each sighting is in exactly one line, and a hold,
    a slide or a cycle is only called that if it is one.
@@ -49,6 +46,11 @@
   the share, as a long background does a shorter one with the same sky. It's only tried where the
   frame shows one of its own indexed patches, or one that it has in common with a look-alike, and
   not for a patch that it repeats over 512 times.
+- With the same limits, a drawing that misses the share gives a sighting an unlisted possibility if
+  it fits as well. It also does if it matches more, and a wholly visible sighting may be just a part
+  of it. One that only matches more because it's an echo of another drawing doesn't put a wholly
+  visible sighting in doubt.
+- `a or ?` has one `?` for any number of unlisted drawings, and isn't the same pose as `a`.
 - A slide is one drawing in three or more places, on a beat that varies by at most a frame. It ends
   where it rests or turns back.
 - A cycle takes two full rounds with the same timing. It may travel, and may stop partway through a
@@ -57,4 +59,5 @@
   ends its line.
 - `a or b@+2,-1` means that b's cel would lie 2 pixels to the right of a's, and 1 above it.
 - In the sheet, the possibilities of one sighting share its number, and a frame with no sighting has
-  a row that says `nothing`.
+  a row that says `nothing`. A sighting with an unlisted possibility has rows that say `possible`,
+  and then one that says `unlisted`, with no drawing, place or counts.

@@ -31,7 +31,8 @@ frames  motion  where                                          drawing
 
 A place is where the top left corner of the drawing's file falls in the frame. `x2` means that a
 drawing stays for two frames of each round. `or` joins drawings that fit equally well: from frame 43,
-a leaf hides the mouth.
+a leaf hides the mouth. `or ?` means that a drawing that misses the share fits as well, so it can't be
+named. The sheet has a row for that, which says `unlisted`.
 
 | Option | Default | Meaning |
 |-|-|-|
@@ -97,7 +98,7 @@ The proofs are about the tuned code that the command runs.
 - If a sighting's best fit is wholly visible, nothing that fits worse is listed with it. Whether a
   partly covered one ties with a rival that matches fewer pixels is only tested.
 - These only compare a sighting with its own best fit. That no other drawing fits better is only
-  tested.
+  tested, and so is all that's done about drawings that miss the share, including `or ?`.
 
 **The timeline** (`Pose.of`, `tracks.follow`, `timeline.of`, `divide`)
 - Each sighting is in exactly one line, with its own frame, possibilities and places. A line has
@@ -132,6 +133,8 @@ checked as it runs.
 - Drawings that fit equally well are all listed, and a placement is only dropped for one that fits at
   least as well.
 - A partly hidden figure isn't taken for another pose that lacks a patch of it, whatever the share.
+- A lone figure is only called `found` if no other drawing would look the same there, whatever the
+  share.
 - A long background that wins while it meets the share lets in no worse one when it misses the share.
 
 Damaged files and the timeline's wording are tested on examples. test/cuts.py runs the built program

@@ -276,17 +276,24 @@ fn plain_rows(cels: [Picture], frame: Picture, number: Int, settings: Settings) 
   found = plain.locate(cels, frame, settings)
   if found.is_empty() { return ["{number}|{number}.pgm|||||||nothing"] }
   var rows = List<Text>()
-  for sighting, possibilities in found {
-    verdict = if possibilities.size == 1 { "found" } else { "possible" }
-    for each in possibilities {
+  for index, sighting in found {
+    start = "{number}|{number}.pgm|{index + 1}"
+    verdict = if sighting.possibilities.size > 1 or sighting.has_unlisted {
+      "possible"
+    } else {
+      "found"
+    }
+
+    for each in sighting.possibilities {
       cel = cels[each.drawing]
       painted = plain.corners(cel, 1).filter(at => color_at(cel, at.x, at.y) != settings.clear)
       Point { x, y } = each.at.minus(point(painted.map(at => at.x).sorted()[0], painted[0].y))
       visible =
         painted.count(at => color_at(cel, at.x, at.y) == color_at(frame, x + at.x, y + at.y))
-      place = "{number}|{number}.pgm|{sighting + 1}|{each.drawing}|{x}|{y}"
-      rows.push("{place}|{visible}|{painted.size}|{verdict}")
+      rows.push("{start}|{each.drawing}|{x}|{y}|{visible}|{painted.size}|{verdict}")
     }
+
+    if sighting.has_unlisted { rows.push("{start}||||||unlisted") }
   }
 
   rows

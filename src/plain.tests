@@ -2,6 +2,7 @@
 // has to give the same answers, so this shares none of its code.
 import ./picture { Color, Picture, Point }
 import ./placements { Placement }
+import ./sightings { Sighting }
 import ./sketches { color_at, crop, point }
 
 pub data Settings { clear: Color, size: Int, count: Int, share: Int }
@@ -98,10 +99,15 @@ type Scene {
   spots: Map<List<Color>, List<(Int, Point)>> = Map(),
 }
 
-type Match { placement: Placement, painted: Int, shown: Set<Point>, witnesses: List<Point> }
+type Match {
+  placement: Placement,
+  painted: Int,
+  shown: Set<Point>,
+  witnesses: List<Point>,
+  in_doubt: Bool = false,  // Whether one that matches more, but misses the share, may be there.
+}
 
-// Returns the possibilities of each sighting.
-pub fn locate(cels: [Picture], frame: Picture, settings: Settings) -> List<List<Placement>> {
+pub fn locate(cels: [Picture], frame: Picture, settings: Settings) -> List<Sighting> {
   var scene = Scene { arts: cels.map(cel => trim(cel, settings.clear)), frame, settings }
   indexed = scene.arts.map(art => chosen(art, settings))
   everywhere = scene.arts.map(art => corners(art, settings.size))
@@ -192,6 +198,7 @@ fn Scene.judge(self) -> (List<Match>, List<Match>, List<Point>) {
         present.push(Match { ..each, witnesses: unexplained })
       }
 
+      rejected.push(each)
       continue
     }
 
@@ -210,7 +217,9 @@ fn Scene.judge(self) -> (List<Match>, List<Match>, List<Point>) {
       rejected.push(each)
     } else {
       taken.add_all(each.shown)
-      accepted.push(Match { ..each, witnesses })
+      in_doubt = is_shown(each.shown.keys(), present)
+        or @tied_with(each, present).any(index => not @meets_share(present[index]))
+      accepted.push(Match { ..each, witnesses, in_doubt })
       present.push(Match { ..each, witnesses })
     }
   }
@@ -287,12 +296,26 @@ fn Scene.has_patches_of(self, other: Match, last: Match, better: [Match]) -> Boo
   })
 }
 
-fn Scene.with_ties(self, accepted: [Match], rejected: [Match]) -> List<List<Placement>> {
+fn Scene.with_ties(self, accepted: [Match], rejected: [Match]) -> List<Sighting> {
   var groups = accepted.map(each => List.filled(1, each.placement))
   for other in rejected {
+    if not @meets_share(other) { continue }
     closest = @tied_with(other, accepted).max_by(index => other.shared(accepted[index]))
     if closest is some(index) { groups[index].push(other.placement) }
   }
 
-  groups.map(group => group.sorted_by(each => order(each)))
+  List.filled_by(groups.size, index => {
+    best = accepted[index]
+    has_unlisted = best.in_doubt
+      or rejected.any(
+        other => not @meets_share(other) and @fits_as_well(other, best, accepted[..index])
+      )
+    Sighting { possibilities: groups[index].sorted_by(each => order(each)), has_unlisted }
+  })
+}
+
+fn Scene.fits_as_well(self, other: Match, best: Match, better: [Match]) -> Bool {
+  not best.is_whole()
+    and best.witnesses.any(hit => is_shown(square(hit, @settings.size), [other]))
+    and (other.shown.size == best.shown.size or @has_patches_of(other, best, better))
 }

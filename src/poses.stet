@@ -7,17 +7,18 @@ import ./sightings { Sighting }
 // One possibility, and how far its cel is from the first possibility's.
 pub data Choice { drawing: Size, offset: Point }
 
-// What a sighting shows, wherever it is.
-pub type Look = List<Choice>
+// What a sighting shows, wherever it is. A drawing that misses the share may fit as well.
+pub data Look { choices: List<Choice>, has_unlisted: Bool }
 
 // `at` is the top left corner of the first possibility's cel, with its clear margins. `bounds`
 // is the rectangle that its paint fills.
 pub data Pose { look: Look, at: Point, bounds: Bounds }
 
 pub fn Pose.of(library: Library, sighting: Sighting) -> Pose {
-  claim result.look.size == sighting.possibilities.size
+  claim result.look.choices.size == sighting.possibilities.size
+  claim result.look.has_unlisted == sighting.has_unlisted
   claim every i, each in sighting.possibilities {
-    result.look.get(i) is some(choice)
+    result.look.choices.get(i) is some(choice)
       and choice.drawing == each.drawing
       and library.drawings.get(each.drawing) is some(drawing)
       and result.at.x + choice.offset.x == each.at.x - drawing.margin.x
@@ -26,9 +27,10 @@ pub fn Pose.of(library: Library, sighting: Sighting) -> Pose {
 
   first = sighting.first()
   at = library.cel_corner(first.drawing, first.at)
-  look = sighting.possibilities.map(each => {
+  choices = sighting.possibilities.map(each => {
     Choice { drawing: each.drawing, offset: library.cel_corner(each.drawing, each.at).minus(at) }
   })
 
+  look = Look { choices, has_unlisted: sighting.has_unlisted }
   Pose { look, at, bounds: rivals.bounds(library, first) }
 }

@@ -1,12 +1,13 @@
 // Ways for tests to make poses.
 import ./picture { Bounds }
-import ./poses { Choice, Pose }
+import ./poses { Choice, Look, Pose }
 import ./sketches { point }
 
 // A drawing of 10 by 10, on a cel with no margin.
 pub fn pose(drawing: Size, x: Int, y: Int = 0) -> Pose {
   bounds = Bounds { corner: point(x, y), width: 10, height: 10 }
-  Pose { look: [Choice { drawing, offset: point(0, 0) }], at: point(x, y), bounds }
+  look = Look { choices: [Choice { drawing, offset: point(0, 0) }], has_unlisted: false }
+  Pose { look, at: point(x, y), bounds }
 }
 
 // Reads frames such as "A0+B20 - A3". Each pose is a letter for its drawing and a number for its x,
@@ -19,7 +20,7 @@ pub fn cut(text: Str) -> List<List<Pose>> {
   })
 }
 
-pub fn letter(of: Pose) -> Text { "{Char(u8(of.look[0].drawing + 65))}" }
+pub fn letter(of: Pose) -> Text { "{Char(u8(of.look.choices[0].drawing + 65))}" }
 
 // With so few drawings and places, poses often repeat and overlap.
 pub type Few = Int where 0 <= it < 3

@@ -19,7 +19,7 @@ fn row(passage: Passage, titles: [Text]) -> List<Text> {
   exposures = passage.exposures
   (first, last) = (exposures[0].start + 1, exposures[exposures.size - 1].end())
   frames = if first == last { "{first}" } else { "{first}-{last}" }
-  drawing = name(exposures[0].pose.look, titles)
+  drawing = possibilities(exposures[0].pose.look, titles).join(" or ")
   match passage.motion {
     :hold => [frames, "hold", path(exposures, 1), drawing]
     :slide => [frames, "slide", path(exposures, 1), drawing]
@@ -28,13 +28,14 @@ fn row(passage: Passage, titles: [Text]) -> List<Text> {
 }
 
 // A possibility whose cel would lie somewhere else says how far that is from the first one's.
-fn name(look: Look, titles: [Text]) -> Text {
-  look
-    .map(choice => {
-      title = titles[choice.drawing]
-      if is_zero(choice.offset) { "{title}" } else { "{title}@{signed(choice.offset)}" }
-    })
-    .join(" or ")
+fn possibilities(look: Look, titles: [Text]) -> List<Text> {
+  var names = look.choices.map(choice => {
+    title = titles[choice.drawing]
+    if is_zero(choice.offset) { "{title}" } else { "{title}@{signed(choice.offset)}" }
+  })
+
+  if look.has_unlisted { names.push("?") }
+  names
 }
 
 // Lists a cycle's drawings, each with the number of frames that it stays for.
@@ -42,8 +43,8 @@ fn round(exposures: [Exposure], titles: [Text]) -> Text {
   exposures
     .chunks_by(each => copy each.pose.look)
     .map(run => {
-      look = run[0].pose.look
-      drawing = if look.size == 1 { name(look, titles) } else { "({name(look, titles)})" }
+      names = possibilities(run[0].pose.look, titles)
+      drawing = if names.size == 1 { names[0] } else { "({names.join(" or ")})" }
       "{drawing} x{run.sum(each => each.length)}"
     })
     .join(", ")

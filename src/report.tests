@@ -40,11 +40,20 @@ test "a slide may go straight up" {
 
 test "every possibility is named" {
   var either = pose(0, 0)
-  either.look.push(Choice { drawing: 1, offset: point(0, 0) })
+  either.look.choices.push(Choice { drawing: 1, offset: point(0, 0) })
   expect rows_of([[either], [pose(2, 0)], [either], [pose(2, 0)]])
     == ["1-4|cycle|at 0,0|(a or b) x1, c x1"]
-  either.look.push(Choice { drawing: 0, offset: point(2, -1) })
+  either.look.choices.push(Choice { drawing: 0, offset: point(2, -1) })
   expect rows_of([[either]]) == ["1|hold|at 0,0|a or b or a@+2,-1"]
+}
+
+test "an unlisted possibility comes last, and makes another pose" {
+  var unsure = pose(0, 0)
+  unsure.look.has_unlisted = true
+  expect rows_of([[unsure], [pose(0, 0)], [unsure], [pose(0, 0)]])
+    == ["1-4|cycle|at 0,0|(a or ?) x1, a x1"]
+  unsure.look.choices.push(Choice { drawing: 1, offset: point(0, 0) })
+  expect rows_of([[unsure]]) == ["1|hold|at 0,0|a or b or ?"]
 }
 
 test "an empty timeline says so" {

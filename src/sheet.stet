@@ -5,14 +5,16 @@ import ./sightings { Sighting }
 
 const header = "frame\tfile\tsighting\tdrawing\tx\ty\tvisible\tpainted\tverdict\n"
 
-// Has a row for each possibility of each sighting, and one for each frame that has none.
+// Has a row for each possibility of each sighting, and one for each frame that has none. A
+// sighting's unlisted possibilities share a last row, which names no drawing.
 pub fn text(library: Library, titles: [Text], files: [Text], frames: [List<Sighting>]) -> Text {
   var sheet = "{header}"
   for index, sightings in frames {
     frame = "{index + 1}\t{printf.replace_control_chars(files[index])}"
     if sightings.is_empty() { sheet.add("{frame}\t\t\t\t\t\t\tnothing\n") }
     for number, sighting in sightings {
-      verdict = if sighting.possibilities.size == 1 { "found" } else { "possible" }
+      is_certain = sighting.possibilities.size == 1 and not sighting.has_unlisted
+      verdict = if is_certain { "found" } else { "possible" }
       for each in sighting.possibilities {
         drawing = library.drawings[each.drawing]
         title = printf.replace_control_chars(titles[each.drawing])
@@ -20,6 +22,8 @@ pub fn text(library: Library, titles: [Text], files: [Text], frames: [List<Sight
         sheet.add("{frame}\t{number + 1}\t{title}\t{at.x}\t{at.y}")
         sheet.add("\t{each.visible}\t{drawing.painted}\t{verdict}\n")
       }
+
+      if sighting.has_unlisted { sheet.add("{frame}\t{number + 1}\t\t\t\t\t\tunlisted\n") }
     }
   }
 

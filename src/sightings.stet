@@ -22,8 +22,10 @@ import ./raster { Raster }
 import ./rivals { Winner, Winners, is_whole, listing_order, may_tie, shows_all, ties }
 import ./unlisted { Unlisted }
 
-// One thing in a frame. It has several possibilities if they fit equally well.
-pub data Sighting { possibilities: List<Placement> } where possibilities.size > 0
+// One thing in a frame. It has several possibilities if they fit equally well. If a drawing that
+// misses the share fits as well too, that's an unlisted possibility.
+pub data Sighting { possibilities: List<Placement>, has_unlisted: Bool }
+  where possibilities.size > 0
 
 pub fn Sighting.first(self) -> Placement { @possibilities[0] }
 
@@ -147,6 +149,7 @@ type Contest {
   echoes: Map<Size, Size> = Map(),
   // The witnesses of stand-ins, which may still lead to a drawing that meets the share.
   loose_leads: List<Size> = [],
+  in_doubt: List<Bool> = [],  // For each winner, whether it has an unlisted possibility.
 }
   claim @candidates.is_for(@library, @frame) and identical(@winners.library, @library)
   claim every winner in @winners.all { is_sound(@library, @frame, @share, winner.placement) }
@@ -164,6 +167,7 @@ fn Contest.judge(edit self) {
 
   for winner in take @winners.take_all() { @shown[winner.candidate] = take winner.shown }
   @unlisted = Unlisted.new(@library, @frame, @share)
+  @in_doubt.clear()
   @is_free = List.filled(@candidates.hits.size, true)
   @is_out = List.filled(@candidates.all.size, false)
   tickets = List.filled_by(@candidates.families.size, family => {
@@ -304,6 +308,7 @@ fn Contest.consider(edit self, candidate: Size) {
     return
   }
 
+  @in_doubt.push(@unlisted.rivals(@candidates, winner))
   @unlisted.note_listed(winner)
   @winners.add(winner)
   @take_hits()
@@ -366,7 +371,7 @@ fn Contest.with_ties(edit self) -> List<Sighting> {
     is_grouped(groups, winner.placement.drawing, winner.placement.at)
   }
 
-  in_listing_order(groups)
+  in_listing_order(groups, @in_doubt)
 }
 
 fn join_group(edit groups: List<List<Placement>>, index: Int, placement: Placement) {
@@ -380,7 +385,7 @@ fn join_group(edit groups: List<List<Placement>>, index: Int, placement: Placeme
   groups[index].push(placement)
 }
 
-fn in_listing_order(groups: [List<Placement>]) -> List<Sighting> {
+fn in_listing_order(groups: [List<Placement>], in_doubt: [Bool]) -> List<Sighting> {
   claim result.size == groups.size
     and every index, group in groups { is_permutation(result[index].possibilities, group) }
   claim every drawing: Size {
@@ -389,7 +394,10 @@ fn in_listing_order(groups: [List<Placement>]) -> List<Sighting> {
     }
   }
 
-  groups.map(group => Sighting { possibilities: group.sorted_by(each => listing_order(each)) })
+  List.filled_by(groups.size, index => {
+    possibilities = groups[index].sorted_by(each => listing_order(each))
+    Sighting { possibilities, has_unlisted: in_doubt[index] }
+  })
 }
 
 // For each candidate that ties with any winners, returns those winners.
@@ -435,7 +443,8 @@ fn Contest.closest(self, placement: Placement, indexes: [Int]) -> Int {
   indexes.max_by(index => shown.count_common(@winners.all[index].shown)) else panic("it has a tie")
 }
 
-// Every lead has been followed by now, so it's known which candidates have each witness.
+// Every lead has been followed by now, so it's known which candidates have each witness. A tie
+// that misses the share isn't returned, but leaves the winner in doubt.
 fn Contest.losers_tied_with(edit self, index: Int, judged: ProofOnly<Contest>) -> List<Size> {
   proved require @is_still(judged)
     and @winners.are_still(judged.winners)
@@ -456,8 +465,11 @@ fn Contest.losers_tied_with(edit self, index: Int, judged: ProofOnly<Contest>) -
 
   var tied = List<Size>()
   for rival, count in shared {
-    if rival != winner and @is_tied(rival, index, count == clean_witnesses, judged) {
+    if rival == winner { continue }
+    if @is_tied(rival, index, count == clean_witnesses, judged) {
       tied.push(rival)
+    } else if not @in_doubt[index] and @is_unlisted_tie(rival, index, count == clean_witnesses) {
+      @in_doubt[index] = true
     }
   }
 
@@ -517,4 +529,22 @@ inline fn Contest.is_tied(
   least = if has_evidence { needed } else { max(needed, best.visible) }
   @candidates.reaches(rival, least)
     and ties(@library, @candidates.all[rival].placement(), best, has_evidence)
+}
+
+// Whether a rival misses the share, and has all of a winner's evidence or the very same count.
+// Neither is enough against a winner that's wholly visible.
+inline fn Contest.is_unlisted_tie(edit self, rival: Size, index: Int, has_witnesses: Bool) -> Bool {
+  claim @is_still(old self) and @winners.are_still(old @winners)
+
+  best = @winners.all[index].placement
+  if is_whole(@library, best) or not @candidates.is_pinned[rival] { return false }
+  (drawing, at) = (@candidates.all[rival].drawing, @candidates.all[rival].at)
+  needed = @library.drawings[drawing].needed(@share)
+  if has_witnesses and @winners.has_evidence_of(index, drawing, at) {
+    return not @candidates.reaches(rival, needed)
+  }
+
+  best.visible < needed
+    and @candidates.reaches(rival, best.visible)
+    and @candidates.all[rival].placement().visible == best.visible
 }

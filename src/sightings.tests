@@ -11,11 +11,12 @@ import ./sketches {
 const mouth_open = "123456 718191 234567 811118"
 const mouth_shut = "123456 718191 234567 812218"
 
-// Describes each sighting by its drawings' numbers and positions, as in "0@1,1|1@1,1".
+// Describes each sighting by its drawings' numbers and positions, as in "0@1,1|1@1,1|?".
 fn seen(cels: [Str], frame: Picture, patch_count: Int = 16) -> List<Text> {
   library = library_of(cels.map(cel => sketch(cel)), patch_count)
   locate(library, Raster.of(frame), 50).map(sighting => {
-    sighting.possibilities.map(each => "{each.drawing}@{each.at.x},{each.at.y}").join("|")
+    listed = sighting.possibilities.map(each => "{each.drawing}@{each.at.x},{each.at.y}").join("|")
+    if sighting.has_unlisted { "{listed}|?" } else { listed }
   })
 }
 
@@ -134,13 +135,13 @@ test "a smaller pose doesn't stand in for one that's too hidden to report" {
 test "a stand-in still leads to a drawing whose own patches are covered" {
   tall = "11211153 11111173 33333333 33333333 33333333"
   frame = scene([(busy_right, 0, 0), ("9", 7, 1)])
-  expect seen([busy_right, plain_right, tall], frame, 1) == ["0@0,0"]
+  expect seen([busy_right, plain_right, tall], frame, 1) == ["0@0,0|?"]
 }
 
 test "a drawing isn't lost to a larger one that only matches more flat color" {
   (boy, giant) = ("1234 5678 9999", "1234. 5678. ..... 11111 11111 33333 33333 33333 33333")
   frame = scene([("11111 11111", 0, 3), (boy, 0, 0), ("4444", 0, 2)])
-  expect seen([boy, giant], frame) == ["0@0,0"]
+  expect seen([boy, giant], frame) == ["0@0,0|?"]
 }
 
 test "a look-alike isn't named for patches that two hidden drawings account for" {
@@ -148,6 +149,34 @@ test "a look-alike isn't named for patches that two hidden drawings account for"
   frame = scene([(left, 0, 6), (right, 6, 6)])
   expect seen(["45.23 91.78 33..."], frame) == ["0@3,6"]
   expect seen(["45.23 91.78 33...", left, right], frame).is_empty()
+}
+
+const short_coat = "1234 5678 9999"
+const long_coat = "1234 5678 9999 9999 9999 9999 9999 9999 9999"
+
+test "any number of ties that miss the share make one unlisted possibility" {
+  cels = [short_coat, "1234 5678 1111", long_coat, "{long_coat} 9999"]
+  expect seen(cels, scene([(long_coat, 2, 6)])) == ["0@2,6|1@2,6|?"]
+}
+
+test "an unlisted possibility may match a stray pixel fewer, but can't lack a patch" {
+  frame = scene([("1234 5678 2..2", 2, 5)])
+  expect seen(["1234 5678 2333", long_coat], frame) == ["0@2,5|?"]
+  expect seen(["1234 5678 2333", long_coat], scene([("1234 5678 23..", 2, 5)])) == ["0@2,5"]
+}
+
+test "a whole drawing is only in doubt if one that misses the share matches more" {
+  expect seen([short_coat, long_coat], scene([(long_coat, 2, 5)])) == ["0@2,5"]
+  expect seen([short_coat, long_coat], scene([(long_coat, 2, 4)])) == ["0@2,4|?"]
+  with_buckle = "1234 5678 9999 9119 9999 9999 9999 9999 9999"
+  expect seen([short_coat, with_buckle], scene([(with_buckle, 2, 4)])) == ["0@2,4|?"]
+}
+
+test "a background that misses the share puts no doubt on a figure in front of it" {
+  wall = "{"1".repeat(40)} 11211{"1".repeat(35)} {"1".repeat(40)} {"3".repeat(40)}"
+  figure = "1145 1167 3389"
+  expect seen([wall, figure], scene([(wall, 0, 0), (figure, 6, 1)])) == ["1@6,1"]
+  expect seen([wall, figure], scene([(wall, 0, 0), (figure, 6, 1), ("2", 9, 1)])) == ["1@6,1"]
 }
 
 test "a long pattern isn't tried at each of its repeats for a better fit" {
@@ -354,8 +383,7 @@ test "what explains a placement may miss the share itself" {
 fn expect_plain_answer(cels: [Picture], frame: Picture, settings: Settings) {
   drawings = cels.map(cel => Drawing.new(Raster.of(cel), settings.clear))
   library = Library.new(drawings, settings.size, settings.count)
-  found = locate(library, Raster.of(frame), settings.share).map(sighting => sighting.possibilities)
-  expect found == plain.locate(cels, frame, settings)
+  expect locate(library, Raster.of(frame), settings.share) == plain.locate(cels, frame, settings)
 }
 
 test "a window that only looks flat to the hash doesn't tip a tie" {

@@ -93,6 +93,15 @@ pub fn Unlisted.rules_out(edit self, candidates: Candidates, winner: Winner) -> 
     or @accepted.source_of_echo(others, placement, winner.shown, needed) is not none
 }
 
+// Whether an unlisted drawing that matches more pixels may be there in place of a winner. Even one
+// that's wholly visible may only be a part of another.
+pub fn Unlisted.rivals(edit self, candidates: Candidates, winner: Winner) -> Bool {
+  if not @share_pixels_with(winner) { return false }
+  neighbors = @accepted.near(winner.placement)
+  @accepted.show_all(neighbors, winner.shown)
+    or neighbors.any(index => @is_tied(candidates, index, winner))
+}
+
 fn Unlisted.share_pixels_with(self, winner: Winner) -> Bool {
   @own.any(index => winner.shown.count_common(@accepted.all[index].shown) > 0)
 }

@@ -31,10 +31,12 @@ def run(folder, *options):
 
 
 def sightings_in(folder, share=50):
-    """Returns each sighting's possibilities, as (frame, drawing, x, y)."""
+    """Returns each sighting's possibilities, as (frame, drawing, x, y). It leaves out unlisted ones."""
     sightings = collections.defaultdict(set)
     for row in run(folder, "--sheet", "--visible", str(share)).splitlines()[1:]:
-        frame, _, number, name, x, y, visible, painted, _ = row.split("\t")
+        frame, _, number, name, x, y, visible, painted, verdict = row.split("\t")
+        if verdict == "unlisted":
+            continue
         assert 100 * int(visible) >= share * int(painted), row
         sightings[frame, number].add((int(frame) - 1, name, int(x), int(y)))
     return list(sightings.values())
@@ -106,6 +108,7 @@ def test_reel():
     painted = {(frame, *layer) for frame in range(84) for layer in reel.layers(frame)}
     sightings = sightings_in("reel", 30)
     assert all(len(each) == 1 for each in sightings)
+    assert "?" not in run("reel", "--visible", "30")
     found = set().union(*sightings)
     assert found <= painted, found - painted
 
