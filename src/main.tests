@@ -171,6 +171,47 @@ test "so does the sheet, without naming it" with scenarios {
   })
 }
 
+// Writes 39 frames, each with the drawings at the places that `layers` gives for it.
+fn write_frames(height: Int, layers: fn(Int) -> List<(Picture, Point)>) {
+  for index in 0..39 {
+    var frame = blank(9, height, 20)
+    for (cel, at) in layers(index) { paint(edit frame, cel, at) }
+    write_file("f/{index + 1}.pgm", concat([
+      "P5 9 {height} 20\n",
+      frame.pixels.map(color => u8(color)),
+    ]))
+  }
+}
+
+test "a sign that stays for 13 frames in each place is held" with scenarios {
+  with_cut(() => {
+    write_file("d/sign.pgm", pgm_of("12 34"))
+    write_frames(2, index => [(sketch("12 34"), point([0, 5, 7][index / 13], 0))])
+    expect output_of("") == [
+      "frames  motion  where   drawing",
+      "1-13    hold    at 0,0  sign",
+      "14-26   hold    at 5,0  sign",
+      "27-39   hold    at 7,0  sign",
+    ]
+  })
+}
+
+test "one that stays for 12 frames slides, and so does a cloud that creeps" with scenarios {
+  with_cut(() => {
+    write_file("d/sign.pgm", pgm_of("12 34"))
+    write_file("d/cloud.pgm", pgm_of("567 891"))
+    write_frames(6, index => [
+      (sketch("567 891"), point(index / 13, index / 13)),
+      (sketch("12 34"), point(index / 12 * 2, 4)),
+    ])
+    expect output_of("") == [
+      "frames  motion  where                                   drawing",
+      "1-39    slide   from 0,0 to 2,2, +1,+1 every 13 frames  cloud",
+      "1-39    slide   from 0,4 to 6,4, +2,+0 every 12 frames  sign",
+    ]
+  })
+}
+
 test "a drawing that can't be found is named, and the rest still are" with scenarios {
   with_cut(() => {
     before = run_command("cels cut --patch-size 2").stdout

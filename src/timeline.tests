@@ -36,6 +36,27 @@ test "a slide ends where it rests or turns back" {
   expect motions("A0 A2 A4 A6 A5 A3 A1") == "slide:4 slide:3"
 }
 
+// Holds each pose for its number of frames.
+fn held(steps: [(Str, Int)]) -> Text {
+  steps.map(((pose, frames)) => "{pose} ".repeat(frames)).join("")
+}
+
+test "long holds in different places aren't a slide" {
+  expect motions(held([("A0", 48), ("A300", 48), ("A310", 48)])) == "hold:48 hold:48 hold:48"
+  expect motions(held([("A0", 13), ("A2", 13), ("A4", 5)])) == "hold:13 hold:13 hold:5"
+  expect motions(held([("A0", 13), ("A2", 12), ("A4", 12), ("A6", 12), ("A8", 13)]))
+    == "hold:13 slide:36 hold:13"
+}
+
+test "a slide that creeps may be as slow as it likes, until it takes a longer step" {
+  expect motions(held([("A0", 48), ("A1", 48), ("A2", 48), ("A4", 48)])) == "slide:144 hold:48"
+  expect motions(held([("A0", 12), ("A2", 12), ("A3", 12), ("A4", 13)])) == "slide:36 hold:13"
+}
+
+test "a cycle may have long holds" {
+  expect motions(held([("A0", 20), ("A9", 20), ("A0", 20), ("A9", 20)])) == "cycle2:80"
+}
+
 test "a cycle takes two rounds, and may stop partway through a later one" {
   expect motions("A B C A B") == "hold:1 hold:1 hold:1 hold:1 hold:1"
   expect motions("A B C A B C A D") == "cycle3:7 hold:1"
