@@ -17,7 +17,10 @@ pub data Passage { motion: Motion, exposures: List<Exposure> } where exposures.s
 spec fn is_motion(motion: Motion, exposures: [Exposure], count: Int, last: Int) -> Bool {
   count <= exposures.size and match motion {
     :hold => count == 1
-    :slide => count >= 3 and repeats_looks(exposures, count, 1) and is_slide(exposures, count, last)
+    :slide => count >= 3
+      and repeats_looks(exposures, count, 1)
+      and is_slide(exposures, count, last)
+      and hides_no_hold(exposures, count)
     :cycle(period) => period >= 2
       and count >= 2 * period
       and repeats_looks(exposures, count, period)
@@ -40,6 +43,15 @@ spec fn is_slide(exposures: [Exposure], count: Int, last: Int) -> Bool {
     and every i in 0..count {
       every j in 0..count { j == last or exposures[i].length <= exposures[j].length + 1 }
     }
+}
+
+// It stays nowhere for more than 12 frames, unless no step is over a pixel in x or in y.
+spec fn hides_no_hold(exposures: [Exposure], count: Int) -> Bool {
+  count <= exposures.size
+    and ((every i in 0..count { exposures[i].length <= 12 }) or every i in 1..count {
+      (from, to) = (exposures[i - 1].pose.at, exposures[i].pose.at)
+      -1 <= to.x - from.x <= 1 and -1 <= to.y - from.y <= 1
+    })
 }
 
 // The step takes it at least as far from the start as one at a right angle would.
@@ -172,6 +184,7 @@ fn longest_motion(rest: [Exposure]) -> (Motion, Size) {
 fn slide_size(rest: [Exposure]) -> Size {
   require rest.size > 0
   claim repeats_looks(rest, result, 1) and is_slide(rest, result, rest.size - 1)
+  claim hides_no_hold(rest, result)
 
   first = rest[0]
   var shortest = first.length, longest = first.length
