@@ -12,9 +12,6 @@
   are in plain sight.
 - **Should flat areas count toward the visible share?** We say yes: the rule on flat color is about
   the patches that vouch for a placement, and most of any painted drawing is flat.
-- **How slow can a slide be?** We set no limit, since a cloud may move a pixel a second. So a drawing
-  that's held for 48 frames at each of x = 0, 300 and 310 is one slide, and only `--sheet` gives the
-  middle place. With a limit on the frames for each step, it would be three holds.
 - **Which copy of a drawing is which, from frame to frame?** We take the nearest. So two leaves that
   pass each other quickly, or thick snow, can swap paths in the timeline. We could go by their speed.
 - **What if two drawings' names print alike?** We print them anyway. That's so for `a.pgm` and
@@ -52,7 +49,8 @@
   visible sighting in doubt.
 - `a or ?` has one `?` for any number of unlisted drawings, and isn't the same pose as `a`.
 - A slide is one drawing in three or more places, on a beat that varies by at most a frame. It ends
-  where it rests or turns back.
+  where it rests or turns back. It can only stay in a place for more than 12 frames if it creeps, with
+  no step of over a pixel in x or in y.
 - A cycle takes two full rounds with the same timing. It may travel, and may stop partway through a
   later round. One drawing that keeps returning to the same places is a cycle too.
 - Anything else is a hold, even if it lasts for one frame. A frame in which a figure isn't found

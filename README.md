@@ -104,10 +104,10 @@ The proofs are about the tuned code that the command runs.
 - Each sighting is in exactly one line, with its own frame, possibilities and places. A line has
   nothing else, and skips no frame.
 - A hold is one pose. A slide is one drawing in three or more steps, none of which turns back toward
-  where it began, and their lengths differ by at most a frame. A cycle's drawings come round at least
-  twice, in the same order and for the same numbers of frames, and a cycle of one drawing returns to
-  the same places. A figure's very last step may be cut short, unless it's in a cycle's first two
-  rounds.
+  where it began, and their lengths differ by at most a frame. If one lasts for more than 12 frames,
+  none moves it over a pixel in x or in y. A cycle's drawings come round at least twice, in the same
+  order and for the same numbers of frames, and a cycle of one drawing returns to the same places. A
+  figure's very last step may be cut short, unless it's in a cycle's first two rounds.
 - A timeline of nothing but holds would meet all that. That slides and cycles are recognized, and that
   the right figure is followed from frame to frame, is only tested.
 

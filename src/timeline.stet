@@ -6,6 +6,9 @@ import ./tracks { Exposure, Track, is_unbroken, mentions, mentions_in }
 // Two places are only a jump.
 const shortest_slide = 3
 
+// A drawing that stays in one place for more frames than this is held there, unless it's creeping.
+const longest_pause = 12
+
 // A cycle's period is the number of exposures in one round.
 pub type Motion = hold | slide | cycle(period: Size)
 
@@ -187,7 +190,7 @@ fn slide_size(rest: [Exposure]) -> Size {
   claim hides_no_hold(rest, result)
 
   first = rest[0]
-  var shortest = first.length, longest = first.length
+  var shortest = first.length, longest = first.length, is_creeping = true
   for i in 1..rest.size {
     invariant every j in 0..i {
       rest[j].length <= longest and (j == rest.size - 1 or shortest <= rest[j].length)
@@ -199,6 +202,10 @@ fn slide_size(rest: [Exposure]) -> Size {
       (shortest, longest) = (min(shortest, rest[i].length), max(longest, rest[i].length))
       if longest - shortest > 1 { return i }
     }
+
+    step = next.at.minus(last.at)
+    if step.x.abs() > 1 or step.y.abs() > 1 { is_creeping = false }
+    if longest > longest_pause and not is_creeping { return i }
   }
 
   rest.size
