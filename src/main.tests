@@ -1,5 +1,6 @@
 // These tests run the real main on a simulated machine.
 import random
+import system
 import server/scenarios { CommandResult, run_command, write_file }
 import ./picture { Picture, Point }
 import ./plain { Settings }
@@ -222,6 +223,34 @@ test "a drawing that can't be found is named, and the rest still are" with scena
       stdout: before,
       stderr: "celfind: sky.pgm wasn't searched for: {reason}\n",
     }
+  })
+}
+
+test "drawings whose names differ only in their extensions are refused" with scenarios {
+  with_cut(() => {
+    write_file("cels/open.PGM", pgm_of("567 891"))
+    expect run_command("cels cut --patch-size 2{each("", " --sheet")}")
+      == refusal("cels: open.PGM and open.pgm would print alike")
+  })
+}
+
+// These are 歩き1 and 走り1 in Shift JIS.
+const walking: List<u8> = [0x95, 0xe0, 0x82, 0xab, 0x31]
+const running: List<u8> = [0x91, 0x96, 0x82, 0xe8, 0x31]
+
+test "so are names that aren't UTF-8, but only if they print alike" with scenarios {
+  with_cut(() => {
+    for name in [walking, running] {
+      write_file("cut/{system.decode_file_name(name)}.pgm", pgm_of("88 88"))
+    }
+
+    write_file("cels/{system.decode_file_name(walking)}.pgm", pgm_of("567 891"))
+    expect run_command("cels cut --patch-size 2").exit_code == 0
+    write_file("cels/{system.decode_file_name(running)}.pgm", pgm_of("567 892"))
+    (first, second) = (`\x{91}\x{96}\x{82}\x{e8}1.pgm`, `\x{95}\x{e0}\x{82}\x{ab}1.pgm`)
+    note = "(whose name isn't UTF-8)"
+    expect run_command("cels cut --patch-size 2")
+      == refusal("cels: {first} {note} and {second} {note} would print alike")
   })
 }
 
