@@ -1,6 +1,7 @@
 // These tests run the real main on a simulated machine.
 import random
 import system
+import unicode
 import server/scenarios { CommandResult, run_command, write_file }
 import ./picture { Picture, Point }
 import ./plain { Settings }
@@ -251,6 +252,51 @@ test "so are names that aren't UTF-8, but only if they print alike" with scenari
     note = "(whose name isn't UTF-8)"
     expect run_command("cels cut --patch-size 2")
       == refusal("cels: {first} {note} and {second} {note} would print alike")
+  })
+}
+
+// Among these are controls, a direction mark, a byte that isn't UTF-8, and が in its two spellings.
+const endings: List<Text> = [
+  "",
+  "a",
+  "A",
+  " ",
+  "1",
+  "１",
+  "\t",
+  "\u{1b}",
+  "\u{200e}",
+  "\u{200f}\t",
+  "\u{fffd}",
+  "\u{10fe95}",
+  "\u{304c}",
+  "か\u{3099}",
+]
+
+// Returns the timeline and the sheet as a person sees them.
+fn seen_output(folder: Str) -> List<Text> {
+  ["", " --sheet"].map(option => {
+    result = run_command("{folder} f --patch-size 2{option}")
+    expect result.exit_code == 0
+    unicode.nfc(result.stdout.words().list().join(" "))
+  })
+}
+
+// Each drawing is first searched for alone, to see how its name is printed.
+test "two drawings are refused just if their names would be printed alike" with scenarios {
+  titles = ["w{each(endings)}", "w{each(endings)}"]
+  with_cut(() => {
+    write_file("f/1.pgm", pgm_of("12 34"))
+    for (folder, file) in [("one", "{titles[0]}.pgm"), ("two", "{titles[1]}.PGM")] {
+      write_file("{folder}/{file}", pgm_of("12 34"))
+      write_file("both/{file}", pgm_of("12 34"))
+    }
+
+    (one, two) = (seen_output("one"), seen_output("two"))
+    is_alike = one[0] == two[0] or one[1] == two[1]
+    result = run_command("both f --patch-size 2")
+    expect result.exit_code == (if is_alike { 2 } else { 0 })
+    expect result.stdout.is_empty() == is_alike
   })
 }
 
