@@ -14,8 +14,6 @@
   the patches that vouch for a placement, and most of any painted drawing is flat.
 - **Which copy of a drawing is which, from frame to frame?** We take the nearest. So two leaves that
   pass each other quickly, or thick snow, can swap paths in the timeline. We could go by their speed.
-- **What if two drawings' names print alike?** We print them anyway. That's so for `a.pgm` and
-  `a.PGM`, and for names in Shift JIS, whose bytes print as `�`. We could refuse or convert them.
 
 ## Rules that must always hold
 1. A drawing is only reported where the frame really shows the required share of its pixels, and
@@ -30,12 +28,17 @@
 5. The timeline says just what the frames show: each sighting is in exactly one line, and a hold,
    a slide or a cycle is only called that if it is one.
 6. A damaged file is refused by name, and never turned into a wrong or partial sheet.
+7. Each name that's printed stands for just one drawing.
 
 ## Other rules
 - Frames are numbered from 1 in the order of their names, with `f2` before `f10`, and `f２` before
   `f１０`. A gap in the names' numbers leaves no gap in the timeline. The sheet gives each frame's file.
 - Hidden files, and those that don't end in `.pgm`, are ignored. A link that leads out of its folder
   is refused.
+- Two drawings are refused if their names would look the same in either the timeline or the sheet,
+  whichever was asked for. That includes names that differ only in invisible characters, in spaces at
+  the end, or in whether が is one character or two. Only the first such pair is named. Frames' names
+  may print alike.
 - A plain (P2) file needn't end in a newline, so one that's cut inside its very last number is read
   with that pixel wrong.
 - A patch has to be fully painted, so line art with no fill can't be found.

@@ -43,7 +43,8 @@ named. The sheet has a row for that, which says `unlisted`.
 | `--patches COUNT` | 16 | How many patches to index for each drawing. With more, a cover is less likely to hide them all |
 
 It exits with 1 if a drawing has no usable patch (it's named, and the others are still reported), with
-2 for a bad option or file, and with 3 if the output couldn't be written.
+2 for a bad option or file, or for two drawings whose names would print alike, and with 3 if the output
+couldn't be written.
 
 A drawing has to match exactly, so one that was scaled, turned or recolored isn't found. What's
 outside the frame counts as hidden, so a long panning background isn't listed unless you lower
@@ -137,8 +138,9 @@ checked as it runs.
   share.
 - A long background that wins while it meets the share lets in no worse one when it misses the share.
 
-Damaged files and the timeline's wording are tested on examples. test/cuts.py runs the built program
-on painted cuts. Choosing among overlapping drawings is a judgment, which chance can mislead: in frames
+Damaged files, names that print alike and the timeline's wording are tested on examples.
+test/cuts.py runs the built program on painted cuts.
+Choosing among overlapping drawings is a judgment, which chance can mislead: in frames
 crowded with look-alikes, that test allows 1 sighting in 500 to be wrong, and 1 in 500 to be missed.
 
 The lemmas are in src/counting.stet and src/proofs/. `stet doc FILE --code` prints a source file

@@ -60,6 +60,16 @@ fn list_pictures(folder: cli.File) -> List<Text> {
   pictures
 }
 
+fn refuse_twins(folder: cli.File, drawing_files: [Text]) {
+  (first, second) = names.twins(drawing_files) else return
+  both = [first, second].map(file => {
+    is_utf8 = system.raw_name_bytes(file).utf8() is not none
+    if is_utf8 { copy file } else { "{file} (whose name isn't UTF-8)" }
+  })
+
+  fail BadInput { message: "{folder.text()}: {both.join(" and ")} would print alike" }
+}
+
 // The results for some files, up to the first that couldn't be read.
 type Batch<T> { results: List<T>, problem: Text? = none }
 
@@ -110,6 +120,7 @@ fn divide(pictures: [Text], core_count: Int) -> List<[Text]> {
 
 fn run(options: Options) -> Outcome {
   drawing_files = list_pictures(options.drawings)
+  refuse_twins(options.drawings, drawing_files)
   frame_files = list_pictures(options.frames)
   drawings = map_pictures(options.drawings, drawing_files, cel => Drawing.new(cel, options.clear))
   library = Library.new(drawings, options.patch_size, options.patches)

@@ -1,4 +1,5 @@
-// Picks the pictures out of a folder's names, and puts them in order.
+// Picks the pictures out of a folder's names, puts them in order, and finds any that print alike.
+import printf
 import unicode
 
 const extension = ".pgm"
@@ -13,6 +14,30 @@ pub fn pictures_in_order(names: [Text]) -> List<Text> {
 
 // Returns a picture's name without its extension.
 pub fn title(name: Str) -> Str { name[..name.size - extension.size] }
+
+// Returns two pictures whose titles would look the same in the timeline, or in the sheet. Those
+// differ in what they do with a direction mark.
+pub fn twins(pictures: [Text]) -> (Text, Text)? {
+  first_alike(pictures, text => unicode.format_table([["{text}"]], []))
+    else first_alike(pictures, text => printf.replace_control_chars(text))
+}
+
+fn first_alike(pictures: [Text], printed: fn(Str) -> Text) -> (Text, Text)? {
+  var by_looks = Map<Text, Text>()
+  for picture in pictures {
+    looks = appearance(printed(title(picture)))
+    if by_looks.get(looks) is some(earlier) { return (earlier, picture) }
+    by_looks[looks] = picture
+  }
+
+  none
+}
+
+// Nobody can see an invisible character, a space at the end, or whether が is one character or two.
+fn appearance(text: Str) -> Text {
+  visible = unicode.split_where(text, c => unicode.is_default_ignorable(c)).join("")
+  unicode.nfc(unicode.split_suffix_where(visible, c => c.is_space()).0)
+}
 
 // A Japanese keyboard types full-width digits, as in コマ１２.
 fn with_ascii_digits(title: Str) -> Text {

@@ -5,6 +5,12 @@ test "only pictures are kept" {
   expect title("原画1.pgm") == "原画1"
 }
 
+test "names are twins if they only differ in what can't be seen" {
+  other = each("walk\u{200b}.pgm", "walk\u{3000}.pgm", "wa\u{feff}lk.pgm")
+  expect twins(["walk.pgm", "run.pgm", other]) == ("walk.pgm", other)
+  expect twins(["walk.pgm", "Walk.pgm", "wa lk.pgm", "walk1.pgm", "walk01.pgm"]) is none
+}
+
 test "numbers in names are in numerical order, however they're padded" {
   names: List<Text> = [
     "c2_9.pgm", "c2_010.pgm", "c2_10.pgm", "c2_10a.pgm", "c2_11.pgm", "c10_0.pgm",
