@@ -1,19 +1,12 @@
 # Notes
 
 ## Open questions about the spec
-- **What file holds an "array of palette numbers"?** The spec names none. We read PGM, whose
-  samples we take as palette numbers, with one number (0 unless told otherwise) for bare cel.
-- **What does "fit equally well" mean?** We say two drawings do if they match as many of the frame's
-  pixels, or if the one that matches more shows no patch that the other lacks. So a cover's outline,
-  or a flat area of the same color, doesn't tip a tie. A drawing that's entirely visible does beat
-  one that isn't and matches no more. We don't compare shares, since two poses that differ only in a
-  covered arm have different shares, and nothing in the frame tells them apart. But two partly
-  covered poses also tie if they differ only in limbs that are thinner than a patch, even when those
-  are in plain sight.
-- **Should flat areas count toward the visible share?** We say yes: the rule on flat color is about
-  the patches that vouch for a placement, and most of any painted drawing is flat.
-- **Which copy of a drawing is which, from frame to frame?** We take the nearest. So two leaves that
-  pass each other quickly, or thick snow, can swap paths in the timeline. We could go by their speed.
+- **Is a wholly visible drawing certain, if it may be part of a larger one that misses the share?** A
+  short coat can be all there while the frame also shows more of a long one. We still name it, but as
+  `short or ?`, since the other fits at least as well. We could drop it, as we do if the larger one is
+  listed.
+- **What if a name reads like the timeline's own words?** A drawing called `?` or `a or b` is printed
+  as it is, so only the sheet tells it from a tie. We could refuse or quote such names.
 
 ## Rules that must always hold
 1. A drawing is only reported where the frame really shows the required share of its pixels, and
@@ -31,6 +24,15 @@
 7. Each name that's printed stands for just one drawing.
 
 ## Other rules
+- Drawings and frames are PGM files, whose samples are palette numbers. One number (0 unless told
+  otherwise) is bare cel.
+- Two drawings fit equally well if they match as many of the frame's pixels, or if the one that
+  matches more shows no patch that the other lacks. So a cover's outline, a flat area of the same
+  color or a limb that's thinner than a patch doesn't tip a tie. A drawing that's wholly visible beats
+  one that isn't and matches no more. Shares aren't compared.
+- Flat areas count toward the visible share. The rule on flat color is about the patches that vouch
+  for a placement.
+- Of several copies of a drawing, the nearest is followed from frame to frame.
 - Frames are numbered from 1 in the order of their names, with `f2` before `f10`, and `f２` before
   `f１０`. A gap in the names' numbers leaves no gap in the timeline. The sheet gives each frame's file.
 - Hidden files, and those that don't end in `.pgm`, are ignored. A link that leads out of its folder

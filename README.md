@@ -50,6 +50,12 @@ A drawing has to match exactly, so one that was scaled, turned or recolored isn'
 outside the frame counts as hidden, so a long panning background isn't listed unless you lower
 `--visible`. It still keeps other backgrounds from being taken for it.
 
+Two partly covered poses tie if they differ only in limbs that are thinner than a patch, even when
+those are in plain sight. A smaller `--patch-size` may tell them apart.
+
+A drawing is followed to its nearest copy in the next frame. So copies that pass each other quickly,
+such as two leaves or thick snow, can swap paths in the timeline. The sheet isn't affected.
+
 ## Speed
 This paints 720 frames of 1920 by 1080 (1.9 GB with the drawings), with two backgrounds and 200
 look-alike poses, and searches them:
