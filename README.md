@@ -48,7 +48,7 @@ couldn't be written.
 
 A drawing has to match exactly, so one that was scaled, turned or recolored isn't found. What's
 outside the frame counts as hidden, so a long panning background isn't listed unless you lower
-`--visible`. It still keeps other backgrounds from being taken for it.
+`--visible`. Listed or not, it keeps a similar background from being named in its place.
 
 Two partly covered poses tie if they differ only in limbs that are thinner than a patch, even when
 those are in plain sight. A smaller `--patch-size` may tell them apart.
@@ -78,7 +78,8 @@ It's quickest with binary files of under 256 colors, and patches of up to 8 pixe
 backgrounds take about 0.6 seconds and 90 MB, and characters that share their colors and differ very
 little take about 0.7 seconds. A drawing that's nothing but a fine regular pattern really does fit in
 a great many places: a full frame of one-pixel checks takes 6 seconds and 1.5 GB. With thousands of
-moving copies of one drawing, the timeline takes about ten times as long as `--sheet`.
+moving copies of one drawing, the timeline takes about ten times as long as `--sheet`. A small drawing
+that's also painted hundreds of times in the background takes 0.2 to 0.4 seconds a frame.
 
 ## What's proved and what's tested
 ### Proved for every input, if the program gives an answer
@@ -141,13 +142,13 @@ checked as it runs.
   least as well.
 - A partly hidden figure isn't taken for another pose that lacks a patch of it, whatever the share.
 - A lone figure is only called `found` if no other drawing would look the same there, whatever the
-  share.
+  share, unless it's wholly visible and the other would be partly hidden.
 - A long background that wins while it meets the share lets in no worse one when it misses the share.
 
-Damaged files, names that print alike and the timeline's wording are tested on examples.
-test/cuts.py runs the built program on painted cuts.
-Choosing among overlapping drawings is a judgment, which chance can mislead: in frames
-crowded with look-alikes, that test allows 1 sighting in 500 to be wrong, and 1 in 500 to be missed.
+Damaged files, names that print alike and the timeline's wording are tested on examples. test/cuts.py
+runs the built program on painted cuts. Choosing among overlapping drawings is a judgment, which
+chance can mislead: in frames crowded with look-alikes, that test allows 1 sighting in 500 to be
+wrong, and 1 in 500 to be missed.
 
 The lemmas are in src/counting.stet and src/proofs/. `stet doc FILE --code` prints a source file
 without its proofs.
