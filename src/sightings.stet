@@ -287,6 +287,7 @@ fn Contest.consider(edit self, candidate: Size) {
     return
   }
 
+  prove is_sound(@library, @frame, @share, placement)
   size = @library.table.size
   for index in neighbors {
     invariant every winner in @winners.all { is_sound(@library, @frame, @share, winner.placement) }
@@ -310,6 +311,8 @@ fn Contest.consider(edit self, candidate: Size) {
 
   @in_doubt.push(@unlisted.rivals(@candidates, winner))
   @unlisted.note_listed(winner)
+  prove is_sound(@library, @frame, @share, placement)
+  prove every each in @winners.all { is_sound(@library, @frame, @share, each.placement) }
   @winners.add(winner)
   @take_hits()
 }
