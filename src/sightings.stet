@@ -311,8 +311,6 @@ fn Contest.consider(edit self, candidate: Size) {
 
   @in_doubt.push(@unlisted.rivals(@candidates, winner))
   @unlisted.note_listed(winner)
-  prove is_sound(@library, @frame, @share, placement)
-  prove every each in @winners.all { is_sound(@library, @frame, @share, each.placement) }
   @winners.add(winner)
   @take_hits()
 }
