@@ -1,12 +1,9 @@
 # Notes
 
 ## Open questions about the spec
-- **Is a wholly visible drawing certain, if it may be part of a larger one that misses the share?** A
-  short coat can be all there while the frame also shows more of a long one. We still name it, but as
-  `short or ?`, since the other fits at least as well. We could drop it, as we do if the larger one is
-  listed.
-- **What if a name reads like the timeline's own words?** A drawing called `?` or `a or b` is printed
-  as it is, so only the sheet tells it from a tie. We could refuse or quote such names.
+- **Does a cell of the exposure sheet repeat the one above if only its order changed?** Two held
+  copies of a drawing swap places in `--sheet` when the other one becomes more visible. We print `|`,
+  since the sightings are the same. We could write the cell out again in its new order.
 
 ## Rules that must always hold
 1. A drawing is only reported where the frame really shows the required share of its pixels, and
@@ -22,6 +19,9 @@
    a slide or a cycle is only called that if it is one.
 6. A damaged file is refused by name, and never turned into a wrong or partial sheet.
 7. Each name that's printed stands for just one drawing.
+8. In the exposure sheet, each sighting is in exactly one cell, and a tie is never shown as certain.
+9. If a frame is just its `found` drawings laid in some order, no covering contradicts that order.
+10. `unexplained` is exact: `0` means that the sightings show every painted pixel.
 
 ## Other rules
 - Drawings and frames are PGM files, whose samples are palette numbers. One number (0 unless told
@@ -52,6 +52,8 @@
   it fits as well. It also does if it matches more, and a wholly visible sighting may be just a part
   of it. One that only matches more because it's an echo of another drawing doesn't put a wholly
   visible sighting in doubt.
+- A wholly visible drawing that may be just a part of an unlisted one is still named, as `short or ?`.
+- A name that reads like the output's own words, such as `?`, `a or b` or `unsure`, is printed as it is.
 - `a or ?` has one `?` for any number of unlisted drawings, and isn't the same pose as `a`.
 - A slide is one drawing in three or more places, on a beat that varies by at most a frame. It ends
   where it rests or turns back. It can only stay in a place for more than 12 frames if it creeps, with
@@ -64,3 +66,14 @@
 - In the sheet, the possibilities of one sighting share its number, and a frame with no sighting has
   a row that says `nothing`. A sighting with an unlisted possibility has rows that say `possible`,
   and then one that says `unlisted`, with no drawing, place or counts.
+- A drawing's level is its name up to its last run of digits, in any script, less any `_`, `-` or
+  spaces that then end it. If there's no digit, or nothing is left, it's the whole name. A full-width
+  space is a space, but a tab isn't, and 三 and ③ aren't digits.
+- Levels that would look alike in the exposure sheet are one, spelled as in the first of their
+  drawings.
+- One level covers another in a frame if each has a `found` sighting there, and some pixel is painted
+  by the back one's drawing, shown by the front one and by no named possibility of any other sighting,
+  and in a patch of the front drawing that the frame shows whole. That patch needn't be indexed.
+- A level's column comes after that of each level that it covers, unless that one also covers it,
+  directly or through others. Of the levels that could come next, it's the one with the fewest frames
+  in which it covers any that's still to come, and then the first by name, as frames are ordered.
