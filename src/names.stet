@@ -9,8 +9,10 @@ const extension = ".pgm"
 pub fn pictures_in_order(names: [Text]) -> List<Text> {
   names
     .filter(name => name.lower_ascii().ends_with(extension) and not name.starts_with("."))
-    .sorted_by(name => (sort_key(with_ascii_digits(title(name))), copy name))
+    .sorted_by(name => (title_order(title(name)), copy name))
 }
+
+pub fn title_order(title: Str) -> List<(Int, List<u8>)> { sort_key(with_ascii_digits(title)) }
 
 // Returns a picture's name without its extension.
 pub fn title(name: Str) -> Str { name[..name.size - extension.size] }
@@ -34,7 +36,7 @@ fn first_alike(pictures: [Text], printed: fn(Str) -> Text) -> (Text, Text)? {
 }
 
 // Nobody can see an invisible character, a space at the end, or whether が is one character or two.
-fn appearance(text: Str) -> Text {
+pub fn appearance(text: Str) -> Text {
   visible = unicode.split_where(text, c => unicode.is_default_ignorable(c)).join("")
   unicode.nfc(unicode.split_suffix_where(visible, c => c.is_space()).0)
 }
