@@ -6,8 +6,10 @@ import cores
 import io
 import system
 import ./drawing { Drawing, Percent }
+import ./exposure
 import ./files { Reader }
 import ./landmarks { PatchCount }
+import ./levels { Levels }
 import ./library { Library }
 import ./names
 import ./pgm { Damage }
@@ -24,13 +26,15 @@ import ./tracks
 // Finds where painted drawings appear in animation frames.
 data Options {
   drawings: cli.File,  // a folder of PGM files, one for each drawing
-  frames: cli.File,  // a folder of PGM files, one for each frame, in the order of their names
-  sheet: Bool,  // print a row for each placement in each frame, in place of the timeline
-  visible: Percent = 50,  // the share of a drawing that a frame has to show
-  clear: Color = 0,  // the palette number that means no paint in a drawing
+  frames: cli.File,    // a folder of PGM files, one for each frame, in the order of their names
+  sheet: Bool,         // print a row for each placement in each frame, in place of the timeline
+  // print the exposure sheet, with a column for each level, in place of the timeline
+  exposure: Bool,
+  visible: Percent = 50,      // the share of a drawing that a frame has to show
+  clear: Color = 0,           // the palette number that means no paint in a drawing
   patch_size: PatchSize = 8,  // the side of a patch, in pixels
-  patches: PatchCount = 16,  // how many patches to index for each drawing
-}
+  patches: PatchCount = 16,   // how many patches to index for each drawing
+} where not (sheet and exposure), "--sheet and --exposure can't be used together"
 
 Options is cli.Cli {
   drawings as "DRAWINGS"
@@ -133,6 +137,9 @@ fn run(options: Options) -> Outcome {
   titles = drawing_files.map(file => "{names.title(file)}")
   output = if options.sheet {
     sheet.text(library, titles, frame_files, frames)
+  } else if options.exposure {
+    poses = frames.map(frame => frame.map(sighting => Pose.of(library, sighting)))
+    exposure.text(Levels.of(titles), titles, poses)
   } else {
     poses = frames.map(frame => frame.map(sighting => Pose.of(library, sighting)))
     report.text(timeline.of(tracks.follow(poses)), titles)

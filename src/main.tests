@@ -230,7 +230,7 @@ test "a drawing that can't be found is named, and the rest still are" with scena
 test "drawings whose names differ only in their extensions are refused" with scenarios {
   with_cut(() => {
     write_file("cels/open.PGM", pgm_of("567 891"))
-    expect run_command("cels cut --patch-size 2{each("", " --sheet")}")
+    expect run_command("cels cut --patch-size 2{each("", " --sheet", " --exposure")}")
       == refusal("cels: open.PGM and open.pgm would print alike")
   })
 }
@@ -304,7 +304,8 @@ test "a damaged file is named, and nothing is printed" with scenarios {
   with_cut(() => {
     file = each("cels/torn.pgm", "cut/f5.pgm")
     write_file(file, "P5 2 2 255\nabc")
-    expect run_command("cels cut") == refusal("{file}: it ends before its last pixel")
+    expect run_command("cels cut{each("", " --exposure")}")
+      == refusal("{file}: it ends before its last pixel")
   })
 }
 
@@ -517,4 +518,92 @@ test "an option that's out of range is refused" with scenarios {
     result = run_command("cels cut {option}")
     expect result.exit_code == 2 and result.stdout == ""
   })
+}
+
+test "the sheet and the exposure sheet can't both be asked for" with scenarios {
+  with_cut(() => {
+    result = run_command("cels cut --exposure --sheet")
+    expect result.exit_code == 2 and result.stdout == ""
+    expect result.stderr.contains("--sheet and --exposure can't be used together")
+  })
+}
+
+// Returns the exposure sheet's lines, with " / " for each tab.
+fn exposure_of(drawings: [(Str, Picture)], frames: [Picture]) -> List<Text> {
+  var rng = random.new(1), lines = List<Text>()
+  with_cut(() => {
+    for (title, cel) in drawings { write_in_any_form(edit rng, "d/{title}.pgm", cel) }
+    for index, frame in frames { write_in_any_form(edit rng, "f/{index + 1}.pgm", frame) }
+    result = run_command("d f --patch-size 2 --exposure")
+    expect result.exit_code == 0 and result.stderr == ""
+    lines = result.stdout.lines().map(line => line.replace("\t", " / "))
+  })
+
+  lines
+}
+
+// Returns a picture whose colors count up from the first, in reading order.
+fn counted(first: Int, width: Int, height: Int) -> Picture {
+  Picture { width, height, pixels: List.filled_by(width * height, i => Color(first + i)) }
+}
+
+// Lays each cel at its x and y, from the back to the front.
+fn laid(take frame: Picture, cels: [(Picture, Int, Int)]) -> Picture {
+  for (cel, x, y) in cels { paint(edit frame, cel, point(x, y)) }
+  frame
+}
+
+test "each level that's sighted has a column" with scenarios {
+  titles = ["A_0001", "A2a", "c10_B-3", "c9_B 3", "歩き１２", "7", "book", "Z1"]
+  cels = List.filled_by(8, i => counted(1 + 4 * i, 2, 2))
+  frames = [[0, 2, 3, 5], [1, 1, 4, 6]].map(shown => {
+    laid(blank(12, 2), List.filled_by(4, i => (cels[shown[i]], 3 * i, 0)))
+  })
+
+  expect exposure_of(List.filled_by(8, i => (titles[i], cels[i])), frames) == [
+    "frame / A / book / c9_B / c10_B / 歩き / 7",
+    "1 / A_0001 at 0,0 / - / c9_B 3 at 6,0 / c10_B-3 at 3,0 / - / 7 at 9,0",
+    "2 / A2a at 0,0; A2a at 3,0 / book at 9,0 / - / - / 歩き１２ at 6,0 / -",
+  ]
+}
+
+test "a tie is listed under its level, or as unsure if it has several" with scenarios {
+  (ground, a1, cover) = (counted(100, 8, 5), counted(1, 4, 3), blank(1, 1, 90))
+  (a2, b1) = (laid(a1, [(blank(1, 1, 50), 3, 2)]), laid(a1, [(blank(1, 1, 60), 0, 0)]))
+  either_level = laid(ground, [(a1, 2, 1), (cover, 2, 1)])
+  expect exposure_of(
+    [("BG", ground), ("A1", a1), ("A2", a2), ("B1", b1)],
+    [
+      laid(ground, [(a1, 2, 1)]),
+      laid(ground, [(a1, 2, 1), (cover, 5, 3)]),
+      either_level,
+      either_level,
+      laid(ground, [(b1, 2, 1)]),
+    ],
+  )
+    == [
+      "frame / A / B / BG / unsure",
+      "1 / A1 at 2,1 / - / BG at 0,0 / -",
+      "2 / A1 or A2 at 2,1 / - / | / -",
+      "3 / ? / ? / | / A1 or B1 at 2,1",
+      "4 / ? / ? / | / |",
+      "5 / - / B1 at 2,1 / | / -",
+    ]
+}
+
+test "a cell gives each cel's corner, and a name can't break it" with scenarios {
+  drawings = [("A\t1", sketch("123 456")), ("A\n2", sketch(".... .123 .457"))]
+  expect exposure_of(drawings, [sketch(".123 .457"), sketch("123. 45..")])
+    == ["frame / A\u{fffd}", "1 / A\u{fffd}2 at 0,-1", "2 / A\u{fffd}1 or A\u{fffd}2@-1,-1 at 0,0"]
+}
+
+test "copies are listed best first, and are still held when that order changes" with scenarios {
+  frames = ["123.123 45..456", "123.123 456.45.", "123.... 456....", "123.123 456.45."]
+  expect exposure_of([("A1", sketch("123 456"))], frames.map(frame => sketch(frame))) == [
+    "frame / A",
+    "1 / A1 at 4,0; A1 at 0,0",
+    "2 / |",
+    "3 / A1 at 0,0",
+    "4 / A1 at 0,0; A1 at 4,0",
+  ]
 }

@@ -1,7 +1,7 @@
 // Words the timeline as a table for people to read.
 import unicode
 import ./picture { Point }
-import ./poses { Look }
+import ./poses { Look, Pose }
 import ./timeline { Passage }
 import ./tracks { Exposure }
 
@@ -25,6 +25,11 @@ fn row(passage: Passage, titles: [Text]) -> List<Text> {
     :slide => [frames, "slide", path(exposures, 1), drawing]
     :cycle(period) => [frames, "cycle", path(exposures, period), round(exposures[..period], titles)]
   }
+}
+
+// Words a pose as a hold's drawing and place are.
+pub fn held(pose: Pose, titles: [Text]) -> Text {
+  "{possibilities(pose.look, titles).join(" or ")} at {place(pose.at)}"
 }
 
 // A possibility whose cel would lie somewhere else says how far that is from the first one's.

@@ -1,0 +1,63 @@
+// The exposure sheet, which has a column for each cel level, with tabs between them.
+import printf
+import ./levels { Levels }
+import ./poses { Pose }
+import ./report
+
+type Column = level(Size) | unsure
+
+// A frame's sightings, in the order of --sheet, under each column that has any.
+type Cells = Map<Column, List<Pose>>
+
+pub fn text(levels: Levels, titles: [Text], frames: [List<Pose>]) -> Text {
+  rows = frames.map(poses => poses.group_by(pose => column_of(levels, pose)))
+  var named = Set<Size>()
+  for poses in frames {
+    named.extend(poses.flat_map(pose => levels_of(levels, pose)))
+  }
+
+  var columns = named.keys().sorted().map(level => Column.level(level))
+  if rows.any(cells => cells.has(:unsure)) { columns.push(:unsure) }
+
+  var sheet = line(["frame"] + columns.map(column => heading(levels, column)))
+  nothing = Cells()
+  for index, cells in rows {
+    before = if index == 0 { nothing } else { rows[index - 1] }
+    doubted = Set.of((cells.get(:unsure) else []).flat_map(pose => levels_of(levels, pose)))
+    words = columns.map(column => match cells.get(column) {
+      some(poses) => filled_cell(poses, before.get(column) else [], titles)
+      none => if column is :level(level) and doubted.has(level) { "?" } else { "-" }
+    })
+
+    sheet.add(line(["{index + 1}"] + words))
+  }
+
+  sheet
+}
+
+// Returns the level of each named possibility.
+fn levels_of(levels: Levels, pose: Pose) -> List<Size> {
+  pose.look.choices.map(choice => levels.of_drawing[choice.drawing])
+}
+
+fn column_of(levels: Levels, pose: Pose) -> Column {
+  named = levels_of(levels, pose)
+  if named.all(level => level == named[0]) { :level(named[0]) } else { :unsure }
+}
+
+fn heading(levels: Levels, column: Column) -> Text {
+  match column {
+    :level(level) => levels.names[level]
+    :unsure => "unsure"
+  }
+}
+
+// Held copies change their order as covers pass over them, and are still held.
+fn filled_cell(poses: [Pose], before: [Pose], titles: [Text]) -> Text {
+  if Set.of(poses) == Set.of(before) { return "|" }
+  poses.map(pose => report.held(pose, titles)).join("; ")
+}
+
+fn line(cells: [Text]) -> Text {
+  "{cells.map(cell => printf.replace_control_chars(cell)).join("\t")}\n"
+}
