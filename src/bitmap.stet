@@ -470,6 +470,33 @@ pub fn Bitmap.middle_pixel(self) -> Point? {
   @corner.plus(Point { x, y: index % @height })
 }
 
+// The top left and bottom right pixels of a box.
+pub data Extent { first: Point, last: Point }
+
+// Returns the smallest box that holds the set, or none if it's empty.
+pub fn Bitmap.extent(self) -> Extent? {
+  var extent: Extent? = none
+  for column in 0..@columns {
+    left = @corner.x + word_width * column
+    for row, word in @column(column) {
+      if word == 0 { continue }
+      first = Point { x: left + word.trailing_zeros(), y: @corner.y + row }
+      last = Point { x: left + word.bit_width() - 1, y: first.y }
+      extent = Extent { first, last }.joined(extent)
+    }
+  }
+
+  extent
+}
+
+inline fn Extent.joined(self, other: Extent?) -> Extent {
+  Extent { first, last } = other else return self
+  Extent {
+    first: Point { x: min(@first.x, first.x), y: min(@first.y, first.y) },
+    last: Point { x: max(@last.x, last.x), y: max(@last.y, last.y) },
+  }
+}
+
 // Calls visit with where each run of pixels in a row starts and ends, from left to right.
 pub inline fn Bitmap.each_run(self, y: Int, visit: fn(Int, Int)) {
   row = y - @corner.y

@@ -66,3 +66,16 @@ test "a square may be wider than a word" {
   full = Bitmap.filled(bounds)
   expect full.has_square(point(-3, 1), 70) and not full.has_square(point(-2, 0), 70)
 }
+
+test "a set's extent is the smallest box that holds it" (seed: u64) {
+  var rng = random.new(seed)
+  bitmap = any_bitmap(edit rng)
+  pixels = pixels_of(bitmap).keys()
+  (xs, ys) = (pixels.map(at => at.x).sorted(), pixels.map(at => at.y).sorted())
+  last = pixels.size - 1
+  if pixels.is_empty() {
+    expect bitmap.extent() is none
+  } else {
+    expect bitmap.extent() == Extent { first: point(xs[0], ys[0]), last: point(xs[last], ys[last]) }
+  }
+}

@@ -1,25 +1,40 @@
 // The exposure sheet, which has a column for each cel level, with tabs between them.
 import printf
 import ./levels { Levels }
+import ./library { Library }
+import ./picture { Color }
 import ./poses { Pose }
+import ./raster { Raster }
 import ./report
+import ./sightings { Sighting }
+import ./unexplained { Unexplained }
+
+// All that the sheet needs to know of a frame, so that its pixels needn't be kept.
+pub type Reading { poses: List<Pose>, unexplained: Unexplained? }
+
+pub fn Reading.of(library: Library, frame: Raster, clear: Color, sightings: [Sighting]) -> Reading {
+  Reading {
+    poses: sightings.map(sighting => Pose.of(library, sighting)),
+    unexplained: unexplained.of(library, frame, clear, sightings),
+  }
+}
 
 type Column = level(Size) | unsure
 
 // A frame's sightings, in the order of --sheet, under each column that has any.
 type Cells = Map<Column, List<Pose>>
 
-pub fn text(levels: Levels, titles: [Text], frames: [List<Pose>]) -> Text {
-  rows = frames.map(poses => poses.group_by(pose => column_of(levels, pose)))
+pub fn text(levels: Levels, titles: [Text], frames: [Reading]) -> Text {
+  rows = frames.map(frame => frame.poses.group_by(pose => column_of(levels, pose)))
   var named = Set<Size>()
-  for poses in frames {
-    named.extend(poses.flat_map(pose => levels_of(levels, pose)))
+  for frame in frames {
+    named.extend(frame.poses.flat_map(pose => levels_of(levels, pose)))
   }
 
   var columns = named.keys().sorted().map(level => Column.level(level))
   if rows.any(cells => cells.has(:unsure)) { columns.push(:unsure) }
 
-  var sheet = line(["frame"] + columns.map(column => heading(levels, column)))
+  var sheet = line(["frame"] + columns.map(column => heading(levels, column)) + ["unexplained"])
   nothing = Cells()
   for index, cells in rows {
     before = if index == 0 { nothing } else { rows[index - 1] }
@@ -29,7 +44,7 @@ pub fn text(levels: Levels, titles: [Text], frames: [List<Pose>]) -> Text {
       none => if column is :level(level) and doubted.has(level) { "?" } else { "-" }
     })
 
-    sheet.add(line(["{index + 1}"] + words))
+    sheet.add(line(["{index + 1}"] + words + [unexplained_cell(frames[index].unexplained)]))
   }
 
   sheet
@@ -56,6 +71,11 @@ fn heading(levels: Levels, column: Column) -> Text {
 fn filled_cell(poses: [Pose], before: [Pose], titles: [Text]) -> Text {
   if Set.of(poses) == Set.of(before) { return "|" }
   poses.map(pose => report.held(pose, titles)).join("; ")
+}
+
+fn unexplained_cell(paint: Unexplained?) -> Text {
+  Unexplained { count, extent } = paint else return "0"
+  "{count} from {report.place(extent.first)} to {report.place(extent.last)}"
 }
 
 fn line(cells: [Text]) -> Text {

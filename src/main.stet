@@ -6,7 +6,7 @@ import cores
 import io
 import system
 import ./drawing { Drawing, Percent }
-import ./exposure
+import ./exposure { Reading }
 import ./files { Reader }
 import ./landmarks { PatchCount }
 import ./levels { Levels }
@@ -28,7 +28,7 @@ data Options {
   drawings: cli.File,  // a folder of PGM files, one for each drawing
   frames: cli.File,    // a folder of PGM files, one for each frame, in the order of their names
   sheet: Bool,         // print a row for each placement in each frame, in place of the timeline
-  // print the exposure sheet, with a column for each level, in place of the timeline
+  // print a column for each cel level, in place of the timeline
   exposure: Bool,
   visible: Percent = 50,      // the share of a drawing that a frame has to show
   clear: Color = 0,           // the palette number that means no paint in a drawing
@@ -129,20 +129,26 @@ fn run(options: Options) -> Outcome {
   drawings = map_pictures(options.drawings, drawing_files, cel => Drawing.new(cel, options.clear))
   library = Library.new(drawings, options.patch_size, options.patches)
 
-  // Only a frame's sightings are kept, so a long cut needs little more memory than a short one.
-  frames = map_pictures(options.frames, frame_files, frame => {
-    sightings.locate(library, frame, options.visible)
-  })
-
   titles = drawing_files.map(file => "{names.title(file)}")
-  output = if options.sheet {
-    sheet.text(library, titles, frame_files, frames)
-  } else if options.exposure {
-    poses = frames.map(frame => frame.map(sighting => Pose.of(library, sighting)))
-    exposure.text(Levels.of(titles), titles, poses)
+
+  // A frame's pixels aren't kept, so a long cut needs little more memory than a short one.
+  output = if options.exposure {
+    readings = map_pictures(options.frames, frame_files, frame => {
+      Reading.of(library, frame, options.clear, sightings.locate(library, frame, options.visible))
+    })
+
+    exposure.text(Levels.of(titles), titles, readings)
   } else {
-    poses = frames.map(frame => frame.map(sighting => Pose.of(library, sighting)))
-    report.text(timeline.of(tracks.follow(poses)), titles)
+    frames = map_pictures(options.frames, frame_files, frame => {
+      sightings.locate(library, frame, options.visible)
+    })
+
+    if options.sheet {
+      sheet.text(library, titles, frame_files, frames)
+    } else {
+      poses = frames.map(frame => frame.map(sighting => Pose.of(library, sighting)))
+      report.text(timeline.of(tracks.follow(poses)), titles)
+    }
   }
 
   Outcome { output, unfindable: library.unfindable.map(index => drawing_files[index]) }

@@ -561,9 +561,9 @@ test "each level that's sighted has a column" with scenarios {
   })
 
   expect exposure_of(List.filled_by(8, i => (titles[i], cels[i])), frames) == [
-    "frame / A / book / c9_B / c10_B / 歩き / 7",
-    "1 / A_0001 at 0,0 / - / c9_B 3 at 6,0 / c10_B-3 at 3,0 / - / 7 at 9,0",
-    "2 / A2a at 0,0; A2a at 3,0 / book at 9,0 / - / - / 歩き１２ at 6,0 / -",
+    "frame / A / book / c9_B / c10_B / 歩き / 7 / unexplained",
+    "1 / A_0001 at 0,0 / - / c9_B 3 at 6,0 / c10_B-3 at 3,0 / - / 7 at 9,0 / 0",
+    "2 / A2a at 0,0; A2a at 3,0 / book at 9,0 / - / - / 歩き１２ at 6,0 / - / 0",
   ]
 }
 
@@ -582,28 +582,65 @@ test "a tie is listed under its level, or as unsure if it has several" with scen
     ],
   )
     == [
-      "frame / A / B / BG / unsure",
-      "1 / A1 at 2,1 / - / BG at 0,0 / -",
-      "2 / A1 or A2 at 2,1 / - / | / -",
-      "3 / ? / ? / | / A1 or B1 at 2,1",
-      "4 / ? / ? / | / |",
-      "5 / - / B1 at 2,1 / | / -",
+      "frame / A / B / BG / unsure / unexplained",
+      "1 / A1 at 2,1 / - / BG at 0,0 / - / 0",
+      "2 / A1 or A2 at 2,1 / - / | / - / 1 from 5,3 to 5,3",
+      "3 / ? / ? / | / A1 or B1 at 2,1 / 1 from 2,1 to 2,1",
+      "4 / ? / ? / | / | / 1 from 2,1 to 2,1",
+      "5 / - / B1 at 2,1 / | / - / 0",
     ]
 }
 
 test "a cell gives each cel's corner, and a name can't break it" with scenarios {
   drawings = [("A\t1", sketch("123 456")), ("A\n2", sketch(".... .123 .457"))]
-  expect exposure_of(drawings, [sketch(".123 .457"), sketch("123. 45..")])
-    == ["frame / A\u{fffd}", "1 / A\u{fffd}2 at 0,-1", "2 / A\u{fffd}1 or A\u{fffd}2@-1,-1 at 0,0"]
+  expect exposure_of(drawings, [sketch(".123 .457"), sketch("123. 45..")]) == [
+    "frame / A\u{fffd} / unexplained",
+    "1 / A\u{fffd}2 at 0,-1 / 0",
+    "2 / A\u{fffd}1 or A\u{fffd}2@-1,-1 at 0,0 / 0",
+  ]
 }
 
 test "copies are listed best first, and are still held when that order changes" with scenarios {
   frames = ["123.123 45..456", "123.123 456.45.", "123.... 456....", "123.123 456.45."]
   expect exposure_of([("A1", sketch("123 456"))], frames.map(frame => sketch(frame))) == [
-    "frame / A",
-    "1 / A1 at 4,0; A1 at 0,0",
-    "2 / |",
-    "3 / A1 at 0,0",
-    "4 / A1 at 0,0; A1 at 4,0",
+    "frame / A / unexplained",
+    "1 / A1 at 4,0; A1 at 0,0 / 0",
+    "2 / | / 0",
+    "3 / A1 at 0,0 / 0",
+    "4 / A1 at 0,0; A1 at 4,0 / 0",
   ]
+}
+
+test "paint that no sighting shows is counted in every frame" with scenarios {
+  a1 = counted(1, 4, 3)
+  whole = laid(blank(8, 4), [(a1, 2, 1)])
+  smudged = laid(whole, [(counted(50, 2, 1), 4, 3)])
+  frames = [blank(8, 4), laid(blank(8, 4), [(a1, -3, 1)]), whole, smudged, smudged, whole]
+  expect exposure_of([("A1", a1)], frames) == [
+    "frame / A / unexplained",
+    "1 / - / 0",
+    "2 / - / 3 from 0,1 to 0,3",
+    "3 / A1 at 2,1 / 0",
+    "4 / | / 2 from 4,3 to 5,3",
+    "5 / | / 2 from 4,3 to 5,3",
+    "6 / | / 0",
+  ]
+}
+
+test "a pixel is explained if any possibility shows it" with scenarios {
+  drawings = [("A1", sketch("51236 .456.")), ("A2", sketch("71238 .456."))]
+  expect exposure_of(drawings, [sketch("51238 .456.")])[1] == "1 / A1 or A2 at 0,0 / 0"
+}
+
+test "with nothing found there's no level, and an unfindable drawing is named" with scenarios {
+  with_cut(() => {
+    write_file("d/sky1.pgm", pgm_of("88 88"))
+    write_file("f/1.pgm", pgm_of("788 7.7"))
+    reason = "it has no fully painted 2x2 patch of more than one color"
+    expect run_command("d f --patch-size 2 --exposure --clear 7") == CommandResult {
+      exit_code: 1,
+      stdout: "frame\tunexplained\n1\t3 from 1,0 to 2,1\n",
+      stderr: "celfind: sky1.pgm wasn't searched for: {reason}\n",
+    }
+  })
 }

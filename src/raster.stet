@@ -371,3 +371,28 @@ pub simd fn Raster.changes(self, direction: Direction) -> Bitmap {
 
   changes
 }
+
+pub fn bare_pixels(cel: Raster, clear: Color) -> Bitmap {
+  claim result.corner == origin
+    and result.height == cel.height
+    and word_width * result.columns >= cel.width
+  claim result.has_just((x, y) => cel.pixel(x, y) == clear)
+
+  var bare = Bitmap.new(cel.bounds())
+  for column in 0..bare.columns {
+    invariant every c in 0..bare.columns {
+      every y in 0..bare.height {
+        if c < column {
+          cel.maps_to(clear, word_width * c, y, bare.word(c, y))
+        } else {
+          bare.word(c, y) == 0
+        }
+      }
+    }
+
+    prove every y in 0..bare.height { bare.column(column)[y] == bare.word(column, y) }
+    cel.find_color(clear, Point { x: word_width * column, y: 0 }, edit bare.column(column))
+  }
+
+  bare
+}

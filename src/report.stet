@@ -80,7 +80,7 @@ fn steady_step(exposures: [Exposure], period: Size) -> (Point, Int)? {
 }
 
 fn is_zero(step: Point) -> Bool { step.x == 0 and step.y == 0 }
-fn place(at: Point) -> Text { "{at.x},{at.y}" }
+pub fn place(at: Point) -> Text { "{at.x},{at.y}" }
 fn signed(step: Point) -> Text { "{with_sign(step.x)},{with_sign(step.y)}" }
 
 fn with_sign(number: Int) -> Text {
