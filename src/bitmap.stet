@@ -439,6 +439,16 @@ pub fn Bitmap.spread(edit self, size: Int) {
   }
 }
 
+// Returns the pixels of the squares that have these top left corners, and are within the bounds.
+pub fn Bitmap.into_squares(take self, bounds: Bounds, size: Int) -> Bitmap {
+  // A square has a pixel just if its bottom right corner is in the square at that pixel.
+  @move_by(Point { x: size - 1, y: size - 1 })
+  var pixels = Bitmap.new(bounds)
+  pixels.add(self)
+  pixels.spread(size)
+  pixels
+}
+
 // Whether it has a pixel of the rectangle with this top left corner.
 pub spec fn Bitmap.touches(self, left: Int, top: Int, width: Int, height: Int) -> Bool {
   opaque

@@ -1,5 +1,6 @@
 // The exposure sheet, which has a column for each cel level, with tabs between them.
 import printf
+import ./covering { Covering }
 import ./levels { Levels }
 import ./library { Library }
 import ./picture { Color }
@@ -10,12 +11,19 @@ import ./sightings { Sighting }
 import ./unexplained { Unexplained }
 
 // All that the sheet needs to know of a frame, so that its pixels needn't be kept.
-pub type Reading { poses: List<Pose>, unexplained: Unexplained? }
+pub type Reading { poses: List<Pose>, unexplained: Unexplained?, coverings: Set<Covering> }
 
-pub fn Reading.of(library: Library, frame: Raster, clear: Color, sightings: [Sighting]) -> Reading {
+pub fn Reading.of(
+  library: Library,
+  levels: Levels,
+  frame: Raster,
+  clear: Color,
+  sightings: [Sighting],
+) -> Reading {
   Reading {
     poses: sightings.map(sighting => Pose.of(library, sighting)),
     unexplained: unexplained.of(library, frame, clear, sightings),
+    coverings: covering.in_frame(library, frame, levels.of_drawing, sightings),
   }
 }
 
@@ -25,13 +33,19 @@ type Column = level(Size) | unsure
 type Cells = Map<Column, List<Pose>>
 
 pub fn text(levels: Levels, titles: [Text], frames: [Reading]) -> Text {
-  rows = frames.map(frame => frame.poses.group_by(pose => column_of(levels, pose)))
-  var named = Set<Size>()
-  for frame in frames {
+  var named = Set<Size>(), coverings = Map<Covering, List<Size>>()
+  for index, frame in frames {
     named.extend(frame.poses.flat_map(pose => levels_of(levels, pose)))
+    for pair in frame.coverings { coverings.get_or_insert(pair, []).push(index) }
   }
 
-  var columns = named.keys().sorted().map(level => Column.level(level))
+  order = named.keys().sorted()
+  "{frame_table(levels, order, titles, frames)}\n{covering_table(levels, order, coverings)}"
+}
+
+fn frame_table(levels: Levels, order: [Size], titles: [Text], frames: [Reading]) -> Text {
+  rows = frames.map(frame => frame.poses.group_by(pose => column_of(levels, pose)))
+  var columns = order.map(level => Column.level(level))
   if rows.any(cells => cells.has(:unsure)) { columns.push(:unsure) }
 
   var sheet = line(["frame"] + columns.map(column => heading(levels, column)) + ["unexplained"])
@@ -76,6 +90,28 @@ fn filled_cell(poses: [Pose], before: [Pose], titles: [Text]) -> Text {
 fn unexplained_cell(paint: Unexplained?) -> Text {
   Unexplained { count, extent } = paint else return "0"
   "{count} from {report.place(extent.first)} to {report.place(extent.last)}"
+}
+
+fn covering_table(levels: Levels, order: [Size], coverings: Map<Covering, List<Size>>) -> Text {
+  var column = Map<Size, Int>(), sheet = line(["front", "back", "frames"])
+  for index, level in order { column[level] = index }
+  for pair in coverings.keys().sorted_by(pair => (column[pair.front], column[pair.back])) {
+    sheet.add(line([levels.names[pair.front], levels.names[pair.back], ranges(coverings[pair])]))
+  }
+
+  sheet
+}
+
+// Words rising indexes of frames as their numbers, as in 1-3,6.
+fn ranges(indexes: [Size]) -> Text {
+  var runs = List<Text>(), start = 0
+  for end, index in indexes {
+    if indexes.get(end + 1) == index + 1 { continue }
+    runs.push(if start == end { "{index + 1}" } else { "{indexes[start] + 1}-{index + 1}" })
+    start = end + 1
+  }
+
+  runs.join(",")
 }
 
 fn line(cells: [Text]) -> Text {

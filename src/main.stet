@@ -133,11 +133,13 @@ fn run(options: Options) -> Outcome {
 
   // A frame's pixels aren't kept, so a long cut needs little more memory than a short one.
   output = if options.exposure {
+    levels = Levels.of(titles)
     readings = map_pictures(options.frames, frame_files, frame => {
-      Reading.of(library, frame, options.clear, sightings.locate(library, frame, options.visible))
+      seen = sightings.locate(library, frame, options.visible)
+      Reading.of(library, levels, frame, options.clear, seen)
     })
 
-    exposure.text(Levels.of(titles), titles, readings)
+    exposure.text(levels, titles, readings)
   } else {
     frames = map_pictures(options.frames, frame_files, frame => {
       sightings.locate(library, frame, options.visible)

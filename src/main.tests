@@ -564,6 +564,8 @@ test "each level that's sighted has a column" with scenarios {
     "frame / A / book / c9_B / c10_B / 歩き / 7 / unexplained",
     "1 / A_0001 at 0,0 / - / c9_B 3 at 6,0 / c10_B-3 at 3,0 / - / 7 at 9,0 / 0",
     "2 / A2a at 0,0; A2a at 3,0 / book at 9,0 / - / - / 歩き１２ at 6,0 / - / 0",
+    "",
+    "front / back / frames",
   ]
 }
 
@@ -571,24 +573,25 @@ test "a tie is listed under its level, or as unsure if it has several" with scen
   (ground, a1, cover) = (counted(100, 8, 5), counted(1, 4, 3), blank(1, 1, 90))
   (a2, b1) = (laid(a1, [(blank(1, 1, 50), 3, 2)]), laid(a1, [(blank(1, 1, 60), 0, 0)]))
   either_level = laid(ground, [(a1, 2, 1), (cover, 2, 1)])
-  expect exposure_of(
-    [("BG", ground), ("A1", a1), ("A2", a2), ("B1", b1)],
-    [
-      laid(ground, [(a1, 2, 1)]),
-      laid(ground, [(a1, 2, 1), (cover, 5, 3)]),
-      either_level,
-      either_level,
-      laid(ground, [(b1, 2, 1)]),
-    ],
-  )
-    == [
-      "frame / A / B / BG / unsure / unexplained",
-      "1 / A1 at 2,1 / - / BG at 0,0 / - / 0",
-      "2 / A1 or A2 at 2,1 / - / | / - / 1 from 5,3 to 5,3",
-      "3 / ? / ? / | / A1 or B1 at 2,1 / 1 from 2,1 to 2,1",
-      "4 / ? / ? / | / | / 1 from 2,1 to 2,1",
-      "5 / - / B1 at 2,1 / | / - / 0",
-    ]
+  frames = [
+    laid(ground, [(a1, 2, 1)]),
+    laid(ground, [(a1, 2, 1), (cover, 5, 3)]),
+    either_level,
+    either_level,
+    laid(ground, [(b1, 2, 1)]),
+  ]
+  expect exposure_of([("BG", ground), ("A1", a1), ("A2", a2), ("B1", b1)], frames) == [
+    "frame / A / B / BG / unsure / unexplained",
+    "1 / A1 at 2,1 / - / BG at 0,0 / - / 0",
+    "2 / A1 or A2 at 2,1 / - / | / - / 1 from 5,3 to 5,3",
+    "3 / ? / ? / | / A1 or B1 at 2,1 / 1 from 2,1 to 2,1",
+    "4 / ? / ? / | / | / 1 from 2,1 to 2,1",
+    "5 / - / B1 at 2,1 / | / - / 0",
+    "",
+    "front / back / frames",
+    "A / BG / 1",
+    "B / BG / 5",
+  ]
 }
 
 test "a cell gives each cel's corner, and a name can't break it" with scenarios {
@@ -597,6 +600,8 @@ test "a cell gives each cel's corner, and a name can't break it" with scenarios 
     "frame / A\u{fffd} / unexplained",
     "1 / A\u{fffd}2 at 0,-1 / 0",
     "2 / A\u{fffd}1 or A\u{fffd}2@-1,-1 at 0,0 / 0",
+    "",
+    "front / back / frames",
   ]
 }
 
@@ -608,6 +613,8 @@ test "copies are listed best first, and are still held when that order changes" 
     "2 / | / 0",
     "3 / A1 at 0,0 / 0",
     "4 / A1 at 0,0; A1 at 4,0 / 0",
+    "",
+    "front / back / frames",
   ]
 }
 
@@ -624,6 +631,8 @@ test "paint that no sighting shows is counted in every frame" with scenarios {
     "4 / | / 2 from 4,3 to 5,3",
     "5 / | / 2 from 4,3 to 5,3",
     "6 / | / 0",
+    "",
+    "front / back / frames",
   ]
 }
 
@@ -639,8 +648,70 @@ test "with nothing found there's no level, and an unfindable drawing is named" w
     reason = "it has no fully painted 2x2 patch of more than one color"
     expect run_command("d f --patch-size 2 --exposure --clear 7") == CommandResult {
       exit_code: 1,
-      stdout: "frame\tunexplained\n1\t3 from 1,0 to 2,1\n",
+      stdout: "frame\tunexplained\n1\t3 from 1,0 to 2,1\n\nfront\tback\tframes\n",
       stderr: "celfind: sky1.pgm wasn't searched for: {reason}\n",
     }
   })
+}
+
+test "the second table has the frames in which each level covers another" with scenarios {
+  (ground, a1, a2, b1) =
+    (counted(100, 10, 6), counted(1, 3, 3), counted(11, 3, 3), counted(21, 4, 3))
+  with_b = laid(ground, [(b1, 1, 1)])
+  frames = [
+    laid(with_b, [(a1, 4, 2)]),
+    laid(with_b, [(a1, 4, 2)]),
+    laid(with_b, [(a2, 6, 2)]),
+    laid(ground, [(a2, 6, 2)]),
+    laid(ground, [(a2, 7, 2)]),
+    laid(with_b, [(a2, 4, 2)]),
+  ]
+  expect exposure_of([("BG", ground), ("A1", a1), ("A2", a2), ("B1", b1)], frames) == [
+    "frame / A / B / BG / unexplained",
+    "1 / A1 at 4,2 / B1 at 1,1 / BG at 0,0 / 0",
+    "2 / | / | / | / 0",
+    "3 / A2 at 6,2 / | / | / 0",
+    "4 / | / - / | / 0",
+    "5 / A2 at 7,2 / - / | / 0",
+    "6 / A2 at 4,2 / B1 at 1,1 / | / 0",
+    "",
+    "front / back / frames",
+    "A / B / 1-2,6",
+    "A / BG / 1-6",
+    "B / BG / 1-3,6",
+  ]
+}
+
+test "flat color, a pixel that both show and an unlisted cover aren't coverings" with scenarios {
+  (a1, b1, c1) = (sketch("12999 34999"), counted(11, 4, 2), counted(21, 4, 2))
+  d1 = Picture { width: 3, height: 2, pixels: [24, 31, 32, 28, 33, 34] }
+  frames = [
+    laid(blank(8, 2), [(b1, 4, 0), (a1, 0, 0)]),
+    laid(blank(8, 2), [(c1, 0, 0), (d1, 3, 0)]),
+    laid(blank(8, 2), [(b1, 4, 0), (c1, 1, 0), (blank(1, 2, 90), 4, 0)]),
+  ]
+  expect exposure_of([("A1", a1), ("B1", b1), ("C1", c1), ("D1", d1)], frames) == [
+    "frame / A / B / C / D / unexplained",
+    "1 / A1 at 0,0 / B1 at 4,0 / - / - / 0",
+    "2 / - / - / C1 at 0,0 / D1 at 3,0 / 0",
+    "3 / - / B1 at 4,0 / C1 at 1,0 / - / 2 from 4,0 to 4,1",
+    "",
+    "front / back / frames",
+  ]
+}
+
+test "a sighting with an unlisted possibility is under its level, and covers nothing"
+    with scenarios {
+  (ground, coat) = (counted(100, 8, 4), sketch("1234 5678 9999"))
+  long = sketch("1234 5678 9999 9999 9999 9999")
+  frames = [2, 2, 0].map(y => laid(ground, [(coat, 2, y)]))
+  expect exposure_of([("coat1", coat), ("long1", long), ("BG", ground)], frames) == [
+    "frame / BG / coat / unexplained",
+    "1 / BG at 0,0 / coat1 or ? at 2,2 / 0",
+    "2 / | / | / 0",
+    "3 / | / coat1 at 2,0 / 0",
+    "",
+    "front / back / frames",
+    "coat / BG / 3",
+  ]
 }

@@ -278,6 +278,16 @@ pub fn Raster.detailed_squares(self, bounds: Bounds, size: Int) -> Bitmap {
   corners
 }
 
+// The same, of the squares that have only these pixels.
+pub fn Raster.detailed_squares_of(self, pixels: Bitmap, bounds: Bounds, size: Int) -> Bitmap {
+  var spoiled = Bitmap.filled(bounds)
+  spoiled.remove(pixels)
+  spoiled.spread(size)
+  var corners = @detailed_squares(bounds, size)
+  corners.remove(spoiled)
+  corners
+}
+
 proof fn detail_spreads(raster: Raster, small: Bitmap, left: Int, top: Int, size: Int) {
   require small.all((x, y) => raster.may_change_at(x, y)),
     small.touches(left, top, size - 1, size - 1)

@@ -239,18 +239,9 @@ pub fn Winners.is_stand_in(
 // Returns the pixels of a placement's evidence, given the winners that are near it and came before.
 fn Winners.telling_pixels(self, placement: Placement, shown: Bitmap, earlier: [Int]) -> Bitmap {
   (area, size) = (bounds(@library, placement).within(@frame.bounds()), @library.table.size)
-  var spoiled = Bitmap.filled(area)
-  spoiled.remove(shown)
-  spoiled.spread(size)
-  var corners = @frame.detailed_squares(area, size)
-  corners.remove(spoiled)
+  var corners = @frame.detailed_squares_of(shown, area, size)
   for at in @library.passed_over[placement.drawing] { corners.remove_pixel(placement.at.plus(at)) }
-
-  // A patch covers a pixel just if the patch's bottom right corner is in the square at that pixel.
-  corners.move_by(Point { x: size - 1, y: size - 1 })
-  var pixels = Bitmap.new(area)
-  pixels.add(corners)
-  pixels.spread(size)
+  var pixels = corners.into_squares(area, size)
   for index in earlier { pixels.remove(@all[index].shown) }
   pixels
 }

@@ -13,8 +13,7 @@ pub fn text(library: Library, titles: [Text], files: [Text], frames: [List<Sight
     frame = "{index + 1}\t{printf.replace_control_chars(files[index])}"
     if sightings.is_empty() { sheet.add("{frame}\t\t\t\t\t\t\tnothing\n") }
     for number, sighting in sightings {
-      is_certain = sighting.possibilities.size == 1 and not sighting.has_unlisted
-      verdict = if is_certain { "found" } else { "possible" }
+      verdict = if sighting.is_found() { "found" } else { "possible" }
       for each in sighting.possibilities {
         drawing = library.drawings[each.drawing]
         title = printf.replace_control_chars(titles[each.drawing])

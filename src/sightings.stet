@@ -29,6 +29,8 @@ pub data Sighting { possibilities: List<Placement>, has_unlisted: Bool }
 
 pub fn Sighting.first(self) -> Placement { @possibilities[0] }
 
+pub fn Sighting.is_found(self) -> Bool { @possibilities.size == 1 and not @has_unlisted }
+
 // Whether a drawing here would meet the share, match as many pixels as the best, and be as whole.
 spec fn fits_equally(
   library: Library,
