@@ -1,4 +1,4 @@
-// The exposure sheet, which has a column for each cel level, with tabs between them.
+// The exposure sheet, which has a column for each cel level from the back to the front.
 import printf
 import ./covering { Covering }
 import ./levels { Levels }
@@ -8,6 +8,7 @@ import ./poses { Pose }
 import ./raster { Raster }
 import ./report
 import ./sightings { Sighting }
+import ./stacking
 import ./unexplained { Unexplained }
 
 // All that the sheet needs to know of a frame, so that its pixels needn't be kept.
@@ -39,7 +40,7 @@ pub fn text(levels: Levels, titles: [Text], frames: [Reading]) -> Text {
     for pair in frame.coverings { coverings.get_or_insert(pair, []).push(index) }
   }
 
-  order = named.keys().sorted()
+  order = stacking.order(named.keys().sorted(), coverings)
   "{frame_table(levels, order, titles, frames)}\n{covering_table(levels, order, coverings)}"
 }
 

@@ -581,12 +581,12 @@ test "a tie is listed under its level, or as unsure if it has several" with scen
     laid(ground, [(b1, 2, 1)]),
   ]
   expect exposure_of([("BG", ground), ("A1", a1), ("A2", a2), ("B1", b1)], frames) == [
-    "frame / A / B / BG / unsure / unexplained",
-    "1 / A1 at 2,1 / - / BG at 0,0 / - / 0",
-    "2 / A1 or A2 at 2,1 / - / | / - / 1 from 5,3 to 5,3",
-    "3 / ? / ? / | / A1 or B1 at 2,1 / 1 from 2,1 to 2,1",
-    "4 / ? / ? / | / | / 1 from 2,1 to 2,1",
-    "5 / - / B1 at 2,1 / | / - / 0",
+    "frame / BG / A / B / unsure / unexplained",
+    "1 / BG at 0,0 / A1 at 2,1 / - / - / 0",
+    "2 / | / A1 or A2 at 2,1 / - / - / 1 from 5,3 to 5,3",
+    "3 / | / ? / ? / A1 or B1 at 2,1 / 1 from 2,1 to 2,1",
+    "4 / | / ? / ? / | / 1 from 2,1 to 2,1",
+    "5 / | / - / B1 at 2,1 / - / 0",
     "",
     "front / back / frames",
     "A / BG / 1",
@@ -667,18 +667,18 @@ test "the second table has the frames in which each level covers another" with s
     laid(with_b, [(a2, 4, 2)]),
   ]
   expect exposure_of([("BG", ground), ("A1", a1), ("A2", a2), ("B1", b1)], frames) == [
-    "frame / A / B / BG / unexplained",
-    "1 / A1 at 4,2 / B1 at 1,1 / BG at 0,0 / 0",
+    "frame / BG / B / A / unexplained",
+    "1 / BG at 0,0 / B1 at 1,1 / A1 at 4,2 / 0",
     "2 / | / | / | / 0",
-    "3 / A2 at 6,2 / | / | / 0",
+    "3 / | / | / A2 at 6,2 / 0",
     "4 / | / - / | / 0",
-    "5 / A2 at 7,2 / - / | / 0",
-    "6 / A2 at 4,2 / B1 at 1,1 / | / 0",
+    "5 / | / - / A2 at 7,2 / 0",
+    "6 / | / B1 at 1,1 / A2 at 4,2 / 0",
     "",
     "front / back / frames",
-    "A / B / 1-2,6",
-    "A / BG / 1-6",
     "B / BG / 1-3,6",
+    "A / BG / 1-6",
+    "A / B / 1-2,6",
   ]
 }
 
@@ -713,5 +713,25 @@ test "a sighting with an unlisted possibility is under its level, and covers not
     "",
     "front / back / frames",
     "coat / BG / 3",
+  ]
+}
+
+test "of levels that cover each other, the one that does so less often is behind" with scenarios {
+  (a1, b1, c1) = (counted(1, 3, 3), counted(11, 4, 3), counted(31, 4, 3))
+  b_over_c = laid(blank(9, 5), [(c1, 5, 0), (b1, 2, 0)])
+  c_over_b = laid(blank(9, 5), [(b1, 2, 0), (c1, 5, 0)])
+  frames = [laid(b_over_c, [(a1, 0, 2)]), b_over_c, b_over_c, c_over_b, c_over_b]
+  expect exposure_of([("A1", a1), ("B1", b1), ("C1", c1)], frames) == [
+    "frame / C / B / A / unexplained",
+    "1 / C1 at 5,0 / B1 at 2,0 / A1 at 0,2 / 0",
+    "2 / | / | / - / 0",
+    "3 / | / | / - / 0",
+    "4 / | / | / - / 0",
+    "5 / | / | / - / 0",
+    "",
+    "front / back / frames",
+    "C / B / 4-5",
+    "B / C / 1-3",
+    "A / B / 1",
   ]
 }
