@@ -5,8 +5,10 @@ import unicode
 import server/scenarios { CommandResult, run_command, write_file }
 import ./picture { Picture, Point }
 import ./plain { Settings }
+import ./plain_exposure { Cel, Cut }
 import ./sketches {
-  blank, color_at, crowded_scene, lone_figure, paint, point, sketch, widened, with_clear,
+  blank, color_at, crowded_scene, lone_figure, paint, painted_scene, point, sketch, widened,
+  with_clear,
 }
 
 fn pgm_of(text: Str) -> Text {
@@ -734,4 +736,45 @@ test "of levels that cover each other, the one that does so less often is behind
     "B / C / 1-3",
     "A / B / 1",
   ]
+}
+
+fn expect_plain_exposure(
+  edit rng: random.Rng,
+  pictures: [Picture],
+  frames: [Picture],
+  clear: Color,
+  patch_size: Int,
+) {
+  cels = List.filled_by(pictures.size, number => {
+    level = ["A", "B", "C", "D"][rng.below(4)]
+    Cel { title: "{level}{number}", level, picture: pictures[number] }
+  })
+
+  with_cut(() => {
+    for cel in cels {
+      write_in_any_form(edit rng, "d/{cel.title}.pgm", cel.picture)
+    }
+
+    for index, frame in frames { write_in_any_form(edit rng, "f/{index + 1}.pgm", frame) }
+    command = "d f --patch-size {patch_size} --visible {20 + rng.below(60)} --clear {clear}"
+    (sheet, result) = (run_command("{command} --sheet"), run_command("{command} --exposure"))
+    expect result.exit_code == sheet.exit_code and result.stderr == sheet.stderr
+    expect result.stdout.lines().map(line => "{line}")
+      == Cut { cels, frames, clear, patch_size }.exposure(sheet.stdout)
+  })
+}
+
+test "the exposure sheet of a crowded cut is the plain version's" (seed: u64) with scenarios {
+  set_time_limit(120s)
+  var rng = random.new(seed)
+  clear = [Color(0), 1, 3, 255, 256][rng.below(5)]
+  (cels, frames) = any_cut(edit rng, clear)
+  expect_plain_exposure(edit rng, cels, frames, clear, 2)
+}
+
+test "so is that of wide pictures in flat colors, with larger patches" (seed: u64) with scenarios {
+  set_time_limit(120s)
+  var rng = random.new(seed)
+  (cels, frame) = painted_scene(seed)
+  expect_plain_exposure(edit rng, cels, [frame], 0, 2 + rng.below(5))
 }
