@@ -117,6 +117,25 @@ def test_reel():
     assert sorted(each[:2] for each in painted - found) == hidden
 
 
+def test_reel_exposure():
+    """The reel's levels come out as they were laid, and its post, which isn't listed, is unexplained."""
+    tables = run("reel", "--visible", "30", "--exposure").split("\n\n")
+    (header, *rows), (_, *coverings) = ([row.split("\t") for row in each.splitlines()] for each in tables)
+    assert header == ["frame", "pan", "still", "c", "d", "a", "b", "unexplained"], header
+    assert len(coverings) == 12
+    assert all(header.index(front) > header.index(back) for front, back, _ in coverings), coverings
+
+    listed, above = set(), None
+    for frame, row in enumerate(rows):
+        above = [above[i] if cell == "|" else cell for i, cell in enumerate(row)]
+        for cell in above[1:-1]:
+            if cell != "-":
+                name, place = cell.split(" at ")
+                listed.add((frame, name, *map(int, place.split(","))))
+    assert listed == set().union(*sightings_in("reel", 30))
+    assert rows[3][-1] == "52947 from 604,121 to 659,1079", rows[3]
+
+
 def test_pan():
     """A pan along an avenue of twice the frame's width. The street is like it, and is in no frame."""
     for part in ("drawings", "frames"):
@@ -169,5 +188,6 @@ test_full_size()
 test_crowd()
 test_horizon()
 test_reel()
+test_reel_exposure()
 test_pan()
 test_late_change()
