@@ -82,8 +82,20 @@ pub fn Bitmap.empty() -> Bitmap { Bitmap.new(Bounds { corner: origin, width: 0, 
 
 // Returns the set of all the rectangle's pixels.
 pub fn Bitmap.filled(bounds: Bounds) -> Bitmap {
+  claim result.corner == bounds.corner and result.height == bounds.height
+  claim result.columns == bounds.width.ceil_div(word_width)
+  claim result.has_just((x, _) => x < bounds.corner.x + bounds.width)
+
   var bitmap = Bitmap.new(bounds)
   for column in 0..bitmap.columns {
+    invariant every c in 0..column {
+      every row in 0..bitmap.height {
+        every k in 0..word_width {
+          has_bit(bitmap.word(c, row), k) == (word_width * c + k < bounds.width)
+        }
+      }
+    }
+
     bitmap.column(column).fill(bits_below(bounds.width - word_width * column))
   }
 
@@ -483,15 +495,38 @@ pub fn Bitmap.middle_pixel(self) -> Point? {
 // The top left and bottom right pixels of a box.
 pub data Extent { first: Point, last: Point }
 
+pub spec fn Extent.has(self, x: Int, y: Int) -> Bool {
+  @first.x <= x <= @last.x and @first.y <= y <= @last.y
+}
+
+// Whether each of its four sides has a pixel that passes the test.
+pub spec fn Extent.is_tight(self, f: fn(Int, Int) -> Bool) -> Bool {
+  (any y: Int { f(@first.x, y) })
+    and (any y: Int { f(@last.x, y) })
+    and (any x: Int { f(x, @first.y) })
+    and (any x: Int { f(x, @last.y) })
+}
+
 // Returns the smallest box that holds the set, or none if it's empty.
 pub fn Bitmap.extent(self) -> Extent? {
+  claim @all((x, y) => result is some(box) and box.has(x, y))
+  claim if result is some(box) { box.is_tight((x, y) => @holds(x, y)) }
+
   var extent: Extent? = none
   for column in 0..@columns {
+    invariant @is_boxed_so_far(extent, column, 0)
+
     left = @corner.x + word_width * column
     for row, word in @column(column) {
+      invariant @is_boxed_so_far(extent, column, row)
+
+      prove word == @word(column, row)
+      proof holds_by_word(self, column, row)
+      proof ends_of_word(word)
       if word == 0 { continue }
       first = Point { x: left + word.trailing_zeros(), y: @corner.y + row }
       last = Point { x: left + word.bit_width() - 1, y: first.y }
+      prove @holds(first.x, first.y) and @holds(last.x, last.y)
       extent = Extent { first, last }.joined(extent)
     }
   }

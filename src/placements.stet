@@ -1,6 +1,7 @@
 // Turns the patches that a frame shows into candidate placements of whole drawings.
 part proofs/placements
 
+import ./bitmap { Bitmap }
 import ./color_maps { ColorMaps }
 import ./drawing { Drawing, Percent, patch_matches, shown_is_painted }
 import ./estimates {
@@ -13,6 +14,24 @@ import ./raster { Raster }
 
 // The frame shows `visible` pixels of this drawing, with its art's top left corner at `at`.
 pub data Placement { drawing: Size, at: Point, visible: Size }
+
+// Whether its drawing has paint at this pixel of the frame, and the frame has that color.
+pub spec fn Placement.shows(self, library: Library, frame: Raster, x: Int, y: Int) -> Bool {
+  opaque
+  drawing = library.drawings.get(@drawing) else return false
+  drawing.art.shows(frame, @at, x - @at.x, y - @at.y)
+}
+
+// Returns the pixels of the frame that it shows.
+pub fn Placement.shown(self, library: Library, frame: Raster) -> Bitmap {
+  claim every x: Int {
+    every y: Int { result.holds(x, y) == @shows(library, frame, x, y) }
+  }
+
+  claim result.all((x, y) => frame.has(x, y))
+
+  library.drawings[@drawing].art.shown(frame, @at)
+}
 
 // Whether the count is what the frame really shows of the drawing, and meets the share.
 pub spec fn is_verified(

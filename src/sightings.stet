@@ -31,6 +31,11 @@ pub fn Sighting.first(self) -> Placement { @possibilities[0] }
 
 pub fn Sighting.is_found(self) -> Bool { @possibilities.size == 1 and not @has_unlisted }
 
+// Whether any named possibility shows this pixel of the frame.
+pub spec fn Sighting.shows(self, library: Library, frame: Raster, x: Int, y: Int) -> Bool {
+  any each in @possibilities { each.shows(library, frame, x, y) }
+}
+
 // Whether a drawing here would meet the share, match as many pixels as the best, and be as whole.
 spec fn fits_equally(
   library: Library,

@@ -121,3 +121,26 @@ proof fn run_goes_on(word: u64, carry: u64, start: Int, end: Int) {
 
   if start < end { run_goes_on(word, carry, start, end - 1) }
 }
+
+// Whether it's the smallest box for the words that come before this row of this column.
+spec fn Bitmap.is_boxed_so_far(self, extent: Extent?, column: Int, row: Int) -> Bool {
+  (extent is not some(tight) or tight.is_tight((x, y) => @holds(x, y))) and every c in 0..@columns {
+    every r in 0..@height {
+      every k in 0..word_width {
+        if (c < column or (c == column and r < row)) and has_bit(@word(c, r), k) {
+          extent is some(box) and box.has(@corner.x + word_width * c + k, @corner.y + r)
+        }
+      }
+    }
+  }
+}
+
+proof fn ends_of_word(word: u64) {
+  claim every k in 0..word_width {
+    if has_bit(word, k) { word.trailing_zeros() <= k < word.bit_width() }
+  }
+
+  claim if word != 0 {
+    has_bit(word, word.trailing_zeros()) and has_bit(word, word.bit_width() - 1)
+  }
+}
