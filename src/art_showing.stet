@@ -66,22 +66,39 @@ pub simd fn Art.shown(self, frame: Raster, at: Point) -> Bitmap {
 
 // Returns the pixels in and around the frame that the art would paint.
 pub simd fn Art.silhouette(self, frame: Raster, at: Point) -> Bitmap {
+  claim result.all((x, y) => @paint(x - at.x, y - at.y) is not none)
+
   simd512.enable()
   cells = @cells_inside(frame, at)
   var bitmap = cells.bitmap(at)
   for row in cells.first_row..cells.last_row {
-    for column in cells.first_column..cells.last_column {
-      var paint = [u64(0); cell_height]
-      for piece in @cell(column, row) {
-        mask = @packed.masks[Int(piece.mask)]
-        for r in 0..cell_height { paint[r] |= mask[r] }
-      }
+    invariant @has_only_paint(cells, bitmap)
 
+    for column in cells.first_column..cells.last_column {
+      invariant @has_only_paint(cells, bitmap)
+
+      paint = @paint_in_cell(column, row)
       bitmap.put(column - cells.first_column, cell_height * (row - cells.first_row), paint)
     }
   }
 
   bitmap
+}
+
+inline fn Art.paint_in_cell(self, column: Int, row: Int) -> Mask {
+  spec cell = Cell { source: @source, column, row }
+  proved require 0 <= column < @columns and 0 <= row < @rows
+  claim cell.paints_all(result)
+
+  var paint = [u64(0); cell_height]
+  for piece in @cell(column, row) {
+    invariant cell.paints_all(paint)
+
+    proof piece_has_its_bytes(@packed, piece, cell, false)
+    paint = either(paint, @packed.masks[Int(piece.mask)])
+  }
+
+  paint
 }
 
 // Returns an empty one that just covers the cells, with the art's top left corner at `at`.

@@ -274,15 +274,37 @@ inline fn Bitmap.under(self, meeting: Meeting, column: Int) -> ([u64], [u64]) {
   (left, @column_or_zeros(number + 1)[top..top + meeting.rows])
 }
 
+pub spec fn Bitmap.meets(self, other: Bitmap) -> Bool {
+  opaque
+  area = @area()
+  any y in area.top..area.bottom {
+    any x in area.left..area.right { @holds(x, y) and other.holds(x, y) }
+  }
+}
+
 pub simd fn Bitmap.count_common(self, other: Bitmap) -> Size {
+  claim if result > 0 { @meets(other) }
+
   simd512.enable()
   meeting = @meeting(other) else return 0
   shift = meeting.offset.x & 63
   var total: u64 = 0
   for column in meeting.first..meeting.last {
+    invariant total == 0 or @meets(other)
+
     ours = @column(column)[meeting.top..meeting.top + meeting.rows]
     (left, right) = other.under(meeting, column)
     for y in 0..ours.size {
+      invariant total == 0 or @meets(other)
+
+      proof words_meet(
+        self,
+        other,
+        column,
+        meeting.top + y,
+        ours[y],
+        straddle(left[y], right[y], shift),
+      )
       total = total +% u64((ours[y] & straddle(left[y], right[y], shift)).count_ones())
     }
   }
@@ -431,7 +453,11 @@ inline fn clip_words(edit words: [u64], width: Int, height: Int) {
   }
 }
 
-pub fn Bitmap.move_by(edit self, step: Point) { @corner = @corner.plus(step) }
+pub fn Bitmap.move_by(edit self, step: Point) {
+  claim @all((x, y) => (old self).holds(x - step.x, y - step.y))
+
+  @corner = @corner.plus(step)
+}
 
 // Turns the set into the top left corners, within its rectangle, of the squares that touch it.
 pub fn Bitmap.spread(edit self, size: Int) {
@@ -453,11 +479,15 @@ pub fn Bitmap.spread(edit self, size: Int) {
 
 // Returns the pixels of the squares that have these top left corners, and are within the bounds.
 pub fn Bitmap.into_squares(take self, bounds: Bounds, size: Int) -> Bitmap {
+  claim result.all((x, y) => (old self).touches(x - size + 1, y - size + 1, size, size))
+
   // A square has a pixel just if its bottom right corner is in the square at that pixel.
   @move_by(Point { x: size - 1, y: size - 1 })
   var pixels = Bitmap.new(bounds)
   pixels.add(self)
+  spec moved = pixels
   pixels.spread(size)
+  proof squares_are_touched(old self, moved, pixels, size)
   pixels
 }
 

@@ -1,4 +1,6 @@
 // Finds which levels are in front of which in a frame.
+part proofs/covering
+
 import ./bitmap { Bitmap }
 import ./library { Library }
 import ./placements { Placement }
@@ -9,8 +11,8 @@ import ./sightings { Sighting }
 // One level covers another.
 pub data Covering { front: Size, back: Size }
 
-// A found sighting, and the pixels that its drawing paints.
-type Figure { placement: Placement, level: Size, silhouette: Bitmap }
+// A found sighting's index, and the pixels that its drawing paints.
+type Figure { sighting: Size, level: Size, silhouette: Bitmap }
 
 // `level_of` has each drawing's level.
 pub fn in_frame(
@@ -19,25 +21,42 @@ pub fn in_frame(
   level_of: [Size],
   sightings: [Sighting],
 ) -> Set<Covering> {
-  figures = sightings.filter(sighting => sighting.is_found()).map(sighting => {
-    placement = sighting.first()
-    silhouette = library.drawings[placement.drawing].art.silhouette(frame, placement.at)
-    Figure { placement, level: level_of[placement.drawing], silhouette }
-  })
+  claim every pair in result { is_covering(library, frame, level_of, sightings, pair) }
 
-  shared = shown_twice(library, frame, sightings.flat_map(sighting => sighting.possibilities))
+  // If the frame is just these drawings laid in some order, no covering contradicts that order.
+  claim every heights: List<Int> {
+    every pair in result {
+      if is_laid_by(library, frame, sightings, heights) {
+        agrees_with(level_of, sightings, heights, pair)
+      }
+    }
+  } by {
+    if is_laid_by(library, frame, sightings, heights) {
+      covering_agrees(library, frame, level_of, sightings, heights, pair)
+    }
+  }
+
+  figures = figures_of(library, frame, level_of, sightings)
+  shared = shown_twice(library, frame, sightings)
   var coverings = Set<Covering>()
   for front in figures {
-    shown = library.drawings[front.placement.drawing].art.shown(frame, front.placement.at)
+    invariant every pair in coverings { is_covering(library, frame, level_of, sightings, pair) }
+
+    placement = sightings[front.sighting].first()
+    shown = placement.shown(library, frame)
     var own = copy shown
     own.remove(shared)
 
     // A background's patches take a while to find, and it's seldom over anything.
     if not figures.any(back => front.is_over(back, own)) { continue }
-    var evidence = whole_patches(library, frame, front.placement, shown)
+    var evidence = whole_patches(library, frame, placement, shown)
     evidence.remove(shared)
+    prove evidence.all((x, y) => speaks_for(library, frame, sightings, front.sighting, x, y))
     for back in figures {
+      invariant every pair in coverings { is_covering(library, frame, level_of, sightings, pair) }
+
       if front.is_over(back, evidence) {
+        proof evidence_covers(library, frame, level_of, sightings, front, back, evidence)
         coverings.add(Covering { front: front.level, back: back.level })
       }
     }
@@ -46,20 +65,54 @@ pub fn in_frame(
   coverings
 }
 
+fn figures_of(
+  library: Library,
+  frame: Raster,
+  level_of: [Size],
+  sightings: [Sighting],
+) -> List<Figure> {
+  claim every figure in result { figure.is_of(library, level_of, sightings) }
+
+  var figures = List<Figure>()
+  for index, sighting in sightings {
+    if not sighting.is_found() { continue }
+    Placement { drawing, at, .. } = sighting.first()
+    silhouette = library.drawings[drawing].art.silhouette(frame, at)
+    figures.push(Figure { sighting: index, level: level_of[drawing], silhouette })
+  }
+
+  figures
+}
+
 // Whether a figure of another level paints any of these pixels of this one.
 inline fn Figure.is_over(self, back: Figure, pixels: Bitmap) -> Bool {
   @level != back.level and pixels.count_common(back.silhouette) > 0
 }
 
-// Returns the pixels that more than one of the placements shows.
-fn shown_twice(library: Library, frame: Raster, placements: [Placement]) -> Bitmap {
+// Returns the pixels that more than one named possibility shows.
+fn shown_twice(library: Library, frame: Raster, sightings: [Sighting]) -> Bitmap {
+  claim has_shared_pixels(library, frame, sightings, result)
+
   var unshown = Bitmap.filled(frame.bounds()), twice = Bitmap.new(frame.bounds())
-  for each in placements {
-    shown = library.drawings[each.drawing].art.shown(frame, each.at)
-    var again = copy shown
-    again.remove(unshown)
-    twice.add(again)
-    unshown.remove(shown)
+  for done, sighting in sightings {
+    invariant is_tally(library, frame, sightings[..done], [], unshown, twice)
+
+    for seen, each in sighting.possibilities {
+      invariant is_tally(
+        library,
+        frame,
+        sightings[..done],
+        sighting.possibilities[..seen],
+        unshown,
+        twice,
+      )
+
+      shown = each.shown(library, frame)
+      var again = copy shown
+      again.remove(unshown)
+      twice.add(again)
+      unshown.remove(shown)
+    }
   }
 
   twice
@@ -67,6 +120,21 @@ fn shown_twice(library: Library, frame: Raster, placements: [Placement]) -> Bitm
 
 // Returns the pixels of the placement's patches, indexed or not, that the frame shows whole.
 fn whole_patches(library: Library, frame: Raster, placement: Placement, shown: Bitmap) -> Bitmap {
+  proved require shown.all((x, y) => placement.shows(library, frame, x, y))
+  claim result.all((x, y) => is_in_whole_patch(library, frame, placement, x, y))
+
   (area, size) = (rivals.bounds(library, placement).within(frame.bounds()), library.table.size)
-  frame.detailed_squares_of(shown, area, size).into_squares(area, size)
+  corners = frame.detailed_squares_of(shown, area, size)
+  prove corners.all((left, top) => is_whole_patch(library, frame, placement, left, top))
+  spec whole = corners
+  pixels = corners.into_squares(area, size)
+  prove every y in pixels.area().top..pixels.area().bottom {
+    every x in pixels.area().left..pixels.area().right {
+      if pixels.holds(x, y) { is_in_whole_patch(library, frame, placement, x, y) }
+    }
+  } by {
+    squares_are_whole(library, frame, placement, whole, x, y)
+  }
+
+  pixels
 }

@@ -47,6 +47,10 @@ pub spec fn Point.is_between(self, least: Point, greatest: Point) -> Bool {
 
 pub data Bounds { corner: Point, width: Size, height: Size }
 
+pub spec fn Bounds.has_square(self, left: Int, top: Int, size: Int) -> Bool {
+  @corner.x <= left <= @corner.x + @width - size and @corner.y <= top <= @corner.y + @height - size
+}
+
 // Returns the area that both cover as a share of the area that either does, from 0 to 1.
 pub fn Bounds.overlap(self, other: Bounds) -> F64 {
   width = min(@corner.x + @width, other.corner.x + other.width) - max(@corner.x, other.corner.x)

@@ -258,6 +258,7 @@ pub simd fn Raster.find_color(self, color: Color, start: Point, edit words: [u64
 pub fn Raster.detailed_squares(self, bounds: Bounds, size: Int) -> Bitmap {
   require size >= 2
   claim result.all((x, y) => @is_detailed_at(x, y, size))
+  claim result.all((x, y) => bounds.has_square(x, y, size))
 
   area = bounds.within(@bounds())
   (width, height) = (max(0, area.width - 1), max(0, area.height - 1))
@@ -280,6 +281,10 @@ pub fn Raster.detailed_squares(self, bounds: Bounds, size: Int) -> Bitmap {
 
 // The same, of the squares that have only these pixels.
 pub fn Raster.detailed_squares_of(self, pixels: Bitmap, bounds: Bounds, size: Int) -> Bitmap {
+  claim result.all(
+    (x, y) => @is_detailed_at(x, y, size) and pixels.holds_all(Point { x, y }, size, size)
+  )
+
   var spoiled = Bitmap.filled(bounds)
   spoiled.remove(pixels)
   spoiled.spread(size)

@@ -34,6 +34,14 @@ spec fn Cell.has_paint(self, mask: Mask) -> Bool {
   }
 }
 
+spec fn Cell.paints_all(self, mask: Mask) -> Bool {
+  every r in 0..cell_height {
+    every k in 0..word_width {
+      if has_bit(mask[r], k) { @paint(k, r) is not none }
+    }
+  }
+}
+
 pub spec fn Cell.has_color(self, mask: Mask, color: Color) -> Bool {
   every r in 0..cell_height {
     every k in 0..word_width { has_bit(mask[r], k) == (@paint(k, r) == color) }
@@ -420,6 +428,20 @@ proof fn words_are_shown(art: Art, frame: Raster, at: Point, cells: Cells, pixel
   prove every y in area.top..area.bottom {
     every x in area.left..area.right {
       pixels.holds(x, y) == art.shows(frame, at, x - at.x, y - at.y)
+    }
+  }
+}
+
+// Whether the art paints each pixel of a set that lies over these cells.
+spec fn Art.has_only_paint(self, cells: Cells, pixels: Bitmap) -> Bool {
+  every y in 0..pixels.height {
+    every c in 0..pixels.columns {
+      every k in 0..word_width {
+        if has_bit(pixels.word(c, y), k) {
+          @paint(word_width * (cells.first_column + c) + k, cell_height * cells.first_row + y)
+            is not none
+        }
+      }
     }
   }
 }

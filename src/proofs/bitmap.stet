@@ -38,6 +38,20 @@ spec fn Bitmap.is_under(self, over: Bitmap, column: Int, row: Int, k: Int) -> Bo
   @holds(over.corner.x + word_width * column + k, over.corner.y + row)
 }
 
+proof fn words_meet(bitmap: Bitmap, other: Bitmap, column: Int, row: Int, ours: u64, theirs: u64) {
+  require ours == bitmap.word(column, row)
+  require every k in 0..word_width { has_bit(theirs, k) == other.is_under(bitmap, column, row, k) }
+  claim if (ours & theirs).count_ones() > 0 { bitmap.meets(other) }
+
+  common = ours & theirs
+  if common != 0 {
+    k = common.trailing_zeros()
+    holds_by_word(bitmap, column, row)
+    prove has_bit(ours, k) and has_bit(theirs, k)
+    prove bitmap.is_under(bitmap, column, row, k) and other.is_under(bitmap, column, row, k)
+  }
+}
+
 spec fn Bitmap.is_combined(
   self,
   before: Bitmap,
@@ -97,6 +111,12 @@ proof fn smearing_reaches(
   } by {
     prove before.holds(x + dx, y + dy) == first.touches(x + dx, y + dy, width, height)
   }
+}
+
+proof fn squares_are_touched(corners: Bitmap, moved: Bitmap, pixels: Bitmap, size: Int) {
+  require moved.all((x, y) => corners.holds(x - size + 1, y - size + 1))
+  require pixels.has_just((x, y) => moved.touches(x, y, size, size))
+  claim pixels.all((x, y) => corners.touches(x - size + 1, y - size + 1, size, size))
 }
 
 spec fn is_after_bit(word: u64, carry: u64, k: Int) -> Bool {
