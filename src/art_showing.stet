@@ -75,8 +75,6 @@ pub simd fn Art.silhouette(self, frame: Raster, at: Point) -> Bitmap {
     invariant @has_only_paint(cells, bitmap)
 
     for column in cells.first_column..cells.last_column {
-      invariant @has_only_paint(cells, bitmap)
-
       paint = @paint_in_cell(column, row)
       bitmap.put(column - cells.first_column, cell_height * (row - cells.first_row), paint)
     }
@@ -92,8 +90,6 @@ inline fn Art.paint_in_cell(self, column: Int, row: Int) -> Mask {
 
   var paint = [u64(0); cell_height]
   for piece in @cell(column, row) {
-    invariant cell.paints_all(paint)
-
     proof piece_has_its_bytes(@packed, piece, cell, false)
     paint = either(paint, @packed.masks[Int(piece.mask)])
   }

@@ -290,13 +290,9 @@ pub simd fn Bitmap.count_common(self, other: Bitmap) -> Size {
   shift = meeting.offset.x & 63
   var total: u64 = 0
   for column in meeting.first..meeting.last {
-    invariant total == 0 or @meets(other)
-
     ours = @column(column)[meeting.top..meeting.top + meeting.rows]
     (left, right) = other.under(meeting, column)
     for y in 0..ours.size {
-      invariant total == 0 or @meets(other)
-
       proof words_meet(
         self,
         other,
@@ -544,14 +540,11 @@ pub fn Bitmap.extent(self) -> Extent? {
 
   var extent: Extent? = none
   for column in 0..@columns {
-    invariant @is_boxed_so_far(extent, column, 0)
-
     left = @corner.x + word_width * column
     for row, word in @column(column) {
       invariant @is_boxed_so_far(extent, column, row)
 
       prove word == @word(column, row)
-      proof holds_by_word(self, column, row)
       proof ends_of_word(word)
       if word == 0 { continue }
       first = Point { x: left + word.trailing_zeros(), y: @corner.y + row }

@@ -53,8 +53,6 @@ pub fn in_frame(
     evidence.remove(shared)
     prove evidence.all((x, y) => speaks_for(library, frame, sightings, front.sighting, x, y))
     for back in figures {
-      invariant every pair in coverings { is_covering(library, frame, level_of, sightings, pair) }
-
       if front.is_over(back, evidence) {
         proof evidence_covers(library, frame, level_of, sightings, front, back, evidence)
         coverings.add(Covering { front: front.level, back: back.level })
@@ -126,14 +124,11 @@ fn whole_patches(library: Library, frame: Raster, placement: Placement, shown: B
   (area, size) = (rivals.bounds(library, placement).within(frame.bounds()), library.table.size)
   corners = frame.detailed_squares_of(shown, area, size)
   prove corners.all((left, top) => is_whole_patch(library, frame, placement, left, top))
-  spec whole = corners
   pixels = corners.into_squares(area, size)
   prove every y in pixels.area().top..pixels.area().bottom {
     every x in pixels.area().left..pixels.area().right {
       if pixels.holds(x, y) { is_in_whole_patch(library, frame, placement, x, y) }
     }
-  } by {
-    squares_are_whole(library, frame, placement, whole, x, y)
   }
 
   pixels

@@ -47,7 +47,6 @@ proof fn words_meet(bitmap: Bitmap, other: Bitmap, column: Int, row: Int, ours: 
   if common != 0 {
     k = common.trailing_zeros()
     holds_by_word(bitmap, column, row)
-    prove has_bit(ours, k) and has_bit(theirs, k)
     prove bitmap.is_under(bitmap, column, row, k) and other.is_under(bitmap, column, row, k)
   }
 }

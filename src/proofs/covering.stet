@@ -93,22 +93,6 @@ spec fn is_whole_patch(
   }
 }
 
-proof fn squares_are_whole(
-  library: Library,
-  frame: Raster,
-  placement: Placement,
-  corners: Bitmap,
-  x: Int,
-  y: Int,
-) {
-  spec size = library.table.size
-
-  require corners.all((left, top) => is_whole_patch(library, frame, placement, left, top))
-  require corners.touches(x - size + 1, y - size + 1, size, size)
-
-  claim is_in_whole_patch(library, frame, placement, x, y)
-}
-
 // Whether the frame could be these sightings, laid from the lowest height up. Wherever one paints
 // and isn't shown, a higher one is.
 spec fn is_laid_by(library: Library, frame: Raster, sightings: [Sighting], heights: [Int]) -> Bool {
@@ -152,14 +136,6 @@ proof fn covering_agrees(
   require is_laid_by(library, frame, sightings, heights),
     is_covering(library, frame, level_of, sightings, pair)
   claim agrees_with(level_of, sightings, heights, pair)
-
-  prove every front in 0..sightings.size {
-    every back in 0..sightings.size {
-      if front != back and covers(library, frame, sightings, front, back) {
-        heights[front] > heights[back]
-      }
-    }
-  }
 }
 
 spec fn Figure.is_of(self, library: Library, level_of: [Size], sightings: [Sighting]) -> Bool {
@@ -184,8 +160,6 @@ proof fn evidence_covers(
     front: front.level,
     back: back.level,
   })
-
-  prove covers(library, frame, sightings, front.sighting, back.sighting)
 }
 
 // Whether the set has each pixel that two of the sightings show.
