@@ -1,7 +1,7 @@
 # celfind
 
 Finds where painted drawings reappear in animation frames, even when they're partly covered, and
-prints a timeline of held poses, slides and repeating cycles.
+prints a timeline of held poses, slides and repeating cycles, or an exposure sheet.
 
 It indexes a few distinctive patches of each drawing, and slides a two-dimensional rolling hash
 across each frame to find them. Each placement that it reports has been checked pixel by pixel.
@@ -37,6 +37,7 @@ named. The sheet has a row for that, which says `unlisted`.
 | Option | Default | Meaning |
 |-|-|-|
 | `--sheet` | | In place of the timeline, print a tab-separated row for each placement in each frame, with its counts of visible and painted pixels |
+| `--exposure` | | In place of the timeline, print the exposure sheet, which is described below. It can't be used with `--sheet` |
 | `--visible PERCENT` | 50 | The share of a drawing's painted pixels that a frame has to show |
 | `--clear NUMBER` | 0 | The palette number that means no paint in a drawing |
 | `--patch-size PIXELS` | 8 | The side of a patch. Smaller ones fit in thin drawings, but suggest more places to check |
@@ -54,7 +55,41 @@ Two partly covered poses tie if they differ only in limbs that are thinner than 
 those are in plain sight. A smaller `--patch-size` may tell them apart.
 
 A drawing is followed to its nearest copy in the next frame. So copies that pass each other quickly,
-such as two leaves or thick snow, can swap paths in the timeline. The sheet isn't affected.
+such as two leaves or thick snow, can swap paths in the timeline. The sheets aren't affected.
+
+## The exposure sheet
+`--exposure` prints the sightings of `--sheet` as two tab-separated tables, with an empty line between
+them. Here they're lined up:
+
+```text
+frame  BG         A                B          unsure           unexplained
+1      BG at 0,0  A1 at 2,1        -          -                0
+2      |          A1 or A2 at 2,1  -          -                1 from 5,3 to 5,3
+3      |          ?                ?          A1 or B1 at 2,1  1 from 2,1 to 2,1
+4      |          ?                ?          |                1 from 2,1 to 2,1
+5      |          -                B1 at 2,1  -                0
+
+front  back  frames
+A      BG    1
+B      BG    5
+```
+
+The first has a column for each cel level that's sighted, from the back to the front. A drawing's level
+is its name up to its last number, so `A1`, `A2a` and `A_0003` are in `A`. A name with no number is a
+level by itself.
+- `|` means the same sightings as in the frame before. Several in one cell are joined by `; `.
+- `-` means not found. The level may be empty there, or its drawing may be too well hidden, or missing
+  from the folder.
+- A tie between levels goes under `unsure`, and each of those levels has `?` if it has nothing else.
+- `unexplained` counts the painted pixels that no named possibility shows, and gives the corners of the
+  box that holds them. Those are the frames to check. An unlisted background counts as unexplained, so
+  lower `--visible` for a long pan.
+
+The second table has the frames in which one level is seen to cover another. That takes a `found`
+sighting of each, and a whole patch of the front one that reaches over the back one's paint. Levels with
+no covering between them are in no known order, whatever their columns suggest. A pair is listed both
+ways if the levels change places. That can also happen by chance, where a cover that wasn't found has
+the very colors of what's behind.
 
 ## Speed
 This paints 720 frames of 1920 by 1080 (1.9 GB with the drawings), with two backgrounds and 200
@@ -80,6 +115,8 @@ little take about 0.7 seconds. A drawing that's nothing but a fine regular patte
 a great many places: a full frame of one-pixel checks takes 6 seconds and 1.5 GB. With thousands of
 moving copies of one drawing, the timeline takes about ten times as long as `--sheet`. A small drawing
 that's also painted hundreds of times in the background takes 0.2 to 0.4 seconds a frame.
+
+The reel's exposure sheet takes less than twice as long as its timeline, and 50 MB.
 
 ## What's proved and what's tested
 ### Proved for every input, if the program gives an answer
@@ -119,6 +156,17 @@ The proofs are about the tuned code that the command runs.
 - A timeline of nothing but holds would meet all that. That slides and cycles are recognized, and that
   the right figure is followed from frame to frame, is only tested.
 
+**The exposure sheet** (`unexplained.of`, `covering.in_frame`)
+- The count of a frame's unexplained pixels is exact, and their box is the smallest that holds them.
+  If there's said to be none, the named possibilities show every painted pixel.
+- Each covering has a `found` sighting in each level, and a pixel that the back one paints and only the
+  front one shows, in a whole patch of more than one color. That no covering is missed is only tested.
+- If a frame is just its `found` drawings laid in some order, each covering has a sighting of its front
+  level that was laid after one of its back level.
+- Those are about one frame. The drawings' levels, the columns' order and the tables that are printed
+  are only tested. That includes that each sighting is in exactly one cell, and that a tie is never
+  shown as certain.
+
 **Files** (`Reader.read`, `Reader.read_pixels`, `pgm.decode`, `Raster.of`)
 - The pixels that are read from a binary file are the samples after its header, if the file doesn't
   change meanwhile, and whatever was read before it. No pixel is over the header's largest number.
@@ -136,6 +184,7 @@ checked as it runs.
   with several clear numbers.
 - The whole command prints the plain version's sheet, from a mix of plain and binary files with one
   or two bytes for a pixel. Its counts are taken again from the untrimmed pictures.
+- The exposure sheet is the one that src/plain_exposure.tests works out from `--sheet`, a pixel at a time.
 - The rolling hash finds just the windows that equal a patch, with or without a background.
 - The placements that are checked and pass are those that trying every position would give.
 - Drawings that fit equally well are all listed, and a placement is only dropped for one that fits at
@@ -145,10 +194,10 @@ checked as it runs.
   share, unless it's wholly visible and the other would be partly hidden.
 - A long background that wins while it meets the share lets in no worse one when it misses the share.
 
-Damaged files, names that print alike and the timeline's wording are tested on examples. test/cuts.py
-runs the built program on painted cuts. Choosing among overlapping drawings is a judgment, which
-chance can mislead: in frames crowded with look-alikes, that test allows 1 sighting in 500 to be
-wrong, and 1 in 500 to be missed.
+Damaged files, names that print alike, the levels' names and the timeline's wording are tested on
+examples. test/cuts.py runs the built program on painted cuts. Choosing among overlapping drawings is a
+judgment, which chance can mislead: in frames crowded with look-alikes, that test allows 1 sighting in
+500 to be wrong, and 1 in 500 to be missed.
 
 The lemmas are in src/counting.stet and src/proofs/. `stet doc FILE --code` prints a source file
 without its proofs.
