@@ -1,9 +1,9 @@
 # Notes
 
 ## Open questions about the spec
-- **Does a cell of the exposure sheet repeat the one above if only its order changed?** Two held
-  copies of a drawing swap places in `--sheet` when the other one becomes more visible. We print `|`,
-  since the sightings are the same. We could write the cell out again in its new order.
+- **Does `--only A` show a tie between levels, such as `A1 or B1`?** We show it whole, under `--only A`
+  and `--only B` alike, so another level's drawing can be named. Cutting it down to `A1` would break
+  rule 4. We could leave it out, but then a frame where A may well be would say `nothing`.
 
 ## Rules that must always hold
 1. A drawing is only reported where the frame really shows the required share of its pixels, and
@@ -22,6 +22,8 @@
 8. In the exposure sheet, each sighting is in exactly one cell, and a tie is never shown as certain.
 9. If a frame is just its `found` drawings laid in some order, no covering contradicts that order.
 10. `unexplained` is exact: `0` means that the sightings show every painted pixel.
+11. `--only` chooses among the sightings, and changes none. With it, the timeline and the sheet have
+    the same ones.
 
 ## Other rules
 - Drawings and frames are PGM files, whose samples are palette numbers. One number (0 unless told
@@ -71,9 +73,17 @@
   space is a space, but a tab isn't, and 三 and ③ aren't digits.
 - Levels that would look alike in the exposure sheet are one, spelled as in the first of their
   drawings.
+- A cell of the exposure sheet is `|` if it has the same sightings as in the frame before, in any order.
 - One level covers another in a frame if each has a `found` sighting there, and some pixel is painted
   by the back one's drawing, shown by the front one and by no named possibility of any other sighting,
   and in a patch of the front drawing that the frame shows whole. That patch needn't be indexed.
 - A level's column comes after that of each level that it covers, unless that one also covers it,
   directly or through others. Of the levels that could come next, it's the one with the fewest frames
   in which it covers any that's still to come, and then the first by name, as frames are ordered.
+- `--only` keeps each sighting that names a drawing of its level. So `B1 or ?` isn't one of A's, even
+  if the unlisted drawing is in A.
+- `--only` takes any spelling that would look like the level's heading in the exposure sheet, even one
+  that starts with a dash. A level whose drawings are never sighted is still a level. If the option is
+  repeated, the last one counts, as with the others.
+- When `--only` finds nothing, the timeline gives the level as it was typed, except that control
+  characters are replaced, as in the sheets.
