@@ -11,7 +11,7 @@ pub fn Levels.of(titles: [Text]) -> Levels {
   var by_looks = Map<Text, Text>()
   spellings = titles.map(title => {
     name = level_name(title)
-    copy by_looks.get_or_insert(names.appearance(printf.replace_control_chars(name)), name)
+    copy by_looks.get_or_insert(looks(name), name)
   })
 
   in_order = by_looks.values().sorted_by(name => (names.title_order(name), copy name))
@@ -19,6 +19,13 @@ pub fn Levels.of(titles: [Text]) -> Levels {
   for number, name in in_order { numbers[name] = number }
   Levels { names: in_order, of_drawing: spellings.map(name => numbers[name]) }
 }
+
+// Returns the level whose heading in the exposure sheet would look like this.
+pub fn Levels.find(self, spelling: Str) -> Size? {
+  @names.find_where(name => looks(name) == looks(spelling))
+}
+
+fn looks(name: Str) -> Text { names.appearance(printf.replace_control_chars(name)) }
 
 fn level_name(title: Str) -> Str {
   numbered = unicode.split_suffix_where(title, c => not unicode.is_digit(c)).0

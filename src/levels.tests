@@ -29,3 +29,22 @@ test "levels that would look alike are one" {
   expect Levels.of(["A1", "A "]) == Levels { names: ["A"], of_drawing: [0, 0] }
   expect Levels.of(["c1_A1", "c01_A1"]).names == ["c01_A", "c1_A"]
 }
+
+test "a level is found by any spelling that would look like its heading" {
+  (name, spelling) = each(
+    ("B", "B"),
+    ("B", "B \u{3000}"),
+    ("B", "\u{200b}B"),
+    ("\u{200b}B", "B"),
+    ("\u{304c}", "か\u{3099}"),
+    ("か\u{3099}", "\u{304c}"),
+    ("B\t", "B\u{fffd}"),
+    ("B\u{10fe95}", "B\u{10fe95}"),
+  )
+  expect Levels.of(["{name}1", "A1"]).find(spelling) == 1
+}
+
+test "but not by another case, a drawing's name or a part of its own" {
+  spelling = each("bg", "BG1", "BG_", "B", " BG", "BG\t", "ＢＧ", "")
+  expect Levels.of(["BG_1", "BG1"]).find(spelling) is none
+}
