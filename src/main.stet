@@ -18,6 +18,7 @@ import ./poses { Pose }
 import ./raster { Raster }
 import ./report
 import ./rolling { PatchSize }
+import ./selection
 import ./sheet
 import ./sightings
 import ./timeline
@@ -30,15 +31,19 @@ data Options {
   sheet: Bool,         // print a row for each placement in each frame, in place of the timeline
   // print a column for each cel level, in place of the timeline
   exposure: Bool,
+  only: cli.AnyText?,         // limit the timeline or --sheet to one cel level, such as A
   visible: Percent = 50,      // the share of a drawing that a frame has to show
   clear: Color = 0,           // the palette number that means no paint in a drawing
   patch_size: PatchSize = 8,  // the side of a patch, in pixels
   patches: PatchCount = 16,   // how many patches to index for each drawing
-} where not (sheet and exposure), "--sheet and --exposure can't be used together"
+}
+  where only is none or not exposure, "--only and --exposure can't be used together",
+    not (sheet and exposure), "--sheet and --exposure can't be used together"
 
 Options is cli.Cli {
   drawings as "DRAWINGS"
   frames as "FRAMES"
+  only as "--only LEVEL"
   visible as "--visible PERCENT"
   clear as "--clear NUMBER"
   patch_size as "--patch-size PIXELS"
@@ -72,6 +77,15 @@ fn refuse_twins(folder: cli.File, drawing_files: [Text]) {
   })
 
   fail BadInput { message: "{folder.text()}: {both.join(" and ")} would print alike" }
+}
+
+// Returns whether each drawing was asked for.
+fn wanted_drawings(folder: cli.File, titles: [Text], only: Text?) -> List<Bool> {
+  spelling = only else return List.filled(titles.size, true)
+  levels = Levels.of(titles)
+  level = levels.find(spelling)
+    else fail BadInput { message: "{folder.text()}: it has no drawing of level {spelling}" }
+  levels.of_drawing.map(each => each == level)
 }
 
 // The results for some files, up to the first that couldn't be read.
@@ -126,10 +140,11 @@ fn run(options: Options) -> Outcome {
   drawing_files = list_pictures(options.drawings)
   refuse_twins(options.drawings, drawing_files)
   frame_files = list_pictures(options.frames)
+  titles = drawing_files.map(file => "{names.title(file)}")
+  only = options.only?.text()
+  is_wanted = wanted_drawings(options.drawings, titles, only)
   drawings = map_pictures(options.drawings, drawing_files, cel => Drawing.new(cel, options.clear))
   library = Library.new(drawings, options.patch_size, options.patches)
-
-  titles = drawing_files.map(file => "{names.title(file)}")
 
   // A frame's pixels aren't kept, so a long cut needs little more memory than a short one.
   output = if options.exposure {
@@ -141,19 +156,21 @@ fn run(options: Options) -> Outcome {
 
     exposure.text(levels, titles, readings)
   } else {
+    // Every level is searched for, since another's drawing may fit as well or better.
     frames = map_pictures(options.frames, frame_files, frame => {
-      sightings.locate(library, frame, options.visible)
+      selection.of(sightings.locate(library, frame, options.visible), is_wanted)
     })
 
     if options.sheet {
       sheet.text(library, titles, frame_files, frames)
     } else {
       poses = frames.map(frame => frame.map(sighting => Pose.of(library, sighting)))
-      report.text(timeline.of(tracks.follow(poses)), titles)
+      report.text(timeline.of(tracks.follow(poses)), titles, only)
     }
   }
 
-  Outcome { output, unfindable: library.unfindable.map(index => drawing_files[index]) }
+  unfindable = library.unfindable.filter(index => is_wanted[index])
+  Outcome { output, unfindable: unfindable.map(index => drawing_files[index]) }
 }
 
 fn complain(exit_code: u8, message: Str) -> u8 {

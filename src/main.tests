@@ -232,8 +232,9 @@ test "a drawing that can't be found is named, and the rest still are" with scena
 test "drawings whose names differ only in their extensions are refused" with scenarios {
   with_cut(() => {
     write_file("cels/open.PGM", pgm_of("567 891"))
-    expect run_command("cels cut --patch-size 2{each("", " --sheet", " --exposure")}")
-      == refusal("cels: open.PGM and open.pgm would print alike")
+    expect run_command(
+      "cels cut --patch-size 2{each("", " --sheet", " --exposure", " --only shut")}"
+    ) == refusal("cels: open.PGM and open.pgm would print alike")
   })
 }
 
@@ -306,7 +307,7 @@ test "a damaged file is named, and nothing is printed" with scenarios {
   with_cut(() => {
     file = each("cels/torn.pgm", "cut/f5.pgm")
     write_file(file, "P5 2 2 255\nabc")
-    expect run_command("cels cut{each("", " --exposure")}")
+    expect run_command("cels cut{each("", " --exposure", " --only open")}")
       == refusal("{file}: it ends before its last pixel")
   })
 }
@@ -530,18 +531,26 @@ test "the sheet and the exposure sheet can't both be asked for" with scenarios {
   })
 }
 
-// Returns the exposure sheet's lines, with " / " for each tab.
-fn exposure_of(drawings: [(Str, Picture)], frames: [Picture]) -> List<Text> {
-  var rng = random.new(1), lines = List<Text>()
+fn run_on(drawings: [(Str, Picture)], frames: [Picture], options: Str) -> CommandResult {
+  var rng = random.new(1), result = CommandResult {}
   with_cut(() => {
     for (title, cel) in drawings { write_in_any_form(edit rng, "d/{title}.pgm", cel) }
     for index, frame in frames { write_in_any_form(edit rng, "f/{index + 1}.pgm", frame) }
-    result = run_command("d f --patch-size 2 --exposure")
-    expect result.exit_code == 0 and result.stderr == ""
-    lines = result.stdout.lines().map(line => line.replace("\t", " / "))
+    result = run_command("d f --patch-size 2 {options}")
   })
 
-  lines
+  result
+}
+
+// Returns the output's lines, with " / " for each tab.
+fn lines_of(drawings: [(Str, Picture)], frames: [Picture], options: Str) -> List<Text> {
+  result = run_on(drawings, frames, options)
+  expect result.exit_code == 0 and result.stderr == ""
+  result.stdout.lines().map(line => line.replace("\t", " / "))
+}
+
+fn exposure_of(drawings: [(Str, Picture)], frames: [Picture]) -> List<Text> {
+  lines_of(drawings, frames, "--exposure")
 }
 
 // Returns a picture whose colors count up from the first, in reading order.
@@ -777,4 +786,122 @@ test "so is that of wide pictures in flat colors, with larger patches" (seed: u6
   var rng = random.new(seed)
   (cels, frame) = painted_scene(seed)
   expect_plain_exposure(edit rng, cels, [frame], 0, 2 + rng.below(5))
+}
+
+// A background, and two characters with two poses each.
+fn cast() -> List<(Str, Picture)> {
+  [
+    ("BG", counted(100, 12, 5)),
+    ("A1", counted(11, 3, 2)),
+    ("A2", counted(21, 3, 2)),
+    ("B1", counted(31, 3, 2)),
+    ("B2", counted(41, 3, 2)),
+  ]
+}
+
+// Lays some of the cast on its background.
+fn staged(places: [(Str, Int, Int)]) -> Picture {
+  cels = Map.of_pairs(cast())
+  laid(cels["BG"], places.map(((title, x, y)) => (cels[title], x, y)))
+}
+
+test "--only limits the timeline to one level" with scenarios {
+  frames = List.filled_by(4, i => staged([(["A1", "A2"][i % 2], 1, 1), ("B1", 5 + i, 2)]))
+  expect lines_of(cast(), frames, "--only A")
+    == ["frames  motion  where   drawing", "1-4     cycle   at 1,1  A1 x1, A2 x1"]
+}
+
+test "its sheet numbers the sightings from 1, and says if a frame has none" with scenarios {
+  frames = [
+    staged([("A1", 0, 0), ("B1", 7, 2)]),
+    staged([("A1", 0, 0)]),
+    staged([("B2", 1, 1), ("A2", 3, 2), ("B1", 7, 2)]),
+  ]
+  expect lines_of(cast(), frames, "--only B --sheet") == [
+    "frame / file / sighting / drawing / x / y / visible / painted / verdict",
+    "1 / 1.pgm / 1 / B1 / 7 / 2 / 6 / 6 / found",
+    "2 / 2.pgm /  /  /  /  /  /  / nothing",
+    "3 / 3.pgm / 1 / B1 / 7 / 2 / 6 / 6 / found",
+    "3 / 3.pgm / 2 / B2 / 1 / 1 / 5 / 6 / found",
+  ]
+}
+
+test "a walk isn't broken up by a walker of another level" with scenarios {
+  cels = List.filled_by(4, i => counted(1 + 30 * i, 6, 4))
+  drawings = List.filled_by(4, i => (["A1", "A2", "B1", "B2"][i], cels[i]))
+  frames = List.filled_by(6, i => {
+    laid(blank(26, 6), [(cels[2 + i % 2], 20 - 4 * i, 2), (cels[i % 2], 4 * i, 0)])
+  })
+
+  expect lines_of(drawings, frames, "--only A") == [
+    "frames  motion  where                                   drawing",
+    "1-6     cycle   from 0,0 to 20,0, +8,+0 every 2 frames  A1 x1, A2 x1",
+  ]
+}
+
+test "a level that's in no frame is named as it was given" with scenarios {
+  level = each("B", "\u{200b}B ")
+  expect lines_of(cast(), [staged([("A1", 1, 1)])], "--only '{level}'")
+    == ["No drawing of level {level} was found in any frame."]
+}
+
+test "but it can't break the line" with scenarios {
+  expect lines_of([("B\n1", counted(1, 2, 2))], [blank(2, 2)], "--only 'B\n'")
+    == ["No drawing of level B\u{fffd} was found in any frame."]
+}
+
+test "a level may start with a dash" with scenarios {
+  expect lines_of([("-A1", counted(1, 2, 2))], [counted(1, 2, 2)], "--only -A")[1..]
+    == ["1       hold    at 0,0  -A1"]
+}
+
+test "a level that has no drawing is refused" with scenarios {
+  level = each("A1", "a", "C", "unsure", "")
+  expect run_on(cast(), [staged([("A1", 1, 1)])], "--only '{level}'{each("", " --sheet")}")
+    == refusal("d: it has no drawing of level {level}")
+}
+
+test "the exposure sheet can't be limited to a level" with scenarios {
+  result = run_on(cast(), [staged([("A1", 1, 1)])], "--only A --exposure{each("", " --sheet")}")
+  expect result.exit_code == 2 and result.stdout == ""
+  expect result.stderr.contains("--only and --exposure can't be used together")
+}
+
+test "a drawing that can't be found is only named if it's in the level" with scenarios {
+  (mouth, b1) = (counted(11, 3, 2), counted(31, 3, 2))
+  drawings: List<(Str, Picture)> = [
+    ("口_01", mouth),
+    ("口_02", counted(21, 3, 2)),
+    ("影1", blank(2, 2, 7)),
+    ("B1", b1),
+  ]
+  frames = List.filled(2, laid(blank(12, 5), [(mouth, 1, 1), (b1, 7, 2)]))
+  stdout = "frames  motion  where   drawing\n1-2     hold    at 1,1  口_01\n"
+  expect run_on(drawings, frames, "--only 口") == CommandResult { exit_code: 0, stdout }
+  reason = "it has no fully painted 2x2 patch of more than one color"
+  expect run_on(drawings + [("口_03", blank(2, 2, 8))], frames, "--only 口") == CommandResult {
+    exit_code: 1,
+    stdout,
+    stderr: "celfind: 口_03.pgm wasn't searched for: {reason}\n",
+  }
+}
+
+test "a tie between levels is whole in each, and a better fit still wins" with scenarios {
+  drawings = [("A1", sketch("123 456")), ("B1", sketch("123 457"))]
+  frames = [sketch("123 459"), sketch("123 457")]
+  expect lines_of(drawings, frames, "--only A")[1..] == ["1       hold    at 0,0  A1 or B1"]
+  expect lines_of(drawings, frames, "--only B")[1..]
+    == ["1       hold    at 0,0  A1 or B1", "2       hold    at 0,0  B1"]
+  expect lines_of(drawings, frames, "--only A --sheet")[1..] == [
+    "1 / 1.pgm / 1 / A1 / 0 / 0 / 5 / 6 / possible",
+    "1 / 1.pgm / 1 / B1 / 0 / 0 / 5 / 6 / possible",
+    "2 / 2.pgm /  /  /  /  /  /  / nothing",
+  ]
+}
+
+test "an unlisted drawing still casts doubt, but gives its own level no sighting" with scenarios {
+  with_coats([low_coat], () => {
+    expect output_of(" --only short")[1..] == ["1       hold    at 2,2  short or ?"]
+    expect output_of(" --only long") == ["No drawing of level long was found in any frame."]
+  })
 }

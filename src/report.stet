@@ -1,12 +1,17 @@
 // Words the timeline as a table for people to read.
+import printf
 import unicode
 import ./picture { Point }
 import ./poses { Look, Pose }
 import ./timeline { Passage }
 import ./tracks { Exposure }
 
-pub fn text(passages: [Passage], titles: [Text]) -> Text {
-  if passages.is_empty() { return "No drawing was found in any frame.\n" }
+// `level` is the one that the passages were limited to, if any.
+pub fn text(passages: [Passage], titles: [Text], level: Text? = none) -> Text {
+  if passages.is_empty() {
+    name = level else return "No drawing was found in any frame.\n"
+    return "No drawing of level {printf.replace_control_chars(name)} was found in any frame.\n"
+  }
 
   // The drawings come last, since one long cycle would otherwise push every row's place out of
   // view.
