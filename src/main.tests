@@ -6,6 +6,7 @@ import server/scenarios { CommandResult, run_command, write_file }
 import ./picture { Picture, Point }
 import ./plain { Settings }
 import ./plain_exposure { Cel, Cut }
+import ./plain_selection
 import ./sketches {
   blank, color_at, crowded_scene, lone_figure, paint, painted_scene, point, sketch, widened,
   with_clear,
@@ -903,5 +904,36 @@ test "an unlisted drawing still casts doubt, but gives its own level no sighting
   with_coats([low_coat], () => {
     expect output_of(" --only short")[1..] == ["1       hold    at 2,2  short or ?"]
     expect output_of(" --only long") == ["No drawing of level long was found in any frame."]
+  })
+}
+
+test "a level's sheet is its part of the whole one, and its timeline agrees" (seed: u64)
+    with scenarios {
+  set_time_limit(120s)
+  var rng = random.new(seed)
+  (cels, scenes) = any_cut(edit rng, 0)
+  levels = cels.map(_ => ["A", "B", "C"][rng.below(3)])
+
+  // It starts by going round a few frames, so that it has cycles too.
+  frames = List.filled_by(7, i => scenes[i % 3 * 8]) + scenes[12..]
+  with_cut(() => {
+    for number, cel in cels {
+      write_in_any_form(edit rng, "d/{levels[number]}{number}.pgm", cel)
+    }
+
+    for index, frame in frames { write_in_any_form(edit rng, "f/{index + 1}.pgm", frame) }
+    command = "d f --patch-size 2 --visible {20 + rng.below(60)}"
+    whole = run_command("{command} --sheet")
+    for level in Set.of(levels) {
+      sheet = run_command("{command} --only {level} --sheet")
+      expect sheet.stdout.lines()[1..].map(line => "{line}")
+        == plain_selection.rows_of_level(whole.stdout, level)
+      complaints = whole.stderr.lines().filter(line => line.starts_with("celfind: {level}"))
+      expect sheet.stderr.lines() == complaints and sheet.exit_code == u8(complaints.size > 0)
+
+      timeline = run_command("{command} --only {level}")
+      expect timeline.exit_code == sheet.exit_code and timeline.stderr == sheet.stderr
+      plain_selection.expect_agreement(timeline.stdout, sheet.stdout)
+    }
   })
 }

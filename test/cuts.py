@@ -30,12 +30,13 @@ def run(folder, *options):
     return subprocess.run(command, check=True, stdout=subprocess.PIPE, text=True).stdout
 
 
-def sightings_in(folder, share=50):
+def sightings_in(folder, share=50, level=None):
     """Returns each sighting's possibilities, as (frame, drawing, x, y). It leaves out unlisted ones."""
     sightings = collections.defaultdict(set)
-    for row in run(folder, "--sheet", "--visible", str(share)).splitlines()[1:]:
+    only = ["--only", level] if level else []
+    for row in run(folder, "--sheet", "--visible", str(share), *only).splitlines()[1:]:
         frame, _, number, name, x, y, visible, painted, verdict = row.split("\t")
-        if verdict == "unlisted":
+        if verdict == "unlisted" or (level and verdict == "nothing"):
             continue
         assert 100 * int(visible) >= share * int(painted), row
         sightings[frame, number].add((int(frame) - 1, name, int(x), int(y)))
@@ -136,6 +137,16 @@ def test_reel_exposure():
     assert rows[3][-1] == "52947 from 604,121 to 659,1079", rows[3]
 
 
+def test_reel_levels():
+    """Each of the reel's characters has just its own sightings. One that's never hidden walks unbroken."""
+    whole = sightings_in("reel", 30)
+    for level in "abcd":
+        own = [each for each in whole if any(name.startswith(level) for _, name, *_ in each)]
+        assert own and sightings_in("reel", 30, level) == own, level
+    lines = run("reel", "--visible", "30", "--only", "b").splitlines()[1:]
+    assert lines[0].split()[:2] == ["1-72", "cycle"], lines
+
+
 def test_pan():
     """A pan along an avenue of twice the frame's width. The street is like it, and is in no frame."""
     for part in ("drawings", "frames"):
@@ -189,5 +200,6 @@ test_crowd()
 test_horizon()
 test_reel()
 test_reel_exposure()
+test_reel_levels()
 test_pan()
 test_late_change()
