@@ -38,6 +38,7 @@ named. The sheet has a row for that, which says `unlisted`.
 |-|-|-|
 | `--sheet` | | In place of the timeline, print a tab-separated row for each placement in each frame, with its counts of visible and painted pixels |
 | `--exposure` | | In place of the timeline, print the exposure sheet, which is described below. It can't be used with `--sheet` |
+| `--only LEVEL` | | Limit the timeline or `--sheet` to the sightings of one cel level, as described below. It can't be used with `--exposure` |
 | `--visible PERCENT` | 50 | The share of a drawing's painted pixels that a frame has to show |
 | `--clear NUMBER` | 0 | The palette number that means no paint in a drawing |
 | `--patch-size PIXELS` | 8 | The side of a patch. Smaller ones fit in thin drawings, but suggest more places to check |
@@ -77,7 +78,8 @@ B      BG    5
 The first has a column for each cel level that's sighted, from the back to the front. A drawing's level
 is its name up to its last number, so `A1`, `A2a` and `A_0003` are in `A`. A name with no number is a
 level by itself.
-- `|` means the same sightings as in the frame before. Several in one cell are joined by `; `.
+- `|` means the same sightings as in the frame before, in any order. Several in one cell are joined
+  by `; `.
 - `-` means not found. The level may be empty there, or its drawing may be too well hidden, or missing
   from the folder.
 - A tie between levels goes under `unsure`, and each of those levels has `?` if it has nothing else.
@@ -90,6 +92,26 @@ sighting of each, and a whole patch of the front one that reaches over the back 
 no covering between them are in no known order, whatever their columns suggest. A pair is listed both
 ways if the levels change places. That can also happen by chance, where a cover that wasn't found has
 the very colors of what's behind.
+
+## One level
+`--only LEVEL` shows one character alone. Write the level as the exposure sheet would head its column,
+in the same case: `--only walk`, and not `walk1`. If no drawing is in that level, it exits with 2.
+
+```sh
+tmp/main tmp/cut/drawings tmp/cut/frames --only walk
+```
+```text
+frames  motion  where                                          drawing
+1-48    cycle   from 10,135 to 240,135, +40,+0 every 8 frames  walk1 x2, walk2 x2, walk3 x2, walk2 x2
+```
+
+- The timeline is worked out from that level's sightings alone, so a walker isn't mixed up with one that
+  crosses it. A frame in which it's too well hidden to be found still ends its line.
+- In `--sheet`, each frame's sightings are numbered from 1, and a frame with none says `nothing`.
+- A tie between levels, such as `A1 or B1`, is shown whole for either of them.
+- A drawing with no usable patch is only named, with exit 1, if it's in that level.
+- The other levels' drawings are still read and searched for, since they may fit as well or better. So
+  the search takes as long, and a bad file in any level is refused.
 
 ## Speed
 This paints 720 frames of 1920 by 1080 (1.9 GB with the drawings), with two backgrounds and 200
@@ -167,6 +189,11 @@ The proofs are about the tuned code that the command runs.
   are only tested. That includes that each sighting is in exactly one cell, and that a tie is never
   shown as certain.
 
+**One level** (`selection.of`)
+- Given which drawings are wanted, the sightings that are kept in a frame are just those that name one,
+  unchanged and in the same order. If all are wanted, as without `--only`, all are kept.
+- Which drawings are in the level that was typed is only tested.
+
 **Files** (`Reader.read`, `Reader.read_pixels`, `pgm.decode`, `Raster.of`)
 - The pixels that are read from a binary file are the samples after its header, if the file doesn't
   change meanwhile, and whatever was read before it. No pixel is over the header's largest number.
@@ -185,6 +212,8 @@ checked as it runs.
 - The whole command prints the plain version's sheet, from a mix of plain and binary files with one
   or two bytes for a pixel. Its counts are taken again from the untrimmed pictures.
 - The exposure sheet is the one that src/plain_exposure.tests works out from `--sheet`, a pixel at a time.
+- A level's sheet is the part of the whole sheet that src/plain_selection.tests picks out. Its timeline
+  has the same drawings in each frame, and each line starts in the sheet's place.
 - The rolling hash finds just the windows that equal a patch, with or without a background.
 - The placements that are checked and pass are those that trying every position would give.
 - Drawings that fit equally well are all listed, and a placement is only dropped for one that fits at
