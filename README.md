@@ -142,49 +142,59 @@ The reel's exposure sheet takes less than twice as long as its timeline, and 50 
 
 ## What's proved and what's tested
 ### Proved for every input, if the program gives an answer
-The proofs are about the tuned code that the command runs.
+The proofs are about the tuned code that the command runs, a stage at a time. They show that what's
+reported matches the frame, but not that it's the drawing that was really laid there. These are only
+tested:
+- That no drawing is missed, and that the right one is chosen among look-alikes. That includes all
+  that's done about drawings that miss the share, such as `or ?`. REVIEWS.md has cases that go wrong.
+- Passing the pictures, options and answers from one stage to the next, and wording the output.
+
+Nothing proves that the program ends, or never panics. Indexes and arithmetic are checked as it runs.
 
 **Counts** (`locate`, `Library.cel_corner`, `Candidates.reaches`, `Contest.ticket_for`)
-- Each placement's count is exactly how many of the drawing's painted pixels have the same color in
-  the frame, with the corner of its whole picture, margins and all, at the place that's given. The
-  count of painted pixels is exact too, and the share is met.
-- The shortcuts never undercount. A placement that a patch has suggested is only refused by its count
-  if it misses the share, or if it's partly hidden and all the patches that suggested it are marked
-  as explained by other drawings. That marking is only tested.
+- Each placement's `visible` count is exactly how many of the drawing's painted pixels have the same
+  color in the frame, with its file's top left corner at the place that's given. Its `painted` count
+  is exact too, and the share is met.
+- The shortcuts never undercount. Counting only gives up on a placement if it misses the share, or if
+  it's partly hidden and each patch that suggested it is marked as another drawing's. That marking is
+  only tested.
 
 **Flat color** (`survey`, `Library`, `locate`)
 - Each patch that's chosen or indexed is fully painted, and has more than one color.
 - Each placement matches a whole square of the frame, of the patches' size, that has more than one
   color.
+- Flat areas still count toward the share, and can decide which of two look-alikes is named.
 
 **Ties** (`locate`)
-- Take a sighting's best fit, and a rival that meets the share, matches just as many pixels, and is
-  wholly visible just if the best fit is. If the index says that the rival has every indexed patch
-  that the best fit shows, then it's listed in that frame. That the index knows every drawing with a
-  patch is only tested, and so is which sighting the rival joins.
-- If a sighting's best fit is wholly visible, nothing that fits worse is listed with it. Whether a
-  partly covered one ties with a rival that matches fewer pixels is only tested.
-- These only compare a sighting with its own best fit. That no other drawing fits better is only
-  tested, and so is all that's done about drawings that miss the share, including `or ?`.
+- An exact tie isn't left out. If another drawing matches just as many pixels as a sighting's best fit,
+  meets the share, and has the indexed patches that the best fit shows, it's listed in that frame,
+  unless only one of the two is wholly visible.
+- That relies on the index knowing every drawing that has a patch, which is only tested. So is joining
+  the two by `or`, so that neither is called `found`.
+- Ties between drawings that match different numbers of pixels are only tested.
+- If a sighting's best fit is wholly visible, so is all that's named with it, with the same count. So it
+  never ties with a smaller drawing, even if it only leads by flat color.
 
 **The timeline** (`Pose.of`, `tracks.follow`, `timeline.of`, `divide`)
 - Each sighting is in exactly one line, with its own frame, possibilities and places. A line has
   nothing else, and skips no frame.
-- A hold is one pose. A slide is one drawing in three or more steps, none of which turns back toward
-  where it began, and their lengths differ by at most a frame. If one lasts for more than 12 frames,
-  none moves it over a pixel in x or in y. A cycle's drawings come round at least twice, in the same
-  order and for the same numbers of frames, and a cycle of one drawing returns to the same places. A
-  figure's very last step may be cut short, unless it's in a cycle's first two rounds.
+- A hold is one pose in one place.
+- A slide is one drawing in three or more places, and never turns back toward where it began. Its stays
+  differ by at most a frame. If one lasts for more than 12 frames, no step is over a pixel in x or in y.
+- A cycle's drawings come round at least twice, in the same order and for the same numbers of frames.
+  A cycle of one drawing returns to the same places.
+- A figure's very last stay may be cut short, unless it's in a cycle's first two rounds.
 - A timeline of nothing but holds would meet all that. That slides and cycles are recognized, and that
-  the right figure is followed from frame to frame, is only tested.
+  the right figure is followed from frame to frame, is only tested. So is a line's pace, such as
+  `+40,+0 every 8 frames`.
 
 **The exposure sheet** (`unexplained.of`, `covering.in_frame`)
 - The count of a frame's unexplained pixels is exact, and their box is the smallest that holds them.
   If there's said to be none, the named possibilities show every painted pixel.
 - Each covering has a `found` sighting in each level, and a pixel that the back one paints and only the
   front one shows, in a whole patch of more than one color. That no covering is missed is only tested.
-- If a frame is just its `found` drawings laid in some order, each covering has a sighting of its front
-  level that was laid after one of its back level.
+- If all of a frame's sightings are `found`, and it's just those drawings laid in some order, each
+  covering is true: a drawing of the front level was laid after one of the back level.
 - Those are about one frame. The drawings' levels, the columns' order and the tables that are printed
   are only tested. That includes that each sighting is in exactly one cell, and that a tie is never
   shown as certain.
@@ -198,13 +208,7 @@ The proofs are about the tuned code that the command runs.
 - The pixels that are read from a binary file are the samples after its header, if the file doesn't
   change meanwhile, and whatever was read before it. No pixel is over the header's largest number.
 - A picture is only taken for a repeat if it's the same as the one before.
-- The proofs stop at both ends. Reading a header or a plain file's numbers is only tested. So is the
-  code that chooses a reader, passes the pictures and options from one stage to the next, and words
-  the output.
-
-A search that found nothing would keep the rules on what's reported, so that drawings aren't missed
-is only tested. Nothing proves that the program ends, or never panics. Indexes and arithmetic are
-checked as it runs.
+- Reading a header or a plain file's numbers is only tested, and so is choosing how to read a file.
 
 ### Tested against plain, slow versions, on generated pictures
 - The whole search of a frame gives the same sightings as src/plain.tests, which takes no shortcuts,
