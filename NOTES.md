@@ -1,9 +1,7 @@
 # Notes
 
 ## Open questions about the spec
-- **Does `--only A` show a tie between levels, such as `A1 or B1`?** We show it whole, under `--only A`
-  and `--only B` alike, so another level's drawing can be named. Cutting it down to `A1` would break
-  rule 4. We could leave it out, but then a frame where A may well be would say `nothing`.
+None.
 
 ## Rules that must always hold
 1. A drawing is only reported where the frame really shows the required share of its pixels, and
