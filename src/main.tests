@@ -937,3 +937,26 @@ test "a level's sheet is its part of the whole one, and its timeline agrees" (se
     }
   })
 }
+
+// Returns a background of 6 rows: a skyline with no two pixels alike, over a road of color 9.
+fn roadside(width: Int) -> Picture { laid(blank(width, 6, 9), [(counted(100, width, 2), 0, 0)]) }
+
+test "flat color doesn't pick one of two wholly visible poses" with scenarios {
+  drawings = [("A1", sketch("12 34")), ("A2", sketch("12.9 34.9"))]
+  expect lines_of(drawings, [sketch("1299 3499")], "--sheet")[1..] == [
+    "1 / 1.pgm / 1 / A1 / 0 / 0 / 4 / 4 / possible",
+    "1 / 1.pgm / 1 / A2 / 0 / 0 / 6 / 6 / possible",
+  ]
+}
+
+test "a shadow only tells poses apart where it shows against the ground" with scenarios {
+  ground = laid(roadside(12), [(blank(6, 4, 8), 6, 2)])
+  (a1, a2) = (sketch("12 34 .."), sketch("12 34 99"))
+  frames = [laid(ground, [(a1, 2, 3)]), laid(ground, [(a2, 8, 3)]), laid(ground, [(a1, 8, 3)])]
+  expect lines_of([("BG", ground), ("A1", a1), ("A2", a2)], frames, "")[1..] == [
+    "1-3     hold    at 0,0  BG",
+    "1       hold    at 2,3  A1 or A2",
+    "2       hold    at 8,3  A2",
+    "3       hold    at 8,3  A1",
+  ]
+}
