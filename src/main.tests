@@ -8,8 +8,8 @@ import ./plain { Settings }
 import ./plain_exposure { Cel, Cut }
 import ./plain_selection
 import ./sketches {
-  blank, color_at, crowded_scene, lone_figure, paint, painted_scene, point, sketch, widened,
-  with_clear,
+  blank, color_at, counted, crowded_scene, lone_figure, paint, painted_scene, point, sketch,
+  widened, with_clear,
 }
 
 fn pgm_of(text: Str) -> Text {
@@ -552,11 +552,6 @@ fn lines_of(drawings: [(Str, Picture)], frames: [Picture], options: Str) -> List
 
 fn exposure_of(drawings: [(Str, Picture)], frames: [Picture]) -> List<Text> {
   lines_of(drawings, frames, "--exposure")
-}
-
-// Returns a picture whose colors count up from the first, in reading order.
-fn counted(first: Int, width: Int, height: Int) -> Picture {
-  Picture { width, height, pixels: List.filled_by(width * height, i => Color(first + i)) }
 }
 
 // Lays each cel at its x and y, from the back to the front.

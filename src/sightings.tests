@@ -4,8 +4,8 @@ import ./drawing { Drawing }
 import ./plain { Settings }
 import ./rivals { fit }
 import ./sketches {
-  art_of, backing, color_at, crowded_scene, library_of, lone_figure, paint, painted_scene,
-  panned_scene, passing, point, sketch, with_clear,
+  Shot, art_of, backing, color_at, crowded_scene, library_of, lone_figure, paint, painted_scene,
+  panned_scene, passing, point, posed_shot, sketch, with_clear,
 }
 
 const mouth_open = "123456 718191 234567 811118"
@@ -314,6 +314,27 @@ test "a background that wins while it meets the share lets in no other once it m
   count: Few,
 ) {
   expect_no_false_background(seed, count)
+}
+
+// Whether the frame shows one of the background's indexed patches. If not, nothing can place it.
+fn can_place_background(library: Library, shot: Shot) -> Bool {
+  passing(library, Raster.of(shot.frame), 1)
+    .any(((each, _)) => each.drawing == 0 and each.at == shot.pan)
+}
+
+fn names_figure(sighting: Sighting, shot: Shot) -> Bool {
+  sighting.possibilities.any(each => each.drawing == shot.figure and each.at == shot.at)
+}
+
+test "a pose in plain sight is named, whatever of the ground its look-alikes match" (
+  seed: u64,
+  count: Few,
+) {
+  shot = posed_shot(seed)
+  library = library_of(shot.cels, count)
+  if not can_place_background(library, shot) { return }
+  expect locate(library, Raster.of(shot.frame), 50).any(each => names_figure(each, shot))
+  expect_plain_answer(shot.cels, shot.frame, Settings { clear: 0, size: 2, count, share: 50 })
 }
 
 // Whether the placement could be neither behind the other one nor in front of it.

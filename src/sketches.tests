@@ -22,6 +22,11 @@ pub fn speckled(edit rng: random.Rng, width: Int, height: Int, colors: Int) -> P
   Picture { width, height, pixels: List.filled_by(width * height, _ => Color(rng.below(colors))) }
 }
 
+// Returns a picture whose colors count up from the first, in reading order.
+pub fn counted(first: Int, width: Int, height: Int) -> Picture {
+  Picture { width, height, pixels: List.filled_by(width * height, i => Color(first + i)) }
+}
+
 // Returns none outside the picture.
 pub fn color_at(picture: Picture, x: Int, y: Int) -> Color? {
   if not (0 <= x < picture.width and 0 <= y < picture.height) { return none }
@@ -118,6 +123,37 @@ pub fn panned_scene(seed: u64) -> (List<Picture>, Picture, Point) {
   paint(edit frame, figure, point(rng.below(16), rng.below(7)))
   paint(edit frame, crop(backgrounds[1], house, 3, 2), house.plus(point(rng.below(3), 0)))
   (backgrounds + [figure], frame, at)
+}
+
+// A frame that shows one figure on a background, which is the first of the cels.
+pub data Shot { cels: List<Picture>, frame: Picture, pan: Point, figure: Size, at: Point }
+
+// Makes poses that each add a prop to one body, and a frame that shows all of one. The props have
+// the ground's colors, so several poses may give the same frame.
+pub fn posed_shot(seed: u64) -> Shot {
+  var rng = random.new(seed)
+  body = counted(30, 2 + rng.below(4), 2 + rng.below(3))
+  var frame = blank(body.width + 4 + rng.below(4), body.height + 4)
+  var background = blank(frame.width, frame.height, 1)
+  paint(
+    edit background,
+    speckled(edit rng, background.width, frame.height, 2 + rng.below(2)),
+    origin,
+  )
+  paint(edit background, counted(100, background.width, 2), origin)
+  poses = List.filled_by(4, _ => {
+    var pose = blank(body.width + 2, body.height + 2)
+    corner = point(rng.below(pose.width), rng.below(pose.height))
+    paint(edit pose, blank(3, 3, 1), corner)
+    paint(edit pose, speckled(edit rng, 3, 3, 1 + rng.below(4)), corner)
+    paint(edit pose, body, origin)
+    pose
+  })
+
+  (pan, figure, at) = (origin, rng.below(4), point(rng.below(3), 2))
+  paint(edit frame, background, pan)
+  paint(edit frame, poses[figure], at)
+  Shot { cels: [background] + poses, frame, pan, figure: 1 + figure, at }
 }
 
 // Paints an outlined oval, whose colors are `line` and `fill`.
