@@ -28,8 +28,8 @@ None.
   otherwise) is bare cel.
 - Two drawings fit equally well if they match as many of the frame's pixels, or if the one that
   matches more shows no patch that the other lacks. So a cover's outline, a flat area of the same
-  color or a limb that's thinner than a patch doesn't tip a tie. A drawing that's wholly visible beats
-  one that isn't and matches no more. Shares aren't compared.
+  color or a limb that's thinner than a patch doesn't tip a tie, even if both are wholly visible. A
+  drawing that's wholly visible beats one that isn't and matches no more. Shares aren't compared.
 - Flat areas count toward the visible share. The rule on flat color is about the patches that vouch
   for a placement.
 - Of several copies of a drawing, the nearest is followed from frame to frame.

@@ -163,7 +163,7 @@ Nothing proves that the program ends, or never panics. Indexes and arithmetic ar
 - Each patch that's chosen or indexed is fully painted, and has more than one color.
 - Each placement matches a whole square of the frame, of the patches' size, that has more than one
   color.
-- Flat areas still count toward the share, and can decide which of two look-alikes is named.
+- Flat areas still count toward the share. That they don't tip a tie is only tested.
 
 **Ties** (`locate`)
 - An exact tie isn't left out. If another drawing matches just as many pixels as a sighting's best fit,
@@ -172,8 +172,7 @@ Nothing proves that the program ends, or never panics. Indexes and arithmetic ar
 - That relies on the index knowing every drawing that has a patch, which is only tested. So is joining
   the two by `or`, so that neither is called `found`.
 - Ties between drawings that match different numbers of pixels are only tested.
-- If a sighting's best fit is wholly visible, so is all that's named with it, with the same count. So it
-  never ties with a smaller drawing, even if it only leads by flat color.
+- If a sighting's best fit is wholly visible, so is all that's named with it.
 
 **The timeline** (`Pose.of`, `tracks.follow`, `timeline.of`, `divide`)
 - Each sighting is in exactly one line, with its own frame, possibilities and places. A line has

@@ -104,6 +104,7 @@ type Match {
   painted: Int,
   shown: Set<Point>,
   witnesses: List<Point>,
+  evidence: Set<Point> = Set(),  // This is filled in once it's accepted.
   in_doubt: Bool = false,  // Whether one that matches more, but misses the share, may be there.
 }
 
@@ -195,7 +196,7 @@ fn Scene.judge(self) -> (List<Match>, List<Match>, List<Point>) {
       unexplained = each.witnesses.filter(hit => not is_shown(square(hit, @settings.size), present))
       if not unexplained.is_empty()
           and not present.any(rival => @is_echo(each, rival, 50 * each.shown.size)) {
-        present.push(Match { ..each, witnesses: unexplained })
+        present.push(Match { ..each, witnesses: unexplained, evidence: @evidence(each, present) })
       }
 
       rejected.push(each)
@@ -219,7 +220,7 @@ fn Scene.judge(self) -> (List<Match>, List<Match>, List<Point>) {
       taken.add_all(each.shown)
       in_doubt = is_shown(each.shown.keys(), present)
         or @tied_with(each, present).any(index => not @meets_share(present[index]))
-      accepted.push(Match { ..each, witnesses, in_doubt })
+      accepted.push(Match { ..each, witnesses, evidence: @evidence(each, accepted), in_doubt })
       present.push(Match { ..each, witnesses })
     }
   }
@@ -254,8 +255,8 @@ fn Scene.is_stand_in(self, each: Match, witnesses: [Point], better: [Match]) -> 
     rival = @match_at(drawing, rarest.minus(spot), [])
     rival.shown.size > each.shown.size
       and not @meets_share(rival)
-      and @has_patches_of(rival, each, better)
-      and not @has_patches_of(each, rival, better)
+      and rival.shown.has_all(@evidence(each, better))
+      and not each.shown.has_all(@evidence(rival, better))
   })
 }
 
@@ -272,28 +273,32 @@ fn Scene.is_echo(self, each: Match, rival: Match, needed: Int) -> Bool {
 }
 
 fn Scene.tied_with(self, other: Match, accepted: [Match]) -> List<Int> {
-  List.filled_by(accepted.size, i => i).filter(i => @ties(other, accepted[i], accepted[..i]))
+  List.filled_by(accepted.size, i => i).filter(i => @ties(other, accepted[i]))
 }
 
-fn Scene.ties(self, other: Match, last: Match, better: [Match]) -> Bool {
-  size = @settings.size
-  if other.fit() > last.fit() { return false }
-  if not last.witnesses.any(hit => square(hit, size).all(at => other.shown.has(at))) {
-    return false
+fn Scene.ties(self, other: Match, last: Match) -> Bool {
+  if other.fit() > last.fit() or (last.is_whole() and not other.is_whole()) { return false }
+  @looks_the_same(other, last)
+}
+
+fn Scene.looks_the_same(self, other: Match, last: Match) -> Bool {
+  if last.witnesses.any(hit => square(hit, @settings.size).all(at => other.shown.has(at))) {
+    other.shown.size == last.shown.size or other.shown.has_all(last.evidence)
+  } else {
+    @meets_share(last) and last.evidence.size > 0 and other.shown.has_all(last.evidence)
+  }
+}
+
+// Returns the pixels of each patch that it shows, apart from those that the others show.
+fn Scene.evidence(self, each: Match, others: [Match]) -> Set<Point> {
+  var evidence = Set<Point>()
+  for corner in patches(@arts[each.placement.drawing], @settings.clear, @settings.size) {
+    pixels = square(corner.plus(each.placement.at), @settings.size)
+    if pixels.all(at => each.shown.has(at)) { evidence.extend(pixels) }
   }
 
-  if other.fit() == last.fit() { return true }
-  not last.is_whole() and @has_patches_of(other, last, better)
-}
-
-// Whether it shows each patch that the last one does, apart from pixels that better ones show.
-fn Scene.has_patches_of(self, other: Match, last: Match, better: [Match]) -> Bool {
-  size = @settings.size
-  patches(@arts[last.placement.drawing], @settings.clear, size).all(corner => {
-    pixels = square(corner.plus(last.placement.at), size)
-    not pixels.all(at => last.shown.has(at))
-      or pixels.all(at => other.shown.has(at) or better.any(each => each.shown.has(at)))
-  })
+  evidence.retain(at => not is_shown([at], others))
+  evidence
 }
 
 fn Scene.with_ties(self, accepted: [Match], rejected: [Match]) -> List<Sighting> {
@@ -307,15 +312,8 @@ fn Scene.with_ties(self, accepted: [Match], rejected: [Match]) -> List<Sighting>
   List.filled_by(groups.size, index => {
     best = accepted[index]
     has_unlisted = best.in_doubt
-      or rejected.any(
-        other => not @meets_share(other) and @fits_as_well(other, best, accepted[..index])
-      )
+      or (not best.is_whole()
+        and rejected.any(other => not @meets_share(other) and @looks_the_same(other, best)))
     Sighting { possibilities: groups[index].sorted_by(each => order(each)), has_unlisted }
   })
-}
-
-fn Scene.fits_as_well(self, other: Match, best: Match, better: [Match]) -> Bool {
-  not best.is_whole()
-    and best.witnesses.any(hit => is_shown(square(hit, @settings.size), [other]))
-    and (other.shown.size == best.shown.size or @has_patches_of(other, best, better))
 }

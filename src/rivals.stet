@@ -22,12 +22,12 @@ pub spec fn shows_all(library: Library, drawing: Size, visible: Int) -> Bool {
 }
 
 // Whether a placement may be listed with the best. It can't fit better, and if the best is wholly
-// visible, it has to be too, with as many pixels.
+// visible, it has to be too.
 pub spec fn may_tie(library: Library, other: Placement, best: Placement) -> Bool {
   opaque
   is_other_whole = shows_all(library, other.drawing, other.visible)
   if shows_all(library, best.drawing, best.visible) {
-    is_other_whole and other.visible == best.visible
+    is_other_whole and other.visible <= best.visible
   } else {
     other.visible < best.visible or (other.visible == best.visible and not is_other_whole)
   }
@@ -152,41 +152,59 @@ pub fn Winners.source_of_echo(
   @all[source].candidate
 }
 
-// Whether a placement that has one of a winner's witnesses fits as well as the winner does.
+// Whether a look-alike of a winner fits as well as the winner does.
 //
 // The counts needn't be equal. Every cover has an outline, and a few of its pixels will fall on the
-// lines of one pose or another. So a partly covered drawing only wins by a patch that the other
-// lacks, and that isn't the work of a drawing that was accepted before it.
+// lines of one pose or another. A shadow may have the color of the ground. So a drawing only wins
+// by a patch that the other lacks, and that isn't the work of another drawing, or by being the only
+// one of the two that's wholly visible.
 pub fn ties(library: Library, other: Placement, best: Placement, has_evidence: Bool) -> Bool {
   spec is_best_whole = shows_all(library, best.drawing, best.visible)
-  claim if result and not (has_evidence and is_best_whole) { may_tie(library, other, best) }
+  claim if result { may_tie(library, other, best) }
   claim if other.visible == best.visible
       and shows_all(library, other.drawing, other.visible) == is_best_whole {
     result
   }
 
+  if is_whole(library, best) and not is_whole(library, other) { return false }
   (other_fit, best_fit) = (fit(library, other), fit(library, best))
 
   // If it has the better count, it was ruled out before this one was judged.
   other_fit == best_fit or (other_fit < best_fit and has_evidence)
 }
 
-// Whether a drawing at this place would show all of a winner's evidence. If the winner is whole,
-// that isn't enough.
+// Whether no earlier winner touches this patch of a winner's, so that all of it is evidence.
+pub fn Winners.is_clean(self, winner: Winner, corner: Point) -> Bool {
+  winner.neighbors.all(earlier => @all[earlier].shown.misses_square(corner, @library.table.size))
+}
+
+// Whether a winner has evidence but no clean witness. Only then can a look-alike show all of that
+// evidence, and yet have none of the witnesses.
+pub fn Winners.is_weakly_witnessed(edit self, index: Int, hits: [Hit]) -> Bool {
+  claim @are_still(old self)
+
+  if @all[index].witnesses.any(hit => @is_clean(@all[index], hits[hit].at)) { return false }
+  @work_out_evidence(index)
+  @all[index].evidence is some(evidence) and evidence.pixels.count() > 0
+}
+
+// Whether a drawing at this place would show all of a winner's evidence.
 pub fn Winners.has_evidence_of(edit self, index: Int, drawing: Size, at: Point) -> Bool {
   claim @are_still(old self)
-  claim if result { not is_whole(@library, @all[index].placement) }
 
-  if is_whole(@library, @all[index].placement) { return false }
-  if @all[index].evidence is none {
-    winner = @all[index]
-    pixels = @telling_pixels(winner.placement, winner.shown, winner.neighbors)
-    @all[index].evidence = Evidence { pixels }
-  }
-
+  @work_out_evidence(index)
   (art, frame) = (@library.drawings[drawing].art, @frame)
   edit evidence = @all[index].evidence else panic("it was just worked out")
   evidence.is_shown_by(art, frame, at)
+}
+
+fn Winners.work_out_evidence(edit self, index: Int) {
+  claim @are_still(old self)
+
+  if @all[index].evidence is not none { return }
+  winner = @all[index]
+  pixels = @telling_pixels(winner.placement, winner.shown, winner.neighbors)
+  @all[index].evidence = Evidence { pixels }
 }
 
 fn Evidence.is_shown_by(edit self, art: Art, frame: Raster, at: Point) -> Bool {

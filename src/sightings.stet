@@ -103,7 +103,7 @@ pub fn locate(library: Library, frame: Raster, share: Percent) -> List<Sighting>
     every each in sighting.possibilities { rests_on_patch(library, frame, each.drawing, each.at) }
   }
 
-  // A look-alike that fits equally is listed, and one that fits worse doesn't join a whole one.
+  // A look-alike that fits equally is listed, and a partly hidden one doesn't join a whole one.
   claim every sighting in result {
     any best in sighting.possibilities {
       lists_equals(library, frame, share, result, best)
@@ -302,8 +302,9 @@ fn Contest.consider(edit self, candidate: Size) {
     is_alike =
       @winners.all[index].witnesses.any(hit => { shown.has_square(@candidates.hits[hit].at, size) })
 
-    if not is_alike { continue }
+    if not (is_alike or @winners.is_weakly_witnessed(index, @candidates.hits)) { continue }
     has_evidence = @winners.has_evidence_of(index, placement.drawing, placement.at)
+    if not (is_alike or has_evidence) { continue }
     if ties(@library, placement, @winners.all[index].placement, has_evidence) { return }
   }
 
@@ -466,7 +467,9 @@ fn Contest.losers_tied_with(edit self, index: Int, judged: ProofOnly<Contest>) -
   }
 
   winner = @winners.all[index].candidate
-  (clean_witnesses, shared) = @clean_witnesses(@winners.all[index])
+  (clean_witnesses, witnessed) = @clean_witnesses(@winners.all[index])
+  var shared = witnessed
+  if @winners.is_weakly_witnessed(index, @candidates.hits) { @add_by_evidence(index, edit shared) }
   prove every rival: Size {
     if judged.is_equal(rival, judged.winners.all[index]) { shared.has(rival) }
   }
@@ -484,8 +487,20 @@ fn Contest.losers_tied_with(edit self, index: Int, judged: ProofOnly<Contest>) -
   tied
 }
 
-// A witness that no earlier winner touches is evidence, and most rivals lack one of those. Returns
-// how many of them the winner has, and how many each of its look-alikes has.
+// Adds each candidate that shows all of a winner's evidence to its look-alikes.
+fn Contest.add_by_evidence(edit self, index: Int, edit shared: Map<Size, Int>) {
+  claim @is_still(old self) and @winners.are_still(old @winners)
+  claim every rival: Size {
+    if (old shared).has(rival) { shared.has(rival) }
+  }
+
+  for rival, each in @candidates.all {
+    if @winners.has_evidence_of(index, each.drawing, each.at) { shared[rival] = 0 }
+  }
+}
+
+// A clean witness is evidence, and most rivals lack one of those. Returns how many of them the
+// winner has, and how many each of its look-alikes has.
 fn Contest.clean_witnesses(self, winner: Winner) -> (Int, Map<Size, Int>) {
   claim every rival: Size {
     if @has_any_of(rival, winner.witnesses) { result.1.has(rival) }
@@ -493,10 +508,7 @@ fn Contest.clean_witnesses(self, winner: Winner) -> (Int, Map<Size, Int>) {
 
   var count = 0, shared = Map<Size, Int>()
   for hit in winner.witnesses {
-    is_clean = winner.neighbors.all(earlier => {
-      @winners.all[earlier].shown.misses_square(@candidates.hits[hit].at, @library.table.size)
-    })
-
+    is_clean = @winners.is_clean(winner, @candidates.hits[hit].at)
     count += Int(is_clean)
     spec known = shared
     for seen, rival in @candidates.look_alikes[hit] {
@@ -529,7 +541,8 @@ inline fn Contest.is_tied(
   }
 
   (drawing, at) = (@candidates.all[rival].drawing, @candidates.all[rival].at)
-  (best, needed) = (@winners.all[index].placement, @library.drawings[drawing].needed(@share))
+  best = @winners.all[index].placement
+  needed = @library.drawings[drawing].needed(if is_whole(@library, best) { 100 } else { @share })
   if @candidates.all[rival].estimate.most < needed { return false }
   has_evidence = has_witnesses and @winners.has_evidence_of(index, drawing, at)
 
