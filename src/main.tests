@@ -955,3 +955,12 @@ test "a shadow only tells poses apart where it shows against the ground" with sc
     "3       hold    at 8,3  A1",
   ]
 }
+
+test "a bag of the road's color doesn't tip a tie, whether or not the road is listed"
+    with scenarios {
+  (road, a1) = (roadside(30), sketch("12.. 34.. 56.."))
+  drawings = [("BG", road), ("A1", a1), ("A2", sketch("12.. 3497 5697"))]
+  frames = List.filled_by(3, i => laid(blank(10, 6), [(road, -i, 0), (a1, 3, 3)]))
+  expect lines_of(drawings, frames, each("", "--visible 30 --only A"))[1..]
+    == ["1-3     hold    at 3,3  A1 or A2"]
+}
