@@ -328,13 +328,15 @@ fn names_figure(sighting: Sighting, shot: Shot) -> Bool {
 
 test "a pose in plain sight is named, whatever of the ground its look-alikes match" (
   seed: u64,
+  share: Percent,
   count: Few,
 ) {
   shot = posed_shot(seed)
+  expect_plain_answer(shot.cels, shot.frame, Settings { clear: 0, size: 2, count, share })
   library = library_of(shot.cels, count)
   if not can_place_background(library, shot) { return }
-  expect locate(library, Raster.of(shot.frame), 50).any(each => names_figure(each, shot))
-  expect_plain_answer(shot.cels, shot.frame, Settings { clear: 0, size: 2, count, share: 50 })
+  figures = locate(library, Raster.of(shot.frame), share).filter(each => each.first().drawing > 0)
+  expect figures.size == 1 and names_figure(figures[0], shot)
 }
 
 // Whether the placement could be neither behind the other one nor in front of it.

@@ -129,12 +129,13 @@ pub fn panned_scene(seed: u64) -> (List<Picture>, Picture, Point) {
 pub data Shot { cels: List<Picture>, frame: Picture, pan: Point, figure: Size, at: Point }
 
 // Makes poses that each add a prop to one body, and a frame that shows all of one. The props have
-// the ground's colors, so several poses may give the same frame.
+// the ground's colors, so several poses may give the same frame. The background may be long, and
+// the figure may hide most of it.
 pub fn posed_shot(seed: u64) -> Shot {
   var rng = random.new(seed)
-  body = counted(30, 2 + rng.below(4), 2 + rng.below(3))
-  var frame = blank(body.width + 4 + rng.below(4), body.height + 4)
-  var background = blank(frame.width, frame.height, 1)
+  body = counted(10, 2 + rng.below(9), 2 + rng.below(8))
+  var frame = blank(body.width + 4, body.height + 4)
+  var background = blank(frame.width * (1 + rng.below(3)), frame.height, 1)
   paint(
     edit background,
     speckled(edit rng, background.width, frame.height, 2 + rng.below(2)),
@@ -150,7 +151,8 @@ pub fn posed_shot(seed: u64) -> Shot {
     pose
   })
 
-  (pan, figure, at) = (origin, rng.below(4), point(rng.below(3), 2))
+  pan = point(-rng.below(1 + background.width - frame.width), 0)
+  (figure, at) = (rng.below(4), point(rng.below(3), 2))
   paint(edit frame, background, pan)
   paint(edit frame, poses[figure], at)
   Shot { cels: [background] + poses, frame, pan, figure: 1 + figure, at }
