@@ -30,6 +30,9 @@ None.
   matches more shows no patch that the other lacks. So a cover's outline, a flat area of the same
   color or a limb that's thinner than a patch doesn't tip a tie, even if both are wholly visible. A
   drawing that's wholly visible beats one that isn't and matches no more. Shares aren't compared.
+- A background is a drawing with enough paint for half of the frame. What it shows is no evidence for
+  one pose over another, whether or not it's listed. Nor is what a better fit shows, listed or not.
+- A look-alike isn't a second sighting if it only adds pixels that the background or a tie shows.
 - Flat areas count toward the visible share. The rule on flat color is about the patches that vouch
   for a placement.
 - Of several copies of a drawing, the nearest is followed from frame to frame.

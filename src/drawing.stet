@@ -118,6 +118,11 @@ pub fn Drawing.needed(self, share: Percent) -> Size {
   (@painted * share).ceil_div(100)
 }
 
+// A background is known by its size: it has enough paint for half of the frame.
+pub fn Drawing.is_background(self, frame: Raster) -> Bool {
+  2 * @painted >= frame.width * frame.height
+}
+
 // A repeating pattern suggests a great many placements, and most hang too far off the frame to
 // pass.
 pub fn Drawing.area_inside(self, frame: Raster, at: Point) -> Int {

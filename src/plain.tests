@@ -97,6 +97,8 @@ type Scene {
   witnesses: Map<(Int, Point), Set<Point>> = Map(),
   // For each window's colors, every drawing and corner that has them.
   spots: Map<List<Color>, List<(Int, Point)>> = Map(),
+  // The backgrounds that have turned up behind a figure that matches as many pixels, or more.
+  late: List<Match> = [],
 }
 
 type Match {
@@ -123,9 +125,12 @@ pub fn locate(cels: [Picture], frame: Picture, settings: Settings) -> List<Sight
 
   var followed = Set<Point>()
   loop {
-    (accepted, rejected, all_leads) = scene.judge()
-    leads = all_leads.filter(hit => followed.add(hit))
-    if leads.is_empty() { return scene.with_ties(accepted, rejected) }
+    round = scene.judge()
+    leads = round.leads.filter(hit => followed.add(hit))
+    if leads.is_empty() and not scene.find_late(round) {
+      return scene.with_ties(round.accepted, round.rejected)
+    }
+
     scene.suggest(leads, everywhere)
   }
 }
@@ -186,11 +191,46 @@ fn Match.fit(self) -> (Int, Bool) { (@shown.size, @is_whole()) }
 fn Match.shared(self, other: Match) -> Int { @shown.count(pixel => other.shown.has(pixel)) }
 fn order(each: Placement) -> (Int, Int, Int) { (each.drawing, each.at.y, each.at.x) }
 
-// Returns the accepted placements, the rejected ones, and the hits to follow.
-fn Scene.judge(self) -> (List<Match>, List<Match>, List<Point>) {
+fn Scene.is_background(self, each: Match) -> Bool { 2 * each.painted >= @frame.pixels.size }
+
+// Whether it shows some of the other's pixels, but not all.
+fn Match.shows_some_of(self, other: Match) -> Bool { 0 < other.shared(self) < other.shown.size }
+
+fn Scene.paints(self, each: Match, pixel: Point) -> Bool {
+  spot = pixel.minus(each.placement.at)
+  color_at(@arts[each.placement.drawing], spot.x, spot.y) is some(color)
+    and color != @settings.clear
+}
+
+fn Scene.is_late_for(self, back: Match, figure: Match) -> Bool {
+  back.shown.size <= figure.shown.size
+    and back.shows_some_of(figure)
+    and figure.shown.all(at => @paints(back, at))
+}
+
+fn Scene.find_late(edit self, round: Round) -> Bool {
+  found = round.present.filter(each => {
+    @is_background(each)
+      and not @late.any(known => known.placement == each.placement)
+      and round.accepted.any(figure => @is_late_for(each, figure))
+  })
+
+  @late.extend(found)
+  found.size > 0
+}
+
+// `present` has the accepted placements, and those that only miss the share.
+type Round {
+  accepted: List<Match>,
+  rejected: List<Match>,
+  present: List<Match>,
+  leads: List<Point>,
+}
+
+fn Scene.judge(self) -> Round {
   var accepted = List<Match>(), rejected = List<Match>()
-  var leads = List<Point>(), taken = Set<Point>()
-  var present = List<Match>()  // The accepted ones, and those that only miss the share.
+  var leads = List<Point>(), taken = Set<Point>(), tied = List<Match>()
+  var present = List<Match>()
   for each in take @matches() {
     if not @meets_share(each) {
       unexplained = each.witnesses.filter(hit => not is_shown(square(hit, @settings.size), present))
@@ -207,39 +247,50 @@ fn Scene.judge(self) -> (List<Match>, List<Match>, List<Point>) {
     is_correction = own.is_empty() and each.is_whole() and not taken.has_all(each.shown)
     witnesses = if is_correction { copy each.witnesses } else { own }
     if witnesses.is_empty()
-        or accepted.any(rival => @is_echo(each, rival, @settings.share * each.painted))
-        or not @tied_with(each, accepted).is_empty() {
+        or accepted.any(rival => @is_echo(each, rival, @settings.share * each.painted)) {
       rejected.push(each)
       continue
     }
 
-    leads.extend(witnesses)
-    if @is_stand_in(each, witnesses, accepted) or @is_ruled_out(each, witnesses, present) {
+    if not @tied_with(each, accepted).is_empty() {
+      tied.push(each)
+      rejected.push(each)
+      continue
+    }
+
+    others = present.filter(other => @meets_share(other) or not @ties(each, other))
+    unlisted = others.filter(other => not @meets_share(other))
+    late = @late.filter(other => @is_late_for(other, each))
+    ground = (unlisted + late).filter(other => other.shows_some_of(each))
+    if @is_stand_in(each, witnesses, others) or @is_ruled_out(each, witnesses, others) {
+      leads.extend(witnesses)
+      rejected.push(each)
+    } else if taken.has_any(each.shown) and is_shown(each.shown.keys(), accepted + tied + ground) {
       rejected.push(each)
     } else {
+      leads.extend(witnesses)
       taken.add_all(each.shown)
-      in_doubt = is_shown(each.shown.keys(), present)
-        or @tied_with(each, present).any(index => not @meets_share(present[index]))
-      accepted.push(Match { ..each, witnesses, evidence: @evidence(each, accepted), in_doubt })
+      in_doubt = is_shown(each.shown.keys(), present) or others.size < present.size
+      accepted.push(Match {
+        ..each,
+        witnesses,
+        evidence: @evidence(each, accepted + ground),
+        in_doubt,
+      })
+
       present.push(Match { ..each, witnesses })
     }
   }
 
-  (accepted, rejected, leads)
+  Round { accepted, rejected, present, leads }
 }
 
 fn is_shown(pixels: [Point], by: [Match]) -> Bool {
   pixels.all(at => by.any(each => each.shown.has(at)))
 }
 
-fn Scene.is_ruled_out(self, each: Match, witnesses: [Point], present: [Match]) -> Bool {
+fn Scene.is_ruled_out(self, each: Match, witnesses: [Point], others: [Match]) -> Bool {
   if each.is_whole() { return false }
-  tied = @tied_with(each, present)
-  var others = List<Match>()
-  for index, other in present {
-    if @meets_share(other) or not tied.has(index) { others.push(other) }
-  }
-
   witnesses.all(hit => is_shown(square(hit, @settings.size), others))
     or others.any(rival => @is_echo(each, rival, @settings.share * each.painted))
 }

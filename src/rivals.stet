@@ -45,19 +45,25 @@ pub fn bounds(library: Library, placement: Placement) -> Bounds {
   Bounds { corner: placement.at, width: art.width, height: art.height }
 }
 
+// Returns the pixels in and around the frame that the placement paints.
+pub fn silhouette(library: Library, frame: Raster, placement: Placement) -> Bitmap {
+  library.drawings[placement.drawing].art.silhouette(frame, placement.at)
+}
+
 // An accepted candidate, the pixels that it shows, and the hits that speak for it.
 pub data Winner {
   candidate: Size,
   placement: Placement,
   shown: Bitmap,
   witnesses: List<Size>,
-  neighbors: List<Int>,        // The earlier winners that are near it.
-  evidence: Evidence? = none,  // This is worked out when it's first needed.
+  neighbors: List<Int>,             // The earlier winners that are near it.
+  ground: Bitmap = Bitmap.empty(),  // What unlisted drawings and later backgrounds show there.
+  evidence: Evidence? = none,       // This is worked out when it's first needed.
 }
 
-// The pixels of a winner's patches, indexed or not, that the frame shows and no earlier winner
-// does. Look-alikes tend to differ in the same places, so `hints` keeps a few that rivals have
-// lacked.
+// The pixels of a winner's patches, indexed or not, that the frame shows, apart from its ground and
+// what earlier winners show. Look-alikes tend to differ in the same places, so `hints` keeps a few
+// that rivals have lacked.
 pub type Evidence { pixels: Bitmap, hints: List<Point> = [] }
 
 const most_hints = 16
@@ -67,7 +73,8 @@ pub type Winners {
   pub readonly library: read Library,
   frame: read Raster,
   pub all: List<Winner> = [],
-  areas: List<Bounds> = [],  // Their bounds, packed together for a quick scan.
+  areas: List<Bounds> = [],       // Their bounds, packed together for a quick scan.
+  tied: Bitmap = Bitmap.empty(),  // What's shown by placements that would have won but for a tie.
 }
 
 // Some evidence may have been worked out, and that's all.
@@ -84,7 +91,13 @@ pub fn Winners.add(edit self, take winner: Winner) {
   @all.push(winner)
 }
 
+pub fn Winners.note_tie(edit self, shown: Bitmap) {
+  if @tied.height == 0 { @tied = Bitmap.new(@frame.bounds()) }
+  @tied.add(shown)
+}
+
 pub fn Winners.take_all(edit self) -> List<Winner> {
+  @tied = Bitmap.empty()
   @areas.clear()
   @all.take()
 }
@@ -107,6 +120,10 @@ pub fn Winners.near(self, placement: Placement) -> List<Int> {
   neighbors
 }
 
+pub fn Winners.others_near(self, placement: Placement, left_out: [Int]) -> List<Int> {
+  @near(placement).filter(index => not left_out.has(index))
+}
+
 // Whether a winner and its neighbors, between them, show every pixel of the patch at this corner.
 pub fn Winners.account_for(self, corner: Point, winner: Winner) -> Bool {
   size = @library.table.size
@@ -127,6 +144,18 @@ pub fn Winners.show_all(self, indexes: [Int], take pixels: Bitmap) -> Bool {
   pixels.count() == 0
 }
 
+// Whether a would-be winner is just a part of earlier ones, with some of their ties and its ground.
+pub fn Winners.adds_nothing(self, winner: Winner) -> Bool {
+  if winner.neighbors.all(index => winner.shown.count_common(@all[index].shown) == 0) {
+    return false
+  }
+
+  var rest = copy winner.shown
+  rest.remove(winner.ground)
+  rest.remove(@tied)
+  @show_all(winner.neighbors, rest)
+}
+
 // An echo is a near copy of an accepted drawing, or that drawing a little out of place, which only
 // passed the check on its pixels. It can't be behind the winner, since fewer than the
 // `needed` pixels would be left. And it can't be in front, since the winner shows through more of
@@ -140,13 +169,11 @@ pub fn Winners.source_of_echo(
   shown: Bitmap,
   needed: Size,
 ) -> Size? {
-  drawing = @library.drawings[placement.drawing]
   source = try neighbors.first_where(index => {
     theirs = @all[index].shown
     shared = shown.count_common(theirs)
     own = placement.visible - shared
-    own < needed
-      and drawing.art.silhouette(@frame, placement.at).count_common(theirs) - shared > own
+    own < needed and silhouette(@library, @frame, placement).count_common(theirs) - shared > own
   })
 
   @all[source].candidate
@@ -173,9 +200,11 @@ pub fn ties(library: Library, other: Placement, best: Placement, has_evidence: B
   other_fit == best_fit or (other_fit < best_fit and has_evidence)
 }
 
-// Whether no earlier winner touches this patch of a winner's, so that all of it is evidence.
+// Whether no other drawing touches this patch of a winner's, so that all of it is evidence.
 pub fn Winners.is_clean(self, winner: Winner, corner: Point) -> Bool {
-  winner.neighbors.all(earlier => @all[earlier].shown.misses_square(corner, @library.table.size))
+  size = @library.table.size
+  winner.ground.misses_square(corner, size)
+    and winner.neighbors.all(earlier => @all[earlier].shown.misses_square(corner, size))
 }
 
 // Whether a winner has evidence but no clean witness. Only then can a look-alike show all of that
@@ -203,7 +232,8 @@ fn Winners.work_out_evidence(edit self, index: Int) {
 
   if @all[index].evidence is not none { return }
   winner = @all[index]
-  pixels = @telling_pixels(winner.placement, winner.shown, winner.neighbors)
+  var pixels = @telling_pixels(winner.placement, winner.shown, winner.neighbors)
+  pixels.remove(winner.ground)
   @all[index].evidence = Evidence { pixels }
 }
 
@@ -221,13 +251,14 @@ fn Evidence.is_shown_by(edit self, art: Art, frame: Raster, at: Point) -> Bool {
 
 // As a figure goes out of sight, its smaller poses are the last to meet the share. One of those is
 // a stand-in if a drawing that misses the share has its rarest witness and all its evidence,
-// matches more pixels, and shows a patch that it lacks.
+// matches more pixels, and shows a patch that it lacks. The winners in `tied` explain no patch.
 pub fn Winners.is_stand_in(
   self,
   placement: Placement,
   shown: Bitmap,
   witnesses: [Hit],
   share: Percent,
+  tied: [Int],
 ) -> Bool {
   if is_whole(@library, placement) { return false }
   rarest = witnesses.min_by(hit => (@library.painted_at[hit.patch].size, hit.at.y, hit.at.x))
@@ -240,14 +271,17 @@ pub fn Winners.is_stand_in(
   }
 
   if larger.is_empty() { return false }
-  var evidence = Evidence { pixels: @telling_pixels(placement, shown, @near(placement)) }
+  var evidence = Evidence {
+    pixels: @telling_pixels(placement, shown, @others_near(placement, tied)),
+  }
+
   for spot in larger {
     (drawing, at) = (@library.drawings[spot.drawing], rarest.at.minus(spot.at))
     if not evidence.is_shown_by(drawing.art, @frame, at) { continue }
     theirs = drawing.art.shown(@frame, at)
     rival = Placement { drawing: spot.drawing, at, visible: theirs.count() }
     if not (placement.visible < rival.visible < drawing.needed(share)) { continue }
-    telling = @telling_pixels(rival, theirs, @near(rival))
+    telling = @telling_pixels(rival, theirs, @others_near(rival, tied))
     if telling.count_common(shown) < telling.count() { return true }
   }
 

@@ -19,7 +19,7 @@ import ./patch_table { Hit }
 import ./picture { Point }
 import ./placements { Candidates, Placement, is_verified, rests_on_patch, vouches }
 import ./raster { Raster }
-import ./rivals { Winner, Winners, is_whole, listing_order, may_tie, shows_all, ties }
+import ./rivals { Winner, Winners, is_whole, listing_order, may_tie, shows_all, silhouette, ties }
 import ./unlisted { Unlisted }
 
 // One thing in a frame. It has several possibilities if they fit equally well. If a drawing that
@@ -128,7 +128,7 @@ pub fn locate(library: Library, frame: Raster, share: Percent) -> List<Sighting>
     contest.judge()
     var leads = contest.winners.all.flat_map(winner => winner.witnesses)
     leads.extend(contest.loose_leads)
-    if contest.candidates.follow(leads) { continue }
+    if contest.candidates.follow(leads) or contest.find_late_backgrounds() { continue }
     spec last = contest
     prove every winner in last.winners.all { leads.has(winner.witnesses[0]) }
     sightings = contest.with_ties()
@@ -154,6 +154,9 @@ type Contest {
   shown: Map<Size, Bitmap> = Map(),  // Candidates' pixels that have been found already.
   // Echoes from earlier rounds, and the candidates that they echo.
   echoes: Map<Size, Size> = Map(),
+  // Backgrounds from earlier rounds that were only accepted after a figure that they had a bearing
+  // on.
+  late_backgrounds: List<Winner> = [],
   // The witnesses of stand-ins, which may still lead to a drawing that meets the share.
   loose_leads: List<Size> = [],
   in_doubt: List<Bool> = [],  // For each winner, whether it has an unlisted possibility.
@@ -305,22 +308,56 @@ fn Contest.consider(edit self, candidate: Size) {
     if not (is_alike or @winners.is_weakly_witnessed(index, @candidates.hits)) { continue }
     has_evidence = @winners.has_evidence_of(index, placement.drawing, placement.at)
     if not (is_alike or has_evidence) { continue }
-    if ties(@library, placement, @winners.all[index].placement, has_evidence) { return }
+    if ties(@library, placement, @winners.all[index].placement, has_evidence) {
+      @winners.note_tie(shown)
+      return
+    }
   }
 
   @unlisted.judge_above(placement.visible, edit @candidates, @is_free)
-  hits = witnesses.map(hit => @candidates.hits[hit])
-  winner = Winner { candidate, placement, shown, witnesses, neighbors }
-  if @unlisted.rules_out(@candidates, winner)
-      or @winners.is_stand_in(placement, winner.shown, hits, @share) {
+  var winner = Winner { candidate, placement, shown, witnesses, neighbors }
+  if @unlisted.rules_out(@candidates, winner) {
     @loose_leads.extend(winner.witnesses)
     return
   }
 
+  winner.ground = @unlisted.ground_of(@candidates, winner)
+  for background in @late_backgrounds {
+    if @is_late_for(background, winner) { winner.ground.add(background.shown) }
+  }
+
+  if @winners.adds_nothing(winner) { return }
   @in_doubt.push(@unlisted.rivals(@candidates, winner))
   @unlisted.note_listed(winner)
   @winners.add(winner)
   @take_hits()
+}
+
+// In a close-up, the figure is judged before its background, and so takes the background's paint
+// for evidence. Returns whether that has just come to light, which calls for another round.
+fn Contest.find_late_backgrounds(edit self) -> Bool {
+  claim @is_still(old self) and @winners.are_still(old @winners)
+
+  if @winners.all.is_empty() { return false }
+  @unlisted.judge_rest(edit @candidates, @is_free)
+  known = @late_backgrounds.size
+  for each in @unlisted.accepted.all {
+    if @library.drawings[each.placement.drawing].is_background(@frame)
+        and @winners.all.any(winner => @is_late_for(each, winner))
+        and @late_backgrounds.all(other => other.candidate != each.candidate) {
+      @late_backgrounds.push(each)
+    }
+  }
+
+  @late_backgrounds.size > known
+}
+
+// Whether a background fits no better than a figure, lies under all of it, and shows some of it.
+fn Contest.is_late_for(self, background: Winner, figure: Winner) -> Bool {
+  (back, visible) = (background.placement, figure.placement.visible)
+  back.visible <= visible
+    and 0 < figure.shown.count_common(background.shown) < visible
+    and figure.shown.count_common(silhouette(@library, @frame, back)) == visible
 }
 
 fn Contest.pixels_of(self, placement: Placement) -> Bitmap {

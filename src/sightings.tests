@@ -326,17 +326,42 @@ fn names_figure(sighting: Sighting, shot: Shot) -> Bool {
   sighting.possibilities.any(each => each.drawing == shot.figure and each.at == shot.at)
 }
 
+fn expect_pose_named(seed: u64, share: Percent, count: Few) {
+  shot = posed_shot(seed)
+  expect_plain_answer(shot.cels, shot.frame, Settings { clear: 0, size: 2, count, share })
+  library = library_of(shot.cels, count)
+  if not can_place_background(library, shot) { return }
+  sightings = locate(library, Raster.of(shot.frame), share)
+  expect sightings.any(each => names_figure(each, shot))
+
+  // Each sighting of a pose has to show something new.
+  var explained = Set.of(pixels_shown(shot.cels[0], shot.frame, shot.pan))
+  for sighting in sightings.filter(each => each.first().drawing > 0) {
+    before = explained.size
+    for each in sighting.possibilities {
+      explained.extend(pixels_shown(shot.cels[each.drawing], shot.frame, each.at))
+    }
+
+    expect explained.size > before
+  }
+}
+
 test "a pose in plain sight is named, whatever of the ground its look-alikes match" (
   seed: u64,
   share: Percent,
   count: Few,
 ) {
-  shot = posed_shot(seed)
-  expect_plain_answer(shot.cels, shot.frame, Settings { clear: 0, size: 2, count, share })
-  library = library_of(shot.cels, count)
-  if not can_place_background(library, shot) { return }
-  figures = locate(library, Raster.of(shot.frame), share).filter(each => each.first().drawing > 0)
-  expect figures.size == 1 and names_figure(figures[0], shot)
+  expect_pose_named(seed, share, count)
+}
+
+test "a pose that only adds some of an unlisted ground isn't a second sighting" {
+  expect_pose_named(99, 33, 5)
+}
+
+test "nor is one that only adds some of a pose that ties" { expect_pose_named(312, 13, 4) }
+
+test "a pose that fills half of the frame isn't the background of its look-alikes" {
+  expect_pose_named(4294443017, 1, 4)
 }
 
 // Whether the placement could be neither behind the other one nor in front of it.

@@ -2,19 +2,27 @@
 //
 // One of those is never named, but it may be in the frame all the same, as a long background is. So
 // it's accepted much as a winner is, and then counts against the placements that fit worse.
+import ./bitmap { Bitmap }
 import ./drawing { Percent }
 import ./library { Library }
 import ./placements { Candidates, Placement }
 import ./raster { Raster }
-import ./rivals { Winner, Winners, is_whole, listing_order }
+import ./rivals { Winner, Winners, bounds, is_whole, listing_order }
 
 // A candidate that misses the share, with its bound when it was set aside.
 type Waiting { candidate: Size, most: Size, is_exact: Bool }
 
+// Until the count is exact, this is only good for its place.
+fn Waiting.placement(self, candidates: Candidates) -> Placement {
+  each = candidates.all[@candidate]
+  Placement { drawing: each.drawing, at: each.at, visible: @most }
+}
+
 pub type Unlisted {
   share: Percent,
   waiting: Heap<Waiting> = Heap(),
-  accepted: Winners,    // This has the listed winners too, since they explain pixels as well.
+  // This has the listed winners too, since they explain pixels as well.
+  pub readonly accepted: Winners,
   own: List<Int> = [],  // Those of them that miss the share.
 }
 
@@ -56,15 +64,9 @@ pub fn Unlisted.judge_above(
   while @most_waiting() > visible {
     first = @waiting.pop((a, b) => is_before(candidates, a, b)) else panic("one is waiting")
     if not candidates.has_witness(first.candidate, is_free) { continue }
-
-    // Until the count is exact, this is only used for its place.
-    each = candidates.all[first.candidate]
-    placement = Placement { drawing: each.drawing, at: each.at, visible: first.most }
+    placement = first.placement(candidates)
     neighbors = @accepted.near(placement)
-    witnesses = candidates.witnesses(first.candidate).filter(hit => {
-      is_free[hit] and not @accepted.show_patch(neighbors, candidates.hits[hit].at)
-    })
-
+    witnesses = @own_witnesses(candidates, first.candidate, is_free, neighbors)
     if witnesses.is_empty() { continue }
     if not first.is_exact {
       _ = candidates.reaches(first.candidate, max(visible + 1, @most_waiting()))
@@ -82,14 +84,59 @@ pub fn Unlisted.judge_above(
   }
 }
 
+// Returns those of a candidate's witnesses that the accepted drawings don't account for.
+fn Unlisted.own_witnesses(
+  self,
+  candidates: Candidates,
+  candidate: Size,
+  is_free: [Bool],
+  neighbors: [Int],
+) -> List<Size> {
+  candidates.witnesses(candidate).filter(hit => {
+    is_free[hit] and not @accepted.show_patch(neighbors, candidates.hits[hit].at)
+  })
+}
+
+// Judges those that are left, unless none of them could be accepted as a background.
+pub fn Unlisted.judge_rest(edit self, edit candidates: Candidates, is_free: [Bool]) {
+  claim candidates.are_still(old candidates) and candidates.families == old candidates.families
+
+  has_background = @waiting.unordered().any(each => {
+    placement = each.placement(candidates)
+    candidates.library.drawings[placement.drawing].is_background(candidates.frame)
+      and @own_witnesses(candidates, each.candidate, is_free, @accepted.near(placement)).size > 0
+  })
+
+  if has_background { @judge_above(0, edit candidates, is_free) }
+}
+
+// Returns the pixels around a would-be winner that unlisted drawings show, apart from drawings that
+// may be there in its place.
+pub fn Unlisted.ground_of(edit self, candidates: Candidates, winner: Winner) -> Bitmap {
+  var ground =
+    Bitmap.new(bounds(candidates.library, winner.placement).within(candidates.frame.bounds()))
+  for index in copy @own {
+    common = winner.shown.count_common(@accepted.all[index].shown)
+    if 0 < common < winner.placement.visible and not @is_tied(candidates, index, winner) {
+      ground.add(@accepted.all[index].shown)
+    }
+  }
+
+  ground
+}
+
 // Whether a would-be winner is partly hidden, and would have lost if the unlisted drawings that fit
 // better had met the share.
 pub fn Unlisted.rules_out(edit self, candidates: Candidates, winner: Winner) -> Bool {
   placement = winner.placement
-  if is_whole(candidates.library, placement) or not @share_pixels_with(winner) { return false }
-  others = @accepted.near(placement).filter(index => not @is_tied(candidates, index, winner))
+  if is_whole(candidates.library, placement) { return false }
+  tied = @accepted.near(placement).filter(index => @is_tied(candidates, index, winner))
+  hits = winner.witnesses.map(hit => candidates.hits[hit])
+  if @accepted.is_stand_in(placement, winner.shown, hits, @share, tied) { return true }
+  if not @share_pixels_with(winner) { return false }
+  others = @accepted.others_near(placement, tied)
   needed = candidates.library.drawings[placement.drawing].needed(@share)
-  winner.witnesses.all(hit => @accepted.show_patch(others, candidates.hits[hit].at))
+  hits.all(hit => @accepted.show_patch(others, hit.at))
     or @accepted.source_of_echo(others, placement, winner.shown, needed) is not none
 }
 
