@@ -964,3 +964,14 @@ test "a bag of the road's color doesn't tip a tie, whether or not the road is li
   expect lines_of(drawings, frames, each("", "--visible 30 --only A"))[1..]
     == ["1-3     hold    at 3,3  A1 or A2"]
 }
+
+test "behind another character, the pose that fits better is found" with scenarios {
+  a2 = laid(counted(1, 8, 2), [(counted(11, 8, 1), 0, 1)])
+  a1 = Picture { width: 4, height: 2, pixels: [1, 2, 21, 22, 11, 12, 23, 24] }
+  b1 = Picture { width: 5, height: 2, pixels: [31, 5, 32, 33, 34, 35, 36, 37, 17, 38] }
+  expect lines_of([("A1", a1), ("A2", a2), ("B1", b1)], [laid(a2, [(b1, 3, 0)])], "--sheet")[1..]
+    == [
+      "1 / 1.pgm / 1 / B1 / 3 / 0 / 10 / 10 / found",
+      "1 / 1.pgm / 2 / A2 / 0 / 0 / 8 / 16 / found",
+    ]
+}
