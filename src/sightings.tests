@@ -4,8 +4,8 @@ import ./drawing { Drawing }
 import ./plain { Settings }
 import ./rivals { fit }
 import ./sketches {
-  Shot, art_of, backing, color_at, crowded_scene, library_of, lone_figure, paint, painted_scene,
-  panned_scene, passing, point, posed_shot, sketch, with_clear,
+  Shot, art_of, backing, color_at, crossing_shot, crowded_scene, library_of, lone_figure, paint,
+  painted_scene, panned_scene, passing, point, posed_shot, sketch, with_clear,
 }
 
 const mouth_open = "123456 718191 234567 811118"
@@ -362,6 +362,28 @@ test "nor is one that only adds some of a pose that ties" { expect_pose_named(31
 
 test "a pose that fills half of the frame isn't the background of its look-alikes" {
   expect_pose_named(4294443017, 1, 4)
+}
+
+fn expect_no_worse_pose(seed: u64, slack: Int, count: Few) {
+  shot = crossing_shot(seed)
+  library = library_of(shot.cels, count)
+  visible = pixels_shown(shot.cels[shot.figure], shot.frame, shot.at).size
+  share = max(1, 100 * visible / library.drawings[shot.figure].painted - slack)
+  expect_plain_answer(shot.cels, shot.frame, Settings { clear: 0, size: 2, count, share })
+  sightings = locate(library, Raster.of(shot.frame), share)
+  for each in sightings.flat_map(sighting => sighting.possibilities) {
+    if each.at == shot.at and each.visible < visible {
+      expect sightings.any(one => one.possibilities.has(each) and names_figure(one, shot))
+    }
+  }
+}
+
+test "a worse pose is only named beside the one that was laid, if that meets the share" (
+  seed: u64,
+  slack: Few,
+  count: Few,
+) {
+  expect_no_worse_pose(seed, 3 * (slack - 1), count)
 }
 
 // Whether the placement could be neither behind the other one nor in front of it.

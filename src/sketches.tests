@@ -125,7 +125,7 @@ pub fn panned_scene(seed: u64) -> (List<Picture>, Picture, Point) {
   (backgrounds + [figure], frame, at)
 }
 
-// A frame that shows one figure on a background, which is the first of the cels.
+// A frame that shows a figure on a background, which is the first of the cels.
 pub data Shot { cels: List<Picture>, frame: Picture, pan: Point, figure: Size, at: Point }
 
 // Makes poses that each add a prop to one body, and a frame that shows all of one. The props have
@@ -156,6 +156,33 @@ pub fn posed_shot(seed: u64) -> Shot {
   paint(edit frame, background, pan)
   paint(edit frame, poses[figure], at)
   Shot { cels: [background] + poses, frame, pan, figure: 1 + figure, at }
+}
+
+// Makes a figure, smaller poses of it, and a character who stands in front of it and has some of
+// its colors.
+pub fn crossing_shot(seed: u64) -> Shot {
+  var rng = random.new(seed)
+  (figure, at) = (counted(10, 8 + rng.below(5), 3), point(1, 2))
+  var frame = blank(20, 6), background = blank(20 * (1 + rng.below(3)), 6, 1)
+  paint(edit background, counted(200, background.width, 2), origin)
+  paint(edit frame, background, origin)
+  paint(edit frame, figure, at)
+
+  front_at = point(3 + rng.below(5), 2)
+  var front = counted(100, 6 + rng.below(6), 4 + rng.below(5))
+  for _ in 0..rng.below(30) {
+    spot = point(rng.below(front.width), rng.below(3))
+    paint(edit front, crop(frame, front_at.plus(spot), 1, 1), spot)
+  }
+
+  paint(edit frame, front, front_at)
+  poses = List.filled_by(2, _ => {
+    var pose = crop(figure, origin, 2 + rng.below(5), 3)
+    paint(edit pose, blank(4, 3, 2), point(2 + rng.below(5), 0))
+    pose
+  })
+
+  Shot { cels: [background, figure, front] + poses, frame, pan: origin, figure: 1, at }
 }
 
 // Paints an outlined oval, whose colors are `line` and `fill`.
