@@ -33,6 +33,10 @@ None.
 - A background is a drawing with enough paint for half of the frame. What it shows is no evidence for
   one pose over another, whether or not it's listed. Nor is what a better fit shows, listed or not.
 - A look-alike isn't a second sighting if it only adds pixels that the background or a tie shows.
+- An echo is a placement that only meets the share with a better fit's pixels, though that one shows
+  through it. It's dropped, unless a worse look-alike would be named in its place. If the better fit
+  lies under all of that look-alike, the echo is still dropped for a wholly visible one, or if it's the
+  same drawing as the better fit.
 - Flat areas count toward the visible share. The rule on flat color is about the patches that vouch
   for a placement.
 - Of several copies of a drawing, the nearest is followed from frame to frame.

@@ -99,6 +99,8 @@ type Scene {
   spots: Map<List<Color>, List<(Int, Point)>> = Map(),
   // The backgrounds that have turned up behind a figure that matches as many pixels, or more.
   late: List<Match> = [],
+  // Each echo that a worse pose was accepted in place of, with what it echoed.
+  pardons: Set<(Placement, Placement)> = Set(),
 }
 
 type Match {
@@ -127,7 +129,7 @@ pub fn locate(cels: [Picture], frame: Picture, settings: Settings) -> List<Sight
   loop {
     round = scene.judge()
     leads = round.leads.filter(hit => followed.add(hit))
-    if leads.is_empty() and not scene.find_late(round) {
+    if leads.is_empty() and not scene.find_late(round) and not scene.pardon(round) {
       return scene.with_ties(round.accepted, round.rejected)
     }
 
@@ -209,14 +211,38 @@ fn Scene.is_late_for(self, back: Match, figure: Match) -> Bool {
 }
 
 fn Scene.find_late(edit self, round: Round) -> Bool {
-  found = round.present.filter(each => {
-    @is_background(each)
-      and not @late.any(known => known.placement == each.placement)
-      and round.accepted.any(figure => @is_late_for(each, figure))
-  })
+  var found = round.present.filter(each => round.accepted.any(figure => @is_late_for(each, figure)))
+  for (echo, source) in round.echoes {
+    if @meets_share(source)
+        and 2 * echo.shared(source) <= echo.shown.size
+        and @is_late_for(echo, source) {
+      found.push(echo)
+    }
+  }
 
+  found.retain(
+    each => @is_background(each) and not @late.any(known => known.placement == each.placement)
+  )
   @late.extend(found)
   found.size > 0
+}
+
+fn Scene.pardon(edit self, round: Round) -> Bool {
+  known = @pardons.size
+  for (echo, source) in round.echoes {
+    is_copy = echo.placement.drawing == source.placement.drawing
+    was_replaced = round.accepted.any(worse => {
+      worse.shown.size < echo.shown.size
+        and worse.witnesses.any(hit => echo.witnesses.has(hit))
+        and (echo.shown.has_all(worse.evidence)
+          or echo.shown.difference(source.shown).size >= worse.shown.difference(source.shown).size)
+        and (worse.shown.any(at => not @paints(source, at)) or not (worse.is_whole() or is_copy))
+    })
+
+    if was_replaced { @pardons.add((echo.placement, source.placement)) }
+  }
+
+  @pardons.size > known
 }
 
 // `present` has the accepted placements, and those that only miss the share.
@@ -224,13 +250,14 @@ type Round {
   accepted: List<Match>,
   rejected: List<Match>,
   present: List<Match>,
+  echoes: List<(Match, Match)>,
   leads: List<Point>,
 }
 
 fn Scene.judge(self) -> Round {
   var accepted = List<Match>(), rejected = List<Match>()
   var leads = List<Point>(), taken = Set<Point>(), tied = List<Match>()
-  var present = List<Match>()
+  var present = List<Match>(), echoes = List<(Match, Match)>()
   for each in take @matches() {
     if not @meets_share(each) {
       unexplained = each.witnesses.filter(hit => not is_shown(square(hit, @settings.size), present))
@@ -246,8 +273,13 @@ fn Scene.judge(self) -> Round {
     own = each.witnesses.filter(hit => square(hit, @settings.size).any(at => not taken.has(at)))
     is_correction = own.is_empty() and each.is_whole() and not taken.has_all(each.shown)
     witnesses = if is_correction { copy each.witnesses } else { own }
-    if witnesses.is_empty()
-        or accepted.any(rival => @is_echo(each, rival, @settings.share * each.painted)) {
+    if witnesses.is_empty() {
+      rejected.push(each)
+      continue
+    }
+
+    if @source_of_echo(each, accepted) is some(source) {
+      echoes.push((each, source))
       rejected.push(each)
       continue
     }
@@ -264,6 +296,10 @@ fn Scene.judge(self) -> Round {
     ground = (unlisted + late).filter(other => other.shows_some_of(each))
     if @is_stand_in(each, witnesses, others) or @is_ruled_out(each, witnesses, others) {
       leads.extend(witnesses)
+      rejected.push(each)
+    } else if @source_of_echo(each, others) is some(source) {
+      leads.extend(witnesses)
+      echoes.push((each, source))
       rejected.push(each)
     } else if taken.has_any(each.shown) and is_shown(each.shown.keys(), accepted + tied + ground) {
       rejected.push(each)
@@ -282,7 +318,7 @@ fn Scene.judge(self) -> Round {
     }
   }
 
-  Round { accepted, rejected, present, leads }
+  Round { accepted, rejected, present, echoes, leads }
 }
 
 fn is_shown(pixels: [Point], by: [Match]) -> Bool {
@@ -290,9 +326,14 @@ fn is_shown(pixels: [Point], by: [Match]) -> Bool {
 }
 
 fn Scene.is_ruled_out(self, each: Match, witnesses: [Point], others: [Match]) -> Bool {
-  if each.is_whole() { return false }
-  witnesses.all(hit => is_shown(square(hit, @settings.size), others))
-    or others.any(rival => @is_echo(each, rival, @settings.share * each.painted))
+  not each.is_whole() and witnesses.all(hit => is_shown(square(hit, @settings.size), others))
+}
+
+fn Scene.source_of_echo(self, each: Match, better: [Match]) -> Match? {
+  better.first_where(rival => {
+    @is_echo(each, rival, @settings.share * each.painted)
+      and not @pardons.has((each.placement, rival.placement))
+  })
 }
 
 fn Scene.is_stand_in(self, each: Match, witnesses: [Point], better: [Match]) -> Bool {

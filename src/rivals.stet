@@ -156,27 +156,35 @@ pub fn Winners.adds_nothing(self, winner: Winner) -> Bool {
   @show_all(winner.neighbors, rest)
 }
 
+// The candidate that a placement is an echo of, and how many pixels they both show.
+pub data Echo { source: Size, shared: Size }
+
 // An echo is a near copy of an accepted drawing, or that drawing a little out of place, which only
 // passed the check on its pixels. It can't be behind the winner, since fewer than the
 // `needed` pixels would be left. And it can't be in front, since the winner shows through more of
 // it than it adds.
 //
-// Returns the winner's candidate, if the placement is an echo of one.
-pub fn Winners.source_of_echo(
+// It isn't taken for an echo of the candidates in `pardons`.
+pub fn Winners.echo_of(
   self,
   neighbors: [Int],
   placement: Placement,
   shown: Bitmap,
   needed: Size,
-) -> Size? {
-  source = try neighbors.first_where(index => {
-    theirs = @all[index].shown
-    shared = shown.count_common(theirs)
+  pardons: [Size],
+) -> Echo? {
+  for index in neighbors {
+    winner = @all[index]
+    shared = shown.count_common(winner.shown)
     own = placement.visible - shared
-    own < needed and silhouette(@library, @frame, placement).count_common(theirs) - shared > own
-  })
+    if own < needed
+        and not pardons.has(winner.candidate)
+        and silhouette(@library, @frame, placement).count_common(winner.shown) - shared > own {
+      return Echo { source: winner.candidate, shared }
+    }
+  }
 
-  @all[source].candidate
+  none
 }
 
 // Whether a look-alike of a winner fits as well as the winner does.

@@ -14,12 +14,13 @@ import ./art
 import ./backdrops
 import ./bitmap { Bitmap }
 import ./drawing { Percent }
+import ./hindsight { Hindsight }
 import ./library { Library }
 import ./patch_table { Hit }
 import ./picture { Point }
 import ./placements { Candidates, Placement, is_verified, rests_on_patch, vouches }
 import ./raster { Raster }
-import ./rivals { Winner, Winners, is_whole, listing_order, may_tie, shows_all, silhouette, ties }
+import ./rivals { Echo, Winner, Winners, is_whole, listing_order, may_tie, shows_all, ties }
 import ./unlisted { Unlisted }
 
 // One thing in a frame. It has several possibilities if they fit equally well. If a drawing that
@@ -114,7 +115,8 @@ pub fn locate(library: Library, frame: Raster, share: Percent) -> List<Sighting>
   (hits, backdrop) = backdrops.search(library, frame)
   candidates = Candidates.new(library, frame, hits)
   (winners, unlisted) = (Winners.new(library, frame), Unlisted.new(library, frame, share))
-  var contest = Contest { library, frame, share, candidates, winners, unlisted }
+  hindsight = Hindsight.new(library, frame)
+  var contest = Contest { library, frame, share, candidates, winners, unlisted, hindsight }
   if take backdrop is some(known) {
     proof art.count_of_shown(library.drawings[known.drawing].art, frame, known.at, known.shown)
     number = contest.candidates.settle(known.drawing, known.at, known.shown.count())
@@ -128,7 +130,7 @@ pub fn locate(library: Library, frame: Raster, share: Percent) -> List<Sighting>
     contest.judge()
     var leads = contest.winners.all.flat_map(winner => winner.witnesses)
     leads.extend(contest.loose_leads)
-    if contest.candidates.follow(leads) or contest.find_late_backgrounds() { continue }
+    if contest.candidates.follow(leads) or contest.look_back() { continue }
     spec last = contest
     prove every winner in last.winners.all { leads.has(winner.witnesses[0]) }
     sightings = contest.with_ties()
@@ -149,14 +151,12 @@ type Contest {
   candidates: Candidates,
   winners: Winners,
   unlisted: Unlisted,
-  is_free: List<Bool> = [],          // For each hit, whether it has a pixel that no winner shows.
-  is_out: List<Bool> = [],           // For each candidate, whether this round has done with it.
+  hindsight: Hindsight,
+  is_free: List<Bool> = [],  // For each hit, whether it has a pixel that no winner shows.
+  is_out: List<Bool> = [],  // For each candidate, whether this round has done with it.
   shown: Map<Size, Bitmap> = Map(),  // Candidates' pixels that have been found already.
-  // Echoes from earlier rounds, and the candidates that they echo.
-  echoes: Map<Size, Size> = Map(),
-  // Backgrounds from earlier rounds that were only accepted after a figure that they had a bearing
-  // on.
-  late_backgrounds: List<Winner> = [],
+  echoes: Map<Size, Echo> = Map(),  // The candidates that this round has dropped as echoes.
+  last_echoes: Map<Size, Echo> = Map(),  // Those that the round before did.
   // The witnesses of stand-ins, which may still lead to a drawing that meets the share.
   loose_leads: List<Size> = [],
   in_doubt: List<Bool> = [],  // For each winner, whether it has an unlisted possibility.
@@ -178,6 +178,7 @@ fn Contest.judge(edit self) {
   for winner in take @winners.take_all() { @shown[winner.candidate] = take winner.shown }
   @unlisted = Unlisted.new(@library, @frame, @share)
   @in_doubt.clear()
+  @last_echoes = replace(edit @echoes, Map())
   @is_free = List.filled(@candidates.hits.size, true)
   @is_out = List.filled(@candidates.all.size, false)
   tickets = List.filled_by(@candidates.families.size, family => {
@@ -277,8 +278,11 @@ fn Contest.consider(edit self, candidate: Size) {
   has_own = witnesses.any(hit => @is_free[hit])
   if not has_own and not is_whole(@library, placement) { return }
   neighbors = @winners.near(placement)
-  if @echoes.get(candidate) is some(source)
-      and neighbors.any(index => @winners.all[index].candidate == source) {
+  pardons = @hindsight.pardons_of(candidate)
+  if @last_echoes.get(candidate) is some(echo)
+      and not pardons.has(echo.source)
+      and neighbors.any(index => @winners.all[index].candidate == echo.source) {
+    @echoes[candidate] = echo
     return
   }
 
@@ -292,8 +296,8 @@ fn Contest.consider(edit self, candidate: Size) {
   }
 
   needed = @library.drawings[placement.drawing].needed(@share)
-  if @winners.source_of_echo(neighbors, placement, shown, needed) is some(source) {
-    @echoes[candidate] = source
+  if @winners.echo_of(neighbors, placement, shown, needed, pardons) is some(echo) {
+    @echoes[candidate] = echo
     return
   }
 
@@ -321,11 +325,14 @@ fn Contest.consider(edit self, candidate: Size) {
     return
   }
 
-  winner.ground = @unlisted.ground_of(@candidates, winner)
-  for background in @late_backgrounds {
-    if @is_late_for(background, winner) { winner.ground.add(background.shown) }
+  if @unlisted.echo_of(@candidates, winner, pardons) is some(echo) {
+    @echoes[candidate] = echo
+    @loose_leads.extend(winner.witnesses)
+    return
   }
 
+  winner.ground = @unlisted.ground_of(@candidates, winner)
+  @hindsight.add_ground(edit winner)
   if @winners.adds_nothing(winner) { return }
   @in_doubt.push(@unlisted.rivals(@candidates, winner))
   @unlisted.note_listed(winner)
@@ -333,31 +340,15 @@ fn Contest.consider(edit self, candidate: Size) {
   @take_hits()
 }
 
-// In a close-up, the figure is judged before its background, and so takes the background's paint
-// for evidence. Returns whether that has just come to light, which calls for another round.
-fn Contest.find_late_backgrounds(edit self) -> Bool {
+// Returns whether the round misjudged anything, and so has to be done again.
+fn Contest.look_back(edit self) -> Bool {
   claim @is_still(old self) and @winners.are_still(old @winners)
 
   if @winners.all.is_empty() { return false }
   @unlisted.judge_rest(edit @candidates, @is_free)
-  known = @late_backgrounds.size
-  for each in @unlisted.accepted.all {
-    if @library.drawings[each.placement.drawing].is_background(@frame)
-        and @winners.all.any(winner => @is_late_for(each, winner))
-        and @late_backgrounds.all(other => other.candidate != each.candidate) {
-      @late_backgrounds.push(each)
-    }
-  }
-
-  @late_backgrounds.size > known
-}
-
-// Whether a background fits no better than a figure, lies under all of it, and shows some of it.
-fn Contest.is_late_for(self, background: Winner, figure: Winner) -> Bool {
-  (back, visible) = (background.placement, figure.placement.visible)
-  back.visible <= visible
-    and 0 < figure.shown.count_common(background.shown) < visible
-    and figure.shown.count_common(silhouette(@library, @frame, back)) == visible
+  accepted = @unlisted.accepted.all[..]
+  @hindsight.find_late_backgrounds(@candidates, @winners.all, accepted, @echoes)
+    or @hindsight.pardon_echoes(@candidates, edit @winners, accepted, @echoes)
 }
 
 fn Contest.pixels_of(self, placement: Placement) -> Bitmap {

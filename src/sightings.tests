@@ -364,17 +364,24 @@ test "a pose that fills half of the frame isn't the background of its look-alike
   expect_pose_named(4294443017, 1, 4)
 }
 
+test "a background explains its pixels even if it's dropped as an echo of the figure" {
+  expect_pose_named(8447, 48, 5)
+}
+
 fn expect_no_worse_pose(seed: u64, slack: Int, count: Few) {
   shot = crossing_shot(seed)
   library = library_of(shot.cels, count)
   visible = pixels_shown(shot.cels[shot.figure], shot.frame, shot.at).size
   share = max(1, 100 * visible / library.drawings[shot.figure].painted - slack)
   expect_plain_answer(shot.cels, shot.frame, Settings { clear: 0, size: 2, count, share })
-  sightings = locate(library, Raster.of(shot.frame), share)
-  for each in sightings.flat_map(sighting => sighting.possibilities) {
-    if each.at == shot.at and each.visible < visible {
-      expect sightings.any(one => one.possibilities.has(each) and names_figure(one, shot))
+  for sighting in locate(library, Raster.of(shot.frame), share) {
+    if sighting.possibilities.all(each => each.at != shot.at or each.visible >= visible) {
+      continue
     }
+
+    // A wholly visible pose beats it with the same count, and may have ties of its own.
+    expect names_figure(sighting, shot)
+      or sighting.possibilities.any(each => each.visible == visible and is_whole(library, each))
   }
 }
 
@@ -385,6 +392,8 @@ test "a worse pose is only named beside the one that was laid, if that meets the
 ) {
   expect_no_worse_pose(seed, 3 * (slack - 1), count)
 }
+
+test "or beside a wholly visible one that matches as much" { expect_no_worse_pose(13_720, 15, 2) }
 
 // Whether the placement could be neither behind the other one nor in front of it.
 fn is_impossible(library: Library, frame: Picture, placement: Placement, other: Placement) -> Bool {

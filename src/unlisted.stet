@@ -7,7 +7,7 @@ import ./drawing { Percent }
 import ./library { Library }
 import ./placements { Candidates, Placement }
 import ./raster { Raster }
-import ./rivals { Winner, Winners, bounds, is_whole, listing_order }
+import ./rivals { Echo, Winner, Winners, bounds, is_whole, listing_order }
 
 // A candidate that misses the share, with its bound when it was set aside.
 type Waiting { candidate: Size, most: Size, is_exact: Bool }
@@ -77,7 +77,7 @@ pub fn Unlisted.judge_above(
     // It has no share to meet, so it's only an echo if most of what it matches is another's.
     shown = candidates.library.drawings[placement.drawing].art.shown(candidates.frame, placement.at)
     half = placement.visible.ceil_div(2)
-    if @accepted.source_of_echo(neighbors, placement, shown, half) is none {
+    if @accepted.echo_of(neighbors, placement, shown, half, []) is none {
       @own.push(@accepted.all.size)
       @accepted.add(Winner { candidate: first.candidate, placement, shown, witnesses, neighbors })
     }
@@ -125,32 +125,45 @@ pub fn Unlisted.ground_of(edit self, candidates: Candidates, winner: Winner) -> 
   ground
 }
 
-// Whether a would-be winner is partly hidden, and would have lost if the unlisted drawings that fit
-// better had met the share.
+// Whether a would-be winner is partly hidden, and drawings that fit better but miss the share
+// account for its patches.
 pub fn Unlisted.rules_out(edit self, candidates: Candidates, winner: Winner) -> Bool {
   placement = winner.placement
   if is_whole(candidates.library, placement) { return false }
-  tied = @accepted.near(placement).filter(index => @is_tied(candidates, index, winner))
-  hits = winner.witnesses.map(hit => candidates.hits[hit])
-  if @accepted.is_stand_in(placement, winner.shown, hits, @share, tied) { return true }
-  if not @share_pixels_with(winner) { return false }
+  (tied, hits) = (@tied_with(candidates, winner), winner.witnesses.map(hit => candidates.hits[hit]))
   others = @accepted.others_near(placement, tied)
-  needed = candidates.library.drawings[placement.drawing].needed(@share)
   hits.all(hit => @accepted.show_patch(others, hit.at))
-    or @accepted.source_of_echo(others, placement, winner.shown, needed) is not none
+    or @accepted.is_stand_in(placement, winner.shown, hits, @share, tied)
+}
+
+// A would-be winner that's partly hidden may be an echo of an unlisted drawing too.
+pub fn Unlisted.echo_of(
+  edit self,
+  candidates: Candidates,
+  winner: Winner,
+  pardons: [Size],
+) -> Echo? {
+  placement = winner.placement
+  if is_whole(candidates.library, placement) or not @share_pixels_with(winner) { return none }
+  others = @accepted.others_near(placement, @tied_with(candidates, winner))
+  needed = candidates.library.drawings[placement.drawing].needed(@share)
+  @accepted.echo_of(others, placement, winner.shown, needed, pardons)
 }
 
 // Whether an unlisted drawing that matches more pixels may be there in place of a winner. Even one
 // that's wholly visible may only be a part of another.
 pub fn Unlisted.rivals(edit self, candidates: Candidates, winner: Winner) -> Bool {
   if not @share_pixels_with(winner) { return false }
-  neighbors = @accepted.near(winner.placement)
-  @accepted.show_all(neighbors, winner.shown)
-    or neighbors.any(index => @is_tied(candidates, index, winner))
+  @accepted.show_all(@accepted.near(winner.placement), winner.shown)
+    or @tied_with(candidates, winner).size > 0
 }
 
 fn Unlisted.share_pixels_with(self, winner: Winner) -> Bool {
   @own.any(index => winner.shown.count_common(@accepted.all[index].shown) > 0)
+}
+
+fn Unlisted.tied_with(edit self, candidates: Candidates, winner: Winner) -> List<Int> {
+  @accepted.near(winner.placement).filter(index => @is_tied(candidates, index, winner))
 }
 
 // Whether this accepted drawing misses the share, and shows no patch that the winner lacks.
