@@ -334,16 +334,19 @@ fn expect_pose_named(seed: u64, share: Percent, count: Few) {
   sightings = locate(library, Raster.of(shot.frame), share)
   expect sightings.any(each => names_figure(each, shot))
 
-  // Each sighting of a pose has to show something new.
-  var explained = Set.of(pixels_shown(shot.cels[0], shot.frame, shot.pan))
+  // Each sighting of a pose has to show something that the background and the better fits don't.
+  var named = List<Placement>()
   for sighting in sightings.filter(each => each.first().drawing > 0) {
-    before = explained.size
-    for each in sighting.possibilities {
-      explained.extend(pixels_shown(shot.cels[each.drawing], shot.frame, each.at))
-    }
-
-    expect explained.size > before
+    visible = sighting.possibilities.map(each => each.visible).max() else panic("it has one")
+    explained = pixels_shown(shot.cels[0], shot.frame, shot.pan)
+      + shown_in(shot, named.filter(each => each.visible >= visible))
+    expect shown_in(shot, sighting.possibilities).any(pixel => not explained.has(pixel))
+    named.extend(sighting.possibilities)
   }
+}
+
+fn shown_in(shot: Shot, placements: [Placement]) -> List<Point> {
+  placements.flat_map(each => pixels_shown(shot.cels[each.drawing], shot.frame, each.at))
 }
 
 test "a pose in plain sight is named, whatever of the ground its look-alikes match" (
@@ -359,6 +362,8 @@ test "a pose that only adds some of an unlisted ground isn't a second sighting" 
 }
 
 test "nor is one that only adds some of a pose that ties" { expect_pose_named(312, 13, 4) }
+
+test "but a tie that fits worse explains nothing" { expect_pose_named(22_970, 71, 6) }
 
 test "a pose that fills half of the frame isn't the background of its look-alikes" {
   expect_pose_named(4294443017, 1, 4)
