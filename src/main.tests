@@ -975,3 +975,18 @@ test "behind another character, the pose that fits better is found" with scenari
       "1 / 1.pgm / 2 / A2 / 0 / 0 / 8 / 16 / found",
     ]
 }
+
+test "a bus isn't lost or doubted for one that's parked in the background" with scenarios {
+  // The long background misses the share, and its parked bus is out of the frame.
+  (length, width, pan, x) = each((22, 22, 0, 12), (48, 16, -20, 6))
+  bus = counted(11, 6, 2)
+  road = laid(roadside(length), [(bus, 1, 3)])
+  frames = List.filled_by(3, i => {
+    laid(blank(width, 6), [(road, pan, 0), (bus, x + i, 3), (blank(1, 4, 50), x + 4, 2)])
+  })
+
+  lines =
+    lines_of([("BG", road), ("bus", bus)], frames, "").map(line => line.words().list().join(" "))
+  slide = "1-3 slide from {x},3 to {x + 2},3, +1,+0 every frame bus"
+  expect lines[1..].join("; ") == if pan == 0 { "1-3 hold at 0,0 BG; {slide}" } else { slide }
+}
