@@ -5,7 +5,7 @@ import ./plain { Settings }
 import ./rivals { fit }
 import ./sketches {
   Shot, art_of, backing, color_at, crossing_shot, crowded_scene, library_of, lone_figure, paint,
-  painted_scene, panned_scene, passing, point, posed_shot, sketch, with_clear,
+  painted_scene, panned_scene, parked_shot, passing, point, posed_shot, sketch, with_clear,
 }
 
 const mouth_open = "123456 718191 234567 811118"
@@ -399,6 +399,25 @@ test "a worse pose is only named beside the one that was laid, if that meets the
 }
 
 test "or beside a wholly visible one that matches as much" { expect_no_worse_pose(13_720, 15, 2) }
+
+fn expect_bus_found(seed: u64, share: Percent, count: Few) {
+  shot = parked_shot(seed)
+  expect_plain_answer(shot.cels, shot.frame, Settings { clear: 0, size: 2, count, share })
+  (library, frame) = (library_of(shot.cels, count), Raster.of(shot.frame))
+  if not can_place_background(library, shot) { return }
+  is_due = passing(library, frame, share)
+    .any(((each, _)) => each.drawing == shot.figure and each.at == shot.at)
+  expect not is_due
+    or locate(library, frame, share).any(each => each.is_found() and names_figure(each, shot))
+}
+
+test "a drawing that meets the share is found, wherever a background has a copy" (
+  seed: u64,
+  share: Percent,
+  count: Few,
+) {
+  expect_bus_found(seed, share, count)
+}
 
 // Whether the placement could be neither behind the other one nor in front of it.
 fn is_impossible(library: Library, frame: Picture, placement: Placement, other: Placement) -> Bool {

@@ -185,6 +185,34 @@ pub fn crossing_shot(seed: u64) -> Shot {
   Shot { cels: [background, figure, front] + poses, frame, pan: origin, figure: 1, at }
 }
 
+// Makes a bus, and two backgrounds that have one parked in them. The frame shows the first, and
+// the bus clear of the parked one, maybe behind a post. The scenery may be smaller than the bus.
+pub fn parked_shot(seed: u64) -> Shot {
+  var rng = random.new(seed)
+  bus = counted(10, 4 + rng.below(5), 2 + rng.below(3))
+  var frame = blank(24, 7)
+  length = frame.width * (1 + rng.below(3))
+  (pan, parked) = (point(-rng.below(length - 23), 0), point(rng.below(length - bus.width + 1), 3))
+  backgrounds = [100, 1000].map(color => {
+    var background = if rng.below(4) == 0 {
+      counted(color + 100, length, 7)
+    } else {
+      blank(length, 7, 1)
+    }
+
+    paint(edit background, counted(color, 2 + rng.below(23), 2), point(-pan.x, 0))
+    paint(edit background, bus, parked)
+    background
+  })
+
+  places = List.filled_by(24, x => x - 1).filter(x => (pan.x + parked.x - x).abs() >= bus.width)
+  at = point(places[rng.below(places.size)], 2 + rng.below(2))
+  paint(edit frame, backgrounds[0], pan)
+  paint(edit frame, bus, at)
+  paint(edit frame, blank(1, 5, 2), point(at.x + rng.below(10), 2))
+  Shot { cels: backgrounds + [bus], frame, pan, figure: 2, at }
+}
+
 // Paints an outlined oval, whose colors are `line` and `fill`.
 fn oval(width: Int, height: Int, line: Color, fill: Color) -> Picture {
   pixels = List.filled_by(width * height, i => {
