@@ -9,7 +9,8 @@ None.
 2. A patch of one flat color is never the reason that a drawing is reported.
 3. A drawing that shows the required share, and one whole indexed patch, isn't missed, unless
    drawings that fit better account for that patch, or it could be neither behind nor in front of
-   one of them. Those drawings needn't meet the share.
+   one of them. Those drawings needn't meet the share. A misplaced background counts for nothing, in
+   this rule or the next.
 4. When two drawings fit equally well, both are listed, and neither is called `found`. One that misses
    the share is never named, and is only listed as `?`. When one fits better, it's listed alone. If
    that one misses the share, a partly hidden look-alike isn't listed in its place.
@@ -22,6 +23,7 @@ None.
 10. `unexplained` is exact: `0` means that the sightings show every painted pixel.
 11. `--only` chooses among the sightings, and changes none. With it, the timeline and the sheet have
     the same ones.
+12. A drawing isn't lost, or put in doubt, because a copy is painted somewhere else in the background.
 
 ## Other rules
 - Drawings and frames are PGM files, whose samples are palette numbers. One number (0 unless told
@@ -37,6 +39,10 @@ None.
   through it. It's dropped, unless a worse look-alike would be named in its place. If the better fit
   lies under all of that look-alike, the echo is still dropped for a wholly visible one, or if it's the
   same drawing as the better fit.
+- A background is misplaced if it lies over a better fit of itself, or of another if both are solid and
+  could fill the frame, and that one shows through it, or it adds mostly copies of smaller drawings. It's
+  also misplaced if another place matches more pixels, apart from such copies.
+- A pose that ties with two sightings is only listed with the one that it shares most pixels with.
 - Flat areas count toward the visible share. The rule on flat color is about the patches that vouch
   for a placement.
 - Of several copies of a drawing, the nearest is followed from frame to frame.

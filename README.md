@@ -168,7 +168,7 @@ Nothing proves that the program ends, or never panics. Indexes and arithmetic ar
 **Ties** (`locate`)
 - An exact tie isn't left out. If another drawing matches just as many pixels as a sighting's best fit,
   meets the share, and has the indexed patches that the best fit shows, it's listed in that frame,
-  unless only one of the two is wholly visible.
+  unless only one of the two is wholly visible, or it's a background and another one is listed.
 - That relies on the index knowing every drawing that has a patch, which is only tested. So is joining
   the two by `or`, so that neither is called `found`.
 - Ties between drawings that match different numbers of pixels are only tested.

@@ -93,12 +93,15 @@ type Scene {
   arts: List<Picture>,
   frame: Picture,
   settings: Settings,
+  indexed: List<List<Point>>,
   // Each drawing and position that has been suggested, and the corners of the patches that did so.
   witnesses: Map<(Int, Point), Set<Point>> = Map(),
+  hits: Set<Point> = Set(),
   // For each window's colors, every drawing and corner that has them.
   spots: Map<List<Color>, List<(Int, Point)>> = Map(),
   // The backgrounds that have turned up behind a figure that matches as many pixels, or more.
   late: List<Match> = [],
+  misplaced: Set<Placement> = Set(),  // Backgrounds that only fit best thanks to their copies.
   // Each echo that a worse pose was accepted in place of, with what it echoed.
   pardons: Set<(Placement, Placement)> = Set(),
 }
@@ -113,8 +116,9 @@ type Match {
 }
 
 pub fn locate(cels: [Picture], frame: Picture, settings: Settings) -> List<Sighting> {
-  var scene = Scene { arts: cels.map(cel => trim(cel, settings.clear)), frame, settings }
-  indexed = scene.arts.map(art => chosen(art, settings))
+  arts = cels.map(cel => trim(cel, settings.clear))
+  indexed = arts.map(art => chosen(art, settings))
+  var scene = Scene { arts, frame, settings, indexed }
   everywhere = scene.arts.map(art => corners(art, settings.size))
   for drawing, spots in everywhere {
     for spot in spots {
@@ -129,8 +133,9 @@ pub fn locate(cels: [Picture], frame: Picture, settings: Settings) -> List<Sight
   loop {
     round = scene.judge()
     leads = round.leads.filter(hit => followed.add(hit))
-    if leads.is_empty() and not scene.find_late(round) and not scene.pardon(round) {
-      return scene.with_ties(round.accepted, round.rejected)
+    if leads.is_empty()
+        and not (scene.find_misplaced(round) or scene.find_late(round) or scene.pardon(round)) {
+      return scene.with_ties(round)
     }
 
     scene.suggest(leads, everywhere)
@@ -145,6 +150,7 @@ fn Scene.suggest(edit self, hits: [Point], spots: [List<Point>]) {
     for spot in spots[drawing] {
       for hit in hits_by_colors.get(window(@arts[drawing], spot, size)) else continue {
         _ = @witnesses.get_or_insert((drawing, hit.minus(spot)), Set()).add(hit)
+        @hits.add(hit)
       }
     }
   }
@@ -169,10 +175,11 @@ fn Scene.meets_share(self, each: Match) -> Bool {
 
 // Whether it has a witness that its drawing repeats at most 512 times.
 fn Scene.is_pinned(self, each: Match) -> Bool {
-  each.witnesses.any(hit => {
-    spots = @spots[window(@frame, hit, @settings.size)]
-    spots.count(spot => spot.0 == each.placement.drawing) <= 512
-  })
+  each.witnesses.any(hit => not @is_pattern(each, hit))
+}
+
+fn Scene.is_pattern(self, each: Match, hit: Point) -> Bool {
+  @spots[window(@frame, hit, @settings.size)].count(spot => spot.0 == each.placement.drawing) > 512
 }
 
 // Returns the placements that meet the share or are pinned, from the best fit down.
@@ -208,6 +215,86 @@ fn Scene.is_late_for(self, back: Match, figure: Match) -> Bool {
   back.shown.size <= figure.shown.size
     and back.shows_some_of(figure)
     and figure.shown.all(at => @paints(back, at))
+}
+
+fn Scene.competes(self, one: Match, other: Match) -> Bool {
+  drawings = [one.placement.drawing, other.placement.drawing]
+  (drawings[0] == drawings[1] and @is_background(one)) or drawings.all(drawing => {
+    art = @arts[drawing]
+    art.width >= @frame.width
+      and art.height >= @frame.height
+      and not art.pixels.has(@settings.clear)
+  })
+}
+
+// Returns the figures that this window of the frame is an indexed patch of.
+fn Scene.figures_at(self, hit: Point) -> List<Match> {
+  spots = @spots.get(window(@frame, hit, @settings.size)) else return []
+  spots
+    .filter(((drawing, spot)) => @indexed[drawing].has(spot))
+    .filter(
+      ((drawing, _)) => 2 * @arts[drawing].pixels.count(color => color != @settings.clear)
+        < @frame.pixels.size
+    )
+    .map(((drawing, spot)) => @match_at(drawing, hit.minus(spot), []))
+}
+
+fn Scene.copies(self, background: Match) -> Set<Point> {
+  var pixels = Set<Point>()
+  for hit in @hits {
+    if is_shown(square(hit, @settings.size), [background]) and not @is_pattern(background, hit) {
+      for figure in @figures_at(hit) { pixels.add_all(figure.shown) }
+    }
+  }
+
+  pixels
+}
+
+// Returns the backgrounds that it competes with, and that paint under all of these patches.
+fn Scene.against(self, each: Match, hits: [Point], others: [Match]) -> List<Match> {
+  others.filter(other => {
+    @competes(other, each)
+      and hits.all(hit => square(hit, @settings.size).all(at => @paints(other, at)))
+  })
+}
+
+fn Scene.is_misplaced(self, each: Match, hits: [Point], better: [Match]) -> Bool {
+  @against(each, hits, better).any(other => {
+    own = each.shown.difference(other.shown)
+    @is_echo(each, other, Int.max_value()) or 2 * own.intersection(@copies(each)).size > own.size
+  })
+}
+
+fn Scene.lies_elsewhere(
+  self,
+  rival: Match,
+  figure: Match,
+  hits: [Point],
+  present: [Match],
+) -> Bool {
+  rival.placement.drawing != figure.placement.drawing
+    and @against(rival, hits, present)
+      .any(other => not [figure.placement, rival.placement].has(other.placement))
+}
+
+fn Scene.find_misplaced(edit self, round: Round) -> Bool {
+  wrong = round.present.first_where(each => {
+    if not @is_background(each) { return false }
+    copies = @copies(each)
+    copies.size > 0 and @matches().any(other => {
+      @competes(each, other)
+        and @is_pinned(other)
+        and not @misplaced.has(other.placement)
+        and other.witnesses.any(
+          hit => not is_shown(square(hit, @settings.size), [each]) and @figures_at(hit).is_empty()
+        )
+        and copies.all(at => @paints(other, at))
+        and other.shown.difference(copies.union(@copies(other))).size
+          > each.shown.difference(copies).size
+    })
+  }) else return false
+
+  @misplaced.add(wrong.placement)
 }
 
 fn Scene.find_late(edit self, round: Round) -> Bool {
@@ -259,10 +346,16 @@ fn Scene.judge(self) -> Round {
   var leads = List<Point>(), taken = Set<Point>(), tied = List<Match>()
   var present = List<Match>(), echoes = List<(Match, Match)>()
   for each in take @matches() {
+    if @misplaced.has(each.placement) {
+      rejected.push(each)
+      continue
+    }
+
     if not @meets_share(each) {
       unexplained = each.witnesses.filter(hit => not is_shown(square(hit, @settings.size), present))
       if not unexplained.is_empty()
-          and not present.any(rival => @is_echo(each, rival, 50 * each.shown.size)) {
+          and not present.any(rival => @is_echo(each, rival, 50 * each.shown.size))
+          and not @is_misplaced(each, unexplained, present) {
         present.push(Match { ..each, witnesses: unexplained, evidence: @evidence(each, present) })
       }
 
@@ -284,6 +377,11 @@ fn Scene.judge(self) -> Round {
       continue
     }
 
+    if @is_misplaced(each, witnesses, accepted) {
+      rejected.push(each)
+      continue
+    }
+
     if not @tied_with(each, accepted).is_empty() {
       tied.push(each)
       rejected.push(each)
@@ -294,7 +392,7 @@ fn Scene.judge(self) -> Round {
     unlisted = others.filter(other => not @meets_share(other))
     late = @late.filter(other => @is_late_for(other, each))
     ground = (unlisted + late).filter(other => other.shows_some_of(each))
-    if @is_stand_in(each, witnesses, others) or @is_ruled_out(each, witnesses, others) {
+    if @is_stand_in(each, witnesses, others, present) or @is_ruled_out(each, witnesses, others) {
       leads.extend(witnesses)
       rejected.push(each)
     } else if @source_of_echo(each, others) is some(source) {
@@ -336,7 +434,13 @@ fn Scene.source_of_echo(self, each: Match, better: [Match]) -> Match? {
   })
 }
 
-fn Scene.is_stand_in(self, each: Match, witnesses: [Point], better: [Match]) -> Bool {
+fn Scene.is_stand_in(
+  self,
+  each: Match,
+  witnesses: [Point],
+  better: [Match],
+  present: [Match],
+) -> Bool {
   if each.is_whole() { return false }
   size = @settings.size
   rarest = witnesses.min_by(hit => (@spots[window(@frame, hit, size)].size, hit.y, hit.x))
@@ -347,6 +451,7 @@ fn Scene.is_stand_in(self, each: Match, witnesses: [Point], better: [Match]) -> 
     rival = @match_at(drawing, rarest.minus(spot), [])
     rival.shown.size > each.shown.size
       and not @meets_share(rival)
+      and not @lies_elsewhere(rival, each, witnesses, present)
       and rival.shown.has_all(@evidence(each, better))
       and not each.shown.has_all(@evidence(rival, better))
   })
@@ -393,19 +498,28 @@ fn Scene.evidence(self, each: Match, others: [Match]) -> Set<Point> {
   evidence
 }
 
-fn Scene.with_ties(self, accepted: [Match], rejected: [Match]) -> List<Sighting> {
+fn Scene.with_ties(self, round: Round) -> List<Sighting> {
+  Round { accepted, rejected, present, .. } = round
   var groups = accepted.map(each => List.filled(1, each.placement))
   for other in rejected {
     if not @meets_share(other) { continue }
-    closest = @tied_with(other, accepted).max_by(index => other.shared(accepted[index]))
+    closest = @tied_with(other, accepted)
+      .filter(
+        index => not @lies_elsewhere(other, accepted[index], accepted[index].witnesses, accepted)
+      )
+      .max_by(index => other.shared(accepted[index]))
     if closest is some(index) { groups[index].push(other.placement) }
   }
 
   List.filled_by(groups.size, index => {
     best = accepted[index]
     has_unlisted = best.in_doubt
-      or (not best.is_whole()
-        and rejected.any(other => not @meets_share(other) and @looks_the_same(other, best)))
+      or (not best.is_whole() and rejected.any(other => {
+        not @meets_share(other)
+          and @looks_the_same(other, best)
+          and not @lies_elsewhere(other, best, best.witnesses, present)
+      }))
+
     Sighting { possibilities: groups[index].sorted_by(each => order(each)), has_unlisted }
   })
 }

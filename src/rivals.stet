@@ -7,6 +7,7 @@ import ./patch_table { Hit }
 import ./picture { Bounds, Point }
 import ./placements { Placement }
 import ./raster { Raster }
+import ./scenery
 
 // Greater is better. More matching pixels win, and then a drawing that has none hidden.
 pub fn fit(library: Library, placement: Placement) -> (Int, Bool) {
@@ -71,7 +72,7 @@ const most_hints = 16
 // The winners are in the order that they were accepted, from the best fit down.
 pub type Winners {
   pub readonly library: read Library,
-  frame: read Raster,
+  pub readonly frame: read Raster,
   pub all: List<Winner> = [],
   areas: List<Bounds> = [],       // Their bounds, packed together for a quick scan.
   tied: Bitmap = Bitmap.empty(),  // What's shown by placements that would have won but for a tie.
@@ -79,9 +80,12 @@ pub type Winners {
 
 // Some evidence may have been worked out, and that's all.
 pub spec fn Winners.are_still(self, before: Winners) -> Bool {
-  identical(@library, before.library) and @all.size == before.all.size and every i, winner in @all {
-    winner == Winner { ..before.all[i], evidence: winner.evidence }
-  }
+  identical(@library, before.library)
+    and @frame == before.frame
+    and @all.size == before.all.size
+    and every i, winner in @all {
+      winner == Winner { ..before.all[i], evidence: winner.evidence }
+    }
 }
 
 pub fn Winners.new(library: Library, frame: Raster) -> Winners { Winners { library, frame } }
@@ -179,12 +183,68 @@ pub fn Winners.echo_of(
     own = placement.visible - shared
     if own < needed
         and not pardons.has(winner.candidate)
-        and silhouette(@library, @frame, placement).count_common(winner.shown) - shared > own {
+        and @showing_through(winner, placement, shown) > own {
       return Echo { source: winner.candidate, shared }
     }
   }
 
   none
+}
+
+// Whether a background can't be where these hits suggest, since a better fit lies there. That one
+// has to show through more of it than it adds, or else it adds mostly copies of other drawings.
+pub fn Winners.is_misplaced(self, placement: Placement, shown: Bitmap, hits: [Hit]) -> Bool {
+  if not @library.drawings[placement.drawing].is_background(@frame) { return false }
+  @all.any(winner => {
+    if not scenery.would_displace(@library, @frame, placement.drawing, winner.placement, hits) {
+      return false
+    }
+
+    var own = copy shown
+    own.remove(winner.shown)
+    @showing_through(winner, placement, shown) > own.count()
+      or (scenery.copies(@library, @frame, placement, shown) is some(copies)
+        and 2 * own.count_common(copies) > own.count())
+  })
+}
+
+// Counts a winner's pixels that a placement would paint in another color.
+fn Winners.showing_through(self, winner: Winner, placement: Placement, shown: Bitmap) -> Int {
+  silhouette(@library, @frame, placement).count_common(winner.shown)
+    - shown.count_common(winner.shown)
+}
+
+// Whether a drawing at this place is no rival to a figure with these witnesses, since it would take
+// the place of the background that's under the figure.
+pub fn Winners.lies_elsewhere(
+  self,
+  drawing: Size,
+  at: Point,
+  figure: Placement,
+  witnesses: [Hit],
+) -> Bool {
+  claim if result {
+    any winner in @all {
+      scenery.may_give_way(
+        @library, @frame, drawing, winner.placement.drawing, winner.placement.at, figure,
+      )
+    }
+  }
+
+  if drawing == figure.drawing or not @library.drawings[drawing].is_background(@frame) {
+    return false
+  }
+
+  for winner in @all {
+    under = winner.placement
+    if (under.drawing, under.at) != (figure.drawing, figure.at)
+        and (under.drawing, under.at) != (drawing, at)
+        and scenery.would_displace(@library, @frame, drawing, under, witnesses) {
+      return true
+    }
+  }
+
+  false
 }
 
 // Whether a look-alike of a winner fits as well as the winner does.
@@ -285,6 +345,7 @@ pub fn Winners.is_stand_in(
 
   for spot in larger {
     (drawing, at) = (@library.drawings[spot.drawing], rarest.at.minus(spot.at))
+    if @lies_elsewhere(spot.drawing, at, placement, witnesses) { continue }
     if not evidence.is_shown_by(drawing.art, @frame, at) { continue }
     theirs = drawing.art.shown(@frame, at)
     rival = Placement { drawing: spot.drawing, at, visible: theirs.count() }

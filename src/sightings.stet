@@ -21,6 +21,7 @@ import ./picture { Point }
 import ./placements { Candidates, Placement, is_verified, rests_on_patch, vouches }
 import ./raster { Raster }
 import ./rivals { Echo, Winner, Winners, is_whole, listing_order, may_tie, shows_all, ties }
+import ./scenery { may_give_way }
 import ./unlisted { Unlisted }
 
 // One thing in a frame. It has several possibilities if they fit equally well. If a drawing that
@@ -57,8 +58,23 @@ spec fn is_listed(sightings: [Sighting], drawing: Size, at: Point) -> Bool {
   }
 }
 
+spec fn gives_way(
+  library: Library,
+  frame: Raster,
+  sightings: [Sighting],
+  drawing: Size,
+  best: Placement,
+) -> Bool {
+  any other: Size {
+    any at: Point {
+      is_listed(sightings, other, at) and may_give_way(library, frame, drawing, other, at, best)
+    }
+  }
+}
+
 // Whether some patch vouches for the best, and every placement that fits equally is listed, of
-// those that the index says would have that patch there too.
+// those that the index says would have that patch there too. A background needn't be, if another
+// is.
 spec fn lists_equals(
   library: Library,
   frame: Raster,
@@ -87,6 +103,7 @@ spec fn lists_equals_by(
       if spot.is_put_at(hit.at, spot.drawing, at)
           and fits_equally(library, frame, share, spot.drawing, at, best) {
         is_listed(sightings, spot.drawing, at)
+          or gives_way(library, frame, sightings, spot.drawing, best)
       }
     }
   }
@@ -161,7 +178,9 @@ type Contest {
   loose_leads: List<Size> = [],
   in_doubt: List<Bool> = [],  // For each winner, whether it has an unlisted possibility.
 }
-  claim @candidates.is_for(@library, @frame) and identical(@winners.library, @library)
+  claim @candidates.is_for(@library, @frame)
+    and identical(@winners.library, @library)
+    and @winners.frame == @frame
   claim every winner in @winners.all { is_sound(@library, @frame, @share, winner.placement) }
   claim every winner in @winners.all { is_candidate(@candidates, winner) }
 
@@ -180,7 +199,7 @@ fn Contest.judge(edit self) {
   @in_doubt.clear()
   @last_echoes = replace(edit @echoes, Map())
   @is_free = List.filled(@candidates.hits.size, true)
-  @is_out = List.filled(@candidates.all.size, false)
+  @is_out = List.filled_by(@candidates.all.size, number => @hindsight.misplaced.has(number))
   tickets = List.filled_by(@candidates.families.size, family => {
     Ticket { most: @candidates.family_most(family), family }
   })
@@ -301,6 +320,7 @@ fn Contest.consider(edit self, candidate: Size) {
     return
   }
 
+  if @winners.is_misplaced(placement, shown, witnesses.map(hit => @candidates.hits[hit])) { return }
   prove is_sound(@library, @frame, @share, placement)
   size = @library.table.size
   for index in neighbors {
@@ -344,10 +364,10 @@ fn Contest.consider(edit self, candidate: Size) {
 fn Contest.look_back(edit self) -> Bool {
   claim @is_still(old self) and @winners.are_still(old @winners)
 
-  if @winners.all.is_empty() { return false }
-  @unlisted.judge_rest(edit @candidates, @is_free)
+  if not @winners.all.is_empty() { @unlisted.judge_rest(edit @candidates, @is_free) }
   accepted = @unlisted.accepted.all[..]
-  @hindsight.find_late_backgrounds(@candidates, @winners.all, accepted, @echoes)
+  @hindsight.find_misplaced(@candidates, accepted)
+    or @hindsight.find_late_backgrounds(@candidates, @winners.all, accepted, @echoes)
     or @hindsight.pardon_echoes(@candidates, edit @winners, accepted, @echoes)
 }
 
@@ -503,12 +523,15 @@ fn Contest.losers_tied_with(edit self, index: Int, judged: ProofOnly<Contest>) -
   }
 
   var tied = List<Size>()
+  best = @winners.all[index].placement
+  hits = @winners.all[index].witnesses.map(hit => @candidates.hits[hit])
   for rival, count in shared {
-    if rival == winner { continue }
+    (drawing, at) = (@candidates.all[rival].drawing, @candidates.all[rival].at)
+    if rival == winner or @winners.lies_elsewhere(drawing, at, best, hits) { continue }
     if @is_tied(rival, index, count == clean_witnesses, judged) {
       tied.push(rival)
     } else if not @in_doubt[index] and @is_unlisted_tie(rival, index, count == clean_witnesses) {
-      @in_doubt[index] = true
+      @in_doubt[index] = not @unlisted.accepted.lies_elsewhere(drawing, at, best, hits)
     }
   }
 

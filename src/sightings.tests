@@ -339,7 +339,7 @@ fn expect_pose_named(seed: u64, share: Percent, count: Few) {
   for sighting in sightings.filter(each => each.first().drawing > 0) {
     visible = sighting.possibilities.map(each => each.visible).max() else panic("it has one")
     explained = pixels_shown(shot.cels[0], shot.frame, shot.pan)
-      + shown_in(shot, named.filter(each => each.visible >= visible))
+      + shown_in(shot, named.filter(each => each.visible > visible))
     expect shown_in(shot, sighting.possibilities).any(pixel => not explained.has(pixel))
     named.extend(sighting.possibilities)
   }
@@ -363,7 +363,10 @@ test "a pose that only adds some of an unlisted ground isn't a second sighting" 
 
 test "nor is one that only adds some of a pose that ties" { expect_pose_named(312, 13, 4) }
 
-test "but a tie that fits worse explains nothing" { expect_pose_named(22_970, 71, 6) }
+test "but a tie that fits no better explains nothing" {
+  expect_pose_named(22_970, 71, 6)
+  expect_pose_named(29_700, 1, 2)
+}
 
 test "a pose that fills half of the frame isn't the background of its look-alikes" {
   expect_pose_named(4294443017, 1, 4)

@@ -77,7 +77,9 @@ pub fn Unlisted.judge_above(
     // It has no share to meet, so it's only an echo if most of what it matches is another's.
     shown = candidates.library.drawings[placement.drawing].art.shown(candidates.frame, placement.at)
     half = placement.visible.ceil_div(2)
-    if @accepted.echo_of(neighbors, placement, shown, half, []) is none {
+    hits = witnesses.map(hit => candidates.hits[hit])
+    if @accepted.echo_of(neighbors, placement, shown, half, []) is none
+        and not @accepted.is_misplaced(placement, shown, hits) {
       @own.push(@accepted.all.size)
       @accepted.add(Winner { candidate: first.candidate, placement, shown, witnesses, neighbors })
     }

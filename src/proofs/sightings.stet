@@ -34,12 +34,19 @@ spec fn Contest.is_fair(self, ticket: Ticket) -> Bool {
   ticket.counted is not some(number) or @candidates.meets(number, @share)
 }
 
-// Whether a candidate has one of the winner's witnesses, and fits equally.
+// Whether a candidate has one of the winner's witnesses, fits equally, and gives way to no winner.
 spec fn Contest.is_equal(self, rival: Size, winner: Winner) -> Bool {
   opaque
   each = @candidates.all.get(rival) else return false
   fits_equally(@library, @frame, @share, each.drawing, each.at, winner.placement)
     and @has_any_of(rival, winner.witnesses)
+    and not @gives_way(each.drawing, winner.placement)
+}
+
+spec fn Contest.gives_way(self, drawing: Size, best: Placement) -> Bool {
+  any other in @winners.all {
+    may_give_way(@library, @frame, drawing, other.placement.drawing, other.placement.at, best)
+  }
 }
 
 spec fn Contest.has_any_of(self, rival: Size, hits: [Size]) -> Bool {
@@ -86,9 +93,10 @@ spec fn is_grouped(groups: [List<Placement>], drawing: Size, at: Point) -> Bool 
 
 spec fn Contest.has_equals_in(self, sightings: [Sighting]) -> Bool {
   every winner in @winners.all {
-    every rival, each in @candidates.all {
-      if @is_equal(rival, winner) { is_listed(sightings, each.drawing, each.at) }
-    }
+    is_listed(sightings, winner.placement.drawing, winner.placement.at)
+      and every rival, each in @candidates.all {
+        if @is_equal(rival, winner) { is_listed(sightings, each.drawing, each.at) }
+      }
   }
 }
 
@@ -112,9 +120,10 @@ proof fn equals_are_listed(contest: Contest, sightings: [Sighting], winner: Winn
       if spot.is_put_at(hit.at, spot.drawing, at)
           and fits_equally(library, frame, share, spot.drawing, at, best) {
         is_listed(sightings, spot.drawing, at)
+          or gives_way(library, frame, sightings, spot.drawing, best)
       }
     }
   } by {
-    prove contest.is_equal(rivals[i], winner)
+    prove contest.is_equal(rivals[i], winner) or contest.gives_way(spot.drawing, best)
   }
 }
