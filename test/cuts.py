@@ -25,9 +25,9 @@ frames  motion  where                                          drawing
 """
 
 
-def run(folder, *options):
+def run(folder, *options, timeout=None):
     command = [os.environ["PROGRAM"], f"{folder}/drawings", f"{folder}/frames", *options]
-    return subprocess.run(command, check=True, stdout=subprocess.PIPE, text=True).stdout
+    return subprocess.run(command, check=True, stdout=subprocess.PIPE, text=True, timeout=timeout).stdout
 
 
 def sightings_in(folder, share=50, level=None):
@@ -194,6 +194,43 @@ def test_late_change():
     assert counts == [area - (frame % 3 == 2) for frame in range(64)], counts
 
 
+def brick_wall(length, width, height):
+    wall = street.Cel(length, 1080, 1, street.LINE)
+    for y in range(0, 1080, height):
+        for x in range(-width, length, width):
+            wall.shape(x + y // height % 2 * width // 2, y + height / 2, width / 2, height / 2, street.WALL, 40)
+    wall.shape(900, 300, 100, 100, street.GLASS, 6)
+    return wall
+
+
+def plain_door(width, height):
+    door = street.Cel(width, height, 1)
+    door.shape(width / 2, height / 2, width / 2, height / 2, street.WALL, 40)
+    return door
+
+
+def expect_door(folder, drawings, x, y, *options, post=None):
+    """The door takes under a second. The limit leaves room for a slow machine, and stops a runaway."""
+    for part in ("drawings", "frames"):
+        os.makedirs(f"{folder}/{part}")
+    for name, cel in drawings.items():
+        cel.save(f"{folder}/drawings/{name}.pgm")
+    picture = street.Cel(480, 270, 4)
+    picture.lay(drawings["wall"], 0, 0)
+    picture.lay(drawings["door"], x, y)
+    if post:
+        picture.lay(street.post(4), *post)
+    picture.save(f"{folder}/frames/1.pgm")
+    lines = run(folder, "--only", "door", *options, timeout=5).splitlines()[1:]
+    assert [line.split() for line in lines] == [["1", "hold", "at", f"{x},{y}", "door"]], (folder, lines)
+
+
+def test_door():
+    """A door with nothing but straight edges, which the bricks have too. The long wall misses the share."""
+    expect_door("wall", {"wall": brick_wall(1920, 60, 24), "door": plain_door(200, 400)}, 1205, 503)
+    expect_door("longwall", {"wall": brick_wall(5000, 200, 100), "door": plain_door(200, 400)}, 1205, 503)
+
+
 test_sample()
 test_full_size()
 test_crowd()
@@ -203,3 +240,4 @@ test_reel_exposure()
 test_reel_levels()
 test_pan()
 test_late_change()
+test_door()
