@@ -231,6 +231,20 @@ def test_door():
     expect_door("longwall", {"wall": brick_wall(5000, 200, 100), "door": plain_door(200, 400)}, 1205, 503)
 
 
+def test_any_door():
+    """Other doors and bricks, behind a post or not, with the wall listed or not, and with a spare wall."""
+    dice = random.Random(3)
+    for number in range(8):
+        bricks = dice.randrange(60, 200), dice.randrange(24, 100)
+        width, height = dice.randrange(150, 300), dice.randrange(250, 450)
+        drawings = {"wall": brick_wall(5000, *bricks), "door": plain_door(width, height)}
+        if number >= 4:
+            drawings["spare"] = brick_wall(2500, 90, 36)
+        x, y = dice.randrange(1050, 1600), dice.randrange(400, 600)
+        post = (x + dice.randrange(-20, width - 30), 200) if number % 4 >= 2 else None
+        expect_door(f"door{number}", drawings, x, y, "--visible", ("50", "30")[number % 2], post=post)
+
+
 test_sample()
 test_full_size()
 test_crowd()
@@ -241,3 +255,4 @@ test_reel_levels()
 test_pan()
 test_late_change()
 test_door()
+test_any_door()
