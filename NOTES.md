@@ -61,6 +61,8 @@ None.
   the share, as a long background does a shorter one with the same sky. It's only tried where the
   frame shows one of its own indexed patches, or one that it has in common with a look-alike, and
   not for a patch that it repeats over 512 times.
+- A drawing that repeats a patch over 512 times isn't tried as a look-alike by that patch, if it would
+  miss the share with the other's count, or if it's a background and the other is a figure on a listed one.
 - With the same limits, a drawing that misses the share gives a sighting an unlisted possibility if
   it fits as well. It also does if it matches more, and a wholly visible sighting may be just a part
   of it. One that only matches more because it's an echo of another drawing doesn't put a wholly

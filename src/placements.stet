@@ -89,6 +89,10 @@ type Link { hit: Size, earlier: Int, candidate: ProofOnly<Size> }
 
 const no_link = -1
 
+// A hit to follow, in search of look-alikes. A drawing with more than `most_paint` is left out if
+// it has the patch as a pattern, as a brick wall has a door's edge.
+pub data Lead { hit: Size, most_paint: Int }
+
 // Candidates that put one drawing in about the same place. One look at the frame's colors bounds
 // them all, and their masks are only fetched once if they're counted together.
 pub type Family {
@@ -114,8 +118,10 @@ pub type Candidates {
   maps: ColorMaps,
   pub readonly hits: List<Hit>,  // From the top down.
   pub readonly all: List<Candidate> = [],
-  // For each hit that has been followed, every candidate that would show it.
+  // For each hit that has been followed, the candidates that would show it.
   pub readonly look_alikes: List<List<Size>>,
+  // For each hit, the most paint that a drawing may have and be sure to be among those.
+  pub readonly followed_to: List<Int>,
   // For each candidate, whether it has a witness that its drawing doesn't repeat as a pattern.
   pub readonly is_pinned: List<Bool> = [],
   pub readonly families: List<Family> = [],
@@ -157,10 +163,17 @@ pub type Candidates {
         @all[link.candidate].at,
       )
   }
-  claim @look_alikes.size == @hits.size and every hit, numbers in @look_alikes {
-    numbers.is_empty()
-      or are_placed(@all, numbers, @library.painted_at[@hits[hit].patch], @hits[hit].at)
-  }
+  claim @look_alikes.size == @followed_to.size == @hits.size
+    and every hit, numbers in @look_alikes {
+      are_placed(
+        @library,
+        @all,
+        numbers,
+        @library.painted_at[@hits[hit].patch],
+        @hits[hit].at,
+        @followed_to[hit],
+      )
+    }
 
 // How many of a candidate's pixels the frame really shows.
 pub spec fn Candidates.true_count(self, number: Int) -> Int {
@@ -187,6 +200,7 @@ pub fn Candidates.new(library: Library, frame: Raster, take hits: List<Hit>) -> 
     frame,
     maps: ColorMaps.new(frame),
     look_alikes: List.filled_by(hits.size, _ => List<Size>()),
+    followed_to: List.filled(hits.size, -1),
     hits,
     latest_families: List.filled(library.drawings.size, none),
     suggestions: List.filled(library.drawings.size, 0),
@@ -205,17 +219,19 @@ pub fn Candidates.new(library: Library, frame: Raster, take hits: List<Hit>) -> 
 
 // Adds each placement of any drawing that would show one of these hits, whether or not its patch is
 // one of that drawing's own. Returns false if that has been done already.
-pub fn Candidates.follow(edit self, leads: [Size]) -> Bool {
+pub fn Candidates.follow(edit self, leads: [Lead]) -> Bool {
   claim @extends(old self)
 
   claim if not result {
-    every hit in leads { hit < @hits.size and not @look_alikes[hit].is_empty() }
+    every lead in leads {
+      lead.hit < @hits.size and lead.most_paint <= @followed_to[lead.hit]
+    }
   }
 
   var has_new = false
-  for hit in leads {
-    if not @look_alikes[hit].is_empty() { continue }
-    @follow_one(hit)
+  for lead in leads {
+    if lead.most_paint <= @followed_to[lead.hit] { continue }
+    @follow_one(lead)
     has_new = true
   }
 
@@ -223,20 +239,27 @@ pub fn Candidates.follow(edit self, leads: [Size]) -> Bool {
   has_new
 }
 
-inline fn Candidates.follow_one(edit self, hit: Size) {
+inline fn Candidates.follow_one(edit self, lead: Lead) {
   claim @extends(old self)
 
   library = @library
-  spots = library.painted_at[@hits[hit].patch]
-  var numbers = List<Size>()
+  hit = lead.hit
+  patch = @hits[hit].patch
+  spots = library.painted_at[patch]
+  var numbers = List<Size>(), limit = Int.max_value()
   numbers.reserve_exact(spots.size)
   for done, spot in spots {
-    invariant are_placed(@all, numbers, spots[..done], (old @hits)[hit].at)
+    invariant are_placed(library, @all, numbers, spots[..done], (old @hits)[hit].at, limit)
 
-    numbers.push(@suggest(hit, spot))
+    painted = library.drawings[spot.drawing].painted
+    if painted > lead.most_paint and library.is_pattern(spot.drawing, patch) {
+      limit = min(limit, painted - 1)
+    } else {
+      numbers.push(@suggest(hit, spot))
+    }
   }
 
-  @look_alikes[hit] = numbers
+  (@look_alikes[hit], @followed_to[hit]) = (numbers, limit)
 }
 
 // Returns the candidate that puts the spot on the hit.

@@ -129,17 +129,39 @@ pub fn locate(cels: [Picture], frame: Picture, settings: Settings) -> List<Sight
 
   scene.suggest(corners(frame, settings.size), indexed)
 
-  var followed = Set<Point>()
   loop {
     round = scene.judge()
-    leads = round.leads.filter(hit => followed.add(hit))
-    if leads.is_empty()
-        and not (scene.find_misplaced(round) or scene.find_late(round) or scene.pardon(round)) {
+    if not (scene.follow(round.leads)
+        or scene.find_misplaced(round)
+        or scene.find_late(round)
+        or scene.pardon(round)) {
       return scene.with_ties(round)
     }
-
-    scene.suggest(leads, everywhere)
   }
+}
+
+// The witnesses of a placement, its count, and whether it's a figure on a listed background.
+type Lead { hits: List<Point>, visible: Int, is_on_background: Bool }
+
+// Puts every spot that has a lead's pixels on it, unless the spot is in a pattern, and its drawing
+// is too large to tie. Returns whether any was new.
+fn Scene.follow(edit self, leads: [Lead]) -> Bool {
+  var has_new = false
+  for lead in leads {
+    for hit in lead.hits {
+      for drawing, spots in @spots[window(@frame, hit, @settings.size)].group_by(spot => spot.0) {
+        painted = @arts[drawing].pixels.count(color => color != @settings.clear)
+        is_too_large = 100 * lead.visible < @settings.share * painted
+          or (lead.is_on_background and 2 * painted >= @frame.pixels.size)
+        if spots.size > 512 and is_too_large { continue }
+        for (_, spot) in spots {
+          if @witnesses.get_or_insert((drawing, hit.minus(spot)), Set()).add(hit) { has_new = true }
+        }
+      }
+    }
+  }
+
+  has_new
 }
 
 // Puts each drawing's spots on the hits that have the same pixels.
@@ -338,12 +360,12 @@ type Round {
   rejected: List<Match>,
   present: List<Match>,
   echoes: List<(Match, Match)>,
-  leads: List<Point>,
+  leads: List<Lead>,
 }
 
 fn Scene.judge(self) -> Round {
   var accepted = List<Match>(), rejected = List<Match>()
-  var leads = List<Point>(), taken = Set<Point>(), tied = List<Match>()
+  var leads = List<Lead>(), taken = Set<Point>(), tied = List<Match>()
   var present = List<Match>(), echoes = List<(Match, Match)>()
   for each in take @matches() {
     if @misplaced.has(each.placement) {
@@ -363,7 +385,12 @@ fn Scene.judge(self) -> Round {
       continue
     }
 
-    own = each.witnesses.filter(hit => square(hit, @settings.size).any(at => not taken.has(at)))
+    larger = present.filter(other => not each.is_whole() and @dwarfs(other, each))
+    own = each.witnesses.filter(hit => {
+      pixels = square(hit, @settings.size)
+      pixels.any(at => not taken.has(at)) and not larger.any(other => is_shown(pixels, [other]))
+    })
+
     is_correction = own.is_empty() and each.is_whole() and not taken.has_all(each.shown)
     witnesses = if is_correction { copy each.witnesses } else { own }
     if witnesses.is_empty() {
@@ -392,17 +419,20 @@ fn Scene.judge(self) -> Round {
     unlisted = others.filter(other => not @meets_share(other))
     late = @late.filter(other => @is_late_for(other, each))
     ground = (unlisted + late).filter(other => other.shows_some_of(each))
-    if @is_stand_in(each, witnesses, others, present) or @is_ruled_out(each, witnesses, others) {
-      leads.extend(witnesses)
-      rejected.push(each)
-    } else if @source_of_echo(each, others) is some(source) {
-      leads.extend(witnesses)
+    is_on_background = not @is_background(each) and accepted.any(other => @is_background(other))
+    lead = Lead { hits: witnesses, visible: each.shown.size, is_on_background }
+    if @source_of_echo(each, others) is some(source) {
+      if source.shown.size <= each.painted { leads.push(lead) }
       echoes.push((each, source))
+      rejected.push(each)
+    } else if @is_stand_in(each, witnesses, others, present)
+        or @is_ruled_out(each, witnesses, others) {
+      leads.push(lead)
       rejected.push(each)
     } else if taken.has_any(each.shown) and is_shown(each.shown.keys(), accepted + tied + ground) {
       rejected.push(each)
     } else {
-      leads.extend(witnesses)
+      leads.push(lead)
       taken.add_all(each.shown)
       in_doubt = is_shown(each.shown.keys(), present) or others.size < present.size
       accepted.push(Match {
@@ -417,6 +447,14 @@ fn Scene.judge(self) -> Round {
   }
 
   Round { accepted, rejected, present, echoes, leads }
+}
+
+// Whether it matches more pixels than the other has, and has a witness clear of the other's art.
+fn Scene.dwarfs(self, each: Match, other: Match) -> Bool {
+  (art, corner) = (@arts[other.placement.drawing], other.placement.at)
+  each.shown.size > other.painted and each.witnesses.any(hit => {
+    square(hit.minus(corner), @settings.size).all(at => color_at(art, at.x, at.y) is none)
+  })
 }
 
 fn is_shown(pixels: [Point], by: [Match]) -> Bool {

@@ -5,7 +5,7 @@ import ./drawing { Percent }
 import ./library { Library, Spot }
 import ./patch_table { Hit }
 import ./picture { Bounds, Point }
-import ./placements { Placement }
+import ./placements { Lead, Placement }
 import ./raster { Raster }
 import ./scenery
 
@@ -245,6 +245,50 @@ pub fn Winners.lies_elsewhere(
   }
 
   false
+}
+
+// Whether a drawing with more paint than this would miss the share with the figure's count, or else
+// would be a second background.
+pub spec fn Winners.bounds_ties(self, figure: Placement, share: Percent, most_paint: Int) -> Bool {
+  100 * figure.visible < share * (most_paint + 1)
+    or (2 * (most_paint + 1) >= @frame.width * @frame.height
+      and not scenery.is_background(@library, @frame, figure.drawing)
+      and any winner in @all {
+        scenery.is_background(@library, @frame, winner.placement.drawing)
+      })
+}
+
+pub spec fn Winners.has_lead(self, leads: [Lead], figure: Winner, share: Percent) -> Bool {
+  figure.witnesses.size == 0 or any lead in leads {
+    lead.hit == figure.witnesses[0] and @bounds_ties(figure.placement, share, lead.most_paint)
+  }
+}
+
+pub fn Winners.leads(self, share: Percent) -> List<Lead> {
+  claim every winner in @all { @has_lead(result, winner, share) }
+
+  var leads = List<Lead>()
+  for done, winner in @all {
+    invariant every each in @all[..done] { @has_lead(leads, each, share) }
+
+    leads.append(@leads_of(winner, share))
+  }
+
+  leads
+}
+
+// Returns a lead for each witness of a winner, or a would-be one.
+pub fn Winners.leads_of(self, figure: Winner, share: Percent) -> List<Lead> {
+  claim @has_lead(result, figure, share)
+
+  var most_paint = 100 * figure.placement.visible / share
+  if not @library.drawings[figure.placement.drawing].is_background(@frame)
+      and @all.any(winner => @library.drawings[winner.placement.drawing].is_background(@frame)) {
+    most_paint = min(most_paint, (@frame.width * @frame.height - 1) / 2)
+  }
+
+  prove @bounds_ties(figure.placement, share, most_paint)
+  figure.witnesses.map(hit => Lead { hit, most_paint })
 }
 
 // Whether a look-alike of a winner fits as well as the winner does.

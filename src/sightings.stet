@@ -18,7 +18,7 @@ import ./hindsight { Hindsight }
 import ./library { Library }
 import ./patch_table { Hit }
 import ./picture { Point }
-import ./placements { Candidates, Placement, is_verified, rests_on_patch, vouches }
+import ./placements { Candidates, Lead, Placement, is_verified, rests_on_patch, vouches }
 import ./raster { Raster }
 import ./rivals { Echo, Winner, Winners, is_whole, listing_order, may_tie, shows_all, ties }
 import ./scenery { may_give_way }
@@ -145,11 +145,12 @@ pub fn locate(library: Library, frame: Raster, share: Percent) -> List<Sighting>
   // drawings that turn up can change the verdict, and then there may be new leads.
   loop {
     contest.judge()
-    var leads = contest.winners.all.flat_map(winner => winner.witnesses)
+    var leads = contest.winners.leads(share)
     leads.extend(contest.loose_leads)
     if contest.candidates.follow(leads) or contest.look_back() { continue }
     spec last = contest
-    prove every winner in last.winners.all { leads.has(winner.witnesses[0]) }
+    prove every winner in last.winners.all { last.winners.has_lead(leads, winner, share) }
+
     sightings = contest.with_ties()
     prove every winner in last.winners.all {
       lists_equals(library, frame, share, sightings, winner.placement)
@@ -175,7 +176,7 @@ type Contest {
   echoes: Map<Size, Echo> = Map(),  // The candidates that this round has dropped as echoes.
   last_echoes: Map<Size, Echo> = Map(),  // Those that the round before did.
   // The witnesses of stand-ins, which may still lead to a drawing that meets the share.
-  loose_leads: List<Size> = [],
+  loose_leads: List<Lead> = [],
   in_doubt: List<Bool> = [],  // For each winner, whether it has an unlisted possibility.
 }
   claim @candidates.is_for(@library, @frame)
@@ -296,6 +297,13 @@ fn Contest.consider(edit self, candidate: Size) {
   var witnesses = @candidates.witnesses(candidate)
   has_own = witnesses.any(hit => @is_free[hit])
   if not has_own and not is_whole(@library, placement) { return }
+  if has_own { witnesses.retain(hit => @is_free[hit]) }
+  @unlisted.judge_above(placement.visible, edit @candidates, @is_free)
+  if not is_whole(@library, placement) {
+    @unlisted.drop_explained(@candidates, placement, edit witnesses)
+  }
+
+  if witnesses.is_empty() { return }
   neighbors = @winners.near(placement)
   pardons = @hindsight.pardons_of(candidate)
   if @last_echoes.get(candidate) is some(echo)
@@ -306,9 +314,7 @@ fn Contest.consider(edit self, candidate: Size) {
   }
 
   shown = @shown.swap_remove(candidate) else @pixels_of(placement)
-  if has_own {
-    witnesses.retain(hit => @is_free[hit])
-  } else if @winners.show_all(neighbors, shown) {
+  if not has_own and @winners.show_all(neighbors, shown) {
     // A correction that's laid over a pose may differ from it only between its patches. If every
     // one of its pixels matches, that's no accident. But this one adds nothing.
     return
@@ -338,16 +344,21 @@ fn Contest.consider(edit self, candidate: Size) {
     }
   }
 
-  @unlisted.judge_above(placement.visible, edit @candidates, @is_free)
   var winner = Winner { candidate, placement, shown, witnesses, neighbors }
-  if @unlisted.rules_out(@candidates, winner) {
-    @loose_leads.extend(winner.witnesses)
+  if @unlisted.echo_of(@candidates, winner, pardons) is some(echo) {
+    @echoes[candidate] = echo
+
+    // No look-alike of its size could fit better than a source that matches more than it has.
+    if @candidates.all[echo.source].placement().visible
+        <= @library.drawings[placement.drawing].painted {
+      @loose_leads.append(@winners.leads_of(winner, @share))
+    }
+
     return
   }
 
-  if @unlisted.echo_of(@candidates, winner, pardons) is some(echo) {
-    @echoes[candidate] = echo
-    @loose_leads.extend(winner.witnesses)
+  if @unlisted.rules_out(@candidates, winner) {
+    @loose_leads.append(@winners.leads_of(winner, @share))
     return
   }
 

@@ -527,6 +527,16 @@ test "so does a pan, or a figure whose poses differ in size" (
   expect_plain_answer(poses, lone, settings)
 }
 
+test "so does a door on a wall that has its patches as a pattern" {
+  var wall = sketch(List.filled(4, "1112".repeat(180)).join(" "))
+  paint(edit wall, sketch("56 78"), point(0, 0))
+  door = sketch("21112 21112 33333")
+  var frame = sketches.crop(wall, point(0, 0), 16, 4)
+  paint(edit frame, door, point(each(5, 7, 13), 1))
+  settings = Settings { clear: 0, size: 2, count: 8, share: each(1, 50) }
+  expect_plain_answer([wall, door], frame, settings)
+}
+
 test "a painted scene gets the plain version's answer" (seed: u64) {
   set_time_limit(120s)
   (cels, frame) = painted_scene(seed)

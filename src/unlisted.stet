@@ -5,6 +5,7 @@
 import ./bitmap { Bitmap }
 import ./drawing { Percent }
 import ./library { Library }
+import ./picture { Bounds }
 import ./placements { Candidates, Placement }
 import ./raster { Raster }
 import ./rivals { Echo, Winner, Winners, bounds, is_whole, listing_order }
@@ -110,6 +111,33 @@ pub fn Unlisted.judge_rest(edit self, edit candidates: Candidates, is_free: [Boo
   })
 
   if has_background { @judge_above(0, edit candidates, is_free) }
+}
+
+// Drops the witnesses that are shown by unlisted drawings which can't be a placement's look-alikes:
+// they match more pixels than it has, and have a witness outside it. Each brick of a wall suggests
+// a plain door, and those are too many to weigh one by one.
+pub fn Unlisted.drop_explained(
+  self,
+  candidates: Candidates,
+  placement: Placement,
+  edit witnesses: List<Size>,
+) {
+  claim every hit in witnesses { (old witnesses).has(hit) }
+
+  library = candidates.library
+  (area, size) = (bounds(library, placement), library.table.size)
+  larger = @own.filter(index => {
+    @accepted.all[index].placement.visible > library.drawings[placement.drawing].painted
+      and @accepted.all[index].witnesses.any(hit => {
+        area.overlap(Bounds { corner: candidates.hits[hit].at, width: size, height: size }) == 0.0
+      })
+  })
+
+  witnesses.retain(
+    hit => not larger.any(
+      index => @accepted.all[index].shown.has_square(candidates.hits[hit].at, size)
+    )
+  )
 }
 
 // Returns the pixels around a would-be winner that unlisted drawings show, apart from drawings that

@@ -9,11 +9,23 @@ pub proof fn hit_is_evidence(library: Library, frame: Raster, hit: Hit, drawing:
   patch_matches(library.drawings[drawing], frame, at, patch, hit.at)
 }
 
-// Whether each of these candidates puts one of the spots, in turn, at this corner of the frame.
-pub spec fn are_placed(all: [Candidate], numbers: [Size], spots: [Spot], corner: Point) -> Bool {
+// Whether one of these candidates puts each spot at this corner of the frame, unless the spot's
+// drawing has too much paint.
+pub spec fn are_placed(
+  library: Library,
+  all: [Candidate],
+  numbers: [Size],
+  spots: [Spot],
+  corner: Point,
+  most_paint: Int,
+) -> Bool {
   opaque
-  numbers.size == spots.size and every i, number in numbers {
-    number < all.size and spots[i].is_put_at(corner, all[number].drawing, all[number].at)
+  every spot in spots {
+    if library.drawings.get(spot.drawing) is some(drawing) and drawing.painted <= most_paint {
+      any number in numbers {
+        number < all.size and spot.is_put_at(corner, all[number].drawing, all[number].at)
+      }
+    }
   }
 }
 

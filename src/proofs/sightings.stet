@@ -105,7 +105,11 @@ proof fn equals_are_listed(contest: Contest, sightings: [Sighting], winner: Winn
     (contest.library, contest.frame, contest.share, contest.candidates)
 
   require contest.winners.all.has(winner), contest.has_equals_in(sightings)
-  require not candidates.look_alikes[winner.witnesses[0]].is_empty()
+  require contest.winners.bounds_ties(
+    winner.placement,
+    share,
+    candidates.followed_to[winner.witnesses[0]],
+  )
 
   claim lists_equals(library, frame, share, sightings, winner.placement)
 
@@ -114,8 +118,15 @@ proof fn equals_are_listed(contest: Contest, sightings: [Sighting], winner: Winn
     candidates.look_alikes[winner.witnesses[0]],
     winner.placement,
   )
-  prove placements.are_placed(candidates.all, rivals, library.painted_at[hit.patch], hit.at)
-  prove every i, spot in library.painted_at[hit.patch] {
+  prove placements.are_placed(
+    library,
+    candidates.all,
+    rivals,
+    library.painted_at[hit.patch],
+    hit.at,
+    candidates.followed_to[winner.witnesses[0]],
+  )
+  prove every spot in library.painted_at[hit.patch] {
     every at: Point {
       if spot.is_put_at(hit.at, spot.drawing, at)
           and fits_equally(library, frame, share, spot.drawing, at, best) {
@@ -124,6 +135,13 @@ proof fn equals_are_listed(contest: Contest, sightings: [Sighting], winner: Winn
       }
     }
   } by {
-    prove contest.is_equal(rivals[i], winner) or contest.gives_way(spot.drawing, best)
+    prove contest.gives_way(spot.drawing, best)
+      or library.drawings[spot.drawing].painted <= candidates.followed_to[winner.witnesses[0]]
+    prove contest.gives_way(spot.drawing, best) or any rival in rivals {
+      contest.is_equal(rival, winner)
+        and candidates.all.get(rival) is some(each)
+        and each.drawing == spot.drawing
+        and each.at == at
+    }
   }
 }
