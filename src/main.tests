@@ -990,3 +990,16 @@ test "a bus isn't lost or doubted for one that's parked in the background" with 
   slide = "1-3 slide from {x},3 to {x + 2},3, +1,+0 every frame bus"
   expect lines[1..].join("; ") == if pan == 0 { "1-3 hold at 0,0 BG; {slide}" } else { slide }
 }
+
+test "two figures that share a walk side by side each have their own cycle" with scenarios {
+  cels = List.filled_by(3, i => counted(20 + 20 * i, 6, 3))
+  frames = List.filled_by(24, i => {
+    step = i / 2
+    laid(blank(24, 4, 99), [(cels[step % 3], step, 1), (cels[(step + 1) % 3], 6 + step, 0)])
+  })
+
+  expect lines_of([("A1", cels[0]), ("A2", cels[1]), ("A3", cels[2])], frames, "")[1..] == [
+    "1-24    cycle   from 0,1 to 11,1, +3,+0 every 6 frames  A1 x2, A2 x2, A3 x2",
+    "1-24    cycle   from 6,0 to 17,0, +3,+0 every 6 frames  A2 x2, A3 x2, A1 x2",
+  ]
+}
