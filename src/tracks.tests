@@ -17,6 +17,25 @@ test "two walkers who share their drawings aren't swapped" {
   expect followed("A0+B50 A51+B1") == ["A0x1 B1x1", "B50x1 A51x1"]
 }
 
+type Spacing = Int where 5 <= it <= 12
+
+// Each step moves the row by up to 2 pixels, and gives each figure any drawing.
+test "figures in a row aren't swapped, whatever drawings they share" (
+  steps: List<(Few, [Few; 3])>,
+  spacing: Spacing,
+) {
+  var frames = List<List<Pose>>(), x = 0
+  for (stride, drawings) in steps {
+    x += stride
+    frames.push(List.filled_by(3, figure => pose(drawings[figure], x + spacing * figure)))
+  }
+
+  for figure, track in follow(frames) {
+    expect track.flat_map(each => List.filled(each.length, each.pose))
+      == frames.map(frame => frame[figure])
+  }
+}
+
 test "things that cross keep their own tracks" {
   expect followed("A0+B6 A6+B0") == ["A0x1 A6x1", "B6x1 B0x1"]
 }
