@@ -45,7 +45,8 @@ None.
 - A pose that ties with two sightings is only listed with the one that it shares most pixels with.
 - Flat areas count toward the visible share. The rule on flat color is about the patches that vouch
   for a placement.
-- Of several copies of a drawing, the nearest is followed from frame to frame.
+- In following a figure, a tie between levels is in each of them, and has its first possibility's box.
+  Of two sightings that overlap it as much, the one that looks the same is taken.
 - Frames are numbered from 1 in the order of their names, with `f2` before `f10`, and `f２` before
   `f１０`. A gap in the names' numbers leaves no gap in the timeline. The sheet gives each frame's file.
 - Hidden files, and those that don't end in `.pgm`, are ignored. A link that leads out of its folder

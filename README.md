@@ -55,8 +55,14 @@ outside the frame counts as hidden, so a long panning background isn't listed un
 Two partly covered poses tie if they differ only in limbs that are thinner than a patch, even when
 those are in plain sight. A smaller `--patch-size` may tell them apart.
 
-A drawing is followed to its nearest copy in the next frame. So copies that pass each other quickly,
-such as two leaves or thick snow, can swap paths in the timeline. The sheets aren't affected.
+Among the next frame's sightings of its own level, a figure is followed to the one that overlaps it most,
+whether or not that's the same drawing. Overlap is the area that the boxes around their paint have in
+common, as a share of the area that they cover together. If none is left that overlaps it, it's followed
+to an overlapping sighting of another level, or else to its nearest copy.
+
+Frames can't always settle who is who. Figures of one level that pass each other, or that step closer to
+a neighbor's last place than to their own, can swap paths in the timeline, as two leaves or thick snow
+do. The sheets aren't affected.
 
 ## The exposure sheet
 `--exposure` prints the sightings of `--sheet` as two tab-separated tables, with an empty line between

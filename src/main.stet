@@ -80,9 +80,8 @@ fn refuse_twins(folder: cli.File, drawing_files: [Text]) {
 }
 
 // Returns whether each drawing was asked for.
-fn wanted_drawings(folder: cli.File, titles: [Text], only: Text?) -> List<Bool> {
-  spelling = only else return List.filled(titles.size, true)
-  levels = Levels.of(titles)
+fn wanted_drawings(folder: cli.File, levels: Levels, only: Text?) -> List<Bool> {
+  spelling = only else return List.filled(levels.of_drawing.size, true)
   level = levels.find(spelling)
     else fail BadInput { message: "{folder.text()}: it has no drawing of level {spelling}" }
   levels.of_drawing.map(each => each == level)
@@ -142,13 +141,13 @@ fn run(options: Options) -> Outcome {
   frame_files = list_pictures(options.frames)
   titles = drawing_files.map(file => "{names.title(file)}")
   only = options.only?.text()
-  is_wanted = wanted_drawings(options.drawings, titles, only)
+  levels = Levels.of(titles)
+  is_wanted = wanted_drawings(options.drawings, levels, only)
   drawings = map_pictures(options.drawings, drawing_files, cel => Drawing.new(cel, options.clear))
   library = Library.new(drawings, options.patch_size, options.patches)
 
   // A frame's pixels aren't kept, so a long cut needs little more memory than a short one.
   output = if options.exposure {
-    levels = Levels.of(titles)
     readings = map_pictures(options.frames, frame_files, frame => {
       seen = sightings.locate(library, frame, options.visible)
       Reading.of(library, levels, frame, options.clear, seen)
@@ -165,7 +164,7 @@ fn run(options: Options) -> Outcome {
       sheet.text(library, titles, frame_files, frames)
     } else {
       poses = frames.map(frame => frame.map(sighting => Pose.of(library, sighting)))
-      report.text(timeline.of(tracks.follow(poses)), titles, only)
+      report.text(timeline.of(tracks.follow(poses, levels.of_drawing)), titles, only)
     }
   }
 

@@ -20,6 +20,10 @@ pub fn cut(text: Str) -> List<List<Pose>> {
   })
 }
 
+// These give each letter's drawing a level.
+pub const own_levels: List<Size> = List.filled_by(26, drawing => drawing)
+pub const one_level: List<Size> = List.filled(26, 0)
+
 pub fn letter(of: Pose) -> Text { "{Char(u8(of.look.choices[0].drawing + 65))}" }
 
 // With so few drawings and places, poses often repeat and overlap.

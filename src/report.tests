@@ -1,5 +1,5 @@
 import ./poses { Choice, Pose }
-import ./posing { cut, pose }
+import ./posing { cut, own_levels, pose }
 import ./sketches { point }
 import ./timeline
 import ./tracks
@@ -8,7 +8,7 @@ const letters: List<Text> = ["a", "b", "c"]
 
 // Returns the rows below the header, with bars between their cells.
 fn rows_of(frames: [List<Pose>]) -> List<Text> {
-  timeline.of(tracks.follow(frames)).map(passage => row(passage, letters).join("|"))
+  timeline.of(tracks.follow(frames, own_levels)).map(passage => row(passage, letters).join("|"))
 }
 
 fn described(frames: Str) -> Text { rows_of(cut(frames)).join("\n") }

@@ -1,10 +1,10 @@
-import ./posing { Few, crowded_cut, cut }
+import ./posing { Few, crowded_cut, cut, own_levels }
 import ./tracks
 import ./poses
 
 // Describes each passage by its motion and its number of frames.
 fn motions(text: Str) -> Text {
-  of(tracks.follow(cut(text)))
+  of(tracks.follow(cut(text), own_levels))
     .map(passage => {
       name = match passage.motion {
         :hold => "hold"
@@ -105,7 +105,7 @@ test "passages cover their track, and are what they say" (
     List.filled(1 + extra, List.filled(1, (Few(drawing / 2), place)))
   })
 
-  for track in tracks.follow(crowded_cut(List.filled(1 + rounds, round).flatten())) {
+  for track in tracks.follow(crowded_cut(List.filled(1 + rounds, round).flatten()), own_levels) {
     passages = divide(track)
     expect passages.flat_map(passage => passage.exposures) == track
     for passage in passages { expect is_as_named(passage) }

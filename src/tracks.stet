@@ -34,10 +34,11 @@ pub spec fn mentions_in(tracks: [Track], frame: Int, pose: Pose) -> Int {
 }
 
 // The reasons to think that a pose continues one in the frame before, from the strongest down.
-type Bond = nudged | redrawn | jumped | on_same_pegs
+type Bond = in_level | redrawn | jumped | on_same_pegs
 
 // Returns the tracks in the order that they begin. The poses of a frame have to be distinct.
-pub fn follow(frames: [List<Pose>]) -> List<Track> {
+// `level_of` has each drawing's level.
+pub fn follow(frames: [List<Pose>], level_of: [Size]) -> List<Track> {
   claim every track in result { is_unbroken(track) }
   claim every frame: Int {
     every pose: Pose {
@@ -47,7 +48,7 @@ pub fn follow(frames: [List<Pose>]) -> List<Track> {
 
   var tracks = List<Track>(), open = List<Int>()
   for frame, poses in frames {
-    sources = link(if frame == 0 { poses[..0] } else { frames[frame - 1][..] }, poses)
+    sources = link(if frame == 0 { poses[..0] } else { frames[frame - 1][..] }, poses, level_of)
     open = add_frame(edit tracks, frame, poses, sources, open)
   }
 
@@ -127,7 +128,7 @@ fn expose(edit track: Track, pose: Pose, frame: Size) {
 }
 
 // For each pose after, returns the one before that it continues. None is continued twice.
-fn link(before: [Pose], after: [Pose]) -> List<Int?> {
+fn link(before: [Pose], after: [Pose], level_of: [Size]) -> List<Int?> {
   claim has_no_repeats(result)
 
   // Most poses are held, and those are paired off without comparing each with all the others.
@@ -148,16 +149,18 @@ fn link(before: [Pose], after: [Pose]) -> List<Int?> {
   for bond in Bond.all {
     invariant has_no_repeats(sources) and are_unlinked(unlinked, before, sources)
 
-    var pairs = List<(F64, Int, Int)>()
+    // Of two that are as close, one that looks the same comes first.
+    var pairs = List<(F64, Bool, Int, Int)>()
     for target, pose in after {
       if sources[target] is not none { continue }
       for earlier, source in unlinked {
-        if distance(bond, earlier, pose) is some(amount) { pairs.push((amount, source, target)) }
+        amount = distance(bond, earlier, pose, level_of) else continue
+        pairs.push((amount, earlier.look != pose.look, source, target))
       }
     }
 
     pairs.sort_by(pair => pair)
-    for (_, source, target) in pairs {
+    for (_, _, source, target) in pairs {
       if sources[target] is none { sources[target] = unlinked.swap_remove(before[source]) }
     }
   }
@@ -174,14 +177,21 @@ spec fn are_unlinked(unlinked: Map<Pose, Int>, before: [Pose], sources: [Int?]) 
 }
 
 // Returns none if the poses don't have this bond. Otherwise, less is closer.
-fn distance(bond: Bond, before: Pose, after: Pose) -> F64? {
+fn distance(bond: Bond, before: Pose, after: Pose, level_of: [Size]) -> F64? {
   overlap = before.bounds.overlap(after.bounds)
   gap = F64(before.bounds.corner.minus(after.bounds.corner).length_squared())
   match bond {
-    :nudged if overlap > 0.0 and before.look == after.look => gap
+    :in_level if overlap > 0.0 and share_a_level(before, after, level_of) => 1.0 - overlap
     :redrawn if overlap > 0.0 => 1.0 - overlap
     :jumped if before.look == after.look => gap
     :on_same_pegs if before.at == after.at => gap
     else => none
   }
+}
+
+// A tie between levels is in each of them.
+fn share_a_level(one: Pose, other: Pose, level_of: [Size]) -> Bool {
+  one.look.choices.any(ours => {
+    other.look.choices.any(theirs => level_of[ours.drawing] == level_of[theirs.drawing])
+  })
 }
