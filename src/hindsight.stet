@@ -7,7 +7,7 @@ import ./raster { Raster }
 import ./rivals { Echo, Winner, Winners, is_whole, silhouette }
 import ./scenery
 
-type Background { placement: Placement, shown: Bitmap }
+type Background { placement: Placement, shown: Frozen<Bitmap> }
 
 pub type Hindsight {
   library: read Library,
@@ -92,7 +92,7 @@ fn Hindsight.is_background(self, placement: Placement) -> Bool {
 fn Hindsight.note_if_late(edit self, placement: Placement, shown: Bitmap, figures: [Winner]) {
   if figures.any(figure => @is_late_for(placement, shown, figure))
       and @late_backgrounds.all(known => known.placement != placement) {
-    @late_backgrounds.push(Background { placement, shown })
+    @late_backgrounds.push(Background { placement, shown: Frozen.of(shown) })
   }
 }
 
@@ -110,7 +110,7 @@ fn Hindsight.lies_under(self, placement: Placement, pixels: Bitmap) -> Bool {
 
 pub fn Hindsight.add_ground(self, edit figure: Winner) {
   for each in @late_backgrounds {
-    if @is_late_for(each.placement, each.shown, figure) { figure.ground.add(each.shown) }
+    if @is_late_for(each.placement, each.shown, figure) { figure.ground.push(each.shown) }
   }
 }
 

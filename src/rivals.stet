@@ -55,11 +55,11 @@ pub fn silhouette(library: Library, frame: Raster, placement: Placement) -> Bitm
 pub data Winner {
   candidate: Size,
   placement: Placement,
-  shown: Bitmap,
+  shown: Frozen<Bitmap>,
   witnesses: List<Size>,
-  neighbors: List<Int>,             // The earlier winners that are near it.
-  ground: Bitmap = Bitmap.empty(),  // What unlisted drawings and later backgrounds show there.
-  evidence: Evidence? = none,       // This is worked out when it's first needed.
+  neighbors: List<Int>,               // The earlier winners that are near it.
+  ground: List<Frozen<Bitmap>> = [],  // What unlisted drawings and later backgrounds show.
+  evidence: Evidence? = none,         // This is worked out when it's first needed.
 }
 
 // The pixels of a winner's patches, indexed or not, that the frame shows, apart from its ground and
@@ -149,15 +149,17 @@ pub fn Winners.show_all(self, indexes: [Int], take pixels: Bitmap) -> Bool {
 }
 
 // Whether a would-be winner is just a part of earlier ones, with some of their ties and its ground.
-pub fn Winners.adds_nothing(self, winner: Winner) -> Bool {
-  if winner.neighbors.all(index => winner.shown.count_common(@all[index].shown) == 0) {
-    return false
-  }
+pub fn Winners.adds_nothing(self, winner: Winner, hits: [Hit]) -> Bool {
+  has_own_patch = winner.witnesses.any(hit => {
+    @is_clean(winner, hits[hit].at) and @tied.misses_square(hits[hit].at, @library.table.size)
+  })
 
-  var rest = copy winner.shown
-  rest.remove(winner.ground)
+  if has_own_patch { return false }
+  var rest: Bitmap = copy winner.shown
+  for each in winner.ground { rest.remove(each) }
   rest.remove(@tied)
   @show_all(winner.neighbors, rest)
+    and winner.neighbors.any(index => winner.shown.count_common(@all[index].shown) > 0)
 }
 
 // The candidate that a placement is an echo of, and how many pixels they both show.
@@ -315,7 +317,7 @@ pub fn ties(library: Library, other: Placement, best: Placement, has_evidence: B
 // Whether no other drawing touches this patch of a winner's, so that all of it is evidence.
 pub fn Winners.is_clean(self, winner: Winner, corner: Point) -> Bool {
   size = @library.table.size
-  winner.ground.misses_square(corner, size)
+  winner.ground.all(each => each.misses_square(corner, size))
     and winner.neighbors.all(earlier => @all[earlier].shown.misses_square(corner, size))
 }
 
@@ -345,7 +347,7 @@ fn Winners.work_out_evidence(edit self, index: Int) {
   if @all[index].evidence is not none { return }
   winner = @all[index]
   var pixels = @telling_pixels(winner.placement, winner.shown, winner.neighbors)
-  pixels.remove(winner.ground)
+  for each in winner.ground { pixels.remove(each) }
   @all[index].evidence = Evidence { pixels }
 }
 

@@ -137,7 +137,7 @@ pub fn locate(library: Library, frame: Raster, share: Percent) -> List<Sighting>
   if take backdrop is some(known) {
     proof art.count_of_shown(library.drawings[known.drawing].art, frame, known.at, known.shown)
     number = contest.candidates.settle(known.drawing, known.at, known.shown.count())
-    contest.shown[number] = take known.shown
+    contest.shown[number] = Frozen.of(take known.shown)
   }
 
   // A drawing whose own patches are all covered may still fit as well as one that was accepted, or
@@ -172,7 +172,7 @@ type Contest {
   hindsight: Hindsight,
   is_free: List<Bool> = [],  // For each hit, whether it has a pixel that no winner shows.
   is_out: List<Bool> = [],  // For each candidate, whether this round has done with it.
-  shown: Map<Size, Bitmap> = Map(),  // Candidates' pixels that have been found already.
+  shown: Map<Size, Frozen<Bitmap>> = Map(),  // Candidates' pixels that have been found already.
   echoes: Map<Size, Echo> = Map(),  // The candidates that this round has dropped as echoes.
   last_echoes: Map<Size, Echo> = Map(),  // Those that the round before did.
   // The witnesses of stand-ins, which may still lead to a drawing that meets the share.
@@ -313,7 +313,7 @@ fn Contest.consider(edit self, candidate: Size) {
     return
   }
 
-  shown = @shown.swap_remove(candidate) else @pixels_of(placement)
+  shown = @shown.swap_remove(candidate) else Frozen.of(@pixels_of(placement))
   if not has_own and @winners.show_all(neighbors, shown) {
     // A correction that's laid over a pose may differ from it only between its patches. If every
     // one of its pixels matches, that's no accident. But this one adds nothing.
@@ -362,9 +362,9 @@ fn Contest.consider(edit self, candidate: Size) {
     return
   }
 
-  winner.ground = @unlisted.ground_of(@candidates, winner)
+  @unlisted.add_ground(@candidates, edit winner)
   @hindsight.add_ground(edit winner)
-  if @winners.adds_nothing(winner) { return }
+  if @winners.adds_nothing(winner, @candidates.hits) { return }
   @in_doubt.push(@unlisted.rivals(@candidates, winner))
   @unlisted.note_listed(winner)
   @winners.add(winner)

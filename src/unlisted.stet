@@ -2,7 +2,6 @@
 //
 // One of those is never named, but it may be in the frame all the same, as a long background is. So
 // it's accepted much as a winner is, and then counts against the placements that fit worse.
-import ./bitmap { Bitmap }
 import ./drawing { Percent }
 import ./library { Library }
 import ./picture { Bounds }
@@ -82,7 +81,13 @@ pub fn Unlisted.judge_above(
     if @accepted.echo_of(neighbors, placement, shown, half, []) is none
         and not @accepted.is_misplaced(placement, shown, hits) {
       @own.push(@accepted.all.size)
-      @accepted.add(Winner { candidate: first.candidate, placement, shown, witnesses, neighbors })
+      @accepted.add(Winner {
+        candidate: first.candidate,
+        placement,
+        shown: Frozen.of(shown),
+        witnesses,
+        neighbors,
+      })
     }
   }
 }
@@ -140,19 +145,15 @@ pub fn Unlisted.drop_explained(
   )
 }
 
-// Returns the pixels around a would-be winner that unlisted drawings show, apart from drawings that
-// may be there in its place.
-pub fn Unlisted.ground_of(edit self, candidates: Candidates, winner: Winner) -> Bitmap {
-  var ground =
-    Bitmap.new(bounds(candidates.library, winner.placement).within(candidates.frame.bounds()))
+// Adds the unlisted drawings to a would-be winner's ground, apart from any that may be there in its
+// place.
+pub fn Unlisted.add_ground(edit self, candidates: Candidates, edit winner: Winner) {
   for index in copy @own {
     common = winner.shown.count_common(@accepted.all[index].shown)
     if 0 < common < winner.placement.visible and not @is_tied(candidates, index, winner) {
-      ground.add(@accepted.all[index].shown)
+      winner.ground.push(@accepted.all[index].shown)
     }
   }
-
-  ground
 }
 
 // Whether a would-be winner is partly hidden, and drawings that fit better but miss the share
