@@ -162,9 +162,12 @@ pub fn Unlisted.rules_out(edit self, candidates: Candidates, winner: Winner) -> 
   placement = winner.placement
   if is_whole(candidates.library, placement) { return false }
   (tied, hits) = (@tied_with(candidates, winner), winner.witnesses.map(hit => candidates.hits[hit]))
-  others = @accepted.others_near(placement, tied)
-  hits.all(hit => @accepted.show_patch(others, hit.at))
-    or @accepted.is_stand_in(placement, winner.shown, hits, @share, tied)
+  if @share_pixels_with(winner) {
+    others = @accepted.others_near(placement, tied)
+    if hits.all(hit => @accepted.show_patch(others, hit.at)) { return true }
+  }
+
+  @accepted.is_stand_in(placement, winner.shown, hits, @share, tied)
 }
 
 // A would-be winner that's partly hidden may be an echo of an unlisted drawing too.
@@ -194,14 +197,13 @@ fn Unlisted.share_pixels_with(self, winner: Winner) -> Bool {
 }
 
 fn Unlisted.tied_with(edit self, candidates: Candidates, winner: Winner) -> List<Int> {
-  @accepted.near(winner.placement).filter(index => @is_tied(candidates, index, winner))
+  own = copy @own
+  own.filter(index => @is_tied(candidates, index, winner))
 }
 
-// Whether this accepted drawing misses the share, and shows no patch that the winner lacks.
+// Whether this unlisted drawing shows no patch that the winner lacks.
 fn Unlisted.is_tied(edit self, candidates: Candidates, index: Int, winner: Winner) -> Bool {
-  @own.has(index)
-    and @accepted.all[index].witnesses.any(hit => {
-      winner.shown.has_square(candidates.hits[hit].at, candidates.library.table.size)
-    })
-    and @accepted.has_evidence_of(index, winner.placement.drawing, winner.placement.at)
+  @accepted.all[index].witnesses.any(hit => {
+    winner.shown.has_square(candidates.hits[hit].at, candidates.library.table.size)
+  }) and @accepted.has_evidence_of(index, winner.placement.drawing, winner.placement.at)
 }
