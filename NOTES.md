@@ -37,8 +37,8 @@ None.
 - A look-alike isn't a second sighting if it only adds pixels that the background or a tie shows.
 - An echo is a placement that only meets the share with a better fit's pixels, though that one shows
   through it. It's dropped, unless a worse look-alike would be named in its place. If the better fit
-  lies under all of that look-alike, the echo is still dropped for a wholly visible one, or if it's the
-  same drawing as the better fit.
+  lies under all of that look-alike, the echo is still dropped for a wholly visible one, or if it and
+  the better fit are the same drawing, or both backgrounds.
 - A background is misplaced if it lies over a better fit of itself, or of another if both are solid and
   could fill the frame, and that one shows through it, or it adds mostly copies of smaller drawings. It's
   also misplaced if another place matches more pixels, apart from such copies.

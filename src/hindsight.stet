@@ -153,8 +153,10 @@ fn Hindsight.should_replace(
   has_evidence: Bool,
 ) -> Bool {
   // The echo can't be behind a source that lies under the winner. That settles it if the winner is
-  // in plain sight, or if the echo is just its source out of place.
-  is_unlikely = is_whole(@library, winner.placement) or source.placement.drawing == echo.drawing
+  // in plain sight, or if the echo is its source out of place, or a second background.
+  is_unlikely = is_whole(@library, winner.placement)
+    or source.placement.drawing == echo.drawing
+    or (@is_background(source.placement) and @is_background(echo))
   if is_unlikely and @lies_under(source.placement, winner.shown) { return false }
   has_evidence
     or echo.visible - shared >= winner.placement.visible - winner.shown.count_common(source.shown)

@@ -991,6 +991,16 @@ test "a bus isn't lost or doubted for one that's parked in the background" with 
   expect lines[1..].join("; ") == if pan == 0 { "1-3 hold at 0,0 BG; {slide}" } else { slide }
 }
 
+test "nor for one in a spare background that isn't solid, and meets the share" with scenarios {
+  bus = counted(11, 6, 2)
+  road = laid(roadside(30), [(bus, 1, 3)])
+  var spare = laid(road, [(counted(200, 30, 2), 0, 0)])
+  spare.pixels[0] = 0
+  frame = laid(blank(22, 6), [(road, -8, 0), (bus, 7, 3), (blank(1, 4, 50), 11, 2)])
+  expect lines_of([("BG", road), ("bus", bus), ("spare", spare)], [frame], "--visible 30")[1..]
+    == ["1       hold    at -8,0  BG", "1       hold    at 7,3   bus"]
+}
+
 test "two figures that share a walk side by side each have their own cycle" with scenarios {
   cels = List.filled_by(3, i => counted(20 + 20 * i, 6, 3))
   frames = List.filled_by(24, i => {

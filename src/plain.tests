@@ -339,13 +339,14 @@ fn Scene.find_late(edit self, round: Round) -> Bool {
 fn Scene.pardon(edit self, round: Round) -> Bool {
   known = @pardons.size
   for (echo, source) in round.echoes {
-    is_copy = echo.placement.drawing == source.placement.drawing
+    is_double = echo.placement.drawing == source.placement.drawing
+      or (@is_background(echo) and @is_background(source))
     was_replaced = round.accepted.any(worse => {
       worse.shown.size < echo.shown.size
         and worse.witnesses.any(hit => echo.witnesses.has(hit))
         and (echo.shown.has_all(worse.evidence)
           or echo.shown.difference(source.shown).size >= worse.shown.difference(source.shown).size)
-        and (worse.shown.any(at => not @paints(source, at)) or not (worse.is_whole() or is_copy))
+        and (worse.shown.any(at => not @paints(source, at)) or not (worse.is_whole() or is_double))
     })
 
     if was_replaced { @pardons.add((echo.placement, source.placement)) }

@@ -210,7 +210,14 @@ pub fn parked_shot(seed: u64) -> Shot {
   paint(edit frame, backgrounds[0], pan)
   paint(edit frame, bus, at)
   paint(edit frame, blank(1, 5, 2), point(at.x + rng.below(10), 2))
-  Shot { cels: backgrounds + [bus], frame, pan, figure: 2, at }
+  left = max(0, min(parked.x - rng.below(16), length - frame.width))
+  spare = if rng.below(2) == 0 {
+    copy backgrounds[1]
+  } else {
+    crop(backgrounds[1], point(left, 0), frame.width, 7)
+  }
+
+  Shot { cels: [backgrounds[0], spare, bus], frame, pan, figure: 2, at }
 }
 
 // Paints an outlined oval, whose colors are `line` and `fill`.
