@@ -150,7 +150,6 @@ pub fn locate(library: Library, frame: Raster, share: Percent) -> List<Sighting>
     if contest.candidates.follow(leads) or contest.look_back() { continue }
     spec last = contest
     prove every winner in last.winners.all { last.winners.has_lead(leads, winner, share) }
-
     sightings = contest.with_ties()
     prove every winner in last.winners.all {
       lists_equals(library, frame, share, sightings, winner.placement)
@@ -328,29 +327,45 @@ fn Contest.consider(edit self, candidate: Size) {
 
   if @winners.is_misplaced(placement, shown, witnesses.map(hit => @candidates.hits[hit])) { return }
   prove is_sound(@library, @frame, @share, placement)
-  size = @library.table.size
-  for index in neighbors {
-    invariant every winner in @winners.all { is_sound(@library, @frame, @share, winner.placement) }
+  winner = Winner { candidate, placement, shown, witnesses, neighbors }
+  if @ties_with_neighbor(winner) {
+    @winners.note_tie(winner.shown)
+  } else {
+    @admit(winner, pardons)
+  }
+}
 
-    is_alike =
-      @winners.all[index].witnesses.any(hit => { shown.has_square(@candidates.hits[hit].at, size) })
+fn Contest.ties_with_neighbor(edit self, newcomer: Winner) -> Bool {
+  claim @is_still(old self) and @goes_on_from(old self)
 
-    if not (is_alike or @winners.is_weakly_witnessed(index, @candidates.hits)) { continue }
+  (placement, hits) = (newcomer.placement, @candidates.hits[..])
+  for index in newcomer.neighbors {
+    invariant @winners.are_still(old @winners)
+
+    is_alike = @winners.all[index].witnesses.any(
+      hit => newcomer.shown.has_square(hits[hit].at, @library.table.size)
+    )
+    if not (is_alike or @winners.is_weakly_witnessed(index, hits)) { continue }
     has_evidence = @winners.has_evidence_of(index, placement.drawing, placement.at)
     if not (is_alike or has_evidence) { continue }
-    if ties(@library, placement, @winners.all[index].placement, has_evidence) {
-      @winners.note_tie(shown)
-      return
-    }
+    if ties(@library, placement, @winners.all[index].placement, has_evidence) { return true }
   }
 
-  var winner = Winner { candidate, placement, shown, witnesses, neighbors }
+  false
+}
+
+// Accepts a placement that no winner beats, unless other drawings account for it.
+fn Contest.admit(edit self, take winner: Winner, pardons: [Size]) {
+  proved require is_sound(@library, @frame, @share, winner.placement)
+    and is_candidate(@candidates, winner)
+  claim @is_still(old self) and @goes_on_from(old self)
+
   if @unlisted.echo_of(@candidates, winner, pardons) is some(echo) {
-    @echoes[candidate] = echo
+    @echoes[winner.candidate] = echo
 
     // No look-alike of its size could fit better than a source that matches more than it has.
-    if @candidates.all[echo.source].placement().visible
-        <= @library.drawings[placement.drawing].painted {
+    source = @candidates.all[echo.source].placement()
+    if source.visible <= @library.drawings[winner.placement.drawing].painted {
       @loose_leads.append(@winners.leads_of(winner, @share))
     }
 
