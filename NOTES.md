@@ -1,19 +1,22 @@
 # Notes
 
 ## Open questions about the spec
-None.
+- **Should a long background get more indexed patches than a figure?** Rules 4 and 12 need the background
+  to be placed, and a frame of a very long pan may show none of its 16. We keep `--patches` the same for
+  every drawing, and README.md says when to raise it.
 
 ## Rules that must always hold
 1. A drawing is only reported where the frame really shows the required share of its pixels, and
    the count that's printed is exact.
 2. A patch of one flat color is never the reason that a drawing is reported.
 3. A drawing that shows the required share, and one whole indexed patch, isn't missed, unless
-   drawings that fit better account for that patch, or it could be neither behind nor in front of
-   one of them. Those drawings needn't meet the share. A misplaced background counts for nothing, in
-   this rule or the next.
+   drawings that fit better, with its background, account for that patch, or it could be neither behind
+   nor in front of one of them. Those drawings needn't meet the share. A misplaced background counts for
+   nothing, in this rule or the next.
 4. When two drawings fit equally well, both are listed, and neither is called `found`. One that misses
    the share is never named, and is only listed as `?`. When one fits better, it's listed alone. If
-   that one misses the share, a partly hidden look-alike isn't listed in its place.
+   that one misses the share, a partly hidden look-alike isn't listed in its place. That holds whether
+   or not the background is listed.
 5. The timeline says just what the frames show: each sighting is in exactly one line, and a hold,
    a slide or a cycle is only called that if it is one.
 6. A damaged file is refused by name, and never turned into a wrong or partial sheet.

@@ -50,10 +50,17 @@ couldn't be written.
 
 A drawing has to match exactly, so one that was scaled, turned or recolored isn't found. What's
 outside the frame counts as hidden, so a long panning background isn't listed unless you lower
-`--visible`. Listed or not, it keeps a similar background from being named in its place.
+`--visible`. Listed or not, it keeps a similar background from being named in its place. Its paint
+is no evidence for a pose, and a copy of a drawing that's painted in it has no bearing on that drawing
+elsewhere.
 
-Two partly covered poses tie if they differ only in limbs that are thinner than a patch, even when
-those are in plain sight. A smaller `--patch-size` may tell them apart.
+That takes the background's file, and one of its indexed patches in the frame. Without them, a pose can
+win by the ground's color, and a drawing can be lost to its painted copy. So for a pan of more than about
+six frames' width, raise `--patches`. 32 was enough for a painted pan of twelve.
+
+Two poses tie if they differ only in limbs that are thinner than a patch, even when those are in plain
+sight, or in a shadow that has the ground's color. A smaller `--patch-size` may tell limbs apart. A wholly
+visible pose still beats one that isn't, and matches no more.
 
 Among the next frame's sightings of its own level, a figure is followed to the one that overlaps it most,
 whether or not that's the same drawing. Overlap is the area that the boxes around their paint have in
@@ -142,7 +149,9 @@ backgrounds take about 0.6 seconds and 90 MB, and characters that share their co
 little take about 0.7 seconds. A drawing that's nothing but a fine regular pattern really does fit in
 a great many places: a full frame of one-pixel checks takes 6 seconds and 1.5 GB. With thousands of
 moving copies of one drawing, the timeline takes about ten times as long as `--sheet`. A small drawing
-that's also painted hundreds of times in the background takes 0.2 to 0.4 seconds a frame.
+that's also painted hundreds of times in the background takes 0.2 to 0.4 seconds a frame. A plain door
+on a brick wall of its own color takes about 0.3 seconds and 60 MB, or up to a second if the bricks are
+small and the wall misses the share. Hundreds of plain shapes of the ground's color take several seconds.
 
 The reel's exposure sheet takes less than twice as long as its timeline, and 50 MB.
 
@@ -152,7 +161,8 @@ The proofs are about the tuned code that the command runs, a stage at a time. Th
 reported matches the frame, but not that it's the drawing that was really laid there. These are only
 tested:
 - That no drawing is missed, and that the right one is chosen among look-alikes. That includes all
-  that's done about drawings that miss the share, such as `or ?`. REVIEWS.md has cases that go wrong.
+  that's done about drawings that miss the share, such as `or ?`, and finding where a background
+  really lies.
 - Passing the pictures, options and answers from one stage to the next, and wording the output.
 
 Nothing proves that the program ends, or never panics. Indexes and arithmetic are checked as it runs.
@@ -163,7 +173,7 @@ Nothing proves that the program ends, or never panics. Indexes and arithmetic ar
   is exact too, and the share is met.
 - The shortcuts never undercount. Counting only gives up on a placement if it misses the share, or if
   it's partly hidden and each patch that suggested it is marked as another drawing's. That marking is
-  only tested.
+  only tested, and so is leaving out a misplaced background.
 
 **Flat color** (`survey`, `Library`, `locate`)
 - Each patch that's chosen or indexed is fully painted, and has more than one color.
@@ -230,12 +240,16 @@ Nothing proves that the program ends, or never panics. Indexes and arithmetic ar
 - A partly hidden figure isn't taken for another pose that lacks a patch of it, whatever the share.
 - A lone figure is only called `found` if no other drawing would look the same there, whatever the
   share, unless it's wholly visible and the other would be partly hidden.
+- A pose in plain sight is named, whatever its look-alikes match of the background, at any share.
+- Behind another character, a worse pose isn't named in place of one that meets the share.
+- A drawing that meets the share is `found`, wherever a background has a copy of it.
+- Figures in a row keep their own paths, whatever drawings they share.
 - A long background that wins while it meets the share lets in no worse one when it misses the share.
 
 Damaged files, names that print alike, the levels' names and the timeline's wording are tested on
-examples. test/cuts.py runs the built program on painted cuts. Choosing among overlapping drawings is a
-judgment, which chance can mislead: in frames crowded with look-alikes, that test allows 1 sighting in
-500 to be wrong, and 1 in 500 to be missed.
+examples. test/cuts.py runs the built program on painted cuts, with a time limit for plain doors on
+brick walls. Choosing among overlapping drawings is a judgment, which chance can mislead: in frames
+crowded with look-alikes, that test allows 1 sighting in 500 to be wrong, and 1 in 500 to be missed.
 
 The lemmas are in src/counting.stet and src/proofs/. `stet doc FILE --code` prints a source file
 without its proofs.

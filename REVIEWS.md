@@ -1,4 +1,5 @@
 # Reviews
+The bugs below are fixed, except for the second review's fourth, the drifting cycle.
 
 ## 2027-01-08, of ca47e35
 I found three bugs, all in how a drawing is weighed against its rivals. I saw no wrong count and no panic.
