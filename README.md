@@ -151,7 +151,7 @@ a great many places: a full frame of one-pixel checks takes 6 seconds and 1.5 GB
 moving copies of one drawing, the timeline takes about ten times as long as `--sheet`. A small drawing
 that's also painted hundreds of times in the background takes 0.2 to 0.4 seconds a frame. A plain door
 on a brick wall of its own color takes about 0.3 seconds and 60 MB, or up to a second if the bricks are
-small and the wall misses the share. Hundreds of plain shapes of the ground's color take several seconds.
+small and the wall misses the share. 200 plain balls of the sky's color take about ten seconds a frame.
 
 The reel's exposure sheet takes less than twice as long as its timeline, and 50 MB.
 
