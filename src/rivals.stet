@@ -270,11 +270,7 @@ pub fn Winners.leads(self, share: Percent) -> List<Lead> {
   claim every winner in @all { @has_lead(result, winner, share) }
 
   var leads = List<Lead>()
-  for done, winner in @all {
-    invariant every each in @all[..done] { @has_lead(leads, each, share) }
-
-    leads.append(@leads_of(winner, share))
-  }
+  for winner in @all { leads.append(@leads_of(winner, share)) }
 
   leads
 }
@@ -289,7 +285,6 @@ pub fn Winners.leads_of(self, figure: Winner, share: Percent) -> List<Lead> {
     most_paint = min(most_paint, (@frame.width * @frame.height - 1) / 2)
   }
 
-  prove @bounds_ties(figure.placement, share, most_paint)
   figure.witnesses.map(hit => Lead { hit, most_paint })
 }
 

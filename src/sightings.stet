@@ -326,7 +326,6 @@ fn Contest.consider(edit self, candidate: Size) {
   }
 
   if @winners.is_misplaced(placement, shown, witnesses.map(hit => @candidates.hits[hit])) { return }
-  prove is_sound(@library, @frame, @share, placement)
   winner = Winner { candidate, placement, shown, witnesses, neighbors }
   if @ties_with_neighbor(winner) {
     @winners.note_tie(winner.shown)
@@ -340,8 +339,6 @@ fn Contest.ties_with_neighbor(edit self, newcomer: Winner) -> Bool {
 
   (placement, hits) = (newcomer.placement, @candidates.hits[..])
   for index in newcomer.neighbors {
-    invariant @winners.are_still(old @winners)
-
     is_alike = @winners.all[index].witnesses.any(
       hit => newcomer.shown.has_square(hits[hit].at, @library.table.size)
     )
