@@ -286,25 +286,25 @@ pub fn Art.color_at(self, x: Int, y: Int) -> Color? {
   }
 }
 
-// A rectangle of cells, from the first column and row up to the last.
-pub data Cells { first_column: Int, last_column: Int, first_row: Int, last_row: Int }
+// A rectangle of cells, from the first column and row up to the end ones, which are outside it.
+pub data Cells { first_column: Int, end_column: Int, first_row: Int, end_row: Int }
 
 pub spec fn Cells.area(self) -> Rect {
-  rect_of_cells(@first_column, @last_column, @first_row, @last_row)
+  rect_of_cells(@first_column, @end_column, @first_row, @end_row)
 }
 
 pub inline fn Art.has_cells(self, cells: Cells) -> Bool {
-  0 <= cells.first_column <= cells.last_column <= @columns
-    and 0 <= cells.first_row <= cells.last_row <= @rows
+  0 <= cells.first_column <= cells.end_column <= @columns
+    and 0 <= cells.first_row <= cells.end_row <= @rows
 }
 
 // Returns the cells that are in both rectangles, if any are.
 pub inline fn Cells.within(self, other: Cells) -> Cells? {
-  (first_column, last_column) =
-    (max(@first_column, other.first_column), min(@last_column, other.last_column))
-  (first_row, last_row) = (max(@first_row, other.first_row), min(@last_row, other.last_row))
-  if first_column >= last_column or first_row >= last_row { return none }
-  Cells { first_column, last_column, first_row, last_row }
+  (first_column, end_column) =
+    (max(@first_column, other.first_column), min(@end_column, other.end_column))
+  (first_row, end_row) = (max(@first_row, other.first_row), min(@end_row, other.end_row))
+  if first_column >= end_column or first_row >= end_row { return none }
+  Cells { first_column, end_column, first_row, end_row }
 }
 
 // Returns the cells that reach into the frame, with the art's top left corner at `at`.
@@ -313,9 +313,9 @@ pub inline fn Art.cells_inside(self, frame: Raster, at: Point) -> Cells {
 
   first_column = min(max(0, -at.x >> 6), @columns)
   first_row = min(max(0, -at.y >> 3), @rows)
-  last_column = max(first_column, min(@columns, (frame.width - at.x + 63) >> 6))
-  last_row = max(first_row, min(@rows, (frame.height - at.y + 7) >> 3))
-  Cells { first_column, last_column, first_row, last_row }
+  end_column = max(first_column, min(@columns, (frame.width - at.x + 63) >> 6))
+  end_row = max(first_row, min(@rows, (frame.height - at.y + 7) >> 3))
+  Cells { first_column, end_column, first_row, end_row }
 }
 
 inline fn Packed.mixed_row(self, number: u32, r: Int, is_high: Bool) -> Row {

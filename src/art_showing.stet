@@ -8,11 +8,11 @@ pub simd fn Art.count_shown(self, frame: Raster, at: Point, cells: Cells) -> Siz
 
   simd512.enable()
   var total: Size = 0
-  for row in cells.first_row..cells.last_row {
-    invariant total == @shown_in(frame, at, Cells { ..cells, last_row: row }.area())
+  for row in cells.first_row..cells.end_row {
+    invariant total == @shown_in(frame, at, Cells { ..cells, end_row: row }.area())
 
     spec above = total
-    for column in cells.first_column..cells.last_column {
+    for column in cells.first_column..cells.end_column {
       invariant total
         == above + @shown_in(frame, at, rect_of_cells(cells.first_column, column, row, row + 1))
 
@@ -25,7 +25,7 @@ pub simd fn Art.count_shown(self, frame: Raster, at: Point, cells: Cells) -> Siz
       self,
       frame,
       at,
-      Cells { ..cells, last_row: row + 1 }.area(),
+      Cells { ..cells, end_row: row + 1 }.area(),
       cell_height * row,
     )
   }
@@ -40,9 +40,9 @@ pub simd fn Art.shown(self, frame: Raster, at: Point) -> Bitmap {
   simd512.enable()
   cells = @cells_inside(frame, at)
   var pixels = cells.bitmap(at)
-  for row in cells.first_row..cells.last_row {
+  for row in cells.first_row..cells.end_row {
     top = cell_height * (row - cells.first_row)
-    for column in cells.first_column..cells.last_column {
+    for column in cells.first_column..cells.end_column {
       invariant every y in 0..top + cell_height {
         every c in 0..pixels.columns {
           if y < top or c < column - cells.first_column {
@@ -71,10 +71,10 @@ pub simd fn Art.silhouette(self, frame: Raster, at: Point) -> Bitmap {
   simd512.enable()
   cells = @cells_inside(frame, at)
   var bitmap = cells.bitmap(at)
-  for row in cells.first_row..cells.last_row {
+  for row in cells.first_row..cells.end_row {
     invariant @has_only_paint(cells, bitmap)
 
-    for column in cells.first_column..cells.last_column {
+    for column in cells.first_column..cells.end_column {
       paint = @paint_in_cell(column, row)
       bitmap.put(column - cells.first_column, cell_height * (row - cells.first_row), paint)
     }
@@ -103,8 +103,8 @@ fn Cells.bitmap(self, at: Point) -> Bitmap {
 
   Bitmap.new(Bounds {
     corner: at.plus(Point { x: word_width * @first_column, y: cell_height * @first_row }),
-    width: word_width * (@last_column - @first_column),
-    height: cell_height * (@last_row - @first_row),
+    width: word_width * (@end_column - @first_column),
+    height: cell_height * (@end_row - @first_row),
   })
 }
 

@@ -110,7 +110,7 @@ fn guess(library: Library, frame: Raster, hits: [Hit]) -> (Size, Point)? {
 // Whether the frame shows most of a sample of the art's cells in full. Flat ones prove nothing.
 fn looks_right(art: Art, frame: Raster, at: Point) -> Bool {
   inside = art.cells_inside(frame, at)
-  (columns, rows) = (inside.last_column - inside.first_column, inside.last_row - inside.first_row)
+  (columns, rows) = (inside.end_column - inside.first_column, inside.end_row - inside.first_row)
   var sampled = 0, right = 0
   for step in 0..min(cells_to_look_at, columns * rows) {
     // Large odd strides scatter the sample.
@@ -123,12 +123,7 @@ fn looks_right(art: Art, frame: Raster, at: Point) -> Bool {
 
     pieces = art.cell(column, row)
     if pieces is [] or pieces is [Piece { paint: :flat(_), .. }] { continue }
-    cell = Cells {
-      first_column: column,
-      last_column: column + 1,
-      first_row: row,
-      last_row: row + 1,
-    }
+    cell = Cells { first_column: column, end_column: column + 1, first_row: row, end_row: row + 1 }
 
     sampled += 1
     right += Int(art.count_shown(frame, at, cell) == pieces.sum(piece => art.area_of(piece.mask)))

@@ -98,9 +98,9 @@ pub inline fn ColorMaps.region_of(edit self, layer: Layer, least: Point, greates
 
   area = Area {
     left: max(0, least.x + word_width * layer.cells.first_column),
-    right: min(@frame.width, greatest.x + word_width * layer.cells.last_column),
+    right: min(@frame.width, greatest.x + word_width * layer.cells.end_column),
     top: max(0, least.y + cell_height * layer.cells.first_row),
-    bottom: min(@frame.height, greatest.y + cell_height * layer.cells.last_row),
+    bottom: min(@frame.height, greatest.y + cell_height * layer.cells.end_row),
   }
 
   if area.right <= area.left or area.bottom <= area.top { return none }
@@ -175,8 +175,8 @@ pub simd fn ColorMaps.count_shown(edit self, art: Art, layer: Layer, at: Point) 
   inside = art.cells_inside(@frame, at)
   proof only_shown_within(art, layer, @frame, at, inside, layer.cells.within(inside))
   cells = layer.cells.within(inside) else return 0
-  (top, bottom) = (at.y + cell_height * cells.first_row, at.y + cell_height * cells.last_row)
-  (leftmost, rightmost) = ((at.x >> 6) + cells.first_column, (at.x >> 6) + cells.last_column)
+  (top, bottom) = (at.y + cell_height * cells.first_row, at.y + cell_height * cells.end_row)
+  (leftmost, rightmost) = ((at.x >> 6) + cells.first_column, (at.x >> 6) + cells.end_column)
   number = @map_of(layer.color)
   first = @prepare(number, layer.color, leftmost, rightmost, top, bottom)
   count_in_strips(
@@ -202,7 +202,7 @@ inline fn count_in_strips(
 ) -> Size {
   proved require layer.is_of(art)
     and art.has_cells(cells)
-    and strips.size == cells.last_column - cells.first_column + 1
+    and strips.size == cells.end_column - cells.first_column + 1
   proved require are_ready(
     frame,
     layer.color,
@@ -210,16 +210,16 @@ inline fn count_in_strips(
     words,
     at.x.floor_div(word_width) + cells.first_column,
     at.y + cell_height * cells.first_row,
-    at.y + cell_height * cells.last_row,
+    at.y + cell_height * cells.end_row,
   )
   claim result == color_shown_in(art, layer.color, frame, at, cells.area())
 
   (top, height) =
-    (at.y + cell_height * cells.first_row, cell_height * (cells.last_row - cells.first_row))
+    (at.y + cell_height * cells.first_row, cell_height * (cells.end_row - cells.first_row))
   var totals = [u64(0); cell_height]
-  for column in cells.first_column..cells.last_column {
+  for column in cells.first_column..cells.end_column {
     invariant sum_of(totals)
-      == color_shown_in(art, layer.color, frame, at, Cells { ..cells, last_column: column }.area())
+      == color_shown_in(art, layer.color, frame, at, Cells { ..cells, end_column: column }.area())
 
     (left, right) = (strips[column - cells.first_column], strips[column - cells.first_column + 1])
     spec stack = Stack {
@@ -229,13 +229,13 @@ inline fn count_in_strips(
       at,
       column,
       first_row: cells.first_row,
-      last_row: cells.last_row,
+      end_row: cells.end_row,
     }
 
     proof stack_is_next(stack, cells.first_column)
     proof stack_is_in_strips(stack, left, right, words)
     if left.count + right.count == 0 { continue }
-    stamps = layer.stamps_in(column, cells.first_row, cells.last_row, proof_only(art))
+    stamps = layer.stamps_in(column, cells.first_row, cells.end_row, proof_only(art))
     (ours, next) = (left.rows(words, top, height), right.rows(words, top, height))
     count_stamps(
       edit totals,
@@ -272,12 +272,12 @@ inline fn count_stamps(
   proved require masks == stack.art.packed.masks
     and shift == stack.at.x.floor_mod(word_width)
     and first_row == stack.first_row
-  proved require first_row <= stack.last_row
+  proved require first_row <= stack.end_row
     and stack.has_stamps(stamps)
     and stack.has_words(0, left)
     and stack.has_words(1, right)
-  proved require sum_of(totals) + stack.shown_above(stack.last_row) < 1 << 62
-  claim sum_of(totals) == sum_of(old totals) + stack.shown_above(stack.last_row)
+  proved require sum_of(totals) + stack.shown_above(stack.end_row) < 1 << 62
+  claim sum_of(totals) == sum_of(old totals) + stack.shown_above(stack.end_row)
 
   for done, stamp in stamps {
     invariant sum_of(totals)

@@ -203,14 +203,14 @@ fn Estimate.check_band(edit self, drawing: Drawing, frame: Raster, at: Point, st
 
   art = drawing.art
   inside = art.cells_inside(frame, at)
-  first_row = Int(start).clamp(inside.first_row, inside.last_row)
-  last_row = min(first_row + (inside.last_row - inside.first_row).ceil_div(bands), inside.last_row)
-  @seen += art.count_shown(frame, at, Cells { ..inside, first_row, last_row })
-  proof band_is_next(art, frame, at, inside, start, first_row, last_row)
+  first_row = Int(start).clamp(inside.first_row, inside.end_row)
+  end_row = min(first_row + (inside.end_row - inside.first_row).ceil_div(bands), inside.end_row)
+  @seen += art.count_shown(frame, at, Cells { ..inside, first_row, end_row })
+  proof band_is_next(art, frame, at, inside, start, first_row, end_row)
 
   width = max(0, min(art.width, frame.width - at.x) - max(0, -at.x))
-  area_left = width * cell_height * (inside.last_row - last_row)
-  proof rest_is_bounded(art, frame, at, inside, last_row)
-  @most = min(@most, @seen + min(art.painted_in_rows(last_row, inside.last_row), area_left))
-  @progress = if last_row == inside.last_row { :done } else { :rows(u32(last_row)) }
+  area_left = width * cell_height * (inside.end_row - end_row)
+  proof rest_is_bounded(art, frame, at, inside, end_row)
+  @most = min(@most, @seen + min(art.painted_in_rows(end_row, inside.end_row), area_left))
+  @progress = if end_row == inside.end_row { :done } else { :rows(u32(end_row)) }
 }

@@ -48,7 +48,8 @@ fn usable_windows(cel: Raster, clear: Color, size: PatchSize) -> Bitmap {
 }
 
 // Returns the windows' hashes, and apart from those, the corners of any with the hash of a flat
-// one.
+// one. Such a window would make a poor patch, since to this hash every flat area of its first color
+// would seem to match it.
 fn hash_windows(cel: Raster, size: PatchSize, usable: Bitmap) -> (List<u32>, List<Point>) {
   var hashes = List<u32>(), passed_over = List<Point>()
   hashes.reserve_exact(usable.count())

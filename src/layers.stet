@@ -76,7 +76,7 @@ fn main_colors(areas: Map<Color, Int>) -> List<Color> {
 fn Layer.of(art: Art, color: Color) -> Layer {
   claim result.color == color and result.is_of(art)
 
-  var cells = Cells { first_column: art.columns, last_column: 0, first_row: art.rows, last_row: 0 }
+  var cells = Cells { first_column: art.columns, end_column: 0, first_row: art.rows, end_row: 0 }
   var painted: Size = 0, starts: List<Size> = [0], stamps = List<Stamp>()
   for column in 0..art.columns {
     invariant painted == flat_paint_in(art, color, rect_of_cells(0, column, 0, art.rows))
@@ -118,9 +118,9 @@ inline fn around(cells: Cells, column: Int, stamps: [Stamp]) -> Cells {
   if stamps.is_empty() { return cells }
   Cells {
     first_column: min(cells.first_column, column),
-    last_column: max(cells.last_column, column + 1),
+    end_column: max(cells.end_column, column + 1),
     first_row: min(cells.first_row, Int(stamps[0].row)),
-    last_row: max(cells.last_row, Int(stamps[stamps.size - 1].row) + 1),
+    end_row: max(cells.end_row, Int(stamps[stamps.size - 1].row) + 1),
   }
 }
 
@@ -129,17 +129,15 @@ pub inline fn Layer.stamps_in(
   self,
   column: Int,
   first_row: Int,
-  last_row: Int,
+  end_row: Int,
   art: ProofOnly<Art>,
 ) -> [Stamp] {
-  proved require @is_of(art)
-    and 0 <= column < art.columns
-    and 0 <= first_row <= last_row <= art.rows
-  claim are_stamps(art, @color, column, first_row, last_row, result)
+  proved require @is_of(art) and 0 <= column < art.columns and 0 <= first_row <= end_row <= art.rows
+  claim are_stamps(art, @color, column, first_row, end_row, result)
 
   stamps = @stamps[@starts[column]..@starts[column + 1]]
-  if first_row <= @cells.first_row and @cells.last_row <= last_row { return stamps }
+  if first_row <= @cells.first_row and @cells.end_row <= end_row { return stamps }
   start = stamps.partition_point(stamp => stamp.row < first_row)
-  end = stamps.partition_point(stamp => stamp.row < last_row)
+  end = stamps.partition_point(stamp => stamp.row < end_row)
   stamps[start..end]
 }

@@ -4,7 +4,7 @@ import unicode
 import ./picture { Point }
 import ./poses { Look, Pose }
 import ./timeline { Passage }
-import ./tracks { Exposure }
+import ./tracks { Stay }
 
 // `level` is the one that the passages were limited to, if any.
 pub fn text(passages: [Passage], titles: [Text], level: Text? = none) -> Text {
@@ -21,14 +21,14 @@ pub fn text(passages: [Passage], titles: [Text], level: Text? = none) -> Text {
 }
 
 fn row(passage: Passage, titles: [Text]) -> List<Text> {
-  exposures = passage.exposures
-  (first, last) = (exposures[0].start + 1, exposures[exposures.size - 1].end())
+  stays = passage.stays
+  (first, last) = (stays[0].start + 1, stays[stays.size - 1].end())
   frames = if first == last { "{first}" } else { "{first}-{last}" }
-  drawing = possibilities(exposures[0].pose.look, titles).join(" or ")
+  drawing = possibilities(stays[0].pose.look, titles).join(" or ")
   match passage.motion {
-    :hold => [frames, "hold", path(exposures, 1), drawing]
-    :slide => [frames, "slide", path(exposures, 1), drawing]
-    :cycle(period) => [frames, "cycle", path(exposures, period), round(exposures[..period], titles)]
+    :hold => [frames, "hold", path(stays, 1), drawing]
+    :slide => [frames, "slide", path(stays, 1), drawing]
+    :cycle(period) => [frames, "cycle", path(stays, period), round(stays[..period], titles)]
   }
 }
 
@@ -49,8 +49,8 @@ fn possibilities(look: Look, titles: [Text]) -> List<Text> {
 }
 
 // Lists a cycle's drawings, each with the number of frames that it stays for.
-fn round(exposures: [Exposure], titles: [Text]) -> Text {
-  exposures
+fn round(stays: [Stay], titles: [Text]) -> Text {
+  stays
     .chunks_by(each => copy each.pose.look)
     .map(run => {
       names = possibilities(run[0].pose.look, titles)
@@ -60,11 +60,11 @@ fn round(exposures: [Exposure], titles: [Text]) -> Text {
     .join(", ")
 }
 
-fn path(exposures: [Exposure], period: Size) -> Text {
-  (first, last) = (exposures[0].pose.at, exposures[exposures.size - 1].pose.at)
-  if exposures.all(each => each.pose.at == first) { return "at {place(first)}" }
+fn path(stays: [Stay], period: Size) -> Text {
+  (first, last) = (stays[0].pose.at, stays[stays.size - 1].pose.at)
+  if stays.all(each => each.pose.at == first) { return "at {place(first)}" }
   route = "from {place(first)} to {place(last)}"
-  (step, frames) = steady_step(exposures, period) else return "{route}, unevenly"
+  (step, frames) = steady_step(stays, period) else return "{route}, unevenly"
   every_round = if frames == 1 { "every frame" } else { "every {frames} frames" }
   if is_zero(step) {
     "back at {place(first)} {every_round}"
@@ -73,11 +73,11 @@ fn path(exposures: [Exposure], period: Size) -> Text {
   }
 }
 
-// Returns how far each exposure is from the one a period before it, in pixels and in frames, if
-// that never varies.
-fn steady_step(exposures: [Exposure], period: Size) -> (Point, Int)? {
-  steps = List.filled_by(exposures.size - period, i => {
-    (earlier, later) = (exposures[i], exposures[i + period])
+// Returns how far each stay is from the one a period before it, in pixels and in frames, if that
+// never varies.
+fn steady_step(stays: [Stay], period: Size) -> (Point, Int)? {
+  steps = List.filled_by(stays.size - period, i => {
+    (earlier, later) = (stays[i], stays[i + period])
     (later.pose.at.minus(earlier.pose.at), later.start - earlier.start)
   })
 

@@ -377,7 +377,7 @@ fn Contest.admit(edit self, take winner: Winner, pardons: [Size]) {
   @unlisted.add_ground(@candidates, edit winner)
   @hindsight.add_ground(edit winner)
   if @winners.adds_nothing(winner, @candidates.hits) { return }
-  @in_doubt.push(@unlisted.rivals(@candidates, winner))
+  @in_doubt.push(@unlisted.casts_doubt_on(@candidates, winner))
   @unlisted.note_listed(winner)
   @winners.add(winner)
   @take_hits()

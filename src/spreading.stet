@@ -195,8 +195,11 @@ simd fn find_at_least(numbers: [F64], start: Int, least: F64) -> Int {
 }
 
 // Of windows with the same score, the first in this queue wins. It starts in reading order, and the
-// last window takes the place of each that's picked. The maps only have the windows that have
-// moved.
+// last window takes the place of each that's picked. Any fixed order would serve, but this is the
+// one that a list gets from `swap_remove`, as in the plain version. Another would index other
+// patches, and so change which covered drawings are found.
+//
+// The maps only have the windows that have moved.
 type Queue { places: Map<Size, Size> = Map(), windows: Map<Size, Size> = Map() }
 
 fn Queue.place_of(self, window: Size) -> Size { @places.get(window) else window }

@@ -1,7 +1,7 @@
 // Divides each track into held poses, slides and repeating cycles.
 import ./picture { Point }
 import ./poses { Pose }
-import ./tracks { Exposure, Track, is_unbroken, mentions, mentions_in }
+import ./tracks { Stay, Track, is_unbroken, mentions, mentions_in }
 
 // Two places are only a jump.
 const shortest_slide = 3
@@ -9,50 +9,50 @@ const shortest_slide = 3
 // A drawing that stays in one place for more frames than this is held there, unless it's creeping.
 const longest_pause = 12
 
-// A cycle's period is the number of exposures in one round.
+// A cycle's period is the number of stays in one round.
 pub type Motion = hold | slide | cycle(period: Size)
 
-// One line of the timeline. It keeps its exposures, so naming the motion loses nothing.
-pub data Passage { motion: Motion, exposures: List<Exposure> } where exposures.size > 0
+// One line of the timeline. It keeps its stays, so naming the motion loses nothing.
+pub data Passage { motion: Motion, stays: List<Stay> } where stays.size > 0
 
-// Whether the first `count` exposures deserve this name. The one at `last` may have been cut short,
+// Whether the first `count` stays deserve this name. The one at `last` may have been cut short,
 // since it ends its track, but a cycle's first two rounds are whole.
-spec fn is_motion(motion: Motion, exposures: [Exposure], count: Int, last: Int) -> Bool {
-  count <= exposures.size and match motion {
+spec fn is_motion(motion: Motion, stays: [Stay], count: Int, last: Int) -> Bool {
+  count <= stays.size and match motion {
     :hold => count == 1
     :slide => count >= 3
-      and repeats_looks(exposures, count, 1)
-      and is_slide(exposures, count, last)
-      and hides_no_hold(exposures, count)
+      and repeats_looks(stays, count, 1)
+      and is_slide(stays, count, last)
+      and hides_no_hold(stays, count)
     :cycle(period) => period >= 2
       and count >= 2 * period
-      and repeats_looks(exposures, count, period)
-      and repeats_timing(exposures, count, period, last)
-      and (every i in period..2 * period { exposures[i].length == exposures[i - period].length })
-      and (repeats_places(exposures, count, period) or not has_one_look(exposures, period))
+      and repeats_looks(stays, count, period)
+      and repeats_timing(stays, count, period, last)
+      and (every i in period..2 * period { stays[i].length == stays[i - period].length })
+      and (repeats_places(stays, count, period) or not has_one_look(stays, period))
   }
 }
 
 spec fn Passage.is_as_named(self, may_be_cut_short: Bool) -> Bool {
-  is_motion(@motion, @exposures, @exposures.size, @exposures.size - Int(may_be_cut_short))
+  is_motion(@motion, @stays, @stays.size, @stays.size - Int(may_be_cut_short))
 }
 
-// It never turns back, and no exposure is more than a frame longer than another.
-spec fn is_slide(exposures: [Exposure], count: Int, last: Int) -> Bool {
-  count <= exposures.size
+// It never turns back, and no stay is more than a frame longer than another.
+spec fn is_slide(stays: [Stay], count: Int, last: Int) -> Bool {
+  count <= stays.size
     and (every i in 1..count {
-      moves_away(exposures[0].pose.at, exposures[i - 1].pose.at, exposures[i].pose.at)
+      moves_away(stays[0].pose.at, stays[i - 1].pose.at, stays[i].pose.at)
     })
     and every i in 0..count {
-      every j in 0..count { j == last or exposures[i].length <= exposures[j].length + 1 }
+      every j in 0..count { j == last or stays[i].length <= stays[j].length + 1 }
     }
 }
 
 // It stays nowhere for more than 12 frames, unless no step is over a pixel in x or in y.
-spec fn hides_no_hold(exposures: [Exposure], count: Int) -> Bool {
-  count <= exposures.size
-    and ((every i in 0..count { exposures[i].length <= 12 }) or every i in 1..count {
-      (from, to) = (exposures[i - 1].pose.at, exposures[i].pose.at)
+spec fn hides_no_hold(stays: [Stay], count: Int) -> Bool {
+  count <= stays.size
+    and ((every i in 0..count { stays[i].length <= 12 }) or every i in 1..count {
+      (from, to) = (stays[i - 1].pose.at, stays[i].pose.at)
       -1 <= to.x - from.x <= 1 and -1 <= to.y - from.y <= 1
     })
 }
@@ -66,31 +66,30 @@ spec fn moves_away(start: Point, from: Point, to: Point) -> Bool {
 // The square of the distance.
 spec fn gap(a: Point, b: Point) -> Int { (a.x - b.x) * (a.x - b.x) + (a.y - b.y) * (a.y - b.y) }
 
-spec fn has_one_look(exposures: [Exposure], count: Int) -> Bool {
-  count <= exposures.size
-    and every i in 0..count { exposures[i].pose.look == exposures[0].pose.look }
+spec fn has_one_look(stays: [Stay], count: Int) -> Bool {
+  count <= stays.size and every i in 0..count { stays[i].pose.look == stays[0].pose.look }
 }
 
-spec fn repeats_timing(exposures: [Exposure], count: Int, period: Int, last: Int) -> Bool {
-  0 <= period <= count <= exposures.size and every i in period..count {
-    (length, usual) = (exposures[i].length, exposures[i - period].length)
+spec fn repeats_timing(stays: [Stay], count: Int, period: Int, last: Int) -> Bool {
+  0 <= period <= count <= stays.size and every i in period..count {
+    (length, usual) = (stays[i].length, stays[i - period].length)
     length == usual or (i == last and length < usual)
   }
 }
 
-spec fn repeats_places(exposures: [Exposure], count: Int, period: Int) -> Bool {
-  0 <= period <= count <= exposures.size
-    and every i in period..count { exposures[i].pose.at == exposures[i - period].pose.at }
+spec fn repeats_places(stays: [Stay], count: Int, period: Int) -> Bool {
+  0 <= period <= count <= stays.size
+    and every i in period..count { stays[i].pose.at == stays[i - period].pose.at }
 }
 
-spec fn repeats_looks(exposures: [Exposure], count: Int, period: Int) -> Bool {
-  0 <= period <= count <= exposures.size
-    and every i in period..count { exposures[i].pose.look == exposures[i - period].pose.look }
+spec fn repeats_looks(stays: [Stay], count: Int, period: Int) -> Bool {
+  0 <= period <= count <= stays.size
+    and every i in period..count { stays[i].pose.look == stays[i - period].pose.look }
 }
 
 // How many times the passages say that this frame has this pose.
 spec fn lines_with(passages: [Passage], frame: Int, pose: Pose) -> Int {
-  passages.sum(passage => mentions(passage.exposures, frame, pose))
+  passages.sum(passage => mentions(passage.stays, frame, pose))
 }
 
 // Returns the passages in the order that they begin.
@@ -102,7 +101,7 @@ pub fn of(tracks: [Track]) -> List<Passage> {
   }
 
   claim if every track in tracks { is_unbroken(track) } {
-    every each in result { is_unbroken(each.exposures) }
+    every each in result { is_unbroken(each.stays) }
   }
 
   claim every each in result { each.is_as_named(true) }
@@ -116,17 +115,17 @@ pub fn of(tracks: [Track]) -> List<Passage> {
     }
 
     invariant if every each in tracks { is_unbroken(each) } {
-      every each in passages { is_unbroken(each.exposures) }
+      every each in passages { is_unbroken(each.stays) }
     }
 
     passages.append(divide(track))
   }
 
-  passages.sorted_by(passage => passage.exposures[0].start)
+  passages.sorted_by(passage => passage.stays[0].start)
 }
 
-fn divide(track: [Exposure]) -> List<Passage> {
-  claim result.flat_map(passage => passage.exposures) == track
+fn divide(track: [Stay]) -> List<Passage> {
+  claim result.flat_map(passage => passage.stays) == track
   claim every frame: Int {
     every pose: Pose {
       lines_with(result, frame, pose) == mentions(track, frame, pose)
@@ -134,7 +133,7 @@ fn divide(track: [Exposure]) -> List<Passage> {
   }
 
   claim if is_unbroken(track) {
-    every each in result { is_unbroken(each.exposures) }
+    every each in result { is_unbroken(each.stays) }
   }
 
   claim every number, each in result { each.is_as_named(number == result.size - 1) }
@@ -152,16 +151,16 @@ fn divide(track: [Exposure]) -> List<Passage> {
     }
 
     (motion, count) = longest_motion(track[done..])
-    passages.push(Passage { motion, exposures: track[done..done + count] })
+    passages.push(Passage { motion, stays: track[done..done + count] })
     done += count
   }
 
   passages
 }
 
-// Returns the motion that covers the most exposures at the start of `rest`, and how many. Of cycles
-// that cover as many, it's the one with the shortest round.
-fn longest_motion(rest: [Exposure]) -> (Motion, Size) {
+// Returns the motion that covers the most stays at the start of `rest`, and how many. Of cycles that
+// cover as many, it's the one with the shortest round.
+fn longest_motion(rest: [Stay]) -> (Motion, Size) {
   require rest.size > 0
   claim is_motion(result.0, rest, result.1, rest.size - 1)
 
@@ -183,8 +182,8 @@ fn longest_motion(rest: [Exposure]) -> (Motion, Size) {
 }
 
 // A slide is one drawing that keeps moving away from where it began, on an even beat. A slow one
-// moves a pixel every 2.5 frames, say, so its exposures may differ in length by a frame.
-fn slide_size(rest: [Exposure]) -> Size {
+// moves a pixel every 2.5 frames, say, so its stays may differ in length by a frame.
+fn slide_size(rest: [Stay]) -> Size {
   require rest.size > 0
   claim repeats_looks(rest, result, 1) and is_slide(rest, result, rest.size - 1)
   claim hides_no_hold(rest, result)
@@ -218,8 +217,8 @@ fn turns_back(start: Point, last: Point, next: Point) -> Bool {
   so_far.x * step.x + so_far.y * step.y < 0
 }
 
-// Counts the first round, and the exposures after it that repeat those of the round before.
-fn cycle_size(rest: [Exposure], period: Size, in_place: Bool) -> Size {
+// Counts the first round, and the stays after it that repeat those of the round before.
+fn cycle_size(rest: [Stay], period: Size, in_place: Bool) -> Size {
   require period <= rest.size
   claim repeats_looks(rest, result, period) and repeats_timing(rest, result, period, rest.size - 1)
   claim if in_place { repeats_places(rest, result, period) }
@@ -234,7 +233,7 @@ fn cycle_size(rest: [Exposure], period: Size, in_place: Bool) -> Size {
   rest.size
 }
 
-// A track can end partway through an exposure, as when the cut does.
-fn is_cut_short(rest: [Exposure], index: Int, usual_length: Size) -> Bool {
+// A track can end partway through a stay, as when the cut does.
+fn is_cut_short(rest: [Stay], index: Int, usual_length: Size) -> Bool {
   index == rest.size - 1 and rest[index].length < usual_length
 }

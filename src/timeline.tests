@@ -12,7 +12,7 @@ fn motions(text: Str) -> Text {
         :cycle(period) => "cycle{period}"
       }
 
-      "{name}:{passage.exposures.sum(each => each.length)}"
+      "{name}:{passage.stays.sum(each => each.length)}"
     })
     .join(" ")
 }
@@ -92,9 +92,9 @@ test "layers are listed in the order that their passages begin" {
   expect motions("A0+B50 A0+B50 A0+C50 D0+C50") == "hold:3 hold:2 hold:2 hold:1"
 }
 
-// Plays each exposure for its length.
+// Plays each stay for its length.
 fn frames_of(passage: Passage) -> List<poses.Pose> {
-  passage.exposures.flat_map(each => List.filled(each.length, each.pose))
+  passage.stays.flat_map(each => List.filled(each.length, each.pose))
 }
 
 test "passages cover their track, and are what they say" (
@@ -107,7 +107,7 @@ test "passages cover their track, and are what they say" (
 
   for track in tracks.follow(crowded_cut(List.filled(1 + rounds, round).flatten()), own_levels) {
     passages = divide(track)
-    expect passages.flat_map(passage => passage.exposures) == track
+    expect passages.flat_map(passage => passage.stays) == track
     for passage in passages { expect is_as_named(passage) }
   }
 }
@@ -117,14 +117,14 @@ fn is_as_named(passage: Passage) -> Bool {
   match passage.motion {
     :hold => frames.all(pose => pose == frames[0])
     :slide => {
-      gaps = passage.exposures.map(each => each.pose.at.minus(frames[0].at).length_squared())
+      gaps = passage.stays.map(each => each.pose.at.minus(frames[0].at).length_squared())
       is_leaving = gaps.is_sorted() and Set.of(gaps).size == gaps.size
       gaps.size >= 3 and is_leaving and frames.all(pose => pose.look == frames[0].look)
     }
     :cycle(period) => {
-      length = passage.exposures[period].start - passage.exposures[0].start
+      length = passage.stays[period].start - passage.stays[0].start
       looks = frames.map(pose => pose.look)
-      passage.exposures.size >= 2 * period
+      passage.stays.size >= 2 * period
         and looks.size >= 2 * length
         and looks[length..] == looks[..looks.size - length]
     }

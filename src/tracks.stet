@@ -5,23 +5,23 @@
 import ./poses { Pose }
 
 // A pose that stays for some frames. The first frame of a cut is number 0.
-pub data Exposure { pose: Pose, start: Size, length: Size } where length > 0
+pub data Stay { pose: Pose, start: Size, length: Size } where length > 0
 
-pub fn Exposure.end(self) -> Int { @start + @length }
+pub fn Stay.end(self) -> Int { @start + @length }
 
-// Each exposure starts as the one before it ends, and has a different pose.
-pub type Track = List<Exposure>
+// Each stay starts as the one before it ends, and has a different pose.
+pub type Track = List<Stay>
 
-pub spec fn is_unbroken(exposures: [Exposure]) -> Bool {
-  every i in 1..exposures.size {
-    (last, next) = (exposures[i - 1], exposures[i])
+pub spec fn is_unbroken(stays: [Stay]) -> Bool {
+  every i in 1..stays.size {
+    (last, next) = (stays[i - 1], stays[i])
     next.start == last.start + last.length and next.pose != last.pose
   }
 }
 
-// How many of the exposures say that this frame has this pose.
-pub spec fn mentions(exposures: [Exposure], frame: Int, pose: Pose) -> Int {
-  exposures.count(each => each.pose == pose and each.start <= frame < each.start + each.length)
+// How many of the stays say that this frame has this pose.
+pub spec fn mentions(stays: [Stay], frame: Int, pose: Pose) -> Int {
+  stays.count(each => each.pose == pose and each.start <= frame < each.start + each.length)
 }
 
 // How many times the frame really has it.
@@ -63,7 +63,7 @@ spec fn are_open(tracks: [Track], numbers: [Int], frame: Int) -> Bool {
     }
 }
 
-spec fn ends_at(track: [Exposure], frame: Int) -> Bool {
+spec fn ends_at(track: [Stay], frame: Int) -> Bool {
   track.size > 0 and track[track.size - 1].start + track[track.size - 1].length == frame
 }
 
@@ -104,14 +104,14 @@ fn add_frame(
 
     track = if sources[index] is some(source) { previous[source] } else { tracks.size }
     if track == tracks.size { tracks.push([]) }
-    expose(edit tracks[track], pose, frame)
+    add_pose(edit tracks[track], pose, frame)
     current.push(track)
   }
 
   current
 }
 
-fn expose(edit track: Track, pose: Pose, frame: Size) {
+fn add_pose(edit track: Track, pose: Pose, frame: Size) {
   proved require is_unbroken(track) and (track.is_empty() or ends_at(track, frame))
   claim is_unbroken(track) and ends_at(track, frame + 1)
   claim every f: Int {
@@ -123,7 +123,7 @@ fn expose(edit track: Track, pose: Pose, frame: Size) {
   if track.last() is some(last) and last.pose == pose {
     track[track.size - 1].length += 1
   } else {
-    track.push(Exposure { pose, start: frame, length: 1 })
+    track.push(Stay { pose, start: frame, length: 1 })
   }
 }
 

@@ -186,7 +186,7 @@ pub fn Unlisted.echo_of(
 
 // Whether an unlisted drawing that matches more pixels may be there in place of a winner. Even one
 // that's wholly visible may only be a part of another.
-pub fn Unlisted.rivals(edit self, candidates: Candidates, winner: Winner) -> Bool {
+pub fn Unlisted.casts_doubt_on(edit self, candidates: Candidates, winner: Winner) -> Bool {
   if not @share_pixels_with(winner) { return false }
   @accepted.show_all(@accepted.near(winner.placement), winner.shown)
     or @tied_with(candidates, winner).size > 0

@@ -3,15 +3,15 @@ part of art
 
 pub spec fn rect_of_cells(
   first_column: Int,
-  last_column: Int,
+  end_column: Int,
   first_row: Int,
-  last_row: Int,
+  end_row: Int,
 ) -> Rect {
   rect(
     word_width * first_column,
-    word_width * last_column,
+    word_width * end_column,
     cell_height * first_row,
-    cell_height * last_row,
+    cell_height * end_row,
   )
 }
 
@@ -391,8 +391,8 @@ proof fn shown_is_counted(
 spec fn Cells.is_covered_by(self, at: Point, pixels: Bitmap) -> Bool {
   pixels.corner.x == at.x + word_width * @first_column
     and pixels.corner.y == at.y + cell_height * @first_row
-    and pixels.columns == @last_column - @first_column
-    and pixels.height == cell_height * (@last_row - @first_row)
+    and pixels.columns == @end_column - @first_column
+    and pixels.height == cell_height * (@end_row - @first_row)
 }
 
 // The column and the row count from the corner of the cells.

@@ -302,14 +302,14 @@ proof fn no_color_shown(
   frame: Raster,
   at: Point,
   first_column: Int,
-  last_column: Int,
+  end_column: Int,
   first_row: Int,
-  last_row: Int,
+  end_row: Int,
 ) {
-  spec area = rect_of_cells(first_column, last_column, first_row, last_row)
+  spec area = rect_of_cells(first_column, end_column, first_row, end_row)
 
-  require every column in first_column..last_column {
-    every row in first_row..last_row { not art.has_flat_piece(color, column, row) }
+  require every column in first_column..end_column {
+    every row in first_row..end_row { not art.has_flat_piece(color, column, row) }
   }
 
   claim color_shown_in(art, color, frame, at, area) == 0
@@ -349,7 +349,7 @@ spec data Stack {
   at: Point,
   column: Int,
   first_row: Int,
-  last_row: Int,
+  end_row: Int,
 }
 
 spec fn Stack.shown_above(self, row: Int) -> Int {
@@ -357,7 +357,7 @@ spec fn Stack.shown_above(self, row: Int) -> Int {
 }
 
 spec fn Stack.has_stamps(self, stamps: [Stamp]) -> Bool {
-  are_stamps(@art, @color, @column, @first_row, @last_row, stamps)
+  are_stamps(@art, @color, @column, @first_row, @end_row, stamps)
 }
 
 spec fn Stack.row_after(self, stamps: [Stamp], done: Int) -> Int {
@@ -368,14 +368,14 @@ spec fn Stack.row_after(self, stamps: [Stamp], done: Int) -> Int {
 spec fn Stack.has_words(self, side: Int, words: [u64]) -> Bool {
   opaque
   left = word_width * (@at.x.floor_div(word_width) + @column + side)
-  words.size == cell_height * (@last_row - @first_row) and every r in 0..words.size {
+  words.size == cell_height * (@end_row - @first_row) and every r in 0..words.size {
     @frame.maps_to(@color, left, @at.y + cell_height * @first_row + r, words[r])
   }
 }
 
 proof fn stack_is_next(stack: Stack, first_column: Int) {
-  spec before = rect_of_cells(first_column, stack.column, stack.first_row, stack.last_row)
-  spec area = rect_of_cells(first_column, stack.column + 1, stack.first_row, stack.last_row)
+  spec before = rect_of_cells(first_column, stack.column, stack.first_row, stack.end_row)
+  spec area = rect_of_cells(first_column, stack.column + 1, stack.first_row, stack.end_row)
   spec total = color_shown_in(stack.art, stack.color, stack.frame, stack.at, area)
 
   require first_column <= stack.column
@@ -383,7 +383,7 @@ proof fn stack_is_next(stack: Stack, first_column: Int) {
   claim total < 1 << 62
     and total
       == color_shown_in(stack.art, stack.color, stack.frame, stack.at, before)
-        + stack.shown_above(stack.last_row)
+        + stack.shown_above(stack.end_row)
 
   (art, color, frame, at) = (stack.art, stack.color, stack.frame, stack.at)
   shown_fits(art, color, frame, at, area)
@@ -400,21 +400,21 @@ proof fn stack_is_in_strips(stack: Stack, left: Strip, right: Strip, words: [u64
     word_width * column,
     word_width * (column + 2),
     stack.at.y + cell_height * stack.first_row,
-    stack.at.y + cell_height * stack.last_row,
+    stack.at.y + cell_height * stack.end_row,
   )
 
   require left.is_true(stack.frame, stack.color, column, words),
     right.is_true(stack.frame, stack.color, column + 1, words)
   require max(left.top, right.top) <= place.top, place.bottom <= min(left.bottom, right.bottom)
 
-  claim stack.shown_above(stack.last_row) <= left.count + right.count
+  claim stack.shown_above(stack.end_row) <= left.count + right.count
 
   shown_is_in_frame(
     stack.art,
     stack.color,
     stack.frame,
     stack.at,
-    rect_of_cells(stack.column, stack.column + 1, stack.first_row, stack.last_row),
+    rect_of_cells(stack.column, stack.column + 1, stack.first_row, stack.end_row),
     place,
   )
   strips_bound_area(stack.frame, stack.color, [left, right], words, column, place)
@@ -440,9 +440,9 @@ proof fn stack_splits(stack: Stack, middle: Int, last: Int) {
 }
 
 proof fn nothing_between_stamps(stack: Stack, stamps: [Stamp], done: Int) {
-  require 0 <= done <= stamps.size, stack.has_stamps(stamps), stack.first_row <= stack.last_row
+  require 0 <= done <= stamps.size, stack.has_stamps(stamps), stack.first_row <= stack.end_row
 
-  spec next = if done < stamps.size { Int(stamps[done].row) } else { stack.last_row }
+  spec next = if done < stamps.size { Int(stamps[done].row) } else { stack.end_row }
   claim stack.shown_above(next) == stack.shown_above(stack.row_after(stamps, done))
 
   no_color_shown(
@@ -492,7 +492,7 @@ proof fn stamp_is_counted(
 
   claim stack.shown_above(row + 1)
     == stack.shown_above(stack.row_after(stamps, done)) + ones_in(found)
-  claim stack.shown_above(row + 1) <= stack.shown_above(stack.last_row)
+  claim stack.shown_above(row + 1) <= stack.shown_above(stack.end_row)
 
   (art, color, frame, at, start) =
     (stack.art, stack.color, stack.frame, stack.at, word_width * stack.column)
@@ -505,5 +505,5 @@ proof fn stamp_is_counted(
   )
   nothing_between_stamps(stack, stamps, done)
   stack_splits(stack, row, row + 1)
-  stack_splits(stack, row + 1, stack.last_row)
+  stack_splits(stack, row + 1, stack.end_row)
 }

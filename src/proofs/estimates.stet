@@ -157,17 +157,17 @@ proof fn band_is_next(
   inside: Cells,
   start: Int,
   first_row: Int,
-  last_row: Int,
+  end_row: Int,
 ) {
-  spec band = rect_of_cells(inside.first_column, inside.last_column, first_row, last_row)
+  spec band = rect_of_cells(inside.first_column, inside.end_column, first_row, end_row)
 
   require art.has_cells(inside), art.only_shows_in(frame, at, inside.area())
-  require first_row == max(inside.first_row, min(start, inside.last_row)), first_row <= last_row
+  require first_row == max(inside.first_row, min(start, inside.end_row)), first_row <= end_row
 
-  claim shown_above(art, frame, at, last_row)
+  claim shown_above(art, frame, at, end_row)
     == shown_above(art, frame, at, start) + art.shown_in(frame, at, band)
 
-  shown_splits(art, frame, at, rect_of_cells(0, art.columns, 0, last_row), cell_height * first_row)
+  shown_splits(art, frame, at, rect_of_cells(0, art.columns, 0, end_row), cell_height * first_row)
   counting.same_pixels(
     rect_of_cells(0, art.columns, 0, start),
     (x, y) => art.shows(frame, at, x, y),
@@ -177,22 +177,22 @@ proof fn band_is_next(
   counting.same_pixels(
     band,
     (x, y) => art.shows(frame, at, x, y),
-    rect_of_cells(0, art.columns, first_row, last_row),
+    rect_of_cells(0, art.columns, first_row, end_row),
     (x, y) => art.shows(frame, at, x, y),
   )
 }
 
 proof fn rest_is_bounded(art: Art, frame: Raster, at: Point, inside: Cells, row: Int) {
-  spec below = rect_of_cells(0, art.columns, row, inside.last_row)
+  spec below = rect_of_cells(0, art.columns, row, inside.end_row)
   spec rest = art.shown_count(frame, at) - shown_above(art, frame, at, row)
   spec width = max(0, min(art.width, frame.width - at.x) - max(0, -at.x))
 
-  require art.only_shows_in(frame, at, inside.area()), 0 <= row <= inside.last_row
+  require art.only_shows_in(frame, at, inside.area()), 0 <= row <= inside.end_row
 
   claim 0 <= rest <= art.source.painted_in(below)
-  claim rest <= width * cell_height * (inside.last_row - row)
+  claim rest <= width * cell_height * (inside.end_row - row)
 
-  all = rect_of_cells(0, art.columns, 0, inside.last_row)
+  all = rect_of_cells(0, art.columns, 0, inside.end_row)
   all_shown_in(art, frame, at, all)
   shown_splits(art, frame, at, all, cell_height * row)
   shown_is_bounded(art, frame, at, below)

@@ -7,7 +7,7 @@ pub spec fn are_stamps(
   color: Color,
   column: Int,
   first_row: Int,
-  last_row: Int,
+  end_row: Int,
   stamps: [Stamp],
 ) -> Bool {
   opaque
@@ -15,11 +15,11 @@ pub spec fn are_stamps(
     every i in 0..j { stamps[i].row < stamps[j].row }
   })
     and (every i in 0..stamps.size {
-      first_row <= stamps[i].row < last_row
+      first_row <= stamps[i].row < end_row
         and art.has_flat_piece(color, column, stamps[i].row)
         and art.is_mask_of(color, column, stamps[i].row, stamps[i].mask)
     })
-    and every row in first_row..last_row {
+    and every row in first_row..end_row {
       if art.has_flat_piece(color, column, row) {
         any i in 0..stamps.size { stamps[i].row == row }
       }
@@ -36,7 +36,7 @@ spec fn has_column(art: Art, color: Color, starts: [Size], stamps: [Stamp], colu
 spec fn is_boxed(art: Art, color: Color, column: Int, cells: Cells) -> Bool {
   every row in 0..art.rows {
     if art.has_flat_piece(color, column, row) {
-      cells.first_column <= column < cells.last_column and cells.first_row <= row < cells.last_row
+      cells.first_column <= column < cells.end_column and cells.first_row <= row < cells.end_row
     }
   }
 }
@@ -54,14 +54,14 @@ proof fn no_flat_paint(
   art: Art,
   color: Color,
   first_column: Int,
-  last_column: Int,
+  end_column: Int,
   first_row: Int,
-  last_row: Int,
+  end_row: Int,
 ) {
-  spec area = rect_of_cells(first_column, last_column, first_row, last_row)
+  spec area = rect_of_cells(first_column, end_column, first_row, end_row)
 
-  require every column in first_column..last_column {
-    every row in first_row..last_row { not art.has_flat_piece(color, column, row) }
+  require every column in first_column..end_column {
+    every row in first_row..end_row { not art.has_flat_piece(color, column, row) }
   }
 
   claim flat_paint_in(art, color, area) == 0
