@@ -3,9 +3,8 @@ part proofs/covering
 
 import ./bitmap { Bitmap }
 import ./library { Library }
-import ./placements { Placement }
+import ./placements { Placement, is_in_whole_patch }
 import ./raster { Raster }
-import ./rivals
 import ./sightings { Sighting }
 
 // One level covers another.
@@ -49,7 +48,7 @@ pub fn in_frame(
 
     // A background's patches take a while to find, and it's seldom over anything.
     if not figures.any(back => front.is_over(back, own)) { continue }
-    var evidence = whole_patches(library, frame, placement, shown)
+    var evidence = placement.whole_patches(library, frame, shown)
     evidence.remove(shared)
     prove evidence.all((x, y) => speaks_for(library, frame, sightings, front.sighting, x, y))
     for back in figures {
@@ -74,9 +73,9 @@ fn figures_of(
   var figures = List<Figure>()
   for index, sighting in sightings {
     if not sighting.is_found() { continue }
-    Placement { drawing, at, .. } = sighting.first()
-    silhouette = library.drawings[drawing].art.silhouette(frame, at)
-    figures.push(Figure { sighting: index, level: level_of[drawing], silhouette })
+    placement = sighting.first()
+    silhouette = placement.silhouette(library, frame)
+    figures.push(Figure { sighting: index, level: level_of[placement.drawing], silhouette })
   }
 
   figures
@@ -114,22 +113,4 @@ fn shown_twice(library: Library, frame: Raster, sightings: [Sighting]) -> Bitmap
   }
 
   twice
-}
-
-// Returns the pixels of the placement's patches, indexed or not, that the frame shows whole.
-fn whole_patches(library: Library, frame: Raster, placement: Placement, shown: Bitmap) -> Bitmap {
-  proved require shown.all((x, y) => placement.shows(library, frame, x, y))
-  claim result.all((x, y) => is_in_whole_patch(library, frame, placement, x, y))
-
-  (area, size) = (rivals.bounds(library, placement).within(frame.bounds()), library.table.size)
-  corners = frame.detailed_squares_of(shown, area, size)
-  prove corners.all((left, top) => is_whole_patch(library, frame, placement, left, top))
-  pixels = corners.into_squares(area, size)
-  prove every y in pixels.area().top..pixels.area().bottom {
-    every x in pixels.area().left..pixels.area().right {
-      if pixels.holds(x, y) { is_in_whole_patch(library, frame, placement, x, y) }
-    }
-  }
-
-  pixels
 }

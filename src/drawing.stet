@@ -119,8 +119,10 @@ pub fn Drawing.needed(self, share: Percent) -> Size {
 }
 
 // A background is known by its size: it has enough paint for half of the frame.
+pub fn least_background_paint(frame: Raster) -> Int { (frame.width * frame.height + 1) / 2 }
+
 pub fn Drawing.is_background(self, frame: Raster) -> Bool {
-  2 * @painted >= frame.width * frame.height
+  @painted >= least_background_paint(frame)
 }
 
 // A repeating pattern suggests a great many placements, and most hang too far off the frame to

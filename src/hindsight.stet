@@ -4,7 +4,7 @@ import ./bitmap { Bitmap }
 import ./library { Library }
 import ./placements { Candidates, Placement }
 import ./raster { Raster }
-import ./rivals { Echo, Winner, Winners, is_whole, silhouette }
+import ./rivals { Echo, Winner, Winners, is_whole }
 import ./scenery
 
 type Background { placement: Placement, shown: Frozen<Bitmap> }
@@ -105,7 +105,7 @@ fn Hindsight.is_late_for(self, background: Placement, shown: Bitmap, figure: Win
 }
 
 fn Hindsight.lies_under(self, placement: Placement, pixels: Bitmap) -> Bool {
-  pixels.count_common(silhouette(@library, @frame, placement)) == pixels.count()
+  pixels.count_common(placement.silhouette(@library, @frame)) == pixels.count()
 }
 
 pub fn Hindsight.add_ground(self, edit figure: Winner) {

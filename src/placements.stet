@@ -9,7 +9,7 @@ import ./estimates {
 }
 import ./library { Library, Spot }
 import ./patch_table { Hit }
-import ./picture { Point }
+import ./picture { Bounds, Point }
 import ./raster { Raster }
 
 // The frame shows `visible` pixels of this drawing, with its art's top left corner at `at`.
@@ -31,6 +31,59 @@ pub fn Placement.shown(self, library: Library, frame: Raster) -> Bitmap {
   claim result.all((x, y) => frame.has(x, y))
 
   library.drawings[@drawing].art.shown(frame, @at)
+}
+
+// Returns the rectangle that its paint fills.
+pub fn Placement.bounds(self, library: Library) -> Bounds {
+  art = library.drawings[@drawing].art
+  Bounds { corner: @at, width: art.width, height: art.height }
+}
+
+pub spec fn Placement.paints(self, library: Library, x: Int, y: Int) -> Bool {
+  library.drawings.get(@drawing) is some(drawing)
+    and drawing.art.paint(x - @at.x, y - @at.y) is not none
+}
+
+// Returns the pixels in and around the frame that it paints.
+pub fn Placement.silhouette(self, library: Library, frame: Raster) -> Bitmap {
+  claim result.all((x, y) => @paints(library, x, y))
+
+  library.drawings[@drawing].art.silhouette(frame, @at)
+}
+
+// Returns the pixels of its patches, indexed or not, that the frame shows whole. `shown` has the
+// pixels that it shows, and `left_out` has the corners, in its art, of windows that aren't to
+// count.
+pub fn Placement.whole_patches(
+  self,
+  library: Library,
+  frame: Raster,
+  shown: Bitmap,
+  left_out: [Point] = [],
+) -> Bitmap {
+  spec is_shown = shown.all((x, y) => @shows(library, frame, x, y))
+  claim if is_shown {
+    result.all((x, y) => is_in_whole_patch(library, frame, self, x, y))
+  }
+
+  (area, size) = (@bounds(library).within(frame.bounds()), library.table.size)
+  var corners = frame.detailed_squares_of(shown, area, size)
+  for corner in left_out {
+    invariant if is_shown {
+      corners.all((left, top) => is_whole_patch(library, frame, self, left, top))
+    }
+
+    corners.remove_pixel(@at.plus(corner))
+  }
+
+  pixels = corners.into_squares(area, size)
+  prove every y in pixels.area().top..pixels.area().bottom {
+    every x in pixels.area().left..pixels.area().right {
+      if is_shown and pixels.holds(x, y) { is_in_whole_patch(library, frame, self, x, y) }
+    }
+  }
+
+  pixels
 }
 
 // Whether the count is what the frame really shows of the drawing, and meets the share.

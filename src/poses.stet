@@ -1,7 +1,6 @@
 // A sighting in an animator's terms: which cel it is, and where that cel was laid.
 import ./library { Library }
 import ./picture { Bounds, Point }
-import ./rivals
 import ./sightings { Sighting }
 
 // One possibility, and how far its cel is from the first possibility's.
@@ -32,5 +31,5 @@ pub fn Pose.of(library: Library, sighting: Sighting) -> Pose {
   })
 
   look = Look { choices, has_unlisted: sighting.has_unlisted }
-  Pose { look, at, bounds: rivals.bounds(library, first) }
+  Pose { look, at, bounds: first.bounds(library) }
 }

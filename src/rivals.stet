@@ -1,7 +1,7 @@
 // The placements that have been accepted in a frame, and how another one stands with them.
 import ./art { Art }
 import ./bitmap { Bitmap }
-import ./drawing { Percent }
+import ./drawing { Percent, least_background_paint }
 import ./library { Library, Spot }
 import ./patch_table { Hit }
 import ./picture { Bounds, Point }
@@ -38,17 +38,6 @@ pub spec fn may_tie(library: Library, other: Placement, best: Placement) -> Bool
 // up.
 pub fn listing_order(placement: Placement) -> (Int, Int, Int) {
   (placement.drawing, placement.at.y, placement.at.x)
-}
-
-// Returns the rectangle that the placement's paint fills.
-pub fn bounds(library: Library, placement: Placement) -> Bounds {
-  art = library.drawings[placement.drawing].art
-  Bounds { corner: placement.at, width: art.width, height: art.height }
-}
-
-// Returns the pixels in and around the frame that the placement paints.
-pub fn silhouette(library: Library, frame: Raster, placement: Placement) -> Bitmap {
-  library.drawings[placement.drawing].art.silhouette(frame, placement.at)
 }
 
 // An accepted candidate, the pixels that it shows, and the hits that speak for it.
@@ -91,7 +80,7 @@ pub spec fn Winners.are_still(self, before: Winners) -> Bool {
 pub fn Winners.new(library: Library, frame: Raster) -> Winners { Winners { library, frame } }
 
 pub fn Winners.add(edit self, take winner: Winner) {
-  @areas.push(bounds(@library, winner.placement))
+  @areas.push(winner.placement.bounds(@library))
   @all.push(winner)
 }
 
@@ -108,7 +97,7 @@ pub fn Winners.take_all(edit self) -> List<Winner> {
 
 // Returns the winners that are within a patch of the placement. No other has any bearing on it.
 pub fn Winners.near(self, placement: Placement) -> List<Int> {
-  (ours, size) = (bounds(@library, placement), @library.table.size)
+  (ours, size) = (placement.bounds(@library), @library.table.size)
   (left, top) = (ours.corner.x - size, ours.corner.y - size)
   (right, bottom) = (left + ours.width + 2 * size, top + ours.height + 2 * size)
   var neighbors = List<Int>()
@@ -212,7 +201,7 @@ pub fn Winners.is_misplaced(self, placement: Placement, shown: Bitmap, hits: [Hi
 
 // Counts a winner's pixels that a placement would paint in another color.
 fn Winners.showing_through(self, winner: Winner, placement: Placement, shown: Bitmap) -> Int {
-  silhouette(@library, @frame, placement).count_common(winner.shown)
+  placement.silhouette(@library, @frame).count_common(winner.shown)
     - shown.count_common(winner.shown)
 }
 
@@ -282,7 +271,7 @@ pub fn Winners.leads_of(self, figure: Winner, share: Percent) -> List<Lead> {
   var most_paint = 100 * figure.placement.visible / share
   if not @library.drawings[figure.placement.drawing].is_background(@frame)
       and @all.any(winner => @library.drawings[winner.placement.drawing].is_background(@frame)) {
-    most_paint = min(most_paint, (@frame.width * @frame.height - 1) / 2)
+    most_paint = min(most_paint, least_background_paint(@frame) - 1)
   }
 
   figure.witnesses.map(hit => Lead { hit, most_paint })
@@ -400,10 +389,8 @@ pub fn Winners.is_stand_in(
 
 // Returns the pixels of a placement's evidence, given the winners that are near it and came before.
 fn Winners.telling_pixels(self, placement: Placement, shown: Bitmap, earlier: [Int]) -> Bitmap {
-  (area, size) = (bounds(@library, placement).within(@frame.bounds()), @library.table.size)
-  var corners = @frame.detailed_squares_of(shown, area, size)
-  for at in @library.passed_over[placement.drawing] { corners.remove_pixel(placement.at.plus(at)) }
-  var pixels = corners.into_squares(area, size)
+  passed_over = @library.passed_over[placement.drawing]
+  var pixels = placement.whole_patches(@library, @frame, shown, passed_over)
   for index in earlier { pixels.remove(@all[index].shown) }
   pixels
 }

@@ -312,7 +312,7 @@ fn Contest.consider(edit self, candidate: Size) {
     return
   }
 
-  shown = @shown.swap_remove(candidate) else Frozen.of(@pixels_of(placement))
+  shown = @shown.swap_remove(candidate) else Frozen.of(placement.shown(@library, @frame))
   if not has_own and @winners.show_all(neighbors, shown) {
     // A correction that's laid over a pose may differ from it only between its patches. If every
     // one of its pixels matches, that's no accident. But this one adds nothing.
@@ -392,10 +392,6 @@ fn Contest.look_back(edit self) -> Bool {
   @hindsight.find_misplaced(@candidates, accepted)
     or @hindsight.find_late_backgrounds(@candidates, @winners.all, accepted, @echoes)
     or @hindsight.pardon_echoes(@candidates, edit @winners, accepted, @echoes)
-}
-
-fn Contest.pixels_of(self, placement: Placement) -> Bitmap {
-  @library.drawings[placement.drawing].art.shown(@frame, placement.at)
 }
 
 // Finds the hits that the latest winner has left with no free pixel.
@@ -519,7 +515,7 @@ fn Contest.closest(self, placement: Placement, indexes: [Int]) -> Int {
   claim indexes.has(result)
 
   if indexes.size == 1 { return indexes[0] }
-  shown = @pixels_of(placement)
+  shown = placement.shown(@library, @frame)
   indexes.max_by(index => shown.count_common(@winners.all[index].shown)) else panic("it has a tie")
 }
 

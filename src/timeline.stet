@@ -158,8 +158,8 @@ fn divide(track: [Stay]) -> List<Passage> {
   passages
 }
 
-// Returns the motion that covers the most stays at the start of `rest`, and how many. Of cycles that
-// cover as many, it's the one with the shortest round.
+// Returns the motion that covers the most stays at the start of `rest`, and how many. Of cycles
+// that cover as many, it's the one with the shortest round.
 fn longest_motion(rest: [Stay]) -> (Motion, Size) {
   require rest.size > 0
   claim is_motion(result.0, rest, result.1, rest.size - 1)

@@ -7,7 +7,7 @@ import ./library { Library }
 import ./picture { Bounds }
 import ./placements { Candidates, Placement }
 import ./raster { Raster }
-import ./rivals { Echo, Winner, Winners, bounds, is_whole, listing_order }
+import ./rivals { Echo, Winner, Winners, is_whole, listing_order }
 
 // A candidate that misses the share, with its bound when it was set aside.
 type Waiting { candidate: Size, most: Size, is_exact: Bool }
@@ -75,7 +75,7 @@ pub fn Unlisted.judge_above(
     }
 
     // It has no share to meet, so it's only an echo if most of what it matches is another's.
-    shown = candidates.library.drawings[placement.drawing].art.shown(candidates.frame, placement.at)
+    shown = placement.shown(candidates.library, candidates.frame)
     half = placement.visible.ceil_div(2)
     hits = witnesses.map(hit => candidates.hits[hit])
     if @accepted.echo_of(neighbors, placement, shown, half, []) is none
@@ -130,7 +130,7 @@ pub fn Unlisted.drop_explained(
   claim every hit in witnesses { (old witnesses).has(hit) }
 
   library = candidates.library
-  (area, size) = (bounds(library, placement), library.table.size)
+  (area, size) = (placement.bounds(library), library.table.size)
   larger = @own.filter(index => {
     @accepted.all[index].placement.visible > library.drawings[placement.drawing].painted
       and @accepted.all[index].witnesses.any(hit => {

@@ -36,15 +36,10 @@ spec fn covers(
   opaque
   sightings.get(back) is some(sighting) and any y in 0..frame.height {
     any x in 0..frame.width {
-      paints(library, sighting.possibilities[0], x, y)
+      sighting.possibilities[0].paints(library, x, y)
         and speaks_for(library, frame, sightings, front, x, y)
     }
   }
-}
-
-spec fn paints(library: Library, placement: Placement, x: Int, y: Int) -> Bool {
-  library.drawings.get(placement.drawing) is some(drawing)
-    and drawing.art.paint(x - placement.at.x, y - placement.at.y) is not none
 }
 
 // Whether this sighting alone shows the pixel, and does so in a whole patch.
@@ -62,44 +57,13 @@ spec fn speaks_for(
     and every index, each in sightings { each.shows(library, frame, x, y) == (index == front) }
 }
 
-spec fn is_in_whole_patch(
-  library: Library,
-  frame: Raster,
-  placement: Placement,
-  x: Int,
-  y: Int,
-) -> Bool {
-  opaque
-
-  claim if result { placement.shows(library, frame, x, y) and frame.has(x, y) }
-
-  size = library.table.size
-  any top in y - size + 1..y + 1 {
-    any left in x - size + 1..x + 1 { is_whole_patch(library, frame, placement, left, top) }
-  }
-}
-
-spec fn is_whole_patch(
-  library: Library,
-  frame: Raster,
-  placement: Placement,
-  left: Int,
-  top: Int,
-) -> Bool {
-  opaque
-  size = library.table.size
-  frame.is_detailed_at(left, top, size) and every y in top..top + size {
-    every x in left..left + size { placement.shows(library, frame, x, y) }
-  }
-}
-
 // Whether the frame could be these sightings, laid from the lowest height up. Wherever one paints
 // and isn't shown, a higher one is.
 spec fn is_laid_by(library: Library, frame: Raster, sightings: [Sighting], heights: [Int]) -> Bool {
   heights.size == sightings.size and every index, sighting in sightings {
     every y in 0..frame.height {
       every x in 0..frame.width {
-        if paints(library, sighting.possibilities[0], x, y) {
+        if sighting.possibilities[0].paints(library, x, y) {
           any top, each in sightings {
             each.shows(library, frame, x, y) and (top == index or heights[top] > heights[index])
           }
@@ -141,7 +105,7 @@ proof fn covering_agrees(
 spec fn Figure.is_of(self, library: Library, level_of: [Size], sightings: [Sighting]) -> Bool {
   sightings.get(@sighting) is some(sighting)
     and is_found_in(level_of, sighting, @level)
-    and @silhouette.all((x, y) => paints(library, sighting.possibilities[0], x, y))
+    and @silhouette.all((x, y) => sighting.possibilities[0].paints(library, x, y))
 }
 
 proof fn evidence_covers(

@@ -1,5 +1,36 @@
-// What the candidates keep true as they're suggested, weighed and counted.
+// What a whole patch is, and what stays true as candidates are suggested, weighed and counted.
 part of placements
+
+pub spec fn is_in_whole_patch(
+  library: Library,
+  frame: Raster,
+  placement: Placement,
+  x: Int,
+  y: Int,
+) -> Bool {
+  opaque
+
+  claim if result { placement.shows(library, frame, x, y) and frame.has(x, y) }
+
+  size = library.table.size
+  any top in y - size + 1..y + 1 {
+    any left in x - size + 1..x + 1 { is_whole_patch(library, frame, placement, left, top) }
+  }
+}
+
+spec fn is_whole_patch(
+  library: Library,
+  frame: Raster,
+  placement: Placement,
+  left: Int,
+  top: Int,
+) -> Bool {
+  opaque
+  size = library.table.size
+  frame.is_detailed_at(left, top, size) and every y in top..top + size {
+    every x in left..left + size { placement.shows(library, frame, x, y) }
+  }
+}
 
 pub proof fn hit_is_evidence(library: Library, frame: Raster, hit: Hit, drawing: Size, at: Point) {
   require vouches(library, frame, hit, drawing, at)
