@@ -52,8 +52,7 @@ pub fn Placement.silhouette(self, library: Library, frame: Raster) -> Bitmap {
 }
 
 // Returns the pixels of its patches, indexed or not, that the frame shows whole. `shown` has the
-// pixels that it shows, and `left_out` has the corners, in its art, of windows that aren't to
-// count.
+// pixels that it shows. The windows at the corners in `left_out`, of its art, don't count.
 pub fn Placement.whole_patches(
   self,
   library: Library,
@@ -127,7 +126,7 @@ pub type Candidate {
   pub readonly drawing: Size,
   pub readonly at: Point,
   pub readonly estimate: Estimate,
-  family: Size,
+  pub readonly family: Size,
   last_link: Int,
 }
 

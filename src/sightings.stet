@@ -22,6 +22,7 @@ import ./placements { Candidates, Lead, Placement, is_verified, rests_on_patch, 
 import ./raster { Raster }
 import ./rivals { Echo, Winner, Winners, is_whole, listing_order, may_tie, shows_all, ties }
 import ./scenery { may_give_way }
+import ./tickets { Ticket }
 import ./unlisted { Unlisted }
 
 // One thing in a frame. It has several possibilities if they fit equally well. If a drawing that
@@ -184,10 +185,8 @@ type Contest {
   claim every winner in @winners.all { is_sound(@library, @frame, @share, winner.placement) }
   claim every winner in @winners.all { is_candidate(@candidates, winner) }
 
-// A family queues by a bound on its members that are still in the running. `counted` is the best of
-// them, once that's certain.
-type Ticket { most: Size, family: Size, counted: Size? = none }
-
+// A family queues as one. Its ticket is that of its best member that's still in the running, or at
+// first that of any member, with a bound on them all.
 fn Contest.judge(edit self) {
   claim @is_still(old self)
 
@@ -201,24 +200,26 @@ fn Contest.judge(edit self) {
   @is_free = List.filled(@candidates.hits.size, true)
   @is_out = List.filled_by(@candidates.all.size, number => @hindsight.misplaced.has(number))
   tickets = List.filled_by(@candidates.families.size, family => {
-    Ticket { most: @candidates.family_most(family), family }
+    candidate = @candidates.families[family].members[0]
+    Ticket { candidate, most: @candidates.family_most(family) }
   })
 
-  var queue = Heap.of(tickets, (a, b) => @is_before(a, b))
-  while queue.pop((a, b) => @is_before(a, b)) is some(first) {
+  var queue = Heap.of(tickets, (a, b) => a.is_before(b, @candidates))
+  while queue.pop((a, b) => a.is_before(b, @candidates)) is some(first) {
     invariant @is_still(old self) and every ticket in queue.items() { (old self).is_fair(ticket) }
 
-    invariant every family in 0..@candidates.families.size {
-      @is_done_with(family) or any ticket in queue.items() { ticket.family == family }
+    invariant every number in 0..@candidates.families.size {
+      @is_done_with(number) or any ticket in queue.items() { @stands_for(ticket, number) }
     }
 
-    if first.counted is some(best) {
-      @is_out[best] = true
-      @consider(best)
+    family = @candidates.all[first.candidate].family
+    if first.is_exact {
+      @is_out[first.candidate] = true
+      @consider(first.candidate)
     }
 
-    ticket = @ticket_for(first.family, queue.peek()?.most else 0) else continue
-    queue.push(ticket, (a, b) => @is_before(a, b))
+    ticket = @ticket_for(family, queue.peek()?.most else 0) else continue
+    queue.push(ticket, (a, b) => a.is_before(b, @candidates))
   }
 }
 
@@ -240,13 +241,13 @@ fn Contest.ticket_for(edit self, family: Size, rival_most: Int) -> Ticket? {
   claim @is_still(old self) and if result is some(ticket) { (old self).is_fair(ticket) }
   claim @only_refuses_losers(old self)
   claim @goes_on_from(old self) and (result is not none or @is_done_with(family))
-  claim if result is some(ticket) { ticket.family == family }
+  claim if result is some(ticket) { @stands_for(ticket, family) }
 
   drawing = @library.drawings[@candidates.families[family].drawing]
   needed = drawing.needed(@share)
   var best: Ticket? = none, target = rival_most
   for index in 0..@candidates.families[family].members.size {
-    invariant if best is some(ticket) { (old self).is_fair(ticket) }
+    invariant if best is some(ticket) { (old self).is_fair(ticket) and @stands_for(ticket, family) }
 
     member = @candidates.families[family].members[index]
     if @is_out[member] { continue }
@@ -255,34 +256,18 @@ fn Contest.ticket_for(edit self, family: Size, rival_most: Int) -> Ticket? {
     has_own = @candidates.has_witness(member, @is_free)
     least = if has_own { needed } else { drawing.painted }
     is_ahead = @candidates.reaches(member, max(least, target))
-    estimate = @candidates.all[member].estimate
-    if estimate.most < least {
+    ticket = Ticket.of(@candidates, member)
+    if ticket.most < least {
       @is_out[member] = true
       if has_own { @unlisted.set_aside(@candidates, member) }
       continue
     }
 
-    if is_ahead { target = estimate.most }
-    counted: Size? = if estimate.is_exact() { member } else { none }
-    ticket = Ticket { most: estimate.most, family, counted }
-    if best is not some(leader) or @is_before(ticket, leader) { best = ticket }
+    if is_ahead { target = ticket.most }
+    if best is not some(leader) or ticket.is_before(leader, @candidates) { best = ticket }
   }
 
   best
-}
-
-inline fn Contest.is_before(self, a: Ticket, b: Ticket) -> Bool {
-  if a.most != b.most { return a.most > b.most }
-
-  // Any that might still reach this count is settled before one that has it is judged.
-  second = b.counted else return false
-  first = a.counted else return true
-  @rank(first) < @rank(second)
-}
-
-fn Contest.rank(self, candidate: Size) -> (Bool, (Int, Int, Int)) {
-  placement = @candidates.all[candidate].placement()
-  (not is_whole(@library, placement), listing_order(placement))
 }
 
 // Judges the best candidate that's left.

@@ -7,20 +7,12 @@ import ./library { Library }
 import ./picture { Bounds }
 import ./placements { Candidates, Placement }
 import ./raster { Raster }
-import ./rivals { Echo, Winner, Winners, is_whole, listing_order }
-
-// A candidate that misses the share, with its bound when it was set aside.
-type Waiting { candidate: Size, most: Size, is_exact: Bool }
-
-// Until the count is exact, this is only good for its place.
-fn Waiting.placement(self, candidates: Candidates) -> Placement {
-  each = candidates.all[@candidate]
-  Placement { drawing: each.drawing, at: each.at, visible: @most }
-}
+import ./rivals { Echo, Winner, Winners, is_whole }
+import ./tickets { Ticket }
 
 pub type Unlisted {
   share: Percent,
-  waiting: Heap<Waiting> = Heap(),
+  waiting: Heap<Ticket> = Heap(),
   // This has the listed winners too, since they explain pixels as well.
   pub readonly accepted: Winners,
   own: List<Int> = [],  // Those of them that miss the share.
@@ -37,16 +29,7 @@ pub fn Unlisted.note_listed(edit self, winner: Winner) {
 // Most of these are never counted further, since no winner turns out to fit worse.
 pub fn Unlisted.set_aside(edit self, candidates: Candidates, candidate: Size) {
   if not candidates.is_pinned[candidate] { return }
-  estimate = candidates.all[candidate].estimate
-  entry = Waiting { candidate, most: estimate.most, is_exact: estimate.is_exact() }
-  @waiting.push(entry, (a, b) => is_before(candidates, a, b))
-}
-
-inline fn is_before(candidates: Candidates, a: Waiting, b: Waiting) -> Bool {
-  if a.most != b.most { return a.most > b.most }
-  if not (a.is_exact and b.is_exact) { return b.is_exact }
-  listing_order(candidates.all[a.candidate].placement())
-    < listing_order(candidates.all[b.candidate].placement())
+  @waiting.push(Ticket.of(candidates, candidate), (a, b) => a.is_before(b, candidates))
 }
 
 fn Unlisted.most_waiting(self) -> Size { @waiting.peek()?.most else 0 }
@@ -62,7 +45,7 @@ pub fn Unlisted.judge_above(
   claim candidates.are_still(old candidates) and candidates.families == old candidates.families
 
   while @most_waiting() > visible {
-    first = @waiting.pop((a, b) => is_before(candidates, a, b)) else panic("one is waiting")
+    first = @waiting.pop((a, b) => a.is_before(b, candidates)) else panic("one is waiting")
     if not candidates.has_witness(first.candidate, is_free) { continue }
     placement = first.placement(candidates)
     neighbors = @accepted.near(placement)

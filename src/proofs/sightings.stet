@@ -31,7 +31,11 @@ spec fn Contest.is_done_with(self, family: Int) -> Bool {
 }
 
 spec fn Contest.is_fair(self, ticket: Ticket) -> Bool {
-  ticket.counted is not some(number) or @candidates.meets(number, @share)
+  not ticket.is_exact or @candidates.meets(ticket.candidate, @share)
+}
+
+spec fn Contest.stands_for(self, ticket: Ticket, family: Int) -> Bool {
+  @candidates.families.get(family) is some(known) and known.members.has(ticket.candidate)
 }
 
 // Whether a candidate has one of the winner's witnesses, fits equally, and gives way to no winner.
