@@ -22,8 +22,8 @@ pub fn Hindsight.new(library: Library, frame: Raster) -> Hindsight { Hindsight {
 
 // With little scenery, a background can match most where a copy in it falls on the figure. So it's
 // misplaced if another place matches more, apart from copies. Returns whether it found one.
-pub fn Hindsight.find_misplaced(edit self, candidates: Candidates, accepted: [Winner]) -> Bool {
-  wrong = accepted.first_where(each => @has_better_place(candidates, each)) else return false
+pub fn Hindsight.find_misplaced(edit self, candidates: Candidates, winners: [Winner]) -> Bool {
+  wrong = winners.first_where(each => @has_better_place(candidates, each)) else return false
   @misplaced.push(wrong.candidate)
   true
 }
@@ -57,17 +57,15 @@ fn Hindsight.has_better_place(self, candidates: Candidates, winner: Winner) -> B
   false
 }
 
-// Returns whether it found any. `accepted` has the unlisted drawings as well as the winners, and
-// `echoes` has the candidates that were dropped as echoes.
+// Returns whether it found any. `echoes` has the candidates that were dropped as echoes.
 pub fn Hindsight.find_late_backgrounds(
   edit self,
   candidates: Candidates,
   winners: [Winner],
-  accepted: [Winner],
   echoes: Map<Size, Echo>,
 ) -> Bool {
   known = @late_backgrounds.size
-  for each in accepted {
+  for each in winners {
     if @is_background(each.placement) { @note_if_late(each.placement, each.shown, winners) }
   }
 
@@ -75,7 +73,8 @@ pub fn Hindsight.find_late_backgrounds(
   for candidate, echo in echoes {
     placement = candidates.all[candidate].placement()
     if @is_background(placement) and 2 * echo.shared <= placement.visible {
-      source = winners.find_where(winner => winner.candidate == echo.source) else continue
+      source = winners.find_where(winner => winner.candidate == echo.source) else panic("it won")
+      if not winners[source].is_listed { continue }
       @note_if_late(placement, placement.shown(@library, @frame), winners[source..source + 1])
     }
   }
@@ -90,7 +89,7 @@ fn Hindsight.is_background(self, placement: Placement) -> Bool {
 // In a close-up, the figure is judged before its background, and so takes that one's paint for
 // evidence.
 fn Hindsight.note_if_late(edit self, placement: Placement, shown: Bitmap, figures: [Winner]) {
-  if figures.any(figure => @is_late_for(placement, shown, figure))
+  if figures.any(figure => figure.is_listed and @is_late_for(placement, shown, figure))
       and @late_backgrounds.all(known => known.placement != placement) {
     @late_backgrounds.push(Background { placement, shown: Frozen.of(shown) })
   }
@@ -120,7 +119,6 @@ pub fn Hindsight.pardon_echoes(
   edit self,
   candidates: Candidates,
   edit winners: Winners,
-  accepted: [Winner],
   echoes: Map<Size, Echo>,
 ) -> Bool {
   claim winners.are_still(old winners)
@@ -128,12 +126,12 @@ pub fn Hindsight.pardon_echoes(
   if echoes.is_empty() { return false }
   var has_pardoned = false
   for index in 0..winners.all.size {
+    if not winners.all[index].is_listed { continue }
     for rival in better_look_alikes(candidates, winners.all[index]) {
       echo = echoes.get(rival) else continue
       placement = candidates.all[rival].placement()
-      source =
-        accepted.first_where(each => each.candidate == echo.source) else panic("it was accepted")
       has_evidence = winners.has_evidence_of(index, placement.drawing, placement.at)
+      source = winners.all.first_where(each => each.candidate == echo.source) else panic("it won")
       if @should_replace(winners.all[index], placement, source, echo.shared, has_evidence) {
         @pardons.get_or_insert(rival, []).push(echo.source)
         has_pardoned = true

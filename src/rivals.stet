@@ -44,12 +44,19 @@ pub fn listing_order(placement: Placement) -> (Int, Int, Int) {
 pub data Winner {
   candidate: Size,
   placement: Placement,
+  is_listed: Bool,  // Whether it meets the share.
   shown: Frozen<Bitmap>,
   witnesses: List<Size>,
-  neighbors: List<Int>,               // The earlier winners that are near it.
+  neighbors: List<Int>,  // The earlier winners that are near it. A listed one only has listed ones.
   ground: List<Frozen<Bitmap>> = [],  // What unlisted drawings and later backgrounds show.
-  evidence: Evidence? = none,         // This is worked out when it's first needed.
+  evidence: Evidence? = none,  // This is worked out when it's first needed.
+  in_doubt: Bool = false,  // Whether a drawing that misses the share may be there in its place.
 }
+
+// Which winners a question is about.
+pub type Scope = listed | listed_or_not
+
+fn Winner.is_in(self, scope: Scope) -> Bool { @is_listed or scope == :listed_or_not }
 
 // The pixels of a winner's patches, indexed or not, that the frame shows, apart from its ground and
 // what earlier winners show. Look-alikes tend to differ in the same places, so `hints` keeps a few
@@ -67,13 +74,22 @@ pub type Winners {
   tied: Bitmap = Bitmap.empty(),  // What's shown by placements that would have won but for a tie.
 }
 
-// Some evidence may have been worked out, and that's all.
+// Some evidence or doubts may have been worked out, and that's all.
 pub spec fn Winners.are_still(self, before: Winners) -> Bool {
+  @list_the_same(before) and @all.size == before.all.size
+}
+
+// The same, except that unlisted winners may have been added.
+pub spec fn Winners.list_the_same(self, before: Winners) -> Bool {
   identical(@library, before.library)
     and @frame == before.frame
-    and @all.size == before.all.size
+    and @all.size >= before.all.size
     and every i, winner in @all {
-      winner == Winner { ..before.all[i], evidence: winner.evidence }
+      if i < before.all.size {
+        winner == Winner { ..before.all[i], evidence: winner.evidence, in_doubt: winner.in_doubt }
+      } else {
+        not winner.is_listed
+      }
     }
 }
 
@@ -137,7 +153,7 @@ pub fn Winners.show_all(self, indexes: [Int], take pixels: Bitmap) -> Bool {
   pixels.count() == 0
 }
 
-// Whether a would-be winner is just a part of earlier ones, with some of their ties and its ground.
+// Whether a newcomer is just a part of earlier ones, with some of their ties and its ground.
 pub fn Winners.adds_nothing(self, winner: Winner, hits: [Hit]) -> Bool {
   has_own_patch = winner.witnesses.any(hit => {
     @is_clean(winner, hits[hit].at) and @tied.misses_square(hits[hit].at, @library.table.size)
@@ -184,10 +200,17 @@ pub fn Winners.echo_of(
 
 // Whether a background can't be where these hits suggest, since a better fit lies there. That one
 // has to show through more of it than it adds, or else it adds mostly copies of other drawings.
-pub fn Winners.is_misplaced(self, placement: Placement, shown: Bitmap, hits: [Hit]) -> Bool {
+pub fn Winners.is_misplaced(
+  self,
+  placement: Placement,
+  shown: Bitmap,
+  hits: [Hit],
+  scope: Scope,
+) -> Bool {
   if not @library.drawings[placement.drawing].is_background(@frame) { return false }
   @all.any(winner => {
-    if not scenery.would_displace(@library, @frame, placement.drawing, winner.placement, hits) {
+    if not winner.is_in(scope)
+        or not scenery.would_displace(@library, @frame, placement.drawing, winner.placement, hits) {
       return false
     }
 
@@ -213,12 +236,14 @@ pub fn Winners.lies_elsewhere(
   at: Point,
   figure: Placement,
   witnesses: [Hit],
+  scope: Scope,
 ) -> Bool {
-  claim if result {
+  claim if result and scope == :listed {
     any winner in @all {
-      scenery.may_give_way(
-        @library, @frame, drawing, winner.placement.drawing, winner.placement.at, figure,
-      )
+      winner.is_listed
+        and scenery.may_give_way(
+          @library, @frame, drawing, winner.placement.drawing, winner.placement.at, figure,
+        )
     }
   }
 
@@ -228,7 +253,8 @@ pub fn Winners.lies_elsewhere(
 
   for winner in @all {
     under = winner.placement
-    if (under.drawing, under.at) != (figure.drawing, figure.at)
+    if winner.is_in(scope)
+        and (under.drawing, under.at) != (figure.drawing, figure.at)
         and (under.drawing, under.at) != (drawing, at)
         and scenery.would_displace(@library, @frame, drawing, under, witnesses) {
       return true
@@ -245,7 +271,7 @@ pub spec fn Winners.bounds_ties(self, figure: Placement, share: Percent, most_pa
     or (2 * (most_paint + 1) >= @frame.width * @frame.height
       and not scenery.is_background(@library, @frame, figure.drawing)
       and any winner in @all {
-        scenery.is_background(@library, @frame, winner.placement.drawing)
+        winner.is_listed and scenery.is_background(@library, @frame, winner.placement.drawing)
       })
 }
 
@@ -256,21 +282,26 @@ pub spec fn Winners.has_lead(self, leads: [Lead], figure: Winner, share: Percent
 }
 
 pub fn Winners.leads(self, share: Percent) -> List<Lead> {
-  claim every winner in @all { @has_lead(result, winner, share) }
+  claim every winner in @all {
+    if winner.is_listed { @has_lead(result, winner, share) }
+  }
 
   var leads = List<Lead>()
-  for winner in @all { leads.append(@leads_of(winner, share)) }
+  for winner in @all {
+    if winner.is_listed { leads.append(@leads_of(winner, share)) }
+  }
 
   leads
 }
 
-// Returns a lead for each witness of a winner, or a would-be one.
+// Returns a lead for each witness of a listed winner, or a newcomer.
 pub fn Winners.leads_of(self, figure: Winner, share: Percent) -> List<Lead> {
   claim @has_lead(result, figure, share)
 
   var most_paint = 100 * figure.placement.visible / share
-  if not @library.drawings[figure.placement.drawing].is_background(@frame)
-      and @all.any(winner => @library.drawings[winner.placement.drawing].is_background(@frame)) {
+  if not @library.drawings[figure.placement.drawing].is_background(@frame) and @all.any(winner => {
+    winner.is_listed and @library.drawings[winner.placement.drawing].is_background(@frame)
+  }) {
     most_paint = min(most_paint, least_background_paint(@frame) - 1)
   }
 
@@ -375,7 +406,7 @@ pub fn Winners.is_stand_in(
 
   for spot in larger {
     (drawing, at) = (@library.drawings[spot.drawing], rarest.at.minus(spot.at))
-    if @lies_elsewhere(spot.drawing, at, placement, witnesses) { continue }
+    if @lies_elsewhere(spot.drawing, at, placement, witnesses, :listed_or_not) { continue }
     if not evidence.is_shown_by(drawing.art, @frame, at) { continue }
     theirs = drawing.art.shown(@frame, at)
     rival = Placement { drawing: spot.drawing, at, visible: theirs.count() }

@@ -23,7 +23,7 @@ import ./raster { Raster }
 import ./rivals { Echo, Winner, Winners, is_whole, listing_order, may_tie, shows_all, ties }
 import ./scenery { may_give_way }
 import ./tickets { Ticket }
-import ./unlisted { Unlisted }
+import ./unlisted { Unlisted, Waiting }
 
 // One thing in a frame. It has several possibilities if they fit equally well. If a drawing that
 // misses the share fits as well too, that's an unlisted possibility.
@@ -132,9 +132,8 @@ pub fn locate(library: Library, frame: Raster, share: Percent) -> List<Sighting>
 
   (hits, backdrop) = backdrops.search(library, frame)
   candidates = Candidates.new(library, frame, hits)
-  (winners, unlisted) = (Winners.new(library, frame), Unlisted.new(library, frame, share))
-  hindsight = Hindsight.new(library, frame)
-  var contest = Contest { library, frame, share, candidates, winners, unlisted, hindsight }
+  (winners, hindsight) = (Winners.new(library, frame), Hindsight.new(library, frame))
+  var contest = Contest { library, frame, share, candidates, winners, hindsight }
   if take backdrop is some(known) {
     proof art.count_of_shown(library.drawings[known.drawing].art, frame, known.at, known.shown)
     number = contest.candidates.settle(known.drawing, known.at, known.shown.count())
@@ -150,12 +149,17 @@ pub fn locate(library: Library, frame: Raster, share: Percent) -> List<Sighting>
     leads.extend(contest.loose_leads)
     if contest.candidates.follow(leads) or contest.look_back() { continue }
     spec last = contest
-    prove every winner in last.winners.all { last.winners.has_lead(leads, winner, share) }
+    prove every winner in last.winners.all {
+      if winner.is_listed { last.winners.has_lead(leads, winner, share) }
+    }
+
     sightings = contest.with_ties()
     prove every winner in last.winners.all {
-      lists_equals(library, frame, share, sightings, winner.placement)
+      if winner.is_listed {
+        lists_equals(library, frame, share, sightings, winner.placement)
+      }
     } by {
-      equals_are_listed(last, sightings, winner)
+      if winner.is_listed { equals_are_listed(last, sightings, winner) }
     }
 
     return sightings
@@ -168,22 +172,24 @@ type Contest {
   share: Percent,
   candidates: Candidates,
   winners: Winners,
-  unlisted: Unlisted,
   hindsight: Hindsight,
-  is_free: List<Bool> = [],  // For each hit, whether it has a pixel that no winner shows.
+  waiting: Waiting = Waiting.new(),
+  is_free: List<Bool> = [],  // For each hit, whether it has a pixel that no listed winner shows.
   is_out: List<Bool> = [],  // For each candidate, whether this round has done with it.
   shown: Map<Size, Frozen<Bitmap>> = Map(),  // Candidates' pixels that have been found already.
   echoes: Map<Size, Echo> = Map(),  // The candidates that this round has dropped as echoes.
   last_echoes: Map<Size, Echo> = Map(),  // Those that the round before did.
   // The witnesses of stand-ins, which may still lead to a drawing that meets the share.
   loose_leads: List<Lead> = [],
-  in_doubt: List<Bool> = [],  // For each winner, whether it has an unlisted possibility.
 }
   claim @candidates.is_for(@library, @frame)
     and identical(@winners.library, @library)
     and @winners.frame == @frame
-  claim every winner in @winners.all { is_sound(@library, @frame, @share, winner.placement) }
-  claim every winner in @winners.all { is_candidate(@candidates, winner) }
+  claim every winner in @winners.all {
+    if winner.is_listed {
+      is_sound(@library, @frame, @share, winner.placement) and is_candidate(@candidates, winner)
+    }
+  }
 
 // A family queues as one. Its ticket is that of its best member that's still in the running, or at
 // first that of any member, with a bound on them all.
@@ -193,9 +199,11 @@ fn Contest.judge(edit self) {
   // The queue loses no candidate: it only runs out once the round has done with them all.
   claim every number in 0..@candidates.all.size { @is_out.get(number) == true }
 
-  for winner in take @winners.take_all() { @shown[winner.candidate] = take winner.shown }
-  @unlisted = Unlisted.new(@library, @frame, @share)
-  @in_doubt.clear()
+  for winner in take @winners.take_all() {
+    if winner.is_listed { @shown[winner.candidate] = take winner.shown }
+  }
+
+  @waiting = Waiting.new()
   @last_echoes = replace(edit @echoes, Map())
   @is_free = List.filled(@candidates.hits.size, true)
   @is_out = List.filled_by(@candidates.all.size, number => @hindsight.misplaced.has(number))
@@ -259,7 +267,7 @@ fn Contest.ticket_for(edit self, family: Size, rival_most: Int) -> Ticket? {
     ticket = Ticket.of(@candidates, member)
     if ticket.most < least {
       @is_out[member] = true
-      if has_own { @unlisted.set_aside(@candidates, member) }
+      if has_own { @waiting.set_aside(@candidates, member) }
       continue
     }
 
@@ -282,13 +290,15 @@ fn Contest.consider(edit self, candidate: Size) {
   has_own = witnesses.any(hit => @is_free[hit])
   if not has_own and not is_whole(@library, placement) { return }
   if has_own { witnesses.retain(hit => @is_free[hit]) }
-  @unlisted.judge_above(placement.visible, edit @candidates, @is_free)
+  @waiting.judge_above(placement.visible, edit @candidates, edit @winners, @is_free)
+  nearby = @winners.near(placement)
+  neighbors = nearby.filter(index => @winners.all[index].is_listed)
+  unlisted = Unlisted { indexes: nearby.filter(index => not @winners.all[index].is_listed) }
   if not is_whole(@library, placement) {
-    @unlisted.drop_explained(@candidates, placement, edit witnesses)
+    unlisted.drop_explained(@winners, @candidates.hits, placement, edit witnesses)
   }
 
   if witnesses.is_empty() { return }
-  neighbors = @winners.near(placement)
   pardons = @hindsight.pardons_of(candidate)
   if @last_echoes.get(candidate) is some(echo)
       and not pardons.has(echo.source)
@@ -310,12 +320,13 @@ fn Contest.consider(edit self, candidate: Size) {
     return
   }
 
-  if @winners.is_misplaced(placement, shown, witnesses.map(hit => @candidates.hits[hit])) { return }
-  winner = Winner { candidate, placement, shown, witnesses, neighbors }
+  hits = witnesses.map(hit => @candidates.hits[hit])
+  if @winners.is_misplaced(placement, shown, hits, :listed) { return }
+  winner = Winner { candidate, placement, is_listed: true, shown, witnesses, neighbors }
   if @ties_with_neighbor(winner) {
     @winners.note_tie(winner.shown)
   } else {
-    @admit(winner, pardons)
+    @admit(winner, unlisted, needed, pardons)
   }
 }
 
@@ -337,12 +348,19 @@ fn Contest.ties_with_neighbor(edit self, newcomer: Winner) -> Bool {
 }
 
 // Accepts a placement that no winner beats, unless other drawings account for it.
-fn Contest.admit(edit self, take winner: Winner, pardons: [Size]) {
+fn Contest.admit(
+  edit self,
+  take winner: Winner,
+  unlisted: Unlisted,
+  needed: Size,
+  pardons: [Size],
+) {
   proved require is_sound(@library, @frame, @share, winner.placement)
     and is_candidate(@candidates, winner)
   claim @is_still(old self) and @goes_on_from(old self)
 
-  if @unlisted.echo_of(@candidates, winner, pardons) is some(echo) {
+  hits = @candidates.hits[..]
+  if unlisted.echo_of(edit @winners, hits, winner, needed, pardons) is some(echo) {
     @echoes[winner.candidate] = echo
 
     // No look-alike of its size could fit better than a source that matches more than it has.
@@ -354,29 +372,30 @@ fn Contest.admit(edit self, take winner: Winner, pardons: [Size]) {
     return
   }
 
-  if @unlisted.rules_out(@candidates, winner) {
+  if unlisted.rules_out(edit @winners, hits, winner, @share) {
     @loose_leads.append(@winners.leads_of(winner, @share))
     return
   }
 
-  @unlisted.add_ground(@candidates, edit winner)
+  winner.ground = unlisted.ground_of(edit @winners, hits, winner)
   @hindsight.add_ground(edit winner)
-  if @winners.adds_nothing(winner, @candidates.hits) { return }
-  @in_doubt.push(@unlisted.casts_doubt_on(@candidates, winner))
-  @unlisted.note_listed(winner)
+  if @winners.adds_nothing(winner, hits) { return }
+  winner.in_doubt = unlisted.casts_doubt_on(edit @winners, hits, winner)
   @winners.add(winner)
   @take_hits()
 }
 
 // Returns whether the round misjudged anything, and so has to be done again.
 fn Contest.look_back(edit self) -> Bool {
-  claim @is_still(old self) and @winners.are_still(old @winners)
+  claim @is_still(old self) and @winners.list_the_same(old @winners)
 
-  if not @winners.all.is_empty() { @unlisted.judge_rest(edit @candidates, @is_free) }
-  accepted = @unlisted.accepted.all[..]
-  @hindsight.find_misplaced(@candidates, accepted)
-    or @hindsight.find_late_backgrounds(@candidates, @winners.all, accepted, @echoes)
-    or @hindsight.pardon_echoes(@candidates, edit @winners, accepted, @echoes)
+  if @winners.all.any(winner => winner.is_listed) {
+    @waiting.judge_rest(edit @candidates, edit @winners, @is_free)
+  }
+
+  @hindsight.find_misplaced(@candidates, @winners.all)
+    or @hindsight.find_late_backgrounds(@candidates, @winners.all, @echoes)
+    or @hindsight.pardon_echoes(@candidates, edit @winners, @echoes)
 }
 
 // Finds the hits that the latest winner has left with no free pixel.
@@ -391,12 +410,28 @@ fn Contest.take_hits(edit self) {
   }
 }
 
-// Lists each loser beside a winner that it ties with. If there are several, it's the one that shows
-// most of the same pixels.
+// Returns a sighting for each listed winner, in their order.
 fn Contest.with_ties(edit self) -> List<Sighting> {
-  claim result.size == old @winners.all.size
-  claim every index, sighting in result { (old self).is_group(sighting.possibilities, index) }
+  claim result.size == (old @winners.all).count(winner => winner.is_listed)
+  claim every sighting in result {
+    any index in 0..old @winners.all.size { (old self).is_group(sighting.possibilities, index) }
+  }
+
+  claim (old self).has_groups_in(result)
   claim (old self).has_equals_in(result)
+
+  spec before = self
+  groups = @groups()
+  sightings = in_listing_order(groups, @winners.all)
+  proof groups_are_kept(before, groups, @winners.all, sightings)
+  sightings
+}
+
+// Returns each listed winner with the losers that it ties with. An unlisted one's group is empty.
+// A loser that ties with several joins the one that shows most of the same pixels.
+fn Contest.groups(edit self) -> List<List<Placement>> {
+  claim (old self).are_groups(result) and (old self).has_equals_among(result)
+  claim @winners.are_still(old @winners)
 
   spec before = self
   var tied_with = @all_ties()
@@ -404,17 +439,20 @@ fn Contest.with_ties(edit self) -> List<Sighting> {
   for winner in @winners.all {
     invariant before.are_ties(tied_with)
     invariant every rival, _ in all {
-      tied_with.has(rival) or any each in before.winners.all { each.candidate == rival }
+      tied_with.has(rival)
+        or any each in before.winners.all { each.is_listed and each.candidate == rival }
     }
 
-    _ = tied_with.swap_remove(winner.candidate)
+    if winner.is_listed { _ = tied_with.swap_remove(winner.candidate) }
   }
 
-  var groups = @winners.all.map(winner => List.filled(1, winner.placement))
-  prove every index, group in groups { group[0] == before.winners.all[index].placement }
+  var groups = @winners.all.map(winner => List.filled(Int(winner.is_listed), winner.placement))
+  prove every index, group in groups {
+    if before.winners.all[index].is_listed { group[0] == before.winners.all[index].placement }
+  }
+
   for loser, indexes in tied_with {
-    invariant groups.size == @winners.all.size
-      and every index, group in groups { before.is_group(group, index) }
+    invariant before.are_groups(groups)
     invariant every rival, each in @candidates.all {
       if tied_with.has(rival) and not _rest.has(rival) { is_grouped(groups, each.drawing, each.at) }
     }
@@ -429,10 +467,12 @@ fn Contest.with_ties(edit self) -> List<Sighting> {
   }
 
   prove every winner in before.winners.all {
-    is_grouped(groups, winner.placement.drawing, winner.placement.at)
+    if winner.is_listed {
+      is_grouped(groups, winner.placement.drawing, winner.placement.at)
+    }
   }
 
-  in_listing_order(groups, @in_doubt)
+  groups
 }
 
 fn join_group(edit groups: List<List<Placement>>, index: Int, placement: Placement) {
@@ -446,19 +486,37 @@ fn join_group(edit groups: List<List<Placement>>, index: Int, placement: Placeme
   groups[index].push(placement)
 }
 
-fn in_listing_order(groups: [List<Placement>], in_doubt: [Bool]) -> List<Sighting> {
-  claim result.size == groups.size
-    and every index, group in groups { is_permutation(result[index].possibilities, group) }
+fn in_listing_order(groups: [List<Placement>], winners: [Winner]) -> List<Sighting> {
+  proved require groups.size == winners.size
+    and every index, group in groups { winners[index].is_listed == (group.size > 0) }
+  claim result.size == listed_before(winners, winners.size)
+  claim are_in_order(result, groups, winners)
+  claim every sighting in result {
+    any group in groups { is_permutation(sighting.possibilities, group) }
+  }
+
   claim every drawing: Size {
     every at: Point {
       if is_grouped(groups, drawing, at) { is_listed(result, drawing, at) }
     }
   }
 
-  List.filled_by(groups.size, index => {
-    possibilities = groups[index].sorted_by(each => listing_order(each))
-    Sighting { possibilities, has_unlisted: in_doubt[index] }
-  })
+  var sightings = List<Sighting>()
+  for index, group in groups {
+    invariant sightings.size == listed_before(winners, index)
+    invariant are_in_order(sightings, groups[..index], winners)
+    invariant every drawing: Size {
+      every at: Point {
+        if is_grouped(groups[..index], drawing, at) { is_listed(sightings, drawing, at) }
+      }
+    }
+
+    if group.is_empty() { continue }
+    possibilities = group.sorted_by(each => listing_order(each))
+    sightings.push(Sighting { possibilities, has_unlisted: winners[index].in_doubt })
+  }
+
+  sightings
 }
 
 // For each candidate that ties with any winners, returns those winners.
@@ -481,6 +539,7 @@ fn Contest.all_ties(edit self) -> Map<Size, List<Int>> {
       }
     }
 
+    if not @winners.all[index].is_listed { continue }
     spec earlier = tied_with
     losers = @losers_tied_with(index, proof_only(old self))
     for done, loser in losers {
@@ -510,6 +569,7 @@ fn Contest.losers_tied_with(edit self, index: Int, judged: ProofOnly<Contest>) -
   proved require @is_still(judged)
     and @winners.are_still(judged.winners)
     and 0 <= index < @winners.all.size
+    and @winners.all[index].is_listed
   claim @is_still(judged) and @winners.are_still(judged.winners)
   claim every rival in result { judged.may_join(rival, index) }
   claim every rival: Size {
@@ -531,11 +591,13 @@ fn Contest.losers_tied_with(edit self, index: Int, judged: ProofOnly<Contest>) -
   hits = @winners.all[index].witnesses.map(hit => @candidates.hits[hit])
   for rival, count in shared {
     (drawing, at) = (@candidates.all[rival].drawing, @candidates.all[rival].at)
-    if rival == winner or @winners.lies_elsewhere(drawing, at, best, hits) { continue }
+    if rival == winner or @winners.lies_elsewhere(drawing, at, best, hits, :listed) { continue }
     if @is_tied(rival, index, count == clean_witnesses, judged) {
       tied.push(rival)
-    } else if not @in_doubt[index] and @is_unlisted_tie(rival, index, count == clean_witnesses) {
-      @in_doubt[index] = not @unlisted.accepted.lies_elsewhere(drawing, at, best, hits)
+    } else if not @winners.all[index].in_doubt
+        and @is_unlisted_tie(rival, index, count == clean_witnesses) {
+      @winners.all[index].in_doubt =
+        not @winners.lies_elsewhere(drawing, at, best, hits, :listed_or_not)
     }
   }
 
@@ -588,6 +650,7 @@ inline fn Contest.is_tied(
   proved require @is_still(judged)
     and @winners.are_still(judged.winners)
     and 0 <= index < @winners.all.size
+    and @winners.all[index].is_listed
   claim @is_still(judged) and @winners.are_still(judged.winners)
   claim if result {
     judged.may_join(rival, index)

@@ -42,14 +42,16 @@ spec fn Contest.stands_for(self, ticket: Ticket, family: Int) -> Bool {
 spec fn Contest.is_equal(self, rival: Size, winner: Winner) -> Bool {
   opaque
   each = @candidates.all.get(rival) else return false
-  fits_equally(@library, @frame, @share, each.drawing, each.at, winner.placement)
+  winner.is_listed
+    and fits_equally(@library, @frame, @share, each.drawing, each.at, winner.placement)
     and @has_any_of(rival, winner.witnesses)
     and not @gives_way(each.drawing, winner.placement)
 }
 
 spec fn Contest.gives_way(self, drawing: Size, best: Placement) -> Bool {
   any other in @winners.all {
-    may_give_way(@library, @frame, drawing, other.placement.drawing, other.placement.at, best)
+    other.is_listed
+      and may_give_way(@library, @frame, drawing, other.placement.drawing, other.placement.at, best)
   }
 }
 
@@ -65,6 +67,7 @@ spec fn Contest.may_join(self, rival: Size, index: Int) -> Bool {
   each = @candidates.all.get(rival) else return false
   visible = @candidates.true_count(rival)
   0 <= index < @winners.all.size
+    and @winners.all[index].is_listed
     and @candidates.meets(rival, @share)
     and 0 <= visible <= each.estimate.most
     and may_tie(
@@ -83,8 +86,29 @@ spec fn Contest.are_ties(self, tied_with: Map<Size, List<Int>>) -> Bool {
 spec fn Contest.is_group(self, group: [Placement], index: Int) -> Bool {
   winner = @winners.all.get(index) else return false
   best = winner.placement
-  group.has(best) and every each in group {
+  winner.is_listed and group.has(best) and every each in group {
     is_sound(@library, @frame, @share, each) and may_tie(@library, each, best)
+  }
+}
+
+spec fn Contest.are_groups(self, groups: [List<Placement>]) -> Bool {
+  groups.size == @winners.all.size and every index, group in groups {
+    if @winners.all[index].is_listed { @is_group(group, index) } else { group.size == 0 }
+  }
+}
+
+spec fn listed_before(winners: [Winner], index: Int) -> Int {
+  if 0 <= index <= winners.size { winners[..index].count(winner => winner.is_listed) } else { 0 }
+}
+
+// Whether each listed winner's group is the sighting at its place among the listed winners.
+spec fn are_in_order(sightings: [Sighting], groups: [List<Placement>], winners: [Winner]) -> Bool {
+  opaque
+  every index, group in groups {
+    if group.size > 0 {
+      sightings.get(listed_before(winners, index)) is some(sighting)
+        and is_permutation(sighting.possibilities, group)
+    }
   }
 }
 
@@ -95,9 +119,42 @@ spec fn is_grouped(groups: [List<Placement>], drawing: Size, at: Point) -> Bool 
   }
 }
 
+spec fn Contest.has_equals_among(self, groups: [List<Placement>]) -> Bool {
+  every winner in @winners.all {
+    (not winner.is_listed or is_grouped(groups, winner.placement.drawing, winner.placement.at))
+      and every rival, each in @candidates.all {
+        if @is_equal(rival, winner) { is_grouped(groups, each.drawing, each.at) }
+      }
+  }
+}
+
+spec fn Contest.has_groups_in(self, sightings: [Sighting]) -> Bool {
+  opaque
+  every index, winner in @winners.all {
+    if winner.is_listed {
+      sightings.get(listed_before(@winners.all, index)) is some(sighting)
+        and @is_group(sighting.possibilities, index)
+    }
+  }
+}
+
+proof fn groups_are_kept(
+  contest: Contest,
+  groups: [List<Placement>],
+  winners: [Winner],
+  sightings: [Sighting],
+) {
+  require contest.are_groups(groups), are_in_order(sightings, groups, winners)
+  require every index in 0..groups.size {
+    listed_before(winners, index) == listed_before(contest.winners.all, index)
+  }
+
+  claim contest.has_groups_in(sightings)
+}
+
 spec fn Contest.has_equals_in(self, sightings: [Sighting]) -> Bool {
   every winner in @winners.all {
-    is_listed(sightings, winner.placement.drawing, winner.placement.at)
+    (not winner.is_listed or is_listed(sightings, winner.placement.drawing, winner.placement.at))
       and every rival, each in @candidates.all {
         if @is_equal(rival, winner) { is_listed(sightings, each.drawing, each.at) }
       }
@@ -108,7 +165,7 @@ proof fn equals_are_listed(contest: Contest, sightings: [Sighting], winner: Winn
   spec (library, frame, share, candidates) =
     (contest.library, contest.frame, contest.share, contest.candidates)
 
-  require contest.winners.all.has(winner), contest.has_equals_in(sightings)
+  require contest.winners.all.has(winner), winner.is_listed, contest.has_equals_in(sightings)
   require contest.winners.bounds_ties(
     winner.placement,
     share,
