@@ -1,13 +1,40 @@
 // Decides which of the candidate placements are really in a frame.
 //
 // Poses of one character have most of their pixels in common, so several often pass the check at
-// one place. They're judged from the best fit down, and one is only accepted if it shows something
-// that the better ones don't account for. Otherwise it's dropped, or listed beside one that it ties
+// one place. They're judged from the best fit down, and one only wins if it shows something that
+// the better ones don't account for. Otherwise it's dropped, or listed beside one that it ties
 // with.
 //
-// So a loser's exact count seldom matters. Candidates queue by an upper bound on it, and only the
-// one at the front is counted further. Once a winner accounts for its witnesses, it leaves the
-// queue. One that misses the share is set aside, in case it fits better than a later winner.
+// The judging uses these words:
+// - A hit is a place where the frame shows an indexed patch. It's free while it has a pixel that no
+//   listed winner shows.
+// - A candidate is a drawing at a place, and its witnesses are the hits that suggested it. It's
+//   pinned if it has a witness that its drawing doesn't repeat as a pattern.
+// - A winner is a candidate that's taken to be in the frame. It's listed if it meets the share. An
+//   unlisted one has to be pinned, and is never named, but counts against those that fit worse.
+// - A winner's ground is what unlisted winners show of it, and backgrounds that were judged after
+//   it. Its evidence is the pixels of its whole patches, less its ground and what its earlier
+//   neighbors show. A witness that's all evidence is clean.
+// - A lead is a witness that's followed to every drawing that has its patch, whether or not that
+//   drawing is indexed by it. That finds the look-alikes whose own patches are all covered.
+// - An echo only meets the share with the pixels of a winner, its source, which shows through it.
+//   If a worse look-alike wins in its place, it gets a pardon: later rounds don't take it for an
+//   echo of that source.
+//
+// Each candidate that meets the share gets the first of these verdicts that applies:
+// 1. explained: Winners account for all of its witnesses. If it's wholly visible, they have to show
+//    all of its pixels, since a correction that's laid over a pose may differ from it only between
+//    its patches, and it's no accident if every pixel matches.
+// 2. echo: It's an echo of a listed winner.
+// 3. misplaced: It's a background, and a listed one that fits better lies there.
+// 4. tie: It fits as well as a listed winner.
+// 5. unlisted_echo: It's partly hidden, and an echo of an unlisted winner.
+// 6. ruled_out: It's partly hidden, and better fits that miss the share account for its patches.
+// 7. adds_nothing: It's just a part of listed winners, with some of their ties and its ground.
+// 8. listed: It wins, and is in doubt if an unlisted winner may be there in its place.
+//
+// That makes a round, and another is needed if a lead is new or hindsight.stet finds a misjudgment.
+// After the last, each listed winner and the losers that tie with it become a sighting.
 part proofs/sightings
 
 import ./art
@@ -179,7 +206,7 @@ type Contest {
   shown: Map<Size, Frozen<Bitmap>> = Map(),  // Candidates' pixels that have been found already.
   echoes: Map<Size, Echo> = Map(),  // The candidates that this round has dropped as echoes.
   last_echoes: Map<Size, Echo> = Map(),  // Those that the round before did.
-  // The witnesses of stand-ins, which may still lead to a drawing that meets the share.
+  // The witnesses of those that lost to unlisted drawings, which may still lead to a listed one.
   loose_leads: List<Lead> = [],
 }
   claim @candidates.is_for(@library, @frame)
@@ -278,111 +305,143 @@ fn Contest.ticket_for(edit self, family: Size, rival_most: Int) -> Ticket? {
   best
 }
 
-// Judges the best candidate that's left.
+// These are in the order that they're tried, which the top of sightings.stet explains.
+type Verdict =
+  | explained
+  | echo(Echo)
+  | misplaced
+  | tie(Winner)
+  | unlisted_echo(Echo, Winner)
+  | ruled_out(Winner)
+  | adds_nothing
+  | listed(Winner)
+
+// Judges the best candidate that's left, and records what follows from that.
 fn Contest.consider(edit self, candidate: Size) {
   proved require @candidates.meets(candidate, @share)
-  claim @goes_on_from(old self)
-  claim @is_still(old self)
+  claim @is_still(old self) and @goes_on_from(old self)
 
-  placement = @candidates.all[candidate].placement()
-  proof placements.candidate_rests_on_patch(@candidates, candidate)
-  var witnesses = @candidates.witnesses(candidate)
-  has_own = witnesses.any(hit => @is_free[hit])
-  if not has_own and not is_whole(@library, placement) { return }
-  if has_own { witnesses.retain(hit => @is_free[hit]) }
-  @waiting.judge_above(placement.visible, edit @candidates, edit @winners, @is_free)
-  nearby = @winners.near(placement)
-  neighbors = nearby.filter(index => @winners.all[index].is_listed)
-  unlisted = Unlisted { indexes: nearby.filter(index => not @winners.all[index].is_listed) }
-  if not is_whole(@library, placement) {
-    unlisted.drop_explained(@winners, @candidates.hits, placement, edit witnesses)
-  }
+  match take @verdict_on(candidate) {
+    :explained | :misplaced | :adds_nothing => {}
+    :echo(echo) => @echoes[candidate] = echo
+    :tie(loser) => @winners.note_tie(loser.shown)
+    :unlisted_echo(echo, loser) => {
+      @echoes[candidate] = echo
 
-  if witnesses.is_empty() { return }
-  pardons = @hindsight.pardons_of(candidate)
-  if @last_echoes.get(candidate) is some(echo)
-      and not pardons.has(echo.source)
-      and neighbors.any(index => @winners.all[index].candidate == echo.source) {
-    @echoes[candidate] = echo
-    return
-  }
-
-  shown = @shown.swap_remove(candidate) else Frozen.of(placement.shown(@library, @frame))
-  if not has_own and @winners.show_all(neighbors, shown) {
-    // A correction that's laid over a pose may differ from it only between its patches. If every
-    // one of its pixels matches, that's no accident. But this one adds nothing.
-    return
-  }
-
-  needed = @library.drawings[placement.drawing].needed(@share)
-  if @winners.echo_of(neighbors, placement, shown, needed, pardons) is some(echo) {
-    @echoes[candidate] = echo
-    return
-  }
-
-  hits = witnesses.map(hit => @candidates.hits[hit])
-  if @winners.is_misplaced(placement, shown, hits, :listed) { return }
-  winner = Winner { candidate, placement, is_listed: true, shown, witnesses, neighbors }
-  if @ties_with_neighbor(winner) {
-    @winners.note_tie(winner.shown)
-  } else {
-    @admit(winner, unlisted, needed, pardons)
+      // No look-alike of its size could fit better than a source that matches more than it has.
+      source = @candidates.all[echo.source].placement()
+      if source.visible <= @library.drawings[loser.placement.drawing].painted {
+        @loose_leads.append(@winners.leads_of(loser, @share))
+      }
+    }
+    :ruled_out(loser) => @loose_leads.append(@winners.leads_of(loser, @share))
+    :listed(winner) => {
+      @winners.add(winner)
+      @take_hits()
+    }
   }
 }
 
-fn Contest.ties_with_neighbor(edit self, newcomer: Winner) -> Bool {
+// Every reason to drop a candidate that has been counted in full is here.
+fn Contest.verdict_on(edit self, candidate: Size) -> Verdict {
+  proved require @candidates.meets(candidate, @share)
   claim @is_still(old self) and @goes_on_from(old self)
+  claim if result is :listed(winner) {
+    is_sound(@library, @frame, @share, winner.placement) and is_candidate(@candidates, winner)
+  }
 
-  (placement, hits) = (newcomer.placement, @candidates.hits[..])
+  placement = @candidates.all[candidate].placement()
+  proof placements.candidate_rests_on_patch(@candidates, candidate)
+  is_partly_hidden = not is_whole(@library, placement)
+  var witnesses = @candidates.witnesses(candidate)
+  has_own = witnesses.any(hit => @is_free[hit])
+  if is_partly_hidden and not has_own { return :explained }
+  if has_own { witnesses.retain(hit => @is_free[hit]) }
+
+  // Only now does it matter which better fits miss the share.
+  @waiting.judge_above(placement.visible, edit @candidates, edit @winners, @is_free)
+  (neighbors, unlisted) = @winners_near(placement)
+  hits = @candidates.hits[..]
+  if is_partly_hidden {
+    unlisted.drop_explained(@winners, hits, placement, edit witnesses)
+  }
+
+  if witnesses.is_empty() { return :explained }
+
+  pardons = @hindsight.pardons_of(candidate)
+  if @known_echo(candidate, neighbors, pardons) is some(echo) { return :echo(echo) }
+  shown = @shown.swap_remove(candidate) else Frozen.of(placement.shown(@library, @frame))
+  if not has_own and @winners.show_all(neighbors, shown) { return :explained }
+  needed = @library.drawings[placement.drawing].needed(@share)
+  if @winners.echo_of(neighbors, placement, shown, needed, pardons) is some(echo) {
+    return :echo(echo)
+  }
+
+  if @winners.is_misplaced(placement, shown, witnesses.map(hit => hits[hit]), :listed) {
+    return :misplaced
+  }
+
+  var newcomer = Winner { candidate, placement, is_listed: true, shown, witnesses, neighbors }
+  if ties_with_neighbor(edit @winners, hits, newcomer) { return :tie(newcomer) }
+  if is_partly_hidden {
+    if unlisted.echo_of(edit @winners, hits, newcomer, needed, pardons) is some(echo) {
+      return :unlisted_echo(echo, newcomer)
+    }
+
+    if unlisted.rules_out(edit @winners, hits, newcomer, @share) { return :ruled_out(newcomer) }
+  }
+
+  newcomer.ground = unlisted.ground_of(edit @winners, hits, newcomer)
+  @hindsight.add_ground(edit newcomer)
+  if @winners.adds_nothing(newcomer, hits) { return :adds_nothing }
+  newcomer.in_doubt = unlisted.casts_doubt_on(edit @winners, hits, newcomer)
+  :listed(newcomer)
+}
+
+// Returns the listed ones, and then the unlisted ones.
+fn Contest.winners_near(self, placement: Placement) -> (List<Int>, Unlisted) {
+  var listed = @winners.near(placement)
+  indexes = listed.filter(index => not @winners.all[index].is_listed)
+  listed.retain(index => @winners.all[index].is_listed)
+  (listed, Unlisted { indexes })
+}
+
+// Whether one placement echoes another depends on those two alone. So last round's echo is still
+// one if its source has won again and there's no pardon, and its pixels needn't be found again.
+fn Contest.known_echo(self, candidate: Size, neighbors: [Int], pardons: [Size]) -> Echo? {
+  echo = try @last_echoes.get(candidate)
+  has_won_again = neighbors.any(index => @winners.all[index].candidate == echo.source)
+  if has_won_again and not pardons.has(echo.source) { echo } else { none }
+}
+
+fn ties_with_neighbor(edit winners: Winners, hits: [Hit], newcomer: Winner) -> Bool {
+  claim winners.are_still(old winners)
+
+  (library, placement) = (winners.library, newcomer.placement)
   for index in newcomer.neighbors {
-    is_alike = @winners.all[index].witnesses.any(
-      hit => newcomer.shown.has_square(hits[hit].at, @library.table.size)
-    )
-    if not (is_alike or @winners.is_weakly_witnessed(index, hits)) { continue }
-    has_evidence = @winners.has_evidence_of(index, placement.drawing, placement.at)
+    is_alike = winners.all[index].witnesses.any(hit => {
+      newcomer.shown.has_square(hits[hit].at, library.table.size)
+    })
+
+    if not (is_alike or winners.is_weakly_witnessed(index, hits)) { continue }
+    has_evidence = winners.has_evidence_of(index, placement.drawing, placement.at)
     if not (is_alike or has_evidence) { continue }
-    if ties(@library, placement, @winners.all[index].placement, has_evidence) { return true }
+    if ties(library, placement, winners.all[index].placement, has_evidence) { return true }
   }
 
   false
 }
 
-// Accepts a placement that no winner beats, unless other drawings account for it.
-fn Contest.admit(
-  edit self,
-  take winner: Winner,
-  unlisted: Unlisted,
-  needed: Size,
-  pardons: [Size],
-) {
-  proved require is_sound(@library, @frame, @share, winner.placement)
-    and is_candidate(@candidates, winner)
-  claim @is_still(old self) and @goes_on_from(old self)
-
-  hits = @candidates.hits[..]
-  if unlisted.echo_of(edit @winners, hits, winner, needed, pardons) is some(echo) {
-    @echoes[winner.candidate] = echo
-
-    // No look-alike of its size could fit better than a source that matches more than it has.
-    source = @candidates.all[echo.source].placement()
-    if source.visible <= @library.drawings[winner.placement.drawing].painted {
-      @loose_leads.append(@winners.leads_of(winner, @share))
-    }
-
-    return
+// Finds the hits that the latest winner has left with no free pixel.
+fn Contest.take_hits(edit self) {
+  (winner, size) = (@winners.all[@winners.all.size - 1], @library.table.size)
+  (shown, hits) = (winner.shown, @candidates.hits[..])
+  for number in hits.partition_point(hit => hit.at.y + size <= shown.corner.y)..hits.size {
+    at = hits[number].at
+    if at.y >= shown.corner.y + shown.height { break }
+    if not @is_free[number] or shown.misses_square(at, size) { continue }
+    @is_free[number] = not (shown.has_square(at, size) or @winners.account_for(at, winner))
   }
-
-  if unlisted.rules_out(edit @winners, hits, winner, @share) {
-    @loose_leads.append(@winners.leads_of(winner, @share))
-    return
-  }
-
-  winner.ground = unlisted.ground_of(edit @winners, hits, winner)
-  @hindsight.add_ground(edit winner)
-  if @winners.adds_nothing(winner, hits) { return }
-  winner.in_doubt = unlisted.casts_doubt_on(edit @winners, hits, winner)
-  @winners.add(winner)
-  @take_hits()
 }
 
 // Returns whether the round misjudged anything, and so has to be done again.
@@ -396,18 +455,6 @@ fn Contest.look_back(edit self) -> Bool {
   @hindsight.find_misplaced(@candidates, @winners.all)
     or @hindsight.find_late_backgrounds(@candidates, @winners.all, @echoes)
     or @hindsight.pardon_echoes(@candidates, edit @winners, @echoes)
-}
-
-// Finds the hits that the latest winner has left with no free pixel.
-fn Contest.take_hits(edit self) {
-  (winner, size) = (@winners.all[@winners.all.size - 1], @library.table.size)
-  (shown, hits) = (winner.shown, @candidates.hits[..])
-  for number in hits.partition_point(hit => hit.at.y + size <= shown.corner.y)..hits.size {
-    at = hits[number].at
-    if at.y >= shown.corner.y + shown.height { break }
-    if not @is_free[number] or shown.misses_square(at, size) { continue }
-    @is_free[number] = not (shown.has_square(at, size) or @winners.account_for(at, winner))
-  }
 }
 
 // Returns a sighting for each listed winner, in their order.
@@ -604,7 +651,8 @@ fn Contest.losers_tied_with(edit self, index: Int, judged: ProofOnly<Contest>) -
   tied
 }
 
-// Adds each candidate that shows all of a winner's evidence to its look-alikes.
+// Adds each candidate that shows all of a winner's evidence to its look-alikes. `shared` counts the
+// winner's clean witnesses that each has. This winner has none, so 0 is all of them.
 fn Contest.add_by_evidence(edit self, index: Int, edit shared: Map<Size, Int>) {
   claim @is_still(old self) and @winners.are_still(old @winners)
   claim every rival: Size {

@@ -7,7 +7,7 @@ import ./drawing { Percent }
 import ./patch_table { Hit }
 import ./picture { Bounds }
 import ./placements { Candidates, Placement }
-import ./rivals { Echo, Winner, Winners, is_whole }
+import ./rivals { Echo, Winner, Winners }
 import ./tickets { Ticket }
 
 // The candidates that miss the share, and haven't been judged yet.
@@ -134,16 +134,12 @@ pub fn Unlisted.echo_of(
   claim winners.are_still(old winners)
 
   placement = newcomer.placement
-  if is_whole(winners.library, placement) or not @share_pixels_with(winners, newcomer) {
-    return none
-  }
-
+  if not @share_pixels_with(winners, newcomer) { return none }
   tied = @tied_with(edit winners, hits, newcomer)
   winners.echo_of(winners.others_near(placement, tied), placement, newcomer.shown, needed, pardons)
 }
 
-// Whether a newcomer is partly hidden, and drawings that fit better but miss the share account for
-// its patches.
+// Whether drawings that fit better but miss the share account for a partly hidden newcomer.
 pub fn Unlisted.rules_out(
   self,
   edit winners: Winners,
@@ -154,7 +150,6 @@ pub fn Unlisted.rules_out(
   claim winners.are_still(old winners)
 
   placement = newcomer.placement
-  if is_whole(winners.library, placement) { return false }
   tied = @tied_with(edit winners, hits, newcomer)
   witnesses = newcomer.witnesses.map(hit => hits[hit])
   if @share_pixels_with(winners, newcomer) {
