@@ -12,7 +12,7 @@ pub inline fn Ticket.of(candidates: Candidates, candidate: Size) -> Ticket {
 }
 
 // Until the count is exact, this is only good for its drawing and its place.
-pub fn Ticket.placement(self, candidates: Candidates) -> Placement {
+pub inline fn Ticket.placement(self, candidates: Candidates) -> Placement {
   each = candidates.all[@candidate]
   Placement { drawing: each.drawing, at: each.at, visible: @most }
 }
@@ -22,10 +22,13 @@ pub inline fn Ticket.is_before(self, other: Ticket, candidates: Candidates) -> B
 
   // Any that might still reach this count is settled before one that has it is judged.
   if not (@is_exact and other.is_exact) { return other.is_exact }
-  @rank(candidates) < other.rank(candidates)
-}
+  (ours, theirs) = (@placement(candidates), other.placement(candidates))
 
-fn Ticket.rank(self, candidates: Candidates) -> (Bool, (Int, Int, Int)) {
-  placement = @placement(candidates)
-  (not is_whole(candidates.library, placement), listing_order(placement))
+  // A wholly visible drawing goes first. Two places of one drawing can't differ in that here.
+  if ours.drawing != theirs.drawing {
+    is_ours_whole = is_whole(candidates.library, ours)
+    if is_ours_whole != is_whole(candidates.library, theirs) { return is_ours_whole }
+  }
+
+  listing_order(ours) < listing_order(theirs)
 }
