@@ -2,25 +2,22 @@
 //
 // Finds where the drawings in one folder appear in the frames in another.
 import cli
-import cores
 import io
 import system
 import ./drawing { Drawing, Percent }
 import ./exposure { Reading }
-import ./files { Reader }
+import ./folders { Folder }
 import ./landmarks { PatchCount }
 import ./levels { Levels }
 import ./library { Library }
 import ./names
-import ./pgm { Damage }
 import ./picture { Color }
 import ./poses { Pose }
-import ./raster { Raster }
 import ./report
 import ./rolling { PatchSize }
 import ./selection
 import ./sheet
-import ./sightings
+import ./sightings { Sighting }
 import ./timeline
 import ./tracks
 
@@ -54,122 +51,72 @@ const exit_incomplete: u8 = 1
 const exit_bad_input: u8 = 2
 const exit_output_lost: u8 = 3
 
-type BadInput { message: Text }
-
 // What to print, and the files of the drawings that couldn't be searched for.
 type Outcome { output: Text, unfindable: List<Text> }
 
-fn list_pictures(folder: cli.File) -> List<Text> {
-  all = io.list_names(folder.path()) catch e { fail BadInput { message: e.unquoted() } }
-  pictures = names.pictures_in_order(all)
-  if pictures.is_empty() {
-    fail BadInput { message: "{folder.text()}: it has no .pgm files" }
-  }
-
-  pictures
-}
-
-fn refuse_twins(folder: cli.File, drawing_files: [Text]) {
-  (first, second) = names.twins(drawing_files) else return
-  both = [first, second].map(file => {
-    is_utf8 = system.raw_name_bytes(file).utf8() is not none
-    if is_utf8 { copy file } else { "{file} (whose name isn't UTF-8)" }
-  })
-
-  fail BadInput { message: "{folder.text()}: {both.join(" and ")} would print alike" }
-}
-
 // Returns whether each drawing was asked for.
-fn wanted_drawings(folder: cli.File, levels: Levels, only: Text?) -> List<Bool> {
+fn wanted_drawings(folder: Folder, levels: Levels, only: Text?) -> List<Bool> {
   spelling = only else return List.filled(levels.of_drawing.size, true)
-  level = levels.find(spelling)
-    else fail BadInput { message: "{folder.text()}: it has no drawing of level {spelling}" }
+  level = levels.find(spelling) else fail folder.refusal("it has no drawing of level {spelling}")
   levels.of_drawing.map(each => each == level)
 }
 
-// The results for some files, up to the first that couldn't be read.
-type Batch<T> { results: List<T>, problem: Text? = none }
-
-// Calls `examine` with each picture, on all cores. A held frame is only examined once.
-fn map_pictures<T: Copy + Owned>(
-  folder: cli.File,
-  pictures: [Text],
-  examine: concurrent fn(Raster) -> T,
-) -> List<T> {
-  batches = cores.map(divide(pictures, cores.count()), batch => {
-    var reader = Reader.new(), results = List<T>()
-    for file in batch {
-      is_repeat = reader.read("{folder.path()}/{file}") catch e {
-        problem = match e {
-          io.Error(error) => error.unquoted()
-          Damage(damage) => "{folder.text()}/{file}: {damage.message}"
-        }
-
-        return Batch { results, problem }
-      }
-
-      results.push(if is_repeat { copy results[results.size - 1] } else { examine(reader.picture) })
-    }
-
-    Batch { results }
-  })
-
-  var all = List<T>()
-  for batch in take batches {
-    if batch.problem is some(message) { fail BadInput { message } }
-    all.append(take batch.results)
-  }
-
-  all
+// The drawings, ready to be searched for, and the frames. A frame's pixels aren't kept, so a long
+// cut needs little more memory than a short one.
+type Cut {
+  library: Library,
+  titles: List<Text>,
+  levels: Levels,
+  is_wanted: List<Bool>,  // For each drawing.
+  frames: Folder,
 }
 
-// The batches get shorter, so that the cores finish together.
-fn divide(pictures: [Text], core_count: Int) -> List<[Text]> {
-  var batches = List<[Text]>(), rest = pictures
-  while not rest.is_empty() {
-    size = rest.size.ceil_div(2 * core_count)
-    batches.push(rest[..size])
-    rest = rest[size..]
-  }
+// Every level is searched for, since another's drawing may fit as well or better.
+fn Cut.wanted_sightings(self, share: Percent) -> List<List<Sighting>> {
+  @frames.map(frame => selection.of(sightings.locate(@library, frame, share), @is_wanted))
+}
 
-  batches
+fn Cut.timeline_text(self, options: Options) -> Text {
+  frames = @wanted_sightings(options.visible)
+  poses = frames.map(frame => frame.map(sighting => Pose.of(@library, sighting)))
+  passages = timeline.of(tracks.follow(poses, @levels.of_drawing))
+  report.text(passages, @titles, options.only?.text())
+}
+
+fn Cut.sheet_text(self, options: Options) -> Text {
+  sheet.text(@library, @titles, @frames.pictures, @wanted_sightings(options.visible))
+}
+
+fn Cut.exposure_text(self, options: Options) -> Text {
+  readings = @frames.map(frame => {
+    seen = sightings.locate(@library, frame, options.visible)
+    Reading.of(@library, @levels, frame, options.clear, seen)
+  })
+
+  exposure.text(@levels, @titles, readings)
 }
 
 fn run(options: Options) -> Outcome {
-  drawing_files = list_pictures(options.drawings)
-  refuse_twins(options.drawings, drawing_files)
-  frame_files = list_pictures(options.frames)
-  titles = drawing_files.map(file => "{names.title(file)}")
-  only = options.only?.text()
+  cels = Folder.list(options.drawings)
+  cels.refuse_twins()
+  frames = Folder.list(options.frames)
+  titles = cels.pictures.map(file => "{names.title(file)}")
   levels = Levels.of(titles)
-  is_wanted = wanted_drawings(options.drawings, levels, only)
-  drawings = map_pictures(options.drawings, drawing_files, cel => Drawing.new(cel, options.clear))
+  is_wanted = wanted_drawings(cels, levels, options.only?.text())
+  drawings = cels.map(cel => Drawing.new(cel, options.clear))
   library = Library.new(drawings, options.patch_size, options.patches)
+  unfindable = library.unfindable.filter(index => is_wanted[index])
 
-  // A frame's pixels aren't kept, so a long cut needs little more memory than a short one.
+  cut = Cut { library, titles, levels, is_wanted, frames }
   output = if options.exposure {
-    readings = map_pictures(options.frames, frame_files, frame => {
-      seen = sightings.locate(library, frame, options.visible)
-      Reading.of(library, levels, frame, options.clear, seen)
-    })
-
-    exposure.text(levels, titles, readings)
+    cut.exposure_text(options)
+  } else if options.sheet {
+    cut.sheet_text(options)
   } else {
-    // Every level is searched for, since another's drawing may fit as well or better.
-    frames = map_pictures(options.frames, frame_files, frame => {
-      selection.of(sightings.locate(library, frame, options.visible), is_wanted)
-    })
-
-    if options.sheet {
-      sheet.text(library, titles, frame_files, frames)
-    } else {
-      poses = frames.map(frame => frame.map(sighting => Pose.of(library, sighting)))
-      report.text(timeline.of(tracks.follow(poses, levels.of_drawing)), titles, only)
-    }
+    cut.timeline_text(options)
   }
 
-  unfindable = library.unfindable.filter(index => is_wanted[index])
-  Outcome { output, unfindable: unfindable.map(index => drawing_files[index]) }
+  Outcome { output, unfindable: unfindable.map(index => cels.pictures[index]) }
 }
 
 fn complain(exit_code: u8, message: Str) -> u8 {
