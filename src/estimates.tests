@@ -1,6 +1,6 @@
 import random
 import ./drawing { Percent }
-import ./sketches { paint, painted_scene, plain_visible, point, raster, speckled }
+import ./sketches { paint, painted_scene, pixels_shown, point, raster, speckled }
 
 // Returns how many pixels are shown, or none if that's less than the share.
 fn check(drawing: Drawing, frame: Raster, at: Point, share: Percent) -> Size? {
@@ -48,7 +48,7 @@ test "the check agrees with a plain count" (seed: u64, share: Percent) {
   frame = speckled(edit rng, 1 + rng.below(70), 1 + rng.below(6), 3)
   at = point(rng.below(40) - 20, rng.below(6) - 2)
   drawing = Drawing.new(Raster.of(cel), 0)
-  visible = plain_visible(cel, frame, at)
+  visible = pixels_shown(cel, frame, at).size
   is_enough = 100 * visible >= share * cel.pixels.count(color => color != 0)
   expected: Int? = if is_enough { visible } else { none }
   expect check(drawing, Raster.of(frame), at.plus(drawing.margin), share) == expected
@@ -65,7 +65,7 @@ test "the bound is never below the true count, and comes down to it" (seed: u64)
   var maps = ColorMaps.new(seen)
   for spread in [1, 8, 60, 300] {
     corner = point(3 + rng.below(spread) - spread / 2, 2 + rng.below(spread) / 2 - spread / 4)
-    (at, visible) = (corner.plus(drawing.margin), plain_visible(cel, frame, corner))
+    (at, visible) = (corner.plus(drawing.margin), pixels_shown(cel, frame, corner).size)
     allowance = allowance_near(edit maps, drawing, at, at)
     var estimate = Estimate.new(drawing, seen, at)
     estimate.limit_to(allowance)

@@ -4,7 +4,7 @@ import ./picture { Picture }
 import ./placements { Placement }
 import ./plain_exposure { Cel, Cut }
 import ./sheet
-import ./sketches { blank, library_of, paint, plain_visible, point, speckled }
+import ./sketches { blank, library_of, paint, pixels_shown, point, speckled }
 
 const titles: List<Text> = ["A1", "B1", "C1", "D1", "E1"]
 
@@ -26,7 +26,7 @@ fn any_stack(edit rng: random.Rng) -> (List<Picture>, Picture, List<Placement>) 
   for drawing, at in places { paint(edit frame, cels[drawing], at) }
   placements = List.filled_by(cels.size, drawing => {
     at = places[drawing]
-    Placement { drawing, at, visible: plain_visible(cels[drawing], frame, at) }
+    Placement { drawing, at, visible: pixels_shown(cels[drawing], frame, at).size }
   })
 
   (cels, frame, placements)

@@ -8,8 +8,8 @@ import ./plain { Settings }
 import ./plain_exposure { Cel, Cut }
 import ./plain_selection
 import ./sketches {
-  blank, color_at, counted, crowded_scene, lone_figure, paint, painted_scene, point, sketch,
-  widened, with_clear,
+  blank, color_at, counted, crowded_scene, lone_figure, paint, painted_scene, pixels_shown, point,
+  sketch, widened, with_clear,
 }
 
 fn pgm_of(text: Str) -> Text {
@@ -17,9 +17,13 @@ fn pgm_of(text: Str) -> Text {
   "P2 {picture.width} {picture.height} 9\n{picture.pixels.map(color => "{color}").join(" ")}\n"
 }
 
+// Runs the scene on a machine that has no files.
+fn with_machine(scene: fn()) { scenarios.run(main, autostart: false, scene) }
+
 // Two poses that differ in one pixel. The second one's cel has a margin.
 fn with_cut(scene: fn()) {
-  scenarios.run(main, autostart: false, files: [("cels/notes.txt", "cut 12")], () => {
+  with_machine(() => {
+    write_file("cels/notes.txt", "cut 12")
     write_file("cels/open.pgm", pgm_of("123 456"))
     write_file("cels/shut.pgm", pgm_of(".... .123 .457"))
     write_file("cut/f1.pgm", pgm_of("81238 84568"))
@@ -30,10 +34,27 @@ fn with_cut(scene: fn()) {
   })
 }
 
-fn sheet_rows(options: Str) -> List<Text> {
-  result = run_command("cels cut --sheet --patch-size 2{options}")
+// Writes the drawings in the folder d, and the frames in f.
+fn write_cut(edit rng: random.Rng, drawings: [(Text, Picture)], frames: [Picture]) {
+  for (title, cel) in drawings { write_in_any_form(edit rng, "d/{title}.pgm", cel) }
+  for index, frame in frames { write_in_any_form(edit rng, "f/{index + 1}.pgm", frame) }
+}
+
+// Searches these frames by patches of 2 by 2, on a machine of its own.
+fn run_on(drawings: [(Str, Picture)], frames: [Picture], options: Str = "") -> CommandResult {
+  var rng = random.new(1), result = CommandResult {}
+  with_machine(() => {
+    write_cut(edit rng, drawings.map(((title, cel)) => ("{title}", cel)), frames)
+    result = run_command("d f --patch-size 2 {options}")
+  })
+
+  result
+}
+
+// Returns the output of a run that has to succeed, with " / " for each tab.
+fn lines_of(result: CommandResult) -> List<Text> {
   expect result.exit_code == 0 and result.stderr == ""
-  result.stdout.lines().map(line => line.replace("\t", "|"))
+  result.stdout.lines().map(line => line.replace("\t", " / "))
 }
 
 fn refusal(message: Str) -> CommandResult {
@@ -53,27 +74,30 @@ test "the timeline is printed unless the sheet is asked for" with scenarios {
 
 test "the sheet says where each cel's corner is in each frame" with scenarios {
   with_cut(() => {
-    expect sheet_rows("") == [
-      "frame|file|sighting|drawing|x|y|visible|painted|verdict",
-      "1|f1.pgm|1|open|1|0|6|6|found",
-      "2|f2.pgm|1|shut|1|-1|6|6|found",
-      "3|f9.pgm|1|open|0|0|5|6|possible",
-      "3|f9.pgm|1|shut|-1|-1|5|6|possible",
-      "4|f10.pgm|||||||nothing",
+    expect lines_of(run_command("cels cut --sheet --patch-size 2")) == [
+      "frame / file / sighting / drawing / x / y / visible / painted / verdict",
+      "1 / f1.pgm / 1 / open / 1 / 0 / 6 / 6 / found",
+      "2 / f2.pgm / 1 / shut / 1 / -1 / 6 / 6 / found",
+      "3 / f9.pgm / 1 / open / 0 / 0 / 5 / 6 / possible",
+      "3 / f9.pgm / 1 / shut / -1 / -1 / 5 / 6 / possible",
+      "4 / f10.pgm /  /  /  /  /  /  / nothing",
     ]
   })
 }
 
 test "the share and the clear number can be chosen" with scenarios {
   with_cut(() => {
-    expect sheet_rows(" --visible 83")[3] == "3|f9.pgm|1|open|0|0|5|6|possible"
-    expect sheet_rows(" --visible 84")[3] == "3|f9.pgm|||||||nothing"
-    expect sheet_rows(" --clear 6")[3] == "3|f9.pgm|1|open|0|0|5|5|found"
+    (option, row) = each(
+      ("--visible 83", "3 / f9.pgm / 1 / open / 0 / 0 / 5 / 6 / possible"),
+      ("--visible 84", "3 / f9.pgm /  /  /  /  /  /  / nothing"),
+      ("--clear 6", "3 / f9.pgm / 1 / open / 0 / 0 / 5 / 5 / found"),
+    )
+    expect lines_of(run_command("cels cut --sheet --patch-size 2 {option}"))[3] == row
   })
 }
 
 test "with another clear number, a patch may have 0 in it, but not that number" with scenarios {
-  with_cut(() => {
+  with_machine(() => {
     write_file("inked/ink.pgm", pgm_of(".1 2."))
     write_file("inked/lace.pgm", pgm_of("71 27"))
     write_file("shot/1.pgm", pgm_of(".171 2.27"))
@@ -89,132 +113,85 @@ test "with another clear number, a patch may have 0 in it, but not that number" 
 test "a name may be Japanese, and can't break a row" with scenarios {
   with_cut(() => {
     write_file("cels/背景\t1.pgm", pgm_of("81 84"))
-    expect sheet_rows("").has("1|f1.pgm|2|背景\u{fffd}1|0|0|4|4|found")
+    expect lines_of(run_command("cels cut --sheet --patch-size 2"))
+      .has("1 / f1.pgm / 2 / 背景\u{fffd}1 / 0 / 0 / 4 / 4 / found")
   })
 }
 
 // The avenue is twice as wide as the frames. It has the street's sky and road, but other houses.
-fn with_backgrounds(scene: fn()) {
-  with_cut(() => {
-    (sky, road) = ("1".repeat(12), "2".repeat(12))
-    houses = "133311111111115551111111 134311111111115651111111 133311111111115551111111"
-    write_file("d/avenue.pgm", pgm_of("{sky}{sky} {houses} {road}{road} {road}{road}"))
-    write_file("d/street.pgm", pgm_of("{sky} 111111177771 111111178871 111111177771 {road} {road}"))
-    scene()
-  })
+fn backgrounds() -> List<(Str, Picture)> {
+  (sky, road) = ("1".repeat(12), "2".repeat(12))
+  houses = "133311111111115551111111 134311111111115651111111 133311111111115551111111"
+  [
+    ("avenue", sketch("{sky}{sky} {houses} {road}{road} {road}{road}")),
+    ("street", sketch("{sky} 111111177771 111111178871 111111177771 {road} {road}")),
+  ]
 }
 
-const man = "P2 2 3 11 7 9 7 10 11 11"
-
-// Returns a frame of the backgrounds' size, given the rows between its sky and its road.
-fn frame_with(rows: [Str]) -> Text {
-  "P2 12 6 11 {"1 ".repeat(12)}{rows.join(" ")}{" 2".repeat(24)}"
-}
-
-fn output_of(options: Str) -> List<Text> {
-  result = run_command("d f --patch-size 2{options}")
-  expect result.exit_code == 0 and result.stderr == ""
-  result.stdout.lines().map(line => line.replace("\t", "|"))
-}
+const man = Picture { width: 2, height: 3, pixels: [7, 9, 7, 10, 11, 11] }
 
 test "a background isn't named in place of one that's too long to meet the share" with scenarios {
-  with_backgrounds(() => {
-    write_file("f/1.pgm", frame_with([
-      "1 3 3 3 1 1 1 7 9 1 1 1",
-      "1 3 4 3 1 1 1 7 10 1 1 1",
-      "1 3 3 3 1 1 1 11 11 1 1 1",
-    ]))
-    expect output_of("") == ["No drawing was found in any frame."]
-    write_file("d/man.pgm", man)
-    expect output_of("") == ["frames  motion  where   drawing", "1       hold    at 7,1  man"]
-  })
+  frame = laid(blank(12, 6), [(backgrounds()[0].1, 0, 0), (man, 7, 1)])
+  expect lines_of(run_on(backgrounds(), [frame])) == ["No drawing was found in any frame."]
+  expect lines_of(run_on(backgrounds() + [("man", man)], [frame]))
+    == ["frames  motion  where   drawing", "1       hold    at 7,1  man"]
 }
 
 test "a background that's really there is named, though a longer one is like it" with scenarios {
-  with_backgrounds(() => {
-    write_file("d/man.pgm", man)
-    write_file("f/1.pgm", frame_with([
-      "1 1 7 9 1 1 1 7 7 7 7 1",
-      "1 1 7 10 1 1 1 7 8 8 7 1",
-      "1 1 11 11 1 1 1 7 7 7 7 1",
-    ]))
-    expect output_of(" --sheet")[1..]
-      == ["1|1.pgm|1|street|0|0|66|72|found", "1|1.pgm|2|man|2|1|6|6|found"]
-  })
+  frame = laid(backgrounds()[1].1, [(man, 2, 1)])
+  expect lines_of(run_on(backgrounds() + [("man", man)], [frame], "--sheet"))[1..] == [
+    "1 / 1.pgm / 1 / street / 0 / 0 / 66 / 72 / found",
+    "1 / 1.pgm / 2 / man / 2 / 1 / 6 / 6 / found",
+  ]
 }
 
 // Two coats differ only in their length. The frames show two rows of one, or three.
-const low_coat = "........ ........ ..1234.. ..5678.."
-const high_coat = "........ ..1234.. ..5678.. ..9999.."
+const coats: List<(Str, Picture)> = [
+  ("long", sketch("1234 5678 9999 9999 9999 9999")),
+  ("short", sketch("1234 5678 9999")),
+]
 
-fn with_coats(frames: [Str], scene: fn()) {
-  with_cut(() => {
-    write_file("d/long.pgm", pgm_of("1234 5678 9999 9999 9999 9999"))
-    write_file("d/short.pgm", pgm_of("1234 5678 9999"))
-    for index, frame in frames { write_file("f/{index + 1}.pgm", pgm_of(frame)) }
-    scene()
-  })
-}
+const low_coat = sketch("........ ........ ..1234.. ..5678..")
+const high_coat = sketch("........ ..1234.. ..5678.. ..9999..")
 
 test "the timeline says so if a drawing that misses the share fits as well" with scenarios {
-  with_coats([low_coat, low_coat, high_coat], () => {
-    expect output_of("") == [
-      "frames  motion  where   drawing",
-      "1-2     hold    at 2,2  short or ?",
-      "3       hold    at 2,1  short",
-    ]
-  })
+  expect lines_of(run_on(coats, [low_coat, low_coat, high_coat])) == [
+    "frames  motion  where   drawing",
+    "1-2     hold    at 2,2  short or ?",
+    "3       hold    at 2,1  short",
+  ]
 }
 
 test "so does the sheet, without naming it" with scenarios {
-  with_coats([low_coat, high_coat], () => {
-    expect output_of(" --sheet")[1..] == [
-      "1|1.pgm|1|short|2|2|8|12|possible",
-      "1|1.pgm|1||||||unlisted",
-      "2|2.pgm|1|short|2|1|12|12|found",
-    ]
-  })
-}
-
-// Writes 39 frames, each with the drawings at the places that `layers` gives for it.
-fn write_frames(height: Int, layers: fn(Int) -> List<(Picture, Point)>) {
-  for index in 0..39 {
-    var frame = blank(9, height, 20)
-    for (cel, at) in layers(index) { paint(edit frame, cel, at) }
-    write_file("f/{index + 1}.pgm", concat([
-      "P5 9 {height} 20\n",
-      frame.pixels.map(color => u8(color)),
-    ]))
-  }
+  expect lines_of(run_on(coats, [low_coat, high_coat], "--sheet"))[1..] == [
+    "1 / 1.pgm / 1 / short / 2 / 2 / 8 / 12 / possible",
+    "1 / 1.pgm / 1 /  /  /  /  /  / unlisted",
+    "2 / 2.pgm / 1 / short / 2 / 1 / 12 / 12 / found",
+  ]
 }
 
 test "a sign that stays for 13 frames in each place is held" with scenarios {
-  with_cut(() => {
-    write_file("d/sign.pgm", pgm_of("12 34"))
-    write_frames(2, index => [(sketch("12 34"), point([0, 5, 7][index / 13], 0))])
-    expect output_of("") == [
-      "frames  motion  where   drawing",
-      "1-13    hold    at 0,0  sign",
-      "14-26   hold    at 5,0  sign",
-      "27-39   hold    at 7,0  sign",
-    ]
-  })
+  sign = sketch("12 34")
+  frames = List.filled_by(39, i => laid(blank(9, 2, 20), [(sign, [0, 5, 7][i / 13], 0)]))
+  expect lines_of(run_on([("sign", sign)], frames)) == [
+    "frames  motion  where   drawing",
+    "1-13    hold    at 0,0  sign",
+    "14-26   hold    at 5,0  sign",
+    "27-39   hold    at 7,0  sign",
+  ]
 }
 
 test "one that stays for 12 frames slides, and so does a cloud that creeps" with scenarios {
-  with_cut(() => {
-    write_file("d/sign.pgm", pgm_of("12 34"))
-    write_file("d/cloud.pgm", pgm_of("567 891"))
-    write_frames(6, index => [
-      (sketch("567 891"), point(index / 13, index / 13)),
-      (sketch("12 34"), point(index / 12 * 2, 4)),
-    ])
-    expect output_of("") == [
-      "frames  motion  where                                   drawing",
-      "1-39    slide   from 0,0 to 2,2, +1,+1 every 13 frames  cloud",
-      "1-39    slide   from 0,4 to 6,4, +2,+0 every 12 frames  sign",
-    ]
+  (sign, cloud) = (sketch("12 34"), sketch("567 891"))
+  frames = List.filled_by(39, i => {
+    laid(blank(9, 6, 20), [(cloud, i / 13, i / 13), (sign, i / 12 * 2, 4)])
   })
+
+  expect lines_of(run_on([("sign", sign), ("cloud", cloud)], frames)) == [
+    "frames  motion  where                                   drawing",
+    "1-39    slide   from 0,0 to 2,2, +1,+1 every 13 frames  cloud",
+    "1-39    slide   from 0,4 to 6,4, +2,+0 every 12 frames  sign",
+  ]
 }
 
 test "a drawing that can't be found is named, and the rest still are" with scenarios {
@@ -289,7 +266,7 @@ fn seen_output(folder: Str) -> List<Text> {
 // Each drawing is first searched for alone, to see how its name is printed.
 test "two drawings are refused just if their names would be printed alike" with scenarios {
   titles = ["w{each(endings)}", "w{each(endings)}"]
-  with_cut(() => {
+  with_machine(() => {
     write_file("f/1.pgm", pgm_of("12 34"))
     for (folder, file) in [("one", "{titles[0]}.pgm"), ("two", "{titles[1]}.PGM")] {
       write_file("{folder}/{file}", pgm_of("12 34"))
@@ -349,7 +326,7 @@ test "binary frames are read as plain ones are, whether or not they repeat" with
 }
 
 test "a frame with colors over 255 leaves no trace in the next ones" with scenarios {
-  with_cut(() => {
+  with_machine(() => {
     write_file("one/tile.pgm", "P2 2 2 9 1 2 3 4")
     write_file("mixed/1.pgm", "P2 2 2 300 300 300 300 300")
     for number in 2..=40 {
@@ -395,10 +372,13 @@ fn write_in_any_form(edit rng: random.Rng, name: Str, picture: Picture) {
 // counted again from the whole cel.
 fn plain_rows(cels: [Picture], frame: Picture, number: Int, settings: Settings) -> List<Text> {
   found = plain.locate(cels, frame, settings)
-  if found.is_empty() { return ["{number}|{number}.pgm|||||||nothing"] }
+  if found.is_empty() {
+    return ["{number} / {number}.pgm /  /  /  /  /  /  / nothing"]
+  }
+
   var rows = List<Text>()
   for index, sighting in found {
-    start = "{number}|{number}.pgm|{index + 1}"
+    start = "{number} / {number}.pgm / {index + 1}"
     verdict = if sighting.possibilities.size > 1 or sighting.has_unlisted {
       "possible"
     } else {
@@ -411,10 +391,10 @@ fn plain_rows(cels: [Picture], frame: Picture, number: Int, settings: Settings) 
       Point { x, y } = each.at.minus(point(painted.map(at => at.x).sorted()[0], painted[0].y))
       visible =
         painted.count(at => color_at(cel, at.x, at.y) == color_at(frame, x + at.x, y + at.y))
-      rows.push("{start}|{each.drawing}|{x}|{y}|{visible}|{painted.size}|{verdict}")
+      rows.push("{start} / {each.drawing} / {x} / {y} / {visible} / {painted.size} / {verdict}")
     }
 
-    if sighting.has_unlisted { rows.push("{start}||||||unlisted") }
+    if sighting.has_unlisted { rows.push("{start} /  /  /  /  /  / unlisted") }
   }
 
   rows
@@ -444,6 +424,10 @@ fn any_cut(edit rng: random.Rng, clear: Color) -> (List<Picture>, List<Picture>)
   (cels.map(cel => with_clear(cel, clear)), frames)
 }
 
+fn numbered(cels: [Picture]) -> List<(Text, Picture)> {
+  List.filled_by(cels.size, number => ("{number}", cels[number]))
+}
+
 test "the sheet of any cut is the plain version's, with the files' own counts" (seed: u64)
     with scenarios {
   set_time_limit(120s)
@@ -456,25 +440,13 @@ test "the sheet of any cut is the plain version's, with the files' own counts" (
     expected.append(plain_rows(cels, frame, index + 1, Settings { clear, size: 2, count, share }))
   }
 
-  with_cut(() => {
-    for number, cel in cels { write_in_any_form(edit rng, "any_cels/{number}.pgm", cel) }
-    for index, frame in frames {
-      write_in_any_form(edit rng, "any_cut/{index + 1}.pgm", frame)
-    }
-
+  with_machine(() => {
+    write_cut(edit rng, numbered(cels), frames)
     options = "--patch-size 2 --patches {count} --visible {share} --clear {clear}"
-    result = run_command("any_cels any_cut --sheet {options}")
+    result = run_command("d f --sheet {options}")
     expect result.exit_code == u8(cels.any(cel => plain.patches(cel, clear, 2).is_empty()))
-    expect result.stdout.lines()[1..].map(line => line.replace("\t", "|")) == expected
+    expect result.stdout.lines()[1..].map(line => line.replace("\t", " / ")) == expected
   })
-}
-
-// Returns the pixels of the frame that match the cel.
-fn matching(cel: Picture, frame: Picture, at: Point) -> Set<Point> {
-  Set.of(plain.corners(cel, 1).filter_map(spot => {
-    (color, pixel) = (color_at(cel, spot.x, spot.y), at.plus(spot))
-    if color != 0 and color == color_at(frame, pixel.x, pixel.y) { pixel } else { none }
-  }))
 }
 
 // This tries every drawing in every place, whatever share of it would show.
@@ -483,20 +455,21 @@ test "a figure is only called found if no other drawing would look the same ther
   set_time_limit(120s)
   (cels, frame) = lone_figure(seed)
   var rng = random.new(seed)
-  with_cut(() => {
-    for number, cel in cels { write_in_any_form(edit rng, "d/{number}.pgm", cel) }
-    write_in_any_form(edit rng, "f/1.pgm", frame)
+  with_machine(() => {
+    write_cut(edit rng, numbered(cels), [frame])
     for share in 20..=100 by 20 {
       sheet = run_command("d f --sheet --patch-size 2 --visible {share}").stdout
       for row in sheet.lines().filter(line => line.ends_with("found")) {
         numbers = row.split('\t').filter_map(cell => cell.to_int())
         [_, _, drawing, x, y, visible, painted] = numbers else panic("a row has seven numbers")
-        shown = matching(cels[drawing], frame, point(x, y))
+        shown = pixels_shown(cels[drawing], frame, point(x, y))
         for other, cel in cels {
           for spot in plain.corners(cel, 1) {
-            at = shown.keys()[0].minus(spot)
-            theirs = matching(cel, frame, at)
-            if (other, at) == (drawing, point(x, y)) or not theirs.has_all(shown) { continue }
+            at = shown[0].minus(spot)
+            theirs = pixels_shown(cel, frame, at)
+            if (other, at) == (drawing, point(x, y)) or shown.any(pixel => not theirs.has(pixel)) {
+              continue
+            }
 
             // A wholly visible drawing beats a partly hidden one that matches no more.
             expect visible == painted == theirs.size
@@ -532,26 +505,8 @@ test "the sheet and the exposure sheet can't both be asked for" with scenarios {
   })
 }
 
-fn run_on(drawings: [(Str, Picture)], frames: [Picture], options: Str) -> CommandResult {
-  var rng = random.new(1), result = CommandResult {}
-  with_cut(() => {
-    for (title, cel) in drawings { write_in_any_form(edit rng, "d/{title}.pgm", cel) }
-    for index, frame in frames { write_in_any_form(edit rng, "f/{index + 1}.pgm", frame) }
-    result = run_command("d f --patch-size 2 {options}")
-  })
-
-  result
-}
-
-// Returns the output's lines, with " / " for each tab.
-fn lines_of(drawings: [(Str, Picture)], frames: [Picture], options: Str) -> List<Text> {
-  result = run_on(drawings, frames, options)
-  expect result.exit_code == 0 and result.stderr == ""
-  result.stdout.lines().map(line => line.replace("\t", " / "))
-}
-
 fn exposure_of(drawings: [(Str, Picture)], frames: [Picture]) -> List<Text> {
-  lines_of(drawings, frames, "--exposure")
+  lines_of(run_on(drawings, frames, "--exposure"))
 }
 
 // Lays each cel at its x and y, from the back to the front.
@@ -649,7 +604,7 @@ test "a pixel is explained if any possibility shows it" with scenarios {
 }
 
 test "with nothing found there's no level, and an unfindable drawing is named" with scenarios {
-  with_cut(() => {
+  with_machine(() => {
     write_file("d/sky1.pgm", pgm_of("88 88"))
     write_file("f/1.pgm", pgm_of("788 7.7"))
     reason = "it has no fully painted 2x2 patch of more than one color"
@@ -755,12 +710,8 @@ fn expect_plain_exposure(
     Cel { title: "{level}{number}", level, picture: pictures[number] }
   })
 
-  with_cut(() => {
-    for cel in cels {
-      write_in_any_form(edit rng, "d/{cel.title}.pgm", cel.picture)
-    }
-
-    for index, frame in frames { write_in_any_form(edit rng, "f/{index + 1}.pgm", frame) }
+  with_machine(() => {
+    write_cut(edit rng, cels.map(cel => (cel.title, cel.picture)), frames)
     command = "d f --patch-size {patch_size} --visible {20 + rng.below(60)} --clear {clear}"
     (sheet, result) = (run_command("{command} --sheet"), run_command("{command} --exposure"))
     expect result.exit_code == sheet.exit_code and result.stderr == sheet.stderr
@@ -803,7 +754,7 @@ fn staged(places: [(Str, Int, Int)]) -> Picture {
 
 test "--only limits the timeline to one level" with scenarios {
   frames = List.filled_by(4, i => staged([(["A1", "A2"][i % 2], 1, 1), ("B1", 5 + i, 2)]))
-  expect lines_of(cast(), frames, "--only A")
+  expect lines_of(run_on(cast(), frames, "--only A"))
     == ["frames  motion  where   drawing", "1-4     cycle   at 1,1  A1 x1, A2 x1"]
 }
 
@@ -813,7 +764,7 @@ test "its sheet numbers the sightings from 1, and says if a frame has none" with
     staged([("A1", 0, 0)]),
     staged([("B2", 1, 1), ("A2", 3, 2), ("B1", 7, 2)]),
   ]
-  expect lines_of(cast(), frames, "--only B --sheet") == [
+  expect lines_of(run_on(cast(), frames, "--only B --sheet")) == [
     "frame / file / sighting / drawing / x / y / visible / painted / verdict",
     "1 / 1.pgm / 1 / B1 / 7 / 2 / 6 / 6 / found",
     "2 / 2.pgm /  /  /  /  /  /  / nothing",
@@ -829,7 +780,7 @@ test "a walk isn't broken up by a walker of another level" with scenarios {
     laid(blank(26, 6), [(cels[2 + i % 2], 20 - 4 * i, 2), (cels[i % 2], 4 * i, 0)])
   })
 
-  expect lines_of(drawings, frames, "--only A") == [
+  expect lines_of(run_on(drawings, frames, "--only A")) == [
     "frames  motion  where                                   drawing",
     "1-6     cycle   from 0,0 to 20,0, +8,+0 every 2 frames  A1 x1, A2 x1",
   ]
@@ -837,17 +788,17 @@ test "a walk isn't broken up by a walker of another level" with scenarios {
 
 test "a level that's in no frame is named as it was given" with scenarios {
   level = each("B", "\u{200b}B ")
-  expect lines_of(cast(), [staged([("A1", 1, 1)])], "--only '{level}'")
+  expect lines_of(run_on(cast(), [staged([("A1", 1, 1)])], "--only '{level}'"))
     == ["No drawing of level {level} was found in any frame."]
 }
 
 test "but it can't break the line" with scenarios {
-  expect lines_of([("B\n1", counted(1, 2, 2))], [blank(2, 2)], "--only 'B\n'")
+  expect lines_of(run_on([("B\n1", counted(1, 2, 2))], [blank(2, 2)], "--only 'B\n'"))
     == ["No drawing of level B\u{fffd} was found in any frame."]
 }
 
 test "a level may start with a dash" with scenarios {
-  expect lines_of([("-A1", counted(1, 2, 2))], [counted(1, 2, 2)], "--only -A")[1..]
+  expect lines_of(run_on([("-A1", counted(1, 2, 2))], [counted(1, 2, 2)], "--only -A"))[1..]
     == ["1       hold    at 0,0  -A1"]
 }
 
@@ -885,10 +836,10 @@ test "a drawing that can't be found is only named if it's in the level" with sce
 test "a tie between levels is whole in each, and a better fit still wins" with scenarios {
   drawings = [("A1", sketch("123 456")), ("B1", sketch("123 457"))]
   frames = [sketch("123 459"), sketch("123 457")]
-  expect lines_of(drawings, frames, "--only A")[1..] == ["1       hold    at 0,0  A1 or B1"]
-  expect lines_of(drawings, frames, "--only B")[1..]
+  expect lines_of(run_on(drawings, frames, "--only A"))[1..] == ["1       hold    at 0,0  A1 or B1"]
+  expect lines_of(run_on(drawings, frames, "--only B"))[1..]
     == ["1       hold    at 0,0  A1 or B1", "2       hold    at 0,0  B1"]
-  expect lines_of(drawings, frames, "--only A --sheet")[1..] == [
+  expect lines_of(run_on(drawings, frames, "--only A --sheet"))[1..] == [
     "1 / 1.pgm / 1 / A1 / 0 / 0 / 5 / 6 / possible",
     "1 / 1.pgm / 1 / B1 / 0 / 0 / 5 / 6 / possible",
     "2 / 2.pgm /  /  /  /  /  /  / nothing",
@@ -896,10 +847,10 @@ test "a tie between levels is whole in each, and a better fit still wins" with s
 }
 
 test "an unlisted drawing still casts doubt, but gives its own level no sighting" with scenarios {
-  with_coats([low_coat], () => {
-    expect output_of(" --only short")[1..] == ["1       hold    at 2,2  short or ?"]
-    expect output_of(" --only long") == ["No drawing of level long was found in any frame."]
-  })
+  expect lines_of(run_on(coats, [low_coat], "--only short"))[1..]
+    == ["1       hold    at 2,2  short or ?"]
+  expect lines_of(run_on(coats, [low_coat], "--only long"))
+    == ["No drawing of level long was found in any frame."]
 }
 
 test "a level's sheet is its part of the whole one, and its timeline agrees" (seed: u64)
@@ -911,12 +862,8 @@ test "a level's sheet is its part of the whole one, and its timeline agrees" (se
 
   // It starts by going round a few frames, so that it has cycles too.
   frames = List.filled_by(7, i => scenes[i % 3 * 8]) + scenes[12..]
-  with_cut(() => {
-    for number, cel in cels {
-      write_in_any_form(edit rng, "d/{levels[number]}{number}.pgm", cel)
-    }
-
-    for index, frame in frames { write_in_any_form(edit rng, "f/{index + 1}.pgm", frame) }
+  with_machine(() => {
+    write_cut(edit rng, List.filled_by(cels.size, i => ("{levels[i]}{i}", cels[i])), frames)
     command = "d f --patch-size 2 --visible {20 + rng.below(60)}"
     whole = run_command("{command} --sheet")
     for level in Set.of(levels) {
@@ -938,7 +885,7 @@ fn roadside(width: Int) -> Picture { laid(blank(width, 6, 9), [(counted(100, wid
 
 test "flat color doesn't pick one of two wholly visible poses" with scenarios {
   drawings = [("A1", sketch("12 34")), ("A2", sketch("12.9 34.9"))]
-  expect lines_of(drawings, [sketch("1299 3499")], "--sheet")[1..] == [
+  expect lines_of(run_on(drawings, [sketch("1299 3499")], "--sheet"))[1..] == [
     "1 / 1.pgm / 1 / A1 / 0 / 0 / 4 / 4 / possible",
     "1 / 1.pgm / 1 / A2 / 0 / 0 / 6 / 6 / possible",
   ]
@@ -948,7 +895,7 @@ test "a shadow only tells poses apart where it shows against the ground" with sc
   ground = laid(roadside(12), [(blank(6, 4, 8), 6, 2)])
   (a1, a2) = (sketch("12 34 .."), sketch("12 34 99"))
   frames = [laid(ground, [(a1, 2, 3)]), laid(ground, [(a2, 8, 3)]), laid(ground, [(a1, 8, 3)])]
-  expect lines_of([("BG", ground), ("A1", a1), ("A2", a2)], frames, "")[1..] == [
+  expect lines_of(run_on([("BG", ground), ("A1", a1), ("A2", a2)], frames))[1..] == [
     "1-3     hold    at 0,0  BG",
     "1       hold    at 2,3  A1 or A2",
     "2       hold    at 8,3  A2",
@@ -961,7 +908,7 @@ test "a bag of the road's color doesn't tip a tie, whether or not the road is li
   (road, a1) = (roadside(30), sketch("12.. 34.. 56.."))
   drawings = [("BG", road), ("A1", a1), ("A2", sketch("12.. 3497 5697"))]
   frames = List.filled_by(3, i => laid(blank(10, 6), [(road, -i, 0), (a1, 3, 3)]))
-  expect lines_of(drawings, frames, each("", "--visible 30 --only A"))[1..]
+  expect lines_of(run_on(drawings, frames, each("", "--visible 30 --only A")))[1..]
     == ["1-3     hold    at 3,3  A1 or A2"]
 }
 
@@ -969,7 +916,9 @@ test "behind another character, the pose that fits better is found" with scenari
   a2 = laid(counted(1, 8, 2), [(counted(11, 8, 1), 0, 1)])
   a1 = Picture { width: 4, height: 2, pixels: [1, 2, 21, 22, 11, 12, 23, 24] }
   b1 = Picture { width: 5, height: 2, pixels: [31, 5, 32, 33, 34, 35, 36, 37, 17, 38] }
-  expect lines_of([("A1", a1), ("A2", a2), ("B1", b1)], [laid(a2, [(b1, 3, 0)])], "--sheet")[1..]
+  expect lines_of(
+    run_on([("A1", a1), ("A2", a2), ("B1", b1)], [laid(a2, [(b1, 3, 0)])], "--sheet")
+  )[1..]
     == [
       "1 / 1.pgm / 1 / B1 / 3 / 0 / 10 / 10 / found",
       "1 / 1.pgm / 2 / A2 / 0 / 0 / 8 / 16 / found",
@@ -985,8 +934,8 @@ test "a bus isn't lost or doubted for one that's parked in the background" with 
     laid(blank(width, 6), [(road, pan, 0), (bus, x + i, 3), (blank(1, 4, 50), x + 4, 2)])
   })
 
-  lines =
-    lines_of([("BG", road), ("bus", bus)], frames, "").map(line => line.words().list().join(" "))
+  lines = lines_of(run_on([("BG", road), ("bus", bus)], frames))
+    .map(line => line.words().list().join(" "))
   slide = "1-3 slide from {x},3 to {x + 2},3, +1,+0 every frame bus"
   expect lines[1..].join("; ") == if pan == 0 { "1-3 hold at 0,0 BG; {slide}" } else { slide }
 }
@@ -997,8 +946,9 @@ test "nor for one in a spare background that isn't solid, and meets the share" w
   var spare = laid(road, [(counted(200, 30, 2), 0, 0)])
   spare.pixels[0] = 0
   frame = laid(blank(22, 6), [(road, -8, 0), (bus, 7, 3), (blank(1, 4, 50), 11, 2)])
-  expect lines_of([("BG", road), ("bus", bus), ("spare", spare)], [frame], "--visible 30")[1..]
-    == ["1       hold    at -8,0  BG", "1       hold    at 7,3   bus"]
+  expect lines_of(
+    run_on([("BG", road), ("bus", bus), ("spare", spare)], [frame], "--visible 30")
+  )[1..] == ["1       hold    at -8,0  BG", "1       hold    at 7,3   bus"]
 }
 
 test "two figures that share a walk side by side each have their own cycle" with scenarios {
@@ -1008,7 +958,7 @@ test "two figures that share a walk side by side each have their own cycle" with
     laid(blank(24, 4, 99), [(cels[step % 3], step, 1), (cels[(step + 1) % 3], 6 + step, 0)])
   })
 
-  expect lines_of([("A1", cels[0]), ("A2", cels[1]), ("A3", cels[2])], frames, "")[1..] == [
+  expect lines_of(run_on([("A1", cels[0]), ("A2", cels[1]), ("A3", cels[2])], frames))[1..] == [
     "1-24    cycle   from 0,1 to 11,1, +3,+0 every 6 frames  A1 x2, A2 x2, A3 x2",
     "1-24    cycle   from 6,0 to 17,0, +3,+0 every 6 frames  A2 x2, A3 x2, A1 x2",
   ]

@@ -1,5 +1,5 @@
 import ./sketches {
-  art_of, crop, crowded_scene, library_of, passing, plain_visible, point, raster, sketch,
+  art_of, crop, crowded_scene, library_of, passing, pixels_shown, point, raster, sketch,
 }
 
 fn placements_in(cel: Str, frame: Str, share: Percent) -> List<Placement> {
@@ -32,9 +32,9 @@ test "it finds what trying every drawing at every position does" (seed: u64, sha
     for y in -6..frame.height {
       for x in -6..frame.width {
         at = point(x, y)
-        visible = plain_visible(art_of(each), frame, at)
+        visible = pixels_shown(art_of(each), frame, at).size
         shows_a_patch = corners.any(corner => {
-          plain_visible(crop(art_of(each), corner, 2, 2), frame, at.plus(corner)) == 4
+          pixels_shown(crop(art_of(each), corner, 2, 2), frame, at.plus(corner)).size == 4
         })
 
         if shows_a_patch and 100 * visible >= share * each.painted {

@@ -5,7 +5,8 @@ import ./plain { Settings }
 import ./rivals { fit }
 import ./sketches {
   Shot, art_of, backing, color_at, crossing_shot, crowded_scene, library_of, lone_figure, paint,
-  painted_scene, panned_scene, parked_shot, passing, point, posed_shot, sketch, with_clear,
+  painted_scene, panned_scene, parked_shot, passing, pixels_shown, point, posed_shot, sketch,
+  with_clear,
 }
 
 const mouth_open = "123456 718191 234567 811118"
@@ -183,17 +184,6 @@ test "a long pattern isn't tried at each of its repeats for a better fit" {
   (scrap, frame) = ("1212 3434 9999 9...", scene([("12121 34343", 0, 0)]))
   expect seen([scrap, "{"12".repeat(500)} {"34".repeat(500)}"], frame).is_empty()
   expect seen([scrap, "{"12".repeat(520)} {"34".repeat(520)}"], frame) == ["0@0,0"]
-}
-
-// Returns the pixels of the frame that match the art.
-fn pixels_shown(art: Picture, frame: Picture, at: Point) -> List<Point> {
-  var shown = List<Point>()
-  for i, color in art.pixels {
-    pixel = at.plus(point(i % art.width, i / art.width))
-    if color != 0 and color_at(frame, pixel.x, pixel.y) == color { shown.push(pixel) }
-  }
-
-  shown
 }
 
 fn expect_all_ties_listed(seed: u64) {

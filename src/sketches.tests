@@ -33,15 +33,15 @@ pub fn color_at(picture: Picture, x: Int, y: Int) -> Color? {
   picture.pixels[y * picture.width + x]
 }
 
-// Counts the cel's pixels, other than 0, that the frame shows.
-pub fn plain_visible(cel: Picture, frame: Picture, at: Point) -> Int {
-  var count = 0
+// Returns the pixels of the frame that match the cel. Its zeros are clear.
+pub fn pixels_shown(cel: Picture, frame: Picture, at: Point) -> List<Point> {
+  var shown = List<Point>()
   for i, color in cel.pixels {
-    seen = color_at(frame, at.x + i % cel.width, at.y + i / cel.width)
-    if color != 0 and seen == color { count += 1 }
+    pixel = at.plus(point(i % cel.width, i / cel.width))
+    if color != 0 and color_at(frame, pixel.x, pixel.y) == color { shown.push(pixel) }
   }
 
-  count
+  shown
 }
 
 // Lays the cel on the frame. Its zeros are clear.
