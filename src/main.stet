@@ -123,7 +123,7 @@ fn complain(exit_code: u8, message: Str) -> u8 {
   io.report(exit_code, "celfind: {system.unquoted_line(message)}")
 }
 
-fn main() -> u8 {
+pub fn main() -> u8 {
   options = cli.read<Options>("celfind") catch e { return cli.report(e) }
   outcome = run(options) catch e { return complain(exit_bad_input, e.message) }
   io.with_stdout(add => add(outcome.output)) catch e {

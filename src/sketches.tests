@@ -55,6 +55,12 @@ pub fn paint(edit frame: Picture, cel: Picture, at: Point) {
   frame = Picture { ..frame, pixels }
 }
 
+// Lays each cel at its x and y, from the back to the front.
+pub fn laid(take frame: Picture, cels: [(Picture, Int, Int)]) -> Picture {
+  for (cel, x, y) in cels { paint(edit frame, cel, point(x, y)) }
+  frame
+}
+
 // Indexes the cels by patches of 2 by 2.
 pub fn library_of(cels: [Picture], patch_count: Int = 16) -> Library {
   Library.new(cels.map(cel => Drawing.new(Raster.of(cel), 0)), 2, patch_count)
@@ -78,6 +84,30 @@ pub fn crowded_scene(seed: u64) -> (List<Picture>, Picture) {
   }
 
   (cels, frame)
+}
+
+// Returns cels with clear margins, and frames of which some are held, and some have colors
+// over 255.
+pub fn any_cut(edit rng: random.Rng, clear: Color) -> (List<Picture>, List<Picture>) {
+  (arts, first) = crowded_scene(u64(rng.below(1 << 40)))
+  var cels = arts.map(art => {
+    var cel = blank(art.width + 3, art.height + 3)
+    paint(edit cel, art, point(rng.below(4), rng.below(4)))
+    cel
+  })
+
+  cels[1] = widened(cels[1])
+  var frames = List<Picture>(), frame = copy first
+  for _ in 0..24 {
+    if rng.below(4) == 0 { frame = copy first }
+    if rng.below(2) == 0 {
+      paint(edit frame, cels[rng.below(cels.size)], point(rng.below(14) - 4, rng.below(9) - 4))
+    }
+
+    frames.push(with_clear(frame, clear))
+  }
+
+  (cels.map(cel => with_clear(cel, clear)), frames)
 }
 
 // No figure has this color.
