@@ -26,7 +26,7 @@ fn raster_of(picture: Picture, is_wide: Bool) -> Raster {
   Raster.of(if is_wide { widened(picture) } else { picture })
 }
 
-test "the shortcut finds the same patches as hashing the whole frame" (seed: u64) {
+test "the background's shortcut finds the same patches as hashing the whole frame" (seed: u64) {
   (library, frame) = scene(seed)
   expect in_order(search(library, frame).0) == in_order(library.table.search(frame))
 }

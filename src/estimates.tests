@@ -42,7 +42,7 @@ test "what's outside the frame is hidden" {
   expect check(drawing, raster("91 93"), each(point(2, 0), point(-3, -3)), 1) is none
 }
 
-test "the check agrees with a plain count" (seed: u64, share: Percent) {
+test "the check of a placement agrees with a plain count" (seed: u64, share: Percent) {
   var rng = random.new(seed)
   cel = speckled(edit rng, 1 + rng.below(70), 1 + rng.below(4), 3)
   frame = speckled(edit rng, 1 + rng.below(70), 1 + rng.below(6), 3)

@@ -44,7 +44,7 @@ test "a level is found by any spelling that would look like its heading" {
   expect Levels.of(["{name}1", "A1"]).find(spelling) == 1
 }
 
-test "but not by another case, a drawing's name or a part of its own" {
+test "a level isn't found by another case, a drawing's name or a part of its own" {
   spelling = each("bg", "BG1", "BG_", "B", " BG", "BG\t", "ＢＧ", "")
   expect Levels.of(["BG_1", "BG1"]).find(spelling) is none
 }

@@ -22,7 +22,10 @@ test "flat color is no evidence, however much of the drawing it is" {
   expect library_of([sketch("12 34"), sketch("11 11")]).unfindable == [1]
 }
 
-test "it finds what trying every drawing at every position does" (seed: u64, share: Percent) {
+test "the placements that pass are those that trying every position gives" (
+  seed: u64,
+  share: Percent,
+) {
   (cels, frame) = crowded_scene(seed)
   library = library_of(cels, 3)
   var expected = Set<Placement>()

@@ -351,9 +351,11 @@ test "a pose that only adds some of an unlisted ground isn't a second sighting" 
   expect_pose_named(99, 33, 5)
 }
 
-test "nor is one that only adds some of a pose that ties" { expect_pose_named(312, 13, 4) }
+test "a pose that only adds some of a tied pose isn't a second sighting" {
+  expect_pose_named(312, 13, 4)
+}
 
-test "but a tie that fits no better explains nothing" {
+test "a tie that fits no better doesn't explain a second sighting" {
   expect_pose_named(22_970, 71, 6)
   expect_pose_named(29_700, 1, 2)
 }
@@ -391,7 +393,9 @@ test "a worse pose is only named beside the one that was laid, if that meets the
   expect_no_worse_pose(seed, 3 * (slack - 1), count)
 }
 
-test "or beside a wholly visible one that matches as much" { expect_no_worse_pose(13_720, 15, 2) }
+test "a worse pose may be named beside a wholly visible one that matches as much" {
+  expect_no_worse_pose(13_720, 15, 2)
+}
 
 fn expect_bus_found(seed: u64, share: Percent, count: Few) {
   shot = parked_shot(seed)
@@ -505,7 +509,7 @@ test "a crowded scene gets the plain version's answer" (seed: u64, share: Percen
   expect_plain_answer(cels, frame, Settings { clear: 0, size: 2, count, share })
 }
 
-test "so does a pan, or a figure whose poses differ in size" (
+test "a pan, or a figure whose poses differ in size, gets the plain version's answer" (
   seed: u64,
   share: Percent,
   count: Few,
@@ -517,7 +521,7 @@ test "so does a pan, or a figure whose poses differ in size" (
   expect_plain_answer(poses, lone, settings)
 }
 
-test "so does a door on a wall that has its patches as a pattern" {
+test "a door on a wall that repeats its patches gets the plain version's answer" {
   var wall = sketch(List.filled(4, "1112".repeat(180)).join(" "))
   paint(edit wall, sketch("56 78"), point(0, 0))
   door = sketch("21112 21112 33333")
@@ -543,7 +547,7 @@ fn expect_plain_answer_with_clear(scene: (List<Picture>, Picture), settings: Set
   expect_plain_answer(cels, with_clear(scene.1, settings.clear), settings)
 }
 
-test "a crowded scene gets that answer with any clear number" (
+test "a crowded scene gets the plain version's answer with any clear number" (
   seed: u64,
   share: Percent,
   count: Few,
@@ -556,7 +560,7 @@ test "a crowded scene gets that answer with any clear number" (
   expect_plain_answer(cels, frame, settings)
 }
 
-test "a painted scene gets that answer with any clear number" (seed: u64) {
+test "a painted scene gets the plain version's answer with any clear number" (seed: u64) {
   set_time_limit(120s)
   var rng = random.new(seed)
   clear = clear_numbers[rng.below(clear_numbers.size)]

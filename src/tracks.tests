@@ -44,11 +44,11 @@ test "in one level, a figure goes to what overlaps it most, so those that cross 
   expect followed("A0+B6 A6+B0", one_level) == ["A0x1 B0x1", "B6x1 A6x1"]
 }
 
-test "of two that overlap it as much, it goes to the same drawing" {
+test "of two poses that overlap a figure as much, it goes to the same drawing" {
   expect followed("A3 B0+A6", one_level) == ["A3x1 A6x1", "B0x1"]
 }
 
-test "its own level comes before a closer one, and a tie is in each of its levels" {
+test "a figure's own level comes before a closer one, and a tie is in each of its levels" {
   expect followed("A0 C0+B8", [0, 0, 1]) == ["A0x1 B8x1", "C0x1"]
   var either = pose(2, 8)
   either.look.choices.extend(pose(1, 8).look.choices)

@@ -10,7 +10,7 @@ fn exposure_of(drawings: [(Str, Picture)], frames: [Picture]) -> List<Text> {
   lines_of(run_on(drawings, frames, "--exposure"))
 }
 
-test "each level that's sighted has a column" with scenarios {
+test "the exposure sheet has a column for each level that's sighted" with scenarios {
   titles = ["A_0001", "A2a", "c10_B-3", "c9_B 3", "歩き１２", "7", "book", "Z1"]
   cels = List.filled_by(8, i => counted(1 + 4 * i, 2, 2))
   frames = [[0, 2, 3, 5], [1, 1, 4, 6]].map(shown => {
@@ -26,7 +26,7 @@ test "each level that's sighted has a column" with scenarios {
   ]
 }
 
-test "a tie is listed under its level, or as unsure if it has several" with scenarios {
+test "a tie is in its level's column, or under unsure if it has several levels" with scenarios {
   (ground, a1, cover) = (counted(100, 8, 5), counted(1, 4, 3), blank(1, 1, 90))
   (a2, b1) = (laid(a1, [(blank(1, 1, 50), 3, 2)]), laid(a1, [(blank(1, 1, 60), 0, 0)]))
   either_level = laid(ground, [(a1, 2, 1), (cover, 2, 1)])
@@ -51,7 +51,7 @@ test "a tie is listed under its level, or as unsure if it has several" with scen
   ]
 }
 
-test "a cell gives each cel's corner, and a name can't break it" with scenarios {
+test "an exposure cell gives each cel's corner, and a name can't break it" with scenarios {
   drawings = [("A\t1", sketch("123 456")), ("A\n2", sketch(".... .123 .457"))]
   expect exposure_of(drawings, [sketch(".123 .457"), sketch("123. 45..")]) == [
     "frame / A\u{fffd} / unexplained",
@@ -98,7 +98,7 @@ test "a pixel is explained if any possibility shows it" with scenarios {
   expect exposure_of(drawings, [sketch("51238 .456.")])[1] == "1 / A1 or A2 at 0,0 / 0"
 }
 
-test "with nothing found there's no level, and an unfindable drawing is named" with scenarios {
+test "an empty exposure sheet has no level, and an unfindable drawing is named" with scenarios {
   with_machine(() => {
     write_file("d/sky1.pgm", pgm_of("88 88"))
     write_file("f/1.pgm", pgm_of("788 7.7"))
@@ -111,7 +111,7 @@ test "with nothing found there's no level, and an unfindable drawing is named" w
   })
 }
 
-test "the second table has the frames in which each level covers another" with scenarios {
+test "the exposure sheet has the frames in which each level covers another" with scenarios {
   (ground, a1, a2, b1) =
     (counted(100, 10, 6), counted(1, 3, 3), counted(11, 3, 3), counted(21, 4, 3))
   with_b = laid(ground, [(b1, 1, 1)])
@@ -223,7 +223,8 @@ test "the exposure sheet of a crowded cut is the plain version's" (seed: u64) wi
   expect_plain_exposure(edit rng, cels, frames, clear, 2)
 }
 
-test "so is that of wide pictures in flat colors, with larger patches" (seed: u64) with scenarios {
+test "the exposure sheet of wide, flat-colored pictures is the plain version's" (seed: u64)
+    with scenarios {
   set_time_limit(120s)
   var rng = random.new(seed)
   (cels, frame) = painted_scene(seed)

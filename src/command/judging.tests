@@ -61,7 +61,7 @@ test "the timeline says so if a drawing that misses the share fits as well" with
   ]
 }
 
-test "so does the sheet, without naming it" with scenarios {
+test "the sheet has an unlisted row for a tie that misses the share" with scenarios {
   expect lines_of(run_on(coats, [low_coat, high_coat], "--sheet"))[1..] == [
     "1 / 1.pgm / 1 / short / 2 / 2 / 8 / 12 / possible",
     "1 / 1.pgm / 1 /  /  /  /  /  / unlisted",
@@ -111,7 +111,7 @@ test "a bus isn't lost or doubted for one that's parked in the background" with 
   expect lines[1..].join("; ") == if pan == 0 { "1-3 hold at 0,0 BG; {slide}" } else { slide }
 }
 
-test "nor for one in a spare background that isn't solid, and meets the share" with scenarios {
+test "a bus isn't lost for its copy in a spare background that isn't solid" with scenarios {
   bus = counted(11, 6, 2)
   road = laid(roadside(30), [(bus, 1, 3)])
   var spare = laid(road, [(counted(200, 30, 2), 0, 0)])

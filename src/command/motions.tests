@@ -14,7 +14,7 @@ test "a sign that stays for 13 frames in each place is held" with scenarios {
   ]
 }
 
-test "one that stays for 12 frames slides, and so does a cloud that creeps" with scenarios {
+test "a sign that stays for 12 frames slides, and so does a cloud that creeps" with scenarios {
   (sign, cloud) = (sketch("12 34"), sketch("567 891"))
   frames = List.filled_by(39, i => {
     laid(blank(9, 6, 20), [(cloud, i / 13, i / 13), (sign, i / 12 * 2, 4)])

@@ -25,7 +25,7 @@ test "drawings whose names differ only in their extensions are refused" with sce
 const walking: List<u8> = [0x95, 0xe0, 0x82, 0xab, 0x31]
 const running: List<u8> = [0x91, 0x96, 0x82, 0xe8, 0x31]
 
-test "so are names that aren't UTF-8, but only if they print alike" with scenarios {
+test "names that aren't UTF-8 are refused, but only if they print alike" with scenarios {
   with_cut(() => {
     for name in [walking, running] {
       write_file("cut/{system.decode_file_name(name)}.pgm", pgm_of("88 88"))

@@ -29,7 +29,7 @@ test "--only limits the timeline to one level" with scenarios {
     == ["frames  motion  where   drawing", "1-4     cycle   at 1,1  A1 x1, A2 x1"]
 }
 
-test "its sheet numbers the sightings from 1, and says if a frame has none" with scenarios {
+test "a level's sheet numbers its sightings from 1, and says if a frame has none" with scenarios {
   frames = [
     staged([("A1", 0, 0), ("B1", 7, 2)]),
     staged([("A1", 0, 0)]),
@@ -63,7 +63,7 @@ test "a level that's in no frame is named as it was given" with scenarios {
     == ["No drawing of level {level} was found in any frame."]
 }
 
-test "but it can't break the line" with scenarios {
+test "a level's name can't break the line that says it's in no frame" with scenarios {
   expect lines_of(run_on([("B\n1", counted(1, 2, 2))], [blank(2, 2)], "--only 'B\n'"))
     == ["No drawing of level B\u{fffd} was found in any frame."]
 }
