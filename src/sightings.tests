@@ -430,20 +430,15 @@ fn is_impossible(library: Library, frame: Picture, placement: Placement, other: 
   100 * own < 40 * drawing.painted and showing_through > own
 }
 
-// Whether a drawing that misses the share shows all of these pixels, and more than the placement.
-fn has_hidden_better(
-  library: Library,
-  frame: Picture,
-  placement: Placement,
-  pixels: [Point],
-) -> Bool {
+// Whether a drawing that misses the share shows this pixel, and more than the placement.
+fn has_hidden_better(library: Library, frame: Picture, placement: Placement, pixel: Point) -> Bool {
   library.drawings.any(drawing => {
     art = art_of(drawing)
     plain.corners(art, 1).any(spot => {
-      shown = pixels_shown(art, frame, pixels[0].minus(spot))
+      shown = pixels_shown(art, frame, pixel.minus(spot))
       shown.size > placement.visible
         and 100 * shown.size < 40 * drawing.painted
-        and pixels.all(pixel => shown.has(pixel))
+        and shown.has(pixel)
     })
   })
 }
@@ -468,7 +463,7 @@ fn expect_none_missed(seed: u64) {
       unexplained.append(patch.filter(pixel => not explained.has(pixel)))
     }
 
-    expect unexplained.is_empty() or has_hidden_better(library, frame, placement, unexplained)
+    expect unexplained.all(pixel => has_hidden_better(library, frame, placement, pixel))
   }
 }
 
@@ -478,6 +473,10 @@ test "a placement is listed, unless ones that fit as well explain it or rule it 
 
 test "what explains a placement may miss the share itself" {
   expect_none_missed(14632993000810819560)
+}
+
+test "two better fits that miss the share may explain a patch between them" {
+  expect_none_missed(154_435)
 }
 
 fn expect_plain_answer(cels: [Picture], frame: Picture, settings: Settings) {
