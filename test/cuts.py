@@ -1,6 +1,7 @@
 #!/usr/bin/env python3
 """Runs the built program on painted cuts, and compares its answers with what was painted."""
 import collections
+import functools
 import os
 import random
 import subprocess
@@ -10,6 +11,8 @@ sys.dont_write_bytecode = True
 sys.path.insert(0, os.path.join(os.path.dirname(os.path.abspath(__file__)), "..", "example"))
 import reel
 import street
+
+REEL_FRAMES = 84
 
 TIMELINE = """\
 frames  motion  where                                          drawing
@@ -103,13 +106,20 @@ def test_horizon():
     assert sightings_in("horizon") == [{(0, "sea", 0, 0)}]
 
 
+@functools.cache
+def painted_reel():
+    """Paints the reel for whichever test asks first, and returns its folder."""
+    reel.write_reel("reel", frames=REEL_FRAMES)
+    return "reel"
+
+
 def test_reel():
     """A still cut and the start of a pan, from the sequence that the program is tuned on."""
-    reel.write_reel("reel", frames=84)
-    painted = {(frame, *layer) for frame in range(84) for layer in reel.layers(frame)}
-    sightings = sightings_in("reel", 30)
+    folder = painted_reel()
+    painted = {(frame, *layer) for frame in range(REEL_FRAMES) for layer in reel.layers(frame)}
+    sightings = sightings_in(folder, 30)
     assert all(len(each) == 1 for each in sightings)
-    assert "?" not in run("reel", "--visible", "30")
+    assert "?" not in run(folder, "--visible", "30")
     found = set().union(*sightings)
     assert found <= painted, found - painted
 
@@ -120,7 +130,8 @@ def test_reel():
 
 def test_reel_exposure():
     """The reel's levels come out as they were laid, and its post, which isn't listed, is unexplained."""
-    tables = run("reel", "--visible", "30", "--exposure").split("\n\n")
+    folder = painted_reel()
+    tables = run(folder, "--visible", "30", "--exposure").split("\n\n")
     (header, *rows), (_, *coverings) = ([row.split("\t") for row in each.splitlines()] for each in tables)
     assert header == ["frame", "pan", "still", "c", "d", "a", "b", "unexplained"], header
     assert len(coverings) == 12
@@ -133,17 +144,18 @@ def test_reel_exposure():
             if cell != "-":
                 name, place = cell.split(" at ")
                 listed.add((frame, name, *map(int, place.split(","))))
-    assert listed == set().union(*sightings_in("reel", 30))
+    assert listed == set().union(*sightings_in(folder, 30))
     assert rows[3][-1] == "52947 from 604,121 to 659,1079", rows[3]
 
 
 def test_reel_levels():
     """Each of the reel's characters has just its own sightings. One that's never hidden walks unbroken."""
-    whole = sightings_in("reel", 30)
+    folder = painted_reel()
+    whole = sightings_in(folder, 30)
     for level in "abcd":
         own = [each for each in whole if any(name.startswith(level) for _, name, *_ in each)]
-        assert own and sightings_in("reel", 30, level) == own, level
-    lines = run("reel", "--visible", "30", "--only", "b").splitlines()[1:]
+        assert own and sightings_in(folder, 30, level) == own, level
+    lines = run(folder, "--visible", "30", "--only", "b").splitlines()[1:]
     assert lines[0].split()[:2] == ["1-72", "cycle"], lines
 
 
