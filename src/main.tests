@@ -1,7 +1,9 @@
 // The options and exit codes. These tests run the real main on a simulated machine, as do those in
 // command/, which have the other topics.
 import server/scenarios { CommandResult, run_command, write_file }
-import ./command/runs { lines_of, pgm_of, with_cut, with_machine }
+import ./picture { Picture }
+import ./sketches { blank, counted, laid, point }
+import ./command/runs { lines_of, pgm_of, run_on, with_cut, with_machine }
 
 test "the timeline is printed unless the sheet is asked for" with scenarios {
   with_cut(() => {
@@ -36,6 +38,26 @@ test "the share and the clear number can be chosen" with scenarios {
     )
     expect lines_of(run_command("cels cut --sheet --patch-size 2 {option}"))[3] == row
   })
+}
+
+test "what's off the frame counts as hidden, and the share may be met exactly" with scenarios {
+  (a1, ground) = (counted(11, 4, 2), blank(6, 3, 99))
+  at_edge = laid(ground, [(a1, -1, 0)])
+  frames = [at_edge, laid(at_edge, [(blank(1, 1, 50), 2, 1)]), laid(ground, [(a1, 3, 1)])]
+  expect lines_of(run_on([("A1", a1)], frames, "--visible 75 --sheet"))[1..] == [
+    "1 / 1.pgm / 1 / A1 / -1 / 0 / 6 / 8 / found",
+    "2 / 2.pgm /  /  /  /  /  /  / nothing",
+    "3 / 3.pgm / 1 / A1 / 3 / 1 / 6 / 8 / found",
+  ]
+}
+
+test "any palette number but the clear one is paint, up to 65,535" with scenarios {
+  a1 = Picture { width: 4, height: 3, pixels: [7, 7, 7, 7, 7, 0, 300, 65_535, 7, 256, 1, 2] }
+  var whole = laid(blank(6, 4, 99), [(sketches.crop(a1, point(1, 1), 3, 2), 2, 1)])
+  whole.pixels[8] = 0
+  frames = [whole, laid(whole, [(blank(1, 1, 255), 4, 1)])]
+  expect lines_of(run_on([("A1", a1)], frames, "--clear 7 --sheet"))[1..]
+    == ["1 / 1.pgm / 1 / A1 / 1 / 0 / 6 / 6 / found", "2 / 2.pgm / 1 / A1 / 1 / 0 / 5 / 6 / found"]
 }
 
 test "with another clear number, a patch may have 0 in it, but not that number" with scenarios {

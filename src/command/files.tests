@@ -1,13 +1,41 @@
 // How the command reads folders and files, and refuses damaged ones.
 import server/scenarios { run_command, write_file }
 import ../sketches { sketch }
-import ./runs { pgm_of, refusal, with_cut, with_machine }
+import ./runs { lines_of, pgm_of, refusal, with_cut, with_machine }
 
 test "a missing or empty folder is refused" with scenarios {
   with_cut(() => {
     write_file("other/a.png", "")
     expect run_command("cels none") == refusal("none: no such file or folder")
     expect run_command("other cut") == refusal("other: it has no .pgm files")
+  })
+}
+
+test "frames are in the order of their numbers, and other files and subfolders are passed over"
+    with scenarios {
+  with_machine(() => {
+    write_file("d/A1.pgm", pgm_of("123 456"))
+    write_file("d/old/B1.pgm", pgm_of("787 878"))
+    write_file("f/f10.pgm", pgm_of("991239999 994569787 999999878"))
+    write_file("f/f2.pgm", pgm_of("123999999 456999787 999999878"))
+    write_file("f/f9.pgm", pgm_of("912399999 945699787 999999878"))
+    write_file("f/._f2.pgm", "not a picture")
+    write_file("f/notes.txt", "cut 12")
+    expect lines_of(run_command("d f --patch-size 2 --sheet"))[1..] == [
+      "1 / f2.pgm / 1 / A1 / 0 / 0 / 6 / 6 / found",
+      "2 / f9.pgm / 1 / A1 / 1 / 0 / 6 / 6 / found",
+      "3 / f10.pgm / 1 / A1 / 2 / 0 / 6 / 6 / found",
+    ]
+  })
+}
+
+test "a plain frame that lacks rows is refused, though the frame before it is sound"
+    with scenarios {
+  with_machine(() => {
+    write_file("d/A1.pgm", pgm_of("123 456"))
+    write_file("f/1.pgm", pgm_of("912399 945699 999999"))
+    write_file("f/2.pgm", "P2\n6 3\n9\n9 1 2 3 9 9\n")
+    expect run_command("d f --patch-size 2") == refusal("f/2.pgm: it ends before its last pixel")
   })
 }
 

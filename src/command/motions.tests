@@ -27,6 +27,34 @@ test "a sign that stays for 12 frames slides, and so does a cloud that creeps" w
   ]
 }
 
+test "a slide may be uneven, and another begins where it turns back" with scenarios {
+  a1 = counted(11, 3, 2)
+  frames = [0, 1, 3, 7, 5, 3, 1].map(x => laid(blank(12, 3, 99), [(a1, x, 1)]))
+  expect lines_of(run_on([("A1", a1)], frames)) == [
+    "frames  motion  where                               drawing",
+    "1-4     slide   from 0,1 to 7,1, unevenly           A1",
+    "5-7     slide   from 5,1 to 1,1, -2,+0 every frame  A1",
+  ]
+}
+
+test "a drawing that shakes between two places is a cycle" with scenarios {
+  a1 = counted(11, 3, 2)
+  frames = [1, 2, 1, 2, 1].map(x => laid(blank(6, 4, 99), [(a1, x, 1)]))
+  expect lines_of(run_on([("A1", a1)], frames)) == [
+    "frames  motion  where                       drawing",
+    "1-5     cycle   back at 1,1 every 2 frames  A1 x2",
+  ]
+}
+
+test "a tie may be one step of a cycle" with scenarios {
+  (a1, a3) = (counted(11, 3, 2), counted(21, 3, 2))
+  a2 = laid(blank(4, 3), [(a1, 1, 1), (blank(1, 1, 17), 3, 2)])
+  covered = laid(a1, [(blank(1, 1, 50), 2, 1)])
+  frames = List.filled_by(6, i => laid(blank(6, 4, 99), [([covered, covered, a3][i % 3], 2, 1)]))
+  expect lines_of(run_on([("A1", a1), ("A2", a2), ("A3", a3)], frames))
+    == ["frames  motion  where   drawing", "1-6     cycle   at 2,1  (A1 or A2@-1,-1) x2, A3 x1"]
+}
+
 test "two figures that share a walk side by side each have their own cycle" with scenarios {
   cels = List.filled_by(3, i => counted(20 + 20 * i, 6, 3))
   frames = List.filled_by(24, i => {
