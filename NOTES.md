@@ -27,8 +27,8 @@
 ## Other rules
 ### Files and names
 - Frames are numbered from 1 in the order of their names, with `f2` before `f10`, and `f２` before
-  `f１０`. Hidden files, and those that don't end in `.pgm`, are ignored. A link that leads out of its
-  folder is refused.
+  `f１０`. The sheet gives each frame's file. Hidden files, and those that don't end in `.pgm`, are ignored.
+  A link that leads out of its folder is refused.
 - Drawings' names print alike if they'd look the same in either the timeline or the sheet, whichever
   was asked for. That includes names that differ only in invisible characters, in spaces at the end, or
   in whether が is one character or two. Only the first such pair is named.
@@ -69,8 +69,11 @@
   later round. One drawing that keeps returning to the same places is a cycle too.
 - Anything else is a hold, even if it lasts for one frame. A frame in which a figure isn't found
   ends its line.
-- In following a figure, a tie between levels is in each of them, and has its first possibility's box.
-  Of two sightings that overlap it as much, the one that looks the same is taken.
+- A figure is followed to the next frame's sighting of its own level that overlaps it most, whether or
+  not that's the same drawing. Overlap is the area that the boxes around their paint have in common, as a
+  fraction of the area that they cover together. Of two that overlap it as much, the one that looks the
+  same is taken. If none is left, it's followed to an overlapping sighting of another level, or else to its
+  nearest copy. A tie between levels is in each of them, and has its first possibility's box.
 - `a or ?` has one `?` for any number of unlisted drawings, and isn't the same pose as `a`.
   `a or b@+2,-1` means that b's cel would lie 2 pixels to the right of a's, and 1 above it.
 
@@ -78,23 +81,23 @@
 - In `--sheet`, the possibilities of one sighting share its number, and a frame with no sighting has
   a row that says `nothing`. A sighting with an unlisted possibility has rows that say `possible`,
   and then one that says `unlisted`, with no drawing, place or counts.
+- Several sightings in one cell of the exposure sheet are joined by `; `. The cell is `|` if the frame
+  before had the same ones, in any order.
 - One level covers another in a frame if each has a `found` sighting there, and some pixel is painted
   by the back one's drawing, shown by the front one and by no named possibility of any other sighting,
-  and in a patch of the front drawing that the frame shows whole. That patch needn't be indexed.
+  and in a patch of the front drawing that the frame shows whole. That patch needn't be indexed. A pair
+  is listed both ways if the levels change places.
 - A level's column comes after that of each level that it covers, unless that one also covers it,
   directly or through others. Of the levels that could come next, it's the one with the fewest frames
   in which it covers any that's still to come, and then the first by name, as frames are ordered.
 
 ### One level
-- `--only` keeps each sighting that names a drawing of its level. So `B1 or ?` isn't one of A's, even
-  if the unlisted drawing is in A.
-- It takes any spelling that would look like the level's heading in the exposure sheet, even one that
-  starts with a dash, or whose drawings are never sighted. If it finds nothing, the timeline gives the
-  level as it was typed, with control characters replaced.
-
-### Limits
-- A patch has to be fully painted, so line art with no fill can't be found.
-- A gap in the frames' numbers leaves no gap in the timeline. The sheet gives each frame's file.
-- A plain (P2) file needn't end in a newline, so one that's cut inside its very last number is read
-  with that pixel wrong.
-- A name that reads like the output's own words, such as `?`, `a or b` or `unsure`, is printed as it is.
+- `--only` keeps each sighting that names a drawing of its level, and keeps it whole. So `A1 or B1` is
+  shown for either level, and `B1 or ?` isn't one of A's, even if the unlisted drawing is in A. The timeline
+  is worked out from those sightings alone, and `--sheet` numbers them from 1 in each frame.
+- The other levels' drawings are still read and searched for, so a bad file in any level is refused. But a
+  drawing with no usable patch is only named, with exit 1, if it's in the level.
+- `--only` takes any spelling, in the same case, that would look like the level's heading in the exposure
+  sheet, even one that starts with a dash. If it's repeated, the last one counts, as with any option.
+- A level that has no drawing is refused, with exit 2. If its drawings are never sighted, the timeline says
+  so, and gives the level as it was typed, with control characters replaced.
