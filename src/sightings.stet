@@ -175,10 +175,6 @@ pub fn locate(library: Library, frame: Raster, share: Percent) -> List<Sighting>
     leads.extend(contest.loose_leads)
     if contest.candidates.follow(leads) or contest.look_back() { continue }
     spec last = contest
-    prove every winner in last.winners.all {
-      if winner.is_listed { last.winners.has_lead(leads, winner, share) }
-    }
-
     sightings = contest.with_ties()
     prove every winner in last.winners.all {
       if winner.is_listed {

@@ -38,10 +38,6 @@ fn Contest.groups(edit self) -> List<List<Placement>> {
   }
 
   var groups = @winners.all.map(winner => List.filled(Int(winner.is_listed), winner.placement))
-  prove every index, group in groups {
-    if before.winners.all[index].is_listed { group[0] == before.winners.all[index].placement }
-  }
-
   for loser, indexes in tied_with {
     invariant before.are_groups(groups)
     invariant every rival, each in @candidates.all {
@@ -95,12 +91,6 @@ fn in_listing_order(groups: [List<Placement>], winners: [Winner]) -> List<Sighti
   var sightings = List<Sighting>()
   for index, group in groups {
     invariant sightings.size == listed_before(winners, index)
-    invariant are_in_order(sightings, groups[..index], winners)
-    invariant every drawing: Size {
-      every at: Point {
-        if is_grouped(groups[..index], drawing, at) { is_listed(sightings, drawing, at) }
-      }
-    }
 
     if group.is_empty() { continue }
     possibilities = group.sorted_by(each => listing_order(each))
@@ -124,17 +114,11 @@ fn Contest.all_ties(edit self) -> Map<Size, List<Int>> {
     invariant @is_still(old self)
       and @winners.are_still(old @winners)
       and (old self).are_ties(tied_with)
-    invariant every winner in (old @winners.all)[..index] {
-      every rival: Size {
-        if (old self).is_equal(rival, winner) { rival == winner.candidate or tied_with.has(rival) }
-      }
-    }
 
     if not @winners.all[index].is_listed { continue }
     spec earlier = tied_with
     losers = @losers_tied_with(index, proof_only(old self))
     for done, loser in losers {
-      invariant (old self).are_ties(tied_with)
       invariant every rival: Size {
         if earlier.has(rival) or losers[..done].has(rival) { tied_with.has(rival) }
       }
